@@ -1,0 +1,3 @@
+# Contract Terms Kept Straight
+
+A TCP server that annotates a streaming contract's defined terms and clause references.

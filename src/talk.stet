@@ -1,0 +1,67 @@
+// Handles one connection, which carries one document. Connections share nothing.
+import json
+import net
+import tasks
+import server/listener { Connection, EndReason }
+import ./document { Document }
+import ./protocol { Event, Problem, Request }
+
+const max_line_size = 256 << 10
+
+pub const options: listener.Options = listener.Options {
+  shutdown_timeout: 4s,
+  files_per_connection: 0,
+  memory_per_connection: 4 << 20,
+  limits: tasks.Limits { cpu: :per_slice(10s), memory: 512 << 20 },
+}
+
+// However the draft ends, its document is closed, so an editor that's still listening is never left
+// with a pending mark.
+pub fn handle_connection(edit connection: Connection) {
+  var contract = Document(), last_events = List<Event>()
+  annotate_until_close(edit connection, edit contract) catch Problem(problem) {
+    last_events.push(:error(problem))
+  }
+
+  last_events.append(contract.close())
+  as_cleanup(() => send(edit connection, last_events))  // A shutdown may have canceled this task.
+
+  // Without this, a shutdown would reset the connection and lose the report.
+  connection.mark_idle()
+}
+
+fn annotate_until_close(edit connection: Connection, edit contract: Document) {
+  loop {
+    match read_request(edit connection) {
+      :paragraph(draft) => send(edit connection, contract.add(draft))
+      :close => return
+    }
+  }
+}
+
+fn read_request(edit connection: Connection) -> Request {
+  connection.mark_idle()  // A shutdown doesn't wait for a connection that is between requests.
+  line = connection.read_line(max_line_size) catch reason {
+    fail Problem { message: explain(reason) else fail reason }
+  }
+
+  json.decode_strict<Request>(line) catch e { fail Problem { message: "bad request: {e}" } }
+}
+
+fn send(edit connection: Connection, events: [Event]) { connection.send(protocol.encode(events)) }
+
+// Returns none if nothing more can be sent.
+table explain(reason: EndReason) -> Str? {
+  :full                   => "the server is full"
+  :idle                   => "the editor was silent for too long"
+  :draining               => "the server is shutting down"
+  :too_long               => "the request is too long"
+  :closed                 => "the input ended without a close request"
+  :stopped(_) or :aborted => none
+}
+
+// The listener calls this whenever a connection ends, unless handle_connection returned normally.
+pub fn send_goodbye(socket: net.Conn, reason: EndReason) {
+  message = explain(reason) else return
+  _ = Net.write(socket, protocol.encode([:error(Problem { message })]))
+}

@@ -1,0 +1,100 @@
+// Reads the start of a paragraph, which may begin an annex, a clause or an item.
+import ./numbering { Numbering }
+import ./tokens { Token, is_capitalized, is_one_of }
+
+pub data Heading {
+  annex: Text? = none,      // such as "Annex A"
+  decimal: Text? = none,    // such as "4.2"
+  labels: List<Text> = [],  // such as "a" and "i", in "4.2 (a) (i) The Supplier …"
+  size: Size = 0,           // in tokens
+}
+
+pub table AnnexKind | singular: Str | plural: Str {
+  annex             | "Annex"       | "Annexes"
+  appendix          | "Appendix"    | "Appendices"
+  exhibit           | "Exhibit"     | "Exhibits"
+  schedule          | "Schedule"    | "Schedules"
+}
+
+pub const clause_words: [Str] = ["clause", "section", "article", "paragraph", "§"]
+
+const title_separators: [Str] = ["-", "–", "—", ":", "."]
+
+pub fn read(tokens: [Token], position: Numbering) -> Heading {
+  if annex_at(tokens, 0) is some(annex) and is_title_at(tokens, 2) {
+    return Heading { annex, size: 2 }
+  }
+
+  var heading = read_decimal(tokens, position) else Heading {}
+  while label_at(tokens, heading.size) is some((label, end)) {
+    heading.labels.push(label)
+    heading.size = end
+  }
+
+  heading
+}
+
+// Reads a name such as "ANNEX A", which takes two tokens, and returns it as "Annex A".
+pub fn annex_at(tokens: [Token], at: Int) -> Text? {
+  kind = try AnnexKind.all.first_where(kind => is_one_of(tokens, at, [kind.singular]))
+  annex_name(kind, try tokens.get(at + 1))
+}
+
+pub fn annex_name(kind: AnnexKind, id: Token) -> Text? {
+  is_lettered =
+    id.text[0] is 'A'..='Z' and (id.text.size == 1 or numbering.is_decimal(id.text[1..]))
+  if id.gap is :space and (is_lettered or is_clause_number(id)) {
+    "{kind.singular} {id.text}"
+  } else {
+    none
+  }
+}
+
+// Returns true for what can follow the word "clause".
+pub fn is_clause_number(token: Token) -> Bool {
+  numbering.is_decimal(token.text) or numbering.is_capital_roman(token.text)
+}
+
+// Reads a label such as "(a)", which takes three tokens.
+pub fn bracketed_label_at(tokens: [Token], at: Int) -> Str? {
+  if not is_one_of(tokens, at, ["("]) or not is_one_of(tokens, at + 2, [")"]) { return none }
+  label = tokens[at + 1].text
+  if numbering.is_label(label) { label } else { none }
+}
+
+// Reads "(a)" or "a)", and returns the label and where it ends.
+fn label_at(tokens: [Token], at: Size) -> (Str, Size)? {
+  if bracketed_label_at(tokens, at) is some(label) { return (label, at + 3) }
+  if is_one_of(tokens, at + 1, [")"]) and numbering.is_label(tokens[at].text) {
+    (tokens[at].text, at + 2)
+  } else {
+    none
+  }
+}
+
+fn read_decimal(tokens: [Token], position: Numbering) -> Heading? {
+  if is_one_of(tokens, 0, clause_words) {
+    number = try tokens.get(1)
+    if not is_clause_number(number) or not is_title_at(tokens, 2) { return none }
+    return Heading { decimal: number.text, size: 2 }
+  }
+
+  decimal = (try tokens.first()).text
+  if not numbering.is_decimal(decimal) { return none }
+  if is_one_of(tokens, 1, ["."]) { return Heading { decimal, size: 2 } }
+
+  // Without any dot it may be a quantity, as in "30 Business Days after …".
+  is_number = decimal.has('.') or position.is_next_main_clause(decimal) and is_title_at(tokens, 1)
+  if is_number { Heading { decimal, size: 1 } } else { none }
+}
+
+// Tells the heading "Annex A – Prices" from the sentence "Annex A sets out the prices."
+fn is_title_at(tokens: [Token], at: Int) -> Bool {
+  next = tokens.get(at) else return true
+  if next.text == "(" {
+    closing = tokens.find_where(token => token.text == ")")
+    return bracketed_label_at(tokens, at) is none and closing == tokens.size - 1
+  }
+
+  next.gap is :line_break or is_capitalized(tokens, at) or is_one_of(tokens, at, title_separators)
+}

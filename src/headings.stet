@@ -43,7 +43,7 @@ pub fn annex_at(tokens: [Token], at: Int) -> Text? {
 pub fn annex_name(kind: AnnexKind, id: Token) -> Text? {
   is_lettered =
     id.text[0] is 'A'..='Z' and (id.text.size == 1 or numbering.is_decimal(id.text[1..]))
-  if id.gap is :space and (is_lettered or is_clause_number(id)) {
+  if id.gap is not :line_break and (is_lettered or is_clause_number(id)) {
     "{kind.singular} {id.text}"
   } else {
     none

@@ -6,7 +6,7 @@ pub const max_number_size = 64
 
 pub type Numbering {
   decimal: Text = "",      // such as "4.2", or empty before the first numbered clause
-  items: List<Item> = [],  // the open lists under it, outermost first, each in a different style
+  items: List<Item> = [],  // the open lists under it, outermost first
 }
 
 type Style = letter | roman | capital_letter | capital_roman | digits
@@ -40,6 +40,11 @@ pub fn Numbering.start_item(edit self, label: Str, is_introduced: Bool) {
   item = @likeliest(label, is_introduced)
   if @depth_of(item.style) is some(depth) { @items.truncate(depth) }
   @items.push(item)
+}
+
+// Goes one level down whatever the label's style, as a written number such as 4(a)(b) says to.
+pub fn Numbering.start_subitem(edit self, label: Str) {
+  @items.push(@likeliest(label, is_introduced: true))
 }
 
 fn Numbering.depth_of(self, style: Style) -> Size? {

@@ -1,0 +1,200 @@
+// Reads references to clauses and annexes, such as "clauses 4.2(a) and 5 of Annex B".
+import ./headings { AnnexKind }
+import ./numbering { Numbering }
+import ./tokens { Token, is_capitalized, is_one_of }
+
+pub type Reference = annex(name: Text) | clause(number: Text, within: Within)
+
+// Which part a reference says that its clause is in. A part is the body or one annex. `nearest` is
+// the reference's own part, or failing that, the body.
+pub type Within = nearest | this_part | body | annex(name: Text)
+
+// The tokens from `start` up to `end` stand for `reference`.
+pub data Cited { start: Int, end: Int, reference: Reference }
+
+// A keyword and the list after it. `cited` is empty if they point into some other document.
+pub data Citation { cited: List<Cited>, end: Int }
+
+const plural_clause_words: [Str] = ["clauses", "sections", "articles", "paragraphs"]
+const conjunctions: [Str] = ["and", "or"]
+const range_words: [Str] = ["to", "through", "-", "–"]
+
+pub fn Reference.name(self) -> Text {
+  match self {
+    :annex(name) => name
+    :clause(number, :annex(name)) => "{number} of {name}"
+    :clause(number, _) => number
+  }
+}
+
+// Reads the citation that starts at `at`, if one does. `position` is the paragraph's own number.
+pub fn read(tokens: [Token], at: Size, position: Numbering) -> Citation? {
+  read_clauses(tokens, at, position) else read_annexes(tokens, at)
+}
+
+fn read_annexes(tokens: [Token], start: Size) -> Citation? {
+  kind =
+    try AnnexKind.all.first_where(kind => is_one_of(tokens, start, [kind.singular, kind.plural]))
+  if tokens[start].text is "schedule" | "exhibit" { return none }  // These are verbs too.
+  first = try headings.annex_name(kind, try tokens.get(start + 1))
+  var end = start + 2
+  var cited: List<Cited> = [Cited { start, end, reference: :annex(first) }]
+  var separators = Separators {}
+  while is_one_of(tokens, start, [kind.plural]) {
+    at = separators.skip(tokens, end) else break
+    name = headings.annex_name(kind, tokens.get(at) else break) else break
+    end = at + 1
+    cited.push(Cited { start: at, end, reference: :annex(name) })
+  }
+
+  Citation { cited: if read_within(tokens, end) is none { [] } else { cited }, end }
+}
+
+fn read_clauses(tokens: [Token], start: Size, position: Numbering) -> Citation? {
+  var list = try read_list(tokens, start, position)
+  var within = read_within(tokens, list.end)
+  if list.is_relative {
+    // "Paragraph (b)" is in the current clause, unless it goes on "of clause 4".
+    if is_one_of(tokens, list.end, ["of"])
+        and read_list(tokens, list.end + 1, position) is some(parent) {
+      list = try read_list(tokens, start, parent.last)
+      within = read_within(tokens, parent.end)
+    } else if within == :nearest {
+      within = :this_part
+    }
+  }
+
+  part = within else return Citation { cited: [], end: list.end }
+  cited = list.numbers.map(((from, to, number)) => Cited {
+    start: from,
+    end: to,
+    reference: :clause(number, part),
+  })
+
+  Citation { cited, end: list.end }
+}
+
+type NumberList {
+  numbers: List<(Int, Int, Text)>,  // where each starts and ends, and what it is in full
+  last: Numbering,
+  is_relative: Bool,  // whether it starts with a bare label
+  end: Int,
+}
+
+fn read_list(tokens: [Token], start: Int, position: Numbering) -> NumberList? {
+  (first_at, is_plural) = try read_keyword(tokens, start)
+  var last = copy position
+  var end = try read_number(tokens, first_at, edit last)
+  var numbers: List<(Int, Int, Text)> = [(start, end, last.number())]
+  var separators = Separators {}
+  loop {
+    end = skip_caption(tokens, end)
+    at = separators.skip(tokens, end) else break
+    if not is_plural and not is_alike(tokens, at, last.number()) { break }
+    end = read_number(tokens, at, edit last) else break
+    numbers.push((at, end, last.number()))
+  }
+
+  NumberList { numbers, last, is_relative: tokens[first_at].text == "(", end }
+}
+
+// Reads "clause", "Sub-clauses", "§§" or the like. Returns where it ends, and whether it's plural.
+fn read_keyword(tokens: [Token], start: Int) -> (Int, Bool)? {
+  if is_one_of(tokens, start, ["§"]) and is_one_of(tokens, start + 1, ["§"]) {
+    return (start + 2, true)
+  }
+
+  has_prefix =
+    is_one_of(tokens, start, ["sub"]) and tokens.get(start + 1) is some(next) and next.is_hyphen()
+  at = if has_prefix { start + 2 } else { start }
+  lower = (try tokens.get(at)).text.lower_ascii()
+  word = lower.trim_prefix("sub")
+  is_plural = plural_clause_words.has(word)
+  if is_plural or headings.clause_words.has(word) { (at + 1, is_plural) } else { none }
+}
+
+// Reads "4.2", "4.2(a)(i)" or "(b)", moves `number` there, and returns where it ends.
+fn read_number(tokens: [Token], start: Int, edit number: Numbering) -> Int? {
+  first = try tokens.get(start)
+  var end = start
+  if headings.is_clause_number(first) {
+    number.start_clause(first.text)
+    end += 1
+  }
+
+  while headings.bracketed_label_at(tokens, end) is some(label) {
+    // After a space, it starts a list in the sentence: "under clause 5 (a) pay, and (b) deliver".
+    if end > start and tokens[end].gap is not :nothing { break }
+    if number.number().size > numbering.max_number_size { break }
+    if end > start {
+      number.start_subitem(label)
+    } else {
+      number.start_item(label, is_introduced: false)
+    }
+
+    end += 3
+  }
+
+  if end > start { end } else { none }
+}
+
+// After a singular keyword, a list only goes on with a number in the same form as the last, as in
+// "clause 4.1 or 4.2" and "clause 4(a) or (b)", but not "clause 4 and 30 days".
+fn is_alike(tokens: [Token], at: Int, last: Str) -> Bool {
+  next = tokens.get(at) else return false
+  if next.text == "(" { last.ends_with(")") } else { next.text.has('.') and last.has('.') }
+}
+
+// Reads what's between the items of one list.
+type Separators { has_had_conjunction: Bool = false }
+
+// Returns where the next item would start. A comma after the "and" belongs to the sentence, as in
+// "under clauses 4 and 5, 30 days are allowed".
+fn Separators.skip(edit self, tokens: [Token], at: Int) -> Int? {
+  if is_one_of(tokens, at, range_words) { return at + 1 }
+
+  has_comma = is_one_of(tokens, at, [","]) and not @has_had_conjunction
+  next = if has_comma { at + 1 } else { at }
+  if is_one_of(tokens, next, conjunctions) {
+    @has_had_conjunction = true
+    return next + 1
+  }
+
+  if has_comma { next } else { none }
+}
+
+// Skips a clause's title, as in "clause 9 (Limitation of Liability)".
+fn skip_caption(tokens: [Token], at: Int) -> Int {
+  if not is_one_of(tokens, at, ["("]) or not is_capitalized(tokens, at + 1) { return at }
+  size = tokens[at + 1..].find_where(token => token.text is "(" | ")" or token.kind is :number)
+    else return at
+  closing = at + 1 + size
+  is_caption = tokens[closing].text == ")" and headings.annex_at(tokens, closing - 2) is none
+  if is_caption { closing + 1 } else { at }
+}
+
+// Reads what follows a list, such as "of Annex B". Returns none if that names another document, as
+// in "Article 28 GDPR" or "section 5 of the Companies Act".
+fn read_within(tokens: [Token], at: Int) -> Within? {
+  if is_one_of(tokens, at, ["of", "in"]) {
+    if headings.annex_at(tokens, at + 1) is some(name) { return :annex(name) }
+    if is_one_of(tokens, at + 1, ["this", "these", "the"]) {
+      if is_one_of(tokens, at + 2, ["agreement", "contract", "main", "body"]) { return :body }
+      if AnnexKind.all.any(kind => is_one_of(tokens, at + 2, [kind.singular]))
+          and is_one_of(tokens, at + 1, ["this"]) {
+        return :this_part
+      }
+    }
+  }
+
+  if names_other_document(tokens, at) { none } else { :nearest }
+}
+
+fn names_other_document(tokens: [Token], at: Int) -> Bool {
+  if is_one_of(tokens, at, ["of"]) {
+    name_at = if is_one_of(tokens, at + 1, ["the"]) { at + 2 } else { at + 1 }
+    return is_capitalized(tokens, name_at) and not is_one_of(tokens, name_at, ["this", "these"])
+  }
+
+  is_one_of(tokens, at, ["GDPR", "TFEU", "CISG", "VÕS"])
+}

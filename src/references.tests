@@ -1,0 +1,60 @@
+import ./tokens { tokenize }
+
+// Reads the start of a text that is in clause 7.1(a).
+fn references_in(text: Str) -> List<Reference>? {
+  var position = Numbering()
+  position.start_clause("7.1")
+  position.start_item("a", is_introduced: true)
+  (try read(tokenize(text), 0, position)).cited.map(cited => cited.reference)
+}
+
+fn names_in(text: Str) -> Text? {
+  (try references_in(text)).map(reference => reference.name()).join(", ")
+}
+
+expect names_in(each("clause 4.2", "Section 4.2.", "Sub-clause 4.2", "subsection 4.2", "§4.2"))
+  == "4.2"
+
+expect names_in("clause 4(h)(i) applies") == "4(h)(i)"
+expect names_in("clause 4(a)(b)") == "4(a)(b)"
+expect names_in("clause 5 (a) pay") == "5"
+expect names_in("Article IV") == "IV"
+expect names_in("paragraph (b) below") == "7.1(b)"
+expect names_in("paragraph (ii) below") == "7.1(a)(ii)"
+
+expect names_in(each("clause", "clause shall", "Annex", "schedule a visit", "sub-", "Annex Prices"))
+  is none
+
+test "a list has a reference for each number" {
+  expect names_in("clauses 1, 2.1 to 2.4, and 5") == "1, 2.1, 2.4, 5"
+  expect names_in("clause 4.2(a)(i) or (b)") == "4.2(a)(i), 4.2(b)"
+  expect names_in("clauses 1 (Fees) and 2 (Limits of Use) of Annex B")
+    == "1 of Annex B, 2 of Annex B"
+  expect names_in("Annexes A, B and C") == "Annex A, Annex B, Annex C"
+  expect names_in("Schedules 1–3") == "Schedule 1, Schedule 3"
+}
+
+test "a quantity isn't a reference" {
+  expect names_in("clause 4 and 30 days") == "4"
+  expect names_in("clauses 4 and 5, 30 days") == "4, 5"
+  expect names_in("Annex 1 and 2 copies") == "Annex 1"
+  expect names_in("schedule 3 meetings") is none
+}
+
+test "a reference can say where its clause is" {
+  expect references_in(each("clause 2", "clause 2 of these Terms")) == [:clause("2", :nearest)]
+  expect references_in("CLAUSE 2 OF THIS AGREEMENT") == [:clause("2", :body)]
+  expect references_in("clause 2 of this Annex") == [:clause("2", :this_part)]
+}
+
+test "a bare label belongs to the clause that it names, or else to the current one" {
+  expect references_in("paragraph (b) of clause 2 of Annex A")
+    == [:clause("2(b)", :annex("Annex A"))]
+  expect references_in("paragraph (b)") == [:clause("7.1(b)", :this_part)]
+}
+
+test "another document's clauses are left alone" {
+  expect references_in(
+    each("Article 28 GDPR", "section 5 of the Companies Act", "Annex II of Regulation 5")
+  ) == []
+}

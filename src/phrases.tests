@@ -1,0 +1,43 @@
+import ./tokens { tokenize }
+
+// Only the first word's capital is explained.
+fn phrases_in(text: Str) -> List<Phrase> {
+  found = tokenize(text)
+  find(text, found, List.filled_by(found.size, at => at == 0))
+}
+
+fn texts_in(text: Str) -> Text { phrases_in(text).map(phrase => phrase.text).join("|") }
+
+// The terms that would be missing if nothing were defined.
+fn missing_in(text: Str) -> Text {
+  phrases_in(text)
+    .flat_map(phrase => {
+      runs = phrase.missing_terms(List.filled(phrase.words.size, false))
+      runs.map(run => "{phrase.text[phrase.words[run.start].start..phrase.words[run.end - 1].end]}")
+    })
+    .join("|")
+}
+
+fn term(name: Str) -> List<Text>? { stems_of_term(tokenize(name)) }
+
+expect texts_in("The Supplier and the Customer, or Each Party") == "Supplier|Customer|Party"
+
+expect texts_in("a Statement of Work for the Seller's Tier 1 Support")
+  == "Statement of Work|Seller's Tier 1 Support"
+
+expect texts_in("a well-known Sub-processor's own e-Invoice - No-Show")
+  == "Sub-processor|e-Invoice|No-Show"
+
+expect missing_in("Payment is due") == ""
+
+expect missing_in("Purchase Orders bind Supplier and Customer")
+  == "Purchase Orders|Supplier|Customer"
+
+expect missing_in("Upon Change of Control 30 days run") == "Change of Control"
+expect missing_in("in Harju County Court in Tallinn, by Kask OÜ, on Monday 1 March") == ""
+expect missing_in("in this Agreement, this Annex and the Payment Schedule") == "Payment Schedule"
+
+expect term("Statements of Work") == term("The Statement of Work")
+expect term("Third-Party Licences") == term("Third Party Licence")
+expect term("Shareholders' Agreement") == term("Shareholder’s Agreement")
+expect term(each("", "The", "business day", "Fees, Costs", "Change of")) is none

@@ -1,0 +1,37 @@
+// The English words that decide whether capitals mean a defined term. All are in lower case, except
+// for `name_words`.
+
+// These are never part of a term, so "The Supplier" and "Each Party" can be linked at once.
+pub const determiners: Set<Text> = word_set("""
+  all an any both each either every if neither no such that the these this those unless when where
+  """)
+
+// One of these may join two capitalized words of a term, as in "Notice to Proceed".
+pub const joiners: Set<Text> = word_set("& and for in of on to")
+
+// These need no definition, and aren't part of a missing term's name. They can still be in a term
+// that's defined.
+pub const everyday_words: Set<Text> = word_set("""
+  & a after and as at before by during except for from her his i in it its notwithstanding of on once
+  only or our should their to under until upon whereas while with within without your
+  january february march april may june july august september october november december
+  monday tuesday wednesday thursday friday saturday sunday
+  english estonia estonian eu eur gbp tallinn tartu usd vat
+  """)
+
+// These need no definition by themselves, as in "this Annex", though "Payment Schedule" does.
+pub const document_words: Set<Text> = word_set("""
+  annex annexes appendices appendix article articles clause clauses exhibit exhibits paragraph
+  paragraphs schedule schedules section sections
+  """)
+
+// One of these makes the words around it the name of a company, a person, a place or a law.
+pub const name_words: Set<Text> = word_set("""
+  AB AS GmbH Inc LLC LLP Ltd MTÜ OÜ Oy PLC SIA UAB Dr Mr Mrs Ms
+  Act Convention Court Directive Kingdom Regulation Republic Street Union
+  """)
+
+// Titles leave these in lower case.
+pub const minor_words: Set<Text> = word_set("a an and at by for from in of on or the to with")
+
+fn word_set(words: Str) -> Set<Text> { Set.of(words.words().map(word => "{word}")) }

@@ -1,0 +1,123 @@
+// Finds the quoted names that a paragraph defines, as in `"Fee" means …` and
+// `Kask OÜ (the "Supplier")`.
+import ./tokens { Token, is_one_of }
+
+// The name is the tokens from `start` up to `end`, without its quotation marks.
+pub data Definition { start: Int, end: Int, form: Form }
+
+// A `supporting` definition points to another or adds to it, so the two aren't repeats.
+pub type Form = full | supporting
+
+// What may come just before a name that's defined in brackets.
+const naming_words: [Str] = [
+  "(", ",", "a", "an", "collectively", "each", "individually", "jointly", "the", "this", "together",
+]
+
+// `tokens` are the paragraph's, after its number.
+pub fn find(tokens: [Token]) -> List<Definition> {
+  var found = List<Definition>(), at = 0, open_brackets = 0
+  while at < tokens.size {
+    (names, end) = read_names(tokens, at)
+    if names.is_empty() {
+      if tokens[at].text == "(" { open_brackets += 1 }
+      if tokens[at].text == ")" and open_brackets > 0 { open_brackets -= 1 }
+      at += 1
+      continue
+    }
+
+    is_list_entry = at == 0 and is_one_of(tokens, end, [":", "-", "–", "—"])
+    naming: Form? = if is_being_named(tokens, at, open_brackets > 0) or is_list_entry {
+      :full
+    } else {
+      none
+    }
+
+    if (read_verb(tokens, end) else naming) is some(form) {
+      for (start, name_end) in names { found.push(Definition { start, end: name_end, form }) }
+    }
+
+    at = end
+  }
+
+  found
+}
+
+// Reads a list such as `"Fee", "Charge" or "Price"`. Returns where each name is, and where the list
+// ends.
+fn read_names(tokens: [Token], start: Int) -> (List<(Int, Int)>, Int) {
+  var names = List<(Int, Int)>(), end = start, at = start
+  while closing_quote(tokens, at) is some(closing) {
+    names.push((at + 1, if tokens[closing - 1].text == "," { closing - 1 } else { closing }))
+    end = closing + 1
+    at = end
+    if is_one_of(tokens, at, [","]) { at += 1 }
+    if is_one_of(tokens, at, ["and", "or"]) { at += 1 }
+  }
+
+  (names, end)
+}
+
+// Estonian opens with „ and closes with “, which is what English opens with.
+table closers_of(opener: Str) -> Str? {
+  "\"" or "“" or "„" => "\"”“"
+  "'" or "‘"         => "'’"
+  "«"                => "»"
+  else               => none
+}
+
+// If a quotation opens at `start`, returns the token that closes it.
+fn closing_quote(tokens: [Token], start: Int) -> Int? {
+  opener = try tokens.get(start)
+  closers = try closers_of(opener.text)
+  first = try tokens.get(start + 1)
+  is_inches = opener.gap is :nothing and start > 0 and tokens[start - 1].is_word_or_number()
+  if is_inches or not first.is_word_or_number() { return none }
+
+  // Stopping at the next opener keeps a paragraph of unclosed ones from taking quadratic time.
+  size = try tokens[start + 1..].find_where(
+    token => closers.contains(token.text) or token.text == opener.text
+  )
+  closing = start + 1 + size
+  if closers.contains(tokens[closing].text) { closing } else { none }
+}
+
+fn read_verb(tokens: [Token], start: Int) -> Form? {
+  at = if is_one_of(tokens, start, ["shall", "will", "each"]) { start + 1 } else { start }
+  if has_any_at(tokens, at, ["means", "mean", "refers to", "refer to", "is defined as"]) {
+    :full
+  } else if has_any_at(tokens, at, [
+    "has the meaning",
+    "have the meaning",
+    "have the meanings",
+    "has the same meaning",
+    "is defined in",
+    "includes",
+    "include",
+  ]) {
+    :supporting
+  } else {
+    none
+  }
+}
+
+fn has_any_at(tokens: [Token], start: Int, wordings: [Str]) -> Bool {
+  wordings.any(wording => {
+    for offset, word in wording.words().list() {
+      if not is_one_of(tokens, start + offset, [word]) { return false }
+    }
+
+    true
+  })
+}
+
+// Looks at the words before a quotation, which tell `(the "Goods")` from `(marked "Fragile")`.
+fn is_being_named(tokens: [Token], at: Int, is_in_brackets: Bool) -> Bool {
+  end = if is_one_of(tokens, at - 1, ["a", "an", "the"]) { at - 1 } else { at }
+  is_one_of(tokens, end - 1, ["hereinafter", "hereafter"])
+    or has_any_at(tokens, end - 3, ["referred to as"])
+    or has_any_at(tokens, end - 2, [
+      "hereinafter called", "herein as", "collectively as", "individually as", "jointly as",
+      "together as",
+    ])
+    or is_in_brackets and is_one_of(tokens, at - 1, naming_words)
+}

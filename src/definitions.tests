@@ -1,0 +1,33 @@
+import ./tokens { spell, tokenize }
+
+fn defined_in(text: Str) -> Text {
+  found = tokenize(text)
+  find(found).map(definition => spell(found[definition.start..definition.end])).join("|")
+}
+
+expect defined_in(
+  each(`"Fee"`, "“Fee”", "„Fee“", "„Fee”", "‘Fee’", "'Fee'", "«Fee»") + " means 5 euros"
+) == "Fee"
+
+expect defined_in(`"Fee"` + each(" shall mean", " refers to", ":", " –") + " the price") == "Fee"
+expect defined_in(`"Fee," "Charge" or "Net Price" means the price`) == "Fee|Charge|Net Price"
+
+expect defined_in(`Kask OÜ (registry code 1, the "Supplier") and Tamm AS ("Customer")`)
+  == "Supplier|Customer"
+
+expect defined_in(`(each a "Party" and together the "Parties")`) == "Party|Parties"
+expect defined_in(`Kask OÜ, hereinafter referred to as the "Supplier"`) == "Supplier"
+expect defined_in(`a 5" disk (the "Disk")`) == "Disk"
+expect find(tokenize(`"Fee" has the meaning given below`))[0].form == :supporting
+
+test "other quotations define nothing" {
+  text = each(
+    `the "Fee" is due`,
+    `boxes (marked "Fragile")`,
+    `marked "Fragile": boxes`,
+    `"" means`,
+    `"Fee means`,
+    `(a) the "Fee"`,
+  )
+  expect defined_in(text) == ""
+}

@@ -1,0 +1,121 @@
+// The terms that apply in the current part of a contract, which is the body or one annex.
+import ./phrases { Run }
+import ./targets { Target }
+
+// A term's key is the stems of its words.
+pub type Glossary {
+  pub readonly annex: Text? = none,  // the current part, or none in the body
+  pub readonly own: Map<List<Text>, Target> = Map(),
+  pub readonly inherited: Map<List<Text>, Target> = Map(),  // the body's, once an annex has begun
+  longest: Size = 0,
+}
+  claim every stems, target in @own { target.annex == @annex and stems.size <= @longest }
+  claim every stems, target in @inherited { target.annex is none and stems.size <= @longest }
+
+pub fn Glossary.new() -> Glossary { Glossary {} }
+
+pub fn Glossary.find(self, stems: [Text]) -> read Target? {
+  // No other annex's definition is ever used.
+  claim if result is some(target) { target.annex is none or target.annex == @annex }
+
+  // The part's own definition comes before the body's.
+  claim result == if @own.has(stems) { @own.get(stems) } else { @inherited.get(stems) }
+
+  @own.get(stems) else @inherited.get(stems)
+}
+
+// Returns the definition that uses will link to, which is the part's first for these stems.
+pub fn Glossary.define(edit self, stems: [Text], name: Str, paragraph: Int) -> Target {
+  claim @own.get(stems) == result
+  claim every key, target in old @own { @own.get(key) == target }
+
+  @longest = max(@longest, stems.size)
+  @own.get_or_insert(stems, Target { kind: :term, name, annex: @annex, paragraph })
+}
+
+pub fn Glossary.start_annex(edit self, name: Str) {
+  // Only the body's terms carry over, even from an annex of the same name.
+  claim @annex == name and @own.is_empty()
+  claim @inherited == if old @annex is none { old @own } else { old @inherited }
+
+  ended = replace(edit @own, Map())
+  if @annex is none { @inherited = ended }
+  @annex = name
+}
+
+// Returns, for each word of a phrase, the term that covers it. Where two terms of the same length
+// overlap, the earlier one wins.
+pub fn Glossary.cover(self, stems: [Text]) -> List<Run?> {
+  claim @is_cover(stems, result)
+
+  // The longest term wins: one only goes unused if it overlaps a chosen one that's at least as
+  // long.
+  claim every size in 1..=stems.size { @has_tried(stems, result, size, stems.size - size + 1) }
+
+  var cover: List<Run?> = List.filled(stems.size, none)
+  for size in reverse 1..min(@longest, stems.size) + 1 {
+    invariant @is_cover(stems, cover) and has_none_shorter(cover, size)
+    invariant every done in size..=stems.size {
+      @has_tried(stems, cover, done, stems.size - done + 1)
+    }
+
+    for start in 0..stems.size - size + 1 {
+      invariant @is_cover(stems, cover) and has_none_shorter(cover, size)
+      invariant every done in size + 1..=stems.size {
+        @has_tried(stems, cover, done, stems.size - done + 1)
+      }
+
+      invariant @has_tried(stems, cover, size, start)
+
+      end = start + size
+      if @find(stems[start..end]) is not none { choose_if_free(edit cover, start, end) }
+    }
+  }
+
+  cover
+}
+
+fn choose_if_free(edit cover: List<Run?>, start: Int, end: Int) {
+  require 0 <= start < end <= cover.size
+  spec is_free = every at in start..end { (old cover)[at] is none }
+  claim cover.size == old cover.size
+  claim every at, run in cover {
+    run == if is_free and start <= at < end { Run { start, end } } else { (old cover)[at] }
+  }
+
+  for at in start..end {
+    if cover[at] is not none { return }
+  }
+
+  for at in start..end { cover[at] = Run { start, end } }
+}
+
+// Each chosen run is a whole term, and no two overlap.
+spec fn Glossary.is_cover(self, stems: [Text], cover: [Run?]) -> Bool {
+  cover.size == stems.size and every at, chosen in cover {
+    if chosen is some(run) {
+      0 <= run.start <= at < run.end <= stems.size
+        and @is_term(stems[run.start..run.end])
+        and every other in run.start..run.end { cover[other] == chosen }
+    }
+  }
+}
+
+// Each term of this size that starts before `limit` overlaps a chosen run that's at least as long.
+spec fn Glossary.has_tried(self, stems: [Text], cover: [Run?], size: Int, limit: Int) -> Bool {
+  every start in 0..limit {
+    if 0 < size and start + size <= stems.size and @is_term(stems[start..start + size]) {
+      any at in start..start + size {
+        at < cover.size and cover[at] is some(run) and run.end - run.start >= size
+      }
+    }
+  }
+}
+
+spec fn Glossary.is_term(self, stems: [Text]) -> Bool { @own.has(stems) or @inherited.has(stems) }
+
+spec fn has_none_shorter(cover: [Run?], size: Int) -> Bool {
+  every chosen in cover {
+    if chosen is some(run) { run.end - run.start >= size }
+  }
+}

@@ -4,8 +4,8 @@ import ./plurals
 import ./tokens { Token, is_one_of }
 import ./vocabulary
 
-// `start` is a byte offset in the paragraph, and there's a stem for each word.
-pub data Phrase { start: Int, text: Text, words: List<Word>, stems: List<Text> }
+// `start` and `end` are byte offsets in the paragraph, and there's a stem for each word.
+pub data Phrase { start: Int, end: Int, words: List<Word>, stems: List<Text> }
   where words.size == stems.size
 
 // `start` and `end` are byte offsets in the phrase.
@@ -126,7 +126,12 @@ fn phrase_of(paragraph: Str, tokens: [Token], explained: [Bool], first: Int, end
     })
   }
 
-  Phrase { start, text, words: without_names(text, words), stems: stems_of(tokens[first..end]) }
+  Phrase {
+    start,
+    end: start + text.size,
+    words: without_names(text, words),
+    stems: stems_of(tokens[first..end]),
+  }
 }
 
 fn role_of(tokens: [Token], at: Int, is_explained: Bool) -> Role {

@@ -6,14 +6,18 @@ fn phrases_in(text: Str) -> List<Phrase> {
   find(text, found, List.filled_by(found.size, at => at == 0))
 }
 
-fn texts_in(text: Str) -> Text { phrases_in(text).map(phrase => phrase.text).join("|") }
+fn texts_in(text: Str) -> Text {
+  phrases_in(text).map(phrase => text[phrase.start..phrase.end]).join("|")
+}
 
 // The terms that would be missing if nothing were defined.
 fn missing_in(text: Str) -> Text {
   phrases_in(text)
     .flat_map(phrase => {
       runs = phrase.missing_terms(List.filled(phrase.words.size, false))
-      runs.map(run => "{phrase.text[phrase.words[run.start].start..phrase.words[run.end - 1].end]}")
+      runs.map(
+        run => "{text[phrase.start..][phrase.words[run.start].start..phrase.words[run.end - 1].end]}"
+      )
     })
     .join("|")
 }

@@ -1,0 +1,61 @@
+// The clauses and annexes that have arrived so far.
+import ./references { Reference, Within }
+import ./targets { Target }
+
+pub type Outline {
+  annex: Text? = none,                    // the current part, or none in the body
+  own: Map<Text, Target> = Map(),         // the current part's clauses
+  named: Map<Reference, Target> = Map(),  // by the references that mean the same in every part
+}
+
+pub fn Outline.new() -> Outline { Outline {} }
+
+// Returns a reference's target if nothing that comes later could take its place.
+pub fn Outline.find_certain(self, reference: Reference) -> read Target? {
+  if reference is :clause(number, :nearest | :this_part) {
+    @own.get(number)
+  } else {
+    @named.get(reference)
+  }
+}
+
+// Returns a reference's target, supposing that the current part ends here.
+pub fn Outline.find(self, reference: Reference) -> read Target? {
+  if @find_certain(reference) is some(target) { return target }
+  if reference is :clause(number, :nearest) { @named.get(:clause(number, :body)) } else { none }
+}
+
+// Returns what references will link to, which is the first annex of this name.
+pub fn Outline.start_annex(edit self, name: Str, paragraph: Int) -> Target {
+  @annex = name
+  @own = Map()
+  @named.get_or_insert(:annex(name), Target { kind: :annex, name, annex: none, paragraph })
+}
+
+// Returns what references will link to, which is the part's first clause of this number.
+pub fn Outline.add_clause(edit self, number: Str, paragraph: Int) -> Target {
+  first =
+    @own.get_or_insert(number, Target { kind: :clause, name: number, annex: @annex, paragraph })
+  _ = @named.get_or_insert(:clause(number, @part()), first)
+  first
+}
+
+// Returns every way to refer to a clause of the current part.
+pub fn Outline.references_to(self, number: Str) -> List<Reference> {
+  [:clause(number, :nearest), :clause(number, :this_part), :clause(number, @part())]
+}
+
+fn Outline.part(self) -> Within {
+  if @annex is some(name) { :annex(name) } else { :body }
+}
+
+// Returns 4 and 4.2 for 4.2.1. They exist once it does, even if they have no paragraphs of their
+// own.
+pub fn enclosing_clauses(number: Str) -> List<Str> {
+  var enclosing = List<Str>()
+  for at, byte in number.bytes {
+    if byte == '.' { enclosing.push(number[..at]) }
+  }
+
+  enclosing
+}

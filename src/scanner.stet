@@ -1,0 +1,136 @@
+// Cuts each paragraph into numbers, definitions, mentions and plain text. It doesn't know what's
+// defined, so what it finds doesn't depend on where the definitions are.
+import ./capitals
+import ./definitions { Form }
+import ./headings { Heading }
+import ./numbering { Numbering }
+import ./phrases { Phrase }
+import ./pieces { Piece, Span, joined }
+import ./references { Reference }
+import ./tokens { Token, spell, tokenize }
+
+// Matching a phrase takes time in proportion to the square of this.
+const max_term_words = 16
+
+pub type Found =
+  | annex(name: Text)
+  | clauses(numbers: List<Text>, form: Form)  // "4.2 (a)" starts both 4.2 and 4.2(a)
+  | definition(name: Text, stems: List<Text>, form: Form)
+  | unusable(name: Text)  // a definition whose uses couldn't be recognized
+  | mention(Mention)
+
+pub type Mention = phrase(Phrase) | reference(Reference)
+
+pub type Scanner {
+  position: Numbering = Numbering(),
+  follows_colon: Bool = false,
+
+  // Each unnumbered paragraph of a clause may have a list of its own, so after one, a second (a)
+  // isn't a repeat.
+  has_unnumbered_text: Bool = false,
+}
+
+pub fn Scanner.new() -> Scanner { Scanner {} }
+
+// A listing, such as a line in a table of contents, starts no clause or annex.
+pub fn Scanner.scan(edit self, text: Str, is_listing: Bool) -> List<Piece<Found>> {
+  claim joined(result) == text.bytes
+
+  pieces.cut(text, @find_spans(text, is_listing))
+}
+
+fn Scanner.find_spans(edit self, text: Str, is_listing: Bool) -> List<Span<Found>> {
+  tokens = tokenize(text)
+  last = tokens.last() else return []
+  heading = if is_listing { Heading {} } else { headings.read(tokens, @position) }
+  var reading = Reading { text, tokens, explained: capitals.explained(tokens, heading) }
+  if @follow(heading) is some(found) { reading.add(0, heading.size, found) }
+  @follows_colon = last.text == ":"
+
+  for definition in definitions.find(tokens[heading.size..]) {
+    (start, end) = (heading.size + definition.start, heading.size + definition.end)
+    reading.add_mentions_before(start, @position)
+    reading.add(start, end, defined(tokens[start..end], definition.form))
+  }
+
+  reading.add_mentions_before(tokens.size, @position)
+  reading.spans
+}
+
+// Moves to the annex or the clause that a heading starts.
+fn Scanner.follow(edit self, heading: Heading) -> Found? {
+  if heading.annex is some(name) {
+    self = Scanner()
+    return :annex(name)
+  }
+
+  var numbers = List<Text>()
+  if heading.decimal is some(decimal) {
+    @position.start_clause(decimal)
+    @has_unnumbered_text = false
+    numbers.push(decimal)
+  }
+
+  for label in heading.labels {
+    @position.start_item(label, is_introduced: @follows_colon or not numbers.is_empty())
+    numbers.push(@position.number())
+  }
+
+  if numbers.is_empty() {
+    @has_unnumbered_text = true
+    return none
+  }
+
+  :clauses(numbers, if @has_unnumbered_text { :supporting } else { :full })
+}
+
+fn defined(name: [Token], form: Form) -> Found {
+  stems = phrases.stems_of_term(name) else return :unusable(spell(name))
+  if stems.size > max_term_words or has_citation(name) { return :unusable(spell(name)) }
+  :definition(spell(name), stems, form)
+}
+
+fn has_citation(tokens: [Token]) -> Bool {
+  for at in 0..tokens.size {
+    if references.read(tokens, at, Numbering()) is not none { return true }
+  }
+
+  false
+}
+
+// A paragraph whose first `done` tokens have been read.
+type Reading {
+  text: Str,
+  tokens: [Token],
+  explained: List<Bool>,
+  done: Int = 0,
+  spans: List<Span<Found>> = [],
+}
+
+fn Reading.add(edit self, start: Int, end: Int, take note: Found) {
+  @spans.push(Span { start: @tokens[start].start, end: @tokens[end - 1].end(), note })
+  @done = end
+}
+
+fn Reading.add_mentions_before(edit self, end: Int, position: Numbering) {
+  for at in @done..end {
+    if at < @done { continue }
+    citation = references.read(@tokens[..end], at, position) else continue
+    @add_phrases_before(at)
+    for cited in citation.cited {
+      @add(cited.start, cited.end, :mention(:reference(cited.reference)))
+    }
+
+    @done = citation.end
+  }
+
+  @add_phrases_before(end)
+}
+
+fn Reading.add_phrases_before(edit self, end: Int) {
+  for phrase in take phrases.find(@text, @tokens[@done..end], @explained[@done..end]) {
+    @spans.push(Span { start: phrase.start, end: phrase.end, note: :mention(:phrase(phrase)) })
+  }
+
+  @done = end
+}

@@ -1,0 +1,37 @@
+// Scans some paragraphs, and returns the last with what was found in brackets.
+fn scanned(paragraphs: [Str], is_listing: Bool = false) -> Text {
+  var scanner = Scanner(), last = ""
+  for text in paragraphs { last = scanner.scan(text, is_listing).map(show).join("") }
+  last
+}
+
+fn show(piece: Piece<Found>) -> Text {
+  match piece.note else return piece.text {
+    :annex(name) => "[start {name}]"
+    :clauses(numbers, :full) => "[start {numbers.join(" ")}]"
+    :clauses(numbers, :supporting) => "[loose {numbers.join(" ")}]"
+    :definition(name, _, _) => "[define {name}]"
+    :unusable(name) => "[unusable {name}]"
+    :mention(:phrase(_)) => "[{piece.text}]"
+    :mention(:reference(reference)) => "[see {reference.name()}]"
+  }
+}
+
+expect scanned([`1.1 "Fee" means the Price in clauses 2 and 3 of Annex A.`])
+  == `[start 1.1] "[define Fee]" means the [Price] in [see 2 of Annex A] and [see 3 of Annex A] of [see Annex A].`
+
+expect scanned(["Under Clause 4 Fees follow Article 28 GDPR"])
+  == "[Under] [see 4] [Fees] follow Article 28 [GDPR]"
+
+expect scanned(["4.2 (h) (i) pay"]) == "[start 4.2 4.2(h) 4.2(h)(i)] pay"
+expect scanned(["4.2", "(h) pay:", "", "(i) now"]) == "[start 4.2(h)(i)] now"
+expect scanned(["4.2", "(h) pay;", "(i) now"]) == "[start 4.2(i)] now"
+expect scanned(["4.2", "(a) pay", "and also:", "(a) wait"]) == "[loose 4.2(a)] wait"
+expect scanned(["4.2", "Annex A", "(a) pay"]) == "[start (a)] pay"
+expect scanned(["Annex A – prices"]) == "[start Annex A] – prices"
+expect scanned(["Annex A – prices"], is_listing: true) == "[see Annex A] – prices"
+
+test "a definition is unusable if no phrase could match it" {
+  name = each("business day", "Annex A Services", "Long" + " Long".repeat(16))
+  expect scanned(["“{name}” means"]) == "“[unusable {name}]” means"
+}

@@ -51,8 +51,8 @@ fn Outline.part(self) -> Within {
 
 // Returns 4 and 4.2 for 4.2.1. They exist once it does, even if they have no paragraphs of their
 // own.
-pub fn enclosing_clauses(number: Str) -> List<Str> {
-  var enclosing = List<Str>()
+pub fn enclosing_clauses(number: Str) -> List<Text> {
+  var enclosing = List<Text>()
   for at, byte in number.bytes {
     if byte == '.' { enclosing.push(number[..at]) }
   }

@@ -1,20 +1,39 @@
 // What the editor and the server say to each other. Each message is one line of JSON.
 import json { Json }
+import ./pieces { Piece }
+import ./targets { Note }
 
 pub type Request = paragraph(Draft) | close
 pub Request is Json { tag = :member("type") }
 
-// A paragraph as the editor sends it.
-pub data Draft { text: Text }
+// A paragraph as the editor sends it. A listing is a line in a table of contents or the like.
+pub data Draft { text: Text, listing: Bool = false }
 
-pub type Event = paragraph(Paragraph) | error(Problem) | report(Report)
+pub type Event =
+  | paragraph(Paragraph)
+  | settled(Settlement)
+  | late_link(LateLink)
+  | error(Problem)
+  | report(Report)
+
 pub Event is Json { tag = :member("type") }
 
 // A paragraph as it's returned. The first one's `paragraph` is 1.
-pub data Paragraph { paragraph: Int, pieces: List<Piece> }
+pub data Paragraph { paragraph: Int, pieces: List<Piece<Note>> }
 
-// A stretch of a paragraph's text.
-pub data Piece { text: Text }
+// `pieces` take the place of the piece that had the mark.
+pub data Settlement {
+  mark: Int,
+  outcome: Outcome,
+  paragraph: Int,
+  piece: Int,
+  pieces: List<Piece<Note>>,
+}
+
+pub type Outcome = link | fault
+
+// `pieces` take the place of a plain piece, which turned out to use a term.
+pub data LateLink { paragraph: Int, piece: Int, pieces: List<Piece<Note>> }
 
 // Why a document is being closed before the editor asked for that.
 pub data Problem { message: Text }

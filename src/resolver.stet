@@ -6,17 +6,17 @@ import ./phrases { Phrase, Run }
 import ./pieces { Piece, Span, joined }
 import ./references { Reference }
 import ./scanner { Mention }
-import ./targets { Fault, Note }
+import ./targets { Fault, Note, Target }
 
 pub data Resolver { glossary: Glossary = Glossary(), outline: Outline = Outline() }
 
-// Returns true if nothing that comes later could change how a mention resolves. For a phrase, that
-// takes one term that covers it all, or a longer one might come. And it has to be the part's own,
-// or an annex might yet define it again.
-pub fn Resolver.is_certain(self, mention: Mention) -> Bool {
+// Returns a mention's target if nothing that comes later could change it. For a phrase, that takes
+// one term that covers it all, or a longer one might come. And it has to be the part's own, or an
+// annex might yet define it again.
+pub fn Resolver.find_certain(self, mention: Mention) -> read Target? {
   match mention {
-    :phrase(phrase) => @glossary.own.has(phrase.stems)
-    :reference(reference) => @outline.find_certain(reference) is not none
+    :phrase(phrase) => @glossary.own.get(phrase.stems)
+    :reference(reference) => @outline.find_certain(reference)
   }
 }
 

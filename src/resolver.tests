@@ -37,5 +37,7 @@ expect resolved(each("clause 2", "clause 1 of the Agreement")) == "1"
 expect resolved("clause 2 of this Annex") == "[no 2]"
 expect resolved("clause 1 of Annex B") == "[no 1 of Annex B]"
 
-expect inside_annex().is_certain(mention_of(each("Sites", "clause 1", "clause 2 of the Agreement")))
-expect not inside_annex().is_certain(mention_of(each("Fee", "Site Manager", "clause 2", "Annex B")))
+fn is_certain(text: Str) -> Bool { inside_annex().find_certain(mention_of(text)) is not none }
+
+expect is_certain(each("Sites", "clause 1", "clause 2 of the Agreement"))
+expect not is_certain(each("Fee", "Site Manager", "clause 2", "Annex B"))

@@ -1,0 +1,87 @@
+// Plays the editor: it applies the server's events to its copy of the contract, and checks the
+// protocol's promises as it does.
+import ./document { Document }
+import ./pieces { Piece }
+import ./protocol { Draft, Event, Report }
+import ./targets { Note }
+
+pub data Editor {
+  // For each paragraph and each piece that it came with, what now stands there.
+  paragraphs: List<List<List<Piece<Note>>>> = [],
+  marks: Set<Int> = Set(),
+  report: Report? = none,
+}
+
+pub fn Editor.apply(edit self, events: [Event]) {
+  for event in events {
+    expect @report is none
+    match event {
+      :paragraph(reply) => {
+        @paragraphs.push(reply.pieces.map(piece => List.filled(1, piece)))
+        expect reply.paragraph == @paragraphs.size
+        for piece in reply.pieces {
+          if piece.note is some(:pending(mark)) { expect @marks.add(mark) }
+        }
+      }
+      :settled(reply) => {
+        expect @replace(reply.paragraph, reply.piece, reply.pieces) == :pending(reply.mark)
+        expect reply.pieces.any(piece => piece.note is some(:link(_) | :fault(_)))
+        expect (reply.outcome is :fault) == has_fault(reply.pieces)
+      }
+      :late_link(reply) => {
+        expect @replace(reply.paragraph, reply.piece, reply.pieces) is none
+        expect not has_fault(reply.pieces)
+      }
+      :error(_) => {}
+      :report(report) => {
+        for at in 0..@paragraphs.size {
+          expect not @pieces(at).any(piece => piece.note is some(:pending(_)))
+        }
+
+        @report = report
+      }
+    }
+  }
+}
+
+fn has_fault(pieces: [Piece<Note>]) -> Bool { pieces.any(piece => piece.note is some(:fault(_))) }
+
+// Returns the note that was there.
+fn Editor.replace(edit self, paragraph: Int, piece: Int, pieces: [Piece<Note>]) -> Note? {
+  before = replace(edit @paragraphs[paragraph - 1][piece], pieces)
+  expect text_of(pieces) == before[0].text
+  before[0].note
+}
+
+pub fn Editor.pieces(self, at: Int) -> List<Piece<Note>> {
+  @paragraphs[at].flat_map(pieces => pieces)
+}
+
+// The paragraphs, with each link as `[text>paragraph]`, each pending mark as `[text?]`, and each
+// fault as `[text!]`.
+pub fn Editor.shown(self) -> List<Text> {
+  List.filled_by(@paragraphs.size, at => @pieces(at).map(show).join(""))
+}
+
+fn show(piece: Piece<Note>) -> Text {
+  match piece.note {
+    some(:link(target)) => "[{piece.text}>{target.paragraph}]"
+    some(:pending(_)) => "[{piece.text}?]"
+    some(:fault(_)) => "[{piece.text}!]"
+    some(:defines(_)) | none => piece.text
+  }
+}
+
+fn text_of(pieces: [Piece<Note>]) -> Text { pieces.map(piece => piece.text).join("") }
+
+// Returns the editor while the document is still open, and after it has closed.
+pub fn stream(texts: [Str]) -> (Editor, Editor) {
+  var contract = Document(), open = Editor {}
+  for text in texts { open.apply(contract.add(Draft { text })) }
+
+  var closed = copy open
+  closed.apply(contract.close())
+  expect closed.report?.paragraphs == texts.size
+  for at, text in texts { expect text_of(closed.pieces(at)) == text }
+  (open, closed)
+}

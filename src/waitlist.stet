@@ -1,0 +1,65 @@
+// The mentions that couldn't be linked when their paragraphs were returned.
+import ./references { Reference }
+import ./scanner { Mention }
+
+// An entry is unmarked if it may be ordinary words, as at the start of a sentence. The editor only
+// hears of it again if it turns out to use a term.
+pub data Entry {
+  paragraph: Int,
+  piece: Int,
+  annex: Text?,
+  text: Text,
+  mention: Mention,
+  is_marked: Bool,
+}
+
+// What would settle an entry before its part ends.
+pub type Awaited = term(stems: List<Text>) | place(Reference)
+
+// An entry's position is the number of its mark.
+pub type Waitlist {
+  pub readonly entries: List<Entry> = [],
+  pub readonly is_open: List<Bool> = [],
+  awaiting: Map<Awaited, List<Int>> = Map(),
+  part_start: Size = 0,  // the current part's first entry
+}
+  claim @is_open.size == @entries.size
+
+pub fn Waitlist.new() -> Waitlist { Waitlist {} }
+
+pub fn Waitlist.add(edit self, take entry: Entry) -> Int {
+  claim result == old @entries.size
+  claim @entries == old @entries + [old entry] and @is_open == old @is_open + [true]
+
+  awaited: Awaited = match entry.mention {
+    :phrase(phrase) => :term(phrase.stems)
+    :reference(reference) => :place(reference)
+  }
+
+  mark = @entries.size
+  @awaiting.get_or_insert(awaited, []).push(mark)
+  @entries.push(entry)
+  @is_open.push(true)
+  mark
+}
+
+// Closes an entry, and returns false if it was closed already.
+pub fn Waitlist.close(edit self, mark: Int) -> Bool { replace(edit @is_open[mark], false) }
+
+// Returns the entries that have waited for this. Those from earlier parts may be closed.
+pub fn Waitlist.take_awaiting(edit self, arrival: Awaited) -> List<Int> {
+  @awaiting.swap_remove(arrival) else []
+}
+
+// Returns the ending part's entries, apart from those that a later annex could still satisfy.
+pub fn Waitlist.end_part(edit self) -> List<Int> {
+  var marks = List<Int>()
+  for mark in @part_start..@entries.size {
+    if @entries[mark].mention is not :reference(:annex(_) | :clause(_, :annex(_))) {
+      marks.push(mark)
+    }
+  }
+
+  @part_start = @entries.size
+  marks
+}

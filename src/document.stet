@@ -1,7 +1,9 @@
 // One contract, as far as it has arrived. This decides when each mention is settled.
+import ./definitions { Form }
+import ./findings { Findings }
 import ./outline
 import ./pieces { Piece }
-import ./protocol { Draft, Event, LateLink, Outcome, Paragraph, Report, Settlement }
+import ./protocol { Draft, Event, LateLink, Outcome, Paragraph, Settlement }
 import ./resolver { Resolver }
 import ./scanner { Found, Mention, Scanner }
 import ./targets { Note, Target }
@@ -12,6 +14,7 @@ pub unique type Document {
   scanner: Scanner = Scanner(),
   resolver: Resolver = Resolver {},
   waitlist: Waitlist = Waitlist(),
+  findings: Findings = Findings(),
 }
 
 pub fn Document.new() -> Document { Document {} }
@@ -31,7 +34,7 @@ pub fn Document.add(edit self, draft: Draft) -> List<Event> {
 pub fn Document.close(take self) -> List<Event> {
   var events = List<Event>()
   for mark in 0..@waitlist.entries.size { @settle(mark, edit events) }
-  events.push(:report(Report { paragraphs: @paragraphs }))
+  events.push(:report(@findings.report(@paragraphs)))
   events
 }
 
@@ -39,9 +42,12 @@ fn Document.annotate(edit self, at: Int, piece: Piece<Found>, edit settled: List
   var ready = List<Int>()
   target = match try piece.note {
     :mention(mention) => return @link_or_wait(at, piece.text, mention)
-    :unusable(_) => return none
-    :definition(name, stems, _) => @define_term(name, stems, edit ready)
-    :clauses(numbers, _) => @start_clauses(numbers, edit ready)
+    :unusable(name) => {
+      @findings.add_unusable(name, @resolver.glossary.annex, @paragraphs)
+      return none
+    }
+    :definition(name, stems, form) => @define_term(name, stems, form, edit ready)
+    :clauses(numbers, form) => @start_clauses(numbers, form, edit ready)
     :annex(name) => {
       // This has to come first, while the ending part's definitions still apply.
       @settle_each(@waitlist.end_part(), edit settled)
@@ -54,37 +60,58 @@ fn Document.annotate(edit self, at: Int, piece: Piece<Found>, edit settled: List
 }
 
 fn Document.link_or_wait(edit self, piece: Int, text: Str, mention: Mention) -> Note? {
-  if @resolver.find_certain(mention) is some(target) { return :link(target) }
+  annex = @resolver.glossary.annex
+  if @resolver.find_certain(mention) is some(target) {
+    @findings.add_note(:link(target), annex, @paragraphs)
+    return :link(target)
+  }
 
   is_marked = if mention is :phrase(phrase) { phrase.needs_term() } else { true }
-  annex = @resolver.glossary.annex
   mark = @waitlist.add(Entry { paragraph: @paragraphs, piece, annex, text, mention, is_marked })
   if is_marked { :pending(mark) } else { none }
 }
 
 // This and the next two add to `ready` the marks that were waiting for the new target.
-fn Document.define_term(edit self, name: Str, stems: [Text], edit ready: List<Int>) -> Target {
+fn Document.define_term(
+  edit self,
+  name: Str,
+  stems: [Text],
+  form: Form,
+  edit ready: List<Int>,
+) -> Target {
+  target = @resolver.glossary.define(stems, name, @paragraphs)
+  @findings.add_declaration(target, name, form, @paragraphs)
   ready.append(@waitlist.take_awaiting(:term(stems)))
-  @resolver.glossary.define(stems, name, @paragraphs)
+  target
 }
 
 fn Document.start_annex(edit self, name: Str, edit ready: List<Int>) -> Target {
-  ready.append(@waitlist.take_awaiting(:place(:annex(name))))
   @resolver.glossary.start_annex(name)
-  @resolver.outline.start_annex(name, @paragraphs)
+  target = @resolver.outline.start_annex(name, @paragraphs)
+  @findings.add_declaration(target, name, :full, @paragraphs)
+  ready.append(@waitlist.take_awaiting(:place(:annex(name))))
+  target
 }
 
-// Returns the innermost.
-fn Document.start_clauses(edit self, numbers: [Text], edit ready: List<Int>) -> Target {
-  var innermost: Target? = none
-  for number in outline.enclosing_clauses(numbers[0]) + numbers {
-    innermost = @resolver.outline.add_clause(number, @paragraphs)
-    for reference in @resolver.outline.references_to(number) {
-      ready.append(@waitlist.take_awaiting(:place(reference)))
-    }
+fn Document.start_clause(edit self, number: Str, form: Form, edit ready: List<Int>) -> Target {
+  target = @resolver.outline.add_clause(number, @paragraphs)
+  @findings.add_declaration(target, number, form, @paragraphs)
+  for reference in @resolver.outline.references_to(number) {
+    ready.append(@waitlist.take_awaiting(:place(reference)))
   }
 
-  innermost else panic("a heading has a number")
+  target
+}
+
+// Starts all of a heading's clauses, and returns the innermost.
+fn Document.start_clauses(edit self, numbers: [Text], form: Form, edit ready: List<Int>) -> Target {
+  for number in outline.enclosing_clauses(numbers[0]) {
+    _ = @start_clause(number, :supporting, edit ready)
+  }
+
+  last = numbers.size - 1
+  for number in numbers[..last] { _ = @start_clause(number, form, edit ready) }
+  @start_clause(numbers[last], form, edit ready)
 }
 
 fn Document.settle_each(edit self, marks: [Int], edit events: List<Event>) {
@@ -95,8 +122,12 @@ fn Document.settle_each(edit self, marks: [Int], edit events: List<Event>) {
 fn Document.settle(edit self, mark: Int, edit events: List<Event>) {
   if not @waitlist.close(mark) { return }
 
-  Entry { paragraph, piece, text, mention, is_marked, .. } = @waitlist.entries[mark]
+  Entry { paragraph, piece, annex, text, mention, is_marked } = @waitlist.entries[mark]
   pieces = @resolver.resolve(text, mention)
+  for each in pieces {
+    @findings.add_note(each.note else continue, annex, paragraph)
+  }
+
   if is_marked {
     events.push(:settled(Settlement {
       mark,

@@ -2,7 +2,7 @@
 // protocol's promises as it does.
 import ./document { Document }
 import ./pieces { Piece }
-import ./protocol { Draft, Event, Report }
+import ./protocol { Draft, Event, Finding, Report }
 import ./targets { Note }
 
 pub data Editor {
@@ -70,6 +70,22 @@ fn show(piece: Piece<Note>) -> Text {
     some(:fault(_)) => "[{piece.text}!]"
     some(:defines(_)) | none => piece.text
   }
+}
+
+// The report, with a line for each finding, such as "missing term Fee in Annex A [2, 3]".
+pub fn Editor.findings(self) -> List<Text> {
+  report = @report else panic("the document is still open")
+  lines("missing", report.missing)
+    + lines("repeated", report.repeated)
+    + lines("unused", report.unused)
+    + lines("unusable", report.unusable)
+}
+
+fn lines(list: Str, findings: [Finding]) -> List<Text> {
+  findings.map(finding => {
+    part = finding.annex else "the body"
+    "{list} {finding.kind.name} {finding.name} in {part} {finding.paragraphs}"
+  })
 }
 
 fn text_of(pieces: [Piece<Note>]) -> Text { pieces.map(piece => piece.text).join("") }

@@ -62,7 +62,7 @@ pub fn stems_of_term(name: [Token]) -> List<Text>? {
   if phrase_end(name, start) == name.size { stems_of(name[start..]) } else { none }
 }
 
-fn stems_of(tokens: [Token]) -> List<Text> {
+pub fn stems_of(tokens: [Token]) -> List<Text> {
   tokens
     .filter(token => not token.is_hyphen())
     .map(token => if token.kind is :possessive { "'" } else { plurals.stem(token.text) })

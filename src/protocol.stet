@@ -1,7 +1,7 @@
 // What the editor and the server say to each other. Each message is one line of JSON.
 import json { Json }
 import ./pieces { Piece }
-import ./targets { Note }
+import ./targets { Kind, Note }
 
 pub type Request = paragraph(Draft) | close
 pub Request is Json { tag = :member("type") }
@@ -39,7 +39,16 @@ pub data LateLink { paragraph: Int, piece: Int, pieces: List<Piece<Note>> }
 pub data Problem { message: Text }
 
 // The last message about a document.
-pub data Report { paragraphs: Int }
+pub data Report {
+  paragraphs: Int,
+  missing: List<Finding>,
+  repeated: List<Finding>,
+  unused: List<Finding>,
+  unusable: List<Finding>,  // definitions whose uses couldn't be recognized
+}
+
+// `annex` is the part that the paragraphs are in, or none for the body.
+pub data Finding { kind: Kind, name: Text, annex: Text?, paragraphs: List<Int> }
 
 pub fn encode(events: [Event]) -> Text {
   var lines = ""

@@ -64,6 +64,7 @@ fn Scanner.follow(edit self, heading: Heading) -> Found? {
     return :annex(name)
   }
 
+  previous = @position.number()
   var numbers = List<Text>()
   if heading.decimal is some(decimal) {
     @position.start_clause(decimal)
@@ -76,11 +77,14 @@ fn Scanner.follow(edit self, heading: Heading) -> Found? {
     numbers.push(@position.number())
   }
 
-  if numbers.is_empty() {
+  innermost = numbers.pop() else {
     @has_unnumbered_text = true
     return none
   }
 
+  // After "4.2 (a)", the 4.2 in "4.2 (b)" only says where the item is.
+  numbers.retain(number => previous != number and not previous.starts_with("{number}("))
+  numbers.push(innermost)
   :clauses(numbers, if @has_unnumbered_text { :supporting } else { :full })
 }
 

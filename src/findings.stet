@@ -1,0 +1,69 @@
+// Collects the final list of what's missing, repeated and unused.
+import ./definitions { Form }
+import ./phrases
+import ./protocol { Finding, Report }
+import ./targets { Kind, Note, Target }
+import ./tokens { tokenize }
+
+pub type Findings {
+  declared: Map<Target, Declarations> = Map(),
+  used: Set<Target> = Set(),
+  missing: Map<MissingKey, Finding> = Map(),
+  unusable: List<Finding> = [],
+}
+
+// Where a term is defined in full, or a number is given to a clause or an annex.
+type Declarations { paragraphs: List<Int> = [], last_name: Text = "" }
+
+// A missing term is listed once for each part, together with its plural.
+type MissingKey { kind: Kind, stems: List<Text>, annex: Text? }
+
+pub fn Findings.new() -> Findings { Findings {} }
+
+// `first` is what uses link to, and `name` is how it's spelled this time.
+pub fn Findings.add_declaration(edit self, first: Target, name: Str, form: Form, paragraph: Int) {
+  edit known = @declared.get_or_insert(first, Declarations {})
+
+  // `(each a "Party" and together the "Parties")` is one definition.
+  is_other_spelling = known.paragraphs.last() == paragraph and known.last_name != name
+  if form is :supporting or is_other_spelling { return }
+
+  known.paragraphs.push(paragraph)
+  known.last_name = name
+}
+
+pub fn Findings.add_unusable(edit self, name: Str, annex: Text?, paragraph: Int) {
+  @unusable.push(Finding { kind: :term, name, annex, paragraphs: [paragraph] })
+}
+
+// Records a link or a fault that the editor is being sent.
+pub fn Findings.add_note(edit self, note: Note, annex: Text?, paragraph: Int) {
+  match note {
+    :link(target) => @used.add(target)
+    :fault(fault) => {
+      (kind, name) = (fault.kind, fault.name)
+      stems: List<Text> = if kind is :term { phrases.stems_of(tokenize(name)) } else { [name] }
+      key = MissingKey { kind, stems, annex }
+      edit finding = @missing.get_or_insert(key, Finding { kind, name, annex, paragraphs: [] })
+      if finding.paragraphs.last() != paragraph { finding.paragraphs.push(paragraph) }
+    }
+    :pending(_) | :defines(_) => {}
+  }
+}
+
+pub fn Findings.report(self, paragraphs: Int) -> Report {
+  var repeated = List<Finding>(), unused = List<Finding>()
+  for target, known in @declared {
+    if known.paragraphs.size > 1 { repeated.push(finding_about(target, known.paragraphs)) }
+    if target.kind is :term and not @used.has(target) {
+      unused.push(finding_about(target, [target.paragraph]))
+    }
+  }
+
+  missing = @missing.values().sorted_by(finding => finding.paragraphs[0])
+  Report { paragraphs, missing, repeated, unused, unusable: @unusable }
+}
+
+fn finding_about(target: Target, paragraphs: [Int]) -> Finding {
+  Finding { kind: target.kind, name: target.name, annex: target.annex, paragraphs }
+}

@@ -1,4 +1,5 @@
 import ./editor { stream }
+import ./model { Line }
 
 // Returns one paragraph as the editor has it just before the document closes, and then after.
 fn before_and_after(texts: [Str], paragraph: Int) -> (Text, Text) {
@@ -74,4 +75,23 @@ test "any jumble of a contract's fragments comes back exactly" (paragraphs: List
   texts =
     paragraphs.map(choices => choices.map(choice => fragments[choice % fragments.size]).join(""))
   _ = stream(texts.map(text => text[..]))
+}
+
+test "streaming ends with the links and findings of reading the whole contract" (
+  lines: List<Line>,
+) {
+  texts = lines.map(line => line.text())
+  (_, closed) = stream(texts.map(text => text[..]))
+  report = closed.report else panic("no report")
+  var found = Set<Text>()
+  lists = [("missing", report.missing), ("repeated", report.repeated), ("unused", report.unused)]
+  for (name, list) in lists {
+    for finding in list {
+      for paragraph in finding.paragraphs { found.add("{name} {finding.kind.name} {paragraph}") }
+    }
+  }
+
+  expected = model.expected(lines)
+  expect closed.shown() == expected.shown
+  expect found == expected.findings
 }

@@ -1,0 +1,162 @@
+// A plain model of the spec, which sees the whole contract at once and calls none of the server's
+// code. It works on a contract's structure, while the server gets only the text.
+
+pub type Letter = a | b
+pub type Number = one | two
+pub type Noun = fee | party | tax
+
+// A term's words. With three nouns, random terms often overlap.
+pub type Nouns = List<Noun> where 1 <= it.size <= 3
+
+pub type Place = unsaid | body | annex(Letter)
+
+// One paragraph.
+pub type Line =
+  | define(Nouns)
+  | use(Nouns, Nouns?, is_plural: Bool)
+  | clause(Number)
+  | see(Number, Place)
+  | annex(Letter)
+
+table spelling(noun: Noun, is_plural: Bool) -> Str {
+  :fee   | false => "Fee"
+  :fee   | true  => "Fees"
+  :party | false => "Party"
+  :party | true  => "Parties"
+  :tax   | false => "Tax"
+  :tax   | true  => "Taxes"
+}
+
+fn spell(nouns: [Noun], is_plural: Bool = false) -> Text {
+  nouns.map(noun => spelling(noun, is_plural)).join(" ")
+}
+
+fn joined(first: Nouns, second: Nouns?) -> List<Noun> {
+  if second is some(more) { first + more } else { first }
+}
+
+fn title(letter: Letter) -> Text { "Annex {letter.name.upper_ascii()}" }
+
+pub fn Line.text(self) -> Text {
+  match self {
+    :define(nouns) => "“{spell(nouns)}” means it"
+    :use(first, second, is_plural) => "pay {spell(joined(first, second), is_plural)}"
+    :clause(number) => "{Int(number) + 1}. pay"
+    :see(number, :unsaid) => "see clause {Int(number) + 1}"
+    :see(number, :body) => "see clause {Int(number) + 1} of the main body"
+    :see(number, :annex(letter)) => "see clause {Int(number) + 1} of {title(letter)}"
+    :annex(letter) => title(letter)
+  }
+}
+
+// `shown` is in the form of Editor.shown, and each finding is a list's name, a kind and a
+// paragraph.
+pub data Expected { shown: List<Text> = [], findings: Set<Text> = Set(), used: Set<Int> = Set() }
+
+pub fn expected(lines: [Line]) -> Expected {
+  var result = Expected {}
+  for at in 0..lines.size {
+    shown = result.annotate(lines, at)
+    result.shown.push(shown)
+  }
+
+  for at, line in lines {
+    kind = match line {
+      :define(_) => "term"
+      :clause(_) => "clause"
+      :annex(_) => "annex"
+      else => continue
+    }
+
+    same = positions(lines, line)
+      .filter(other => line is :annex(_) or part(lines, other) == part(lines, at))
+    if same.size > 1 { result.findings.add("repeated {kind} {at + 1}") }
+    if line is :define(_) and same[0] == at and not result.used.has(at) {
+      result.findings.add("unused term {at + 1}")
+    }
+  }
+
+  result
+}
+
+fn Expected.annotate(edit self, lines: [Line], at: Int) -> Text {
+  match lines[at] {
+    :use(first, second, is_plural) =>
+      "pay " + @annotate_terms(lines, at, joined(first, second), is_plural)
+    :see(number, place) => "see " + @annotate_reference(lines, at, number, place)
+    else => lines[at].text()
+  }
+}
+
+fn Expected.annotate_reference(
+  edit self,
+  lines: [Line],
+  at: Int,
+  number: Number,
+  place: Place,
+) -> Text {
+  text = "clause {Int(number) + 1}"
+  clauses = positions(lines, :clause(number))
+  match place {
+    :unsaid => @note(at, "clause", text, nearest(lines, at, :clause(number)))
+    :body => {
+      target = clauses.first_where(other => part(lines, other) is none)
+      @note(at, "clause", text, target) + " of the main body"
+    }
+    :annex(letter) => {
+      headings = positions(lines, :annex(letter))
+      target =
+        clauses.first_where(other => part(lines, other) is some(heading) and headings.has(heading))
+      clause = @note(at, "clause", text, target)
+      clause + " of " + @note(at, "annex", title(letter), headings.first())
+    }
+  }
+}
+
+// Takes the longest term anywhere in the words, and then does the same on each side of it.
+fn Expected.annotate_terms(
+  edit self,
+  lines: [Line],
+  at: Int,
+  nouns: [Noun],
+  is_plural: Bool,
+) -> Text {
+  if nouns.is_empty() { return "" }
+  for size in reverse 1..min(nouns.size, 3) + 1 {
+    for start in 0..=nouns.size - size {
+      term = nouns[start..start + size]
+      target = nearest(lines, at, :define(term)) else continue
+      before = @annotate_terms(lines, at, nouns[..start], is_plural)
+      after = @annotate_terms(lines, at, nouns[start + size..], is_plural)
+      return "{before} {@note(at, "term", spell(term, is_plural), target)} {after}".trim()
+    }
+  }
+
+  @note(at, "term", spell(nouns, is_plural), none)
+}
+
+fn Expected.note(edit self, at: Int, kind: Str, text: Str, target: Int?) -> Text {
+  if target is some(found) {
+    @used.add(found)
+    "[{text}>{found + 1}]"
+  } else {
+    @findings.add("missing {kind} {at + 1}")
+    "[{text}!]"
+  }
+}
+
+// The first such line in the same part as line `at`, or else in the body.
+fn nearest(lines: [Line], at: Int, wanted: Line) -> Int? {
+  all = positions(lines, wanted)
+  all.first_where(other => part(lines, other) == part(lines, at))
+    else all.first_where(other => part(lines, other) is none)
+}
+
+fn positions(lines: [Line], wanted: Line) -> List<Int> {
+  List.filled_by(lines.size, at => Int(at)).filter(at => lines[at] == wanted)
+}
+
+// The heading of the annex that a line is in, or none in the body.
+fn part(lines: [Line], at: Int) -> Int? {
+  lines[..at + 1].find_last_where(line => line is :annex(_))
+}

@@ -1,7 +1,7 @@
 // Finds the words that would have capitals whether or not they were terms: those that start a
 // sentence, or are in a title or a passage in capitals.
 import ./headings { Heading }
-import ./tokens { Token }
+import ./tokens { Token, is_capitalized }
 import ./vocabulary
 
 // Returns, for each token, whether its capitals are explained by where it is.
@@ -27,6 +27,9 @@ fn title_size(tokens: [Token]) -> Size {
   for at, token in tokens {
     if has_words and (ends_sentence(token) or token.gap is :line_break) { return at }
     if token.kind is not :word { continue }
+
+    // "Pay the Fees" is a sentence, while "Scope of the Work" is a title.
+    if token.text is "a" | "an" | "the" and is_capitalized(tokens, at - 1) { return 0 }
 
     is_minor = has_words and vocabulary.minor_words.has(token.text)
     if not is_minor and not token.has_capital() { return 0 }

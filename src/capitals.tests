@@ -20,3 +20,5 @@ expect unexplained("4.1 Late Payment\nInterest runs on\nFees.") == "Fees"
 expect unexplained("(a) Confidential Information") == "Information"
 expect unexplained("4.1.1 the Hardware") == "Hardware"
 expect unexplained("It is sold AS IS, WITHOUT WARRANTY, under the SLA and DPA.") == "SLA DPA"
+expect unexplained("Pay the Fees.") == "Fees"
+expect unexplained("Scope of the Work") == ""

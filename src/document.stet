@@ -9,8 +9,12 @@ import ./scanner { Found, Mention, Scanner }
 import ./targets { Note, Target }
 import ./waitlist { Entry, Waitlist }
 
+// A quota on memory, which a real contract of the largest size doesn't reach.
+const max_items = 250_000
+
 pub unique type Document {
   paragraphs: Int = 0,
+  items: Int = 0,  // the references and the words of phrases that have had to wait
   scanner: Scanner = Scanner(),
   resolver: Resolver = Resolver {},
   waitlist: Waitlist = Waitlist(),
@@ -18,6 +22,8 @@ pub unique type Document {
 }
 
 pub fn Document.new() -> Document { Document {} }
+
+pub fn Document.is_full(self) -> Bool { @items + @findings.target_count() >= max_items }
 
 // Returns the annotated paragraph, followed by whatever it settles.
 pub fn Document.add(edit self, draft: Draft) -> List<Event> {
@@ -66,6 +72,7 @@ fn Document.link_or_wait(edit self, piece: Int, text: Str, mention: Mention) -> 
     return :link(target)
   }
 
+  @items += if mention is :phrase(phrase) { phrase.words.size } else { 1 }
   is_marked = if mention is :phrase(phrase) { phrase.needs_term() } else { true }
   mark = @waitlist.add(Entry { paragraph: @paragraphs, piece, annex, text, mention, is_marked })
   if is_marked { :pending(mark) } else { none }

@@ -20,6 +20,8 @@ type MissingKey { kind: Kind, stems: List<Text>, annex: Text? }
 
 pub fn Findings.new() -> Findings { Findings {} }
 
+pub fn Findings.target_count(self) -> Int { @declared.size }
+
 // `first` is what uses link to, and `name` is how it's spelled this time.
 pub fn Findings.add_declaration(edit self, first: Target, name: Str, form: Form, paragraph: Int) {
   edit known = @declared.get_or_insert(first, Declarations {})

@@ -1,6 +1,7 @@
 // These tests run the real main on a simulated network and clock.
 import json
-import server/scenarios { checkpoint, send_sigterm, wait, write_bytes }
+import tasks
+import server/scenarios { checkpoint, close, send_sigterm, wait, write_bytes }
 
 fn with_server(scenario: fn()) {
   scenarios.run(main, settings: ["--listen", "127.0.0.1:8090"], scenario)
@@ -28,28 +29,93 @@ test "a paragraph returns at once, and the report ends the connection" with scen
   })
 }
 
-test "a bad request closes the document" with scenarios {
+test "links, marks, settlements and the report have their documented form" with scenarios {
+  fee = `{"kind":"term","name":"Fee","paragraph":2}`
+  with_server(() => {
+    expect send("a", paragraph("Pay the Fees")) == [
+      `{"type":"paragraph","paragraph":1,"pieces":[{"text":"Pay"},{"text":" the "},`
+        + `{"text":"Fees","note":{"pending":1}}]}`,
+    ]
+    expect send("a", paragraph("“Fee” means the Price")) == [
+      `{"type":"paragraph","paragraph":2,"pieces":[{"text":"“"},{"text":"Fee","note":{"defines":`
+        + fee
+        + `}},{"text":"” means the "},{"text":"Price","note":{"pending":2}}]}`,
+      `{"type":"settled","mark":1,"outcome":"link","paragraph":1,"piece":2,`
+        + `"pieces":[{"text":"Fees","note":{"link":`
+        + fee
+        + `}}]}`,
+    ]
+    expect send("a", close_request) == [
+      `{"type":"settled","mark":2,"outcome":"fault","paragraph":2,"piece":3,`
+        + `"pieces":[{"text":"Price","note":{"fault":{"kind":"term","name":"Price"}}}]}`,
+      `{"type":"report","paragraphs":2,"missing":[{"kind":"term","name":"Price",`
+        + `"paragraphs":[2]}],"repeated":[],"unused":[],"unusable":[]}`,
+    ]
+  })
+}
+
+fn leave_a_mark(connection: Str) {
+  expect send(connection, paragraph("the Fee"))[0].contains("pending")
+}
+
+const early_close: List<Text> = ["error", "settled", "report"]
+
+test "a bad request settles the marks and closes the document" with scenarios {
   line = each("hello\n", "\n", "\{\"type\":\"paragraph\"}\n", paragraph("a".repeat(256 << 10)))
   with_server(() => {
-    expect send("a", line + paragraph("ignored")).map(type_of) == ["error", "report"]
+    leave_a_mark("a")
+    expect send("a", line + paragraph("ignored")).map(type_of) == early_close
   })
 }
 
-test "a silent editor's document is closed" with scenarios {
+test "a silent editor's marks are settled" with scenarios {
   with_server(() => {
-    _ = send("a", paragraph("it is agreed"))
+    leave_a_mark("a")
     wait(61s)
-    expect send("a", "").map(type_of) == ["error", "report"]
+    expect send("a", "").map(type_of) == early_close
   })
 }
 
-test "a shutdown closes open documents without waiting for them" with scenarios {
+test "a shutdown settles the marks, even in the middle of a request" with scenarios {
+  (unfinished, limit_ms) = each(("", 1000), (`{"type":`, 4000))
   with_server(() => {
-    _ = send("a", paragraph("it is agreed"))
+    leave_a_mark("a")
+    _ = send("a", unfinished)
     since = checkpoint()
     send_sigterm()
     expect since.exit_codes() == [0]
-    expect checkpoint().at - since.at < 1000
-    expect send("a", "").map(type_of) == ["error", "report"]
+    expect checkpoint().at - since.at < limit_ms
+    expect send("a", "").map(type_of) == early_close
+  })
+}
+
+test "a request can be split anywhere" with scenarios {
+  request = paragraph("“Töö” means")
+  at = each(1, 29, request.size - 1)
+  with_server(() => {
+    expect write_bytes("a", request.bytes[..at], 1s).bytes().is_empty()
+    expect write_bytes("a", request.bytes[at..], 1s).bytes().contains(`"name":"Töö"`)
+  })
+}
+
+test "a dropped connection leaves nothing behind" with scenarios {
+  with_server(() => {
+    _ = send("a", paragraph("“Fee” means 5"))
+    close("a")
+    leave_a_mark("a")
+  })
+}
+
+test "editors that work at once don't see each other's terms" with scenarios {
+  with_server(() => {
+    reports = simulate(only: [], () => tasks.map_index(3, i => {
+      _ = send("editor-{i}", paragraph("“Fee{i}” means 5"))
+      send("editor-{i}", paragraph("the Fee0, Fee1, Fee2") + close_request).last() else ""
+    }))
+
+    for i, report in reports {
+      expect type_of(report) == "report"
+      for term in 0..3 { expect report.contains("Fee{term}") == (term != i) }
+    }
   })
 }

@@ -7,6 +7,8 @@ import ./document { Document }
 import ./protocol { Event, Problem, Request }
 
 const max_line_size = 256 << 10
+const max_document_size = 4 << 20  // all of its requests together, which is over a thousand pages
+const events_per_write = 256
 
 pub const options: listener.Options = listener.Options {
   shutdown_timeout: 4s,
@@ -31,24 +33,37 @@ pub fn handle_connection(edit connection: Connection) {
 }
 
 fn annotate_until_close(edit connection: Connection, edit contract: Document) {
+  var size = 0
   loop {
-    match read_request(edit connection) {
+    line = read_line(edit connection)
+    size += line.size
+    request = json.decode_strict<Request>(line) catch e {
+      fail Problem { message: "bad request: {e}" }
+    }
+
+    match request {
+      :paragraph(_) if size > max_document_size or contract.is_full() => fail Problem {
+        message: "the document is too large",
+      }
       :paragraph(draft) => send(edit connection, contract.add(draft))
       :close => return
     }
   }
 }
 
-fn read_request(edit connection: Connection) -> Request {
+fn read_line(edit connection: Connection) -> List<u8> {
   connection.mark_idle()  // A shutdown doesn't wait for a connection that is between requests.
-  line = connection.read_line(max_line_size) catch reason {
+  connection.read_line(max_line_size) catch reason {
     fail Problem { message: explain(reason) else fail reason }
   }
-
-  json.decode_strict<Request>(line) catch e { fail Problem { message: "bad request: {e}" } }
 }
 
-fn send(edit connection: Connection, events: [Event]) { connection.send(protocol.encode(events)) }
+// This keeps reading, since an editor may send its whole draft before it reads any reply.
+fn send(edit connection: Connection, events: [Event]) {
+  for batch in events.chunks(events_per_write) {
+    connection.send_while_reading(protocol.encode(batch), 2 * max_document_size)
+  }
+}
 
 // Returns none if nothing more can be sent.
 table explain(reason: EndReason) -> Str? {

@@ -33,12 +33,12 @@ pub fn is_capitalized(tokens: [Token], at: Int) -> Bool {
   tokens.get(at) is some(token) and token.has_capital()
 }
 
-// Writes tokens out again, with one space for each gap.
+// Writes tokens out again, with one space for each gap, and without soft hyphens.
 pub fn spell(tokens: [Token]) -> Text {
   var text = ""
   for at, token in tokens {
     if at > 0 and token.gap is not :nothing { text.push(' ') }
-    text.add(token.text)
+    text.add(token.text.replace("\u{ad}", ""))
   }
 
   text

@@ -1,32 +1,98 @@
 #!/usr/bin/env python3
 """Checks the built server for what a simulation can't show: real sockets, signals and sizes."""
+import itertools
 import json
 import os
 import socket
 import subprocess
 
 PORT = int(os.environ["PORT"])
+MAX_DOCUMENT_SIZE = 4 << 20
+CLOSE = b'{"type":"close"}\n'
+
+
+def request(text):
+    return json.dumps({"type": "paragraph", "text": text})
 
 
 def start_draft(paragraphs):
     """Sends every paragraph before it reads anything, as a simple editor would."""
     editor = socket.create_connection(("127.0.0.1", PORT), timeout=50)
-    lines = (json.dumps({"type": "paragraph", "text": text}) + "\n" for text in paragraphs)
-    editor.sendall("".join(lines).encode())
+    editor.sendall("".join(request(text) + "\n" for text in paragraphs).encode())
     return editor, map(json.loads, editor.makefile("rb"))
 
 
+def follow(events):
+    """Checks that each mark is settled once. Returns the texts, the errors and the report."""
+    texts, errors, marked = [], [], {}
+    for event in events:
+        text = "".join(piece["text"] for piece in event.get("pieces", []))
+        if event["type"] == "paragraph":
+            texts.append(text)
+            for piece in event["pieces"]:
+                if "pending" in piece.get("note", {}):
+                    marked[piece["note"]["pending"]] = piece["text"]
+        elif event["type"] == "settled":
+            assert marked.pop(event["mark"]) == text
+        elif event["type"] == "error":
+            errors.append(event["message"])
+    assert event["type"] == "report" and not marked
+    return texts, errors, event
+
+
+def annotate(paragraphs):
+    editor, events = start_draft(paragraphs)
+    editor.sendall(CLOSE)
+    return follow(events)
+
+
+def as_many_as_fit(paragraphs):
+    draft, size = [], 0
+    for text in paragraphs:
+        size += len(request(text))
+        if size > MAX_DOCUMENT_SIZE:
+            return draft
+        draft.append(text)
+
+
+def check_largest_contract():
+    clause = ("The Supplier shall deliver the Services described in clause 1 with reasonable "
+              "skill and care, and shall tell the Customer of any delay as soon as it can.")
+    opening = ['1. "Supplier" and "Service" mean this', "Annex A"]
+    draft = as_many_as_fit(itertools.chain(opening, itertools.repeat(clause)))
+    texts, errors, report = annotate(draft)
+    assert (texts, errors) == (draft, [])
+    assert [finding["name"] for finding in report["missing"]] == ["Customer"]
+
+    texts, errors, _ = annotate(draft + [clause])
+    assert (texts, errors) == (draft, ["the document is too large"])
+
+
+def check_drafts_that_would_fill_memory():
+    all_terms = itertools.chain(['"B" means'], itertools.repeat("B " * 130_000))
+    deep_numbers = (f"{n // 1000}.{n % 1000}" + ".1" * 28 for n in itertools.count())
+    for paragraphs in [all_terms, deep_numbers]:
+        assert annotate(as_many_as_fit(paragraphs))[1] == ["the document is too large"]
+
+
+def check_many_editors():
+    editors = [start_draft([f"the Fee{n}"]) for n in range(100)]
+    for n, (editor, events) in enumerate(editors):
+        editor.sendall(CLOSE)
+        assert follow(events)[2]["missing"][0]["name"] == f"Fee{n}"
+
+
 def check_input_that_ends_early():
-    editor, events = start_draft(["it is agreed"])
+    editor, events = start_draft(["the Fee"])
     editor.shutdown(socket.SHUT_WR)
-    assert [event["type"] for event in events] == ["paragraph", "error", "report"]
+    assert [event["type"] for event in events] == ["paragraph", "error", "settled", "report"]
 
 
 def check_shutdown(server):
-    _editor, events = start_draft(["it is agreed"])
+    _editor, events = start_draft(["the Fee"])
     assert next(events)["type"] == "paragraph"
     server.terminate()
-    assert [event["type"] for event in events] == ["error", "report"]
+    assert [event["type"] for event in events] == ["error", "settled", "report"]
     assert server.wait(10) == 0
 
 
@@ -35,6 +101,9 @@ def main():
     server = subprocess.Popen(command, stdout=subprocess.PIPE)
     try:
         assert server.stdout.readline().startswith(b"listening on ")
+        check_largest_contract()
+        check_drafts_that_would_fill_memory()
+        check_many_editors()
         check_input_that_ends_early()
         check_shutdown(server)
     finally:

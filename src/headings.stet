@@ -1,6 +1,7 @@
 // Reads the start of a paragraph, which may begin an annex, a clause or an item.
 import ./numbering { Numbering }
 import ./tokens { Token, is_capitalized, is_one_of }
+import ./vocabulary
 
 pub data Heading {
   annex: Text? = none,      // such as "Annex A"
@@ -18,7 +19,7 @@ pub table AnnexKind | singular: Str | plural: Str {
 
 pub const clause_words: [Str] = ["clause", "section", "article", "paragraph", "§"]
 
-const title_separators: [Str] = ["-", "–", "—", ":", "."]
+const title_separators: [Str] = ["-", "–", "—", ":"]
 
 pub fn read(tokens: [Token], position: Numbering) -> Heading {
   if annex_at(tokens, 0) is some(annex) and is_title_at(tokens, 2) {
@@ -84,8 +85,15 @@ fn read_decimal(tokens: [Token], position: Numbering) -> Heading? {
   if is_one_of(tokens, 1, ["."]) { return Heading { decimal, size: 2 } }
 
   // Without any dot it may be a quantity, as in "30 Business Days after …".
-  is_number = decimal.has('.') or position.is_next_main_clause(decimal) and is_title_at(tokens, 1)
+  is_number = decimal.has('.')
+    or position.is_next_main_clause(decimal)
+      and (is_title_at(tokens, 1) or starts_with_determiner(tokens[1..]))
   if is_number { Heading { decimal, size: 1 } } else { none }
+}
+
+// Tells "5 The Customer pays." from "5 Business Days are allowed."
+fn starts_with_determiner(tokens: [Token]) -> Bool {
+  is_capitalized(tokens, 0) and vocabulary.determiners.has(tokens[0].text.lower_ascii())
 }
 
 // Tells the heading "Annex A – Prices" from the sentence "Annex A sets out the prices."
@@ -96,5 +104,31 @@ fn is_title_at(tokens: [Token], at: Int) -> Bool {
     return bracketed_label_at(tokens, at) is none and closing == tokens.size - 1
   }
 
-  next.gap is :line_break or is_capitalized(tokens, at) or is_one_of(tokens, at, title_separators)
+  if next.gap is :line_break or is_one_of(tokens, at, title_separators) { return true }
+  if next.text == "." {
+    return at + 1 == tokens.size or is_capitalized(tokens, at + 1)
+  }
+
+  // A capital isn't enough, since a sentence can start "Schedule 1 Part B sets out".
+  is_sentence =
+    is_one_of(tokens, tokens.size - 1, [".", ";", ":"]) and title_size(tokens[at..]) == 0
+  next.has_capital() and not is_sentence
+}
+
+// A title is a first sentence or a first line with capitals on all but its minor words.
+pub fn title_size(tokens: [Token]) -> Size {
+  var has_words = false
+  for at, token in tokens {
+    if has_words and (token.ends_sentence() or token.gap is :line_break) { return at }
+    if token.kind is not :word { continue }
+
+    // "Pay the Fees" is a sentence, while "Scope of the Work" is a title.
+    if token.text is "a" | "an" | "the" and is_capitalized(tokens, at - 1) { return 0 }
+
+    is_minor = has_words and vocabulary.minor_words.has(token.text)
+    if not is_minor and not token.has_capital() { return 0 }
+    has_words = true
+  }
+
+  tokens.size
 }

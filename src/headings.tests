@@ -15,6 +15,7 @@ expect heading_of("Schedule IV\nto the contract").annex == "Schedule IV"
 expect heading_of(each("5. Payment", "5 Payment", "Clause 5: Payment", "§ 5 Payment")).decimal
   == "5"
 
+expect heading_of(each("5 The Customer pays.", "Section 5. The Customer pays.")).decimal == "5"
 expect heading_of("4.2 (a)(i) pay") == Heading { decimal: "4.2", labels: ["a", "i"], size: 7 }
 expect heading_of(each("(b) pay", "b) pay")).labels == ["b"]
 
@@ -24,6 +25,10 @@ test "an ordinary sentence starts nothing" {
     "Annex A sets out the prices.",
     "Annex A (Prices) applies.",
     "Clause 5 applies.",
+    "Schedule 1 Part B sets out the prices.",
+    "Clause 5 Payment applies.",
+    "Section 2.1. applies.",
+    "5 Business Days are allowed.",
     "Clause 5(a)",
     "30 Business Days later",
     "5 copies",

@@ -24,6 +24,8 @@ pub fn Token.is_all_capitals(self) -> Bool {
 
 pub fn Token.is_hyphen(self) -> Bool { @gap is :nothing and @text is "-" | "\u{2010}" | "\u{2011}" }
 
+pub fn Token.ends_sentence(self) -> Bool { @text is "." | "!" | "?" | ":" }
+
 // Returns true if there's a token at `at`, and it's one of `choices`, whatever its case.
 pub fn is_one_of(tokens: [Token], at: Int, choices: [Str]) -> Bool {
   tokens.get(at) is some(token) and choices.any(choice => token.text.equals_no_case_ascii(choice))

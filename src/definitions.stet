@@ -1,5 +1,6 @@
 // Finds the quoted names that a paragraph defines, as in `"Fee" means …` and
 // `Kask OÜ (the "Supplier")`.
+import ./phrases
 import ./tokens { Token, is_one_of }
 
 // The name is the tokens from `start` up to `end`, without its quotation marks.
@@ -16,6 +17,11 @@ const naming_words: [Str] = [
 // `tokens` are the paragraph's, after its number.
 pub fn find(tokens: [Token]) -> List<Definition> {
   var found = List<Definition>(), at = 0, open_brackets = 0
+  if unquoted_name_end(tokens) is some(end) {
+    found.push(Definition { start: 0, end, form: :full })
+    at = end
+  }
+
   while at < tokens.size {
     (names, end) = read_names(tokens, at)
     if names.is_empty() {
@@ -25,7 +31,7 @@ pub fn find(tokens: [Token]) -> List<Definition> {
       continue
     }
 
-    is_list_entry = at == 0 and is_one_of(tokens, end, [":", "-", "–", "—"])
+    is_list_entry = at == 0 and continues_list_entry(tokens[end..])
     naming: Form? = if is_being_named(tokens, at, open_brackets > 0) or is_list_entry {
       :full
     } else {
@@ -40,6 +46,21 @@ pub fn find(tokens: [Token]) -> List<Definition> {
   }
 
   found
+}
+
+// Some contracts put a term in bold and not in quotation marks, which leaves `Charges means …`.
+fn unquoted_name_end(tokens: [Token]) -> Int? {
+  end = try tokens.find_where(token => token.text == "means")
+  is_name = phrases.stems_of_term(tokens[..end]) is not none
+  if is_name and not is_one_of(tokens, end + 1, ["of", "are", "may", "shall"]) { end } else { none }
+}
+
+// Whether this can follow the name in a list of definitions, as in `"Fee": …` and
+// `"Affiliate", in relation to a Party, means …`.
+fn continues_list_entry(rest: [Token]) -> Bool {
+  is_one_of(rest, 0, [":", "-", "–", "—"])
+    or rest.first_where(token => token.ends_sentence() or token.text == "means") is some(found)
+      and not found.ends_sentence()
 }
 
 // Reads a list such as `"Fee", "Charge" or "Price"`. Returns where each name is, and where the list
@@ -113,7 +134,10 @@ fn has_any_at(tokens: [Token], start: Int, wordings: [Str]) -> Bool {
 // Looks at the words before a quotation, which tell `(the "Goods")` from `(marked "Fragile")`.
 fn is_being_named(tokens: [Token], at: Int, is_in_brackets: Bool) -> Bool {
   end = if is_one_of(tokens, at - 1, ["a", "an", "the"]) { at - 1 } else { at }
-  is_one_of(tokens, end - 1, ["hereinafter", "hereafter"])
+  is_one_of(tokens, end - 1, [
+    "hereinafter", "hereafter", "collectively", "individually", "together",
+  ])
+    or end < at and is_one_of(tokens, end - 1, ["each"])
     or has_any_at(tokens, end - 3, ["referred to as"])
     or has_any_at(tokens, end - 2, [
       "hereinafter called", "herein as", "collectively as", "individually as", "jointly as",

@@ -17,12 +17,18 @@ expect defined_in(`Kask OÜ (registry code 1, the "Supplier") and Tamm AS ("Cust
 
 expect defined_in(`(each a "Party" and together the "Parties")`) == "Party|Parties"
 expect defined_in(`Kask OÜ, hereinafter referred to as the "Supplier"`) == "Supplier"
+expect defined_in(`each a "Party" and together the "Parties"`) == "Party|Parties"
+expect defined_in(`"Affiliate", in relation to a Party, means its owner`) == "Affiliate"
+expect defined_in("Net Charges means the price") == "Net Charges"
+expect defined_in(each("This means war", "By means of it", "Electronic means may be used")) == ""
 expect defined_in(`a 5" disk (the "Disk")`) == "Disk"
 expect find(tokenize(`"Fee" has the meaning given below`))[0].form == :supporting
 
 test "other quotations define nothing" {
   text = each(
     `the "Fee" is due`,
+    `each "Fee" is due`,
+    `"Fee" is due. That means now`,
     `boxes (marked "Fragile")`,
     `marked "Fragile": boxes`,
     `"" means`,

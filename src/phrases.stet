@@ -138,7 +138,10 @@ fn role_of(tokens: [Token], at: Int, is_explained: Bool) -> Role {
   token = tokens[at]
   lower = token.text.lower_ascii()
   if token.text == "of" or token.kind is :number { return :bridge }
-  if token.kind is :possessive or vocabulary.everyday_words.has(lower) { return :neutral }
+
+  // "AS" and "IT" aren't the words "as" and "it".
+  spelling = if token.text.size > 1 and token.is_all_capitals() { token.text } else { lower[..] }
+  if token.kind is :possessive or vocabulary.everyday_words.has(spelling) { return :neutral }
 
   is_this_document = vocabulary.document_words.has(lower)
     or lower is "agreement" | "contract" and is_one_of(tokens, at - 1, ["this"])

@@ -39,6 +39,7 @@ expect missing_in("Purchase Orders bind Supplier and Customer")
 
 expect missing_in("Upon Change of Control 30 days run") == "Change of Control"
 expect missing_in("in Harju County Court in Tallinn, by Kask OÜ, on Monday 1 March") == ""
+expect missing_in("by Nordic Timber AS, in EUR, for IT Systems") == "IT Systems"
 expect missing_in("in this Agreement, this Annex and the Payment Schedule") == "Payment Schedule"
 
 expect term("Statements of Work") == term("The Statement of Work")

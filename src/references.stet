@@ -123,8 +123,7 @@ fn read_number(tokens: [Token], start: Int, edit number: Numbering) -> Int? {
   }
 
   while headings.bracketed_label_at(tokens, end) is some(label) {
-    // After a space, it starts a list in the sentence: "under clause 5 (a) pay, and (b) deliver".
-    if end > start and tokens[end].gap is not :nothing { break }
+    if end > start and starts_list_in_sentence(tokens, end) { break }
     if number.number().size > numbering.max_number_size { break }
     if end > start {
       number.start_subitem(label)
@@ -136,6 +135,14 @@ fn read_number(tokens: [Token], start: Int, edit number: Numbering) -> Int? {
   }
 
   if end > start { end } else { none }
+}
+
+// Tells the label in "under clause 5 (a) pay, and (b) deliver" from that in "clause 5 (a) above".
+fn starts_list_in_sentence(tokens: [Token], at: Int) -> Bool {
+  tokens[at].gap is not :nothing
+    and tokens.get(at + 3) is some(next)
+    and next.is_word_or_number()
+    and not is_one_of(tokens, at + 3, ["above", "below", "of", "and", "or", "applies", "shall"])
 }
 
 // After a singular keyword, a list only goes on with a number in the same form as the last, as in

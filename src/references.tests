@@ -18,6 +18,7 @@ expect names_in(each("clause 4.2", "Section 4.2.", "Sub-clause 4.2", "subsection
 expect names_in("clause 4(h)(i) applies") == "4(h)(i)"
 expect names_in("clause 4(a)(b)") == "4(a)(b)"
 expect names_in("clause 5 (a) pay") == "5"
+expect names_in(each("clause 5 (a).", "clause 5 (a) above")) == "5(a)"
 expect names_in("Article IV") == "IV"
 expect names_in("paragraph (b) below") == "7.1(b)"
 expect names_in("paragraph (ii) below") == "7.1(a)(ii)"

@@ -1,5 +1,5 @@
-// The English words that decide whether capitals mean a defined term. All are in lower case, except
-// for `name_words`.
+// The English words that decide whether capitals mean a defined term. They're in lower case, except
+// for abbreviations and `name_words`.
 
 // These are never part of a term, so "The Supplier" and "Each Party" can be linked at once.
 pub const determiners: Set<Text> = word_set("""
@@ -16,7 +16,7 @@ pub const everyday_words: Set<Text> = word_set("""
   only or our should their to under until upon whereas while with within without your
   january february march april may june july august september october november december
   monday tuesday wednesday thursday friday saturday sunday
-  english estonia estonian eu eur gbp tallinn tartu usd vat
+  english estonia estonian tallinn tartu EU EUR GBP USD VAT
   """)
 
 // These need no definition by themselves, as in "this Annex", though "Payment Schedule" does.

@@ -2,10 +2,12 @@
 import ./definitions { Form }
 import ./findings { Findings }
 import ./outline
-import ./pieces { Piece }
-import ./protocol { Draft, Event, LateLink, Outcome, Paragraph, Settlement }
+import ./pieces { Piece, joined }
+import ./protocol {
+  Draft, Event, LateLink, Outcome, Paragraph, Settlement, times_marked, times_settled,
+}
 import ./resolver { Resolver }
-import ./scanner { Found, Mention, Scanner }
+import ./scanner { Declaration, Mention, Scanner }
 import ./targets { Note, Target }
 import ./waitlist { Entry, Waitlist }
 
@@ -21,33 +23,86 @@ pub unique type Document {
   findings: Findings = Findings(),
 }
 
-pub fn Document.new() -> Document { Document {} }
+pub fn Document.new() -> Document {
+  claim every mark: Int { result.waitlist.owed(mark) == 0 }
+
+  Document {}
+}
 
 pub fn Document.is_full(self) -> Bool { @items + @findings.target_count() >= max_items }
 
-// Returns the annotated paragraph, followed by whatever it settles.
-pub fn Document.add(edit self, draft: Draft) -> List<Event> {
-  @paragraphs += 1
-  var pieces = List<Piece<Note>>(), settled = List<Event>()
-  for at, found in @scanner.scan(draft.text, draft.listing) {
-    pieces.push(Piece { text: found.text, note: @annotate(at, found, edit settled) })
+// Returns the annotated paragraph, and whatever it settles.
+pub fn Document.add(edit self, draft: Draft) -> (Paragraph, List<Event>) {
+  // Removing the annotations gives back the paragraph, before and after its marks are settled.
+  claim joined(result.0.pieces) == draft.text.bytes
+  claim has_texts_of_marks(@waitlist, result.0.pieces) and keeps_texts(@waitlist, result.1)
+  claim (old @waitlist.entries).is_prefix_of(@waitlist.entries)
+
+  // No mark is given out twice.
+  claim every mark: Int {
+    times_marked(result.0.pieces, mark)
+      <= if old @waitlist.entries.size <= mark < @waitlist.entries.size { 1 } else { 0 }
   }
 
-  [:paragraph(Paragraph { paragraph: @paragraphs, pieces })] + settled
+  // A mark is owed a settlement from when it's given out until it gets one, and gets no other.
+  claim every mark: Int {
+    @waitlist.owed(mark) + times_settled(result.1, mark)
+      == (old @waitlist).owed(mark) + times_marked(result.0.pieces, mark)
+  }
+
+  @paragraphs += 1
+  scanned = @scanner.scan(draft.text, draft.listing)
+  var pieces = List<Piece<Note>>(), settled = List<Event>()
+  for at, found in scanned {
+    invariant joined(pieces) == joined(scanned[..at])
+    invariant has_texts_of_marks(@waitlist, pieces) and keeps_texts(@waitlist, settled)
+    invariant (old @waitlist.entries).is_prefix_of(@waitlist.entries)
+    invariant every mark: Int {
+      times_marked(pieces, mark)
+        <= if old @waitlist.entries.size <= mark < @waitlist.entries.size { 1 } else { 0 }
+    }
+
+    invariant every mark: Int {
+      @waitlist.owed(mark) + times_settled(settled, mark)
+        == (old @waitlist).owed(mark) + times_marked(pieces, mark)
+    }
+
+    note = match found.note {
+      none => none
+      some(:mention(mention)) => @link_or_wait(at, found.text, mention)
+      some(:declaration(declaration)) => @declare(declaration, edit settled)
+    }
+
+    pieces.push(Piece { text: found.text, note })
+  }
+
+  (Paragraph { paragraph: @paragraphs, pieces }, settled)
 }
 
 // Settles all that's left, and ends with the report.
 pub fn Document.close(take self) -> List<Event> {
+  claim every mark: Int { times_settled(result, mark) == (old @waitlist).owed(mark) }
+  claim keeps_texts(old @waitlist, result)
+  claim result.last() is some(:report(_))
+
   var events = List<Event>()
-  for mark in 0..@waitlist.entries.size { @settle(mark, edit events) }
+  for next in 0..@waitlist.entries.size {
+    invariant only_settles(old @waitlist, [], @waitlist, events)
+    invariant every done in 0..next { not @waitlist.is_open[done] }
+
+    @settle(next, edit events)
+  }
+
   events.push(:report(@findings.report(@paragraphs)))
   events
 }
 
-fn Document.annotate(edit self, at: Int, piece: Piece<Found>, edit settled: List<Event>) -> Note? {
+fn Document.declare(edit self, declaration: Declaration, edit settled: List<Event>) -> Note? {
+  claim only_settles(old @waitlist, old settled, @waitlist, settled)
+  claim result is none | some(:defines(_))
+
   var ready = List<Int>()
-  target = match try piece.note {
-    :mention(mention) => return @link_or_wait(at, piece.text, mention)
+  target = match declaration {
     :unusable(name) => {
       @findings.add_unusable(name, @resolver.glossary.annex, @paragraphs)
       return none
@@ -78,7 +133,7 @@ fn Document.link_or_wait(edit self, piece: Int, text: Str, mention: Mention) -> 
   if is_marked { :pending(mark) } else { none }
 }
 
-// This and the next two add to `ready` the marks that were waiting for the new target.
+// This and the next three add to `ready` the marks that were waiting for the new target.
 fn Document.define_term(
   edit self,
   name: Str,
@@ -122,11 +177,20 @@ fn Document.start_clauses(edit self, numbers: [Text], form: Form, edit ready: Li
 }
 
 fn Document.settle_each(edit self, marks: [Int], edit events: List<Event>) {
-  for mark in marks { @settle(mark, edit events) }
+  claim only_settles(old @waitlist, old events, @waitlist, events)
+
+  for mark in marks {
+    invariant only_settles(old @waitlist, old events, @waitlist, events)
+
+    @settle(mark, edit events)
+  }
 }
 
 // Does nothing if the entry has been settled already.
 fn Document.settle(edit self, mark: Int, edit events: List<Event>) {
+  claim only_settles(old @waitlist, old events, @waitlist, events)
+  claim @waitlist.is_open == (old @waitlist.is_open).with_item_at(mark, false)
+
   if not @waitlist.close(mark) { return }
 
   Entry { paragraph, piece, annex, text, mention, is_marked } = @waitlist.entries[mark]
@@ -151,4 +215,34 @@ fn Document.settle(edit self, mark: Int, edit events: List<Event>) {
 // A phrase may have several terms, and is a fault if any of them is missing.
 fn outcome_of(pieces: [Piece<Note>]) -> Outcome {
   if pieces.any(piece => piece.note is some(:fault(_))) { :fault } else { :link }
+}
+
+// Between the two states, the marks that stopped being owed are just those that got a settlement.
+spec fn only_settles(
+  before: Waitlist,
+  sent_before: [Event],
+  after: Waitlist,
+  sent: [Event],
+) -> Bool {
+  after.entries == before.entries
+    and (keeps_texts(after, sent) or not keeps_texts(before, sent_before))
+    and every mark: Int {
+      after.owed(mark) + times_settled(sent, mark)
+        == before.owed(mark) + times_settled(sent_before, mark)
+    }
+}
+
+spec fn has_texts_of_marks(waiting: Waitlist, pieces: [Piece<Note>]) -> Bool {
+  every piece in pieces {
+    if piece.note is some(:pending(mark)) { waiting.has_text(mark, piece.text.bytes) }
+  }
+}
+
+// Each settlement has just the text that its mark stood for.
+spec fn keeps_texts(waiting: Waitlist, events: [Event]) -> Bool {
+  every event in events {
+    if event is :settled(settlement) {
+      waiting.has_text(settlement.mark, joined(settlement.pieces))
+    }
+  }
 }

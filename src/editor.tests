@@ -93,7 +93,10 @@ fn text_of(pieces: [Piece<Note>]) -> Text { pieces.map(piece => piece.text).join
 // Returns the editor while the document is still open, and after it has closed.
 pub fn stream(texts: [Str]) -> (Editor, Editor) {
   var contract = Document(), open = Editor {}
-  for text in texts { open.apply(contract.add(Draft { text })) }
+  for text in texts {
+    (paragraph, settled) = contract.add(Draft { text })
+    open.apply([:paragraph(paragraph)] + settled)
+  }
 
   var closed = copy open
   closed.apply(contract.close())

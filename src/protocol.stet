@@ -55,3 +55,12 @@ pub fn encode(events: [Event]) -> Text {
   for event in events { lines.add("{json.encode(event)}\n") }
   lines
 }
+
+// How many of these pieces have this pending mark.
+pub spec fn times_marked(pieces: [Piece<Note>], mark: Int) -> Int {
+  pieces.count(piece => piece.note is some(:pending(found)) and found == mark)
+}
+
+pub spec fn times_settled(events: [Event], mark: Int) -> Int {
+  events.count(event => event is :settled(settlement) and settlement.mark == mark)
+}

@@ -12,12 +12,13 @@ import ./tokens { Token, spell, tokenize }
 // Matching a phrase takes time in proportion to the square of this.
 const max_term_words = 16
 
-pub type Found =
+pub type Found = declaration(Declaration) | mention(Mention)
+
+pub type Declaration =
   | annex(name: Text)
   | clauses(numbers: List<Text>, form: Form)  // "4.2 (a)" starts both 4.2 and 4.2(a)
   | definition(name: Text, stems: List<Text>, form: Form)
   | unusable(name: Text)  // a definition whose uses couldn't be recognized
-  | mention(Mention)
 
 pub type Mention = phrase(Phrase) | reference(Reference)
 
@@ -44,13 +45,13 @@ fn Scanner.find_spans(edit self, text: Str, is_listing: Bool) -> List<Span<Found
   last = tokens.last() else return []
   heading = if is_listing { Heading {} } else { headings.read(tokens, @position) }
   var reading = Reading { text, tokens, explained: capitals.explained(tokens, heading) }
-  if @follow(heading) is some(found) { reading.add(0, heading.size, found) }
+  if @follow(heading) is some(started) { reading.add(0, heading.size, :declaration(started)) }
   @follows_colon = last.text == ":"
 
   for definition in definitions.find(tokens[heading.size..]) {
     (start, end) = (heading.size + definition.start, heading.size + definition.end)
     reading.add_mentions_before(start, @position)
-    reading.add(start, end, defined(tokens[start..end], definition.form))
+    reading.add(start, end, :declaration(defined(tokens[start..end], definition.form)))
   }
 
   reading.add_mentions_before(tokens.size, @position)
@@ -58,7 +59,7 @@ fn Scanner.find_spans(edit self, text: Str, is_listing: Bool) -> List<Span<Found
 }
 
 // Moves to the annex or the clause that a heading starts.
-fn Scanner.follow(edit self, heading: Heading) -> Found? {
+fn Scanner.follow(edit self, heading: Heading) -> Declaration? {
   if heading.annex is some(name) {
     self = Scanner()
     return :annex(name)
@@ -88,7 +89,7 @@ fn Scanner.follow(edit self, heading: Heading) -> Found? {
   :clauses(numbers, if @has_unnumbered_text { :supporting } else { :full })
 }
 
-fn defined(name: [Token], form: Form) -> Found {
+fn defined(name: [Token], form: Form) -> Declaration {
   stems = phrases.stems_of_term(name) else return :unusable(spell(name))
   if stems.size > max_term_words or has_citation(name) { return :unusable(spell(name)) }
   :definition(spell(name), stems, form)

@@ -7,11 +7,11 @@ fn scanned(paragraphs: [Str], is_listing: Bool = false) -> Text {
 
 fn show(piece: Piece<Found>) -> Text {
   match piece.note else return piece.text {
-    :annex(name) => "[start {name}]"
-    :clauses(numbers, :full) => "[start {numbers.join(" ")}]"
-    :clauses(numbers, :supporting) => "[loose {numbers.join(" ")}]"
-    :definition(name, _, _) => "[define {name}]"
-    :unusable(name) => "[unusable {name}]"
+    :declaration(:annex(name)) => "[start {name}]"
+    :declaration(:clauses(numbers, :full)) => "[start {numbers.join(" ")}]"
+    :declaration(:clauses(numbers, :supporting)) => "[loose {numbers.join(" ")}]"
+    :declaration(:definition(name, _, _)) => "[define {name}]"
+    :declaration(:unusable(name)) => "[unusable {name}]"
     :mention(:phrase(_)) => "[{piece.text}]"
     :mention(:reference(reference)) => "[see {reference.name()}]"
   }

@@ -20,6 +20,8 @@ pub const options: listener.Options = listener.Options {
 // However the draft ends, its document is closed, so an editor that's still listening is never left
 // with a pending mark.
 pub fn handle_connection(edit connection: Connection) {
+  claim if succeeds { Document.close called }
+
   var contract = Document(), last_events = List<Event>()
   annotate_until_close(edit connection, edit contract) catch Problem(problem) {
     last_events.push(:error(problem))
@@ -45,7 +47,10 @@ fn annotate_until_close(edit connection: Connection, edit contract: Document) {
       :paragraph(_) if size > max_document_size or contract.is_full() => fail Problem {
         message: "the document is too large",
       }
-      :paragraph(draft) => send(edit connection, contract.add(draft))
+      :paragraph(draft) => {
+        (paragraph, settled) = contract.add(draft)
+        send(edit connection, [:paragraph(paragraph)] + settled)
+      }
       :close => return
     }
   }

@@ -27,6 +27,19 @@ pub type Waitlist {
 
 pub fn Waitlist.new() -> Waitlist { Waitlist {} }
 
+// 1 if the editor is waiting for this mark to be settled, and otherwise 0.
+pub spec fn Waitlist.owed(self, mark: Int) -> Int {
+  if @is_open.get(mark) == true and @entries.get(mark) is some(entry) and entry.is_marked {
+    1
+  } else {
+    0
+  }
+}
+
+pub spec fn Waitlist.has_text(self, mark: Int, text: [u8]) -> Bool {
+  0 <= mark < @entries.size and @entries[mark].text.bytes == text
+}
+
 pub fn Waitlist.add(edit self, take entry: Entry) -> Int {
   claim result == old @entries.size
   claim @entries == old @entries + [old entry] and @is_open == old @is_open + [true]

@@ -8,7 +8,7 @@ import ./protocol {
 }
 import ./resolver { Resolver }
 import ./scanner { Declaration, Mention, Scanner }
-import ./targets { Note, Target }
+import ./targets { Note, Target, is_in_scope }
 import ./waitlist { Entry, Waitlist }
 
 // A quota on memory, which a real contract of the largest size doesn't reach.
@@ -22,6 +22,12 @@ pub unique type Document {
   waitlist: Waitlist = Waitlist(),
   findings: Findings = Findings(),
 }
+  // Only the current part's phrases are waiting, so none can be matched with another part's terms.
+  claim every mark, entry in @waitlist.entries {
+    if @waitlist.is_open_phrase(mark) {
+      mark >= @waitlist.part_start and entry.annex == @resolver.glossary.annex
+    }
+  }
 
 pub fn Document.new() -> Document {
   claim every mark: Int { result.waitlist.owed(mark) == 0 }
@@ -35,7 +41,7 @@ pub fn Document.is_full(self) -> Bool { @items + @findings.target_count() >= max
 pub fn Document.add(edit self, draft: Draft) -> (Paragraph, List<Event>) {
   // Removing the annotations gives back the paragraph, before and after its marks are settled.
   claim joined(result.0.pieces) == draft.text.bytes
-  claim has_texts_of_marks(@waitlist, result.0.pieces) and keeps_texts(@waitlist, result.1)
+  claim has_texts_of_marks(@waitlist, result.0.pieces) and fit_their_marks(@waitlist, result.1)
   claim (old @waitlist.entries).is_prefix_of(@waitlist.entries)
 
   // No mark is given out twice.
@@ -55,7 +61,7 @@ pub fn Document.add(edit self, draft: Draft) -> (Paragraph, List<Event>) {
   var pieces = List<Piece<Note>>(), settled = List<Event>()
   for at, found in scanned {
     invariant joined(pieces) == joined(scanned[..at])
-    invariant has_texts_of_marks(@waitlist, pieces) and keeps_texts(@waitlist, settled)
+    invariant has_texts_of_marks(@waitlist, pieces) and fit_their_marks(@waitlist, settled)
     invariant (old @waitlist.entries).is_prefix_of(@waitlist.entries)
     invariant every mark: Int {
       times_marked(pieces, mark)
@@ -82,7 +88,7 @@ pub fn Document.add(edit self, draft: Draft) -> (Paragraph, List<Event>) {
 // Settles all that's left, and ends with the report.
 pub fn Document.close(take self) -> List<Event> {
   claim every mark: Int { times_settled(result, mark) == (old @waitlist).owed(mark) }
-  claim keeps_texts(old @waitlist, result)
+  claim fit_their_marks(old @waitlist, result)
   claim result.last() is some(:report(_))
 
   var events = List<Event>()
@@ -111,7 +117,7 @@ fn Document.declare(edit self, declaration: Declaration, edit settled: List<Even
     :clauses(numbers, form) => @start_clauses(numbers, form, edit ready)
     :annex(name) => {
       // This has to come first, while the ending part's definitions still apply.
-      @settle_each(@waitlist.end_part(), edit settled)
+      @settle_each(@waitlist.due_at_end_of_part(), edit settled)
       @start_annex(name, edit ready)
     }
   }
@@ -121,6 +127,8 @@ fn Document.declare(edit self, declaration: Declaration, edit settled: List<Even
 }
 
 fn Document.link_or_wait(edit self, piece: Int, text: Str, mention: Mention) -> Note? {
+  claim is_in_scope(result, @resolver.glossary.annex)
+
   annex = @resolver.glossary.annex
   if @resolver.find_certain(mention) is some(target) {
     @findings.add_note(:link(target), annex, @paragraphs)
@@ -148,6 +156,9 @@ fn Document.define_term(
 }
 
 fn Document.start_annex(edit self, name: Str, edit ready: List<Int>) -> Target {
+  proved require every mark in 0..@waitlist.entries.size { not @waitlist.is_open_phrase(mark) }
+
+  @waitlist.start_part()
   @resolver.glossary.start_annex(name)
   target = @resolver.outline.start_annex(name, @paragraphs)
   @findings.add_declaration(target, name, :full, @paragraphs)
@@ -178,8 +189,15 @@ fn Document.start_clauses(edit self, numbers: [Text], form: Form, edit ready: Li
 
 fn Document.settle_each(edit self, marks: [Int], edit events: List<Event>) {
   claim only_settles(old @waitlist, old events, @waitlist, events)
+  claim every mark, is_open in @waitlist.is_open {
+    is_open == ((old @waitlist.is_open)[mark] and not marks.has(mark))
+  }
 
-  for mark in marks {
+  for at, mark in marks {
+    invariant every other, is_open in @waitlist.is_open {
+      is_open == ((old @waitlist.is_open).get(other) == true and not marks[..at].has(other))
+    }
+
     invariant only_settles(old @waitlist, old events, @waitlist, events)
 
     @settle(mark, edit events)
@@ -225,7 +243,7 @@ spec fn only_settles(
   sent: [Event],
 ) -> Bool {
   after.entries == before.entries
-    and (keeps_texts(after, sent) or not keeps_texts(before, sent_before))
+    and (fit_their_marks(after, sent) or not fit_their_marks(before, sent_before))
     and every mark: Int {
       after.owed(mark) + times_settled(sent, mark)
         == before.owed(mark) + times_settled(sent_before, mark)
@@ -238,11 +256,14 @@ spec fn has_texts_of_marks(waiting: Waitlist, pieces: [Piece<Note>]) -> Bool {
   }
 }
 
-// Each settlement has just the text that its mark stood for.
-spec fn keeps_texts(waiting: Waitlist, events: [Event]) -> Bool {
+// Each settlement has just the text that its mark stood for, and only terms that apply there.
+spec fn fit_their_marks(waiting: Waitlist, events: [Event]) -> Bool {
   every event in events {
     if event is :settled(settlement) {
       waiting.has_text(settlement.mark, joined(settlement.pieces))
+        and every piece in settlement.pieces {
+          is_in_scope(piece.note, waiting.entries[settlement.mark].annex)
+        }
     }
   }
 }

@@ -7,6 +7,8 @@ pub type Outline {
   own: Map<Text, Target> = Map(),         // the current part's clauses
   named: Map<Reference, Target> = Map(),  // by the references that mean the same in every part
 }
+  claim every _, target in @own { target.kind is not :term }
+  claim every _, target in @named { target.kind is not :term }
 
 pub fn Outline.new() -> Outline { Outline {} }
 

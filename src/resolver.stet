@@ -6,7 +6,7 @@ import ./phrases { Phrase, Run }
 import ./pieces { Piece, Span, joined }
 import ./references { Reference }
 import ./scanner { Mention }
-import ./targets { Fault, Note, Target }
+import ./targets { Fault, Note, Target, is_in_scope }
 
 pub data Resolver { glossary: Glossary = Glossary(), outline: Outline = Outline() }
 
@@ -24,6 +24,7 @@ pub fn Resolver.find_certain(self, mention: Mention) -> read Target? {
 pub fn Resolver.resolve(self, text: Str, mention: Mention) -> List<Piece<Note>> {
   claim joined(result) == text.bytes
   claim every piece in result { piece.note is none | some(:link(_) | :fault(_)) }
+  claim every piece in result { is_in_scope(piece.note, @glossary.annex) }
 
   match mention {
     :phrase(phrase) => pieces.cut(text, @term_spans(text, phrase))
@@ -41,6 +42,7 @@ fn Resolver.reference_note(self, reference: Reference) -> Note {
 
 fn Resolver.term_spans(self, text: Str, phrase: Phrase) -> List<Span<Note>> {
   claim every span in result { span.note is :link(_) | :fault(_) }
+  claim every span in result { is_in_scope(span.note, @glossary.annex) }
 
   cover = @glossary.cover(phrase.stems)
   var spans = List<Span<Note>>()

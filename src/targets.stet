@@ -14,3 +14,10 @@ pub type Note =
   | pending(Int)  // the number of a mark, which a later message settles
   | fault(Fault)
   | defines(Target)  // If this repeats something, the target is the first one.
+
+// A note in this part doesn't link to a term of some other annex.
+pub spec fn is_in_scope(note: Note?, annex: Text?) -> Bool {
+  if note is some(:link(target)) and target.kind is :term {
+    target.annex is none or target.annex == annex
+  }
+}

@@ -21,9 +21,9 @@ pub type Waitlist {
   pub readonly entries: List<Entry> = [],
   pub readonly is_open: List<Bool> = [],
   awaiting: Map<Awaited, List<Int>> = Map(),
-  part_start: Size = 0,  // the current part's first entry
+  pub readonly part_start: Size = 0,  // the current part's first entry
 }
-  claim @is_open.size == @entries.size
+  claim @is_open.size == @entries.size and @part_start <= @entries.size
 
 pub fn Waitlist.new() -> Waitlist { Waitlist {} }
 
@@ -34,6 +34,10 @@ pub spec fn Waitlist.owed(self, mark: Int) -> Int {
   } else {
     0
   }
+}
+
+pub spec fn Waitlist.is_open_phrase(self, mark: Int) -> Bool {
+  @is_open.get(mark) == true and @entries.get(mark) is some(entry) and entry.mention is :phrase(_)
 }
 
 pub spec fn Waitlist.has_text(self, mark: Int, text: [u8]) -> Bool {
@@ -64,15 +68,24 @@ pub fn Waitlist.take_awaiting(edit self, arrival: Awaited) -> List<Int> {
   @awaiting.swap_remove(arrival) else []
 }
 
-// Returns the ending part's entries, apart from those that a later annex could still satisfy.
-pub fn Waitlist.end_part(edit self) -> List<Int> {
+// Returns the current part's entries, apart from those that a later annex could still satisfy.
+pub fn Waitlist.due_at_end_of_part(self) -> List<Int> {
+  claim every mark in @part_start..@entries.size {
+    if @is_open_phrase(mark) { result.has(mark) }
+  }
+
   var marks = List<Int>()
   for mark in @part_start..@entries.size {
+    invariant every done in @part_start..mark {
+      if @is_open_phrase(done) { marks.has(done) }
+    }
+
     if @entries[mark].mention is not :reference(:annex(_) | :clause(_, :annex(_))) {
       marks.push(mark)
     }
   }
 
-  @part_start = @entries.size
   marks
 }
+
+pub fn Waitlist.start_part(edit self) { @part_start = @entries.size }

@@ -62,11 +62,6 @@ pub fn Document.add(edit self, draft: Draft) -> (Paragraph, List<Event>) {
   for at, found in scanned {
     invariant joined(pieces) == joined(scanned[..at])
     invariant has_texts_of_marks(@waitlist, pieces) and fit_their_marks(@waitlist, settled)
-    invariant (old @waitlist.entries).is_prefix_of(@waitlist.entries)
-    invariant every mark: Int {
-      times_marked(pieces, mark)
-        <= if old @waitlist.entries.size <= mark < @waitlist.entries.size { 1 } else { 0 }
-    }
 
     invariant every mark: Int {
       @waitlist.owed(mark) + times_settled(settled, mark)
@@ -193,15 +188,7 @@ fn Document.settle_each(edit self, marks: [Int], edit events: List<Event>) {
     is_open == ((old @waitlist.is_open)[mark] and not marks.has(mark))
   }
 
-  for at, mark in marks {
-    invariant every other, is_open in @waitlist.is_open {
-      is_open == ((old @waitlist.is_open).get(other) == true and not marks[..at].has(other))
-    }
-
-    invariant only_settles(old @waitlist, old events, @waitlist, events)
-
-    @settle(mark, edit events)
-  }
+  for mark in marks { @settle(mark, edit events) }
 }
 
 // Does nothing if the entry has been settled already.

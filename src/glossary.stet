@@ -54,11 +54,6 @@ pub fn Glossary.cover(self, stems: [Text]) -> List<Run?> {
 
   var cover: List<Run?> = List.filled(stems.size, none)
   for size in reverse 1..min(@longest, stems.size) + 1 {
-    invariant @is_cover(stems, cover) and has_none_shorter(cover, size)
-    invariant every done in size..=stems.size {
-      @has_tried(stems, cover, done, stems.size - done + 1)
-    }
-
     for start in 0..stems.size - size + 1 {
       invariant @is_cover(stems, cover) and has_none_shorter(cover, size)
       invariant every done in size + 1..=stems.size {

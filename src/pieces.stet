@@ -18,7 +18,6 @@ pub fn cut<T>(text: Str, take spans: List<Span<T>>) -> List<Piece<T>> {
   var pieces = List<Piece<T>>(), done = 0
   for span in take spans {
     invariant 0 <= done <= text.size and joined(pieces) == text.bytes[..done]
-    invariant has_only_notes_of(pieces, old spans)
 
     Span { start, end, note } = take span
     if done != start { pieces.push(Piece { text: text[done..start], note: none }) }

@@ -76,10 +76,6 @@ pub fn Waitlist.due_at_end_of_part(self) -> List<Int> {
 
   var marks = List<Int>()
   for mark in @part_start..@entries.size {
-    invariant every done in @part_start..mark {
-      if @is_open_phrase(done) { marks.has(done) }
-    }
-
     if @entries[mark].mention is not :reference(:annex(_) | :clause(_, :annex(_))) {
       marks.push(mark)
     }

@@ -243,13 +243,15 @@ spec fn has_texts_of_marks(waiting: Waitlist, pieces: [Piece<Note>]) -> Bool {
   }
 }
 
-// Each settlement has just the text that its mark stood for, and only terms that apply there.
+// Each settlement has just the text that its mark stood for, no further marks, and only terms that
+// apply there.
 spec fn fit_their_marks(waiting: Waitlist, events: [Event]) -> Bool {
   every event in events {
     if event is :settled(settlement) {
       waiting.has_text(settlement.mark, joined(settlement.pieces))
         and every piece in settlement.pieces {
-          is_in_scope(piece.note, waiting.entries[settlement.mark].annex)
+          piece.note is not some(:pending(_))
+            and is_in_scope(piece.note, waiting.entries[settlement.mark].annex)
         }
     }
   }

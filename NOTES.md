@@ -15,3 +15,16 @@
 5. A link is never taken back: a use gets the same link whether its target comes before or after it.
 6. The final list names every missing, repeated and unused definition, and no others.
 7. Nobody else's draft affects mine.
+
+## Other rules
+
+- Terms are case-sensitive, so "SUPPLIER" isn't a use of "Supplier". A hyphen matches a space, and a leading "The" or "Each" isn't part of a term.
+- A term's length is its number of words. Of two overlapping terms of one length, the earlier wins. A longer term from the body beats an annex's shorter one.
+- Uses of a repeated term, clause or annex link to the first. Two annexes with the same name keep separate definitions.
+- These aren't repeats: an annex's definition of a term from the body, `"Fee" has the meaning given in …`, `"Fee" includes …`, a singular and its plural in one paragraph, and a list that starts again after an unnumbered paragraph.
+- Any linked mention counts as a use, even in a title or in the term's own definition.
+- In an annex, "clause 2" is the annex's own if it has one, and otherwise the body's. "Of this Annex" and "of this Agreement" choose one or the other.
+- Clause 4 exists once 4.1 does. Only the two ends of a range of clauses are checked.
+- A paragraph that starts with a number such as "1.5" starts that clause. A number with no dot does so only if it's the next main clause.
+- A mark is settled at the latest when the body or its annex ends. One that names an annex waits until the document closes.
+- Months, weekdays, a few everyday names, and names with a word such as OÜ, Ltd, Act or Court need no definition (src/vocabulary.stet). Other proper names are reported as missing terms.

@@ -1,3 +1,78 @@
 # Contract Terms Kept Straight
 
-A TCP server that annotates a streaming contract's defined terms and clause references.
+A TCP server that annotates a contract's defined terms and clause references as an editor streams it in. Each paragraph returns at once, with links and pending marks. The marks are settled as their targets arrive, and a final report lists what's missing, repeated and unused.
+
+    stet build
+    tmp/main --listen 127.0.0.1:9000
+
+It saves nothing, and has no sign-in or TLS, so keep it on a private network.
+
+## An example
+
+In bash, with the server running:
+
+```bash
+exec 3<>/dev/tcp/127.0.0.1/9000
+cat >&3 <<'END'
+{"type":"paragraph","text":"The Fees are due under clause 9."}
+{"type":"paragraph","text":"“Fee” means 100 euros."}
+{"type":"close"}
+END
+cat <&3
+```
+
+```json
+{"type":"paragraph","paragraph":1,"pieces":[{"text":"The "},{"text":"Fees","note":{"pending":0}},{"text":" are due under "},{"text":"clause 9","note":{"pending":1}},{"text":"."}]}
+{"type":"paragraph","paragraph":2,"pieces":[{"text":"“"},{"text":"Fee","note":{"defines":{"kind":"term","name":"Fee","paragraph":2}}},{"text":"” means 100 euros."}]}
+{"type":"settled","mark":0,"outcome":"link","paragraph":1,"piece":1,"pieces":[{"text":"Fees","note":{"link":{"kind":"term","name":"Fee","paragraph":2}}}]}
+{"type":"settled","mark":1,"outcome":"fault","paragraph":1,"piece":3,"pieces":[{"text":"clause 9","note":{"fault":{"kind":"clause","name":"9"}}}]}
+{"type":"report","paragraphs":2,"missing":[{"kind":"clause","name":"9","paragraphs":[1]}],"repeated":[],"unused":[],"unusable":[]}
+```
+
+## The protocol
+
+A connection carries one document, and each message is one line of JSON. The editor may send ahead without waiting for replies.
+
+| The editor sends | |
+|-|-|
+| `{"type":"paragraph","text":"…"}` | The next paragraph. Add `"listing":true` to a line of a table of contents or a list of annexes, so that it doesn't start a clause or an annex. |
+| `{"type":"close"}` | The end of the document. |
+
+| The server sends | |
+|-|-|
+| `paragraph` | The paragraph's number, from 1, and its `pieces`, whose texts add up to it exactly. |
+| `settled` | A `mark` and its `outcome`, which is `link` or `fault`. Its `pieces` take the place of the marked one, which is at `paragraph` and `piece`, counting from 0 in the paragraph as it was first returned. A mark such as "Supplier and Customer" may hold several terms, and is a fault if any is missing. |
+| `late_link` | The same without a mark, for a plain piece that turned out to use a term. |
+| `error` | A `message` that says why the document is closing early: a bad request, a limit, the end of the input or a shutdown. The remaining settlements and the report still follow, though a shutdown only waits 4 seconds for the editor to read them. |
+| `report` | The last message. It lists the terms, clauses and annexes that are `missing` or `repeated`, and the terms that are `unused` or `unusable`. Each has a `kind`, a `name`, its `paragraphs` and, outside the body, the `annex` that they're in. |
+
+A piece may have a `note`, which is a `link` to a target, a `pending` mark's number, a `fault`, or the target that it `defines`. A target has a `kind` (`term`, `clause` or `annex`), a `name`, a `paragraph` and, if it's inside one, an `annex`.
+
+A request may have 256 KiB, and a document's requests 4 MiB in all. A document is also full once it holds 250,000 targets and words that had to wait. It's closed after a minute of silence.
+
+## What it recognizes
+
+- **Numbering:** `4.`, `4.2.1` and `Article IV`, with lists nested under them: `(a)`, `(i)`, `(A)`, `(1)`.
+- **Annexes:** a heading such as `Annex A – Prices`, `Schedule 2`, `Appendix IV` or `Exhibit B`. Each runs until the next, and has its own numbering.
+- **Definitions:** `"Fee" means …`, `Kask OÜ (the „Supplier“)`, `hereinafter the "Customer"` and the like.
+- **Terms:** up to 16 capitalized words, which may be joined as in `Statement of Work`, `Sub-processor` or `Tier 1 Support`. Their plurals and possessives are uses too. Any other definition, such as one in lower case, is reported as `unusable`.
+- **References:** `clause 4.2(a)`, `Sections 1 to 3`, `paragraph (b)`, `clause 2 of Annex A`, `Annexes A and B`. Those into other documents, such as `section 5 of the Companies Act`, are left alone.
+
+A mention is linked at once if nothing that comes later could change the link. So inside an annex, a term from the body stays pending until the annex ends, since the annex might yet define it again.
+
+Capitals prove nothing at the start of a sentence, in a title or in a passage in capitals. Words there get no mark and are never faults by themselves, but they're linked if they are terms.
+
+## What's proved, and what's tested
+
+Proved, of the messages that are built for any document:
+
+- No mark is given out twice, each has had exactly one settlement by the time of the report, and nothing else is settled. A settlement holds no further marks.
+- A paragraph's pieces add up to its exact text, and a settlement's to the text of its mark.
+- Among a phrase's words, the terms that are chosen are defined and don't overlap, and a term only loses to an overlapping one with at least as many words.
+- A mention outside an annex is never resolved to that annex's term, either at once or when its mark is settled. A lookup takes the annex's own definition before the body's.
+
+Only tested:
+
+- Reading English: numbering, headings, definitions, phrases, plurals and references, and that no text makes this crash. These follow drafting conventions, so unusual wording can be misread.
+- That the chosen terms become the right links, that a link is the same wherever its target comes, and the report. Generated contracts are compared with a plain model that reads the whole contract at once.
+- Late links, the JSON, early closes, simultaneous editors and the largest documents.

@@ -95,3 +95,13 @@ test "streaming ends with the links and findings of reading the whole contract" 
   expect closed.shown() == expected.shown
   expect found == expected.findings
 }
+
+test "an annex's heading may say what it's an annex to" {
+  (_, closed) = stream([
+    "1. The buyer pays the Fee in Annex 1.",
+    "Annex 1 to the Services Agreement",
+    "1. “Fee” means 100 euros.",
+  ])
+  expect closed.shown()[0] == "1. The buyer pays the [Fee!] in [Annex 1>2]."
+  expect closed.findings() == ["missing term Fee in the body [1]", "unused term Fee in Annex 1 [3]"]
+}

@@ -10,13 +10,30 @@ pub type Nouns = List<Noun> where 1 <= it.size <= 3
 
 pub type Place = unsaid | body | annex(Letter)
 
+// What follows an annex's name in its heading.
+pub type Title = nothing | caption | parent(List<TitleWords>)
+
+// What may follow "to the Agreement".
+pub table TitleWords | text: Str {
+  capitalized        | "Supply"
+  small              | "of this Project"
+  parties            | "between Kask and Tamm"
+  possessive         | "on the Buyer’s Site"
+  compound           | "for Non-disclosure"
+  numbered           | "No. 15"
+  numbered_small     | "nr. 2027/15"
+  dated              | "dated 8 January 2027"
+  subtitle           | "– Part 1: Price List"
+}
+
 // One paragraph.
 pub type Line =
   | define(Nouns)
   | use(Nouns, Nouns?, is_plural: Bool)
   | clause(Number)
   | see(Number, Place)
-  | annex(Letter)
+  | annex(Letter, Title)
+  | describe(Letter)  // a sentence that starts as an annex's heading does
 
 table spelling(noun: Noun, is_plural: Bool) -> Str {
   :fee   | false => "Fee"
@@ -35,7 +52,17 @@ fn joined(first: Nouns, second: Nouns?) -> List<Noun> {
   if second is some(more) { first + more } else { first }
 }
 
-fn title(letter: Letter) -> Text { "Annex {letter.name.upper_ascii()}" }
+fn annex_name(letter: Letter) -> Text { "Annex {letter.name.upper_ascii()}" }
+
+fn Title.text(self) -> Text {
+  match self {
+    :nothing => ""
+    :caption => " – Price List"
+    :parent(words) => " to the Agreement" + words.map(each => " {each.text}").join("")
+  }
+}
+
+const description = " to this Contract No. 15 sets it out"
 
 pub fn Line.text(self) -> Text {
   match self {
@@ -44,8 +71,9 @@ pub fn Line.text(self) -> Text {
     :clause(number) => "{Int(number) + 1}. pay"
     :see(number, :unsaid) => "see clause {Int(number) + 1}"
     :see(number, :body) => "see clause {Int(number) + 1} of the main body"
-    :see(number, :annex(letter)) => "see clause {Int(number) + 1} of {title(letter)}"
-    :annex(letter) => title(letter)
+    :see(number, :annex(letter)) => "see clause {Int(number) + 1} of {annex_name(letter)}"
+    :annex(letter, title) => annex_name(letter) + title.text()
+    :describe(letter) => annex_name(letter) + description
   }
 }
 
@@ -64,12 +92,12 @@ pub fn expected(lines: [Line]) -> Expected {
     kind = match line {
       :define(_) => "term"
       :clause(_) => "clause"
-      :annex(_) => "annex"
+      :annex(_, _) => "annex"
       else => continue
     }
 
     same = positions(lines, line)
-      .filter(other => line is :annex(_) or part(lines, other) == part(lines, at))
+      .filter(other => line is :annex(_, _) or part(lines, other) == part(lines, at))
     if same.size > 1 { result.findings.add("repeated {kind} {at + 1}") }
     if line is :define(_) and same[0] == at and not result.used.has(at) {
       result.findings.add("unused term {at + 1}")
@@ -84,8 +112,13 @@ fn Expected.annotate(edit self, lines: [Line], at: Int) -> Text {
     :use(first, second, is_plural) =>
       "pay " + @annotate_terms(lines, at, joined(first, second), is_plural)
     :see(number, place) => "see " + @annotate_reference(lines, at, number, place)
+    :describe(letter) => @annotate_annex(lines, at, letter) + description
     else => lines[at].text()
   }
+}
+
+fn Expected.annotate_annex(edit self, lines: [Line], at: Int, letter: Letter) -> Text {
+  @note(at, "annex", annex_name(letter), positions(lines, :annex(letter, :nothing)).first())
 }
 
 fn Expected.annotate_reference(
@@ -104,11 +137,11 @@ fn Expected.annotate_reference(
       @note(at, "clause", text, target) + " of the main body"
     }
     :annex(letter) => {
-      headings = positions(lines, :annex(letter))
+      headings = positions(lines, :annex(letter, :nothing))
       target =
         clauses.first_where(other => part(lines, other) is some(heading) and headings.has(heading))
       clause = @note(at, "clause", text, target)
-      clause + " of " + @note(at, "annex", title(letter), headings.first())
+      clause + " of " + @annotate_annex(lines, at, letter)
     }
   }
 }
@@ -153,10 +186,15 @@ fn nearest(lines: [Line], at: Int, wanted: Line) -> Int? {
 }
 
 fn positions(lines: [Line], wanted: Line) -> List<Int> {
-  List.filled_by(lines.size, at => Int(at)).filter(at => lines[at] == wanted)
+  List.filled_by(lines.size, at => Int(at)).filter(at => lines[at].plain() == wanted.plain())
+}
+
+// Leaves out the wording that makes no difference to what a line declares.
+fn Line.plain(self) -> Line {
+  if self is :annex(letter, _) { :annex(letter, :nothing) } else { self }
 }
 
 // The heading of the annex that a line is in, or none in the body.
 fn part(lines: [Line], at: Int) -> Int? {
-  lines[..at + 1].find_last_where(line => line is :annex(_))
+  lines[..at + 1].find_last_where(line => line is :annex(_, _))
 }

@@ -62,6 +62,16 @@ A mention is linked at once if nothing that comes later could change the link. S
 
 Capitals prove nothing at the start of a sentence, in a title or in a passage in capitals. Words there get no mark and are never faults by themselves, but they're linked if they are terms.
 
+## Headings and sentences
+
+Wording can't always tell a heading from a sentence that starts with a reference, so these rules decide.
+
+**An annex's name and "to"** are a heading if the rest of the line is written as a title, as in `Annex 2 to Contract No. 15 dated 8 January 2027`. Apart from numbers, every word has to have a capital or be a small word such as "the", "this", "of" or "dated" (src/vocabulary.stet), and at least one needs a capital. No dot ends this title, and its words are never faults. `Annex 1 to this Agreement sets out the Fee.` is a reference.
+
+- `Annex 1 to the services agreement` is missed, and so is a heading with a sentence after it on the same line.
+- A sentence with a line break after `Annex 1 to this Agreement` is taken for a heading. So is such a line in a list of annexes, unless it's sent as a `listing`.
+- `Appendix 1 to Annex A`, which names a second annex straight after "to", is two references and starts nothing. With `To` or `TO` it's an ordinary heading.
+
 ## What's proved, and what's tested
 
 Proved, of the messages that are built for any document:

@@ -5,8 +5,7 @@ import ./tokens { Token, is_capitalized }
 
 // Returns, for each token, whether its capitals are explained by where it is.
 pub fn explained(tokens: [Token], heading: Heading) -> List<Bool> {
-  title_end = heading.size
-    + if heading.labels.is_empty() { headings.title_size(tokens[heading.size..]) } else { 0 }
+  title_end = heading.title_end(tokens)
   var flags = List<Bool>(), starts_sentence = true
   for at, token in tokens {
     flags.push(starts_sentence or is_in_capital_passage(tokens, at))

@@ -15,6 +15,8 @@ fn unexplained(text: Str) -> Text {
 expect unexplained("Payment is due on Delivery. “Interest runs on Fees.”") == "Delivery Fees"
 expect unexplained("9. Limitation of Liability") == ""
 expect unexplained("Annex A: Price List") == ""
+expect unexplained("Annex 1 to this Supply Contract No. 15: Price List\nIt has Fees.") == "Fees"
+expect unexplained("Annex 1 to the Supply Contract applies.") == "Supply Contract"
 expect unexplained("4.1 Late Payment. Interest runs on Fees.") == "Fees"
 expect unexplained("4.1 Late Payment\nInterest runs on\nFees.") == "Fees"
 expect unexplained("(a) Confidential Information") == "Information"

@@ -1,6 +1,6 @@
 // Reads the start of a paragraph, which may begin an annex, a clause or an item.
 import ./numbering { Numbering }
-import ./tokens { Token, is_capitalized, is_one_of }
+import ./tokens { Token, compound_end, is_capitalized, is_one_of }
 import ./vocabulary
 
 pub data Heading {
@@ -22,7 +22,8 @@ pub const clause_words: [Str] = ["clause", "section", "article", "paragraph", "�
 const title_separators: [Str] = ["-", "–", "—", ":"]
 
 pub fn read(tokens: [Token], position: Numbering) -> Heading {
-  if annex_at(tokens, 0) is some(annex) and is_title_at(tokens, 2) {
+  if annex_at(tokens, 0) is some(annex)
+      and (is_title_at(tokens, 2) or parent_title_size(tokens[2..]) is not none) {
     return Heading { annex, size: 2 }
   }
 
@@ -35,6 +36,19 @@ pub fn read(tokens: [Token], position: Numbering) -> Heading {
   heading
 }
 
+// Returns where the title after this heading ends, or the heading itself if it has none.
+pub fn Heading.title_end(self, tokens: [Token]) -> Int {
+  if not @labels.is_empty() { return @size }
+  rest = tokens[@size..]
+  if @annex is not none and parent_title_size(rest) is some(size) { return @size + size }
+  @size + title_size(rest)
+}
+
+// Reads a word such as "Annex" or "Schedules".
+pub fn annex_kind_at(tokens: [Token], at: Int) -> AnnexKind? {
+  AnnexKind.all.first_where(kind => is_one_of(tokens, at, [kind.singular, kind.plural]))
+}
+
 // Reads a name such as "ANNEX A", which takes two tokens, and returns it as "Annex A".
 pub fn annex_at(tokens: [Token], at: Int) -> Text? {
   kind = try AnnexKind.all.first_where(kind => is_one_of(tokens, at, [kind.singular]))
@@ -42,13 +56,13 @@ pub fn annex_at(tokens: [Token], at: Int) -> Text? {
 }
 
 pub fn annex_name(kind: AnnexKind, id: Token) -> Text? {
+  if is_annex_id(id) { "{kind.singular} {id.text}" } else { none }
+}
+
+fn is_annex_id(id: Token) -> Bool {
   is_lettered =
     id.text[0] is 'A'..='Z' and (id.text.size == 1 or numbering.is_decimal(id.text[1..]))
-  if id.gap is not :line_break and (is_lettered or is_clause_number(id)) {
-    "{kind.singular} {id.text}"
-  } else {
-    none
-  }
+  id.gap is not :line_break and (is_lettered or is_clause_number(id))
 }
 
 // Returns true for what can follow the word "clause".
@@ -115,8 +129,38 @@ fn is_title_at(tokens: [Token], at: Int) -> Bool {
   next.has_capital() and not is_sentence
 }
 
+// Reads a title that says what an annex belongs to, such as "to Contract No. 15 dated 8 May". It
+// has to fill its line, since a sentence can go on after a dot in "No." or "Ltd.".
+fn parent_title_size(tokens: [Token]) -> Int? {
+  if not is_one_of(tokens, 0, ["to"]) { return none }
+  rest = tokens[1..]
+  line = rest[..rest.find_where(token => token.gap is :line_break) else rest.size]
+
+  // Starting an annex at "Appendix 1 to Annex A" would cut it off from Annex A's definitions.
+  if annex_kind_at(line, 0) is not none and line.get(1) is some(id) and is_annex_id(id) {
+    return none
+  }
+
+  var at = 0
+  while at < line.size {
+    end = compound_end(line, at)
+    is_allowed = line[at].kind is not :word
+      or line[at..end].any(token => token.has_capital())
+      or vocabulary.small_words.has(line[at].text)
+    if not is_allowed { return none }
+    at = end
+  }
+
+  // "Annex 1 to 3" and "Annex A to C" are ranges.
+  if line.any(token => token.has_capital() and not is_annex_id(token)) {
+    1 + line.size
+  } else {
+    none
+  }
+}
+
 // A title is a first sentence or a first line with capitals on all but its minor words.
-pub fn title_size(tokens: [Token]) -> Size {
+fn title_size(tokens: [Token]) -> Size {
   var has_words = false
   for at, token in tokens {
     if has_words and (token.ends_sentence() or token.gap is :line_break) { return at }

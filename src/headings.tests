@@ -12,6 +12,17 @@ expect heading_of(each("Annex A", "ANNEX A – PRICES", "Annex A Prices", "Annex
 
 expect heading_of("Schedule IV\nto the contract").annex == "Schedule IV"
 
+test "an annex's name is a heading if the rest of its line is a title that starts with 'to'" {
+  text = each(
+    "Annex 1 to this Agreement.",
+    "Annex 1 to Contract No. 15 dated 8 January 2027",
+    "Annex 1 to the Non-disclosure Agreement with Kask Ltd. (Prices)",
+    "Annex 1 to the Agreement\nThe buyer pays.",
+    "ANNEX 1 TO ANNEX A",
+  )
+  expect heading_of(text).annex == "Annex 1"
+}
+
 expect heading_of(each("5. Payment", "5 Payment", "Clause 5: Payment", "§ 5 Payment")).decimal
   == "5"
 
@@ -24,6 +35,15 @@ test "an ordinary sentence starts nothing" {
     "",
     "Annex A sets out the prices.",
     "Annex A (Prices) applies.",
+    "Annex 1 to this Agreement sets out the Fee.",
+    "Annex 1 to this Contract No. 15 sets out the Fee.",
+    "Annex 1 to the Agreement with Kask Ltd. applies.",
+    "Annex 1 to",
+    "Annex 1 to 3",
+    "Annex A to C",
+    "Appendix 1 to Annex A",
+    "Appendix 1 to Annexes A and B",
+    "Clause 5 to the Agreement",
     "Clause 5 applies.",
     "Schedule 1 Part B sets out the prices.",
     "Clause 5 Payment applies.",

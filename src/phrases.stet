@@ -1,7 +1,7 @@
 // Finds phrases, which are the runs of capitalized words that terms can be in. A term never reaches
 // outside a phrase, so a phrase that's all one term can't be beaten by a later, longer one.
 import ./plurals
-import ./tokens { Token, is_one_of }
+import ./tokens { Token, compound_end, is_one_of }
 import ./vocabulary
 
 // `start` and `end` are byte offsets in the paragraph, and there's a stem for each word.
@@ -91,19 +91,6 @@ fn capitalized_end(tokens: [Token], start: Int) -> Int? {
   } else {
     none
   }
-}
-
-fn compound_end(tokens: [Token], start: Int) -> Int {
-  var end = start + 1
-  if not tokens[start].is_word_or_number() { return end }
-  while tokens.get(end + 1) is some(next)
-      and tokens[end].is_hyphen()
-      and next.gap is :nothing
-      and next.is_word_or_number() {
-    end += 2
-  }
-
-  end
 }
 
 fn is_determiner(tokens: [Token], at: Int) -> Bool {

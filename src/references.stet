@@ -33,8 +33,7 @@ pub fn read(tokens: [Token], at: Size, position: Numbering) -> Citation? {
 }
 
 fn read_annexes(tokens: [Token], start: Size) -> Citation? {
-  kind =
-    try AnnexKind.all.first_where(kind => is_one_of(tokens, start, [kind.singular, kind.plural]))
+  kind = try headings.annex_kind_at(tokens, start)
   if tokens[start].text is "schedule" | "exhibit" { return none }  // These are verbs too.
   first = try headings.annex_name(kind, try tokens.get(start + 1))
   var end = start + 2

@@ -35,6 +35,20 @@ pub fn is_capitalized(tokens: [Token], at: Int) -> Bool {
   tokens.get(at) is some(token) and token.has_capital()
 }
 
+// Reads one token, or all of a word with hyphens, such as "Sub-processor".
+pub fn compound_end(tokens: [Token], start: Int) -> Int {
+  var end = start + 1
+  if not tokens[start].is_word_or_number() { return end }
+  while tokens.get(end + 1) is some(next)
+      and tokens[end].is_hyphen()
+      and next.gap is :nothing
+      and next.is_word_or_number() {
+    end += 2
+  }
+
+  end
+}
+
 // Writes tokens out again, with one space for each gap, and without soft hyphens.
 pub fn spell(tokens: [Token]) -> Text {
   var text = ""

@@ -34,4 +34,10 @@ pub const name_words: Set<Text> = word_set("""
 // Titles leave these in lower case.
 pub const minor_words: Set<Text> = word_set("a an and at by for from in of on or the to with")
 
+// A title such as "Annex 1 to this Agreement dated 8 May" leaves these in lower case.
+pub const small_words: Set<Text> = minor_words.union(word_set("""
+  about among as between concerning dated into its no nr per regarding that these this those under
+  upon
+  """))
+
 fn word_set(words: Str) -> Set<Text> { Set.of(words.words().map(word => "{word}")) }

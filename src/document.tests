@@ -105,3 +105,38 @@ test "an annex's heading may say what it's an annex to" {
   expect closed.shown()[0] == "1. The buyer pays the [Fee!] in [Annex 1>2]."
   expect closed.findings() == ["missing term Fee in the body [1]", "unused term Fee in Annex 1 [3]"]
 }
+
+test "Annex No. 2 is Annex 2" {
+  (_, closed) = stream([
+    "1. “Fee” means 5 euros, except in Annex No. 2.",
+    "Annex No. 2 – Prices",
+    "1. “Fee” means 6 euros.",
+    "2. The Fee is due under clause 1 of Annex No. 2.",
+  ])
+  expect closed.shown()[3] == "2. The [Fee>3] is due under [clause 1>3] of [Annex No. 2>2]."
+  expect closed.shown()[0] == "1. “Fee” means 5 euros, except in [Annex No. 2>2]."
+  expect closed.pieces(0).any(piece => piece.note is some(:link(annex)) and annex.name == "Annex 2")
+  expect closed.findings() == ["unused term Fee in the body [1]"]
+}
+
+test "a sentence that starts with an annex's name is a reference" {
+  (_, closed) = stream([
+    "1. “Fee” means 5 euros.",
+    "Annex 1 to this Agreement sets out the Fee.",
+    "Annex No. 1 applies.",
+    "Annex 1 to this Contract No. 15 sets out the Fee.",
+  ])
+  expect closed.findings() == ["missing annex Annex 1 in the body [2, 3, 4]"]
+}
+
+test "a reference needn't be worded as its annex's heading is" {
+  (_, closed) = stream([
+    "see Annexes 1, 2 and 3, and Schedule nr 4",
+    "ANNEX NO. 1",
+    "Annex 2 to Contract No. 15 dated 8 January 2027",
+    "Annex No 3 to the Agreement – Prices",
+    "Schedule 4",
+  ])
+  expect closed.shown()[0] == "see [Annexes 1>2], [2>3] and [3>4], and [Schedule nr 4>5]"
+  expect closed.findings() == []
+}

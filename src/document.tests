@@ -67,14 +67,36 @@ test "any text comes back exactly" (texts: List<Text>) { _ = stream(texts.map(te
 // Random text seldom has these, and they're what the scanner looks for.
 const fragment_list = """
   Fee|Fees|The|of|and| | |\n|"|“|”|'|’s|(|)|(a)|(i)|-|.|,|:|1|1.2|§|clause |clauses |Annex |A|
-  | means |Ü|\u{308}|\u{ad}
+  | means |No|nr | to |Ü|\u{308}|\u{ad}
   """
 
-test "any jumble of a contract's fragments comes back exactly" (paragraphs: List<List<u8>>) {
+fn jumble(choices: [u8]) -> Text {
   fragments = fragment_list.split('|').list()
-  texts =
-    paragraphs.map(choices => choices.map(choice => fragments[choice % fragments.size]).join(""))
+  choices.map(choice => fragments[choice % fragments.size]).join("")
+}
+
+test "any jumble of a contract's fragments comes back exactly" (paragraphs: List<List<u8>>) {
+  texts = paragraphs.map(choices => jumble(choices))
   _ = stream(texts.map(text => text[..]))
+}
+
+fn expect_same_reading_with_number_sign(before: Str, after: Str) {
+  (_, plain) = stream(["{before}Appendix B{after}"])
+  (_, signed) = stream(["{before}Appendix No. B{after}"])
+  expect signed.shown()[0].replace("Appendix No. B", "Appendix B") == plain.shown()[0]
+  expect signed.findings().map(line => line.replace("Appendix No. B", "Appendix B"))
+    == plain.findings()
+}
+
+test "'No.' in an annex's name changes nothing around it" (before: List<u8>, after: List<u8>) {
+  expect_same_reading_with_number_sign("{jumble(before)} ", " {jumble(after)}")
+}
+
+test "'No.' in an annex's name ends no title or definition, and makes no caption" {
+  expect_same_reading_with_number_sign("5. Prices in ", " and Payment Terms")
+  expect_same_reading_with_number_sign("Schedule 1 Part 2 of ", " sets out the prices.")
+  expect_same_reading_with_number_sign("“Fee”, in ", ", means 5 euros.")
+  expect_same_reading_with_number_sign("see clause 2 (", ")")
 }
 
 test "streaming ends with the links and findings of reading the whole contract" (

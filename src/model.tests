@@ -1,14 +1,29 @@
 // A plain model of the spec, which sees the whole contract at once and calls none of the server's
 // code. It works on a contract's structure, while the server gets only the text.
 
-pub type Letter = a | b
+pub table Annex | kind: Str | id: Str {
+  lettered | "Annex" | "A"
+  numbered | "Schedule" | "2"
+}
+
 pub type Number = one | two
 pub type Noun = fee | party | tax
 
 // A term's words. With three nouns, random terms often overlap.
 pub type Nouns = List<Noun> where 1 <= it.size <= 3
 
-pub type Place = unsaid | body | annex(Letter)
+// One way to write an annex's name.
+pub data Name { annex: Annex, sign: NumberSign = :nothing }
+
+pub table NumberSign | text: Str {
+  nothing | ""
+  english | "No. "
+  capitals | "NO "
+  estonian | "nr "
+  unspaced | "Nr."
+}
+
+pub type Place = unsaid | body | annex(Name)
 
 // What follows an annex's name in its heading.
 pub type Title = nothing | caption | parent(List<TitleWords>)
@@ -32,8 +47,8 @@ pub type Line =
   | use(Nouns, Nouns?, is_plural: Bool)
   | clause(Number)
   | see(Number, Place)
-  | annex(Letter, Title)
-  | describe(Letter)  // a sentence that starts as an annex's heading does
+  | annex(Name, Title)
+  | describe(Name)  // a sentence that starts as an annex's heading does
 
 table spelling(noun: Noun, is_plural: Bool) -> Str {
   :fee   | false => "Fee"
@@ -52,7 +67,7 @@ fn joined(first: Nouns, second: Nouns?) -> List<Noun> {
   if second is some(more) { first + more } else { first }
 }
 
-fn annex_name(letter: Letter) -> Text { "Annex {letter.name.upper_ascii()}" }
+fn Name.text(self) -> Text { "{@annex.kind} {@sign.text}{@annex.id}" }
 
 fn Title.text(self) -> Text {
   match self {
@@ -71,9 +86,9 @@ pub fn Line.text(self) -> Text {
     :clause(number) => "{Int(number) + 1}. pay"
     :see(number, :unsaid) => "see clause {Int(number) + 1}"
     :see(number, :body) => "see clause {Int(number) + 1} of the main body"
-    :see(number, :annex(letter)) => "see clause {Int(number) + 1} of {annex_name(letter)}"
-    :annex(letter, title) => annex_name(letter) + title.text()
-    :describe(letter) => annex_name(letter) + description
+    :see(number, :annex(name)) => "see clause {Int(number) + 1} of {name.text()}"
+    :annex(name, title) => name.text() + title.text()
+    :describe(name) => name.text() + description
   }
 }
 
@@ -112,13 +127,13 @@ fn Expected.annotate(edit self, lines: [Line], at: Int) -> Text {
     :use(first, second, is_plural) =>
       "pay " + @annotate_terms(lines, at, joined(first, second), is_plural)
     :see(number, place) => "see " + @annotate_reference(lines, at, number, place)
-    :describe(letter) => @annotate_annex(lines, at, letter) + description
+    :describe(name) => @annotate_annex(lines, at, name) + description
     else => lines[at].text()
   }
 }
 
-fn Expected.annotate_annex(edit self, lines: [Line], at: Int, letter: Letter) -> Text {
-  @note(at, "annex", annex_name(letter), positions(lines, :annex(letter, :nothing)).first())
+fn Expected.annotate_annex(edit self, lines: [Line], at: Int, name: Name) -> Text {
+  @note(at, "annex", name.text(), positions(lines, :annex(name, :nothing)).first())
 }
 
 fn Expected.annotate_reference(
@@ -136,12 +151,12 @@ fn Expected.annotate_reference(
       target = clauses.first_where(other => part(lines, other) is none)
       @note(at, "clause", text, target) + " of the main body"
     }
-    :annex(letter) => {
-      headings = positions(lines, :annex(letter, :nothing))
+    :annex(name) => {
+      headings = positions(lines, :annex(name, :nothing))
       target =
         clauses.first_where(other => part(lines, other) is some(heading) and headings.has(heading))
       clause = @note(at, "clause", text, target)
-      clause + " of " + @annotate_annex(lines, at, letter)
+      clause + " of " + @annotate_annex(lines, at, name)
     }
   }
 }
@@ -191,7 +206,7 @@ fn positions(lines: [Line], wanted: Line) -> List<Int> {
 
 // Leaves out the wording that makes no difference to what a line declares.
 fn Line.plain(self) -> Line {
-  if self is :annex(letter, _) { :annex(letter, :nothing) } else { self }
+  if self is :annex(name, _) { :annex(Name { annex: name.annex }, :nothing) } else { self }
 }
 
 // The heading of the annex that a line is in, or none in the body.

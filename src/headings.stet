@@ -49,6 +49,27 @@ pub fn annex_kind_at(tokens: [Token], at: Int) -> AnnexKind? {
   AnnexKind.all.first_where(kind => is_one_of(tokens, at, [kind.singular, kind.plural]))
 }
 
+// Turns "Annex No. 2" into "Annex 2", so that every later step reads the two alike, and none takes
+// the dot for the end of a sentence.
+pub fn without_number_signs(tokens: [Token]) -> List<Token> {
+  var kept = List<Token>(), at = 0
+  while at < tokens.size {
+    end = skip_number_sign(tokens, at)
+    next = if end > at and annex_kind_at(tokens, at - 1) is not none { end } else { at }
+    kept.push(tokens[next])
+    at = next + 1
+  }
+
+  kept
+}
+
+// Skips a "No." or "Nr" that stands before what could be an annex's number or letter.
+pub fn skip_number_sign(tokens: [Token], at: Int) -> Int {
+  if not is_one_of(tokens, at, ["no", "nr"]) or tokens[at].gap is :line_break { return at }
+  end = if is_one_of(tokens, at + 1, ["."]) { at + 2 } else { at + 1 }
+  if tokens.get(end) is some(id) and is_annex_id(id) { end } else { at }
+}
+
 // Reads a name such as "ANNEX A", which takes two tokens, and returns it as "Annex A".
 pub fn annex_at(tokens: [Token], at: Int) -> Text? {
   kind = try AnnexKind.all.first_where(kind => is_one_of(tokens, at, [kind.singular]))

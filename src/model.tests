@@ -1,9 +1,9 @@
 // A plain model of the spec, which sees the whole contract at once and calls none of the server's
 // code. It works on a contract's structure, while the server gets only the text.
 
-pub table Annex | kind: Str | id: Str {
-  lettered | "Annex" | "A"
-  numbered | "Schedule" | "2"
+pub table Annex | kind: Str  | id: Str {
+  lettered      | "Annex"    | "A"
+  numbered      | "Schedule" | "2"
 }
 
 pub type Number = one | two
@@ -16,11 +16,11 @@ pub type Nouns = List<Noun> where 1 <= it.size <= 3
 pub data Name { annex: Annex, sign: NumberSign = :nothing }
 
 pub table NumberSign | text: Str {
-  nothing | ""
-  english | "No. "
-  capitals | "NO "
-  estonian | "nr "
-  unspaced | "Nr."
+  nothing            | ""
+  english            | "No. "
+  capitals           | "NO "
+  estonian           | "nr "
+  unspaced           | "Nr."
 }
 
 pub type Place = unsaid | body | annex(Name)

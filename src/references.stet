@@ -41,8 +41,9 @@ fn read_annexes(tokens: [Token], start: Size) -> Citation? {
   var separators = Separators {}
   while is_one_of(tokens, start, [kind.plural]) {
     at = separators.skip(tokens, end) else break
-    name = headings.annex_name(kind, tokens.get(at) else break) else break
-    end = at + 1
+    id_at = headings.skip_number_sign(tokens, at)  // as in "Annexes No. 1 and No. 2"
+    name = headings.annex_name(kind, tokens.get(id_at) else break) else break
+    end = id_at + 1
     cited.push(Cited { start: at, end, reference: :annex(name) })
   }
 

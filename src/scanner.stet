@@ -41,7 +41,7 @@ pub fn Scanner.scan(edit self, text: Str, is_listing: Bool) -> List<Piece<Found>
 }
 
 fn Scanner.find_spans(edit self, text: Str, is_listing: Bool) -> List<Span<Found>> {
-  tokens = tokenize(text)
+  tokens = headings.without_number_signs(tokenize(text))
   last = tokens.last() else return []
   heading = if is_listing { Heading {} } else { headings.read(tokens, @position) }
   var reading = Reading { text, tokens, explained: capitals.explained(tokens, heading) }
@@ -51,7 +51,7 @@ fn Scanner.find_spans(edit self, text: Str, is_listing: Bool) -> List<Span<Found
   for definition in definitions.find(tokens[heading.size..]) {
     (start, end) = (heading.size + definition.start, heading.size + definition.end)
     reading.add_mentions_before(start, @position)
-    reading.add(start, end, :declaration(defined(tokens[start..end], definition.form)))
+    reading.add(start, end, :declaration(defined(text, tokens[start..end], definition.form)))
   }
 
   reading.add_mentions_before(tokens.size, @position)
@@ -89,10 +89,15 @@ fn Scanner.follow(edit self, heading: Heading) -> Declaration? {
   :clauses(numbers, if @has_unnumbered_text { :supporting } else { :full })
 }
 
-fn defined(name: [Token], form: Form) -> Declaration {
-  stems = phrases.stems_of_term(name) else return :unusable(spell(name))
-  if stems.size > max_term_words or has_citation(name) { return :unusable(spell(name)) }
-  :definition(spell(name), stems, form)
+fn defined(text: Str, name: [Token], form: Form) -> Declaration {
+  if phrases.stems_of_term(name) is some(stems)
+      and stems.size <= max_term_words
+      and not has_citation(name) {
+    return :definition(spell(name), stems, form)
+  }
+
+  // The name is reported as it's written, with any "No." that its tokens leave out.
+  :unusable(spell(tokenize(text[name[0].start..name[name.size - 1].end()])))
 }
 
 fn has_citation(tokens: [Token]) -> Bool {

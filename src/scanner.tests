@@ -30,8 +30,12 @@ expect scanned(["4.2", "(a) pay", "and also:", "(a) wait"]) == "[loose 4.2(a)] w
 expect scanned(["4.2", "Annex A", "(a) pay"]) == "[start (a)] pay"
 expect scanned(["Annex A – prices"]) == "[start Annex A] – prices"
 expect scanned(["Annex A – prices"], is_listing: true) == "[see Annex A] – prices"
+expect scanned(["Annex No. 2 – prices"], is_listing: true) == "[see Annex 2] – prices"
+expect scanned(["Appendix No. 1 to Annex No. 2"]) == "[see Appendix 1] to [see Annex 2]"
+expect scanned(["in Exhibits No. I and nr. II"]) == "in [see Exhibit I] and [see Exhibit II]"
+expect scanned(["in this annex no fee is due"]) == "in this annex no fee is due"
 
 test "a definition is unusable if no phrase could match it" {
-  name = each("business day", "Annex A Services", "Long" + " Long".repeat(16))
+  name = each("business day", "Annex A Services", "Annex Nr 2 Fee", "Long" + " Long".repeat(16))
   expect scanned(["“{name}” means"]) == "“[unusable {name}]” means"
 }

@@ -162,3 +162,17 @@ test "a reference needn't be worded as its annex's heading is" {
   expect closed.shown()[0] == "see [Annexes 1>2], [2>3] and [3>4], and [Schedule nr 4>5]"
   expect closed.findings() == []
 }
+
+test "a sentence may come straight after 'Section' and its number" {
+  (_, closed) = stream([
+    "Section 1.1 The price is due under Section 1.2(a).",
+    "Section 1.2 The buyer shall pay:",
+    "(a) in euros.",
+  ])
+  for at, number in ["1.1", "1.2", "1.2(a)"] {
+    expect closed.pieces(at)[0].note is some(:defines(clause)) and clause.name == number
+  }
+
+  expect closed.shown()[0] == "Section 1.1 The price is due under [Section 1.2(a)>3]."
+  expect closed.findings() == []
+}

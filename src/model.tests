@@ -41,11 +41,31 @@ pub table TitleWords | text: Str {
   subtitle           | "– Part 1: Price List"
 }
 
+// How a clause's paragraph is worded: "1. pay", "Section 1 Payment" or "Section 1 The buyer pays:".
+pub type Wording = bare | titled(Keyword) | sentence(Keyword, Opening)
+
+pub table Keyword | text: Str {
+  clause | "Clause"
+  section | "Section"
+  article | "ARTICLE"
+  sign | "§"
+}
+
+pub table Opening | text: Str {
+  definite | "The buyer shall pay:"
+  indefinite | "A buyer pays"
+  quantifier | "Each side pays."
+  negation | "No price is due."
+  condition | "If asked, pay;"
+  preposition | "In that case, pay."
+}
+
 // One paragraph.
 pub type Line =
   | define(Nouns)
   | use(Nouns, Nouns?, is_plural: Bool)
-  | clause(Number)
+  | clause(Number, Wording)
+  | apply(Number, Keyword)  // a sentence that starts as a clause's heading does
   | see(Number, Place)
   | annex(Name, Title)
   | describe(Name)  // a sentence that starts as an annex's heading does
@@ -69,6 +89,8 @@ fn joined(first: Nouns, second: Nouns?) -> List<Noun> {
 
 fn Name.text(self) -> Text { "{@annex.kind} {@sign.text}{@annex.id}" }
 
+fn Keyword.before(self, number: Number) -> Text { "{@text} {Int(number) + 1}" }
+
 fn Title.text(self) -> Text {
   match self {
     :nothing => ""
@@ -83,7 +105,10 @@ pub fn Line.text(self) -> Text {
   match self {
     :define(nouns) => "“{spell(nouns)}” means it"
     :use(first, second, is_plural) => "pay {spell(joined(first, second), is_plural)}"
-    :clause(number) => "{Int(number) + 1}. pay"
+    :clause(number, :bare) => "{Int(number) + 1}. pay"
+    :clause(number, :titled(keyword)) => "{keyword.before(number)} Late Payment"
+    :clause(number, :sentence(keyword, opening)) => "{keyword.before(number)} {opening.text}"
+    :apply(number, keyword) => "{keyword.before(number)} applies."
     :see(number, :unsaid) => "see clause {Int(number) + 1}"
     :see(number, :body) => "see clause {Int(number) + 1} of the main body"
     :see(number, :annex(name)) => "see clause {Int(number) + 1} of {name.text()}"
@@ -106,7 +131,7 @@ pub fn expected(lines: [Line]) -> Expected {
   for at, line in lines {
     kind = match line {
       :define(_) => "term"
-      :clause(_) => "clause"
+      :clause(_, _) => "clause"
       :annex(_, _) => "annex"
       else => continue
     }
@@ -127,6 +152,10 @@ fn Expected.annotate(edit self, lines: [Line], at: Int) -> Text {
     :use(first, second, is_plural) =>
       "pay " + @annotate_terms(lines, at, joined(first, second), is_plural)
     :see(number, place) => "see " + @annotate_reference(lines, at, number, place)
+    :apply(number, keyword) => {
+      target = nearest(lines, at, :clause(number, :bare))
+      @note(at, "clause", keyword.before(number), target) + " applies."
+    }
     :describe(name) => @annotate_annex(lines, at, name) + description
     else => lines[at].text()
   }
@@ -144,9 +173,9 @@ fn Expected.annotate_reference(
   place: Place,
 ) -> Text {
   text = "clause {Int(number) + 1}"
-  clauses = positions(lines, :clause(number))
+  clauses = positions(lines, :clause(number, :bare))
   match place {
-    :unsaid => @note(at, "clause", text, nearest(lines, at, :clause(number)))
+    :unsaid => @note(at, "clause", text, nearest(lines, at, :clause(number, :bare)))
     :body => {
       target = clauses.first_where(other => part(lines, other) is none)
       @note(at, "clause", text, target) + " of the main body"
@@ -206,7 +235,11 @@ fn positions(lines: [Line], wanted: Line) -> List<Int> {
 
 // Leaves out the wording that makes no difference to what a line declares.
 fn Line.plain(self) -> Line {
-  if self is :annex(name, _) { :annex(Name { annex: name.annex }, :nothing) } else { self }
+  match self {
+    :annex(name, _) => :annex(Name { annex: name.annex }, :nothing)
+    :clause(number, _) => :clause(number, :bare)
+    else => self
+  }
 }
 
 // The heading of the annex that a line is in, or none in the body.

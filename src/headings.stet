@@ -111,7 +111,9 @@ fn label_at(tokens: [Token], at: Size) -> (Str, Size)? {
 fn read_decimal(tokens: [Token], position: Numbering) -> Heading? {
   if is_one_of(tokens, 0, clause_words) {
     number = try tokens.get(1)
-    if not is_clause_number(number) or not is_title_at(tokens, 2) { return none }
+    is_heading =
+      is_clause_number(number) and (is_title_at(tokens, 2) or opens_sentence(tokens[2..]))
+    if not is_heading { return none }
     return Heading { decimal: number.text, size: 2 }
   }
 
@@ -129,6 +131,18 @@ fn read_decimal(tokens: [Token], position: Numbering) -> Heading? {
 // Tells "5 The Customer pays." from "5 Business Days are allowed."
 fn starts_with_determiner(tokens: [Token]) -> Bool {
   is_capitalized(tokens, 0) and vocabulary.determiners.has(tokens[0].text.lower_ascii())
+}
+
+// Tells "Section 5 The buyer pays." from "Section 5 Payment applies."
+fn opens_sentence(tokens: [Token]) -> Bool {
+  first = tokens.first() else return false
+
+  // "All-risk Insurance" and "No 2" only look as if they did.
+  if compound_end(tokens, 0) > 1 or skip_number_sign(tokens, 0) > 0 { return false }
+
+  starts_with_determiner(tokens)
+    or vocabulary.opening_words.has(first.text)
+    or first.text == "Subject" and is_one_of(tokens, 1, ["to"])
 }
 
 // Tells the heading "Annex A – Prices" from the sentence "Annex A sets out the prices."

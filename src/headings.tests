@@ -30,6 +30,13 @@ expect heading_of(each("5 The Customer pays.", "Section 5. The Customer pays."))
 expect heading_of("4.2 (a)(i) pay") == Heading { decimal: "4.2", labels: ["a", "i"], size: 7 }
 expect heading_of(each("(b) pay", "b) pay")).labels == ["b"]
 
+test "an opening word after a keyword and a number starts that clause" {
+  keyword = each("Section", "Clause", "Article")
+  sentence =
+    each("The buyer shall pay:", "Each Party pays.", "If asked, pay.", "Subject to this, pay.")
+  expect heading_of("{keyword} 1.2 {sentence}") == Heading { decimal: "1.2", size: 2 }
+}
+
 test "an ordinary sentence starts nothing" {
   text = each(
     "",
@@ -47,6 +54,11 @@ test "an ordinary sentence starts nothing" {
     "Clause 5 applies.",
     "Schedule 1 Part B sets out the prices.",
     "Clause 5 Payment applies.",
+    "Clause 5 All-risk Insurance applies.",
+    "Clause 5 IT Services applies.",
+    "Clause 5 Subject Matter applies.",
+    "Clause 5 if it applies.",
+    "Article 5 No 2 applies.",
     "Section 2.1. applies.",
     "5 Business Days are allowed.",
     "Clause 5(a)",

@@ -45,19 +45,19 @@ pub table TitleWords | text: Str {
 pub type Wording = bare | titled(Keyword) | sentence(Keyword, Opening)
 
 pub table Keyword | text: Str {
-  clause | "Clause"
-  section | "Section"
-  article | "ARTICLE"
-  sign | "§"
+  clause          | "Clause"
+  section         | "Section"
+  article         | "ARTICLE"
+  sign            | "§"
 }
 
 pub table Opening | text: Str {
-  definite | "The buyer shall pay:"
-  indefinite | "A buyer pays"
-  quantifier | "Each side pays."
-  negation | "No price is due."
-  condition | "If asked, pay;"
-  preposition | "In that case, pay."
+  definite        | "The buyer shall pay:"
+  indefinite      | "A buyer pays"
+  quantifier      | "Each side pays."
+  negation        | "No price is due."
+  condition       | "If asked, pay;"
+  preposition     | "In that case, pay."
 }
 
 // One paragraph.

@@ -1,9 +1,15 @@
 // The English words that decide whether capitals mean a defined term. They're in lower case, except
-// for abbreviations and `name_words`.
+// for abbreviations, `opening_words` and `name_words`.
 
 // These are never part of a term, so "The Supplier" and "Each Party" can be linked at once.
 pub const determiners: Set<Text> = word_set("""
   all an any both each either every if neither no such that the these this those unless when where
+  """)
+
+// After "Section 5", one of these opens a sentence, as a determiner does.
+pub const opening_words: Set<Text> = word_set("""
+  A After As At Before By During Except For From In It None Nothing Notwithstanding On Once Only
+  Should There To Under Until Upon We While With Within Without You
   """)
 
 // One of these may join two capitalized words of a term, as in "Notice to Proceed".

@@ -38,3 +38,29 @@ test "a number that's given twice in one part is a repeat" {
 }
 
 expect findings_of([`"work day" means 1`]) == ["unusable term work day in the body [1]"]
+
+test "a label that's given twice is a repeat, though an unnumbered line leads into its list" {
+  expect findings_of([
+    "1. Payment", "The buyer shall:", "(a) pay on time;", "(b) pay in euros;", "(b) give notice.",
+  ]) == ["repeated clause 1(b) in the body [4, 5]"]
+}
+
+test "a list that starts again only clashes with itself" {
+  texts = [
+    "1. Payment", "The buyer shall:", "(a) pay on time;", "(b) pay in euros.",
+    "The seller shall:", "(a) deliver;", "(b) insure.", "(b) pack.", "see clause 1(b)",
+  ]
+  expect findings_of(texts[..7]) == []
+  expect findings_of(texts[..8]) == ["repeated clause 1(b) in the body [7, 8]"]
+  expect stream(texts).1.shown()[8] == "see [clause 1(b)>4]"
+}
+
+test "a list goes on after an unnumbered line" {
+  expect findings_of([
+    "1. Payment",
+    "(a) pay on time;",
+    "(b) pay in euros,",
+    "unless agreed otherwise;",
+    "(b) give notice.",
+  ]) == ["repeated clause 1(b) in the body [3, 5]"]
+}

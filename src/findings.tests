@@ -64,3 +64,80 @@ test "a list goes on after an unnumbered line" {
     "(b) give notice.",
   ]) == ["repeated clause 1(b) in the body [3, 5]"]
 }
+
+// Lists are drawn by their structure, so the test knows which items are in one list, while the
+// server gets only the text. Each has its first label, and then `later` ones in any order.
+type DrawnList { later: List<Later>, sublist_under: Position, sublists: List<List<Later>> }
+
+// An unnumbered line may interrupt a list, though not before a first label, which would start
+// another.
+type Later { position: Position, is_interrupted: Bool }
+
+type Position = Int where 0 <= it < 4
+
+// Whether an item is written "(ii)", or "1.1 (b)(ii)".
+type Layout { is_in_full: Bool, has_first_lead_in: Bool }
+
+// In longer lists, the text alone can't say whether a stray "(i)" is a letter or a numeral.
+const letters: [Str] = ["(a)", "(b)", "(c)", "(d)"]
+const numerals: [Str] = ["(i)", "(ii)", "(iii)", "(iv)"]
+
+type Drafter {
+  layout: Layout,
+  texts: List<Text> = ["1.1 Payment"],
+
+  // The paragraphs with each number, under each line that leads into a list.
+  items: Map<(Int, Text), List<Int>> = Map(),
+}
+
+fn Drafter.write_lists(edit self, lists: [DrawnList]) {
+  for at, list in lists {
+    lead_in = @lead_in(at)
+    var has_sublists = false
+    for item in with_first(list.later) {
+      @write_item(lead_in, "1.1", letters, item)
+      if item.position != list.sublist_under or has_sublists { continue }
+      has_sublists = true
+      @write_sublists("1.1{letters[item.position]}", list.sublists)
+    }
+  }
+}
+
+fn Drafter.write_sublists(edit self, parent: Str, lists: [List<Later>]) {
+  for at, later in lists {
+    lead_in = @lead_in(at)
+    for item in with_first(later) { @write_item(lead_in, parent, numerals, item) }
+  }
+}
+
+fn with_first(later: [Later]) -> List<Later> {
+  [Later { position: 0, is_interrupted: false }] + later
+}
+
+// Returns the paragraph that the next list comes after.
+fn Drafter.lead_in(edit self, lists_before: Int) -> Int {
+  if lists_before > 0 or @layout.has_first_lead_in { @texts.push("The buyer shall:") }
+  @texts.size
+}
+
+fn Drafter.write_item(edit self, lead_in: Int, parent: Str, labels: [Str], item: Later) {
+  if item.is_interrupted and item.position > 0 { @texts.push("unless agreed otherwise;") }
+  label = labels[item.position]
+  @texts.push(if @layout.is_in_full { "{parent}{label} pay;" } else { "{label} pay;" })
+  @items.get_or_insert((lead_in, "{parent}{label}"), []).push(@texts.size)
+}
+
+test "the report has each number that's given twice in one list, and no others" (
+  layout: Layout,
+  lists: List<DrawnList>,
+) {
+  var drafter = Drafter { layout }, expected = List<Text>()
+  drafter.write_lists(lists)
+  for (_, number), paragraphs in drafter.items {
+    if paragraphs.size > 1 {
+      expected.push("repeated clause {number} in the body {paragraphs}")
+    }
+  }
+
+  expect findings_of(drafter.texts.map(text => text[..])).sorted() == expected.sorted()
+}

@@ -5,23 +5,29 @@
 - **Are drafts in English?** The spec doesn't say. Plurals, keywords and the wording of definitions are English. Any alphabet with capitals works in a term, but Estonian case endings aren't understood.
 - **Can a singular and its plural be two terms,** as "Term" and "Terms" sometimes are? Today they are one, so the second definition is reported as repeated, and uses link to the first. Otherwise no plural could be linked before the end of the draft.
 - **Should an annex of definitions apply to the whole contract?** The spec says that an annex's definitions apply only inside it, so today there is no exception.
+- **Is "Appendix 1 to Annex A" a part of its own?** Today it starts nothing, so its definitions and clauses belong to the part that it stands in.
 
 ## Rules that must always hold
 
 1. Every pending mark is settled exactly once, as a link or a fault, before my document closes.
 2. Removing the annotations gives back my exact contract.
 3. The longest matching term wins.
-4. An annex's own definition applies only inside that annex.
+4. An annex's own definition applies only inside that annex, whichever of the forms in README.md its heading has.
 5. A link is never taken back: a use gets the same link whether its target comes before or after it.
 6. The final list names every missing, repeated and unused definition, and no others.
 7. Nobody else's draft affects mine.
+8. The final list names every number that's given twice in one list, and no list that merely starts again.
 
 ## Other rules
 
 - Terms are case-sensitive, so "SUPPLIER" isn't a use of "Supplier". A hyphen matches a space, and a leading "The" or "Each" isn't part of a term.
 - A term's length is its number of words. Of two overlapping terms of one length, the earlier wins. A longer term from the body beats an annex's shorter one.
 - Uses of a repeated term, clause or annex link to the first. Two annexes with the same name keep separate definitions.
-- These aren't repeats: an annex's definition of a term from the body, `"Fee" has the meaning given in …`, `"Fee" includes …`, a singular and its plural in one paragraph, and a list that starts again after an unnumbered paragraph.
+- These aren't repeats: an annex's definition of a term from the body, `"Fee" has the meaning given in …`, `"Fee" includes …`, and a singular and its plural in one paragraph.
+- The items under a repeated clause or item are repeats too, unless an unnumbered paragraph leads into their list.
+- An item is in the same list whether it's written "(b)" or "4.2 (b)".
+- After an unnumbered paragraph, "(i)" starts a list, unless it follows (h) and the paragraph doesn't end with a colon.
+- In lower case, "schedule" and "exhibit" are verbs and not references, even before "no. 4".
 - Any linked mention counts as a use, even in a title or in the term's own definition.
 - In an annex, "clause 2" is the annex's own if it has one, and otherwise the body's. "Of this Annex" and "of this Agreement" choose one or the other.
 - Clause 4 exists once 4.1 does. Only the two ends of a range of clauses are checked.

@@ -77,6 +77,15 @@ Wording can't always tell a heading from a sentence that starts with a reference
 - A sentence that opens any other way is missed, as in `Section 1.2 Buyer shall pay.` and `Section 1.2 "Fee" means …`. A dash or a colon after the number makes it a heading.
 - A reference whose caption has an opening word, such as `Clause 5 The Services applies.`, is taken for a heading if it starts a paragraph.
 
+## Repeated items
+
+A label that's given twice in one list is `repeated`. Each list gets its own finding, with just the paragraphs that clash. A list goes on across an unnumbered paragraph, unless the next item starts again from a first label: `(a)`, `(i)`, `(A)`, `(I)` or `(1)`. References always link to the first item of that number.
+
+- A second `(a)` straight after an unnumbered paragraph is taken for a new list, even if it's a slip.
+- Numbers such as `1.` are clauses and not labels, so they can't start again within the body or one annex.
+- A list nested in another of the same style is read as part of it, so their labels can be reported as repeats.
+- `(i)` is read as a letter or a numeral by what comes before it. Straight after the letter `(i)`, a second one opens a sublist and isn't reported.
+
 ## What's proved, and what's tested
 
 Proved, of the messages that are built for any document:
@@ -84,10 +93,10 @@ Proved, of the messages that are built for any document:
 - No mark is given out twice, each has had exactly one settlement by the time of the report, and nothing else is settled. A settlement holds no further marks.
 - A paragraph's pieces add up to its exact text, and a settlement's to the text of its mark.
 - Among a phrase's words, the terms that are chosen are defined and don't overlap, and a term only loses to an overlapping one with at least as many words.
-- A mention outside an annex is never resolved to that annex's term, either at once or when its mark is settled. A lookup takes the annex's own definition before the body's.
+- A mention outside an annex is never resolved to that annex's term, either at once or when its mark is settled. A lookup takes the annex's own definition before the body's. Finding where each annex starts is only tested.
 
 Only tested:
 
 - Reading English: numbering, headings, definitions, phrases, plurals and references, and that no text makes this crash. These follow drafting conventions, so unusual wording can be misread.
-- That the chosen terms become the right links, that a link is the same wherever its target comes, and the report. Generated contracts are compared with a plain model that reads the whole contract at once.
+- That the chosen terms become the right links, that a link is the same wherever its target comes, and the report. Generated contracts are compared with a plain model that reads the whole contract at once, however their headings are worded. Generated lists check which items are reported as repeated.
 - Late links, the JSON, early closes, simultaneous editors and the largest documents.

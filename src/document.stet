@@ -1,13 +1,14 @@
 // One contract, as far as it has arrived. This decides when each mention is settled.
 import ./definitions { Form }
 import ./findings { Findings }
+import ./lists { Series, main_series }
 import ./outline
 import ./pieces { Piece, joined }
 import ./protocol {
   Draft, Event, LateLink, Outcome, Paragraph, Settlement, times_marked, times_settled,
 }
 import ./resolver { Resolver }
-import ./scanner { Declaration, Mention, Scanner }
+import ./scanner { Clause, Declaration, Mention, Scanner }
 import ./targets { Note, Target, is_in_scope }
 import ./waitlist { Entry, Waitlist }
 
@@ -109,7 +110,7 @@ fn Document.declare(edit self, declaration: Declaration, edit settled: List<Even
       return none
     }
     :definition(name, stems, form) => @define_term(name, stems, form, edit ready)
-    :clauses(numbers, form) => @start_clauses(numbers, form, edit ready)
+    :clauses(clauses) => @start_clauses(clauses, edit ready)
     :annex(name) => {
       // This has to come first, while the ending part's definitions still apply.
       @settle_each(@waitlist.due_at_end_of_part(), edit settled)
@@ -161,9 +162,15 @@ fn Document.start_annex(edit self, name: Str, edit ready: List<Int>) -> Target {
   target
 }
 
-fn Document.start_clause(edit self, number: Str, form: Form, edit ready: List<Int>) -> Target {
+fn Document.start_clause(
+  edit self,
+  number: Str,
+  form: Form,
+  series: Series,
+  edit ready: List<Int>,
+) -> Target {
   target = @resolver.outline.add_clause(number, @paragraphs)
-  @findings.add_declaration(target, number, form, @paragraphs)
+  @findings.add_declaration(target, number, form, @paragraphs, series)
   for reference in @resolver.outline.references_to(number) {
     ready.append(@waitlist.take_awaiting(:place(reference)))
   }
@@ -172,14 +179,17 @@ fn Document.start_clause(edit self, number: Str, form: Form, edit ready: List<In
 }
 
 // Starts all of a heading's clauses, and returns the innermost.
-fn Document.start_clauses(edit self, numbers: [Text], form: Form, edit ready: List<Int>) -> Target {
-  for number in outline.enclosing_clauses(numbers[0]) {
-    _ = @start_clause(number, :supporting, edit ready)
+fn Document.start_clauses(edit self, clauses: [Clause], edit ready: List<Int>) -> Target {
+  for number in outline.enclosing_clauses(clauses[0].number) {
+    _ = @start_clause(number, :supporting, main_series, edit ready)
   }
 
-  last = numbers.size - 1
-  for number in numbers[..last] { _ = @start_clause(number, form, edit ready) }
-  @start_clause(numbers[last], form, edit ready)
+  last = clauses.size - 1
+  for clause in clauses[..last] {
+    _ = @start_clause(clause.number, :full, clause.series, edit ready)
+  }
+
+  @start_clause(clauses[last].number, :full, clauses[last].series, edit ready)
 }
 
 fn Document.settle_each(edit self, marks: [Int], edit events: List<Event>) {

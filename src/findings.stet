@@ -1,5 +1,6 @@
 // Collects the final list of what's missing, repeated and unused.
 import ./definitions { Form }
+import ./lists { Series, main_series }
 import ./phrases
 import ./protocol { Finding, Report }
 import ./targets { Kind, Note, Target }
@@ -13,7 +14,9 @@ pub type Findings {
 }
 
 // Where a term is defined in full, or a number is given to a clause or an annex.
-type Declarations { paragraphs: List<Int> = [], last_name: Text = "" }
+type Declarations { places: List<Place> = [], last_name: Text = "" }
+
+type Place { paragraph: Int, series: Series }
 
 // A missing term is listed once for each part, together with its plural.
 type MissingKey { kind: Kind, stems: List<Text>, annex: Text? }
@@ -23,14 +26,21 @@ pub fn Findings.new() -> Findings { Findings {} }
 pub fn Findings.target_count(self) -> Int { @declared.size }
 
 // `first` is what uses link to, and `name` is how it's spelled this time.
-pub fn Findings.add_declaration(edit self, first: Target, name: Str, form: Form, paragraph: Int) {
+pub fn Findings.add_declaration(
+  edit self,
+  first: Target,
+  name: Str,
+  form: Form,
+  paragraph: Int,
+  series: Series = main_series,
+) {
   edit known = @declared.get_or_insert(first, Declarations {})
 
   // `(each a "Party" and together the "Parties")` is one definition.
-  is_other_spelling = known.paragraphs.last() == paragraph and known.last_name != name
+  is_other_spelling = known.places.last()?.paragraph == paragraph and known.last_name != name
   if form is :supporting or is_other_spelling { return }
 
-  known.paragraphs.push(paragraph)
+  known.places.push(Place { paragraph, series })
   known.last_name = name
 }
 
@@ -56,7 +66,7 @@ pub fn Findings.add_note(edit self, note: Note, annex: Text?, paragraph: Int) {
 pub fn Findings.report(self, paragraphs: Int) -> Report {
   var repeated = List<Finding>(), unused = List<Finding>()
   for target, known in @declared {
-    if known.paragraphs.size > 1 { repeated.push(finding_about(target, known.paragraphs)) }
+    for clash in known.clashes() { repeated.push(finding_about(target, clash)) }
     if target.kind is :term and not @used.has(target) {
       unused.push(finding_about(target, [target.paragraph]))
     }
@@ -64,6 +74,17 @@ pub fn Findings.report(self, paragraphs: Int) -> Report {
 
   missing = @missing.values().sorted_by(finding => finding.paragraphs[0])
   Report { paragraphs, missing, repeated, unused, unusable: @unusable }
+}
+
+// Returns the paragraphs of each series that has more than one declaration.
+fn Declarations.clashes(self) -> List<List<Int>> {
+  var clashes = List<List<Int>>()
+  sorted = @places.sorted_by(place => place.series)
+  for places in sorted.chunks_by(place => place.series) {
+    if places.size > 1 { clashes.push(places.map(place => place.paragraph)) }
+  }
+
+  clashes
 }
 
 fn finding_about(target: Target, paragraphs: [Int]) -> Finding {

@@ -65,6 +65,43 @@ test "a list goes on after an unnumbered line" {
   ]) == ["repeated clause 1(b) in the body [3, 5]"]
 }
 
+// Each word is a paragraph of clause 1.
+fn repeats_in(words: Str) -> Text {
+  findings_of("1. {words}".words().list())
+    .join(", ")
+    .replace("repeated clause ", "")
+    .replace(" in the body", "")
+}
+
+test "only an unnumbered line just before a first label starts a list again" {
+  expect repeats_in("so: (a) (b) (a)") == "1(a) [3, 5]"
+  expect repeats_in("(a) or (b) (a)") == "1(a) [2, 5]"
+  expect repeats_in("(a) (b) (i) so: (i) (b)") == "1(b) [3, 7]"
+  expect repeats_in("(a) (b) (b) so: (a) (b) so: (a) (b) (b)") == "1(b) [3, 4], 1(b) [10, 11]"
+}
+
+test "a number that says where an item is doesn't change its list" {
+  expect repeats_in("so: (a) (b) 1.(b)") == "1(b) [4, 5]"
+  expect repeats_in("(a)(i) (a)(ii) or (a)(ii)") == "1(a)(ii) [3, 5]"
+  expect repeats_in("(a)(i) (a)(ii) so: (a)(i) (a)(ii)") == ""
+}
+
+test "a list that starts again at (i) isn't taken for the letter" {
+  expect repeats_in("(i) (ii) (ix) (x) so: (i) (ii)") == ""
+  expect repeats_in("(g) (i) (ii) so: (i) (ii) (h) (i)") == ""
+  expect repeats_in("(h): (i) (ii) or (i) (j) (h)") == "1(h) [2, 8]"
+}
+
+test "a later list's sublists don't clash with an earlier list of their style" {
+  expect repeats_in("so: (i) (ii) so: (a): (i) (ii) (b)(i) (ii)") == ""
+}
+
+test "any labels in any order come back exactly" (paragraphs: List<List<u8>>) {
+  starts = ["1.", "(a)", "(b)", "(h)", "(i)", "(ii)", "(A)", "(1)", ":"]
+  texts = paragraphs.map(choices => choices.map(choice => starts[choice % starts.size]).join(""))
+  _ = stream(texts.map(text => text[..]))
+}
+
 // Lists are drawn by their structure, so the test knows which items are in one list, while the
 // server gets only the text. Each has its first label, and then `later` ones in any order.
 type DrawnList { later: List<Later>, sublist_under: Position, sublists: List<List<Later>> }

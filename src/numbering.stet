@@ -19,6 +19,12 @@ pub fn Numbering.new() -> Numbering { Numbering {} }
 // The full number of the current clause.
 pub fn Numbering.number(self) -> Text { @decimal + @items.map(item => "({item.label})").join("") }
 
+// How many lists are open, which is 2 at 4.2(a)(ii).
+pub fn Numbering.depth(self) -> Size { @items.size }
+
+// Returns true at an item such as (a) or (1), and at an (i) that's a numeral.
+pub fn Numbering.is_first_item(self) -> Bool { @items.last()?.position == 1 }
+
 pub fn Numbering.start_clause(edit self, decimal: Str) {
   @decimal = decimal
   @items.clear()
@@ -35,16 +41,17 @@ pub fn Numbering.is_next_main_clause(self, decimal: Str) -> Bool {
 }
 
 // `is_introduced` says that the text before the label ends with a colon, which is all that tells a
-// list's first (i) from the letter after (h).
-pub fn Numbering.start_item(edit self, label: Str, is_introduced: Bool) {
-  item = @likeliest(label, is_introduced)
+// list's first (i) from the letter after (h). `may_restart` says that an open list could start
+// again here.
+pub fn Numbering.start_item(edit self, label: Str, is_introduced: Bool, may_restart: Bool = false) {
+  item = @likeliest(label, is_introduced, may_restart)
   if @depth_of(item.style) is some(depth) { @items.truncate(depth) }
   @items.push(item)
 }
 
 // Goes one level down whatever the label's style, as a written number such as 4(a)(b) says to.
 pub fn Numbering.start_subitem(edit self, label: Str) {
-  @items.push(@likeliest(label, is_introduced: true))
+  @items.push(@likeliest(label, is_introduced: true, may_restart: false))
 }
 
 fn Numbering.depth_of(self, style: Style) -> Size? {
@@ -53,10 +60,11 @@ fn Numbering.depth_of(self, style: Style) -> Size? {
 
 // A label such as (c), (i) or (v) could be a letter or a numeral. This takes the one that's nearest
 // to what would come next, and in a tie, the deeper of the open lists.
-fn Numbering.likeliest(self, label: Str, is_introduced: Bool) -> Item {
+fn Numbering.likeliest(self, label: Str, is_introduced: Bool, may_restart: Bool) -> Item {
   readings(label).min_by(item => match @depth_of(item.style) {
-    some(depth) => ((item.position - @items[depth].position - 1).abs(), -depth)
-    none => (item.position - 1, if is_introduced { -@items.size } else { 1 })
+    some(depth) if not (may_restart and item.position == 1) =>
+      ((item.position - @items[depth].position - 1).abs(), -depth)
+    else => (item.position - 1, if is_introduced { -@items.size } else { 1 })
   }) else panic("callers test is_label first")
 }
 

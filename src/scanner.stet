@@ -3,6 +3,7 @@
 import ./capitals
 import ./definitions { Form }
 import ./headings { Heading }
+import ./lists { Lists, Series, main_series }
 import ./numbering { Numbering }
 import ./phrases { Phrase }
 import ./pieces { Piece, Span, joined }
@@ -16,19 +17,18 @@ pub type Found = declaration(Declaration) | mention(Mention)
 
 pub type Declaration =
   | annex(name: Text)
-  | clauses(numbers: List<Text>, form: Form)  // "4.2 (a)" starts both 4.2 and 4.2(a)
+  | clauses(List<Clause>)  // "4.2 (a)" starts both 4.2 and 4.2(a)
   | definition(name: Text, stems: List<Text>, form: Form)
   | unusable(name: Text)  // a definition whose uses couldn't be recognized
+
+pub data Clause { number: Text, series: Series }
 
 pub type Mention = phrase(Phrase) | reference(Reference)
 
 pub type Scanner {
   position: Numbering = Numbering(),
   follows_colon: Bool = false,
-
-  // Each unnumbered paragraph of a clause may have a list of its own, so after one, a second (a)
-  // isn't a repeat.
-  has_unnumbered_text: Bool = false,
+  lists: Lists = Lists(),
 }
 
 pub fn Scanner.new() -> Scanner { Scanner {} }
@@ -65,29 +65,45 @@ fn Scanner.follow(edit self, heading: Heading) -> Declaration? {
     return :annex(name)
   }
 
-  previous = @position.number()
-  var numbers = List<Text>()
-  if heading.decimal is some(decimal) {
-    @position.start_clause(decimal)
-    @has_unnumbered_text = false
-    numbers.push(decimal)
-  }
-
-  for label in heading.labels {
-    @position.start_item(label, is_introduced: @follows_colon or not numbers.is_empty())
-    numbers.push(@position.number())
-  }
-
-  innermost = numbers.pop() else {
-    @has_unnumbered_text = true
+  if heading.size == 0 {
+    @lists.add_unnumbered()
     return none
   }
 
-  // After "4.2 (a)", the 4.2 in "4.2 (b)" only says where the item is.
-  numbers.retain(number => previous != number and not previous.starts_with("{number}("))
-  numbers.push(innermost)
-  :clauses(numbers, if @has_unnumbered_text { :supporting } else { :full })
+  :clauses(@start_clauses(heading))
 }
+
+// This leaves out a number that only says where an item is, like the 4.2 in "4.2 (b)" after
+// "4.2 (a)".
+fn Scanner.start_clauses(edit self, heading: Heading) -> List<Clause> {
+  previous = @position.number()
+  var clauses = List<Clause>()
+  if heading.decimal is some(number) {
+    @position.start_clause(number)
+    if heading.labels.is_empty() or not is_within(previous, number) {
+      @lists.start_clause()
+      clauses.push(Clause { number, series: main_series })
+    }
+  }
+
+  for at, label in heading.labels {
+    follows_number = at > 0 or heading.decimal is not none
+    @position.start_item(
+      label,
+      is_introduced: @follows_colon or follows_number,
+      may_restart: @lists.follows_text,
+    )
+    number = @position.number()
+    if at == heading.labels.size - 1 or not is_within(previous, number) {
+      series = @lists.add_item(@position, is_introduced: @follows_colon or not clauses.is_empty())
+      clauses.push(Clause { number, series })
+    }
+  }
+
+  clauses
+}
+
+fn is_within(inner: Str, outer: Str) -> Bool { inner == outer or inner.starts_with("{outer}(") }
 
 fn defined(text: Str, name: [Token], form: Form) -> Declaration {
   if phrases.stems_of_term(name) is some(stems)

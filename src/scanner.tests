@@ -8,12 +8,19 @@ fn scanned(paragraphs: [Str], is_listing: Bool = false) -> Text {
 fn show(piece: Piece<Found>) -> Text {
   match piece.note else return piece.text {
     :declaration(:annex(name)) => "[start {name}]"
-    :declaration(:clauses(numbers, :full)) => "[start {numbers.join(" ")}]"
-    :declaration(:clauses(numbers, :supporting)) => "[loose {numbers.join(" ")}]"
+    :declaration(:clauses(clauses)) => "[start {clauses.map(show_clause).join(" ")}]"
     :declaration(:definition(name, _, _)) => "[define {name}]"
     :declaration(:unusable(name)) => "[unusable {name}]"
     :mention(:phrase(_)) => "[{piece.text}]"
     :mention(:reference(reference)) => "[see {reference.name()}]"
+  }
+}
+
+fn show_clause(clause: Clause) -> Text {
+  if clause.series == main_series {
+    clause.number
+  } else {
+    "{clause.number} in series {clause.series}"
   }
 }
 
@@ -26,7 +33,7 @@ expect scanned(["Under Clause 4 Fees follow Article 28 GDPR"])
 expect scanned(["4.2 (h) (i) pay"]) == "[start 4.2 4.2(h) 4.2(h)(i)] pay"
 expect scanned(["4.2", "(h) pay:", "", "(i) now"]) == "[start 4.2(h)(i)] now"
 expect scanned(["4.2", "(h) pay;", "(i) now"]) == "[start 4.2(i)] now"
-expect scanned(["4.2", "(a) pay", "and also:", "(a) wait"]) == "[loose 4.2(a)] wait"
+expect scanned(["4.2", "(a) pay", "and also:", "(a) wait"]) == "[start 4.2(a) in series 1] wait"
 expect scanned(["4.2", "Annex A", "(a) pay"]) == "[start (a)] pay"
 expect scanned(["Annex A – prices"]) == "[start Annex A] – prices"
 expect scanned(["Annex A – prices"], is_listing: true) == "[see Annex A] – prices"

@@ -6,6 +6,7 @@
 - **Can a singular and its plural be two terms,** as "Term" and "Terms" sometimes are? Today they are one, so the second definition is reported as repeated, and uses link to the first. Otherwise no plural could be linked before the end of the draft.
 - **Should an annex of definitions apply to the whole contract?** The spec says that an annex's definitions apply only inside it, so today there is no exception.
 - **Is "Appendix 1 to Annex A" a part of its own?** Today it starts nothing, so its definitions and clauses belong to the part that it stands in.
+- **Is "(h)", "(i)", "(i)" a repeated letter, or a sublist?** The labels can't say. Today it's a sublist, so rule 8 doesn't report it. README.md has the other cases in which lists can't be told apart.
 
 ## Rules that must always hold
 

@@ -84,6 +84,7 @@ A label that's given twice in one list is `repeated`. Each list gets its own fin
 - A second `(a)` straight after an unnumbered paragraph is taken for a new list, even if it's a slip.
 - Numbers such as `1.` are clauses and not labels, so they can't start again within the body or one annex.
 - A list nested in another of the same style is read as part of it, so their labels can be reported as repeats.
+- A later list in another style is numbered under the earlier one, as in `1(ii)(a)`. If it has a sublist in the earlier style, only a colon before that sublist keeps its labels from being reported.
 - `(i)` is read as a letter or a numeral by what comes before it. Straight after the letter `(i)`, a second one opens a sublist and isn't reported.
 
 ## What's proved, and what's tested

@@ -104,18 +104,10 @@ test "streaming ends with the links and findings of reading the whole contract" 
 ) {
   texts = lines.map(line => line.text())
   (_, closed) = stream(texts.map(text => text[..]))
-  report = closed.report else panic("no report")
-  var found = Set<Text>()
-  lists = [("missing", report.missing), ("repeated", report.repeated), ("unused", report.unused)]
-  for (name, list) in lists {
-    for finding in list {
-      for paragraph in finding.paragraphs { found.add("{name} {finding.kind.name} {paragraph}") }
-    }
-  }
-
   expected = model.expected(lines)
   expect closed.shown() == expected.shown
-  expect found == expected.findings
+  expect closed.links() == expected.links
+  expect closed.findings().sorted() == expected.findings.sorted()
 }
 
 test "an annex's heading may say what it's an annex to" {

@@ -72,6 +72,19 @@ fn show(piece: Piece<Note>) -> Text {
   }
 }
 
+// Each link's paragraph and target, in order, such as "3 to term Fee in Annex A".
+pub fn Editor.links(self) -> List<Text> {
+  var links = List<Text>()
+  for at in 0..@paragraphs.size {
+    for piece in @pieces(at) {
+      some(:link(target)) = piece.note else continue
+      links.push("{at + 1} to {target.kind.name} {target.name} in {target.annex else "the body"}")
+    }
+  }
+
+  links
+}
+
 // The report, with a line for each finding, such as "missing term Fee in Annex A [2, 3]".
 pub fn Editor.findings(self) -> List<Text> {
   report = @report else panic("the document is still open")

@@ -6,7 +6,11 @@ pub table Annex | kind: Str  | id: Str {
   numbered      | "Schedule" | "2"
 }
 
-pub type Number = one | two
+pub table Number | text: Str {
+  one            | "1"
+  two            | "2"
+}
+
 pub type Noun = fee | party | tax
 
 // A term's words. With three nouns, random terms often overlap.
@@ -89,7 +93,10 @@ fn joined(first: Nouns, second: Nouns?) -> List<Noun> {
 
 fn Name.text(self) -> Text { "{@annex.kind} {@sign.text}{@annex.id}" }
 
-fn Keyword.before(self, number: Number) -> Text { "{@text} {Int(number) + 1}" }
+// The name in targets and the report.
+fn Name.plain(self) -> Text { "{@annex.kind} {@annex.id}" }
+
+fn Keyword.before(self, number: Number) -> Text { "{@text} {number.text}" }
 
 fn Title.text(self) -> Text {
   match self {
@@ -105,95 +112,154 @@ pub fn Line.text(self) -> Text {
   match self {
     :define(nouns) => "“{spell(nouns)}” means it"
     :use(first, second, is_plural) => "pay {spell(joined(first, second), is_plural)}"
-    :clause(number, :bare) => "{Int(number) + 1}. pay"
+    :clause(number, :bare) => "{number.text}. pay"
     :clause(number, :titled(keyword)) => "{keyword.before(number)} Late Payment"
     :clause(number, :sentence(keyword, opening)) => "{keyword.before(number)} {opening.text}"
     :apply(number, keyword) => "{keyword.before(number)} applies."
-    :see(number, :unsaid) => "see clause {Int(number) + 1}"
-    :see(number, :body) => "see clause {Int(number) + 1} of the main body"
-    :see(number, :annex(name)) => "see clause {Int(number) + 1} of {name.text()}"
+    :see(number, :unsaid) => "see clause {number.text}"
+    :see(number, :body) => "see clause {number.text} of the main body"
+    :see(number, :annex(name)) => "see clause {number.text} of {name.text()}"
     :annex(name, title) => name.text() + title.text()
     :describe(name) => name.text() + description
   }
 }
 
-// `shown` is in the form of Editor.shown, and each finding is a list's name, a kind and a
-// paragraph.
-pub data Expected { shown: List<Text> = [], findings: Set<Text> = Set(), used: Set<Int> = Set() }
+// A term, a clause or an annex that a line declares. A term's `key` is its name in the singular.
+type Declared { at: Int, kind: Str, key: Text, name: Text }
+
+// What a mention asks for, and the name that it's missing under.
+type Wanted { kind: Str, key: Text, name: Text }
+
+// Lines count from 0 here, and paragraphs from 1.
+type Contract { lines: [Line], declared: List<Declared> }
+
+fn declarations(lines: [Line], at: Int) -> List<Declared> {
+  match lines[at] {
+    :define(nouns) => [Declared { at, kind: "term", key: spell(nouns), name: spell(nouns) }]
+    :clause(number, _) => [Declared { at, kind: "clause", key: number.text, name: number.text }]
+    :annex(name, _) => [Declared { at, kind: "annex", key: name.plain(), name: name.plain() }]
+    else => []
+  }
+}
+
+// The heading of the annex that a line is in, or none in the body.
+fn Contract.part(self, at: Int) -> Int? {
+  @lines[..at + 1].find_last_where(line => line is :annex(_, _))
+}
+
+fn Contract.part_name(self, at: Int) -> Text {
+  if @part(at) is some(heading) and @lines[heading] is :annex(name, _) {
+    name.plain()
+  } else {
+    "the body"
+  }
+}
+
+// An annex itself belongs to the body.
+fn Contract.home(self, declared: Declared) -> Int? {
+  if declared.kind == "annex" { none } else { @part(declared.at) }
+}
+
+fn Contract.describe(self, declared: Declared) -> Text {
+  part = if @home(declared) is none { "the body" } else { @part_name(declared.at) }
+  "{declared.kind} {declared.name} in {part}"
+}
+
+// The positions in `declared` of everything with this key.
+fn Contract.all_of(self, kind: Str, key: Str) -> List<Int> {
+  List
+    .filled_by(@declared.size, id => Int(id))
+    .filter(id => @declared[id].kind == kind and @declared[id].key == key)
+}
+
+// Returns the target of a mention in line `at`.
+fn Contract.find(self, at: Int, wanted: Wanted, place: Place) -> Int? {
+  all = @all_of(wanted.kind, wanted.key)
+  in_body = all.first_where(id => @home(@declared[id]) is none)
+  match place {
+    :unsaid => all.first_where(id => @home(@declared[id]) == @part(at)) else in_body
+    :body => in_body
+    :annex(name) => all.first_where(id => @part_name(@declared[id].at) == name.plain())
+  }
+}
+
+// The first three are in the forms of Editor's methods of the same names.
+pub data Expected {
+  shown: List<Text> = [],
+  links: List<Text> = [],
+  findings: List<Text> = [],
+  used: Set<Int> = Set(),
+  missing: Map<Text, (Text, List<Int>)> = Map(),  // each finding's start and paragraphs, by its key
+}
 
 pub fn expected(lines: [Line]) -> Expected {
+  declared = List.filled_by(lines.size, at => declarations(lines, at)).flat_map(all => all)
+  contract = Contract { lines, declared }
   var result = Expected {}
   for at in 0..lines.size {
-    shown = result.annotate(lines, at)
+    shown = result.annotate(contract, at)
     result.shown.push(shown)
   }
 
-  for at, line in lines {
-    kind = match line {
-      :define(_) => "term"
-      :clause(_, _) => "clause"
-      :annex(_, _) => "annex"
-      else => continue
+  for _, (start, paragraphs) in result.missing {
+    result.findings.push("missing {start} {paragraphs}")
+  }
+
+  for id, first in contract.declared {
+    same = contract.all_of(first.kind, first.key)
+      .filter(other => contract.home(contract.declared[other]) == contract.home(first))
+    if same[0] != id { continue }
+
+    paragraphs = same.map(other => contract.declared[other].at + 1)
+    if paragraphs.size > 1 {
+      result.findings.push("repeated {contract.describe(first)} {paragraphs}")
     }
 
-    same = positions(lines, line)
-      .filter(other => line is :annex(_, _) or part(lines, other) == part(lines, at))
-    if same.size > 1 { result.findings.add("repeated {kind} {at + 1}") }
-    if line is :define(_) and same[0] == at and not result.used.has(at) {
-      result.findings.add("unused term {at + 1}")
+    if first.kind == "term" and not result.used.has(id) {
+      result.findings.push("unused {contract.describe(first)} [{first.at + 1}]")
     }
   }
 
   result
 }
 
-fn Expected.annotate(edit self, lines: [Line], at: Int) -> Text {
-  match lines[at] {
+fn Expected.annotate(edit self, contract: Contract, at: Int) -> Text {
+  match contract.lines[at] {
     :use(first, second, is_plural) =>
-      "pay " + @annotate_terms(lines, at, joined(first, second), is_plural)
-    :see(number, place) => "see " + @annotate_reference(lines, at, number, place)
-    :apply(number, keyword) => {
-      target = nearest(lines, at, :clause(number, :bare))
-      @note(at, "clause", keyword.before(number), target) + " applies."
+      "pay " + @annotate_terms(contract, at, joined(first, second), is_plural)
+    :see(number, place) => {
+      clause = @note(contract, at, "clause {number.text}", clause_at(number.text, place), place)
+      match place {
+        :unsaid => "see {clause}"
+        :body => "see {clause} of the main body"
+        :annex(name) => "see {clause} of {@annotate_annex(contract, at, name)}"
+      }
     }
-    :describe(name) => @annotate_annex(lines, at, name) + description
-    else => lines[at].text()
+    :apply(number, keyword) =>
+      @note(contract, at, keyword.before(number), clause_at(number.text, :unsaid)) + " applies."
+    :describe(name) => @annotate_annex(contract, at, name) + description
+    else => contract.lines[at].text()
   }
 }
 
-fn Expected.annotate_annex(edit self, lines: [Line], at: Int, name: Name) -> Text {
-  @note(at, "annex", name.text(), positions(lines, :annex(name, :nothing)).first())
+fn clause_at(number: Str, place: Place) -> Wanted {
+  name = if place is :annex(annex) { "{number} of {annex.plain()}" } else { "{number}" }
+  Wanted { kind: "clause", key: number, name }
 }
 
-fn Expected.annotate_reference(
-  edit self,
-  lines: [Line],
-  at: Int,
-  number: Number,
-  place: Place,
-) -> Text {
-  text = "clause {Int(number) + 1}"
-  clauses = positions(lines, :clause(number, :bare))
-  match place {
-    :unsaid => @note(at, "clause", text, nearest(lines, at, :clause(number, :bare)))
-    :body => {
-      target = clauses.first_where(other => part(lines, other) is none)
-      @note(at, "clause", text, target) + " of the main body"
-    }
-    :annex(name) => {
-      headings = positions(lines, :annex(name, :nothing))
-      target =
-        clauses.first_where(other => part(lines, other) is some(heading) and headings.has(heading))
-      clause = @note(at, "clause", text, target)
-      clause + " of " + @annotate_annex(lines, at, name)
-    }
-  }
+fn Expected.annotate_annex(edit self, contract: Contract, at: Int, name: Name) -> Text {
+  wanted = Wanted { kind: "annex", key: name.plain(), name: name.plain() }
+  @note(contract, at, name.text(), wanted, :body)
+}
+
+fn term_of(nouns: [Noun], is_plural: Bool) -> Wanted {
+  Wanted { kind: "term", key: spell(nouns), name: spell(nouns, is_plural) }
 }
 
 // Takes the longest term anywhere in the words, and then does the same on each side of it.
 fn Expected.annotate_terms(
   edit self,
-  lines: [Line],
+  contract: Contract,
   at: Int,
   nouns: [Noun],
   is_plural: Bool,
@@ -201,48 +267,37 @@ fn Expected.annotate_terms(
   if nouns.is_empty() { return "" }
   for size in reverse 1..min(nouns.size, 3) + 1 {
     for start in 0..=nouns.size - size {
-      term = nouns[start..start + size]
-      target = nearest(lines, at, :define(term)) else continue
-      before = @annotate_terms(lines, at, nouns[..start], is_plural)
-      after = @annotate_terms(lines, at, nouns[start + size..], is_plural)
-      return "{before} {@note(at, "term", spell(term, is_plural), target)} {after}".trim()
+      term = term_of(nouns[start..start + size], is_plural)
+      if contract.find(at, term, :unsaid) is none { continue }
+      before = @annotate_terms(contract, at, nouns[..start], is_plural)
+      link = @note(contract, at, term.name, term)
+      after = @annotate_terms(contract, at, nouns[start + size..], is_plural)
+      return "{before} {link} {after}".trim()
     }
   }
 
-  @note(at, "term", spell(nouns, is_plural), none)
+  @note(contract, at, spell(nouns, is_plural), term_of(nouns, is_plural))
 }
 
-fn Expected.note(edit self, at: Int, kind: Str, text: Str, target: Int?) -> Text {
-  if target is some(found) {
-    @used.add(found)
-    "[{text}>{found + 1}]"
-  } else {
-    @findings.add("missing {kind} {at + 1}")
-    "[{text}!]"
+// Records a mention as a link or a fault, and returns it as the editor shows it.
+fn Expected.note(
+  edit self,
+  contract: Contract,
+  at: Int,
+  text: Str,
+  wanted: Wanted,
+  place: Place = :unsaid,
+) -> Text {
+  if contract.find(at, wanted, place) is some(id) {
+    target = contract.declared[id]
+    @used.add(id)
+    @links.push("{at + 1} to {contract.describe(target)}")
+    return "[{text}>{target.at + 1}]"
   }
-}
 
-// The first such line in the same part as line `at`, or else in the body.
-fn nearest(lines: [Line], at: Int, wanted: Line) -> Int? {
-  all = positions(lines, wanted)
-  all.first_where(other => part(lines, other) == part(lines, at))
-    else all.first_where(other => part(lines, other) is none)
-}
-
-fn positions(lines: [Line], wanted: Line) -> List<Int> {
-  List.filled_by(lines.size, at => Int(at)).filter(at => lines[at].plain() == wanted.plain())
-}
-
-// Leaves out the wording that makes no difference to what a line declares.
-fn Line.plain(self) -> Line {
-  match self {
-    :annex(name, _) => :annex(Name { annex: name.annex }, :nothing)
-    :clause(number, _) => :clause(number, :bare)
-    else => self
-  }
-}
-
-// The heading of the annex that a line is in, or none in the body.
-fn part(lines: [Line], at: Int) -> Int? {
-  lines[..at + 1].find_last_where(line => line is :annex(_, _))
+  part = contract.part_name(at)
+  key = "{wanted.kind} {if wanted.kind == "term" { wanted.key } else { wanted.name }} in {part}"
+  edit finding = @missing.get_or_insert(key, ("{wanted.kind} {wanted.name} in {part}", []))
+  finding.1.push_unique(at + 1)
+  "[{text}!]"
 }

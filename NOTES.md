@@ -5,6 +5,7 @@
 - **Are drafts in English?** The spec doesn't say. Plurals, keywords and the wording of definitions are English. Any alphabet with capitals works in a term, but Estonian case endings aren't understood.
 - **Can a singular and its plural be two terms,** as "Term" and "Terms" sometimes are? Today they are one, so the second definition is reported as repeated, and uses link to the first. Otherwise no plural could be linked before the end of the draft.
 - **Should an annex of definitions apply to the whole contract?** The spec says that an annex's definitions apply only inside it, so today there is no exception.
+- **Does `"Fee" includes …` or `"Fee" has the meaning given in clause 1` in an annex make a term of its own?** Today it does, so the annex's uses link there, and the body's "Fee" is reported as unused if nothing else uses it.
 - **Is "Appendix 1 to Annex A" a part of its own?** Today it starts nothing, so its definitions and clauses belong to the part that it stands in.
 - **Is "(h)", "(i)", "(i)" a repeated letter, or a sublist?** The labels can't say. Today it's a sublist, so rule 8 doesn't report it. README.md has the other cases in which lists can't be told apart.
 
@@ -24,7 +25,7 @@
 - Terms are case-sensitive, so "SUPPLIER" isn't a use of "Supplier". A hyphen matches a space, and a leading "The" or "Each" isn't part of a term.
 - A term's length is its number of words. Of two overlapping terms of one length, the earlier wins. A longer term from the body beats an annex's shorter one.
 - Uses of a repeated term, clause or annex link to the first. Two annexes with the same name keep separate definitions, though what's missing from both is one finding.
-- These aren't repeats: an annex's definition of a term from the body, `"Fee" has the meaning given in …`, `"Fee" includes …`, and a singular and its plural in one paragraph.
+- These aren't repeats: an annex's definition of a term from the body, `"Fee" has the meaning given in …`, `"Fee" includes …`, and a singular and its plural in one paragraph, unless either is given twice there.
 - The items under a repeated clause or item are repeats too, unless an unnumbered paragraph leads into their list.
 - An item is in the same list whether it's written "(b)" or "4.2 (b)".
 - After an unnumbered paragraph, "(i)" starts a list, unless it follows (h) and the paragraph doesn't end with a colon.

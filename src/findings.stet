@@ -11,10 +11,14 @@ pub type Findings {
   used: Set<Target> = Set(),
   missing: Map<MissingKey, Finding> = Map(),
   unusable: List<Finding> = [],
+  spellings: Spellings = Spellings {},
 }
 
 // Where a term is defined in full, or a number is given to a clause or an annex.
-type Declarations { places: List<Place> = [], last_name: Text = "" }
+type Declarations { places: List<Place> = [] }
+
+// How often one paragraph has defined each spelling of a term in full.
+type Spellings { paragraph: Int = 0, counts: Map<Text, Int> = Map() }
 
 type Place { paragraph: Int, series: Series }
 
@@ -35,13 +39,27 @@ pub fn Findings.add_declaration(
   series: Series = main_series,
 ) {
   edit known = @declared.get_or_insert(first, Declarations {})
+  if form is :supporting { return }
 
-  // `(each a "Party" and together the "Parties")` is one definition.
-  is_other_spelling = known.places.last()?.paragraph == paragraph and known.last_name != name
-  if form is :supporting or is_other_spelling { return }
+  // `(each a "Party" and together the "Parties")` is one definition, so a paragraph counts as often
+  // as it gives any one spelling.
+  if first.kind is :term and known.ends_with(paragraph, times: @spellings.add(name, paragraph)) {
+    return
+  }
 
   known.places.push(Place { paragraph, series })
-  known.last_name = name
+}
+
+// Returns how often the paragraph has given this spelling so far.
+fn Spellings.add(edit self, name: Str, paragraph: Int) -> Int {
+  if @paragraph != paragraph { self = Spellings { paragraph } }
+  edit count = @counts.get_or_insert(name, 0)
+  count += 1
+  count
+}
+
+fn Declarations.ends_with(self, paragraph: Int, times: Int) -> Bool {
+  @places.get(@places.size - times)?.paragraph == paragraph
 }
 
 pub fn Findings.add_unusable(edit self, name: Str, annex: Text?, paragraph: Int) {

@@ -26,6 +26,11 @@ test "a plural beside its singular, or a pointer to a definition, isn't a repeat
   expect findings_of([`"Fee" has the meaning below`, `5 euros (the "Fee")`, "the Fee"]) == []
 }
 
+test "a spelling that's given twice in a paragraph is a repeat, whatever comes before it" {
+  expect findings_of([`"Fees" means 1, "Fee" means 2, "Fee" means 3`, "the Fee"])
+    == ["repeated term Fees in the body [1, 1]"]
+}
+
 test "a use of an annex's own term doesn't use the body's" {
   expect findings_of([`"Fee" means 1`, "Annex A", "the Fee", `"Fee" means 2`])
     == ["unused term Fee in the body [1]"]

@@ -64,9 +64,20 @@ pub table Opening | text: Str {
   preposition     | "In that case, pay."
 }
 
+// One way to define a term. A paragraph may define it several times.
+pub data Definition { verb: Verb, is_plural: Bool }
+pub type Definitions = List<Definition> where 1 <= it.size <= 4
+
+pub table Verb | text: Str                     | is_full: Bool {
+  means        | "means it"                    | true
+  refers       | "refers to it"                | true
+  includes     | "includes it"                 | false
+  points       | "has the meaning given below" | false
+}
+
 // One paragraph.
 pub type Line =
-  | define(Nouns)
+  | define(Nouns, Definitions, after: Nouns?)  // a paragraph may use terms before it defines one
   | use(Nouns, Nouns?, is_plural: Bool)
   | clause(Number, Wording)
   | apply(Number, Keyword)  // a sentence that starts as a clause's heading does
@@ -106,11 +117,16 @@ fn Title.text(self) -> Text {
   }
 }
 
+fn define(nouns: Nouns, definitions: Definitions) -> Text {
+  definitions.map(each => "“{spell(nouns, each.is_plural)}” {each.verb.text}").join("; ")
+}
+
 const description = " to this Contract No. 15 sets it out"
 
 pub fn Line.text(self) -> Text {
   match self {
-    :define(nouns) => "“{spell(nouns)}” means it"
+    :define(nouns, definitions, none) => define(nouns, definitions)
+    :define(nouns, definitions, some(used)) => "pay {spell(used)}; {define(nouns, definitions)}"
     :use(first, second, is_plural) => "pay {spell(joined(first, second), is_plural)}"
     :clause(number, :bare) => "{number.text}. pay"
     :clause(number, :titled(keyword)) => "{keyword.before(number)} Late Payment"
@@ -125,7 +141,8 @@ pub fn Line.text(self) -> Text {
 }
 
 // A term, a clause or an annex that a line declares. A term's `key` is its name in the singular.
-type Declared { at: Int, kind: Str, key: Text, name: Text }
+// Only those that are given in full can repeat each other.
+type Declared { at: Int, kind: Str, key: Text, name: Text, is_full: Bool = true }
 
 // What a mention asks for, and the name that it's missing under.
 type Wanted { kind: Str, key: Text, name: Text }
@@ -135,7 +152,13 @@ type Contract { lines: [Line], declared: List<Declared> }
 
 fn declarations(lines: [Line], at: Int) -> List<Declared> {
   match lines[at] {
-    :define(nouns) => [Declared { at, kind: "term", key: spell(nouns), name: spell(nouns) }]
+    :define(nouns, definitions, _) => definitions.map(each => Declared {
+      at,
+      kind: "term",
+      key: spell(nouns),
+      name: spell(nouns, each.is_plural),
+      is_full: each.verb.is_full,
+    })
     :clause(number, _) => [Declared { at, kind: "clause", key: number.text, name: number.text }]
     :annex(name, _) => [Declared { at, kind: "annex", key: name.plain(), name: name.plain() }]
     else => []
@@ -210,7 +233,7 @@ pub fn expected(lines: [Line]) -> Expected {
       .filter(other => contract.home(contract.declared[other]) == contract.home(first))
     if same[0] != id { continue }
 
-    paragraphs = same.map(other => contract.declared[other].at + 1)
+    paragraphs = times_given(same.map(other => contract.declared[other]))
     if paragraphs.size > 1 {
       result.findings.push("repeated {contract.describe(first)} {paragraphs}")
     }
@@ -223,8 +246,23 @@ pub fn expected(lines: [Line]) -> Expected {
   result
 }
 
+// Returns a paragraph for each time that something is declared in full. A singular and its plural
+// in one paragraph are one definition, so the spelling that's given most often there counts.
+fn times_given(all: [Declared]) -> List<Int> {
+  var paragraphs = List<Int>()
+  in_full = all.filter(declared => declared.is_full)
+  for line in in_full.chunks_by(declared => declared.at) {
+    times = line.map(one => line.count(other => other.name == one.name)).max() else 0
+    paragraphs.grow_by(times, line[0].at + 1)
+  }
+
+  paragraphs
+}
+
 fn Expected.annotate(edit self, contract: Contract, at: Int) -> Text {
   match contract.lines[at] {
+    :define(nouns, definitions, some(used)) =>
+      "pay {@annotate_terms(contract, at, used, false)}; {define(nouns, definitions)}"
     :use(first, second, is_plural) =>
       "pay " + @annotate_terms(contract, at, joined(first, second), is_plural)
     :see(number, place) => {

@@ -8,8 +8,24 @@ pub table Annex | kind: Str  | id: Str {
 
 pub table Number | text: Str {
   one            | "1"
+  one_one        | "1.1"
   two            | "2"
+  one_two        | "1.2"
+  one_one_one    | "1.1.1"
 }
+
+pub type Style = letter | numeral | capital
+
+pub table Label | text: Str | style: Style | is_first: Bool {
+  a             | "(a)"     | :letter      | true
+  b             | "(b)"     | :letter      | false
+  i             | "(i)"     | :numeral     | true
+  ii            | "(ii)"    | :numeral     | false
+  capital_a     | "(A)"     | :capital     | true
+}
+
+// The labels in a reference such as "clause 1.1(a)(i)".
+pub type Labels = List<Label> where it.size <= 2
 
 pub type Noun = fee | party | tax
 
@@ -27,7 +43,7 @@ pub table NumberSign | text: Str {
   unspaced           | "Nr."
 }
 
-pub type Place = unsaid | body | annex(Name)
+pub type Place = unsaid | body | this_part | annex(Name)
 
 // What follows an annex's name in its heading.
 pub type Title = nothing | caption | parent(List<TitleWords>)
@@ -80,8 +96,10 @@ pub type Line =
   | define(Nouns, Definitions, after: Nouns?)  // a paragraph may use terms before it defines one
   | use(Nouns, Nouns?, is_plural: Bool)
   | clause(Number, Wording)
+  | item(Label)
   | apply(Number, Keyword)  // a sentence that starts as a clause's heading does
-  | see(Number, Place)
+  | see(Number, Labels, Place)
+  | see_item(Label)  // "paragraph (b)", which is in the clause that the line is in
   | annex(Name, Title)
   | describe(Name)  // a sentence that starts as an annex's heading does
 
@@ -109,6 +127,8 @@ fn Name.plain(self) -> Text { "{@annex.kind} {@annex.id}" }
 
 fn Keyword.before(self, number: Number) -> Text { "{@text} {number.text}" }
 
+fn Number.under(self, labels: [Label]) -> Text { @text + labels.map(label => label.text).join("") }
+
 fn Title.text(self) -> Text {
   match self {
     :nothing => ""
@@ -132,17 +152,56 @@ pub fn Line.text(self) -> Text {
     :clause(number, :titled(keyword)) => "{keyword.before(number)} Late Payment"
     :clause(number, :sentence(keyword, opening)) => "{keyword.before(number)} {opening.text}"
     :apply(number, keyword) => "{keyword.before(number)} applies."
-    :see(number, :unsaid) => "see clause {number.text}"
-    :see(number, :body) => "see clause {number.text} of the main body"
-    :see(number, :annex(name)) => "see clause {number.text} of {name.text()}"
+    :item(label) => "{label.text} pay;"
+    :see(number, labels, :unsaid) => "see clause {number.under(labels)}"
+    :see(number, labels, :body) => "see clause {number.under(labels)} of the main body"
+    :see(number, labels, :this_part) => "see clause {number.under(labels)} of this Annex"
+    :see(number, labels, :annex(name)) => "see clause {number.under(labels)} of {name.text()}"
+    :see_item(label) => "see paragraph {label.text}"
     :annex(name, title) => name.text() + title.text()
     :describe(name) => name.text() + description
   }
 }
 
+// An item, and the line at which its list started again, if it did.
+type Item { label: Label, list: Int? }
+
+// The clause that a line is in, and the items that it's under, outermost first.
+type Position { clause: Text = "", items: List<Item> = [] }
+
+fn Position.number(self) -> Text { @clause + @items.map(item => item.label.text).join("") }
+
+// A label joins the open list of its style, or else opens a list inside the innermost.
+fn Position.moved_to(self, label: Label, new_list: Int? = none) -> Position {
+  depth = @items.find_where(item => item.label.style == label.style) else @items.size
+  list = new_list else (@items.get(depth) else @items.last())?.list
+  Position { clause: @clause, items: @items[..depth] + [Item { label, list }] }
+}
+
+fn position(lines: [Line], at: Int) -> Position {
+  if at < 0 { return Position {} }
+  match lines[at] {
+    :annex(_, _) => Position {}
+    :clause(number, _) => Position { clause: number.text }
+    :item(label) => {
+      follows_text = at > 0 and lines[at - 1] is not :annex(_, _) | :clause(_, _) | :item(_)
+      position(lines, at - 1)
+        .moved_to(label, if label.is_first and follows_text { at } else { none })
+    }
+    else => position(lines, at - 1)
+  }
+}
+
 // A term, a clause or an annex that a line declares. A term's `key` is its name in the singular.
-// Only those that are given in full can repeat each other.
-type Declared { at: Int, kind: Str, key: Text, name: Text, is_full: Bool = true }
+// Only those that are given in full, and in one list, can repeat each other.
+type Declared {
+  at: Int,
+  kind: Text,
+  key: Text,
+  name: Text,
+  is_full: Bool = true,
+  list: Int? = none,
+}
 
 // What a mention asks for, and the name that it's missing under.
 type Wanted { kind: Str, key: Text, name: Text }
@@ -159,10 +218,23 @@ fn declarations(lines: [Line], at: Int) -> List<Declared> {
       name: spell(nouns, each.is_plural),
       is_full: each.verb.is_full,
     })
-    :clause(number, _) => [Declared { at, kind: "clause", key: number.text, name: number.text }]
+    :clause(number, _) => {
+      // Clause 1 exists once 1.1 does.
+      implied = Number.all.filter(outer => number.text.starts_with("{outer.text}."))
+      implied.map(outer => Declared { ..clause_in(at, outer.text), is_full: false })
+        + [clause_in(at, number.text)]
+    }
+    :item(_) => {
+      here = position(lines, at)
+      [Declared { ..clause_in(at, here.number()), list: here.items.last()?.list }]
+    }
     :annex(name, _) => [Declared { at, kind: "annex", key: name.plain(), name: name.plain() }]
     else => []
   }
+}
+
+fn clause_in(at: Int, number: Str) -> Declared {
+  Declared { at, kind: "clause", key: number, name: number }
 }
 
 // The heading of the annex that a line is in, or none in the body.
@@ -199,9 +271,11 @@ fn Contract.all_of(self, kind: Str, key: Str) -> List<Int> {
 fn Contract.find(self, at: Int, wanted: Wanted, place: Place) -> Int? {
   all = @all_of(wanted.kind, wanted.key)
   in_body = all.first_where(id => @home(@declared[id]) is none)
+  in_part = all.first_where(id => @home(@declared[id]) == @part(at))
   match place {
-    :unsaid => all.first_where(id => @home(@declared[id]) == @part(at)) else in_body
+    :unsaid => in_part else in_body
     :body => in_body
+    :this_part => in_part
     :annex(name) => all.first_where(id => @part_name(@declared[id].at) == name.plain())
   }
 }
@@ -233,9 +307,11 @@ pub fn expected(lines: [Line]) -> Expected {
       .filter(other => contract.home(contract.declared[other]) == contract.home(first))
     if same[0] != id { continue }
 
-    paragraphs = times_given(same.map(other => contract.declared[other]))
-    if paragraphs.size > 1 {
-      result.findings.push("repeated {contract.describe(first)} {paragraphs}")
+    for _, list in same.map(other => contract.declared[other]).group_by(other => other.list) {
+      paragraphs = times_given(list)
+      if paragraphs.size > 1 {
+        result.findings.push("repeated {contract.describe(first)} {paragraphs}")
+      }
     }
 
     if first.kind == "term" and not result.used.has(id) {
@@ -265,13 +341,19 @@ fn Expected.annotate(edit self, contract: Contract, at: Int) -> Text {
       "pay {@annotate_terms(contract, at, used, false)}; {define(nouns, definitions)}"
     :use(first, second, is_plural) =>
       "pay " + @annotate_terms(contract, at, joined(first, second), is_plural)
-    :see(number, place) => {
-      clause = @note(contract, at, "clause {number.text}", clause_at(number.text, place), place)
+    :see(number, labels, place) => {
+      wanted = clause_at(number.under(labels), place)
+      clause = @note(contract, at, "clause {wanted.key}", wanted, place)
       match place {
         :unsaid => "see {clause}"
         :body => "see {clause} of the main body"
+        :this_part => "see {clause} of this Annex"
         :annex(name) => "see {clause} of {@annotate_annex(contract, at, name)}"
       }
+    }
+    :see_item(label) => {
+      wanted = clause_at(position(contract.lines, at).moved_to(label).number(), :this_part)
+      "see " + @note(contract, at, "paragraph {label.text}", wanted, :this_part)
     }
     :apply(number, keyword) =>
       @note(contract, at, keyword.before(number), clause_at(number.text, :unsaid)) + " applies."

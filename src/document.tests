@@ -1,3 +1,4 @@
+import random
 import ./editor { stream }
 import ./model { Line }
 
@@ -54,6 +55,13 @@ test "an annex's definition applies to all of that annex, and nowhere else" {
   expect before_and_after(texts, 7).1 == "the [Fee>1], the [Site!]"
 }
 
+test "two annexes of one name keep separate definitions" {
+  texts = ["Annex A", "the Fee", `"Site" means 1`, "Annex A", "Site work", `"Fee" means 2`]
+  (_, closed) = stream(texts)
+  expect closed.shown()[1] == "the [Fee!]"
+  expect closed.shown()[4] == "Site work"
+}
+
 test "a sentence's first word is never a fault, but is linked if it turns out to be a term" {
   texts = ["Payment is due. Goods follow.", `"Goods" means nails`]
   expect before_and_after(texts[..1], 1) == (texts[0], texts[0])
@@ -99,15 +107,34 @@ test "'No.' in an annex's name ends no title or definition, and makes no caption
   expect_same_reading_with_number_sign("see clause 2 (", ")")
 }
 
-test "streaming ends with the links and findings of reading the whole contract" (
-  lines: List<Line>,
-) {
+fn expect_what_the_model_gives(lines: [Line]) {
   texts = lines.map(line => line.text())
-  (_, closed) = stream(texts.map(text => text[..]))
-  expected = model.expected(lines)
+  (open, closed) = stream(texts.map(text => text[..]))
+
+  // A mark is pending for just as long as its link could change.
+  expect open.shown() == model.expected(lines, is_closed: false).shown
+
+  expected = model.expected(lines, is_closed: true)
   expect closed.shown() == expected.shown
   expect closed.links() == expected.links
   expect closed.findings().sorted() == expected.findings.sorted()
+}
+
+test "streaming ends with the links and findings of reading the whole contract" (
+  lines: List<Line>,
+) {
+  expect_what_the_model_gives(lines)
+}
+
+// Lines that are drawn one by one seldom name the same term, item or annex.
+test "so does a contract that uses the same lines again and again" (
+  pools: [List<Line>; 3],
+  seed: u64,
+) {
+  pool = pools.flat_map(lines => lines)
+  var rng = random.new(seed), lines = List<Line>()
+  for _ in 0..30 { lines.push(rng.choice(pool) else break) }
+  expect_what_the_model_gives(lines)
 }
 
 test "an annex's heading may say what it's an annex to" {

@@ -95,6 +95,7 @@ pub table Verb | text: Str                     | is_full: Bool {
 pub type Line =
   | define(Nouns, Definitions, after: Nouns?)  // a paragraph may use terms before it defines one
   | use(Nouns, Nouns?, is_plural: Bool)
+  | open_with(Nouns)  // a sentence whose first word would have a capital anyway
   | clause(Number, Wording)
   | item(Label)
   | apply(Number, Keyword)  // a sentence that starts as a clause's heading does
@@ -148,6 +149,7 @@ pub fn Line.text(self) -> Text {
     :define(nouns, definitions, none) => define(nouns, definitions)
     :define(nouns, definitions, some(used)) => "pay {spell(used)}; {define(nouns, definitions)}"
     :use(first, second, is_plural) => "pay {spell(joined(first, second), is_plural)}"
+    :open_with(nouns) => "{spell(nouns)} is due"
     :clause(number, :bare) => "{number.text}. pay"
     :clause(number, :titled(keyword)) => "{keyword.before(number)} Late Payment"
     :clause(number, :sentence(keyword, opening)) => "{keyword.before(number)} {opening.text}"
@@ -207,7 +209,7 @@ type Declared {
 type Wanted { kind: Str, key: Text, name: Text }
 
 // Lines count from 0 here, and paragraphs from 1.
-type Contract { lines: [Line], declared: List<Declared> }
+type Contract { lines: [Line], declared: List<Declared>, is_closed: Bool }
 
 fn declarations(lines: [Line], at: Int) -> List<Declared> {
   match lines[at] {
@@ -280,6 +282,15 @@ fn Contract.find(self, at: Int, wanted: Wanted, place: Place) -> Int? {
   }
 }
 
+// Whether more paragraphs could still change what a mention in line `at` links to.
+fn Contract.could_change(self, at: Int, wanted: Wanted, place: Place) -> Bool {
+  if @is_closed { return false }
+  target = @find(at, wanted, place)
+  if wanted.kind == "annex" or place is :annex(_) { return target is none }
+  if @part(at) != @part(@lines.size - 1) { return false }
+  @find(at, wanted, if place is :unsaid { :this_part } else { place }) is none
+}
+
 // The first three are in the forms of Editor's methods of the same names.
 pub data Expected {
   shown: List<Text> = [],
@@ -289,9 +300,10 @@ pub data Expected {
   missing: Map<Text, (Text, List<Int>)> = Map(),  // each finding's start and paragraphs, by its key
 }
 
-pub fn expected(lines: [Line]) -> Expected {
+// The links and the findings are only complete if the document is closed.
+pub fn expected(lines: [Line], is_closed: Bool) -> Expected {
   declared = List.filled_by(lines.size, at => declarations(lines, at)).flat_map(all => all)
-  contract = Contract { lines, declared }
+  contract = Contract { lines, declared, is_closed }
   var result = Expected {}
   for at in 0..lines.size {
     shown = result.annotate(contract, at)
@@ -338,9 +350,10 @@ fn times_given(all: [Declared]) -> List<Int> {
 fn Expected.annotate(edit self, contract: Contract, at: Int) -> Text {
   match contract.lines[at] {
     :define(nouns, definitions, some(used)) =>
-      "pay {@annotate_terms(contract, at, used, false)}; {define(nouns, definitions)}"
+      "pay {@annotate_phrase(contract, at, used)}; {define(nouns, definitions)}"
     :use(first, second, is_plural) =>
-      "pay " + @annotate_terms(contract, at, joined(first, second), is_plural)
+      "pay " + @annotate_phrase(contract, at, joined(first, second), is_plural)
+    :open_with(nouns) => @annotate_phrase(contract, at, nouns, opens_sentence: true) + " is due"
     :see(number, labels, place) => {
       wanted = clause_at(number.under(labels), place)
       clause = @note(contract, at, "clause {wanted.key}", wanted, place)
@@ -376,6 +389,22 @@ fn term_of(nouns: [Noun], is_plural: Bool) -> Wanted {
   Wanted { kind: "term", key: spell(nouns), name: spell(nouns, is_plural) }
 }
 
+fn Expected.annotate_phrase(
+  edit self,
+  contract: Contract,
+  at: Int,
+  nouns: [Noun],
+  is_plural: Bool = false,
+  opens_sentence: Bool = false,
+) -> Text {
+  whole = term_of(nouns, is_plural)
+  if not contract.could_change(at, whole, :unsaid) {
+    return @annotate_terms(contract, at, nouns, is_plural, opens_sentence)
+  }
+
+  if opens_sentence and nouns.size == 1 { whole.name } else { "[{whole.name}?]" }
+}
+
 // Takes the longest term anywhere in the words, and then does the same on each side of it.
 fn Expected.annotate_terms(
   edit self,
@@ -383,19 +412,21 @@ fn Expected.annotate_terms(
   at: Int,
   nouns: [Noun],
   is_plural: Bool,
+  opens_sentence: Bool,
 ) -> Text {
   if nouns.is_empty() { return "" }
   for size in reverse 1..min(nouns.size, 3) + 1 {
     for start in 0..=nouns.size - size {
       term = term_of(nouns[start..start + size], is_plural)
       if contract.find(at, term, :unsaid) is none { continue }
-      before = @annotate_terms(contract, at, nouns[..start], is_plural)
+      before = @annotate_terms(contract, at, nouns[..start], is_plural, opens_sentence)
       link = @note(contract, at, term.name, term)
-      after = @annotate_terms(contract, at, nouns[start + size..], is_plural)
+      after = @annotate_terms(contract, at, nouns[start + size..], is_plural, opens_sentence: false)
       return "{before} {link} {after}".trim()
     }
   }
 
+  if opens_sentence and nouns.size == 1 { return spell(nouns, is_plural) }
   @note(contract, at, spell(nouns, is_plural), term_of(nouns, is_plural))
 }
 
@@ -408,6 +439,7 @@ fn Expected.note(
   wanted: Wanted,
   place: Place = :unsaid,
 ) -> Text {
+  if wanted.kind != "term" and contract.could_change(at, wanted, place) { return "[{text}?]" }
   if contract.find(at, wanted, place) is some(id) {
     target = contract.declared[id]
     @used.add(id)

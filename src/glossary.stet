@@ -48,14 +48,14 @@ pub fn Glossary.start_annex(edit self, name: Str) {
 pub fn Glossary.cover(self, stems: [Text]) -> List<Run?> {
   claim @is_cover(stems, result)
 
-  // The longest term wins: one only goes unused if it overlaps a chosen one that's at least as
-  // long.
+  // The longest term wins: one only goes unused if it overlaps a chosen one that's longer, or as
+  // long and earlier.
   claim every size in 1..=stems.size { @has_tried(stems, result, size, stems.size - size + 1) }
 
   var cover: List<Run?> = List.filled(stems.size, none)
   for size in reverse 1..min(@longest, stems.size) + 1 {
     for start in 0..stems.size - size + 1 {
-      invariant @is_cover(stems, cover) and has_none_shorter(cover, size)
+      invariant @is_cover(stems, cover) and has_only_winners(cover, size, start)
       invariant every done in size + 1..=stems.size {
         @has_tried(stems, cover, done, stems.size - done + 1)
       }
@@ -86,7 +86,7 @@ fn choose_if_free(edit cover: List<Run?>, start: Int, end: Int) {
 }
 
 // Each chosen run is a whole term, and no two overlap.
-spec fn Glossary.is_cover(self, stems: [Text], cover: [Run?]) -> Bool {
+pub spec fn Glossary.is_cover(self, stems: [Text], cover: [Run?]) -> Bool {
   cover.size == stems.size and every at, chosen in cover {
     if chosen is some(run) {
       0 <= run.start <= at < run.end <= stems.size
@@ -96,21 +96,23 @@ spec fn Glossary.is_cover(self, stems: [Text], cover: [Run?]) -> Bool {
   }
 }
 
-// Each term of this size that starts before `limit` overlaps a chosen run that's at least as long.
-spec fn Glossary.has_tried(self, stems: [Text], cover: [Run?], size: Int, limit: Int) -> Bool {
+// Each term of this size that starts before `limit` is chosen, or overlaps one that beats it.
+pub spec fn Glossary.has_tried(self, stems: [Text], cover: [Run?], size: Int, limit: Int) -> Bool {
   every start in 0..limit {
     if 0 < size and start + size <= stems.size and @is_term(stems[start..start + size]) {
       any at in start..start + size {
-        at < cover.size and cover[at] is some(run) and run.end - run.start >= size
+        at < cover.size and cover[at] is some(run) and run.is_no_worse_than(size, start)
       }
     }
   }
 }
 
-spec fn Glossary.is_term(self, stems: [Text]) -> Bool { @own.has(stems) or @inherited.has(stems) }
+pub spec fn Glossary.is_term(self, stems: [Text]) -> Bool {
+  @own.has(stems) or @inherited.has(stems)
+}
 
-spec fn has_none_shorter(cover: [Run?], size: Int) -> Bool {
+spec fn has_only_winners(cover: [Run?], size: Int, start: Int) -> Bool {
   every chosen in cover {
-    if chosen is some(run) { run.end - run.start >= size }
+    if chosen is some(run) { run.is_no_worse_than(size, start) }
   }
 }

@@ -21,12 +21,29 @@ pub type Role =
 // A phrase's words from `start` up to `end`.
 pub data Run { start: Int, end: Int }
 
+// A longer run beats a shorter, and an earlier one breaks a tie.
+pub spec fn Run.is_no_worse_than(self, size: Int, start: Int) -> Bool {
+  @end - @start > size or @end - @start == size and @start <= start
+}
+
 pub fn Phrase.needs_term(self) -> Bool { @words.any(word => word.role is :required) }
 
 // Returns the missing terms among the words that aren't covered.
 pub fn Phrase.missing_terms(self, is_covered: [Bool]) -> List<Run> {
+  claim every run in result { @is_missing_term(run, is_covered) }
+  claim @accounts_for(result, is_covered, @words.size)
+
   var runs = List<Run>(), start: Int? = none, end = 0
-  for at in 0..=@words.size {
+  for at in 0..@words.size + 1 {
+    invariant every run in runs { @is_missing_term(run, is_covered) }
+    invariant if start is some(first) {
+      0 <= first < end <= at <= @words.size
+        and (every other in first..at { other < is_covered.size and not is_covered[other] })
+        and every other in end..at { @words[other].role is not :required }
+    }
+
+    invariant @accounts_for(runs, is_covered, start else min(at, @words.size))
+
     if at == @words.size or is_covered[at] or @words[at].role is :neutral {
       if start.take() is some(first) and @words[first..end].any(word => word.role is :required) {
         runs.push(Run { start: first, end })
@@ -38,6 +55,25 @@ pub fn Phrase.missing_terms(self, is_covered: [Bool]) -> List<Run> {
   }
 
   runs
+}
+
+pub spec fn Phrase.has(self, run: Run) -> Bool { 0 <= run.start < run.end <= @words.size }
+
+pub spec fn Phrase.needs_term_in(self, run: Run) -> Bool {
+  @has(run) and any at in run.start..run.end { @words[at].role is :required }
+}
+
+spec fn Phrase.is_missing_term(self, run: Run, is_covered: [Bool]) -> Bool {
+  @needs_term_in(run) and every at in run.start..run.end { is_covered.get(at) == false }
+}
+
+// Each word before `limit` that needs a term is covered, or else is in one of the runs.
+spec fn Phrase.accounts_for(self, runs: [Run], is_covered: [Bool], limit: Int) -> Bool {
+  every at, word in @words {
+    if at < limit and word.role is :required and is_covered.get(at) == false {
+      any run in runs { run.start <= at < run.end }
+    }
+  }
 }
 
 // `tokens` are some of `paragraph`'s, and `explained` says which of them would have capitals

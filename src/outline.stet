@@ -7,8 +7,8 @@ pub type Outline {
   own: Map<Text, Target> = Map(),         // the current part's clauses
   named: Map<Reference, Target> = Map(),  // by the references that mean the same in every part
 }
-  claim every _, target in @own { target.kind is not :term }
-  claim every _, target in @named { target.kind is not :term }
+  claim every number, target in @own { is_clause(target, number) and target.annex == @annex }
+  claim every reference, target in @named { is_named_by(target, reference) }
 
 pub fn Outline.new() -> Outline { Outline {} }
 
@@ -23,6 +23,16 @@ pub fn Outline.find_certain(self, reference: Reference) -> read Target? {
 
 // Returns a reference's target, supposing that the current part ends here.
 pub fn Outline.find(self, reference: Reference) -> read Target? {
+  // It has the number or the name that's cited, and is in the part that's cited.
+  claim if result is some(target) {
+    match reference {
+      :clause(number, :nearest) =>
+        is_clause(target, number) and (target.annex is none or target.annex == @annex)
+      :clause(number, :this_part) => is_clause(target, number) and target.annex == @annex
+      else => is_named_by(target, reference)
+    }
+  }
+
   if @find_certain(reference) is some(target) { return target }
   if reference is :clause(number, :nearest) { @named.get(:clause(number, :body)) } else { none }
 }
@@ -60,4 +70,17 @@ pub fn enclosing_clauses(number: Str) -> List<Text> {
   }
 
   enclosing
+}
+
+spec fn is_clause(target: Target, number: Str) -> Bool {
+  target.kind is :clause and target.name == number
+}
+
+spec fn is_named_by(target: Target, reference: Reference) -> Bool {
+  match reference {
+    :annex(name) => target.kind is :annex and target.name == name
+    :clause(number, :body) => is_clause(target, number) and target.annex is none
+    :clause(number, :annex(name)) => is_clause(target, number) and target.annex == name
+    :clause(_, :nearest | :this_part) => false
+  }
 }

@@ -6,7 +6,7 @@ import ./vocabulary
 
 // `start` and `end` are byte offsets in the paragraph, and there's a stem for each word.
 pub data Phrase { start: Int, end: Int, words: List<Word>, stems: List<Text> }
-  where words.size == stems.size
+  where 0 < words.size == stems.size
 
 // `start` and `end` are byte offsets in the phrase.
 pub data Word { start: Int, end: Int, role: Role }

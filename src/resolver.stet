@@ -29,6 +29,9 @@ pub fn Resolver.resolve(self, text: Str, mention: Mention) -> List<Piece<Note>> 
   claim every piece in result { is_in_scope(piece.note, @glossary.annex) }
   claim @is_right(mention, result)
 
+  // Waiting wouldn't have changed a link that's given at once.
+  claim if @find_certain(mention) is some(target) { only_links_to(result, target) }
+
   match mention {
     :phrase(phrase) => pieces.cut(text, @term_spans(text, phrase))
     :reference(reference) => [Piece { text, note: @reference_note(reference) }]
@@ -47,10 +50,28 @@ fn Resolver.term_spans(self, text: Str, phrase: Phrase) -> List<Span<Note>> {
   claim every span in result { span.note is :link(_) | :fault(_) }
   claim every span in result { is_in_scope(span.note, @glossary.annex) }
   claim @explains(phrase, as_placed(result))
+  spec whole = @glossary.own.get(phrase.stems)
+  claim if whole is some(target) {
+    result.size == 1 and result[0].note is :link(found) and found == target
+  }
 
   cover = @glossary.cover(phrase.stems)
+  prove if whole is not none {
+    every found in cover {
+      found is some(run) and run.start == 0 and run.end == cover.size
+    }
+  } by {
+    prove phrase.stems[0..phrase.stems.size] == phrase.stems
+    prove @glossary.has_tried(phrase.stems, cover, phrase.stems.size, 1)
+  }
+
   var spans = List<Span<Note>>()
   for at, chosen in cover {
+    invariant if whole is some(target) {
+      spans.size == min(at, 1)
+        and every span in spans { span.note is :link(found) and found == target }
+    }
+
     invariant every span in as_placed(spans) { @is_justified(phrase, span) }
     invariant every found in cover {
       if found is some(run) and run.start < at { has_link(phrase, as_placed(spans), run) }
@@ -64,7 +85,15 @@ fn Resolver.term_spans(self, text: Str, phrase: Phrase) -> List<Span<Note>> {
   }
 
   missing = phrase.missing_terms(cover.map(chosen => chosen is not none))
+  prove if whole is not none { missing.is_empty() } by {
+    if missing.size > 0 { prove cover[missing[0].start] is none }
+  }
+
   for at, run in missing {
+    invariant if whole is some(target) {
+      spans.size == 1 and spans[0].note is :link(found) and found == target
+    }
+
     invariant every span in as_placed(spans) { @is_justified(phrase, span) }
     invariant every found in cover {
       if found is some(term) { has_link(phrase, as_placed(spans), term) }
@@ -90,6 +119,10 @@ fn Resolver.term_spans(self, text: Str, phrase: Phrase) -> List<Span<Note>> {
 
 fn byte_range(phrase: Phrase, run: Run) -> (Int, Int) {
   (phrase.words[run.start].start, phrase.words[run.end - 1].end)
+}
+
+pub spec fn only_links_to(pieces: [Piece<Note>], target: Target) -> Bool {
+  placed(pieces).size == 1 and placed(pieces)[0].note is :link(found) and found == target
 }
 
 // The pieces have the links and faults that the mention should get from what's defined so far.

@@ -8,7 +8,7 @@ import ./protocol {
   Draft, Event, LateLink, Outcome, Paragraph, Settlement, times_marked, times_settled,
 }
 import ./resolver { Resolver }
-import ./scanner { Clause, Declaration, Mention, Scanner }
+import ./scanner { Clause, Declaration, Found, Mention, Scanner }
 import ./targets { Note, Target, is_in_scope }
 import ./waitlist { Entry, Waitlist }
 
@@ -57,27 +57,16 @@ pub fn Document.add(edit self, draft: Draft) -> (Paragraph, List<Event>) {
       == (old @waitlist).owed(mark) + times_marked(result.0.pieces, mark)
   }
 
-  @paragraphs += 1
   scanned = @scanner.scan(draft.text, draft.listing)
-  var pieces = List<Piece<Note>>(), settled = List<Event>()
-  for at, found in scanned {
-    invariant joined(pieces) == joined(scanned[..at])
-    invariant has_texts_of_marks(@waitlist, pieces) and fit_their_marks(@waitlist, settled)
+  var settled = List<Event>(), ready = List<Int>()
+  annex = scanner.annex_started_by(scanned)
 
-    invariant every mark: Int {
-      @waitlist.owed(mark) + times_settled(settled, mark)
-        == (old @waitlist).owed(mark) + times_marked(pieces, mark)
-    }
+  // This has to come first, while the ending part's definitions still apply.
+  if annex is not none { @settle_each(@waitlist.due_at_end_of_part(), edit settled) }
 
-    note = match found.note {
-      none => none
-      some(:mention(mention)) => @link_or_wait(at, found.text, mention)
-      some(:declaration(declaration)) => @declare(declaration, edit settled)
-    }
-
-    pieces.push(Piece { text: found.text, note })
-  }
-
+  @start_paragraph(annex)
+  pieces = @annotate(scanned, edit ready)
+  @settle_each(ready, edit settled)
   (Paragraph { paragraph: @paragraphs, pieces }, settled)
 }
 
@@ -99,27 +88,70 @@ pub fn Document.close(take self) -> List<Event> {
   events
 }
 
-fn Document.declare(edit self, declaration: Declaration, edit settled: List<Event>) -> Note? {
-  claim only_settles(old @waitlist, old settled, @waitlist, settled)
-  claim result is none | some(:defines(_))
+// `annex` is the one that the paragraph starts, if it does.
+fn Document.start_paragraph(edit self, annex: Text?) {
+  proved require annex is none
+    or every mark in 0..@waitlist.entries.size { not @waitlist.is_open_phrase(mark) }
 
-  var ready = List<Int>()
-  target = match declaration {
-    :unusable(name) => {
-      @findings.add_unusable(name, @resolver.glossary.annex, @paragraphs)
-      return none
-    }
-    :definition(name, stems, form) => @define_term(name, stems, form, edit ready)
-    :clauses(clauses) => @start_clauses(clauses, edit ready)
-    :annex(name) => {
-      // This has to come first, while the ending part's definitions still apply.
-      @settle_each(@waitlist.due_at_end_of_part(), edit settled)
-      @start_annex(name, edit ready)
-    }
+  @paragraphs += 1
+  name = annex else return
+  @waitlist.start_part()
+  @resolver.glossary.start_annex(name)
+  @resolver.outline.start_annex(name)
+}
+
+// Adds to `ready` the marks that were waiting for the paragraph's targets.
+fn Document.annotate(
+  edit self,
+  scanned: [Piece<Found>],
+  edit ready: List<Int>,
+) -> List<Piece<Note>> {
+  claim joined(result) == joined(scanned)
+  claim has_texts_of_marks(@waitlist, result)
+  claim (old @waitlist.entries).is_prefix_of(@waitlist.entries)
+  claim every mark: Int {
+    times_marked(result, mark)
+      <= if old @waitlist.entries.size <= mark < @waitlist.entries.size { 1 } else { 0 }
   }
 
-  @settle_each(ready, edit settled)
-  :defines(target)
+  claim every mark: Int {
+    @waitlist.owed(mark) == (old @waitlist).owed(mark) + times_marked(result, mark)
+  }
+
+  var pieces = List<Piece<Note>>()
+  for at, found in scanned {
+    invariant joined(pieces) == joined(scanned[..at])
+    invariant has_texts_of_marks(@waitlist, pieces)
+
+    invariant every mark: Int {
+      @waitlist.owed(mark) == (old @waitlist).owed(mark) + times_marked(pieces, mark)
+    }
+
+    note = match found.note {
+      none => none
+      some(:mention(mention)) => @link_or_wait(at, found.text, mention)
+      some(:declaration(declaration)) => @declare(declaration, edit ready)
+    }
+
+    pieces.push(Piece { text: found.text, note })
+  }
+
+  pieces
+}
+
+fn Document.declare(edit self, declaration: Declaration, edit ready: List<Int>) -> Note? {
+  claim @waitlist.entries == old @waitlist.entries and @waitlist.is_open == old @waitlist.is_open
+  claim result is none | some(:defines(_))
+
+  match declaration {
+    :unusable(name) => {
+      @findings.add_unusable(name, @resolver.glossary.annex, @paragraphs)
+      none
+    }
+    :definition(name, stems, form) => :defines(@define_term(name, stems, form, edit ready))
+    :clauses(clauses) => :defines(@start_clauses(clauses, edit ready))
+    :annex(name) => :defines(@add_annex(name, edit ready))
+  }
 }
 
 fn Document.link_or_wait(edit self, piece: Int, text: Str, mention: Mention) -> Note? {
@@ -151,12 +183,8 @@ fn Document.define_term(
   target
 }
 
-fn Document.start_annex(edit self, name: Str, edit ready: List<Int>) -> Target {
-  proved require every mark in 0..@waitlist.entries.size { not @waitlist.is_open_phrase(mark) }
-
-  @waitlist.start_part()
-  @resolver.glossary.start_annex(name)
-  target = @resolver.outline.start_annex(name, @paragraphs)
+fn Document.add_annex(edit self, name: Str, edit ready: List<Int>) -> Target {
+  target = @resolver.outline.add_annex(name, @paragraphs)
   @findings.add_declaration(target, name, :full, @paragraphs)
   ready.append(@waitlist.take_awaiting(:place(:annex(name))))
   target

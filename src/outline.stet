@@ -37,10 +37,13 @@ pub fn Outline.find(self, reference: Reference) -> read Target? {
   if reference is :clause(number, :nearest) { @named.get(:clause(number, :body)) } else { none }
 }
 
-// Returns what references will link to, which is the first annex of this name.
-pub fn Outline.start_annex(edit self, name: Str, paragraph: Int) -> Target {
+pub fn Outline.start_annex(edit self, name: Str) {
   @annex = name
   @own = Map()
+}
+
+// Returns what references will link to, which is the first annex of this name.
+pub fn Outline.add_annex(edit self, name: Str, paragraph: Int) -> Target {
   @named.get_or_insert(:annex(name), Target { kind: :annex, name, annex: none, paragraph })
 }
 

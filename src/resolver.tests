@@ -13,7 +13,8 @@ fn inside_annex() -> Resolver {
   _ = resolver.outline.add_clause("1", 1)
   _ = resolver.outline.add_clause("2", 1)
   resolver.glossary.start_annex("Annex A")
-  _ = resolver.outline.start_annex("Annex A", 2)
+  resolver.outline.start_annex("Annex A")
+  _ = resolver.outline.add_annex("Annex A", 2)
   _ = resolver.glossary.define(["Site"], "Site", 2)
   _ = resolver.outline.add_clause("1", 2)
   resolver

@@ -40,6 +40,15 @@ pub fn Scanner.scan(edit self, text: Str, is_listing: Bool) -> List<Piece<Found>
   pieces.cut(text, @find_spans(text, is_listing))
 }
 
+// Returns the annex whose heading a scanned paragraph is.
+pub fn annex_started_by(scanned: [Piece<Found>]) -> Text? {
+  for piece in scanned {
+    if piece.note is some(:declaration(:annex(name))) { return name }
+  }
+
+  none
+}
+
 fn Scanner.find_spans(edit self, text: Str, is_listing: Bool) -> List<Span<Found>> {
   tokens = headings.without_number_signs(tokenize(text))
   last = tokens.last() else return []

@@ -4,6 +4,7 @@ import ./findings { Findings }
 import ./lists { Series, main_series }
 import ./outline
 import ./pieces { Piece, joined }
+import ./promises { are_pieces_of, fit_their_entries, fits }
 import ./protocol {
   Draft, Event, LateLink, Outcome, Paragraph, Settlement, times_marked, times_settled,
 }
@@ -40,10 +41,15 @@ pub fn Document.is_full(self) -> Bool { @items + @findings.target_count() >= max
 
 // Returns the annotated paragraph, and whatever it settles.
 pub fn Document.add(edit self, draft: Draft) -> (Paragraph, List<Event>) {
-  // Removing the annotations gives back the paragraph, before and after its marks are settled.
+  // Removing the annotations gives back the paragraph, which has the next number.
   claim joined(result.0.pieces) == draft.text.bytes
-  claim has_texts_of_marks(@waitlist, result.0.pieces) and fit_their_marks(@waitlist, result.1)
+  claim result.0.paragraph == @paragraphs == old @paragraphs + 1
+
+  // The waitlist has each waiting piece's place and text for good, and whatever replaces a piece
+  // has that place and text.
+  claim are_pieces_of(@waitlist.entries, old @waitlist.entries.size, @paragraphs, result.0.pieces)
   claim (old @waitlist.entries).is_prefix_of(@waitlist.entries)
+  claim fit_their_entries(@waitlist.entries, result.1)
 
   // No mark is given out twice.
   claim every mark: Int {
@@ -73,8 +79,8 @@ pub fn Document.add(edit self, draft: Draft) -> (Paragraph, List<Event>) {
 // Settles all that's left, and ends with the report.
 pub fn Document.close(take self) -> List<Event> {
   claim every mark: Int { times_settled(result, mark) == (old @waitlist).owed(mark) }
-  claim fit_their_marks(old @waitlist, result)
-  claim result.last() is some(:report(_))
+  claim result.last() is some(:report(report)) and report.paragraphs == old @paragraphs
+  claim result.size > 0 and fit_their_entries(old @waitlist.entries, result[..result.size - 1])
 
   var events = List<Event>()
   for next in 0..@waitlist.entries.size {
@@ -107,7 +113,7 @@ fn Document.annotate(
   edit ready: List<Int>,
 ) -> List<Piece<Note>> {
   claim joined(result) == joined(scanned)
-  claim has_texts_of_marks(@waitlist, result)
+  claim are_pieces_of(@waitlist.entries, old @waitlist.entries.size, @paragraphs, result)
   claim (old @waitlist.entries).is_prefix_of(@waitlist.entries)
   claim every mark: Int {
     times_marked(result, mark)
@@ -121,7 +127,8 @@ fn Document.annotate(
   var pieces = List<Piece<Note>>()
   for at, found in scanned {
     invariant joined(pieces) == joined(scanned[..at])
-    invariant has_texts_of_marks(@waitlist, pieces)
+    invariant pieces.size == at and (old @waitlist.entries).is_prefix_of(@waitlist.entries)
+    invariant are_pieces_of(@waitlist.entries, old @waitlist.entries.size, @paragraphs, pieces)
 
     invariant every mark: Int {
       @waitlist.owed(mark) == (old @waitlist).owed(mark) + times_marked(pieces, mark)
@@ -164,7 +171,7 @@ fn Document.link_or_wait(edit self, piece: Int, text: Str, mention: Mention) -> 
   }
 
   @items += if mention is :phrase(phrase) { phrase.words.size } else { 1 }
-  is_marked = if mention is :phrase(phrase) { phrase.needs_term() } else { true }
+  is_marked = mention.needs_target()
   mark = @waitlist.add(Entry { paragraph: @paragraphs, piece, annex, text, mention, is_marked })
   if is_marked { :pending(mark) } else { none }
 }
@@ -253,6 +260,8 @@ fn Document.settle(edit self, mark: Int, edit events: List<Event>) {
   } else if pieces.any(each => each.note is not none) {
     events.push(:late_link(LateLink { paragraph, piece, pieces }))
   }
+
+  prove every event in events[old events.size..] { fits(event, mark, @waitlist.entries[mark]) }
 }
 
 // A phrase may have several terms, and is a fault if any of them is missing.
@@ -268,29 +277,10 @@ spec fn only_settles(
   sent: [Event],
 ) -> Bool {
   after.entries == before.entries
-    and (fit_their_marks(after, sent) or not fit_their_marks(before, sent_before))
+    and (fit_their_entries(after.entries, sent)
+      or not fit_their_entries(before.entries, sent_before))
     and every mark: Int {
       after.owed(mark) + times_settled(sent, mark)
         == before.owed(mark) + times_settled(sent_before, mark)
     }
-}
-
-spec fn has_texts_of_marks(waiting: Waitlist, pieces: [Piece<Note>]) -> Bool {
-  every piece in pieces {
-    if piece.note is some(:pending(mark)) { waiting.has_text(mark, piece.text.bytes) }
-  }
-}
-
-// Each settlement has just the text that its mark stood for, no further marks, and only terms that
-// apply there.
-spec fn fit_their_marks(waiting: Waitlist, events: [Event]) -> Bool {
-  every event in events {
-    if event is :settled(settlement) {
-      waiting.has_text(settlement.mark, joined(settlement.pieces))
-        and every piece in settlement.pieces {
-          piece.note is not some(:pending(_))
-            and is_in_scope(piece.note, waiting.entries[settlement.mark].annex)
-        }
-    }
-  }
 }

@@ -15,6 +15,10 @@ pub spec data Placed<T> { start: Int, end: Int, note: T }
 
 // Each note, and the bytes of the text that it's on.
 pub spec fn placed<T>(pieces: [Piece<T>]) -> [Placed<T>] {
+  claim every span in result {
+    any piece in pieces { piece.note is some(note) and identical(span.note, note) }
+  }
+
   last = pieces.last() else return []
   before = pieces[..pieces.size - 1]
   note = last.note else return placed(before)

@@ -29,6 +29,13 @@ pub fn Resolver.resolve(self, text: Str, mention: Mention) -> List<Piece<Note>> 
   claim every piece in result { is_in_scope(piece.note, @glossary.annex) }
   claim @is_right(mention, result)
 
+  // What needs a target gets a link or a fault, and nothing else is ever a fault.
+  claim if mention.needs_target() {
+    any piece in result { piece.note is not none }
+  } else {
+    every piece in result { piece.note is not some(:fault(_)) }
+  }
+
   // Waiting wouldn't have changed a link that's given at once.
   claim if @find_certain(mention) is some(target) { only_links_to(result, target) }
 

@@ -25,6 +25,11 @@ pub data Clause { number: Text, series: Series }
 
 pub type Mention = phrase(Phrase) | reference(Reference)
 
+// Returns false for a phrase that may be ordinary words, and so is never a fault.
+pub fn Mention.needs_target(self) -> Bool {
+  if self is :phrase(phrase) { phrase.needs_term() } else { true }
+}
+
 pub type Scanner {
   position: Numbering = Numbering(),
   follows_colon: Bool = false,

@@ -24,6 +24,7 @@ pub type Waitlist {
   pub readonly part_start: Size = 0,  // the current part's first entry
 }
   claim @is_open.size == @entries.size and @part_start <= @entries.size
+  claim every entry in @entries { entry.is_marked == entry.mention.needs_target() }
 
 pub fn Waitlist.new() -> Waitlist { Waitlist {} }
 
@@ -40,11 +41,8 @@ pub spec fn Waitlist.is_open_phrase(self, mark: Int) -> Bool {
   @is_open.get(mark) == true and @entries.get(mark) is some(entry) and entry.mention is :phrase(_)
 }
 
-pub spec fn Waitlist.has_text(self, mark: Int, text: [u8]) -> Bool {
-  0 <= mark < @entries.size and @entries[mark].text.bytes == text
-}
-
 pub fn Waitlist.add(edit self, take entry: Entry) -> Int {
+  proved require entry.is_marked == entry.mention.needs_target()
   claim result == old @entries.size
   claim @entries == old @entries + [old entry] and @is_open == old @is_open + [true]
 

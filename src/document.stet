@@ -4,13 +4,15 @@ import ./findings { Findings }
 import ./lists { Series, main_series }
 import ./outline
 import ./pieces { Piece, joined }
-import ./promises { are_pieces_of, fit_their_entries, fits }
+import ./promises {
+  are_in_scope, are_pieces_of, fit_their_entries, fits, is_part_of, keep_to_scope, matches,
+}
 import ./protocol {
   Draft, Event, LateLink, Outcome, Paragraph, Settlement, times_marked, times_settled,
 }
 import ./resolver { Resolver }
 import ./scanner { Clause, Declaration, Found, Mention, Scanner }
-import ./targets { Note, Target, is_in_scope }
+import ./targets { Note, Part, Target, body, is_in_scope }
 import ./waitlist { Entry, Waitlist }
 
 // A quota on memory, which a real contract of the largest size doesn't reach.
@@ -23,11 +25,22 @@ pub unique type Document {
   resolver: Resolver = Resolver {},
   waitlist: Waitlist = Waitlist(),
   findings: Findings = Findings(),
+
+  // The part that each paragraph is in. Paragraphs count from 1, so the first item is a filler.
+  parts: ProofOnly<List<Part>> = proof_only([body]),
 }
+  claim @parts.size == @paragraphs + 1 and @paragraphs >= 0
+  claim @parts[@paragraphs].annex == @resolver.glossary.annex
+  claim @parts[@paragraphs].annex is not none or @parts[@paragraphs] == body
+  claim every _, target in @resolver.glossary.own { target.is_in(@parts[@paragraphs], @parts) }
+  claim every _, target in @resolver.glossary.inherited { target.is_in(body, @parts) }
+
   // Only the current part's phrases are waiting, so none can be matched with another part's terms.
   claim every mark, entry in @waitlist.entries {
     if @waitlist.is_open_phrase(mark) {
-      mark >= @waitlist.part_start and entry.annex == @resolver.glossary.annex
+      mark >= @waitlist.part_start
+        and @parts.get(entry.paragraph) == @parts[@paragraphs]
+        and entry.annex == @resolver.glossary.annex
     }
   }
 
@@ -50,6 +63,11 @@ pub fn Document.add(edit self, draft: Draft) -> (Paragraph, List<Event>) {
   claim are_pieces_of(@waitlist.entries, old @waitlist.entries.size, @paragraphs, result.0.pieces)
   claim (old @waitlist.entries).is_prefix_of(@waitlist.entries)
   claim fit_their_entries(@waitlist.entries, result.1)
+
+  // An annex's term is only linked from that very annex, whether at once or later.
+  claim (old @parts).is_prefix_of(@parts)
+  claim is_part_of(result.0, @parts[@paragraphs], before: old @parts[@paragraphs])
+  claim are_in_scope(result.0.pieces, @paragraphs, @parts) and keep_to_scope(result.1, @parts)
 
   // No mark is given out twice.
   claim every mark: Int {
@@ -79,12 +97,14 @@ pub fn Document.add(edit self, draft: Draft) -> (Paragraph, List<Event>) {
 // Settles all that's left, and ends with the report.
 pub fn Document.close(take self) -> List<Event> {
   claim every mark: Int { times_settled(result, mark) == (old @waitlist).owed(mark) }
+  claim keep_to_scope(result, old @parts)
   claim result.last() is some(:report(report)) and report.paragraphs == old @paragraphs
   claim result.size > 0 and fit_their_entries(old @waitlist.entries, result[..result.size - 1])
 
   var events = List<Event>()
   for next in 0..@waitlist.entries.size {
     invariant only_settles(old @waitlist, [], @waitlist, events)
+    invariant keep_to_scope(events, @parts) and @parts == old @parts
     invariant every done in 0..next { not @waitlist.is_open[done] }
 
     @settle(next, edit events)
@@ -100,6 +120,10 @@ fn Document.start_paragraph(edit self, annex: Text?) {
     or every mark in 0..@waitlist.entries.size { not @waitlist.is_open_phrase(mark) }
 
   @paragraphs += 1
+  @parts = proof_only(
+    @parts
+      + [if annex is none { @parts[@paragraphs - 1] } else { Part { annex, heading: @paragraphs } }]
+  )
   name = annex else return
   @waitlist.start_part()
   @resolver.glossary.start_annex(name)
@@ -113,6 +137,9 @@ fn Document.annotate(
   edit ready: List<Int>,
 ) -> List<Piece<Note>> {
   claim joined(result) == joined(scanned)
+  claim result.size == scanned.size
+    and every at, piece in result { matches(scanned[at].note, piece.note) }
+  claim are_in_scope(result, @paragraphs, @parts)
   claim are_pieces_of(@waitlist.entries, old @waitlist.entries.size, @paragraphs, result)
   claim (old @waitlist.entries).is_prefix_of(@waitlist.entries)
   claim every mark: Int {
@@ -127,7 +154,10 @@ fn Document.annotate(
   var pieces = List<Piece<Note>>()
   for at, found in scanned {
     invariant joined(pieces) == joined(scanned[..at])
-    invariant pieces.size == at and (old @waitlist.entries).is_prefix_of(@waitlist.entries)
+    invariant pieces.size == at
+      and every done, piece in pieces { matches(scanned[done].note, piece.note) }
+    invariant are_in_scope(pieces, @paragraphs, @parts)
+    invariant (old @waitlist.entries).is_prefix_of(@waitlist.entries)
     invariant are_pieces_of(@waitlist.entries, old @waitlist.entries.size, @paragraphs, pieces)
 
     invariant every mark: Int {
@@ -148,7 +178,7 @@ fn Document.annotate(
 
 fn Document.declare(edit self, declaration: Declaration, edit ready: List<Int>) -> Note? {
   claim @waitlist.entries == old @waitlist.entries and @waitlist.is_open == old @waitlist.is_open
-  claim result is none | some(:defines(_))
+  claim matches(:declaration(declaration), result)
 
   match declaration {
     :unusable(name) => {
@@ -162,7 +192,7 @@ fn Document.declare(edit self, declaration: Declaration, edit ready: List<Int>) 
 }
 
 fn Document.link_or_wait(edit self, piece: Int, text: Str, mention: Mention) -> Note? {
-  claim is_in_scope(result, @resolver.glossary.annex)
+  claim is_in_scope(result, @paragraphs, @parts)
 
   annex = @resolver.glossary.annex
   if @resolver.find_certain(mention) is some(target) {
@@ -229,6 +259,7 @@ fn Document.start_clauses(edit self, clauses: [Clause], edit ready: List<Int>) -
 
 fn Document.settle_each(edit self, marks: [Int], edit events: List<Event>) {
   claim only_settles(old @waitlist, old events, @waitlist, events)
+  claim if keep_to_scope(old events, @parts) { keep_to_scope(events, @parts) }
   claim every mark, is_open in @waitlist.is_open {
     is_open == ((old @waitlist.is_open)[mark] and not marks.has(mark))
   }
@@ -239,6 +270,7 @@ fn Document.settle_each(edit self, marks: [Int], edit events: List<Event>) {
 // Does nothing if the entry has been settled already.
 fn Document.settle(edit self, mark: Int, edit events: List<Event>) {
   claim only_settles(old @waitlist, old events, @waitlist, events)
+  claim if keep_to_scope(old events, @parts) { keep_to_scope(events, @parts) }
   claim @waitlist.is_open == (old @waitlist.is_open).with_item_at(mark, false)
 
   if not @waitlist.close(mark) { return }

@@ -1,6 +1,6 @@
 // The terms that apply in the current part of a contract, which is the body or one annex.
 import ./phrases { Run }
-import ./targets { Target }
+import ./targets { Note, Target }
 
 // A term's key is the stems of its words.
 pub type Glossary {
@@ -9,8 +9,12 @@ pub type Glossary {
   pub readonly inherited: Map<List<Text>, Target> = Map(),  // the body's, once an annex has begun
   longest: Size = 0,
 }
-  claim every stems, target in @own { target.annex == @annex and stems.size <= @longest }
-  claim every stems, target in @inherited { target.annex is none and stems.size <= @longest }
+  claim every stems, target in @own {
+    target.kind is :term and target.annex == @annex and stems.size <= @longest
+  }
+  claim every stems, target in @inherited {
+    target.kind is :term and target.annex is none and stems.size <= @longest
+  }
 
 pub fn Glossary.new() -> Glossary { Glossary {} }
 
@@ -104,6 +108,13 @@ pub spec fn Glossary.has_tried(self, stems: [Text], cover: [Run?], size: Int, li
         at < cover.size and cover[at] is some(run) and run.is_no_worse_than(size, start)
       }
     }
+  }
+}
+
+// If this links to a term, it's one that applies here.
+pub spec fn Glossary.allows(self, note: Note?) -> Bool {
+  if note is some(:link(target)) and target.kind is :term {
+    (any _, own in @own { own == target }) or any _, inherited in @inherited { inherited == target }
   }
 }
 

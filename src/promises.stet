@@ -1,7 +1,8 @@
 // The terms in which Document's claims say what its messages promise the editor.
 import ./pieces { Piece, joined }
-import ./protocol { Event, Outcome }
-import ./targets { Note, is_in_scope }
+import ./protocol { Event, Outcome, Paragraph }
+import ./scanner { Found }
+import ./targets { Note, Part, is_in_scope }
 import ./waitlist { Entry }
 
 // The entries from `first` on are pieces of this paragraph, and each of its marks is one of them.
@@ -53,15 +54,12 @@ pub spec fn fits(event: Event, mark: Int, entry: Entry) -> Bool {
   }
 }
 
-// The pieces go where the entry was, and have its text, no further marks, and only terms that
-// apply there.
+// The pieces go where the entry was, and have its text and no further marks.
 spec fn can_replace(entry: Entry, paragraph: Int, piece: Int, pieces: [Piece<Note>]) -> Bool {
   paragraph == entry.paragraph
     and piece == entry.piece
     and joined(pieces) == entry.text.bytes
-    and every each in pieces {
-      each.note is none | some(:link(_) | :fault(_)) and is_in_scope(each.note, entry.annex)
-    }
+    and every each in pieces { each.note is none | some(:link(_) | :fault(_)) }
 }
 
 spec fn has_outcome(pieces: [Piece<Note>], outcome: Outcome) -> Bool {
@@ -69,5 +67,50 @@ spec fn has_outcome(pieces: [Piece<Note>], outcome: Outcome) -> Bool {
   match outcome {
     :fault => has_fault
     :link => not has_fault and any piece in pieces { piece.note is some(:link(_)) }
+  }
+}
+
+// The paragraph and the pieces of a settlement or a late link.
+pub spec fn replacement(event: Event) -> (Int, [Piece<Note>]) {
+  match event {
+    :settled(reply) => (reply.paragraph, reply.pieces[..])
+    :late_link(reply) => (reply.paragraph, reply.pieces[..])
+    else => (0, [])
+  }
+}
+
+pub spec fn are_in_scope(pieces: [Piece<Note>], paragraph: Int, parts: [Part]) -> Bool {
+  every piece in pieces { is_in_scope(piece.note, paragraph, parts) }
+}
+
+pub spec fn keep_to_scope(events: [Event], parts: [Part]) -> Bool {
+  every event in events {
+    are_in_scope(replacement(event).1, replacement(event).0, parts)
+  }
+}
+
+// A paragraph starts a new part if it defines an annex, and is otherwise in the one before's.
+pub spec fn is_part_of(reply: Paragraph, part: Part, before: Part) -> Bool {
+  if any piece in reply.pieces {
+    piece.note is some(:defines(target)) and target.kind is :annex
+  } {
+    part.heading == reply.paragraph and any piece in reply.pieces {
+      piece.note is some(:defines(target)) and target.kind is :annex and part.annex == target.name
+    }
+  } else {
+    part == before
+  }
+}
+
+// The note is of the kind that was found there.
+pub spec fn matches(found: Found?, note: Note?) -> Bool {
+  match found {
+    none | some(:declaration(:unusable(_))) => note is none
+    some(:mention(_)) => note is none | some(:link(_) | :pending(_))
+    some(:declaration(:annex(name))) =>
+      note is some(:defines(target)) and target.kind is :annex and target.name == name
+    some(:declaration(:clauses(_))) => note is some(:defines(target)) and target.kind is :clause
+    some(:declaration(:definition(_, _, _))) =>
+      note is some(:defines(target)) and target.kind is :term
   }
 }

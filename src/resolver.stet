@@ -8,7 +8,7 @@ import ./phrases { Phrase, Run }
 import ./pieces { Piece, Placed, Span, as_placed, joined, placed }
 import ./references { Reference }
 import ./scanner { Mention }
-import ./targets { Fault, Note, Target, is_in_scope }
+import ./targets { Fault, Note, Target }
 
 pub data Resolver { glossary: Glossary = Glossary(), outline: Outline = Outline() }
 
@@ -26,7 +26,11 @@ pub fn Resolver.find_certain(self, mention: Mention) -> read Target? {
 pub fn Resolver.resolve(self, text: Str, mention: Mention) -> List<Piece<Note>> {
   claim joined(result) == text.bytes
   claim every piece in result { piece.note is none | some(:link(_) | :fault(_)) }
-  claim every piece in result { is_in_scope(piece.note, @glossary.annex) }
+  claim every piece in result { @glossary.allows(piece.note) }
+  claim if mention is :reference(_) {
+    every piece in result { piece.note is not some(:link(Target { kind: :term, .. })) }
+  }
+
   claim @is_right(mention, result)
 
   // What needs a target gets a link or a fault, and nothing else is ever a fault.
@@ -55,7 +59,7 @@ fn Resolver.reference_note(self, reference: Reference) -> Note {
 
 fn Resolver.term_spans(self, text: Str, phrase: Phrase) -> List<Span<Note>> {
   claim every span in result { span.note is :link(_) | :fault(_) }
-  claim every span in result { is_in_scope(span.note, @glossary.annex) }
+  claim every span in result { @glossary.allows(span.note) }
   claim @explains(phrase, as_placed(result))
   spec whole = @glossary.own.get(phrase.stems)
   claim if whole is some(target) {

@@ -15,9 +15,19 @@ pub type Note =
   | fault(Fault)
   | defines(Target)  // If this repeats something, the target is the first one.
 
-// A note in this part doesn't link to a term of some other annex.
-pub spec fn is_in_scope(note: Note?, annex: Text?) -> Bool {
+// The body, or one annex. The paragraph of its heading tells an annex from another of its name.
+pub data Part { annex: Text?, heading: Int }
+
+// `parts` has the part that each paragraph is in.
+pub spec fn Target.is_in(self, part: Part, parts: [Part]) -> Bool {
+  parts.get(@paragraph) == part and @annex == part.annex
+}
+
+pub const body = Part { annex: none, heading: 0 }
+
+// A note in this paragraph only links to a term that's defined in the body, or in the same part.
+pub spec fn is_in_scope(note: Note?, paragraph: Int, parts: [Part]) -> Bool {
   if note is some(:link(target)) and target.kind is :term {
-    target.annex is none or target.annex == annex
+    parts.get(paragraph) is some(part) and (target.is_in(body, parts) or target.is_in(part, parts))
   }
 }

@@ -82,15 +82,15 @@ pub fn Document.add(edit self, draft: Draft) -> (Paragraph, List<Event>) {
   }
 
   scanned = @scanner.scan(draft.text, draft.listing)
-  var settled = List<Event>(), ready = List<Int>()
   annex = scanner.annex_started_by(scanned)
 
   // This has to come first, while the ending part's definitions still apply.
-  if annex is not none { @settle_each(@waitlist.due_at_end_of_part(), edit settled) }
+  var settled = @settle_each(if annex is none { [] } else { @waitlist.due_at_end_of_part() })
 
   @start_paragraph(annex)
+  var ready = List<Int>()
   pieces = @annotate(scanned, edit ready)
-  @settle_each(ready, edit settled)
+  settled.append(@settle_each(ready))
   (Paragraph { paragraph: @paragraphs, pieces }, settled)
 }
 
@@ -101,15 +101,7 @@ pub fn Document.close(take self) -> List<Event> {
   claim result.last() is some(:report(report)) and report.paragraphs == old @paragraphs
   claim result.size > 0 and fit_their_entries(old @waitlist.entries, result[..result.size - 1])
 
-  var events = List<Event>()
-  for next in 0..@waitlist.entries.size {
-    invariant only_settles(old @waitlist, [], @waitlist, events)
-    invariant keep_to_scope(events, @parts) and @parts == old @parts
-    invariant every done in 0..next { not @waitlist.is_open[done] }
-
-    @settle(next, edit events)
-  }
-
+  var events = @settle_each(List.filled_by(@waitlist.entries.size, mark => Int(mark)))
   events.push(:report(@findings.report(@paragraphs)))
   events
 }
@@ -257,23 +249,35 @@ fn Document.start_clauses(edit self, clauses: [Clause], edit ready: List<Int>) -
   @start_clause(clauses[last].number, :full, clauses[last].series, edit ready)
 }
 
-fn Document.settle_each(edit self, marks: [Int], edit events: List<Event>) {
-  claim only_settles(old @waitlist, old events, @waitlist, events)
-  claim if keep_to_scope(old events, @parts) { keep_to_scope(events, @parts) }
+fn Document.settle_each(edit self, marks: [Int]) -> List<Event> {
+  claim only_settles(old @waitlist, @waitlist, result) and keep_to_scope(result, @parts)
   claim every mark, is_open in @waitlist.is_open {
     is_open == ((old @waitlist.is_open)[mark] and not marks.has(mark))
   }
 
-  for mark in marks { @settle(mark, edit events) }
+  var events = List<Event>()
+  for mark in marks {
+    invariant only_settles(old @waitlist, @waitlist, events) and keep_to_scope(events, @parts)
+
+    events.push(@settle(mark) else continue)
+  }
+
+  events
 }
 
-// Does nothing if the entry has been settled already.
-fn Document.settle(edit self, mark: Int, edit events: List<Event>) {
-  claim only_settles(old @waitlist, old events, @waitlist, events)
-  claim if keep_to_scope(old events, @parts) { keep_to_scope(events, @parts) }
+// Returns none if the entry has been settled already, or turned out to be ordinary words.
+fn Document.settle(edit self, mark: Int) -> Event? {
+  claim 0 <= mark < @waitlist.entries.size
+  claim @waitlist.entries == old @waitlist.entries
   claim @waitlist.is_open == (old @waitlist.is_open).with_item_at(mark, false)
+  claim match result {
+    some(event) => (old @waitlist.is_open)[mark]
+      and fits(event, mark, @waitlist.entries[mark])
+      and keep_to_scope([event], @parts)
+    none => (old @waitlist).owed(mark) == 0
+  }
 
-  if not @waitlist.close(mark) { return }
+  if not @waitlist.close(mark) { return none }
 
   Entry { paragraph, piece, annex, text, mention, is_marked } = @waitlist.entries[mark]
   pieces = @resolver.resolve(text, mention)
@@ -282,18 +286,12 @@ fn Document.settle(edit self, mark: Int, edit events: List<Event>) {
   }
 
   if is_marked {
-    events.push(:settled(Settlement {
-      mark,
-      outcome: outcome_of(pieces),
-      paragraph,
-      piece,
-      pieces,
-    }))
+    :settled(Settlement { mark, outcome: outcome_of(pieces), paragraph, piece, pieces })
   } else if pieces.any(each => each.note is not none) {
-    events.push(:late_link(LateLink { paragraph, piece, pieces }))
+    :late_link(LateLink { paragraph, piece, pieces })
+  } else {
+    none
   }
-
-  prove every event in events[old events.size..] { fits(event, mark, @waitlist.entries[mark]) }
 }
 
 // A phrase may have several terms, and is a fault if any of them is missing.
@@ -302,17 +300,8 @@ fn outcome_of(pieces: [Piece<Note>]) -> Outcome {
 }
 
 // Between the two states, the marks that stopped being owed are just those that got a settlement.
-spec fn only_settles(
-  before: Waitlist,
-  sent_before: [Event],
-  after: Waitlist,
-  sent: [Event],
-) -> Bool {
-  after.entries == before.entries
-    and (fit_their_entries(after.entries, sent)
-      or not fit_their_entries(before.entries, sent_before))
-    and every mark: Int {
-      after.owed(mark) + times_settled(sent, mark)
-        == before.owed(mark) + times_settled(sent_before, mark)
-    }
+spec fn only_settles(before: Waitlist, after: Waitlist, sent: [Event]) -> Bool {
+  after.entries == before.entries and fit_their_entries(after.entries, sent) and every mark: Int {
+    after.owed(mark) + times_settled(sent, mark) == before.owed(mark)
+  }
 }

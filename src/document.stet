@@ -5,12 +5,13 @@ import ./lists { Series, main_series }
 import ./outline
 import ./pieces { Piece, joined }
 import ./promises {
-  are_in_scope, are_pieces_of, fit_their_entries, fits, is_part_of, keep_to_scope, matches,
+  are_in_scope, are_pieces_of, are_unlinked_mentions, fit_their_entries, fits, is_part_of,
+  is_note_for, keep_to_scope, replacement,
 }
 import ./protocol {
   Draft, Event, LateLink, Outcome, Paragraph, Settlement, times_marked, times_settled,
 }
-import ./resolver { Resolver }
+import ./resolver { Resolver, only_links_to }
 import ./scanner { Clause, Declaration, Found, Mention, Scanner }
 import ./targets { Note, Part, Target, body, is_in_scope }
 import ./waitlist { Entry, Waitlist }
@@ -30,14 +31,16 @@ pub unique type Document {
   parts: ProofOnly<List<Part>> = proof_only([body]),
 }
   claim @parts.size == @paragraphs + 1 and @paragraphs >= 0
-  claim @parts[@paragraphs].annex == @resolver.glossary.annex
+  claim @parts[@paragraphs].annex == @resolver.glossary.annex == @resolver.outline.annex
+  claim @parts[@paragraphs].heading <= @paragraphs
   claim @parts[@paragraphs].annex is not none or @parts[@paragraphs] == body
   claim every _, target in @resolver.glossary.own { target.is_in(@parts[@paragraphs], @parts) }
   claim every _, target in @resolver.glossary.inherited { target.is_in(body, @parts) }
 
-  // Only the current part's phrases are waiting, so none can be matched with another part's terms.
+  // Only the current part's mentions are waiting, apart from those that name an annex, so none can
+  // be matched with another part's terms or clauses.
   claim every mark, entry in @waitlist.entries {
-    if @waitlist.is_open_phrase(mark) {
+    if @waitlist.waits_in_part(mark) {
       mark >= @waitlist.part_start
         and @parts.get(entry.paragraph) == @parts[@paragraphs]
         and entry.annex == @resolver.glossary.annex
@@ -68,6 +71,18 @@ pub fn Document.add(edit self, draft: Draft) -> (Paragraph, List<Event>) {
   claim (old @parts).is_prefix_of(@parts)
   claim is_part_of(result.0, @parts[@paragraphs], before: old @parts[@paragraphs])
   claim are_in_scope(result.0.pieces, @paragraphs, @parts) and keep_to_scope(result.1, @parts)
+
+  // A mention is settled once its link is certain, or else by all that its part has defined when
+  // the next one starts. So nothing is a fault while its target could still come.
+  claim every event in result.1 {
+    @is_due(event, :target) or @has_just_started_part() and (old self).is_due(event, :end_of_part)
+  }
+
+  claim if @has_just_started_part() { (old self).leaves_no_term_unlinked(result.1, :end_of_part) }
+
+  // A link that's certain is never taken back.
+  claim @resolver.keeps_named_links_of(old @resolver)
+  claim if not @has_just_started_part() { @resolver.keeps_links_of(old @resolver) }
 
   // No mark is given out twice.
   claim every mark: Int {
@@ -101,6 +116,10 @@ pub fn Document.close(take self) -> List<Event> {
   claim result.last() is some(:report(report)) and report.paragraphs == old @paragraphs
   claim result.size > 0 and fit_their_entries(old @waitlist.entries, result[..result.size - 1])
 
+  // Each mention gets the links and faults that it should, by all that has been defined.
+  claim every event in result[..result.size - 1] { (old self).is_due(event, :end_of_document) }
+  claim (old self).leaves_no_term_unlinked(result, :end_of_document)
+
   var events = @settle_each(List.filled_by(@waitlist.entries.size, mark => Int(mark)))
   events.push(:report(@findings.report(@paragraphs)))
   events
@@ -109,7 +128,7 @@ pub fn Document.close(take self) -> List<Event> {
 // `annex` is the one that the paragraph starts, if it does.
 fn Document.start_paragraph(edit self, annex: Text?) {
   proved require annex is none
-    or every mark in 0..@waitlist.entries.size { not @waitlist.is_open_phrase(mark) }
+    or every mark in 0..@waitlist.entries.size { not @waitlist.waits_in_part(mark) }
 
   @paragraphs += 1
   @parts = proof_only(
@@ -130,7 +149,10 @@ fn Document.annotate(
 ) -> List<Piece<Note>> {
   claim joined(result) == joined(scanned)
   claim result.size == scanned.size
-    and every at, piece in result { matches(scanned[at].note, piece.note) }
+    and every at, piece in result { is_note_for(scanned[at].note, piece.note, @resolver) }
+  claim are_unlinked_mentions(@waitlist.entries, old @waitlist.entries.size, scanned, result)
+  claim @resolver.keeps_links_of(old @resolver)
+  claim if (old self).are_certain(old ready) { @are_certain(ready) }
   claim are_in_scope(result, @paragraphs, @parts)
   claim are_pieces_of(@waitlist.entries, old @waitlist.entries.size, @paragraphs, result)
   claim (old @waitlist.entries).is_prefix_of(@waitlist.entries)
@@ -147,7 +169,10 @@ fn Document.annotate(
   for at, found in scanned {
     invariant joined(pieces) == joined(scanned[..at])
     invariant pieces.size == at
-      and every done, piece in pieces { matches(scanned[done].note, piece.note) }
+      and every done, piece in pieces { is_note_for(scanned[done].note, piece.note, @resolver) }
+    invariant are_unlinked_mentions(@waitlist.entries, old @waitlist.entries.size, scanned, pieces)
+    invariant @resolver.keeps_links_of(old @resolver)
+    invariant if (old self).are_certain(old ready) { @are_certain(ready) }
     invariant are_in_scope(pieces, @paragraphs, @parts)
     invariant (old @waitlist.entries).is_prefix_of(@waitlist.entries)
     invariant are_pieces_of(@waitlist.entries, old @waitlist.entries.size, @paragraphs, pieces)
@@ -170,7 +195,9 @@ fn Document.annotate(
 
 fn Document.declare(edit self, declaration: Declaration, edit ready: List<Int>) -> Note? {
   claim @waitlist.entries == old @waitlist.entries and @waitlist.is_open == old @waitlist.is_open
-  claim matches(:declaration(declaration), result)
+  claim is_note_for(:declaration(declaration), result, @resolver)
+  claim @resolver.keeps_links_of(old @resolver)
+  claim if (old self).are_certain(old ready) { @are_certain(ready) }
 
   match declaration {
     :unusable(name) => {
@@ -226,6 +253,11 @@ fn Document.start_clause(
   series: Series,
   edit ready: List<Int>,
 ) -> Target {
+  claim @resolver.keeps_links_of(old @resolver)
+  claim if (old self).are_certain(old ready) { @are_certain(ready) }
+  claim @resolver.outline.find_certain(:clause(number, :this_part)) == result
+    and result.kind is :clause
+
   target = @resolver.outline.add_clause(number, @paragraphs)
   @findings.add_declaration(target, number, form, @paragraphs, series)
   for reference in @resolver.outline.references_to(number) {
@@ -237,6 +269,12 @@ fn Document.start_clause(
 
 // Starts all of a heading's clauses, and returns the innermost.
 fn Document.start_clauses(edit self, clauses: [Clause], edit ready: List<Int>) -> Target {
+  claim @resolver.keeps_links_of(old @resolver)
+  claim if (old self).are_certain(old ready) { @are_certain(ready) }
+  claim clauses.last() is some(clause)
+    and @resolver.outline.find_certain(:clause(clause.number, :this_part)) == result
+    and result.kind is :clause
+
   for number in outline.enclosing_clauses(clauses[0].number) {
     _ = @start_clause(number, :supporting, main_series, edit ready)
   }
@@ -255,8 +293,23 @@ fn Document.settle_each(edit self, marks: [Int]) -> List<Event> {
     is_open == ((old @waitlist.is_open)[mark] and not marks.has(mark))
   }
 
+  claim every event in result {
+    any mark in marks { (old self).is_answer(event, mark) }
+  }
+
+  claim every mark in marks { (old self).is_answered(mark, result) }
+
   var events = List<Event>()
-  for mark in marks {
+  for at, mark in marks {
+    invariant every other, is_open in @waitlist.is_open {
+      is_open == ((old @waitlist.is_open)[other] and not marks[..at].has(other))
+    }
+
+    invariant every event in events {
+      any done in marks { (old self).is_answer(event, done) }
+    }
+
+    invariant every done in marks[..at] { (old self).is_answered(done, events) }
     invariant only_settles(old @waitlist, @waitlist, events) and keep_to_scope(events, @parts)
 
     events.push(@settle(mark) else continue)
@@ -271,10 +324,8 @@ fn Document.settle(edit self, mark: Int) -> Event? {
   claim @waitlist.entries == old @waitlist.entries
   claim @waitlist.is_open == (old @waitlist.is_open).with_item_at(mark, false)
   claim match result {
-    some(event) => (old @waitlist.is_open)[mark]
-      and fits(event, mark, @waitlist.entries[mark])
-      and keep_to_scope([event], @parts)
-    none => (old @waitlist).owed(mark) == 0
+    some(event) => (old self).is_answer(event, mark) and keep_to_scope([event], @parts)
+    none => (old @waitlist).owed(mark) == 0 and (old self).is_answered(mark, [])
   }
 
   if not @waitlist.close(mark) { return none }
@@ -305,3 +356,54 @@ spec fn only_settles(before: Waitlist, after: Waitlist, sent: [Event]) -> Bool {
     after.owed(mark) + times_settled(sent, mark) == before.owed(mark)
   }
 }
+
+// What has come, that lets an entry be settled.
+type Occasion = target | end_of_part | end_of_document
+
+spec fn Document.is_due(self, event: Event, occasion: Occasion) -> Bool {
+  any mark, entry in @waitlist.entries {
+    @is_right(event, mark, entry) and match occasion {
+      :target => @resolver.find_certain(entry.mention) is some(target)
+        and only_links_to(replacement(event).1, target)
+      :end_of_part => not entry.mention.names_annex()
+      :end_of_document => true
+    }
+  }
+}
+
+// The event gives an entry the links and faults that it should have, by its own part's definitions.
+spec fn Document.is_right(self, event: Event, mark: Int, entry: Entry) -> Bool {
+  fits(event, mark, entry)
+    and (entry.mention.names_annex() or @parts.get(entry.paragraph) == @parts[@paragraphs])
+    and @resolver.is_right(entry.mention, replacement(event).1)
+}
+
+// Each entry that's due gets an event, unless it's rightly left plain.
+spec fn Document.leaves_no_term_unlinked(self, events: [Event], occasion: Occasion) -> Bool {
+  every mark in 0..@waitlist.entries.size {
+    if occasion is :end_of_document or @waitlist.waits_in_part(mark) { @is_answered(mark, events) }
+  }
+}
+
+spec fn Document.is_answer(self, event: Event, mark: Int) -> Bool {
+  @waitlist.is_open.get(mark) == true
+    and @waitlist.entries.get(mark) is some(entry)
+    and @is_right(event, mark, entry)
+    and if @resolver.find_certain(entry.mention) is some(target) {
+      only_links_to(replacement(event).1, target)
+    }
+}
+
+spec fn Document.is_answered(self, mark: Int, events: [Event]) -> Bool {
+  if @waitlist.is_open.get(mark) == true and @waitlist.entries.get(mark) is some(entry) {
+    @resolver.is_right(entry.mention, []) or any event in events { fits(event, mark, entry) }
+  }
+}
+
+spec fn Document.are_certain(self, marks: [Int]) -> Bool {
+  every mark in marks {
+    @waitlist.entries.get(mark) is some(entry) and @resolver.find_certain(entry.mention) is not none
+  }
+}
+
+spec fn Document.has_just_started_part(self) -> Bool { @parts[@paragraphs].heading == @paragraphs }

@@ -3,7 +3,7 @@ import ./references { Reference, Within }
 import ./targets { Target }
 
 pub type Outline {
-  annex: Text? = none,                    // the current part, or none in the body
+  pub readonly annex: Text? = none,       // the current part, or none in the body
   own: Map<Text, Target> = Map(),         // the current part's clauses
   named: Map<Reference, Target> = Map(),  // by the references that mean the same in every part
 }
@@ -44,11 +44,15 @@ pub fn Outline.start_annex(edit self, name: Str) {
 
 // Returns what references will link to, which is the first annex of this name.
 pub fn Outline.add_annex(edit self, name: Str, paragraph: Int) -> Target {
+  claim @keeps_links_of(old self)
+
   @named.get_or_insert(:annex(name), Target { kind: :annex, name, annex: none, paragraph })
 }
 
 // Returns what references will link to, which is the part's first clause of this number.
 pub fn Outline.add_clause(edit self, number: Str, paragraph: Int) -> Target {
+  claim @keeps_links_of(old self) and is_clause(result, number)
+
   first =
     @own.get_or_insert(number, Target { kind: :clause, name: number, annex: @annex, paragraph })
   _ = @named.get_or_insert(:clause(number, @part()), first)
@@ -73,6 +77,13 @@ pub fn enclosing_clauses(number: Str) -> List<Text> {
   }
 
   enclosing
+}
+
+// Whatever was certain earlier still has the same target.
+pub spec fn Outline.keeps_links_of(self, earlier: Outline) -> Bool {
+  @annex == earlier.annex and every reference: Reference {
+    if earlier.find_certain(reference) is some(target) { @find_certain(reference) == target }
+  }
 }
 
 spec fn is_clause(target: Target, number: Str) -> Bool {

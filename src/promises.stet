@@ -1,8 +1,9 @@
 // The terms in which Document's claims say what its messages promise the editor.
 import ./pieces { Piece, joined }
 import ./protocol { Event, Outcome, Paragraph }
-import ./scanner { Found }
-import ./targets { Note, Part, is_in_scope }
+import ./resolver { Resolver }
+import ./scanner { Declaration, Found }
+import ./targets { Note, Part, Target, is_in_scope }
 import ./waitlist { Entry }
 
 // The entries from `first` on are pieces of this paragraph, and each of its marks is one of them.
@@ -102,15 +103,51 @@ pub spec fn is_part_of(reply: Paragraph, part: Part, before: Part) -> Bool {
   }
 }
 
-// The note is of the kind that was found there.
-pub spec fn matches(found: Found?, note: Note?) -> Bool {
+// What's declared can be found from now on, and a mention is only linked at once if that's certain.
+pub spec fn is_note_for(found: Found?, note: Note?, resolver: Resolver) -> Bool {
   match found {
     none | some(:declaration(:unusable(_))) => note is none
-    some(:mention(_)) => note is none | some(:link(_) | :pending(_))
-    some(:declaration(:annex(name))) =>
-      note is some(:defines(target)) and target.kind is :annex and target.name == name
-    some(:declaration(:clauses(_))) => note is some(:defines(target)) and target.kind is :clause
-    some(:declaration(:definition(_, _, _))) =>
-      note is some(:defines(target)) and target.kind is :term
+    some(:declaration(declaration)) =>
+      note is some(:defines(target)) and is_target_of(declaration, target, resolver)
+    some(:mention(mention)) => match note {
+      some(:link(target)) => resolver.find_certain(mention) == target
+      else => note is none | some(:pending(_))
+    }
   }
+}
+
+spec fn is_target_of(declaration: Declaration, target: Target, resolver: Resolver) -> Bool {
+  match declaration {
+    :annex(name) => target.kind is :annex
+      and target.name == name
+      and resolver.outline.find_certain(:annex(name)) == target
+    :clauses(clauses) => target.kind is :clause
+      and clauses.last() is some(clause)
+      and resolver.outline.find_certain(:clause(clause.number, :this_part)) == target
+    :definition(_, stems, _) => target.kind is :term and resolver.glossary.own.get(stems) == target
+    :unusable(_) => false
+  }
+}
+
+// The entries from `first` on are just the mentions that weren't linked at once.
+pub spec fn are_unlinked_mentions(
+  entries: [Entry],
+  first: Int,
+  scanned: [Piece<Found>],
+  pieces: [Piece<Note>],
+) -> Bool {
+  (every mark, entry in entries {
+    if mark >= first {
+      scanned.get(entry.piece) is some(found)
+        and found.note is some(:mention(mention))
+        and mention == entry.mention
+    }
+  })
+    and every at, piece in pieces {
+      if scanned.get(at) is some(found)
+          and found.note is some(:mention(_))
+          and piece.note is not some(:link(_)) {
+        any mark, entry in entries { mark >= first and entry.piece == at }
+      }
+    }
 }

@@ -136,6 +136,23 @@ pub spec fn only_links_to(pieces: [Piece<Note>], target: Target) -> Bool {
   placed(pieces).size == 1 and placed(pieces)[0].note is :link(found) and found == target
 }
 
+// Whatever was certain earlier in this part still has the same target.
+pub spec fn Resolver.keeps_links_of(self, earlier: Resolver) -> Bool {
+  @outline.keeps_links_of(earlier.outline)
+    and identical(@glossary.inherited, earlier.glossary.inherited)
+    and every stems, target in earlier.glossary.own { @glossary.own.get(stems) == target }
+}
+
+// What's certain of the body or a named annex stays so in every later part.
+pub spec fn Resolver.keeps_named_links_of(self, earlier: Resolver) -> Bool {
+  every reference: Reference {
+    if reference is not :clause(_, :nearest | :this_part)
+        and earlier.outline.find_certain(reference) is some(target) {
+      @outline.find_certain(reference) == target
+    }
+  }
+}
+
 // The pieces have the links and faults that the mention should get from what's defined so far.
 pub spec fn Resolver.is_right(self, mention: Mention, pieces: [Piece<Note>]) -> Bool {
   match mention {

@@ -30,6 +30,9 @@ pub fn Mention.needs_target(self) -> Bool {
   if self is :phrase(phrase) { phrase.needs_term() } else { true }
 }
 
+// Returns true for a reference that any later annex could satisfy.
+pub fn Mention.names_annex(self) -> Bool { self is :reference(:annex(_) | :clause(_, :annex(_))) }
+
 pub type Scanner {
   position: Numbering = Numbering(),
   follows_colon: Bool = false,

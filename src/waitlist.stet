@@ -25,6 +25,9 @@ pub type Waitlist {
 }
   claim @is_open.size == @entries.size and @part_start <= @entries.size
   claim every entry in @entries { entry.is_marked == entry.mention.needs_target() }
+  claim every arrival, marks in @awaiting {
+    every mark in marks { @awaits(mark, arrival) }
+  }
 
 pub fn Waitlist.new() -> Waitlist { Waitlist {} }
 
@@ -37,8 +40,18 @@ pub spec fn Waitlist.owed(self, mark: Int) -> Int {
   }
 }
 
-pub spec fn Waitlist.is_open_phrase(self, mark: Int) -> Bool {
-  @is_open.get(mark) == true and @entries.get(mark) is some(entry) and entry.mention is :phrase(_)
+// Whether an entry is open, and has to be settled by the end of its part.
+pub spec fn Waitlist.waits_in_part(self, mark: Int) -> Bool {
+  @is_open.get(mark) == true
+    and @entries.get(mark) is some(entry)
+    and not entry.mention.names_annex()
+}
+
+pub spec fn Waitlist.awaits(self, mark: Int, arrival: Awaited) -> Bool {
+  @entries.get(mark) is some(entry) and match entry.mention {
+    :phrase(phrase) => arrival is :term(stems) and stems == phrase.stems
+    :reference(reference) => arrival is :place(place) and place == reference
+  }
 }
 
 pub fn Waitlist.add(edit self, take entry: Entry) -> Int {
@@ -63,20 +76,24 @@ pub fn Waitlist.close(edit self, mark: Int) -> Bool { replace(edit @is_open[mark
 
 // Returns the entries that have waited for this. Those from earlier parts may be closed.
 pub fn Waitlist.take_awaiting(edit self, arrival: Awaited) -> List<Int> {
+  claim every mark in result { @awaits(mark, arrival) }
+
   @awaiting.swap_remove(arrival) else []
 }
 
 // Returns the current part's entries, apart from those that a later annex could still satisfy.
 pub fn Waitlist.due_at_end_of_part(self) -> List<Int> {
   claim every mark in @part_start..@entries.size {
-    if @is_open_phrase(mark) { result.has(mark) }
+    if @waits_in_part(mark) { result.has(mark) }
+  }
+
+  claim every mark in result {
+    @entries.get(mark) is some(entry) and not entry.mention.names_annex()
   }
 
   var marks = List<Int>()
   for mark in @part_start..@entries.size {
-    if @entries[mark].mention is not :reference(:annex(_) | :clause(_, :annex(_))) {
-      marks.push(mark)
-    }
+    if not @entries[mark].mention.names_annex() { marks.push(mark) }
   }
 
   marks

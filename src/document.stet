@@ -1,12 +1,12 @@
 // One contract, as far as it has arrived. This decides when each mention is settled.
 import ./definitions { Form }
-import ./findings { Findings }
+import ./findings { Findings, is_report_of, recorded }
 import ./lists { Series, main_series }
 import ./outline
 import ./pieces { Piece, joined }
 import ./promises {
   are_in_scope, are_pieces_of, are_unlinked_mentions, fit_their_entries, fits, is_part_of,
-  is_note_for, keep_to_scope, replacement,
+  is_note_for, keep_to_scope, notes_in, notes_in_events, replacement,
 }
 import ./protocol {
   Draft, Event, LateLink, Outcome, Paragraph, Settlement, times_marked, times_settled,
@@ -49,6 +49,7 @@ pub unique type Document {
 
 pub fn Document.new() -> Document {
   claim every mark: Int { result.waitlist.owed(mark) == 0 }
+  claim result.findings.notes.is_empty() and result.paragraphs == 0 and result.parts == [body]
 
   Document {}
 }
@@ -83,6 +84,12 @@ pub fn Document.add(edit self, draft: Draft) -> (Paragraph, List<Event>) {
   // A link that's certain is never taken back.
   claim @resolver.keeps_named_links_of(old @resolver)
   claim if not @has_just_started_part() { @resolver.keeps_links_of(old @resolver) }
+
+  // The report will be made from just the notes that the editor has been sent.
+  claim is_permutation(
+    @findings.notes,
+    old @findings.notes + notes_in(@paragraphs, result.0.pieces) + notes_in_events(result.1),
+  )
 
   // No mark is given out twice.
   claim every mark: Int {
@@ -120,6 +127,10 @@ pub fn Document.close(take self) -> List<Event> {
   claim every event in result[..result.size - 1] { (old self).is_due(event, :end_of_document) }
   claim (old self).leaves_no_term_unlinked(result, :end_of_document)
 
+  // What's missing and unused agrees with all the notes that the editor has been sent.
+  claim result.last() is some(:report(report))
+    and is_report_of(report, old @findings.notes + notes_in_events(result))
+
   var events = @settle_each(List.filled_by(@waitlist.entries.size, mark => Int(mark)))
   events.push(:report(@findings.report(@paragraphs)))
   events
@@ -153,6 +164,7 @@ fn Document.annotate(
   claim are_unlinked_mentions(@waitlist.entries, old @waitlist.entries.size, scanned, result)
   claim @resolver.keeps_links_of(old @resolver)
   claim if (old self).are_certain(old ready) { @are_certain(ready) }
+  claim @findings.notes == old @findings.notes + notes_in(@paragraphs, result)
   claim are_in_scope(result, @paragraphs, @parts)
   claim are_pieces_of(@waitlist.entries, old @waitlist.entries.size, @paragraphs, result)
   claim (old @waitlist.entries).is_prefix_of(@waitlist.entries)
@@ -173,6 +185,7 @@ fn Document.annotate(
     invariant are_unlinked_mentions(@waitlist.entries, old @waitlist.entries.size, scanned, pieces)
     invariant @resolver.keeps_links_of(old @resolver)
     invariant if (old self).are_certain(old ready) { @are_certain(ready) }
+    invariant @findings.notes == old @findings.notes + notes_in(@paragraphs, pieces)
     invariant are_in_scope(pieces, @paragraphs, @parts)
     invariant (old @waitlist.entries).is_prefix_of(@waitlist.entries)
     invariant are_pieces_of(@waitlist.entries, old @waitlist.entries.size, @paragraphs, pieces)
@@ -196,6 +209,7 @@ fn Document.annotate(
 fn Document.declare(edit self, declaration: Declaration, edit ready: List<Int>) -> Note? {
   claim @waitlist.entries == old @waitlist.entries and @waitlist.is_open == old @waitlist.is_open
   claim is_note_for(:declaration(declaration), result, @resolver)
+  claim @findings.notes == old @findings.notes + recorded(@paragraphs, result)
   claim @resolver.keeps_links_of(old @resolver)
   claim if (old self).are_certain(old ready) { @are_certain(ready) }
 
@@ -212,6 +226,7 @@ fn Document.declare(edit self, declaration: Declaration, edit ready: List<Int>) 
 
 fn Document.link_or_wait(edit self, piece: Int, text: Str, mention: Mention) -> Note? {
   claim is_in_scope(result, @paragraphs, @parts)
+  claim @findings.notes == old @findings.notes + recorded(@paragraphs, result)
 
   annex = @resolver.glossary.annex
   if @resolver.find_certain(mention) is some(target) {
@@ -257,6 +272,7 @@ fn Document.start_clause(
   claim if (old self).are_certain(old ready) { @are_certain(ready) }
   claim @resolver.outline.find_certain(:clause(number, :this_part)) == result
     and result.kind is :clause
+  claim @findings.notes == old @findings.notes
 
   target = @resolver.outline.add_clause(number, @paragraphs)
   @findings.add_declaration(target, number, form, @paragraphs, series)
@@ -274,6 +290,7 @@ fn Document.start_clauses(edit self, clauses: [Clause], edit ready: List<Int>) -
   claim clauses.last() is some(clause)
     and @resolver.outline.find_certain(:clause(clause.number, :this_part)) == result
     and result.kind is :clause
+  claim @findings.notes == old @findings.notes
 
   for number in outline.enclosing_clauses(clauses[0].number) {
     _ = @start_clause(number, :supporting, main_series, edit ready)
@@ -298,6 +315,7 @@ fn Document.settle_each(edit self, marks: [Int]) -> List<Event> {
   }
 
   claim every mark in marks { (old self).is_answered(mark, result) }
+  claim @findings.notes == old @findings.notes + notes_in_events(result)
 
   var events = List<Event>()
   for at, mark in marks {
@@ -310,6 +328,7 @@ fn Document.settle_each(edit self, marks: [Int]) -> List<Event> {
     }
 
     invariant every done in marks[..at] { (old self).is_answered(done, events) }
+    invariant @findings.notes == old @findings.notes + notes_in_events(events)
     invariant only_settles(old @waitlist, @waitlist, events) and keep_to_scope(events, @parts)
 
     events.push(@settle(mark) else continue)
@@ -328,11 +347,21 @@ fn Document.settle(edit self, mark: Int) -> Event? {
     none => (old @waitlist).owed(mark) == 0 and (old self).is_answered(mark, [])
   }
 
+  claim @findings.notes
+    == old @findings.notes
+      + if result is some(event) {
+        notes_in(replacement(event).0, replacement(event).1)
+      } else {
+        []
+      }
+
   if not @waitlist.close(mark) { return none }
 
   Entry { paragraph, piece, annex, text, mention, is_marked } = @waitlist.entries[mark]
   pieces = @resolver.resolve(text, mention)
-  for each in pieces {
+  for at, each in pieces {
+    invariant @findings.notes == old @findings.notes + notes_in(paragraph, pieces[..at])
+
     @findings.add_note(each.note else continue, annex, paragraph)
   }
 

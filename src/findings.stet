@@ -3,7 +3,7 @@ import ./definitions { Form }
 import ./lists { Series, main_series }
 import ./phrases
 import ./protocol { Finding, Report }
-import ./targets { Kind, Note, Target }
+import ./targets { Fault, Kind, Note, Target }
 import ./tokens { tokenize }
 
 pub type Findings {
@@ -12,7 +12,25 @@ pub type Findings {
   missing: Map<MissingKey, Finding> = Map(),
   unusable: List<Finding> = [],
   spellings: Spellings = Spellings {},
+  pub readonly notes: ProofOnly<List<Sent>> = proof_only([]),  // all that have been recorded
 }
+  claim every target: Target { @used.has(target) == is_linked(target, @notes) }
+  claim every target: Target {
+    (target.kind is :term and @declared.has(target)) == is_defined(target, @notes)
+  }
+  claim every key, finding in @missing {
+    key.kind == finding.kind
+      and (key.kind is :term or key.stems.size == 1 and key.stems[0] == finding.name)
+      and has_only_faults(finding, @notes)
+  }
+  claim every sent in @notes {
+    if sent.note is :fault(fault) {
+      any _, finding in @missing { lists(finding, fault, sent.paragraph) }
+    }
+  }
+
+// A link, a fault or a term's definition, and the paragraph that has it.
+pub data Sent { paragraph: Int, note: Note }
 
 // Where a term is defined in full, or a number is given to a clause or an annex.
 type Declarations { places: List<Place> = [] }
@@ -38,6 +56,9 @@ pub fn Findings.add_declaration(
   paragraph: Int,
   series: Series = main_series,
 ) {
+  claim @notes == old @notes + recorded(paragraph, :defines(first))
+
+  @notes = proof_only(@notes + recorded(paragraph, :defines(first)))
   edit known = @declared.get_or_insert(first, Declarations {})
   if form is :supporting { return }
 
@@ -68,6 +89,10 @@ pub fn Findings.add_unusable(edit self, name: Str, annex: Text?, paragraph: Int)
 
 // Records a link or a fault that the editor is being sent.
 pub fn Findings.add_note(edit self, note: Note, annex: Text?, paragraph: Int) {
+  proved require note is :link(_) | :fault(_)
+  claim @notes == old @notes + recorded(paragraph, note)
+
+  @notes = proof_only(@notes + recorded(paragraph, note))
   match note {
     :link(target) => @used.add(target)
     :fault(fault) => {
@@ -82,8 +107,20 @@ pub fn Findings.add_note(edit self, note: Note, annex: Text?, paragraph: Int) {
 }
 
 pub fn Findings.report(self, paragraphs: Int) -> Report {
+  claim is_report_of(result, @notes)
+
   var repeated = List<Finding>(), unused = List<Finding>()
   for target, known in @declared {
+    invariant every finding in unused {
+      any done: Target { is_unused(done, @notes) and is_about(finding, done) }
+    }
+
+    invariant every done: Target {
+      if is_unused(done, @notes) and not _rest.has(done) {
+        any finding in unused { is_about(finding, done) }
+      }
+    }
+
     for clash in known.clashes() { repeated.push(finding_about(target, clash)) }
     if target.kind is :term and not @used.has(target) {
       unused.push(finding_about(target, [target.paragraph]))
@@ -107,4 +144,66 @@ fn Declarations.clashes(self) -> List<List<Int>> {
 
 fn finding_about(target: Target, paragraphs: [Int]) -> Finding {
   Finding { kind: target.kind, name: target.name, annex: target.annex, paragraphs }
+}
+
+pub spec fn recorded(paragraph: Int, note: Note?) -> [Sent] {
+  match note {
+    some(:defines(target)) if target.kind is not :term => []
+    none | some(:pending(_)) => []
+    some(other) => [Sent { paragraph, note: other }]
+  }
+}
+
+// The report lists as missing just what has a fault, and as unused just the terms with no link.
+pub spec fn is_report_of(report: Report, notes: [Sent]) -> Bool {
+  (every finding in report.missing { has_only_faults(finding, notes) })
+    and (every sent in notes {
+      if sent.note is :fault(fault) {
+        any finding in report.missing { lists(finding, fault, sent.paragraph) }
+      }
+    })
+    and (every finding in report.unused {
+      any target: Target { is_unused(target, notes) and is_about(finding, target) }
+    })
+    and every target: Target {
+      if is_unused(target, notes) {
+        any finding in report.unused { is_about(finding, target) }
+      }
+    }
+}
+
+// A term's name is left out, since a finding also stands for its other spellings.
+spec fn lists(finding: Finding, fault: Fault, paragraph: Int) -> Bool {
+  finding.kind == fault.kind
+    and (fault.kind is :term or finding.name == fault.name)
+    and finding.paragraphs.has(paragraph)
+}
+
+spec fn has_only_faults(finding: Finding, notes: [Sent]) -> Bool {
+  finding.paragraphs.size > 0 and every paragraph in finding.paragraphs {
+    any sent in notes {
+      sent.paragraph == paragraph
+        and sent.note is :fault(fault)
+        and lists(finding, fault, paragraph)
+    }
+  }
+}
+
+spec fn is_about(finding: Finding, target: Target) -> Bool {
+  finding.kind == target.kind
+    and finding.name == target.name
+    and finding.annex == target.annex
+    and finding.paragraphs == [target.paragraph]
+}
+
+spec fn is_unused(target: Target, notes: [Sent]) -> Bool {
+  is_defined(target, notes) and not is_linked(target, notes)
+}
+
+spec fn is_defined(target: Target, notes: [Sent]) -> Bool {
+  any sent in notes { sent.note is :defines(found) and found == target }
+}
+
+spec fn is_linked(target: Target, notes: [Sent]) -> Bool {
+  any sent in notes { sent.note is :link(found) and found == target }
 }

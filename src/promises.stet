@@ -1,4 +1,5 @@
 // The terms in which Document's claims say what its messages promise the editor.
+import ./findings { Sent, recorded }
 import ./pieces { Piece, joined }
 import ./protocol { Event, Outcome, Paragraph }
 import ./resolver { Resolver }
@@ -150,4 +151,13 @@ pub spec fn are_unlinked_mentions(
         any mark, entry in entries { mark >= first and entry.piece == at }
       }
     }
+}
+
+// The links, faults and definitions of terms among a paragraph's pieces.
+pub spec fn notes_in(paragraph: Int, pieces: [Piece<Note>]) -> [Sent] {
+  pieces.flat_map(piece => recorded(paragraph, piece.note))
+}
+
+pub spec fn notes_in_events(events: [Event]) -> [Sent] {
+  events.flat_map(event => notes_in(replacement(event).0, replacement(event).1))
 }

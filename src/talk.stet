@@ -22,6 +22,15 @@ pub const options: listener.Options = listener.Options {
 pub fn handle_connection(edit connection: Connection) {
   claim if succeeds { Document.close called }
 
+  // The last events that it sends are the remaining settlements and the report.
+  claim if succeeds {
+    any Document.close(_) returned closing {
+      last send(_, events) returned _
+        and events.size >= closing.size
+        and events[events.size - closing.size..] == closing
+    }
+  }
+
   var contract = Document(), last_events = List<Event>()
   annotate_until_close(edit connection, edit contract) catch Problem(problem) {
     last_events.push(:error(problem))
@@ -35,6 +44,12 @@ pub fn handle_connection(edit connection: Connection) {
 }
 
 fn annotate_until_close(edit connection: Connection, edit contract: Document) {
+  // Each paragraph is sent back, followed by all that it settled.
+  claim if succeeds { send.calls.size == Document.add.calls.size }
+  claim before send(_, events) {
+    last Document.add(_, _) returned added and events == [:paragraph(added.0)] + added.1
+  }
+
   var size = 0
   loop {
     line = read_line(edit connection)

@@ -9,6 +9,7 @@ pub data Editor {
   // For each paragraph and each piece that it came with, what now stands there.
   paragraphs: List<List<List<Piece<Note>>>> = [],
   marks: Set<Int> = Set(),
+  replaced: Set<(Int, Int)> = Set(),
   report: Report? = none,
 }
 
@@ -48,6 +49,7 @@ fn has_fault(pieces: [Piece<Note>]) -> Bool { pieces.any(piece => piece.note is 
 
 // Returns the note that was there.
 fn Editor.replace(edit self, paragraph: Int, piece: Int, pieces: [Piece<Note>]) -> Note? {
+  expect @replaced.add((paragraph, piece))
   before = replace(edit @paragraphs[paragraph - 1][piece], pieces)
   expect text_of(pieces) == before[0].text
   before[0].note

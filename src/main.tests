@@ -2,6 +2,9 @@
 import json
 import tasks
 import server/scenarios { checkpoint, close, send_sigterm, wait, write_bytes }
+import ./editor { Editor }
+import ./model { Line }
+import ./protocol { Event }
 
 fn with_server(scenario: fn()) {
   scenarios.run(main, settings: ["--listen", "127.0.0.1:8090"], scenario)
@@ -52,6 +55,30 @@ test "links, marks, settlements and the report have their documented form" with 
         + `"paragraphs":[2]}],"repeated":[],"unused":[],"unusable":[]}`,
     ]
   })
+}
+
+test "a late link has its documented form" with scenarios {
+  with_server(() => {
+    _ = send("a", paragraph("see it. Goods follow"))
+    expect send("a", paragraph("“Goods” means nails"))[1]
+      == `{"type":"late_link","paragraph":1,"piece":1,"pieces":[{"text":"Goods",`
+        + `"note":{"link":{"kind":"term","name":"Goods","paragraph":2}}}]}`
+  })
+}
+
+test "a listing starts no annex, so the body's terms go on after it" with scenarios {
+  listing = `{"type":"paragraph","text":"Annex A – Prices","listing":true}` + "\n"
+  with_server(() => {
+    requests = listing + paragraph("“Fee” means 5") + paragraph("Annex A") + paragraph("the Fee")
+    expect editor_after(send("a", requests + close_request)).shown()
+      == ["[Annex A>3] – Prices", "“Fee” means 5", "Annex A", "the [Fee>2]"]
+  })
+}
+
+fn editor_after(replies: [Text]) -> Editor {
+  var applied = Editor {}
+  applied.apply(replies.map(line => json.decode_strict<Event>(line)))
+  applied
 }
 
 fn leave_a_mark(connection: Str) {
@@ -116,6 +143,26 @@ test "editors that work at once don't see each other's terms" with scenarios {
     for i, report in reports {
       expect type_of(report) == "report"
       for term in 0..3 { expect report.contains("Fee{term}") == (term != i) }
+    }
+  })
+}
+
+type ShortContract = List<Line> where it.size <= 12
+
+test "editors that work at once each get what the model gives for their own contract" (
+  contracts: [ShortContract; 3],
+) with scenarios {
+  with_server(() => {
+    editors = tasks.map_index(3, i => {
+      replies = contracts[i].flat_map(line => send("editor-{i}", paragraph(line.text())))
+      editor_after(replies + send("editor-{i}", close_request))
+    })
+
+    for i, closed in editors {
+      expected = model.expected(contracts[i], is_closed: true)
+      expect closed.shown() == expected.shown
+      expect closed.links() == expected.links
+      expect closed.findings().sorted() == expected.findings.sorted()
     }
   })
 }

@@ -22,21 +22,39 @@ def start_draft(paragraphs):
     return editor, map(json.loads, editor.makefile("rb"))
 
 
+def text_of(pieces):
+    return "".join(piece["text"] for piece in pieces)
+
+
+def notes_of(pieces):
+    return {kind for piece in pieces for kind in piece.get("note", {})}
+
+
 def follow(events):
-    """Checks that each mark is settled once. Returns the texts, the errors and the report."""
-    texts, errors, marked = [], [], {}
+    """Applies the events as an editor would. Returns the texts, the errors and the report."""
+    paragraphs, errors, replaced = [], [], {}
     for event in events:
-        text = "".join(piece["text"] for piece in event.get("pieces", []))
         if event["type"] == "paragraph":
-            texts.append(text)
-            for piece in event["pieces"]:
-                if "pending" in piece.get("note", {}):
-                    marked[piece["note"]["pending"]] = piece["text"]
-        elif event["type"] == "settled":
-            assert marked.pop(event["mark"]) == text
+            paragraphs.append(event["pieces"])
+            assert event["paragraph"] == len(paragraphs)
+        elif event["type"] in ("settled", "late_link"):
+            place = (event["paragraph"] - 1, event["piece"])
+            before = paragraphs[place[0]][place[1]]
+            assert place not in replaced and text_of(event["pieces"]) == before["text"]
+            assert before.get("note") == ({"pending": event["mark"]} if "mark" in event else None)
+            notes = notes_of(event["pieces"])
+            outcome = "fault" if "fault" in notes else "link"
+            assert outcome in notes and event.get("outcome", "link") == outcome
+            replaced[place] = event["pieces"]
         elif event["type"] == "error":
             errors.append(event["message"])
-    assert event["type"] == "report" and not marked
+
+    texts = []
+    for number, first in enumerate(paragraphs):
+        pieces = [new for at, old in enumerate(first) for new in replaced.get((number, at), [old])]
+        assert "pending" not in notes_of(pieces)
+        texts.append(text_of(pieces))
+    assert event["type"] == "report"
     return texts, errors, event
 
 
@@ -57,7 +75,8 @@ def as_many_as_fit(paragraphs):
 
 def check_largest_contract():
     clause = ("The Supplier shall deliver the Services described in clause 1 with reasonable "
-              "skill and care, and shall tell the Customer of any delay as soon as it can.")
+              "skill and care, and shall tell the Customer of any delay as soon as it can. "
+              "Services start at once.")
     opening = ['1. "Supplier" and "Service" mean this', "Annex A"]
     draft = as_many_as_fit(itertools.chain(opening, itertools.repeat(clause)))
     texts, errors, report = annotate(draft)

@@ -179,7 +179,10 @@ fn Document.annotate(
 
   var pieces = List<Piece<Note>>()
   for at, found in scanned {
+    // The pieces so far have the text so far, and those that wait are in the waitlist.
     invariant joined(pieces) == joined(scanned[..at])
+      and are_pieces_of(@waitlist.entries, old @waitlist.entries.size, @paragraphs, pieces)
+
     invariant pieces.size == at
       and every done, piece in pieces { is_note_for(scanned[done].note, piece.note, @resolver) }
     invariant are_unlinked_mentions(@waitlist.entries, old @waitlist.entries.size, scanned, pieces)
@@ -187,8 +190,6 @@ fn Document.annotate(
     invariant if (old self).are_certain(old ready) { @are_certain(ready) }
     invariant @findings.notes == old @findings.notes + notes_in(@paragraphs, pieces)
     invariant are_in_scope(pieces, @paragraphs, @parts)
-    invariant (old @waitlist.entries).is_prefix_of(@waitlist.entries)
-    invariant are_pieces_of(@waitlist.entries, old @waitlist.entries.size, @paragraphs, pieces)
 
     invariant every mark: Int {
       @waitlist.owed(mark) == (old @waitlist).owed(mark) + times_marked(pieces, mark)

@@ -60,6 +60,8 @@ pub fn Glossary.cover(self, stems: [Text]) -> List<Run?> {
   for size in reverse 1..min(@longest, stems.size) + 1 {
     for start in 0..stems.size - size + 1 {
       invariant @is_cover(stems, cover) and has_only_winners(cover, size, start)
+
+      // Every longer term has had its turn.
       invariant every done in size + 1..=stems.size {
         @has_tried(stems, cover, done, stems.size - done + 1)
       }

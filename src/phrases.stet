@@ -35,7 +35,6 @@ pub fn Phrase.missing_terms(self, is_covered: [Bool]) -> List<Run> {
 
   var runs = List<Run>(), start: Int? = none, end = 0
   for at in 0..@words.size + 1 {
-    invariant every run in runs { @is_missing_term(run, is_covered) }
     invariant if start is some(first) {
       0 <= first < end <= at <= @words.size
         and (every other in first..at { other < is_covered.size and not is_covered[other] })

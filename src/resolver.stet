@@ -71,9 +71,6 @@ fn Resolver.term_spans(self, text: Str, phrase: Phrase) -> List<Span<Note>> {
     every found in cover {
       found is some(run) and run.start == 0 and run.end == cover.size
     }
-  } by {
-    prove phrase.stems[0..phrase.stems.size] == phrase.stems
-    prove @glossary.has_tried(phrase.stems, cover, phrase.stems.size, 1)
   }
 
   var spans = List<Span<Note>>()
@@ -83,7 +80,6 @@ fn Resolver.term_spans(self, text: Str, phrase: Phrase) -> List<Span<Note>> {
         and every span in spans { span.note is :link(found) and found == target }
     }
 
-    invariant every span in as_placed(spans) { @is_justified(phrase, span) }
     invariant every found in cover {
       if found is some(run) and run.start < at { has_link(phrase, as_placed(spans), run) }
     }
@@ -96,15 +92,7 @@ fn Resolver.term_spans(self, text: Str, phrase: Phrase) -> List<Span<Note>> {
   }
 
   missing = phrase.missing_terms(cover.map(chosen => chosen is not none))
-  prove if whole is not none { missing.is_empty() } by {
-    if missing.size > 0 { prove cover[missing[0].start] is none }
-  }
-
   for at, run in missing {
-    invariant if whole is some(target) {
-      spans.size == 1 and spans[0].note is :link(found) and found == target
-    }
-
     invariant every span in as_placed(spans) { @is_justified(phrase, span) }
     invariant every found in cover {
       if found is some(term) { has_link(phrase, as_placed(spans), term) }

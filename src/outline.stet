@@ -33,6 +33,12 @@ pub fn Outline.find(self, reference: Reference) -> read Target? {
     }
   }
 
+  // A plain "clause 2" is the part's own if it has one, and otherwise the body's.
+  claim if reference is :clause(number, :nearest) {
+    result
+      == (@find_certain(:clause(number, :this_part)) else @find_certain(:clause(number, :body)))
+  }
+
   if @find_certain(reference) is some(target) { return target }
   if reference is :clause(number, :nearest) { @named.get(:clause(number, :body)) } else { none }
 }
@@ -52,6 +58,11 @@ pub fn Outline.add_annex(edit self, name: Str, paragraph: Int) -> Target {
 // Returns what references will link to, which is the part's first clause of this number.
 pub fn Outline.add_clause(edit self, number: Str, paragraph: Int) -> Target {
   claim @keeps_links_of(old self) and is_clause(result, number)
+
+  // It can now be found from this part, and from others by this part's name.
+  claim @find_certain(:clause(number, :nearest)) == result
+  claim @find_certain(:clause(number, if @annex is some(name) { :annex(name) } else { :body }))
+    is not none
 
   first =
     @own.get_or_insert(number, Target { kind: :clause, name: number, annex: @annex, paragraph })

@@ -22,6 +22,20 @@ pub fn Resolver.find_certain(self, mention: Mention) -> read Target? {
   }
 }
 
+// Whatever else its part defines, a mention that was certain would get the same link at the end.
+pub proof fn certain_link_is_final(
+  earlier: Resolver,
+  later: Resolver,
+  text: Str,
+  mention: Mention,
+) {
+  require later.keeps_links_of(earlier)
+  claim if earlier.find_certain(mention) is some(target) {
+    later.find_certain(mention) == target
+      and if later.resolve(text, mention) returns pieces { only_links_to(pieces, target) }
+  }
+}
+
 // Annotates a mention's text, supposing that nothing more will be defined.
 pub fn Resolver.resolve(self, text: Str, mention: Mention) -> List<Piece<Note>> {
   claim joined(result) == text.bytes

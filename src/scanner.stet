@@ -30,8 +30,14 @@ pub fn Mention.needs_target(self) -> Bool {
   if self is :phrase(phrase) { phrase.needs_term() } else { true }
 }
 
-// Returns true for a reference that any later annex could satisfy.
-pub fn Mention.names_annex(self) -> Bool { self is :reference(:annex(_) | :clause(_, :annex(_))) }
+// Any later annex could satisfy such a reference.
+pub spec fn Mention.names_annex(self) -> Bool {
+  match self {
+    :phrase(_) => false
+    :reference(:annex(_)) => true
+    :reference(:clause(_, within)) => within is :annex(_)
+  }
+}
 
 pub type Scanner {
   position: Numbering = Numbering(),

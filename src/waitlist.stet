@@ -93,7 +93,9 @@ pub fn Waitlist.due_at_end_of_part(self) -> List<Int> {
 
   var marks = List<Int>()
   for mark in @part_start..@entries.size {
-    if not @entries[mark].mention.names_annex() { marks.push(mark) }
+    if @entries[mark].mention is not :reference(:annex(_) | :clause(_, :annex(_))) {
+      marks.push(mark)
+    }
   }
 
   marks

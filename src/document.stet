@@ -5,8 +5,8 @@ import ./lists { Series, main_series }
 import ./outline
 import ./pieces { Piece, joined }
 import ./promises {
-  are_in_scope, are_pieces_of, are_unlinked_mentions, fit_their_entries, fits, is_part_of,
-  is_note_for, keep_to_scope, notes_in, notes_in_events, replacement,
+  are_in_scope, are_pieces_of, are_unlinked_mentions, fit_their_entries, fits, is_note_for,
+  is_part_of, keep_to_scope, notes_in, notes_in_events, replacement,
 }
 import ./protocol {
   Draft, Event, LateLink, Outcome, Paragraph, Settlement, times_marked, times_settled,
@@ -80,6 +80,16 @@ pub fn Document.add(edit self, draft: Draft) -> (Paragraph, List<Event>) {
   }
 
   claim if @has_just_started_part() { (old self).leaves_no_term_unlinked(result.1, :end_of_part) }
+
+  // The body's terms apply in every annex.
+  claim if @has_just_started_part() {
+    @resolver.glossary.inherited
+      == if old @resolver.glossary.annex is none {
+        old @resolver.glossary.own
+      } else {
+        old @resolver.glossary.inherited
+      }
+  }
 
   // A link that's certain is never taken back.
   claim @resolver.keeps_named_links_of(old @resolver)

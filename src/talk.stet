@@ -45,7 +45,7 @@ pub fn handle_connection(edit connection: Connection) {
 
 fn annotate_until_close(edit connection: Connection, edit contract: Document) {
   // Each paragraph is sent back, followed by all that it settled.
-  claim if succeeds { send.calls.size == Document.add.calls.size }
+  claim if succeeds or fails Problem(_) { send.calls.size == Document.add.calls.size }
   claim before send(_, events) {
     last Document.add(_, _) returned added and events == [:paragraph(added.0)] + added.1
   }

@@ -89,15 +89,24 @@ A label that's given twice in one list is `repeated`. Each list gets its own fin
 
 ## What's proved, and what's tested
 
-Proved, of the messages that are built for any document:
+The proofs start from what the reader found in each paragraph: its heading, its definitions, and its mentions with their words. They end at the messages, before those are written as JSON. They cover the calls that return, and don't rule out a crash.
 
-- No mark is given out twice, each has had exactly one settlement by the time of the report, and nothing else is settled. A settlement holds no further marks.
-- A paragraph's pieces add up to its exact text, and a settlement's to the text of its mark.
-- Among a phrase's words, the terms that are chosen are defined and don't overlap, and a term only loses to an overlapping one with at least as many words.
-- A mention outside an annex is never resolved to that annex's term, either at once or when its mark is settled. A lookup takes the annex's own definition before the body's. Finding where each annex starts is only tested.
+Proved, for any document:
+
+- **Marks.** No mark is given out twice, each has had exactly one settlement by the time of the report, and nothing else is settled. A settlement holds no further marks. Its `outcome` is `fault` if one of its pieces is, and otherwise it has a link.
+- **The exact text.** A paragraph's pieces add up to its text. A settlement has the place and the text of its mark. A late link has those of a plain piece, and has a link and no fault.
+- **The longest term.** Each link in a phrase is on the words of a term, and leads to its definition. Wherever the words spell a term, it's linked, or it overlaps a link that's longer, or as long and earlier. A word that needs a term gets a link or a fault, and every fault has such a word.
+- **References.** One is linked if its target has been found, and is otherwise a fault. The target has the number or the name that's cited.
+- **Annexes.** A link to a term leads to the body or to the very annex that it's in, and never to another of the same name. That holds at once, in a settlement and in a late link. An annex's own definition comes before the body's.
+- **Final links.** A mention is only linked before its part ends if no later definition could change the link. Otherwise it's settled by all that its part has defined, or, if it names an annex, by the whole contract. So nothing is a fault while its target could still come.
+- **Missing and unused.** The report lists a paragraph as missing a term, a clause or an annex just if such a fault was sent for it, and a clause or an annex has its fault's name. It lists a term as unused just if it was defined and no link to it was sent.
+- **Sending.** Unless the connection fails, each paragraph's messages are handed on to be sent, and last the remaining settlements and the report.
 
 Only tested:
 
-- Reading English: numbering, headings, definitions, phrases, plurals and references, and that no text makes this crash. These follow drafting conventions, so unusual wording can be misread.
-- That the chosen terms become the right links, that a link is the same wherever its target comes, and the report. Generated contracts are compared with a plain model that reads the whole contract at once, however their headings are worded. Generated lists check which items are reported as repeated.
-- Late links, the JSON, early closes, simultaneous editors and the largest documents.
+- Reading English: numbering, headings and so where each annex starts, definitions, phrases, plurals and references, and that no text makes this crash. These follow drafting conventions, so unusual wording can be misread.
+- That a mark is settled as soon as its link is certain, that no piece gets a second late link, what a fault is named, that clause 4 exists once 4.1 does, and that a link to a clause has the right paragraph and, between annexes of one name, the right one.
+- The rest of the report: what's `repeated` and `unusable`, a missing term's name, the annex that something is missing in, and how paragraphs are grouped into findings.
+- The JSON, early closes, the largest documents, and that simultaneous editors don't affect each other.
+
+Generated contracts are compared with a plain model that reads the whole contract at once (src/model.tests), both directly and through the server. They have nested numbers, items and references to them, supporting and plural definitions, and annexes of one name. The test compares the marks that are pending, every link's target, and every finding's name, annex and paragraphs.

@@ -196,7 +196,6 @@ fn Document.annotate(
     invariant pieces.size == at
       and every done, piece in pieces { is_note_for(scanned[done].note, piece.note, @resolver) }
     invariant are_unlinked_mentions(@waitlist.entries, old @waitlist.entries.size, scanned, pieces)
-    invariant @resolver.keeps_links_of(old @resolver)
     invariant if (old self).are_certain(old ready) { @are_certain(ready) }
     invariant @findings.notes == old @findings.notes + notes_in(@paragraphs, pieces)
     invariant are_in_scope(pieces, @paragraphs, @parts)

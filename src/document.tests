@@ -195,3 +195,9 @@ test "a sentence may come straight after 'Section' and its number" {
   expect closed.shown()[0] == "Section 1.1 The price is due under [Section 1.2(a)>3]."
   expect closed.findings() == []
 }
+
+test "an annex's title may be in quotation marks or brackets" {
+  heading = each("Annex 1 „Price List“", "Annex 1 (Prices) to the Services Agreement")
+  (_, closed) = stream(["pay the Fee in Annex 1", heading, "“Fee” means 100 euros."])
+  expect closed.findings() == ["missing term Fee in the body [1]", "unused term Fee in Annex 1 [3]"]
+}

@@ -46,7 +46,16 @@ pub table NumberSign | text: Str {
 pub type Place = unsaid | body | this_part | annex(Name)
 
 // What follows an annex's name in its heading.
-pub type Title = nothing | caption | parent(List<TitleWords>)
+pub data Title { caption: Caption, parent: List<TitleWords>?, has_second_line: Bool }
+
+pub table Caption | text: Str {
+  nothing         | ""
+  dashed          | " – Price List"
+  bracketed       | " (Price List)"
+  nested          | " (Service Levels (SLA))"
+  quoted          | " “Price list”"
+  estonian        | " „Price List“"
+}
 
 // What may follow "to the Agreement".
 pub table TitleWords | text: Str {
@@ -131,11 +140,12 @@ fn Keyword.before(self, number: Number) -> Text { "{@text} {number.text}" }
 fn Number.under(self, labels: [Label]) -> Text { @text + labels.map(label => label.text).join("") }
 
 fn Title.text(self) -> Text {
-  match self {
-    :nothing => ""
-    :caption => " – Price List"
-    :parent(words) => " to the Agreement" + words.map(each => " {each.text}").join("")
+  var text = "{@caption.text}"
+  if @parent is some(words) and @caption is not :dashed {
+    text += " to the Agreement" + words.map(each => " {each.text}").join("")
   }
+
+  if @has_second_line { text + "\nIt applies from today." } else { text }
 }
 
 fn define(nouns: Nouns, definitions: Definitions) -> Text {

@@ -87,7 +87,7 @@ table closers_of(opener: Str) -> Str? {
 }
 
 // If a quotation opens at `start`, returns the token that closes it.
-fn closing_quote(tokens: [Token], start: Int) -> Int? {
+pub fn closing_quote(tokens: [Token], start: Int) -> Int? {
   opener = try tokens.get(start)
   closers = try closers_of(opener.text)
   first = try tokens.get(start + 1)

@@ -1,4 +1,5 @@
 // Reads the start of a paragraph, which may begin an annex, a clause or an item.
+import ./definitions { closing_quote }
 import ./numbering { Numbering }
 import ./tokens { Token, compound_end, is_capitalized, is_one_of }
 import ./vocabulary
@@ -148,12 +149,11 @@ fn opens_sentence(tokens: [Token]) -> Bool {
 // Tells the heading "Annex A – Prices" from the sentence "Annex A sets out the prices."
 fn is_title_at(tokens: [Token], at: Int) -> Bool {
   next = tokens.get(at) else return true
-  if next.text == "(" {
-    closing = tokens.find_where(token => token.text == ")")
-    return bracketed_label_at(tokens, at) is none and closing == tokens.size - 1
+  if next.gap is :line_break or is_one_of(tokens, at, title_separators) { return true }
+  if caption_end(tokens, at) is some(end) {
+    return end == tokens.size or tokens[end].gap is :line_break
   }
 
-  if next.gap is :line_break or is_one_of(tokens, at, title_separators) { return true }
   if next.text == "." {
     return at + 1 == tokens.size or is_capitalized(tokens, at + 1)
   }
@@ -164,11 +164,29 @@ fn is_title_at(tokens: [Token], at: Int) -> Bool {
   next.has_capital() and not is_sentence
 }
 
-// Reads a title that says what an annex belongs to, such as "to Contract No. 15 dated 8 May". It
-// has to fill its line, since a sentence can go on after a dot in "No." or "Ltd.".
+// Reads a title in quotation marks or brackets, such as "(Service Levels (SLA))".
+fn caption_end(tokens: [Token], start: Int) -> Int? {
+  if closing_quote(tokens, start) is some(closing) { return closing + 1 }
+  if not is_one_of(tokens, start, ["("]) or bracketed_label_at(tokens, start) is not none {
+    return none
+  }
+
+  var open_brackets = 0
+  for at in start..tokens.size {
+    if tokens[at].text == "(" { open_brackets += 1 }
+    if tokens[at].text == ")" { open_brackets -= 1 }
+    if open_brackets == 0 { return at + 1 }
+  }
+
+  none
+}
+
+// Reads a title that says what an annex belongs to, such as "(Prices) to Contract No. 15". It has
+// to fill its line, since a sentence can go on after a dot in "No." or "Ltd.".
 fn parent_title_size(tokens: [Token]) -> Int? {
-  if not is_one_of(tokens, 0, ["to"]) { return none }
-  rest = tokens[1..]
+  to_at = caption_end(tokens, 0) else 0
+  if not is_one_of(tokens, to_at, ["to"]) { return none }
+  rest = tokens[to_at + 1..]
   line = rest[..rest.find_where(token => token.gap is :line_break) else rest.size]
 
   // Starting an annex at "Appendix 1 to Annex A" would cut it off from Annex A's definitions.
@@ -188,7 +206,7 @@ fn parent_title_size(tokens: [Token]) -> Int? {
 
   // "Annex 1 to 3" and "Annex A to C" are ranges.
   if line.any(token => token.has_capital() and not is_annex_id(token)) {
-    1 + line.size
+    to_at + 1 + line.size
   } else {
     none
   }

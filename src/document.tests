@@ -201,3 +201,9 @@ test "an annex's title may be in quotation marks or brackets" {
   (_, closed) = stream(["pay the Fee in Annex 1", heading, "“Fee” means 100 euros."])
   expect closed.findings() == ["missing term Fee in the body [1]", "unused term Fee in Annex 1 [3]"]
 }
+
+test "a sentence that starts with a range, or ends an item, starts no annex" {
+  sentence = each("Annex 1-3 form part of this Agreement.", "Annex 1 Part B sets out the rest; and")
+  (_, closed) = stream(["pay the Fee", sentence, "“Fee” means 100 euros."])
+  expect closed.shown()[0] == "pay the [Fee>3]"
+}

@@ -69,3 +69,17 @@ test "an ordinary sentence starts nothing" {
   )
   expect heading_of(text) == Heading {}
 }
+
+test "no sentence whose subject is a reference starts anything" {
+  keyword = each("Annex", "Schedule", "Clause", "Section")
+  cited = each("5", "5-7", "5–7", "5.1-5.3", "II–IV", "5 Part B", "5-7 Part B", "5 (Prices)")
+  ending = each(".", ";", ":", ",", "; and", ", or", " the “Fee.”")
+  expect heading_of("{keyword} {cited} shall cover{ending}") == Heading {}
+}
+
+test "a title after a dash makes a heading, however it's spaced" {
+  title =
+    each("-Prices", "–Prices", " - Prices", " – 24 Hour Support", "-A Short List", "—3D Plans")
+  expect heading_of("Annex 5{title}").annex is not none
+  expect heading_of("Clause 5{title}").decimal == "5"
+}

@@ -66,6 +66,10 @@ Capitals prove nothing at the start of a sentence, in a title or in a passage in
 
 Wording can't always tell a heading from a sentence that starts with a reference, so these rules decide.
 
+**A name or a number and a dash or a colon** are a heading, unless they make a range with no spaces, as in `Clause 5-7 shall survive.` So `Annex 1 - 3 apply.` is taken for a heading. Write `Annexes`.
+
+**A name or a number and a capitalized word** are a heading, unless words in lower case follow and the paragraph ends as a sentence or an item does, with `.`, `;`, `:`, `,`, "and" or "or". So `Annex 1 Technical specification` is a heading, but is missed if a dot or a sentence follows in its paragraph.
+
 **A name or a number and a caption,** in brackets or quotation marks, are a heading if they fill their line, as `Annex 1 (Prices)` and `Annex 1 „Prices“` do. With a dot or a semicolon after them, as in a list of annexes, they're a reference.
 
 **An annex's name and "to"**, with or without a caption between them, are a heading if the rest of the line is written as a title, as in `Annex 2 to Contract No. 15 dated 8 January 2027`. Apart from numbers, every word has to have a capital or be a small word such as "the", "this", "of" or "dated" (src/vocabulary.stet), and at least one needs a capital. No dot ends this title, and its words are never faults. `Annex 1 to this Agreement sets out the Fee.` is a reference.

@@ -147,7 +147,8 @@ fn opens_sentence(tokens: [Token]) -> Bool {
 }
 
 // Tells the heading "Annex A – Prices" from the sentence "Annex A sets out the prices."
-fn is_title_at(tokens: [Token], at: Int) -> Bool {
+fn is_title_at(tokens: [Token], start: Int) -> Bool {
+  at = skip_range(tokens, start)
   next = tokens.get(at) else return true
   if next.gap is :line_break or is_one_of(tokens, at, title_separators) { return true }
   if caption_end(tokens, at) is some(end) {
@@ -159,9 +160,24 @@ fn is_title_at(tokens: [Token], at: Int) -> Bool {
   }
 
   // A capital isn't enough, since a sentence can start "Schedule 1 Part B sets out".
-  is_sentence =
-    is_one_of(tokens, tokens.size - 1, [".", ";", ":"]) and title_size(tokens[at..]) == 0
+  is_sentence = ends_as_sentence(tokens) and title_size(tokens[at..]) == 0
   next.has_capital() and not is_sentence
+}
+
+// Skips the "-7" of "Clause 5-7", whose dash doesn't lead into a title.
+fn skip_range(tokens: [Token], at: Int) -> Int {
+  is_range = is_one_of(tokens, at, ["-", "–"])
+    and tokens[at].gap is :nothing
+    and tokens.get(at + 1) is some(id)
+    and id.gap is :nothing
+    and is_annex_id(id)
+  if is_range { at + 2 } else { at }
+}
+
+fn ends_as_sentence(tokens: [Token]) -> Bool {
+  ends_in_quotation = is_one_of(tokens, tokens.size - 1, ["\"", "”", "“", "'", "’"])
+  last = tokens.size - if ends_in_quotation { 2 } else { 1 }
+  is_one_of(tokens, last, [".", ";", ":", ",", "and", "or"])
 }
 
 // Reads a title in quotation marks or brackets, such as "(Service Levels (SLA))".

@@ -207,3 +207,9 @@ test "a sentence that starts with a range, or ends an item, starts no annex" {
   (_, closed) = stream(["pay the Fee", sentence, "“Fee” means 100 euros."])
   expect closed.shown()[0] == "pay the [Fee>3]"
 }
+
+test "Exhibit A-1 and Exhibit A-2 are two annexes" {
+  (_, closed) = stream(["see Exhibits A-2 and A-3", "Exhibit A-1", "Exhibit A-2 – Prices"])
+  expect closed.shown()[0] == "see [Exhibits A-2>3] and [A-3!]"
+  expect closed.findings() == ["missing annex Exhibit A-3 in the body [1]"]
+}

@@ -4,6 +4,8 @@
 pub table Annex | kind: Str  | id: Str {
   lettered      | "Annex"    | "A"
   numbered      | "Schedule" | "2"
+  under_letter  | "Annex"    | "A-1"
+  under_number  | "Schedule" | "2-B"
 }
 
 pub table Number | text: Str {

@@ -29,6 +29,7 @@
 - The items under a repeated clause or item are repeats too, unless an unnumbered paragraph leads into their list.
 - An item is in the same list whether it's written "(b)" or "4.2 (b)".
 - After an unnumbered paragraph, "(i)" starts a list, unless it follows (h) and the paragraph doesn't end with a colon.
+- "Exhibit A-1" is an annex of its own, and not a part of Exhibit A.
 - In lower case, "schedule" and "exhibit" are verbs and not references, even before "no. 4".
 - Any linked mention counts as a use, even in a title or in the term's own definition.
 - In an annex, "clause 2" is the annex's own if it has one, and otherwise the body's. "Of this Annex" and "of this Agreement" choose one or the other.

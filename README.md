@@ -53,7 +53,7 @@ A request may have 256 KiB, and a document's requests 4 MiB in all. A document i
 ## What it recognizes
 
 - **Numbering:** `4.`, `4.2.1` and `Article IV`, with lists nested under them: `(a)`, `(i)`, `(A)`, `(1)`.
-- **Annexes:** a heading such as `Annex A – Prices`, `Schedule 2`, `Appendix IV` or `Exhibit B`. Each runs until the next, and has its own numbering. In headings and references alike, `No` or `Nr` may stand before the number or letter on the same line, in any case and with or without a dot. `Annex No. 2` is named `Annex 2` in targets and the report. `Nos.` and `№` aren't recognized.
+- **Annexes:** a heading such as `Annex A – Prices`, `Schedule 2`, `Appendix IV` or `Exhibit B-1`. Each runs until the next, and has its own numbering. In headings and references alike, `No` or `Nr` may stand before the number or letter on the same line, in any case and with or without a dot. `Annex No. 2` is named `Annex 2` in targets and the report. `Nos.` and `№` aren't recognized.
 - **Definitions:** `"Fee" means …`, `Kask OÜ (the „Supplier“)`, `hereinafter the "Customer"` and the like.
 - **Terms:** up to 16 capitalized words, which may be joined as in `Statement of Work`, `Sub-processor` or `Tier 1 Support`. Their plurals and possessives are uses too. Any other definition, such as one in lower case, is reported as `unusable`.
 - **References:** `clause 4.2(a)`, `Sections 1 to 3`, `paragraph (b)`, `clause 2 of Annex A`, `Annexes A and B`. Those into other documents, such as `section 5 of the Companies Act`, are left alone.

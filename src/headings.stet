@@ -23,9 +23,9 @@ pub const clause_words: [Str] = ["clause", "section", "article", "paragraph", "�
 const title_separators: [Str] = ["-", "–", "—", ":"]
 
 pub fn read(tokens: [Token], position: Numbering) -> Heading {
-  if annex_at(tokens, 0) is some(annex)
-      and (is_title_at(tokens, 2) or parent_title_size(tokens[2..]) is not none) {
-    return Heading { annex, size: 2 }
+  if annex_at(tokens, 0) is some((annex, size))
+      and (is_title_at(tokens, size) or parent_title_size(tokens[size..]) is not none) {
+    return Heading { annex, size }
   }
 
   var heading = read_decimal(tokens, position) else Heading {}
@@ -71,14 +71,27 @@ pub fn skip_number_sign(tokens: [Token], at: Int) -> Int {
   if tokens.get(end) is some(id) and is_annex_id(id) { end } else { at }
 }
 
-// Reads a name such as "ANNEX A", which takes two tokens, and returns it as "Annex A".
-pub fn annex_at(tokens: [Token], at: Int) -> Text? {
+// Reads a name such as "ANNEX A". Returns it as "Annex A", and where it ends.
+pub fn annex_at(tokens: [Token], at: Int) -> (Text, Int)? {
   kind = try AnnexKind.all.first_where(kind => is_one_of(tokens, at, [kind.singular]))
-  annex_name(kind, try tokens.get(at + 1))
+  annex_name(kind, tokens, at + 1)
 }
 
-pub fn annex_name(kind: AnnexKind, id: Token) -> Text? {
-  if is_annex_id(id) { "{kind.singular} {id.text}" } else { none }
+// Reads "A", "2" or "A-2". Returns the annex's whole name, and where it ends.
+pub fn annex_name(kind: AnnexKind, tokens: [Token], at: Int) -> (Text, Int)? {
+  id = try tokens.get(at)
+  if not is_annex_id(id) { return none }
+
+  // Two letters or two numbers, as in "A-C" and "1-3", are a range.
+  if tokens.get(at + 2) is some(inner)
+      and tokens[at + 1].is_hyphen()
+      and inner.gap is :nothing
+      and inner.kind != id.kind
+      and is_annex_id(inner) {
+    return ("{kind.singular} {id.text}-{inner.text}", at + 3)
+  }
+
+  ("{kind.singular} {id.text}", at + 1)
 }
 
 fn is_annex_id(id: Token) -> Bool {

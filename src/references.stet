@@ -35,15 +35,15 @@ pub fn read(tokens: [Token], at: Size, position: Numbering) -> Citation? {
 fn read_annexes(tokens: [Token], start: Size) -> Citation? {
   kind = try headings.annex_kind_at(tokens, start)
   if tokens[start].text is "schedule" | "exhibit" { return none }  // These are verbs too.
-  first = try headings.annex_name(kind, try tokens.get(start + 1))
-  var end = start + 2
+  (first, first_end) = try headings.annex_name(kind, tokens, start + 1)
+  var end = first_end
   var cited: List<Cited> = [Cited { start, end, reference: :annex(first) }]
   var separators = Separators {}
   while is_one_of(tokens, start, [kind.plural]) {
     at = separators.skip(tokens, end) else break
     id_at = headings.skip_number_sign(tokens, at)  // as in "Annexes No. 1 and No. 2"
-    name = headings.annex_name(kind, tokens.get(id_at) else break) else break
-    end = id_at + 1
+    (name, name_end) = headings.annex_name(kind, tokens, id_at) else break
+    end = name_end
     cited.push(Cited { start: at, end, reference: :annex(name) })
   }
 
@@ -184,7 +184,7 @@ fn skip_caption(tokens: [Token], at: Int) -> Int {
 // in "Article 28 GDPR" or "section 5 of the Companies Act".
 fn read_within(tokens: [Token], at: Int) -> Within? {
   if is_one_of(tokens, at, ["of", "in"]) {
-    if headings.annex_at(tokens, at + 1) is some(name) { return :annex(name) }
+    if headings.annex_at(tokens, at + 1) is some((name, _)) { return :annex(name) }
     if is_one_of(tokens, at + 1, ["this", "these", "the"]) {
       if is_one_of(tokens, at + 2, ["agreement", "contract", "main", "body"]) { return :body }
       if AnnexKind.all.any(kind => is_one_of(tokens, at + 2, [kind.singular]))

@@ -213,3 +213,9 @@ test "Exhibit A-1 and Exhibit A-2 are two annexes" {
   expect closed.shown()[0] == "see [Exhibits A-2>3] and [A-3!]"
   expect closed.findings() == ["missing annex Exhibit A-3 in the body [1]"]
 }
+
+test "a definition may come straight after 'Section' and its number" {
+  number = each("1.2", "1.2.")
+  (_, closed) = stream(["Section {number} “Fee” means 5 euros.", "pay the Fee in Section 1.2"])
+  expect closed.findings() == []
+}

@@ -37,6 +37,15 @@ test "an opening word after a keyword and a number starts that clause" {
   expect heading_of("{keyword} 1.2 {sentence}") == Heading { decimal: "1.2", size: 2 }
 }
 
+test "a definition starts a clause after any form of its number, but a quoted caption doesn't" {
+  name = each("“Fee”", "„Net Fee“", "'Fees'")
+  number = each("5", "5.", "Section 5", "Section 5.", "§ 5", "Clause 5:")
+  verb = each("means", "shall mean", "has the meaning of", "shall have the same meaning as")
+  expect heading_of("{number} {name} {verb} the price.").decimal == "5"
+  expect heading_of("Section 5 {name} {each("sets", "includes", "refers to")} the price.")
+    == Heading {}
+}
+
 test "an ordinary sentence starts nothing" {
   text = each(
     "",

@@ -78,9 +78,9 @@ Wording can't always tell a heading from a sentence that starts with a reference
 - A sentence with a line break after `Annex 1 to this Agreement` is taken for a heading. So is such a line in a list of annexes, unless it's sent as a `listing`.
 - `Appendix 1 to Annex A`, which names a second annex straight after "to", is two references and starts nothing. With `To` or `TO` it's an ordinary heading.
 
-**"Section", "Clause", "Article", "Paragraph" or "§" and a number** start that clause if they stand alone, or come before a title or a capitalized opening word such as "The", "Each", "If", "A" or "In" (src/vocabulary.stet). `Section 1.2 The buyer shall pay:` starts clause 1.2, while `Clause 5 applies.` and `Clause 5 Payment applies.` are references.
+**"Section", "Clause", "Article", "Paragraph" or "§" and a number** start that clause if they stand alone, or come before a title, a definition such as `"Fee" means …`, or a capitalized opening word such as "The", "Each", "If", "A" or "In" (src/vocabulary.stet). `Section 1.2 The buyer shall pay:` starts clause 1.2, while `Clause 5 applies.` and `Clause 5 Payment applies.` are references.
 
-- A sentence that opens any other way is missed, as in `Section 1.2 Buyer shall pay.` and `Section 1.2 "Fee" means …`. A dash or a colon after the number makes it a heading.
+- A sentence that opens any other way is missed, as in `Section 1.2 Buyer shall pay.` A dash or a colon after the number makes it a heading.
 - A reference whose caption has an opening word, such as `Clause 5 The Services applies.`, is taken for a heading if it starts a paragraph.
 
 ## Repeated items

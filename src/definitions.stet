@@ -102,19 +102,32 @@ pub fn closing_quote(tokens: [Token], start: Int) -> Int? {
   if closers.contains(tokens[closing].text) { closing } else { none }
 }
 
+// Tells `"Fee" means …` from a clause's caption and its verb, as in `"Payment" includes …`.
+pub fn starts_with_meaning(tokens: [Token]) -> Bool {
+  (names, end) = read_names(tokens, 0)
+  at = skip_auxiliary(tokens, end)
+  not names.is_empty()
+    and (is_one_of(tokens, at, ["means", "mean"]) or has_any_at(tokens, at, has_meaning))
+}
+
+const has_meaning: [Str] = [
+  "has the meaning",
+  "have the meaning",
+  "have the meanings",
+  "has the same meaning",
+  "have the same meaning",
+]
+
+fn skip_auxiliary(tokens: [Token], at: Int) -> Int {
+  if is_one_of(tokens, at, ["shall", "will", "each"]) { at + 1 } else { at }
+}
+
 fn read_verb(tokens: [Token], start: Int) -> Form? {
-  at = if is_one_of(tokens, start, ["shall", "will", "each"]) { start + 1 } else { start }
+  at = skip_auxiliary(tokens, start)
   if has_any_at(tokens, at, ["means", "mean", "refers to", "refer to", "is defined as"]) {
     :full
-  } else if has_any_at(tokens, at, [
-    "has the meaning",
-    "have the meaning",
-    "have the meanings",
-    "has the same meaning",
-    "is defined in",
-    "includes",
-    "include",
-  ]) {
+  } else if has_any_at(tokens, at, has_meaning)
+      or has_any_at(tokens, at, ["is defined in", "includes", "include"]) {
     :supporting
   } else {
     none

@@ -1,5 +1,5 @@
 // Reads the start of a paragraph, which may begin an annex, a clause or an item.
-import ./definitions { closing_quote }
+import ./definitions { closing_quote, starts_with_meaning }
 import ./numbering { Numbering }
 import ./tokens { Token, compound_end, is_capitalized, is_one_of }
 import ./vocabulary
@@ -138,13 +138,14 @@ fn read_decimal(tokens: [Token], position: Numbering) -> Heading? {
   // Without any dot it may be a quantity, as in "30 Business Days after …".
   is_number = decimal.has('.')
     or position.is_next_main_clause(decimal)
-      and (is_title_at(tokens, 1) or starts_with_determiner(tokens[1..]))
+      and (is_title_at(tokens, 1) or starts_with_subject(tokens[1..]))
   if is_number { Heading { decimal, size: 1 } } else { none }
 }
 
-// Tells "5 The Customer pays." from "5 Business Days are allowed."
-fn starts_with_determiner(tokens: [Token]) -> Bool {
+// Tells "5 The Customer pays." and `5 "Fee" means …` from "5 Business Days are allowed."
+fn starts_with_subject(tokens: [Token]) -> Bool {
   is_capitalized(tokens, 0) and vocabulary.determiners.has(tokens[0].text.lower_ascii())
+    or starts_with_meaning(tokens)
 }
 
 // Tells "Section 5 The buyer pays." from "Section 5 Payment applies."
@@ -154,7 +155,7 @@ fn opens_sentence(tokens: [Token]) -> Bool {
   // "All-risk Insurance" and "No 2" only look as if they did.
   if compound_end(tokens, 0) > 1 or skip_number_sign(tokens, 0) > 0 { return false }
 
-  starts_with_determiner(tokens)
+  starts_with_subject(tokens)
     or vocabulary.opening_words.has(first.text)
     or first.text == "Subject" and is_one_of(tokens, 1, ["to"])
 }
@@ -169,7 +170,9 @@ fn is_title_at(tokens: [Token], start: Int) -> Bool {
   }
 
   if next.text == "." {
-    return at + 1 == tokens.size or is_capitalized(tokens, at + 1)
+    return at + 1 == tokens.size
+      or is_capitalized(tokens, at + 1)
+      or closing_quote(tokens, at + 1) is not none
   }
 
   // A capital isn't enough, since a sentence can start "Schedule 1 Part B sets out".

@@ -219,3 +219,18 @@ test "a definition may come straight after 'Section' and its number" {
   (_, closed) = stream(["Section {number} “Fee” means 5 euros.", "pay the Fee in Section 1.2"])
   expect closed.findings() == []
 }
+
+test "'No Fault Termination' is a longer term than 'Fault Termination'" {
+  (_, closed) = stream([
+    "“Fault Termination” means one for breach.",
+    "“No Fault Termination” means any other.",
+    "on a No Fault Termination or a Fault Termination",
+  ])
+  expect closed.shown()[2] == "on a [No Fault Termination>2] or a [Fault Termination>1]"
+  expect closed.findings() == []
+}
+
+test "a number and a hyphen don't cut a term in two" {
+  (_, closed) = stream(["“30-Day Notice” means a letter.", "A 30-Day Notice is due."])
+  expect closed.findings() == []
+}

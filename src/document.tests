@@ -234,3 +234,26 @@ test "a number and a hyphen don't cut a term in two" {
   (_, closed) = stream(["“30-Day Notice” means a letter.", "A 30-Day Notice is due."])
   expect closed.findings() == []
 }
+
+table Modifier | text: Str {
+  adjective    | "Initial"
+  negation     | "No"
+  quantifier   | "All"
+  compound     | "Non-stop"
+  period       | "12-Month"
+  numbered     | "Tier 1"
+  possessive   | "Buyer’s"
+  joined       | "Change of"
+}
+
+type Modifiers = List<Modifier> where 1 <= it.size <= 4
+
+test "a term is linked whole, whatever it starts with and whatever comes before it" (
+  modifiers: Modifiers,
+) {
+  term = modifiers.map(modifier => modifier.text).join(" ") + " Risk"
+  before = each("", "a ", "A ", "The ", "No ", "For All ", "on 5 ")
+  (_, closed) = stream(["“Risk” means this", "“{term}” means that", "{before}{term} ends"])
+  expect closed.shown()[2] == "{before}[{term}>2] ends"
+  expect closed.findings() == ["unused term Risk in the body [1]"]
+}

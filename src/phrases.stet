@@ -93,7 +93,7 @@ pub fn find(paragraph: Str, tokens: [Token], explained: [Bool]) -> List<Phrase> 
 
 // Returns the stems that a use of this name would have, or none if no phrase could hold it.
 pub fn stems_of_term(name: [Token]) -> List<Text>? {
-  start = if is_determiner(name, 0) { 1 } else { 0 }
+  start = if is_outside_terms(name, 0) { 1 } else { 0 }
   if phrase_end(name, start) == name.size { stems_of(name[start..]) } else { none }
 }
 
@@ -107,7 +107,7 @@ fn phrase_end(tokens: [Token], start: Int) -> Int? {
   var end = try capitalized_end(tokens, start)
   while tokens.get(end) is some(next) {
     if next.kind is :number {
-      end += 1
+      end = capitalized_end(tokens, end) else (end + 1)  // It may start a word, as in "12-Month".
     } else {
       is_joiner = next.kind is :possessive or vocabulary.joiners.has(next.text)
       end = capitalized_end(tokens, if is_joiner { end + 1 } else { end }) else break
@@ -121,16 +121,16 @@ fn phrase_end(tokens: [Token], start: Int) -> Int? {
 fn capitalized_end(tokens: [Token], start: Int) -> Int? {
   if start >= tokens.size { return none }
   end = compound_end(tokens, start)
-  if tokens[start..end].any(token => token.has_capital()) and not is_determiner(tokens, start) {
+  if tokens[start..end].any(token => token.has_capital()) and not is_outside_terms(tokens, start) {
     end
   } else {
     none
   }
 }
 
-fn is_determiner(tokens: [Token], at: Int) -> Bool {
+fn is_outside_terms(tokens: [Token], at: Int) -> Bool {
   tokens.get(at) is some(token)
-    and vocabulary.determiners.has(token.text.lower_ascii())
+    and vocabulary.outside_terms.has(token.text.lower_ascii())
     and compound_end(tokens, at) == at + 1
 }
 

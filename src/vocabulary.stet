@@ -2,9 +2,12 @@
 // for abbreviations, `opening_words` and `name_words`.
 
 // These are never part of a term, so "The Supplier" and "Each Party" can be linked at once.
-pub const determiners: Set<Text> = word_set("""
-  all an any both each either every if neither no such that the these this those unless when where
+pub const outside_terms: Set<Text> = word_set("""
+  an any both each either every if neither such that the these this those unless when where
   """)
+
+// "All Risks Insurance" and "No Fault Termination" can be terms.
+pub const determiners: Set<Text> = outside_terms.union(word_set("all no"))
 
 // After "Section 5", one of these opens a sentence, as a determiner does.
 pub const opening_words: Set<Text> = word_set("""
@@ -20,6 +23,7 @@ pub const joiners: Set<Text> = word_set("& and for in of on to")
 pub const everyday_words: Set<Text> = word_set("""
   & a after and as at before by during except for from her his i in it its notwithstanding of on once
   only or our should their to under until upon whereas while with within without your
+  all no ALL NO
   january february march april may june july august september october november december
   monday tuesday wednesday thursday friday saturday sunday
   english estonia estonian tallinn tartu EU EUR GBP USD VAT

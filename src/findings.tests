@@ -183,3 +183,12 @@ test "the report has each number that's given twice in one list, and no others" 
 
   expect findings_of(drafter.texts.map(text => text[..])).sorted() == expected.sorted()
 }
+
+test "'Use' and 'Us' are two terms" {
+  expect findings_of([`"Us" means the seller`, `"Use" means running it`, "tell Us of any Use"])
+    == []
+}
+
+test "a term's plural is a use, in capitals or irregular" {
+  expect findings_of([`"PARTY" and "Diagnosis" mean this`, "the PARTIES keep the Diagnoses"]) == []
+}

@@ -23,6 +23,7 @@
 ## Other rules
 
 - Terms are case-sensitive, so "SUPPLIER" isn't a use of "Supplier". A hyphen matches a space before a capitalized word, except after a number that starts a term. A leading "The" or "Each" isn't part of a term, though "No" and "All" are if its definition has them.
+- A term in capitals has its plural in capitals too, as in "PARTIES", or with a small "s", as in "SLAs". A word of three letters or with no vowel, such as "POS" or "HTTPS", isn't a plural. Irregular plurals come from a list (src/plurals.stet), and "Bases" belongs to "Base" and not to "Basis".
 - A term's length is its number of words. Of two overlapping terms of one length, the earlier wins. A longer term from the body beats an annex's shorter one.
 - Uses of a repeated term, clause or annex link to the first. Two annexes with the same name keep separate definitions, though what's missing from both is one finding.
 - These aren't repeats: an annex's definition of a term from the body, `"Fee" has the meaning given in …`, `"Fee" includes …`, and a singular and its plural in one paragraph, unless either is given twice there.

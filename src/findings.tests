@@ -192,3 +192,12 @@ test "'Use' and 'Us' are two terms" {
 test "a term's plural is a use, in capitals or irregular" {
   expect findings_of([`"PARTY" and "Diagnosis" mean this`, "the PARTIES keep the Diagnoses"]) == []
 }
+
+test "punctuation doesn't hide a definition" {
+  (definition, use) = each(
+    ("Kask OÜ (hereinafter: “Supplier”)", "the Supplier"),
+    ("Kask OÜ, hereinafter the “Supplier.”", "the Supplier"),
+    ("‘Shareholders’ Agreement’ means this", "the Shareholders’ Agreement"),
+  )
+  expect findings_of([definition, use]) == []
+}

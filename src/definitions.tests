@@ -24,6 +24,23 @@ expect defined_in(each("This means war", "By means of it", "Electronic means may
 expect defined_in(`a 5" disk (the "Disk")`) == "Disk"
 expect find(tokenize(`"Fee" has the meaning given below`))[0].form == :supporting
 
+test "any wording defines just its name, in any quotation marks" {
+  name = each("Fee", "Services", "Buyer’s Site", "Sellers’ Agents", "Sellers' Agents' Net Fee")
+  quoted = each(`"*"`, "“*”", "„*“", "‘*’", "'*'", "«*»")
+  (wording, inside) = each(
+    ("* means this", ""),
+    ("*: Buyers’ goods", ""),
+    ("Kask (the *) and the Buyers’ Agents’ Site", ""),
+    ("Kask (the * as amended)", ","),
+    ("Kask (hereinafter: *)", ""),
+    ("Kask (hereinafter – the *)", ""),
+    ("Kask, hereinafter, the *", ""),
+    ("Kask, referred to as: *", ""),
+    ("Kask, hereinafter the * It pays.", "."),
+  )
+  expect defined_in(wording.replace("*", quoted.replace("*", name + inside))) == name
+}
+
 test "other quotations define nothing" {
   text = each(
     `the "Fee" is due`,

@@ -39,7 +39,7 @@ pub fn find(tokens: [Token]) -> List<Definition> {
     }
 
     if (read_verb(tokens, end) else naming) is some(form) {
-      for (start, name_end) in names { found.push(Definition { start, end: name_end, form }) }
+      for (from, to) in names { found.push(Definition { start: from, end: to, form }) }
     }
 
     at = end
@@ -68,7 +68,7 @@ fn continues_list_entry(rest: [Token]) -> Bool {
 fn read_names(tokens: [Token], start: Int) -> (List<(Int, Int)>, Int) {
   var names = List<(Int, Int)>(), end = start, at = start
   while closing_quote(tokens, at) is some(closing) {
-    names.push((at + 1, if tokens[closing - 1].text == "," { closing - 1 } else { closing }))
+    names.push((at + 1, name_end(tokens, closing)))
     end = closing + 1
     at = end
     if is_one_of(tokens, at, [","]) { at += 1 }
@@ -94,12 +94,29 @@ pub fn closing_quote(tokens: [Token], start: Int) -> Int? {
   is_inches = opener.gap is :nothing and start > 0 and tokens[start - 1].is_word_or_number()
   if is_inches or not first.is_word_or_number() { return none }
 
-  // Stopping at the next opener keeps a paragraph of unclosed ones from taking quadratic time.
-  size = try tokens[start + 1..].find_where(
-    token => closers.contains(token.text) or token.text == opener.text
-  )
-  closing = start + 1 + size
-  if closers.contains(tokens[closing].text) { closing } else { none }
+  var closing = try next_closer(tokens, start + 1, opener.text, closers)
+
+  // An apostrophe doesn't close ‘Shareholders’ Agreement’.
+  while tokens[closing].kind is :possessive
+      and next_closer(tokens, closing + 1, opener.text, closers) is some(next)
+      and tokens[next].gap is :nothing
+      and phrases.stems_of_term(tokens[closing + 1..name_end(tokens, next)]) is not none {
+    closing = next
+  }
+
+  closing
+}
+
+// Stopping at the next opener keeps a paragraph of unclosed ones from taking quadratic time.
+fn next_closer(tokens: [Token], from: Int, opener: Str, closers: Str) -> Int? {
+  size =
+    try tokens[from..].find_where(token => closers.contains(token.text) or token.text == opener)
+  if closers.contains(tokens[from + size].text) { from + size } else { none }
+}
+
+// American drafts put a sentence's comma or dot inside the quotation marks.
+fn name_end(tokens: [Token], closing: Int) -> Int {
+  if tokens[closing - 1].text is "," | "." { closing - 1 } else { closing }
 }
 
 // Tells `"Fee" means …` from a clause's caption and its verb, as in `"Payment" includes …`.
@@ -146,11 +163,13 @@ fn has_any_at(tokens: [Token], start: Int, wordings: [Str]) -> Bool {
 
 // Looks at the words before a quotation, which tell `(the "Goods")` from `(marked "Fragile")`.
 fn is_being_named(tokens: [Token], at: Int, is_in_brackets: Bool) -> Bool {
-  end = if is_one_of(tokens, at - 1, ["a", "an", "the"]) { at - 1 } else { at }
+  has_article = is_one_of(tokens, at - 1, ["a", "an", "the"])
+  var end = if has_article { at - 1 } else { at }
+  if is_one_of(tokens, end - 1, [",", ":", "-", "–", "—"]) { end -= 1 }
   is_one_of(tokens, end - 1, [
     "hereinafter", "hereafter", "collectively", "individually", "together",
   ])
-    or end < at and is_one_of(tokens, end - 1, ["each"])
+    or has_article and is_one_of(tokens, end - 1, ["each"])
     or has_any_at(tokens, end - 3, ["referred to as"])
     or has_any_at(tokens, end - 2, [
       "hereinafter called", "herein as", "collectively as", "individually as", "jointly as",

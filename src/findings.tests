@@ -201,3 +201,8 @@ test "punctuation doesn't hide a definition" {
   )
   expect findings_of([definition, use]) == []
 }
+
+test "a term that's only quoted is still missing" {
+  text = each(`all sums (including the "Fee") are due`, `"Fee" shall be paid by electronic means.`)
+  expect findings_of([text, "the Fee"]) == ["missing term Fee in the body [1, 2]"]
+}

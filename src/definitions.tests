@@ -54,3 +54,21 @@ test "other quotations define nothing" {
   )
   expect defined_in(text) == ""
 }
+
+test "a quotation in brackets is only defined by words that give it as a name" {
+  article = each("", "the ", "a ")
+  naming = each("", "each ", "together, ", "code 1, ", "such sum, ", "hereinafter referred to as ")
+  citing = each("including ", "see ", "as defined in ", "part of ", "e.g., ", "for example, ")
+  expect defined_in("sums ({naming}{article}“Fee”) are due") == "Fee"
+  expect defined_in("sums ({citing}{article}“Fee”) are due") == ""
+}
+
+test "'means' defines its subject as a verb, and nothing as a noun" {
+  subject = each("Fee", "“Fee”", "“Fee”, for a day that is late,", "“Fee” of a buyer")
+  expect defined_in("{subject} means{each(" the price.", ":", ", for now, 5", "")}") == "Fee"
+
+  adjective = each("Reasonable", "“Fee” payments by electronic")
+  expect defined_in("{adjective} means {each("of payment", "must do", "will do", "include it")}")
+    == ""
+  expect defined_in("“Fee” {each("is", "shall be", "may be")} paid by any means in 5 days.") == ""
+}

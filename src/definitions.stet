@@ -14,6 +14,15 @@ const naming_words: [Str] = [
   "(", ",", "a", "an", "collectively", "each", "individually", "jointly", "the", "this", "together",
 ]
 
+// After one of these, a name in brackets is only cited, as in `(including the "Fee")`.
+const citing_words: [Str] = [
+  "by", "click", "example", "except", "excluding", "from", "in", "including", "of", "see",
+  "through", "under", "using", "via", "with", "within",
+]
+
+// One of these is its sentence's verb, so a "means" near it is a noun.
+const other_verbs: [Str] = ["are", "can", "include", "is", "may", "must", "shall", "should", "will"]
+
 // `tokens` are the paragraph's, after its number.
 pub fn find(tokens: [Token]) -> List<Definition> {
   var found = List<Definition>(), at = 0, open_brackets = 0
@@ -50,17 +59,23 @@ pub fn find(tokens: [Token]) -> List<Definition> {
 
 // Some contracts put a term in bold and not in quotation marks, which leaves `Charges means …`.
 fn unquoted_name_end(tokens: [Token]) -> Int? {
-  end = try tokens.find_where(token => token.text == "means")
-  is_name = phrases.stems_of_term(tokens[..end]) is not none
-  if is_name and not is_one_of(tokens, end + 1, ["of", "are", "may", "shall"]) { end } else { none }
+  end = try find_verb_means(tokens)
+  if phrases.stems_of_term(tokens[..end]) is not none { end } else { none }
+}
+
+// Finds a "means" in the first sentence, unless it's a noun, as in "by electronic means".
+fn find_verb_means(tokens: [Token]) -> Int? {
+  at = try tokens.find_where(token => token.ends_sentence() or token.text == "means")
+  is_noun =
+    tokens.get(at + 1) is some(next) and (next.text is "of" | "." or other_verbs.has(next.text))
+  if tokens[at].ends_sentence() or is_noun { none } else { at }
 }
 
 // Whether this can follow the name in a list of definitions, as in `"Fee": …` and
 // `"Affiliate", in relation to a Party, means …`.
 fn continues_list_entry(rest: [Token]) -> Bool {
   is_one_of(rest, 0, [":", "-", "–", "—"])
-    or rest.first_where(token => token.ends_sentence() or token.text == "means") is some(found)
-      and not found.ends_sentence()
+    or not is_one_of(rest, 0, other_verbs) and find_verb_means(rest) is not none
 }
 
 // Reads a list such as `"Fee", "Charge" or "Price"`. Returns where each name is, and where the list
@@ -175,5 +190,8 @@ fn is_being_named(tokens: [Token], at: Int, is_in_brackets: Bool) -> Bool {
       "hereinafter called", "herein as", "collectively as", "individually as", "jointly as",
       "together as",
     ])
-    or is_in_brackets and is_one_of(tokens, at - 1, naming_words)
+    or is_in_brackets
+      and is_one_of(tokens, at - 1, naming_words)
+      and not is_one_of(tokens, end - 1, citing_words)
+      and not has_any_at(tokens, end - 4, ["e . g ."])
 }

@@ -65,7 +65,8 @@ test "a quotation in brackets is only defined by words that give it as a name" {
 
 test "'means' defines its subject as a verb, and nothing as a noun" {
   subject = each("Fee", "“Fee”", "“Fee”, for a day that is late,", "“Fee” of a buyer")
-  expect defined_in("{subject} means{each(" the price.", ":", ", for now, 5", "")}") == "Fee"
+  expect defined_in("{subject} means{each(" the price.", " May 1", ":", ", for now, 5", "")}")
+    == "Fee"
 
   adjective = each("Reasonable", "“Fee” payments by electronic")
   expect defined_in("{adjective} means {each("of payment", "must do", "will do", "include it")}")

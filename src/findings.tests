@@ -203,6 +203,8 @@ test "punctuation doesn't hide a definition" {
 }
 
 test "a term that's only quoted is still missing" {
-  text = each(`all sums (including the "Fee") are due`, `"Fee" shall be paid by electronic means.`)
-  expect findings_of([text, "the Fee"]) == ["missing term Fee in the body [1, 2]"]
+  expect findings_of([`all sums (including the "Fee") are due`, "the Fee"])
+    == ["missing term Fee in the body [1, 2]"]
+  expect findings_of([`"Fee" shall be paid by electronic means.`, "the Fee"])
+    == ["missing term Fee in the body [2]"]
 }

@@ -257,3 +257,14 @@ test "a term is linked whole, whatever it starts with and whatever comes before 
   expect closed.shown()[2] == "{before}[{term}>2] ends"
   expect closed.findings() == ["unused term Risk in the body [1]"]
 }
+
+test "a reference finds the letter (i)" {
+  (_, closed) = stream([
+    "1.",
+    "(g) pay",
+    "(h) wait",
+    "(i) sign",
+    "(j) see paragraph (i) and clauses 1(g) to (i)",
+  ])
+  expect closed.shown()[4] == "(j) see [paragraph (i)>4] and [clauses 1(g)>2] to [(i)>4]"
+}

@@ -59,3 +59,33 @@ test "another document's clauses are left alone" {
     each("Article 28 GDPR", "section 5 of the Companies Act", "Annex II of Regulation 5")
   ) == []
 }
+
+fn label_of(letter: Int) -> Str { "abcdefghijklmnopqrstuvwxyz"[letter..letter + 1] }
+
+test "a list that goes on with any later letter stays at its level" {
+  for first in 0..26 {
+    from = label_of(first)
+    expect names_in("clause 4({from})(i) or (ii)") == "4({from})(i), 4({from})(ii)"
+    for second in first + 1..26 {
+      to = label_of(second)
+      expect names_in("clauses 4({from}) to ({to})") == "4({from}), 4({to})"
+    }
+  }
+}
+
+test "a bare label finds any item that its list has reached" {
+  var position = Numbering()
+  position.start_clause("4")
+  current = each(0..26)
+  for letter in 0..=current { position.start_item(label_of(letter), is_introduced: false) }
+  for letter in 0..=current {
+    expect number_cited("paragraph ({label_of(letter)})", position) == "4({label_of(letter)})"
+  }
+
+  for numeral in ["i", "ii"] { position.start_item(numeral, is_introduced: true) }
+  expect number_cited("paragraph (i) above", position) == "4({label_of(current)})(i)"
+}
+
+fn number_cited(text: Str, position: Numbering) -> Text? {
+  (try read(tokenize(text), 0, position)).cited[0].reference.name()
+}

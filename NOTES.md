@@ -34,6 +34,7 @@
 - In lower case, "schedule" and "exhibit" are verbs and not references, even before "no. 4".
 - Any linked mention counts as a use, even in a title or in the term's own definition.
 - In an annex, "clause 2" is the annex's own if it has one, and otherwise the body's. "Of this Annex" and "of this Agreement" choose one or the other.
+- "Paragraph (i)" is the item that its own list, or one around it, has already reached, unless it says "below". Otherwise it's the letter from item (h), and a sub-item from any other.
 - Clause 4 exists once 4.1 does. Only the two ends of a range of clauses are checked.
 - A paragraph that starts with a number such as "1.5" starts that clause. A number with no dot does so only if it's the next main clause.
 - A mark is settled at the latest when the body or its annex ends. One that names an annex waits until the document closes.

@@ -45,13 +45,53 @@ pub fn Numbering.is_next_main_clause(self, decimal: Str) -> Bool {
 // again here.
 pub fn Numbering.start_item(edit self, label: Str, is_introduced: Bool, may_restart: Bool = false) {
   item = @likeliest(label, is_introduced, may_restart)
-  if @depth_of(item.style) is some(depth) { @items.truncate(depth) }
-  @items.push(item)
+  @move_to(@depth_of(item.style) else @items.size, item)
 }
 
 // Goes one level down whatever the label's style, as a written number such as 4(a)(b) says to.
 pub fn Numbering.start_subitem(edit self, label: Str) {
-  @items.push(@likeliest(label, is_introduced: true, may_restart: false))
+  @items.push(
+    readings(label).min_by(item => item.position) else panic("callers test is_label first")
+  )
+}
+
+// Moves to an item that an open list has already reached. Returns false if none has.
+pub fn Numbering.move_back_to(edit self, label: Str) -> Bool {
+  for depth in reverse 0..@items.size {
+    if reading_in(label, @items[depth].style) is some(item)
+        and item.position <= @items[depth].position {
+      @move_to(depth, item)
+      return true
+    }
+  }
+
+  false
+}
+
+// Moves to the nearest item that could be cited beside this one, like the (i) of "4(g) to (i)".
+pub fn Numbering.move_beside(edit self, label: Str) {
+  var moves = List<Move>()
+  for depth, open in @items {
+    for before in readings(open.label) {
+      item = reading_in(label, before.style) else continue
+      distance = (item.position - before.position - 1).abs()
+      moves.push(Move { depth, item, changes_style: item.style != open.style, distance })
+    }
+  }
+
+  if moves.min_by(move => (move.changes_style, move.distance, -move.depth)) is some(best) {
+    @move_to(best.depth, best.item)
+  } else {
+    @start_subitem(label)
+  }
+}
+
+// In "4(i) and (j)", the (j) changes the list's style from numerals to letters.
+type Move { depth: Size, item: Item, changes_style: Bool, distance: Int }
+
+fn Numbering.move_to(edit self, depth: Size, take item: Item) {
+  @items.truncate(depth)
+  @items.push(item)
 }
 
 fn Numbering.depth_of(self, style: Style) -> Size? {
@@ -82,6 +122,10 @@ pub fn is_label(text: Str) -> Bool { not readings(text).is_empty() }
 
 pub fn is_capital_roman(text: Str) -> Bool {
   readings(text).any(item => item.style is :capital_roman)
+}
+
+fn reading_in(label: Str, style: Style) -> Item? {
+  readings(label).first_where(item => item.style == style)
 }
 
 fn readings(label: Str) -> List<Item> {

@@ -51,13 +51,13 @@ fn read_annexes(tokens: [Token], start: Size) -> Citation? {
 }
 
 fn read_clauses(tokens: [Token], start: Size, position: Numbering) -> Citation? {
-  var list = try read_list(tokens, start, position)
+  var list = try read_list(tokens, start, position, :own_number)
   var within = read_within(tokens, list.end)
   if list.is_relative {
     // "Paragraph (b)" is in the current clause, unless it goes on "of clause 4".
     if is_one_of(tokens, list.end, ["of"])
-        and read_list(tokens, list.end + 1, position) is some(parent) {
-      list = try read_list(tokens, start, parent.last)
+        and read_list(tokens, list.end + 1, position, :own_number) is some(parent) {
+      list = try read_list(tokens, start, parent.last, :parent)
       within = read_within(tokens, parent.end)
     } else if within == :nearest {
       within = :this_part
@@ -81,17 +81,21 @@ type NumberList {
   end: Int,
 }
 
-fn read_list(tokens: [Token], start: Int, position: Numbering) -> NumberList? {
+// What a bare label is read from: the number of its own paragraph, that of the clause that it says
+// it's "of", or the one before it in a list.
+type Origin = own_number | parent | previous
+
+fn read_list(tokens: [Token], start: Int, position: Numbering, origin: Origin) -> NumberList? {
   (first_at, is_plural) = try read_keyword(tokens, start)
   var last = copy position
-  var end = try read_number(tokens, first_at, edit last)
+  var end = try read_number(tokens, first_at, edit last, origin)
   var numbers: List<(Int, Int, Text)> = [(start, end, last.number())]
   var separators = Separators {}
   loop {
     end = skip_caption(tokens, end)
     at = separators.skip(tokens, end) else break
     if not is_plural and not is_alike(tokens, at, last.number()) { break }
-    end = read_number(tokens, at, edit last) else break
+    end = read_number(tokens, at, edit last, :previous) else break
     numbers.push((at, end, last.number()))
   }
 
@@ -114,7 +118,7 @@ fn read_keyword(tokens: [Token], start: Int) -> (Int, Bool)? {
 }
 
 // Reads "4.2", "4.2(a)(i)" or "(b)", moves `number` there, and returns where it ends.
-fn read_number(tokens: [Token], start: Int, edit number: Numbering) -> Int? {
+fn read_number(tokens: [Token], start: Int, edit number: Numbering, origin: Origin) -> Int? {
   first = try tokens.get(start)
   var end = start
   if headings.is_clause_number(first) {
@@ -125,9 +129,11 @@ fn read_number(tokens: [Token], start: Int, edit number: Numbering) -> Int? {
   while headings.bracketed_label_at(tokens, end) is some(label) {
     if end > start and starts_list_in_sentence(tokens, end) { break }
     if number.number().size > numbering.max_number_size { break }
-    if end > start {
+    if end > start or origin is :parent {
       number.start_subitem(label)
-    } else {
+    } else if origin is :previous {
+      number.move_beside(label)
+    } else if is_one_of(tokens, end + 3, ["below"]) or not number.move_back_to(label) {
       number.start_item(label, is_introduced: false)
     }
 

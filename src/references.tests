@@ -22,6 +22,7 @@ expect names_in(each("clause 5 (a).", "clause 5 (a) above")) == "5(a)"
 expect names_in("Article IV") == "IV"
 expect names_in("paragraph (b) below") == "7.1(b)"
 expect names_in("paragraph (ii) below") == "7.1(a)(ii)"
+expect names_in("paragraph (i) of clause 4(h)") == "4(h)(i)"
 
 expect names_in(each("clause", "clause shall", "Annex", "schedule a visit", "sub-", "Annex Prices"))
   is none

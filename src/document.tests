@@ -268,3 +268,14 @@ test "a reference finds the letter (i)" {
   ])
   expect closed.shown()[4] == "(j) see [paragraph (i)>4] and [clauses 1(g)>2] to [(i)>4]"
 }
+
+test "a reference to somewhere else doesn't link to the body's clause of that number" {
+  (text, expected) = each(
+    ("see Schedule 1 paragraph 2", "see [Schedule 1>4] [paragraph 2>5]"),
+    ("see clause 2 or 3 of Schedule 1", "see [clause 2>5] or [3!] of [Schedule 1>4]"),
+    ("see paragraph 2 of clause 5", "see paragraph 2 of [clause 5>2]"),
+    ("see section 2 of the Contract Law Act", "see section 2 of the Contract Law Act"),
+    ("see Schedule 1 to the Companies Act", "see Schedule 1 to the Companies Act"),
+  )
+  expect stream(["2. pay", "5. wait", text, "Schedule 1", "2. sign"]).1.shown()[2] == expected
+}

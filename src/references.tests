@@ -90,3 +90,49 @@ test "a bare label finds any item that its list has reached" {
 fn number_cited(text: Str, position: Numbering) -> Text? {
   (try read(tokenize(text), 0, position)).cited[0].reference.name()
 }
+
+// A way to cite some clauses, and their numbers.
+fn each_citation() -> (Str, Str) {
+  each(
+    ("section 2", "2"),
+    ("section 2 or 3", "2 3"),
+    ("sections 2 and/or 3", "2 3"),
+    ("section 2.1 and/or 2.2", "2.1 2.2"),
+    ("paragraph 2.1 of Article 2", "2.1"),
+    ("paragraphs (a) and (b) of section 2", "2(a) 2(b)"),
+    ("sub-paragraph (i) of paragraph (b) of section 2", "2(b)(i)"),
+    ("Sub-paragraph (i) of Paragraph (b) of Section 2", "2(b)(i)"),
+  )
+}
+
+// Reads the citation that takes the place of the * in `place`.
+fn cited_in(place: Str, citation: Str) -> List<Reference>? {
+  start = tokenize(place.cut('*').0).size
+  text = place.replace("*", citation)
+  (try read(tokenize(text), start, Numbering())).cited.map(cited => cited.reference)
+}
+
+test "every citation is in the annex that it names" {
+  (citation, numbers) = each_citation()
+  annex = each("Annex B", "Exhibit A-1")
+  place = each("* of {annex}", "* in {annex} applies", "{annex} *.")
+  expect cited_in(place, citation)
+    == numbers.words().map(number => Reference.clause(number, :annex(annex)))
+}
+
+test "every citation of a law is left alone" {
+  (citation, _) = each_citation()
+  law = each("the Contract Law Act", "the 1980 Vienna Convention", "Regulation 5", "the GDPR")
+  for place in ["* of {law}", "* of Annex I of {law}", "* of Annex I to {law}", "GDPR *"] {
+    expect cited_in(place, citation) == []
+  }
+
+  expect references_in("Annexes I and II to {law}") == []
+}
+
+test "a law that's only named nearby takes no reference away" {
+  expect names_in("Annex 1 to the Customer under the Act") == "Annex 1"
+  expect names_in("Annex 1 to this Agreement and the Act") == "Annex 1"
+  expect names_in(each("clause 2 of the Agreement and the Act", "clause 2 to the Act")) == "2"
+  expect cited_in("under the GDPR * applies", "clause 2") == [:clause("2", :nearest)]
+}

@@ -56,7 +56,7 @@ A request may have 256 KiB, and a document's requests 4 MiB in all. A document i
 - **Annexes:** a heading such as `Annex A – Prices`, `Schedule 2`, `Appendix IV` or `Exhibit B-1`. Each runs until the next, and has its own numbering. In headings and references alike, `No` or `Nr` may stand before the number or letter on the same line, in any case and with or without a dot. `Annex No. 2` is named `Annex 2` in targets and the report. `Nos.` and `№` aren't recognized.
 - **Definitions:** `"Fee" means …`, `Kask OÜ (the „Supplier“)`, `hereinafter the "Customer"` and the like.
 - **Terms:** up to 16 capitalized words, which may be joined as in `Statement of Work`, `Sub-processor` or `Tier 1 Support`. Their plurals and possessives are uses too. Any other definition, such as one in lower case, is reported as `unusable`.
-- **References:** `clause 4.2(a)`, `Sections 1 to 3`, `paragraph (b)`, `clause 2 of Annex A`, `Annexes A and B`. Those into other documents, such as `section 5 of the Companies Act`, are left alone.
+- **References:** `clause 4.2(a)`, `Sections 1 to 3`, `paragraph (b)`, `paragraph (b) of clause 4`, `clause 2 of Annex A`, `Annex A clause 2`, `Annexes A and B`. Those into other documents, such as `section 5 of the Companies Act`, `GDPR Article 28` and `Annex I to Regulation 5`, are left alone. So is the `paragraph 2` in `paragraph 2 of clause 5`.
 
 A mention is linked at once if nothing that comes later could change the link. So inside an annex, a term from the body stays pending until the annex ends, since the annex might yet define it again.
 

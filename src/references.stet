@@ -18,6 +18,12 @@ pub data Citation { cited: List<Cited>, end: Int }
 const plural_clause_words: [Str] = ["clauses", "sections", "articles", "paragraphs"]
 const conjunctions: [Str] = ["and", "or"]
 const range_words: [Str] = ["to", "through", "-", "–"]
+const law_words: [Str] = ["Act", "Convention", "Directive", "Regulation", "Regulations"]
+const law_abbreviations: [Str] = ["GDPR", "TFEU", "CISG", "VÕS"]
+
+// These keep a long paragraph from taking quadratic time.
+const max_parents = 6  // one more than there are styles of label
+const max_law_words = 12
 
 pub fn Reference.name(self) -> Text {
   match self {
@@ -47,22 +53,13 @@ fn read_annexes(tokens: [Token], start: Size) -> Citation? {
     cited.push(Cited { start: at, end, reference: :annex(name) })
   }
 
-  Citation { cited: if read_within(tokens, end) is none { [] } else { cited }, end }
+  Citation { cited: if is_other_documents_annex(tokens, end) { [] } else { cited }, end }
 }
 
 fn read_clauses(tokens: [Token], start: Size, position: Numbering) -> Citation? {
-  var list = try read_list(tokens, start, position, :own_number)
-  var within = read_within(tokens, list.end)
-  if list.is_relative {
-    // "Paragraph (b)" is in the current clause, unless it goes on "of clause 4".
-    if is_one_of(tokens, list.end, ["of"])
-        and read_list(tokens, list.end + 1, position, :own_number) is some(parent) {
-      list = try read_list(tokens, start, parent.last, :parent)
-      within = read_within(tokens, parent.end)
-    } else if within == :nearest {
-      within = :this_part
-    }
-  }
+  (list, named_after) = try read_with_parents(tokens, start, position, max_parents)
+  var within = if named_after == :nearest { read_within_before(tokens, start) } else { named_after }
+  if list.is_relative and within == :nearest { within = :this_part }
 
   part = within else return Citation { cited: [], end: list.end }
   cited = list.numbers.map(((from, to, number)) => Cited {
@@ -74,10 +71,39 @@ fn read_clauses(tokens: [Token], start: Size, position: Numbering) -> Citation? 
   Citation { cited, end: list.end }
 }
 
+// "Paragraph (b)" is in the current clause, unless it goes on "of clause 4".
+fn read_with_parents(
+  tokens: [Token],
+  start: Int,
+  position: Numbering,
+  parents_left: Int,
+) -> (NumberList, Within?)? {
+  list = try read_list(tokens, start, position, :own_number)
+  if is_counted_in_parent(tokens, list) { return (list, none) }
+  if parents_left > 0
+      and is_one_of(tokens, list.end, ["of"])
+      and read_with_parents(tokens, list.end + 1, position, parents_left - 1)
+        is some((parent, within)) {
+    items = try read_list(tokens, start, parent.last, :parent)
+    return (NumberList { ..items, is_relative: parent.is_relative }, within)
+  }
+
+  (list, read_within(tokens, list.end))
+}
+
+// "Paragraph 2 of clause 5" may be 5.2, 5(2) or a paragraph with no number, but isn't clause 2.
+fn is_counted_in_parent(tokens: [Token], list: NumberList) -> Bool {
+  keyword = list.end + if is_one_of(tokens, list.end + 1, ["this"]) { 2 } else { 1 }
+  not list.is_relative
+    and not list.last.number().has('.')
+    and is_one_of(tokens, list.end, ["of"])
+    and read_keyword(tokens, keyword) is not none
+}
+
 type NumberList {
   numbers: List<(Int, Int, Text)>,  // where each starts and ends, and what it is in full
   last: Numbering,
-  is_relative: Bool,  // whether it starts with a bare label
+  is_relative: Bool,  // whether it has only labels, and so is in the current clause
   end: Int,
 }
 
@@ -152,10 +178,13 @@ fn starts_list_in_sentence(tokens: [Token], at: Int) -> Bool {
 }
 
 // After a singular keyword, a list only goes on with a number in the same form as the last, as in
-// "clause 4.1 or 4.2" and "clause 4(a) or (b)", but not "clause 4 and 30 days".
+// "clause 4.1 or 4.2", "clause 4(a) or (b)" and "clause 4 or 5.", but not "clause 4 and 30 days".
 fn is_alike(tokens: [Token], at: Int, last: Str) -> Bool {
   next = tokens.get(at) else return false
-  if next.text == "(" { last.ends_with(")") } else { next.text.has('.') and last.has('.') }
+  if next.text == "(" { return last.ends_with(")") }
+  next.text.has('.') and last.has('.')
+    or is_one_of(tokens, at - 1, conjunctions)
+      and is_one_of(tokens, at + 1, ["of", "in", "above", "below", ".", ",", ";"])
 }
 
 // Reads what's between the items of one list.
@@ -170,7 +199,8 @@ fn Separators.skip(edit self, tokens: [Token], at: Int) -> Int? {
   next = if has_comma { at + 1 } else { at }
   if is_one_of(tokens, next, conjunctions) {
     @has_had_conjunction = true
-    return next + 1
+    is_double = is_one_of(tokens, next + 1, ["/"]) and is_one_of(tokens, next + 2, conjunctions)
+    return next + if is_double { 3 } else { 1 }
   }
 
   if has_comma { next } else { none }
@@ -189,18 +219,46 @@ fn skip_caption(tokens: [Token], at: Int) -> Int {
 // Reads what follows a list, such as "of Annex B". Returns none if that names another document, as
 // in "Article 28 GDPR" or "section 5 of the Companies Act".
 fn read_within(tokens: [Token], at: Int) -> Within? {
-  if is_one_of(tokens, at, ["of", "in"]) {
-    if headings.annex_at(tokens, at + 1) is some((name, _)) { return :annex(name) }
-    if is_one_of(tokens, at + 1, ["this", "these", "the"]) {
-      if is_one_of(tokens, at + 2, ["agreement", "contract", "main", "body"]) { return :body }
-      if AnnexKind.all.any(kind => is_one_of(tokens, at + 2, [kind.singular]))
-          and is_one_of(tokens, at + 1, ["this"]) {
-        return :this_part
-      }
+  if is_one_of(tokens, at, ["of", "in"])
+      and headings.annex_at(tokens, at + 1) is some((name, end)) {
+    if is_other_documents_annex(tokens, end) { none } else { :annex(name) }
+  } else {
+    read_document(tokens, at)
+  }
+}
+
+// `end` is where an annex's name ends.
+fn is_other_documents_annex(tokens: [Token], end: Int) -> Bool {
+  if is_one_of(tokens, end, ["to"]) { return names_law(tokens, end + 1) }
+  headings.annex_at(tokens, end + 1) is none and read_document(tokens, end) is none
+}
+
+// Reads "of this Agreement" or the like. Returns none if it names another document.
+fn read_document(tokens: [Token], at: Int) -> Within? {
+  if is_one_of(tokens, at, ["of"]) and names_law(tokens, at + 1) { return none }
+  if is_one_of(tokens, at, ["of", "in"]) and is_one_of(tokens, at + 1, ["this", "these", "the"]) {
+    if is_one_of(tokens, at + 2, ["agreement", "contract", "main", "body"]) { return :body }
+    if AnnexKind.all.any(kind => is_one_of(tokens, at + 2, [kind.singular]))
+        and is_one_of(tokens, at + 1, ["this"]) {
+      return :this_part
     }
   }
 
   if names_other_document(tokens, at) { none } else { :nearest }
+}
+
+// Reads a place just before a keyword, as in "Schedule 1 paragraph 2" and "GDPR Article 28".
+fn read_within_before(tokens: [Token], keyword: Int) -> Within? {
+  if tokens[keyword].gap is :line_break { return :nearest }
+  for size in [2, 4] {
+    if headings.annex_at(tokens, keyword - size) is some((name, end)) and end == keyword {
+      return :annex(name)
+    }
+  }
+
+  is_of_law = is_one_of(tokens, keyword - 1, law_abbreviations)
+    and not is_one_of(tokens, keyword, ["clause", "clauses"])
+  if is_of_law { none } else { :nearest }
 }
 
 fn names_other_document(tokens: [Token], at: Int) -> Bool {
@@ -209,5 +267,16 @@ fn names_other_document(tokens: [Token], at: Int) -> Bool {
     return is_capitalized(tokens, name_at) and not is_one_of(tokens, name_at, ["this", "these"])
   }
 
-  is_one_of(tokens, at, ["GDPR", "TFEU", "CISG", "VÕS"])
+  is_one_of(tokens, at, law_abbreviations)
+}
+
+// Looks for a name such as "the 1980 Vienna Convention" or "the Law of Obligations Act".
+fn names_law(tokens: [Token], start: Int) -> Bool {
+  first = if is_one_of(tokens, start, ["the"]) { start + 1 } else { start }
+  for token in tokens[first..].first_items(max_law_words) {
+    if law_words.has(token.text) or law_abbreviations.has(token.text) { return true }
+    if not token.has_capital() and token.kind is not :number and token.text != "of" { return false }
+  }
+
+  false
 }

@@ -208,3 +208,11 @@ test "a term that's only quoted is still missing" {
   expect findings_of([`"Fee" shall be paid by electronic means.`, "the Fee"])
     == ["missing term Fee in the body [2]"]
 }
+
+test "a term beside a number is still a use" {
+  use = each(
+    "send the Delivery Schedule 10 days before",
+    "send all papers in clause 1 (Delivery Schedule excepted)",
+  )
+  expect findings_of(["1. “Delivery Schedule” means the plan.", use]) == []
+}

@@ -279,3 +279,27 @@ test "a reference to somewhere else doesn't link to the body's clause of that nu
   )
   expect stream(["2. pay", "5. wait", text, "Schedule 1", "2. sign"]).1.shown()[2] == expected
 }
+
+test "a term is linked wherever it stands among references and quantities" {
+  term = each("Net Fee", "Delivery Schedule", "Price Annexes", "Penalty Clause")
+  sentence = each(
+    "send the * 10 days before",
+    "send the * 2 working days before",
+    "send the * 3 (three) months before",
+    "see clause 1 (*)",
+    "see clauses 1 (Scope of the *) and 1 (Rest)",
+    "see clause 1 (Except for the * and the rest)",
+    "see section 9 (Limits on the *) of the Companies Act",
+    "see the * in clause 1",
+  )
+  (_, closed) = stream(["1. “{term}” means this.", sentence.replace("*", term)])
+  expect closed.findings() == []
+  expect closed.shown()[1].contains("[{term}>1]")
+}
+
+test "a caption's capitals need no term, but those of a remark in brackets do" {
+  caption = each("Limitation of Liability", "Late payment", "Fees, Costs and other Sums")
+  expect stream(["1. see clause 1 ({caption})"]).1.findings() == []
+  expect stream(["1. see clause 1 (Buyers must pay the Fee)"]).1.findings()
+    == ["missing term Fee in the body [1]"]
+}

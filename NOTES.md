@@ -32,6 +32,8 @@
 - After an unnumbered paragraph, "(i)" starts a list, unless it follows (h) and the paragraph doesn't end with a colon.
 - "Exhibit A-1" is an annex of its own, and not a part of Exhibit A.
 - In lower case, "schedule" and "exhibit" are verbs and not references, even before "no. 4".
+- "Delivery Schedule 2" cites Schedule 2, unless a unit of time follows, as in "the Delivery Schedule 2 days before".
+- Brackets that follow a clause's number and open with a capital hold its title, unless they have two words in lower case besides small ones such as "of" and "the".
 - Any linked mention counts as a use, even in a title or in the term's own definition.
 - In an annex, "clause 2" is the annex's own if it has one, and otherwise the body's. "Of this Annex" and "of this Agreement" choose one or the other.
 - "Paragraph (i)" is the item that its own list, or one around it, has already reached, unless it says "below". Otherwise it's the letter from item (h), and a sub-item from any other.

@@ -2,6 +2,7 @@
 // sentence, or are in a title or a passage in capitals.
 import ./headings { Heading }
 import ./tokens { Token, is_capitalized }
+import ./vocabulary
 
 // Returns, for each token, whether its capitals are explained by where it is.
 pub fn explained(tokens: [Token], heading: Heading) -> List<Bool> {
@@ -15,6 +16,16 @@ pub fn explained(tokens: [Token], heading: Heading) -> List<Bool> {
   }
 
   flags
+}
+
+// The same for the words in brackets after a reference. They're the clause's title, unless several
+// are in lower case, which makes them a remark.
+pub fn explained_in_caption(tokens: [Token]) -> List<Bool> {
+  lower_case_words = tokens.count(token => {
+    token.kind is :word and not token.has_capital() and not vocabulary.small_words.has(token.text)
+  })
+
+  List.filled_by(tokens.size, at => at == 0 or lower_case_words < 2)
 }
 
 // An abbreviation stands alone, while a word in such a passage has another beside it, perhaps

@@ -2,6 +2,7 @@
 import ./headings { AnnexKind }
 import ./numbering { Numbering }
 import ./tokens { Token, is_capitalized, is_one_of }
+import ./vocabulary
 
 pub type Reference = annex(name: Text) | clause(number: Text, within: Within)
 
@@ -13,7 +14,10 @@ pub type Within = nearest | this_part | body | annex(name: Text)
 pub data Cited { start: Int, end: Int, reference: Reference }
 
 // A keyword and the list after it. `cited` is empty if they point into some other document.
-pub data Citation { cited: List<Cited>, end: Int }
+pub data Citation { cited: List<Cited>, end: Int, captions: List<Caption> = [] }
+
+// The tokens between the brackets of "clause 9 (Limitation of Liability)".
+pub data Caption { start: Int, end: Int }
 
 const plural_clause_words: [Str] = ["clauses", "sections", "articles", "paragraphs"]
 const conjunctions: [Str] = ["and", "or"]
@@ -35,7 +39,20 @@ pub fn Reference.name(self) -> Text {
 
 // Reads the citation that starts at `at`, if one does. `position` is the paragraph's own number.
 pub fn read(tokens: [Token], at: Size, position: Numbering) -> Citation? {
-  read_clauses(tokens, at, position) else read_annexes(tokens, at)
+  citation = try (read_clauses(tokens, at, position) else read_annexes(tokens, at))
+
+  // There's no Schedule 10 in "the Delivery Schedule 10 days before".
+  if is_capitalized(tokens, at - 1) and is_period(tokens, at + 1) { none } else { citation }
+}
+
+// Looks for "10 days", "10 (ten) Business Days" or the like.
+fn is_period(tokens: [Token], start: Int) -> Bool {
+  var at = start + 1
+  if is_one_of(tokens, at, ["("]) and is_one_of(tokens, at + 2, [")"]) { at += 3 }
+  if is_one_of(tokens, at, ["business", "calendar", "working"]) { at += 1 }
+  tokens[start].kind is :number
+    and tokens.get(at) is some(unit)
+    and vocabulary.time_units.has(unit.text.lower_ascii())
 }
 
 fn read_annexes(tokens: [Token], start: Size) -> Citation? {
@@ -61,14 +78,14 @@ fn read_clauses(tokens: [Token], start: Size, position: Numbering) -> Citation? 
   var within = if named_after == :nearest { read_within_before(tokens, start) } else { named_after }
   if list.is_relative and within == :nearest { within = :this_part }
 
-  part = within else return Citation { cited: [], end: list.end }
+  part = within else return Citation { cited: [], end: list.end, captions: list.captions }
   cited = list.numbers.map(((from, to, number)) => Cited {
     start: from,
     end: to,
     reference: :clause(number, part),
   })
 
-  Citation { cited, end: list.end }
+  Citation { cited, end: list.end, captions: list.captions }
 }
 
 // "Paragraph (b)" is in the current clause, unless it goes on "of clause 4".
@@ -102,6 +119,7 @@ fn is_counted_in_parent(tokens: [Token], list: NumberList) -> Bool {
 
 type NumberList {
   numbers: List<(Int, Int, Text)>,  // where each starts and ends, and what it is in full
+  captions: List<Caption>,
   last: Numbering,
   is_relative: Bool,  // whether it has only labels, and so is in the current clause
   end: Int,
@@ -116,16 +134,20 @@ fn read_list(tokens: [Token], start: Int, position: Numbering, origin: Origin) -
   var last = copy position
   var end = try read_number(tokens, first_at, edit last, origin)
   var numbers: List<(Int, Int, Text)> = [(start, end, last.number())]
-  var separators = Separators {}
+  var separators = Separators {}, captions = List<Caption>()
   loop {
-    end = skip_caption(tokens, end)
+    if read_caption(tokens, end) is some(caption) {
+      captions.push(caption)
+      end = caption.end + 1
+    }
+
     at = separators.skip(tokens, end) else break
     if not is_plural and not is_alike(tokens, at, last.number()) { break }
     end = read_number(tokens, at, edit last, :previous) else break
     numbers.push((at, end, last.number()))
   }
 
-  NumberList { numbers, last, is_relative: tokens[first_at].text == "(", end }
+  NumberList { numbers, captions, last, is_relative: tokens[first_at].text == "(", end }
 }
 
 // Reads "clause", "Sub-clauses", "§§" or the like. Returns where it ends, and whether it's plural.
@@ -206,14 +228,12 @@ fn Separators.skip(edit self, tokens: [Token], at: Int) -> Int? {
   if has_comma { next } else { none }
 }
 
-// Skips a clause's title, as in "clause 9 (Limitation of Liability)".
-fn skip_caption(tokens: [Token], at: Int) -> Int {
-  if not is_one_of(tokens, at, ["("]) or not is_capitalized(tokens, at + 1) { return at }
-  size = tokens[at + 1..].find_where(token => token.text is "(" | ")" or token.kind is :number)
-    else return at
+fn read_caption(tokens: [Token], at: Int) -> Caption? {
+  if not is_one_of(tokens, at, ["("]) or not is_capitalized(tokens, at + 1) { return none }
+  size = try tokens[at + 1..].find_where(token => token.text is "(" | ")" or token.kind is :number)
   closing = at + 1 + size
   is_caption = tokens[closing].text == ")" and headings.annex_at(tokens, closing - 2) is none
-  if is_caption { closing + 1 } else { at }
+  if is_caption { Caption { start: at + 1, end: closing } } else { none }
 }
 
 // Reads what follows a list, such as "of Annex B". Returns none if that names another document, as

@@ -78,6 +78,7 @@ fn Scanner.find_spans(edit self, text: Str, is_listing: Bool) -> List<Span<Found
   }
 
   reading.add_mentions_before(tokens.size, @position)
+  reading.spans.sort_by(span => span.start)  // Captions were added after their list's numbers.
   reading.spans
 }
 
@@ -170,6 +171,11 @@ fn Reading.add_mentions_before(edit self, end: Int, position: Numbering) {
       @add(cited.start, cited.end, :mention(:reference(cited.reference)))
     }
 
+    for caption in citation.captions {
+      words = @tokens[caption.start..caption.end]
+      @spans.append(phrase_spans(@text, words, capitals.explained_in_caption(words)))
+    }
+
     @done = citation.end
   }
 
@@ -177,9 +183,15 @@ fn Reading.add_mentions_before(edit self, end: Int, position: Numbering) {
 }
 
 fn Reading.add_phrases_before(edit self, end: Int) {
-  for phrase in take phrases.find(@text, @tokens[@done..end], @explained[@done..end]) {
-    @spans.push(Span { start: phrase.start, end: phrase.end, note: :mention(:phrase(phrase)) })
+  @spans.append(phrase_spans(@text, @tokens[@done..end], @explained[@done..end]))
+  @done = end
+}
+
+fn phrase_spans(text: Str, tokens: [Token], explained: [Bool]) -> List<Span<Found>> {
+  var spans = List<Span<Found>>()
+  for phrase in take phrases.find(text, tokens, explained) {
+    spans.push(Span { start: phrase.start, end: phrase.end, note: :mention(:phrase(phrase)) })
   }
 
-  @done = end
+  spans
 }

@@ -41,6 +41,8 @@ pub const name_words: Set<Text> = word_set("""
   Act Convention Court Directive Kingdom Regulation Republic Street Union
   """)
 
+pub const time_units: Set<Text> = word_set("hour hours day days week weeks month months year years")
+
 // Titles leave these in lower case.
 pub const minor_words: Set<Text> = word_set("a an and at by for from in of on or the to with")
 

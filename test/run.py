@@ -94,6 +94,12 @@ def check_drafts_that_would_fill_memory():
         assert annotate(as_many_as_fit(paragraphs))[1] == ["the document is too large"]
 
 
+def check_draft_of_unusable_definitions():
+    opening = ["see Annex B", "Annex " + ".".join(["111"] * 16)]
+    paragraphs = itertools.chain(opening, itertools.repeat("'a'" * 85_000 + " means"))
+    assert annotate(as_many_as_fit(paragraphs))[1] == ["the document is too large"]
+
+
 def check_many_editors():
     editors = [start_draft([f"the Fee{n}"]) for n in range(100)]
     for n, (editor, events) in enumerate(editors):
@@ -122,6 +128,7 @@ def main():
         assert server.stdout.readline().startswith(b"listening on ")
         check_largest_contract()
         check_drafts_that_would_fill_memory()
+        check_draft_of_unusable_definitions()
         check_many_editors()
         check_input_that_ends_early()
         check_shutdown(server)

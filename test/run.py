@@ -1,5 +1,6 @@
 #!/usr/bin/env python3
 """Checks the built server for what a simulation can't show: real sockets, signals and sizes."""
+import collections
 import itertools
 import json
 import os
@@ -8,6 +9,7 @@ import subprocess
 
 PORT = int(os.environ["PORT"])
 MAX_DOCUMENT_SIZE = 4 << 20
+LONGEST_ANNEX_NAME = "Annex " + ".".join(["111"] * 16)
 CLOSE = b'{"type":"close"}\n'
 
 
@@ -94,8 +96,25 @@ def check_drafts_that_would_fill_memory():
         assert annotate(as_many_as_fit(paragraphs))[1] == ["the document is too large"]
 
 
+def check_densest_drafts():
+    """Whatever a document keeps, a draft with nothing else still ends with its report."""
+    for text in [
+        "'a'" * 85_000 + " means",     # unusable definitions
+        "'A'" * 85_000 + " means",     # repeated definitions
+        "a)b)" * 65_000,               # repeated items
+        "Bb," * 85_000,                # missing terms
+        "clauses " + "1," * 130_000,   # missing clauses
+        "Annexes " + "1," * 130_000,   # missing annexes
+    ]:
+        paragraphs = itertools.chain([LONGEST_ANNEX_NAME], itertools.repeat(text))
+        editor, _ = start_draft(as_many_as_fit(paragraphs))
+        editor.sendall(CLOSE)
+        (last_line,) = collections.deque(editor.makefile("rb"), maxlen=1)
+        assert last_line.startswith(b'{"type":"report"') and last_line.endswith(b"}\n")
+
+
 def check_draft_of_unusable_definitions():
-    opening = ["see Annex B", "Annex " + ".".join(["111"] * 16)]
+    opening = ["see Annex B", LONGEST_ANNEX_NAME]
     paragraphs = itertools.chain(opening, itertools.repeat("'a'" * 85_000 + " means"))
     assert annotate(as_many_as_fit(paragraphs))[1] == ["the document is too large"]
 
@@ -128,6 +147,7 @@ def main():
         assert server.stdout.readline().startswith(b"listening on ")
         check_largest_contract()
         check_drafts_that_would_fill_memory()
+        check_densest_drafts()
         check_draft_of_unusable_definitions()
         check_many_editors()
         check_input_that_ends_early()

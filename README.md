@@ -48,7 +48,7 @@ A connection carries one document, and each message is one line of JSON. The edi
 
 A piece may have a `note`, which is a `link` to a target, a `pending` mark's number, a `fault`, or the target that it `defines`. A target has a `kind` (`term`, `clause` or `annex`), a `name`, a `paragraph` and, if it's inside one, an `annex`.
 
-A request may have 256 KiB, and a document's requests 4 MiB in all. A document is also full once it holds 250,000 targets and words that had to wait. It's closed after a minute of silence.
+A request may have 256 KiB, and a document's requests 4 MiB in all. A document is also full once it holds 250,000 targets, unusable definitions and words that had to wait. It's closed after a minute of silence.
 
 ## What it recognizes
 

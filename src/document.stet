@@ -54,7 +54,7 @@ pub fn Document.new() -> Document {
   Document {}
 }
 
-pub fn Document.is_full(self) -> Bool { @items + @findings.target_count() >= max_items }
+pub fn Document.is_full(self) -> Bool { @items + @findings.item_count() >= max_items }
 
 // Returns the annotated paragraph, and whatever it settles.
 pub fn Document.add(edit self, draft: Draft) -> (Paragraph, List<Event>) {

@@ -45,7 +45,7 @@ type MissingKey { kind: Kind, stems: List<Text>, annex: Text? }
 
 pub fn Findings.new() -> Findings { Findings {} }
 
-pub fn Findings.target_count(self) -> Int { @declared.size }
+pub fn Findings.item_count(self) -> Int { @declared.size + @unusable.size }
 
 // `first` is what uses link to, and `name` is how it's spelled this time.
 pub fn Findings.add_declaration(

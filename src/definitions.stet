@@ -180,7 +180,11 @@ fn has_any_at(tokens: [Token], start: Int, wordings: [Str]) -> Bool {
 fn is_being_named(tokens: [Token], at: Int, is_in_brackets: Bool) -> Bool {
   has_article = is_one_of(tokens, at - 1, ["a", "an", "the"])
   var end = if has_article { at - 1 } else { at }
-  if is_one_of(tokens, end - 1, [",", ":", "-", "–", "—"]) { end -= 1 }
+  if is_one_of(tokens, end - 1, [",", ":", "-", "–", "—"])
+      and (is_in_brackets or is_one_of(tokens, end - 2, ["hereinafter", "as"])) {
+    end -= 1
+  }
+
   is_one_of(tokens, end - 1, [
     "hereinafter", "hereafter", "collectively", "individually", "together",
   ])

@@ -45,6 +45,8 @@ test "other quotations define nothing" {
   text = each(
     `the "Fee" is due`,
     `each "Fee" is due`,
+    `Together, the "Fee" and tax are due`,
+    `Hereafter, the "Fee" is due`,
     `"Fee" is due. That means now`,
     `boxes (marked "Fragile")`,
     `marked "Fragile": boxes`,

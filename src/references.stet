@@ -42,7 +42,16 @@ pub fn read(tokens: [Token], at: Size, position: Numbering) -> Citation? {
   citation = try (read_clauses(tokens, at, position) else read_annexes(tokens, at))
 
   // There's no Schedule 10 in "the Delivery Schedule 10 days before".
-  if is_capitalized(tokens, at - 1) and is_period(tokens, at + 1) { none } else { citation }
+  if may_end_term(tokens, at) and is_period(tokens, at + 1) { none } else { citation }
+}
+
+// Tells "Delivery Schedule" from "In Schedule" and "See Schedule".
+fn may_end_term(tokens: [Token], at: Int) -> Bool {
+  if not is_capitalized(tokens, at) or not is_capitalized(tokens, at - 1) { return false }
+  before = tokens[at - 1].text.lower_ascii()
+  before != "see"
+    and not vocabulary.everyday_words.has(before)
+    and not vocabulary.determiners.has(before)
 }
 
 // Looks for "10 days", "10 (ten) Business Days" or the like.
@@ -95,6 +104,8 @@ fn read_with_parents(
   position: Numbering,
   parents_left: Int,
 ) -> (NumberList, Within?)? {
+  decreases parents_left
+
   list = try read_list(tokens, start, position, :own_number)
   if is_counted_in_parent(tokens, list) { return (list, none) }
   if parents_left > 0
@@ -204,9 +215,10 @@ fn starts_list_in_sentence(tokens: [Token], at: Int) -> Bool {
 fn is_alike(tokens: [Token], at: Int, last: Str) -> Bool {
   next = tokens.get(at) else return false
   if next.text == "(" { return last.ends_with(")") }
-  next.text.has('.') and last.has('.')
-    or is_one_of(tokens, at - 1, conjunctions)
-      and is_one_of(tokens, at + 1, ["of", "in", "above", "below", ".", ",", ";"])
+  if next.text.has('.') and last.has('.') { return true }
+  ends_citation = is_one_of(tokens, at + 1, ["above", "below", ".", ",", ";"])
+    or read_within(tokens, at + 1) != :nearest
+  next.kind is :number and is_one_of(tokens, at - 1, conjunctions) and ends_citation
 }
 
 // Reads what's between the items of one list.

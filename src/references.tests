@@ -37,10 +37,16 @@ test "a list has a reference for each number" {
 }
 
 test "a quantity isn't a reference" {
-  expect names_in("clause 4 and 30 days") == "4"
+  expect names_in("clause 4 and " + each("30 days", "30 of the units", "5 in all", "I, too")) == "4"
   expect names_in("clauses 4 and 5, 30 days") == "4, 5"
   expect names_in("Annex 1 and 2 copies") == "Annex 1"
   expect names_in("schedule 3 meetings") is none
+}
+
+test "a unit of time may follow a reference" {
+  expect cited_in(each("In", "Under", "See", "This", "in") + " * Business Days count", "Clause 1")
+    == [:clause("1", :nearest)]
+  expect cited_in("for the Buyer * days count", "clause 1") == [:clause("1", :nearest)]
 }
 
 test "a reference can say where its clause is" {

@@ -108,6 +108,8 @@ fn read_with_parents(
 
   list = try read_list(tokens, start, position, :own_number)
   if is_counted_in_parent(tokens, list) { return (list, none) }
+
+  // allow(deep-input): it goes no deeper than max_parents
   if parents_left > 0
       and is_one_of(tokens, list.end, ["of"])
       and read_with_parents(tokens, list.end + 1, position, parents_left - 1)

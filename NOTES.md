@@ -3,11 +3,16 @@
 ## Open questions
 
 - **Are drafts in English?** The spec doesn't say. Plurals, keywords and the wording of definitions are English. Any alphabet with capitals works in a term, but Estonian case endings aren't understood.
-- **Can a singular and its plural be two terms,** as "Term" and "Terms" sometimes are? Today they are one, so the second definition is reported as repeated, and uses link to the first. Otherwise no plural could be linked before the end of the draft.
+- **Can a singular and its plural be two terms,** as "Term" and "Terms" sometimes are? Today they are one, so the second definition is reported as repeated, and uses link to the first. With "Goods" defined, the "Good" of "Good Industry Practice" links to it too. If they were two, no plural could be linked before the end of the draft.
 - **Should an annex of definitions apply to the whole contract?** The spec says that an annex's definitions apply only inside it, so today there is no exception.
 - **Does `"Fee" includes …` or `"Fee" has the meaning given in clause 1` in an annex make a term of its own?** Today it does, so the annex's uses link there, and the body's "Fee" is reported as unused if nothing else uses it.
 - **Is "Appendix 1 to Annex A" a part of its own?** Today it starts nothing, so its definitions and clauses belong to the part that it stands in.
 - **Is "(h)", "(i)", "(i)" a repeated letter, or a sublist?** The labels can't say. Today it's a sublist, so rule 8 doesn't report it. README.md has the other cases in which lists can't be told apart.
+- **Could the editor say which paragraphs are headings?** Today wording decides, and README.md lists the cases that it gets wrong, such as `Annex 1 to the services agreement` and `Section 1.2 Buyer shall pay.` A missed annex's definitions apply to the part before it, and a false one ends that part early.
+- **Can items inside a paragraph be cited,** as in "4.2 The buyer shall (a) pay and (b) wait" or "4.2 Payment. (a) …"? Today only a label that starts a paragraph is an item, so "clause 4.2(a)" is a fault. Such a label can also pass for part of a reference, as in "comply with clause 1(c), and (ii) pay".
+- **Can "1." and "2." start again under each "Article IV"?** Today they're reported as repeats, and references lead to the first. They could be numbered under their article.
+- **Does "Schedule 1, paragraph 3" cite the schedule's paragraph?** Today it cites the nearest clause 3, as "Subject to Schedule 1, clause 3 applies" has to. So it can link to the wrong clause without warning.
+- **Is `"Fee" has the meaning given in clause 2` enough if clause 2 doesn't define it?** Today it is, and nothing is reported. It could be reported as missing, though then so would a term that clause 2 defines in words that aren't recognized.
 
 ## Rules that must always hold
 
@@ -22,7 +27,7 @@
 
 ## Other rules
 
-- Terms are case-sensitive, so "SUPPLIER" isn't a use of "Supplier". A hyphen matches a space before a capitalized word, except after a number that starts a term. A leading "The" or "Each" isn't part of a term, though "No" and "All" are if its definition has them.
+- Terms are case-sensitive, so "SUPPLIER" isn't a use of "Supplier". A hyphen matches a space, except before a word in lower case or after a number that starts a term. A leading "The" or "Each" isn't part of a term, though "No" and "All" are if its definition has them.
 - A term in capitals has its plural in capitals too, as in "PARTIES", or with a small "s", as in "SLAs". A word of three letters or with no vowel, such as "POS" or "HTTPS", isn't a plural. Irregular plurals come from a list (src/plurals.stet), and "Bases" belongs to "Base" and not to "Basis".
 - A term's length is its number of words. Of two overlapping terms of one length, the earlier wins. A longer term from the body beats an annex's shorter one.
 - Uses of a repeated term, clause or annex link to the first. Two annexes with the same name keep separate definitions, though what's missing from both is one finding.
@@ -37,6 +42,7 @@
 - Any linked mention counts as a use, even in a title or in the term's own definition.
 - In an annex, "clause 2" is the annex's own if it has one, and otherwise the body's. "Of this Annex" and "of this Agreement" choose one or the other.
 - "Paragraph (i)" is the item that its own list, or one around it, has already reached, unless it says "below". Otherwise it's the letter from item (h), and a sub-item from any other.
+- After a singular keyword, a second number is only cited if it can't be a quantity, as in "clause 4.1 or 4.2" and "clause 4 or 5 below". "Annex 1 and 2" and "Annex 1-3" only cite Annex 1.
 - Clause 4 exists once 4.1 does. Only the two ends of a range of clauses are checked.
 - A paragraph that starts with a number such as "1.5" starts that clause. A number with no dot does so only if it's the next main clause.
 - A mark is settled at the latest when the body or its annex ends. One that names an annex waits until the document closes.

@@ -48,7 +48,7 @@ A connection carries one document, and each message is one line of JSON. The edi
 
 A piece may have a `note`, which is a `link` to a target, a `pending` mark's number, a `fault`, or the target that it `defines`. A target has a `kind` (`term`, `clause` or `annex`), a `name`, a `paragraph` and, if it's inside one, an `annex`.
 
-A request may have 256 KiB, and a document's requests 4 MiB in all. A document is also full once it holds 250,000 targets, unusable definitions and words that had to wait. It's closed after a minute of silence.
+A request may have 256 KiB, and a document's requests 4 MiB in all. A document is also full once it holds 250,000 targets, unusable definitions and words that had to wait. It's closed after a minute of silence. An editor that leaves the server unable to write for a minute is disconnected with no report, which can happen if it sends over 8 MiB before it reads.
 
 ## What it recognizes
 
@@ -70,7 +70,7 @@ Wording can't always tell a heading from a sentence that starts with a reference
 
 **A name or a number and a capitalized word** are a heading, unless words in lower case follow and the paragraph ends as a sentence or an item does, with `.`, `;`, `:`, `,`, "and" or "or". So `Annex 1 Technical specification` is a heading, but is missed if a dot or a sentence follows in its paragraph.
 
-**A name or a number and a caption,** in brackets or quotation marks, are a heading if they fill their line, as `Annex 1 (Prices)` and `Annex 1 „Prices“` do. With a dot or a semicolon after them, as in a list of annexes, they're a reference.
+**A name or a number and a caption,** in brackets or quotation marks, are a heading if they fill their line, as `Annex 1 (Prices)` and `Annex 1 „Prices“` do. With a dot or a semicolon after them, as in a list of annexes, they're a reference. A label isn't a caption, so the headings `Schedule 3.1(a)` and `Section 1.3 (a) The buyer pays.` are missed.
 
 **An annex's name and "to"**, with or without a caption between them, are a heading if the rest of the line is written as a title, as in `Annex 2 to Contract No. 15 dated 8 January 2027`. Apart from numbers, every word has to have a capital or be a small word such as "the", "this", "of" or "dated" (src/vocabulary.stet), and at least one needs a capital. No dot ends this title, and its words are never faults. `Annex 1 to this Agreement sets out the Fee.` is a reference.
 
@@ -95,7 +95,7 @@ A label that's given twice in one list is `repeated`. Each list gets its own fin
 
 ## What's proved, and what's tested
 
-The proofs start from what the reader found in each paragraph: its heading, its definitions, and its mentions with their words. They end at the messages, before those are written as JSON. They cover the calls that return, and don't rule out a crash.
+The proofs start from what the reader found in each paragraph: its heading, its definitions, and its mentions with their words. They end at the messages, before those are written as JSON. So a misread paragraph can still get a wrong link, or none. They don't rule out a crash, running out of memory, or refusing a request that should be accepted.
 
 Proved, for any document:
 
@@ -113,6 +113,6 @@ Only tested:
 - Reading English: numbering, headings and so where each annex starts, definitions, phrases, plurals and references, and that no text makes this crash. These follow drafting conventions, so unusual wording can be misread.
 - That a mark is settled as soon as its link is certain, that no piece gets a second late link, what a fault is named, that clause 4 exists once 4.1 does, and that a link to a clause has the right paragraph and, between annexes of one name, the right one.
 - The rest of the report: what's `repeated` and `unusable`, a missing term's name, the annex that something is missing in, and how paragraphs are grouped into findings.
-- The JSON, early closes, the largest documents, and that simultaneous editors don't affect each other.
+- The JSON, reading and writing the connection, early closes, the largest documents, and that simultaneous editors don't affect each other.
 
 Generated contracts are compared with a plain model that reads the whole contract at once (src/model.tests), both directly and through the server. They have nested numbers, items and references to them, supporting and plural definitions, and annexes of one name. The test compares the marks that are pending, every link's target, and every finding's name, annex and paragraphs.

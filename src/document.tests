@@ -303,3 +303,22 @@ test "a caption's capitals need no term, but those of a remark in brackets do" {
   expect stream(["1. see clause 1 (Buyers must pay the Fee)"]).1.findings()
     == ["missing term Fee in the body [1]"]
 }
+
+test "'Schedule 1, paragraph 3' cites the schedule's paragraph" {
+  (_, closed) = stream([
+    "1. The price is in Schedule 1, paragraph 3.",
+    "2. Subject to Schedule 1, clause 3 applies. Schedule 1, paragraph 2 gives the rates.",
+    "3. See Schedule 1, Section 1. Despite Schedule 1, paragraph 2 of this Agreement applies.",
+    "Schedule 1",
+    "1. Prices",
+    "2. Rates",
+  ])
+  expect closed.findings() == ["missing clause 3 of Schedule 1 in the body [1]"]
+  expect closed.shown()[..3] == [
+    "1. The price is in [Schedule 1>4], [paragraph 3!].",
+    "2. Subject to [Schedule 1>4], [clause 3>3] applies. "
+      + "[Schedule 1>4], [paragraph 2>6] gives the rates.",
+    "3. See [Schedule 1>4], [Section 1>5]. "
+      + "Despite [Schedule 1>4], [paragraph 2>2] of this Agreement applies.",
+  ]
+}

@@ -126,6 +126,36 @@ test "every citation is in the annex that it names" {
     == numbers.words().map(number => Reference.clause(number, :annex(annex)))
 }
 
+test "a comma after an annex changes nothing if the citation ends its sentence" {
+  (citation, numbers) = each_citation()
+  annex = each("Annex B", "Exhibit A-1")
+  for ending in ["", ".", ". It applies", "?", ":", " (Prices).", ").", "”."] {
+    expect cited_in("see {annex}, *{ending}", citation)
+      == cited_in("see {annex} *{ending}", citation)
+  }
+
+  expect cited_in("see {annex}, *.", citation)
+    == numbers.words().map(number => Reference.clause(number, :annex(annex)))
+}
+
+test "where the sentence goes on, only a paragraph is in the annex before its comma" {
+  annex = each("Annex B", "Exhibit A-1")
+  rest = each(" applies.", ", as amended, applies.", " (Prices) applies.", ") applies.", "; and")
+  for keyword in ["paragraph", "Paragraph", "paragraphs", "PARAGRAPHS"] {
+    expect cited_in("{annex}, *{rest}", "{keyword} 2") == [:clause("2", :annex(annex))]
+  }
+
+  for keyword in ["clause", "Sections", "Article", "§", "sub-paragraph"] {
+    expect cited_in("{annex}, *{rest}", "{keyword} 2") == [:clause("2", :nearest)]
+  }
+}
+
+test "an annex before a comma gives way to a later place, or to a line break" {
+  expect cited_in("Annex B, * of this Agreement.", "paragraph 2") == [:clause("2", :body)]
+  expect cited_in("Annex B, * of Annex C.", "paragraph 2") == [:clause("2", :annex("Annex C"))]
+  expect cited_in("Annex B,\n*.", "paragraph 2") == [:clause("2", :nearest)]
+}
+
 test "every citation of a law is left alone" {
   (citation, _) = each_citation()
   law = each("the Contract Law Act", "the 1980 Vienna Convention", "Regulation 5", "the GDPR")

@@ -11,7 +11,6 @@
 - **Could the editor say which paragraphs are headings?** Today wording decides, and README.md lists the cases that it gets wrong, such as `Annex 1 to the services agreement` and `Section 1.2 Buyer shall pay.` A missed annex's definitions apply to the part before it, and a false one ends that part early.
 - **Can items inside a paragraph be cited,** as in "4.2 The buyer shall (a) pay and (b) wait" or "4.2 Payment. (a) …"? Today only a label that starts a paragraph is an item, so "clause 4.2(a)" is a fault. Such a label can also pass for part of a reference, as in "comply with clause 1(c), and (ii) pay".
 - **Can "1." and "2." start again under each "Article IV"?** Today they're reported as repeats, and references lead to the first. They could be numbered under their article.
-- **Does "Schedule 1, paragraph 3" cite the schedule's paragraph?** Today it cites the nearest clause 3, as "Subject to Schedule 1, clause 3 applies" has to. So it can link to the wrong clause without warning.
 - **Is `"Fee" has the meaning given in clause 2` enough if clause 2 doesn't define it?** Today it is, and nothing is reported. It could be reported as missing, though then so would a term that clause 2 defines in words that aren't recognized.
 
 ## Rules that must always hold

@@ -83,6 +83,13 @@ Wording can't always tell a heading from a sentence that starts with a reference
 - A sentence that opens any other way is missed, as in `Section 1.2 Buyer shall pay.` A dash or a colon after the number makes it a heading.
 - A reference whose caption has an opening word, such as `Clause 5 The Services applies.`, is taken for a heading if it starts a paragraph.
 
+## References and definitions that wording can't settle
+
+**An annex's name, a comma and a reference** are read as if the comma weren't there when the keyword is "paragraph" or "paragraphs", or when the reference ends its sentence. So `Schedule 1, paragraph 3 gives the rates` and `See Schedule 1, Section 3.` cite the schedule, while `Subject to Schedule 1, clause 3 applies` cites the nearest clause 3. A sentence ends at `.`, `!`, `?`, `:` or the end of its paragraph.
+
+- `Despite Schedule 1, paragraph 2 applies` is taken for the schedule's paragraph. Add `of this Agreement`.
+- `Schedule 1, clause 3 gives the rates` and `as in Schedule 1, clause 3;` cite the nearest clause 3, without warning. Leave out the comma.
+
 ## Repeated items
 
 A label that's given twice in one list is `repeated`. Each list gets its own finding, with just the paragraphs that clash. A list goes on across an unnumbered paragraph, unless the next item starts again from a first label: `(a)`, `(i)`, `(A)`, `(I)` or `(1)`. References always link to the first item of that number.

@@ -20,6 +20,8 @@ pub data Citation { cited: List<Cited>, end: Int, captions: List<Caption> = [] }
 pub data Caption { start: Int, end: Int }
 
 const plural_clause_words: [Str] = ["clauses", "sections", "articles", "paragraphs"]
+const paragraph_words: [Str] = ["paragraph", "paragraphs"]
+const closing_marks: [Str] = [")", "]", "\"", "”", "“", "'", "’", "»"]
 const conjunctions: [Str] = ["and", "or"]
 const range_words: [Str] = ["to", "through", "-", "–"]
 const law_words: [Str] = ["Act", "Convention", "Directive", "Regulation", "Regulations"]
@@ -84,7 +86,8 @@ fn read_annexes(tokens: [Token], start: Size) -> Citation? {
 
 fn read_clauses(tokens: [Token], start: Size, position: Numbering) -> Citation? {
   (list, named_after) = try read_with_parents(tokens, start, position, max_parents)
-  var within = if named_after == :nearest { read_within_before(tokens, start) } else { named_after }
+  var within = named_after
+  if within == :nearest { within = read_within_before(tokens, start, list.parents_end) }
   if list.is_relative and within == :nearest { within = :this_part }
 
   part = within else return Citation { cited: [], end: list.end, captions: list.captions }
@@ -115,7 +118,8 @@ fn read_with_parents(
       and read_with_parents(tokens, list.end + 1, position, parents_left - 1)
         is some((parent, within)) {
     items = try read_list(tokens, start, parent.last, :parent)
-    return (NumberList { ..items, is_relative: parent.is_relative }, within)
+    NumberList { is_relative, parents_end, .. } = parent
+    return (NumberList { ..items, is_relative, parents_end }, within)
   }
 
   (list, read_within(tokens, list.end))
@@ -136,6 +140,7 @@ type NumberList {
   last: Numbering,
   is_relative: Bool,  // whether it has only labels, and so is in the current clause
   end: Int,
+  parents_end: Int,  // where "of clause 4" ends, if that follows, and otherwise `end`
 }
 
 // What a bare label is read from: the number of its own paragraph, that of the clause that it says
@@ -160,7 +165,8 @@ fn read_list(tokens: [Token], start: Int, position: Numbering, origin: Origin) -
     numbers.push((at, end, last.number()))
   }
 
-  NumberList { numbers, captions, last, is_relative: tokens[first_at].text == "(", end }
+  is_relative = tokens[first_at].text == "("
+  NumberList { numbers, captions, last, is_relative, end, parents_end: end }
 }
 
 // Reads "clause", "Sub-clauses", "§§" or the like. Returns where it ends, and whether it's plural.
@@ -282,10 +288,15 @@ fn read_document(tokens: [Token], at: Int) -> Within? {
 }
 
 // Reads a place just before a keyword, as in "Schedule 1 paragraph 2" and "GDPR Article 28".
-fn read_within_before(tokens: [Token], keyword: Int) -> Within? {
+fn read_within_before(tokens: [Token], keyword: Int, citation_end: Int) -> Within? {
   if tokens[keyword].gap is :line_break { return :nearest }
+
+  // Any other comma belongs to the sentence, as in "Subject to Schedule 1, clause 3 applies".
+  has_inner_comma = is_one_of(tokens, keyword - 1, [","])
+    and (is_one_of(tokens, keyword, paragraph_words) or is_sentence_end(tokens, citation_end))
+  name_end = if has_inner_comma { keyword - 1 } else { keyword }
   for size in [2, 4] {
-    if headings.annex_at(tokens, keyword - size) is some((name, end)) and end == keyword {
+    if headings.annex_at(tokens, name_end - size) is some((name, end)) and end == name_end {
       return :annex(name)
     }
   }
@@ -293,6 +304,24 @@ fn read_within_before(tokens: [Token], keyword: Int) -> Within? {
   is_of_law = is_one_of(tokens, keyword - 1, law_abbreviations)
     and not is_one_of(tokens, keyword, ["clause", "clauses"])
   if is_of_law { none } else { :nearest }
+}
+
+// Reads a number that a singular keyword leaves out of its list, like the "-3" of "clause 2-3".
+fn uncited_number_end(tokens: [Token], start: Int) -> Int? {
+  var separators = Separators {}
+  at = try separators.skip(tokens, start)
+  if headings.is_clause_number(try tokens.get(at)) { at + 1 } else { none }
+}
+
+// Closing brackets and quotation marks may come first. The dot in "clause 2.1. applies" is the
+// number's.
+fn is_sentence_end(tokens: [Token], citation_end: Int) -> Bool {
+  var at = uncited_number_end(tokens, citation_end) else citation_end
+  if read_caption(tokens, at) is some(caption) { at = caption.end + 1 }
+  while is_one_of(tokens, at, closing_marks) and tokens[at].gap is :nothing { at += 1 }
+  mark = tokens.get(at) else return true
+  goes_on = tokens.get(at + 1) is some(next) and next.kind is :word and not next.has_capital()
+  mark.ends_sentence() and not (mark.text == "." and goes_on)
 }
 
 fn names_other_document(tokens: [Token], at: Int) -> Bool {

@@ -140,7 +140,14 @@ test "a comma after an annex changes nothing if the citation ends its sentence" 
 
 test "where the sentence goes on, only a paragraph is in the annex before its comma" {
   annex = each("Annex B", "Exhibit A-1")
-  rest = each(" applies.", ", as amended, applies.", " (Prices) applies.", ") applies.", "; and")
+  rest = each(
+    " applies.",
+    ", as amended, applies.",
+    " (Prices) applies.",
+    ") applies.",
+    "; and",
+    ". applies.",
+  )
   for keyword in ["paragraph", "Paragraph", "paragraphs", "PARAGRAPHS"] {
     expect cited_in("{annex}, *{rest}", "{keyword} 2") == [:clause("2", :annex(annex))]
   }

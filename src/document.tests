@@ -322,3 +322,17 @@ test "'Schedule 1, paragraph 3' cites the schedule's paragraph" {
       + "Despite [Schedule 1>4], [paragraph 2>2] of this Agreement applies.",
   ]
 }
+
+test "ordinary wordings define their terms, some without quotation marks" {
+  (_, closed) = stream([
+    "1. Kask OÜ (hereinafter the Agent) and Mänd AS (hereinafter referred to as the Main Buyer), "
+      + "hereinafter jointly the “Parties” or separately a “Party”, agree.",
+    "2. “Goods” shall be defined as chairs.",
+    "3. The Main Buyer pays the Agent for the Goods, and each Party signs "
+      + "(as hereinafter agreed with the Bank).",
+  ])
+  expect closed.findings() == ["missing term Bank in the body [3]"]
+  expect closed.shown()[2]
+    == "3. The [Main Buyer>1] pays the [Agent>1] for the [Goods>2], and each [Party>1] signs "
+      + "(as hereinafter agreed with the [Bank!])."
+}

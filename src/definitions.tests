@@ -29,6 +29,8 @@ test "any wording defines just its name, in any quotation marks" {
   quoted = each(`"*"`, "“*”", "„*“", "‘*’", "'*'", "«*»")
   (wording, inside) = each(
     ("* means this", ""),
+    ("* is defined as this", ""),
+    ("* shall be defined as this", ""),
     ("*: Buyers’ goods", ""),
     ("Kask (the *) and the Buyers’ Agents’ Site", ""),
     ("Kask (the * as amended)", ","),
@@ -75,3 +77,44 @@ test "'means' defines its subject as a verb, and nothing as a noun" {
     == ""
   expect defined_in("“Fee” {each("is", "shall be", "may be")} paid by any means in 5 days.") == ""
 }
+
+test "each manner of naming after 'hereinafter' defines a quoted name" {
+  manner = each("jointly", "separately", "collectively", "individually", "together")
+  naming = each("hereinafter *", "Hereinafter *")
+  name = each("", "the ", "a ") + "“Party”"
+  for text in ["Kask and Tamm, * {name}, agree", "Kask and Tamm (* {name})", "both (*: {name})"] {
+    expect defined_in(text.replace("*", naming.replace("*", manner))) == "Party"
+  }
+}
+
+test "one 'hereinafter' may give a joint name and a separate one" {
+  (first, second) = each(("jointly", "separately"), ("separately", "jointly"))
+  names = "{first} the “Group”{each(" or", " and", ", and")} {second} a “Member”"
+  expect defined_in("Kask and Tamm, hereinafter {names}, agree") == "Group|Member"
+  expect defined_in("Kask and Tamm pay {names}") == ""
+}
+
+fn each_naming() -> Text {
+  each("hereinafter", "hereinafter referred to as", "code 1, hereinafter", "HEREINAFTER")
+    + each(" ", ": ", " – ")
+    + each("", "the ", "a ", "The ")
+}
+
+test "a term that runs from 'hereinafter' to the closing bracket needs no quotation marks" {
+  naming = each_naming()
+  for name in ["Agent", "Main Buyer", "Scope of Work", "Sub-agent", "Buyer’s Site", "A Shares"] {
+    expect defined_in("Kask ({naming}{name}) and Tamm (the “Bank”) ({naming}Tier 1)")
+      == "{name}|Bank|Tier 1"
+  }
+}
+
+test "nothing else after 'hereinafter' is defined without quotation marks" {
+  naming = each_naming()
+  for rest in [")", "agent)", "Agent pays)", "Agent, Bank)", "Agent", "Annex A)", "Clause 5)"] {
+    expect defined_in("Kask ({naming}{rest} agrees") == ""
+  }
+
+  expect defined_in("Kask, {naming}Agent) agrees") == ""
+}
+
+expect defined_in(each("(as hereinafter agreed with the Bank)", "(AS HEREINAFTER DEFINED)")) == ""

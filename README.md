@@ -90,6 +90,13 @@ Wording can't always tell a heading from a sentence that starts with a reference
 - `Despite Schedule 1, paragraph 2 applies` is taken for the schedule's paragraph. Add `of this Agreement`.
 - `Schedule 1, clause 3 gives the rates` and `as in Schedule 1, clause 3;` cite the nearest clause 3, without warning. Leave out the comma.
 
+**"Shall be defined as", "hereinafter jointly" and "hereinafter separately"** define a name in quotation marks. One "hereinafter" may serve two, as in `hereinafter jointly the "Sellers" or separately a "Vendor"`.
+
+**After "hereinafter" or "hereinafter referred to as",** a term that runs to the closing bracket needs no quotation marks, as in `(hereinafter the Agent)`.
+
+- It still needs them outside brackets, before anything else in them, and after any other wording. So `(hereinafter the Agent, code 1)` and `(hereinafter jointly the Parties)` define nothing, and nor does a name in lower case or one that cites a clause or an annex.
+- Any capitalized words there are taken for one term, even `(hereinafter Buyer and Seller)`.
+
 ## Repeated items
 
 A label that's given twice in one list is `repeated`. Each list gets its own finding, with just the paragraphs that clash. A list goes on across an unnumbered paragraph, unless the next item starts again from a first label: `(a)`, `(i)`, `(A)`, `(I)` or `(1)`. References always link to the first item of that number.

@@ -1,6 +1,7 @@
 // Finds the quoted names that a paragraph defines, as in `"Fee" means …` and
 // `Kask OÜ (the "Supplier")`.
 import ./phrases
+import ./references { has_citation }
 import ./tokens { Token, is_one_of }
 
 // The name is the tokens from `start` up to `end`, without its quotation marks.
@@ -23,9 +24,14 @@ const citing_words: [Str] = [
 // One of these is its sentence's verb, so a "means" near it is a noun.
 const other_verbs: [Str] = ["are", "can", "include", "is", "may", "must", "shall", "should", "will"]
 
+// One of these may stand between "hereinafter" and its name.
+const naming_marks: [Str] = [",", ":", "-", "–", "—"]
+
 // `tokens` are the paragraph's, after its number.
 pub fn find(tokens: [Token]) -> List<Definition> {
   var found = List<Definition>(), at = 0, open_brackets = 0
+  var unquoted_start: Int? = none  // after the latest "hereinafter" in these brackets
+  var joint_name_end: Int? = none  // of the latest name that was given "jointly" or "separately"
   if unquoted_name_end(tokens) is some(end) {
     found.push(Definition { start: 0, end, form: :full })
     at = end
@@ -34,6 +40,16 @@ pub fn find(tokens: [Token]) -> List<Definition> {
   while at < tokens.size {
     (names, end) = read_names(tokens, at)
     if names.is_empty() {
+      if open_brackets > 0 {
+        unquoted_start = skip_hereinafter(tokens, at) else unquoted_start
+      }
+
+      if tokens[at].text == ")"
+          and unquoted_start.take() is some(start)
+          and is_term(tokens[start..at]) {
+        found.push(Definition { start, end: at, form: :full })
+      }
+
       if tokens[at].text == "(" { open_brackets += 1 }
       if tokens[at].text == ")" and open_brackets > 0 { open_brackets -= 1 }
       at += 1
@@ -41,7 +57,9 @@ pub fn find(tokens: [Token]) -> List<Definition> {
     }
 
     is_list_entry = at == 0 and continues_list_entry(tokens[end..])
-    naming: Form? = if is_being_named(tokens, at, open_brackets > 0) or is_list_entry {
+    is_joint = is_named_jointly(tokens, at, joint_name_end)
+    if is_joint { joint_name_end = end }
+    naming: Form? = if is_being_named(tokens, at, open_brackets > 0) or is_list_entry or is_joint {
       :full
     } else {
       none
@@ -61,6 +79,23 @@ pub fn find(tokens: [Token]) -> List<Definition> {
 fn unquoted_name_end(tokens: [Token]) -> Int? {
   end = try find_verb_means(tokens)
   if phrases.stems_of_term(tokens[..end]) is not none { end } else { none }
+}
+
+// Reads "hereinafter the" or "hereinafter referred to as the", and returns where a name would
+// start.
+fn skip_hereinafter(tokens: [Token], start: Int) -> Int? {
+  if not is_one_of(tokens, start, ["hereinafter"]) { return none }
+  if is_one_of(tokens, start - 1, ["as"]) { return none }  // "(AS HEREINAFTER DEFINED)"
+
+  var at = start + 1
+  if has_any_at(tokens, at, ["referred to as"]) { at += 3 }
+  if is_one_of(tokens, at, naming_marks) { at += 1 }
+  has_article = is_one_of(tokens, at, ["a", "an", "the"]) and tokens[at].text != "A"  // "A Shares"
+  if has_article { at + 1 } else { at }
+}
+
+fn is_term(tokens: [Token]) -> Bool {
+  phrases.stems_of_term(tokens) is not none and not has_citation(tokens)
 }
 
 // Finds a "means" in the first sentence, unless it's a noun, as in "by electronic means".
@@ -156,7 +191,8 @@ fn skip_auxiliary(tokens: [Token], at: Int) -> Int {
 
 fn read_verb(tokens: [Token], start: Int) -> Form? {
   at = skip_auxiliary(tokens, start)
-  if has_any_at(tokens, at, ["means", "mean", "refers to", "refer to", "is defined as"]) {
+  if has_any_at(tokens, at, ["means", "mean", "refers to", "refer to"])
+      or has_any_at(tokens, at, ["is defined as", "be defined as"]) {
     :full
   } else if has_any_at(tokens, at, has_meaning)
       or has_any_at(tokens, at, ["is defined in", "includes", "include"]) {
@@ -180,7 +216,7 @@ fn has_any_at(tokens: [Token], start: Int, wordings: [Str]) -> Bool {
 fn is_being_named(tokens: [Token], at: Int, is_in_brackets: Bool) -> Bool {
   has_article = is_one_of(tokens, at - 1, ["a", "an", "the"])
   var end = if has_article { at - 1 } else { at }
-  if is_one_of(tokens, end - 1, [",", ":", "-", "–", "—"])
+  if is_one_of(tokens, end - 1, naming_marks)
       and (is_in_brackets or is_one_of(tokens, end - 2, ["hereinafter", "as"])) {
     end -= 1
   }
@@ -198,4 +234,15 @@ fn is_being_named(tokens: [Token], at: Int, is_in_brackets: Bool) -> Bool {
       and is_one_of(tokens, at - 1, naming_words)
       and not is_one_of(tokens, end - 1, citing_words)
       and not has_any_at(tokens, end - 4, ["e . g ."])
+}
+
+// Recognizes either name in `hereinafter jointly the "Parties" or separately a "Party"`. For the
+// second, `previous_end` is where the first ends.
+fn is_named_jointly(tokens: [Token], at: Int, previous_end: Int?) -> Bool {
+  var end = if is_one_of(tokens, at - 1, ["a", "an", "the"]) { at - 1 } else { at }
+  if is_one_of(tokens, end - 1, naming_marks) { end -= 1 }
+  if not is_one_of(tokens, end - 1, ["jointly", "separately"]) { return false }
+  if is_one_of(tokens, end - 2, ["hereinafter"]) { return true }
+  is_one_of(tokens, end - 2, ["and", "or"])
+    and previous_end == end - if is_one_of(tokens, end - 3, [","]) { 3 } else { 2 }
 }

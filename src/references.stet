@@ -47,6 +47,14 @@ pub fn read(tokens: [Token], at: Size, position: Numbering) -> Citation? {
   if may_end_term(tokens, at) and is_period(tokens, at + 1) { none } else { citation }
 }
 
+pub fn has_citation(tokens: [Token]) -> Bool {
+  for at in 0..tokens.size {
+    if read(tokens, at, Numbering()) is not none { return true }
+  }
+
+  false
+}
+
 // Tells "Delivery Schedule" from "In Schedule" and "See Schedule".
 fn may_end_term(tokens: [Token], at: Int) -> Bool {
   if not is_capitalized(tokens, at) or not is_capitalized(tokens, at - 1) { return false }

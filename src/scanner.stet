@@ -7,7 +7,7 @@ import ./lists { Lists, Series, main_series }
 import ./numbering { Numbering }
 import ./phrases { Phrase }
 import ./pieces { Piece, Span, joined }
-import ./references { Reference }
+import ./references { Reference, has_citation }
 import ./tokens { Token, spell, tokenize }
 
 // Matching a phrase takes time in proportion to the square of this.
@@ -138,14 +138,6 @@ fn defined(text: Str, name: [Token], form: Form) -> Declaration {
 
   // The name is reported as it's written, with any "No." that its tokens leave out.
   :unusable(spell(tokenize(text[name[0].start..name[name.size - 1].end()])))
-}
-
-fn has_citation(tokens: [Token]) -> Bool {
-  for at in 0..tokens.size {
-    if references.read(tokens, at, Numbering()) is not none { return true }
-  }
-
-  false
 }
 
 // A paragraph whose first `done` tokens have been read.

@@ -336,3 +336,18 @@ test "ordinary wordings define their terms, some without quotation marks" {
     == "3. The [Main Buyer>1] pays the [Agent>1] for the [Goods>2], and each [Party>1] signs "
       + "(as hereinafter agreed with the [Bank!])."
 }
+
+test "a law is left alone with four digits, 'et seq.', a paragraph or a point" {
+  (_, closed) = stream([
+    "1. See §§ 115 and 1043 of the Law of Obligations Act, "
+      + "and sections 2 to 1067 of the Law of Obligations Act.",
+    "2. See section 5 et seq. of the Companies Act, and clause 1 et seq. of this Agreement.",
+    "3. “GDPR” means the data protection regulation. See Article 6, paragraph 1 of the GDPR, "
+      + "and Article 6(1), point (b) of the GDPR.",
+    "4. Despite clause 9, section 5 of the Companies Act applies.",
+  ])
+  expect closed.findings() == ["missing clause 9 in the body [4]"]
+  expect closed.shown()[1].contains("[clause 1>1]")
+  expect closed.links()
+    == ["2 to clause 1 in the body", "3 to term GDPR in the body", "3 to term GDPR in the body"]
+}

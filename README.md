@@ -90,6 +90,13 @@ Wording can't always tell a heading from a sentence that starts with a reference
 - `Despite Schedule 1, paragraph 2 applies` is taken for the schedule's paragraph. Add `of this Agreement`.
 - `Schedule 1, clause 3 gives the rates` and `as in Schedule 1, clause 3;` cite the nearest clause 3, without warning. Leave out the comma.
 
+**A citation of a law** is left alone even if a number has four digits, or if "et seq.", ", paragraph 1" or ", point (b)" stands before the law's name, as in `§§ 115 and 1043 of the Law of Obligations Act` and `Article 6(1), point (b), of the GDPR`. Here a law's name is GDPR, TFEU, CISG or VÕS, or has the word Act, Code, Convention, Decree, Directive, Law, Ordinance, Regulation(s), Statute or Treaty.
+
+- Before any other name, the first number is taken for the contract's clause, as in `§ 823 et seq. of the BGB` and `clause 9, paragraph 1 of the Lease`. So it is with other words in between, as in `Article 6 paragraph 1 of the GDPR` and `Article 6, first sentence, of the GDPR`.
+- `Despite clause 9, paragraph 1 of the Code of Conduct applies` is taken for one citation of a law, so clause 9 isn't checked.
+- In `GDPR Article 6, paragraph 1`, where the name comes first, the paragraph is taken for the contract's.
+- `clause 2 et seq. of Annex A` and `clause 2, paragraph 1 of Annex A` cite the nearest clause 2, which may not be the annex's.
+
 **"Shall be defined as", "hereinafter jointly" and "hereinafter separately"** define a name in quotation marks. One "hereinafter" may serve two, as in `hereinafter jointly the "Sellers" or separately a "Vendor"`.
 
 **After "hereinafter" or "hereinafter referred to as",** a term that runs to the closing bracket needs no quotation marks, as in `(hereinafter the Agent)`.

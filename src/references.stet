@@ -21,11 +21,15 @@ pub data Caption { start: Int, end: Int }
 
 const plural_clause_words: [Str] = ["clauses", "sections", "articles", "paragraphs"]
 const paragraph_words: [Str] = ["paragraph", "paragraphs"]
+const point_words: [Str] = ["point", "points"]
 const closing_marks: [Str] = [")", "]", "\"", "”", "“", "'", "’", "»"]
 const conjunctions: [Str] = ["and", "or"]
 const range_words: [Str] = ["to", "through", "-", "–"]
 const law_words: [Str] = ["Act", "Convention", "Directive", "Regulation", "Regulations"]
 const law_abbreviations: [Str] = ["GDPR", "TFEU", "CISG", "VÕS"]
+
+// These name laws too, but not after "to", as in "Annex 1 to the Source Code Agreement".
+const loose_law_words: [Str] = ["Code", "Decree", "Law", "Ordinance", "Statute", "Treaty"]
 
 // These keep a long paragraph from taking quadratic time.
 const max_parents = 6  // one more than there are styles of label
@@ -89,10 +93,14 @@ fn read_annexes(tokens: [Token], start: Size) -> Citation? {
     cited.push(Cited { start: at, end, reference: :annex(name) })
   }
 
+  if read_law(tokens, end, []) is some(law) { return law }
   Citation { cited: if is_other_documents_annex(tokens, end) { [] } else { cited }, end }
 }
 
 fn read_clauses(tokens: [Token], start: Size, position: Numbering) -> Citation? {
+  first = try read_law_list(tokens, start)
+  if read_law(tokens, first.end, first.captions) is some(law) { return law }
+
   (list, named_after) = try read_with_parents(tokens, start, position, max_parents)
   var within = named_after
   if within == :nearest { within = read_within_before(tokens, start, list.parents_end) }
@@ -106,6 +114,38 @@ fn read_clauses(tokens: [Token], start: Size, position: Numbering) -> Citation? 
   })
 
   Citation { cited, end: list.end, captions: list.captions }
+}
+
+// Reads on from a citation's first list, through "of section 1159" or ", paragraph 1, point (b)".
+// Returns the whole citation if that leads to a law's name.
+fn read_law(tokens: [Token], list_end: Int, take captions: List<Caption>) -> Citation? {
+  var end = list_end, is_subdivided = false
+  for _ in 0..max_parents {
+    is_subdivision = is_one_of(tokens, end, [","])
+      and (is_one_of(tokens, end + 1, paragraph_words) or is_one_of(tokens, end + 1, point_words))
+
+    // In "Despite clause 9, paragraph 1 of Article 6 GDPR applies", clause 9 isn't the law's.
+    is_parent = is_one_of(tokens, end, ["of"]) and not is_subdivided
+    if not is_subdivision and not is_parent { break }
+    list = read_law_list(tokens, end + 1) else break
+    captions.extend(list.captions)
+    end = list.end
+    is_subdivided = is_subdivision
+  }
+
+  // An aside may close with a comma too, as in "Article 6(1), point (b), of the GDPR".
+  is_aside = is_subdivided or is_one_of(tokens, end - 2, ["seq", "seqq"])
+  if is_aside and is_one_of(tokens, end, [","]) and is_one_of(tokens, end + 1, ["of"]) { end += 1 }
+
+  annex_end = headings.annex_at(tokens, end + 1)?.1
+  if is_subdivided and annex_end is not none or read_within(tokens, end) is not none { return none }
+  is_law = is_one_of(tokens, end, law_abbreviations)
+    or names_law(tokens, (annex_end else end) + 1, other_words: loose_law_words)
+  if is_law { Citation { cited: [], end, captions } } else { none }
+}
+
+fn read_law_list(tokens: [Token], start: Int) -> NumberList? {
+  read_list(tokens, start, Numbering(), :parent, is_of_law: true)
 }
 
 // "Paragraph (b)" is in the current clause, unless it goes on "of clause 4".
@@ -155,21 +195,31 @@ type NumberList {
 // it's "of", or the one before it in a list.
 type Origin = own_number | parent | previous
 
-fn read_list(tokens: [Token], start: Int, position: Numbering, origin: Origin) -> NumberList? {
-  (first_at, is_plural) = try read_keyword(tokens, start)
+// A law's list may also have points, numbers of four digits and "et seq.".
+fn read_list(
+  tokens: [Token],
+  start: Int,
+  position: Numbering,
+  origin: Origin,
+  is_of_law: Bool = false,
+) -> NumberList? {
+  point = if is_of_law { read_point_keyword(tokens, start) } else { none }
+  (first_at, is_plural) = try (point else read_keyword(tokens, start))
   var last = copy position
-  var end = try read_number(tokens, first_at, edit last, origin)
+  var end = try read_number(tokens, first_at, edit last, origin, is_of_law)
   var numbers: List<(Int, Int, Text)> = [(start, end, last.number())]
   var separators = Separators {}, captions = List<Caption>()
   loop {
+    if is_of_law { end = et_seq_end(tokens, end) else end }
     if read_caption(tokens, end) is some(caption) {
       captions.push(caption)
       end = caption.end + 1
     }
 
     at = separators.skip(tokens, end) else break
-    if not is_plural and not is_alike(tokens, at, last.number()) { break }
-    end = read_number(tokens, at, edit last, :previous) else break
+    has_et_seq = is_of_law and et_seq_end(tokens, at + 1) is not none
+    if not is_plural and not has_et_seq and not is_alike(tokens, at, last.number()) { break }
+    end = read_number(tokens, at, edit last, :previous, is_of_law) else break
     numbers.push((at, end, last.number()))
   }
 
@@ -192,11 +242,36 @@ fn read_keyword(tokens: [Token], start: Int) -> (Int, Bool)? {
   if is_plural or headings.clause_words.has(word) { (at + 1, is_plural) } else { none }
 }
 
+// The same for the "point" of "Article 6, point (b)".
+fn read_point_keyword(tokens: [Token], at: Int) -> (Int, Bool)? {
+  if not is_one_of(tokens, at - 1, [","]) or not is_one_of(tokens, at, point_words) { return none }
+  (at + 1, is_one_of(tokens, at, ["points"]))
+}
+
+fn et_seq_end(tokens: [Token], start: Int) -> Int? {
+  at = if is_one_of(tokens, start, [","]) { start + 1 } else { start }
+  if not is_one_of(tokens, at, ["et"]) or not is_one_of(tokens, at + 1, ["seq", "seqq"]) {
+    return none
+  }
+
+  if is_one_of(tokens, at + 2, ["."]) { at + 3 } else { at + 2 }
+}
+
+fn starts_with_four_digits(token: Token) -> Bool {
+  token.text.size >= 4 and token.text.bytes[..4].all(byte => byte.is_digit())
+}
+
 // Reads "4.2", "4.2(a)(i)" or "(b)", moves `number` there, and returns where it ends.
-fn read_number(tokens: [Token], start: Int, edit number: Numbering, origin: Origin) -> Int? {
+fn read_number(
+  tokens: [Token],
+  start: Int,
+  edit number: Numbering,
+  origin: Origin,
+  is_of_law: Bool,
+) -> Int? {
   first = try tokens.get(start)
   var end = start
-  if headings.is_clause_number(first) {
+  if headings.is_clause_number(first) or is_of_law and starts_with_four_digits(first) {
     number.start_clause(first.text)
     end += 1
   }
@@ -342,10 +417,11 @@ fn names_other_document(tokens: [Token], at: Int) -> Bool {
 }
 
 // Looks for a name such as "the 1980 Vienna Convention" or "the Law of Obligations Act".
-fn names_law(tokens: [Token], start: Int) -> Bool {
+fn names_law(tokens: [Token], start: Int, other_words: [Str] = []) -> Bool {
   first = if is_one_of(tokens, start, ["the"]) { start + 1 } else { start }
   for token in tokens[first..].first_items(max_law_words) {
     if law_words.has(token.text) or law_abbreviations.has(token.text) { return true }
+    if other_words.has(token.text) { return true }
     if not token.has_capital() and token.kind is not :number and token.text != "of" { return false }
   }
 

@@ -35,7 +35,7 @@ A connection carries one document, and each message is one line of JSON. The edi
 
 | The editor sends | |
 |-|-|
-| `{"type":"paragraph","text":"…"}` | The next paragraph. Add `"listing":true` to a line of a table of contents or a list of annexes, so that it doesn't start a clause or an annex. |
+| `{"type":"paragraph","text":"…"}` | The next paragraph. Add `"listing":true` to a line of a table of contents or a list of annexes, so that it doesn't start a clause or an annex. Add `"heading":true` to a heading, so that it does. |
 | `{"type":"close"}` | The end of the document. |
 
 | The server sends | |
@@ -64,7 +64,9 @@ Capitals prove nothing at the start of a sentence, in a title or in a passage in
 
 ## Headings and sentences
 
-Wording can't always tell a heading from a sentence that starts with a reference, so these rules decide.
+Wording can't always tell a heading from a sentence that starts with a reference, so the editor may flag one. With `"heading":true`, a paragraph that opens with an annex's name or a clause's number starts that annex or clause, whatever follows, and the rest is read as after any heading. The flag changes nothing if it's false, if the paragraph opens any other way, or if it's also a `listing`.
+
+Without the flag, these rules decide.
 
 **A name or a number and a dash or a colon** are a heading, unless they make a range with no spaces, as in `Clause 5-7 shall survive.` So `Annex 1 - 3 apply.` is taken for a heading. Write `Annexes`.
 

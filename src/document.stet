@@ -113,7 +113,7 @@ pub fn Document.add(edit self, draft: Draft) -> (Paragraph, List<Event>) {
       == (old @waitlist).owed(mark) + times_marked(result.0.pieces, mark)
   }
 
-  scanned = @scanner.scan(draft.text, draft.listing)
+  scanned = @scanner.scan(draft.text, draft.listing, draft.heading)
   annex = scanner.annex_started_by(scanned)
 
   // This has to come first, while the ending part's definitions still apply.

@@ -1,5 +1,5 @@
 import random
-import ./editor { stream }
+import ./editor { stream, stream_drafts }
 import ./model { Line }
 
 // Returns one paragraph as the editor has it just before the document closes, and then after.
@@ -85,7 +85,9 @@ fn jumble(choices: [u8]) -> Text {
 
 test "any jumble of a contract's fragments comes back exactly" (paragraphs: List<List<u8>>) {
   texts = paragraphs.map(choices => jumble(choices))
-  _ = stream(texts.map(text => text[..]))
+  for heading in [false, true] {
+    _ = stream_drafts(texts.map(text => Draft { text, heading }))
+  }
 }
 
 fn expect_same_reading_with_number_sign(before: Str, after: Str) {
@@ -108,8 +110,8 @@ test "'No.' in an annex's name ends no title or definition, and makes no caption
 }
 
 fn expect_what_the_model_gives(lines: [Line]) {
-  texts = lines.map(line => line.text())
-  (open, closed) = stream(texts.map(text => text[..]))
+  drafts = lines.map(line => Draft { text: line.text(), heading: line.is_flagged() })
+  (open, closed) = stream_drafts(drafts)
 
   // A mark is pending for just as long as its link could change.
   expect open.shown() == model.expected(lines, is_closed: false).shown
@@ -350,4 +352,24 @@ test "a law is left alone with four digits, 'et seq.', a paragraph or a point" {
   expect closed.shown()[1].contains("[clause 1>1]")
   expect closed.links()
     == ["2 to clause 1 in the body", "3 to term GDPR in the body", "3 to term GDPR in the body"]
+}
+
+test "a flagged heading starts its clause or annex, whatever follows" {
+  (_, closed) = stream_drafts([
+    Draft { text: "Section 1.1 The buyer pays the Fee under Section 1.2 and Annexes 1 and 2." },
+    Draft { text: "Section 1.2 Buyer shall pay.", heading: true },
+    Draft { text: "Annex 1 to the services agreement", heading: true },
+    Draft { text: "1. “Fee” means 100 euros." },
+    Draft { text: "Annex 2. 2027 Prices", heading: true },
+    Draft { text: "Other terms", heading: true },
+  ])
+  expect closed.shown()[0]
+    == "Section 1.1 The buyer pays the [Fee!] under [Section 1.2>2] and [Annexes 1>3] and [2>5]."
+  expect closed.pieces(5).all(piece => piece.note is none)
+  expect closed.findings() == ["missing term Fee in the body [1]", "unused term Fee in Annex 1 [4]"]
+}
+
+test "a sentence after a flagged heading is still checked" {
+  (_, closed) = stream_drafts([Draft { text: "Annex A sets out the Fee.", heading: true }])
+  expect closed.findings() == ["missing term Fee in Annex A [1]"]
 }

@@ -106,16 +106,18 @@ fn lines(list: Str, findings: [Finding]) -> List<Text> {
 fn text_of(pieces: [Piece<Note>]) -> Text { pieces.map(piece => piece.text).join("") }
 
 // Returns the editor while the document is still open, and after it has closed.
-pub fn stream(texts: [Str]) -> (Editor, Editor) {
+pub fn stream(texts: [Str]) -> (Editor, Editor) { stream_drafts(texts.map(text => Draft { text })) }
+
+pub fn stream_drafts(drafts: [Draft]) -> (Editor, Editor) {
   var contract = Document(), open = Editor {}
-  for text in texts {
-    (paragraph, settled) = contract.add(Draft { text })
+  for draft in drafts {
+    (paragraph, settled) = contract.add(draft)
     open.apply([:paragraph(paragraph)] + settled)
   }
 
   var closed = copy open
   closed.apply(contract.close())
-  expect closed.report?.paragraphs == texts.size
-  for at, text in texts { expect text_of(closed.pieces(at)) == text }
+  expect closed.report?.paragraphs == drafts.size
+  for at, draft in drafts { expect text_of(closed.pieces(at)) == draft.text }
   (open, closed)
 }

@@ -22,13 +22,16 @@ pub const clause_words: [Str] = ["clause", "section", "article", "paragraph", "�
 
 const title_separators: [Str] = ["-", "–", "—", ":"]
 
-pub fn read(tokens: [Token], position: Numbering) -> Heading {
+// `is_flagged` says that the editor calls the paragraph a heading, so its wording needn't show it.
+pub fn read(tokens: [Token], position: Numbering, is_flagged: Bool = false) -> Heading {
   if annex_at(tokens, 0) is some((annex, size))
-      and (is_title_at(tokens, size) or parent_title_size(tokens[size..]) is not none) {
+      and (is_flagged
+        or is_title_at(tokens, size)
+        or parent_title_size(tokens[size..]) is not none) {
     return Heading { annex, size }
   }
 
-  var heading = read_decimal(tokens, position) else Heading {}
+  var heading = read_decimal(tokens, position, is_flagged) else Heading {}
   while label_at(tokens, heading.size) is some((label, end)) {
     heading.labels.push(label)
     heading.size = end
@@ -122,11 +125,11 @@ fn label_at(tokens: [Token], at: Size) -> (Str, Size)? {
   }
 }
 
-fn read_decimal(tokens: [Token], position: Numbering) -> Heading? {
+fn read_decimal(tokens: [Token], position: Numbering, is_flagged: Bool) -> Heading? {
   if is_one_of(tokens, 0, clause_words) {
     number = try tokens.get(1)
-    is_heading =
-      is_clause_number(number) and (is_title_at(tokens, 2) or opens_sentence(tokens[2..]))
+    is_heading = is_clause_number(number)
+      and (is_flagged or is_title_at(tokens, 2) or opens_sentence(tokens[2..]))
     if not is_heading { return none }
     return Heading { decimal: number.text, size: 2 }
   }
@@ -136,7 +139,8 @@ fn read_decimal(tokens: [Token], position: Numbering) -> Heading? {
   if is_one_of(tokens, 1, ["."]) { return Heading { decimal, size: 2 } }
 
   // Without any dot it may be a quantity, as in "30 Business Days after …".
-  is_number = decimal.has('.')
+  is_number = is_flagged
+    or decimal.has('.')
     or position.is_next_main_clause(decimal)
       and (is_title_at(tokens, 1) or starts_with_subject(tokens[1..]))
   if is_number { Heading { decimal, size: 1 } } else { none }

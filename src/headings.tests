@@ -1,10 +1,10 @@
 import ./tokens { tokenize }
 
 // Reads a paragraph that follows clause 4.1.
-fn heading_of(text: Str) -> Heading {
+fn heading_of(text: Str, is_flagged: Bool = false) -> Heading {
   var position = Numbering()
   position.start_clause("4.1")
-  read(tokenize(text), position)
+  read(tokenize(text), position, is_flagged)
 }
 
 expect heading_of(each("Annex A", "ANNEX A – PRICES", "Annex A Prices", "Annex A (Prices)")).annex
@@ -91,4 +91,30 @@ test "a title after a dash makes a heading, however it's spaced" {
     each("-Prices", "–Prices", " - Prices", " – 24 Hour Support", "-A Short List", "—3D Plans")
   expect heading_of("Annex 5{title}").annex is not none
   expect heading_of("Clause 5{title}").decimal == "5"
+}
+
+test "a flag makes a heading of any paragraph that opens with a name or a number" {
+  rest =
+    each("", " sets it out.", " Buyer shall pay.", " (Prices).", "(a)", "-9 apply.", " to Annex A")
+  expect heading_of("Schedule 7{rest}", is_flagged: true)
+    == Heading { annex: "Schedule 7", size: 2 }
+  for keyword in ["", "Section ", "§"] {
+    expect heading_of("{keyword}7{rest}", is_flagged: true).decimal == "7"
+  }
+}
+
+expect heading_of("Section 1.3 (a) The buyer pays.", is_flagged: true).labels == ["a"]
+
+test "a flag changes nothing in a paragraph that opens any other way" {
+  text = each(
+    "",
+    "Other terms",
+    "The Annex 1",
+    "Annexes 1 and 2",
+    "Section one",
+    "2027 Prices",
+    "I agree",
+    "(b) pay",
+  )
+  expect heading_of(text, is_flagged: true) == heading_of(text)
 }

@@ -4,7 +4,7 @@ import tasks
 import server/scenarios { checkpoint, close, send_sigterm, wait, write_bytes }
 import ./editor { Editor }
 import ./model { Line }
-import ./protocol { Event }
+import ./protocol { Draft, Event, Request }
 
 fn with_server(scenario: fn()) {
   scenarios.run(main, settings: ["--listen", "127.0.0.1:8090"], scenario)
@@ -16,6 +16,10 @@ fn send(connection: Str, text: Str) -> List<Text> {
 }
 
 fn paragraph(text: Str) -> Text { `{"type":"paragraph","text":` + json.quote(text) + "}\n" }
+
+fn request_for(line: Line) -> Text {
+  json.encode(Request.paragraph(Draft { text: line.text(), heading: line.is_flagged() })) + "\n"
+}
 
 const close_request = "\{\"type\":\"close\"}\n"
 
@@ -72,6 +76,21 @@ test "a listing starts no annex, so the body's terms go on after it" with scenar
     requests = listing + paragraph("“Fee” means 5") + paragraph("Annex A") + paragraph("the Fee")
     expect editor_after(send("a", requests + close_request)).shown()
       == ["[Annex A>3] – Prices", "“Fee” means 5", "Annex A", "the [Fee>2]"]
+  })
+}
+
+test "a heading's flag changes nothing in a listing, or if it's false" with scenarios {
+  requests = [
+    `{"type":"paragraph","text":"Annex B","heading":true,"listing":true}`,
+    `{"type":"paragraph","text":"Annex A","heading":false}`,
+    `{"type":"paragraph","text":"Annex C to the services agreement","heading":false}`,
+    close_request,
+  ]
+  with_server(() => {
+    closed = editor_after(send("a", requests.join("\n")))
+    expect closed.shown() == ["[Annex B!]", "Annex A", "[Annex C!] to the services agreement"]
+    expect closed.findings()
+      == ["missing annex Annex B in the body [1]", "missing annex Annex C in Annex A [3]"]
   })
 }
 
@@ -154,7 +173,7 @@ test "editors that work at once each get what the model gives for their own cont
 ) with scenarios {
   with_server(() => {
     editors = tasks.map_index(3, i => {
-      replies = contracts[i].flat_map(line => send("editor-{i}", paragraph(line.text())))
+      replies = contracts[i].flat_map(line => send("editor-{i}", request_for(line)))
       editor_after(replies + send("editor-{i}", close_request))
     })
 

@@ -57,6 +57,7 @@ pub table Caption | text: Str {
   nested          | " (Service Levels (SLA))"
   quoted          | " “Price list”"
   estonian        | " „Price List“"
+  flagged         | " sets out the prices"
 }
 
 // What may follow "to the Agreement".
@@ -73,7 +74,8 @@ pub table TitleWords | text: Str {
 }
 
 // How a clause's paragraph is worded: "1. pay", "Section 1 Payment" or "Section 1 The buyer pays:".
-pub type Wording = bare | titled(Keyword) | sentence(Keyword, Opening)
+// "Section 1 Buyer shall pay." needs the editor's flag.
+pub type Wording = bare | titled(Keyword) | sentence(Keyword, Opening) | flagged(Keyword)
 
 pub table Keyword | text: Str {
   clause          | "Clause"
@@ -143,7 +145,7 @@ fn Number.under(self, labels: [Label]) -> Text { @text + labels.map(label => lab
 
 fn Title.text(self) -> Text {
   var text = "{@caption.text}"
-  if @parent is some(words) and @caption is not :dashed {
+  if @parent is some(words) and @caption is not :dashed | :flagged {
     text += " to the Agreement" + words.map(each => " {each.text}").join("")
   }
 
@@ -165,6 +167,7 @@ pub fn Line.text(self) -> Text {
     :clause(number, :bare) => "{number.text}. pay"
     :clause(number, :titled(keyword)) => "{keyword.before(number)} Late Payment"
     :clause(number, :sentence(keyword, opening)) => "{keyword.before(number)} {opening.text}"
+    :clause(number, :flagged(keyword)) => "{keyword.before(number)} Buyer shall pay."
     :apply(number, keyword) => "{keyword.before(number)} applies."
     :item(label) => "{label.text} pay;"
     :see(number, labels, :unsaid) => "see clause {number.under(labels)}"
@@ -175,6 +178,11 @@ pub fn Line.text(self) -> Text {
     :annex(name, title) => name.text() + title.text()
     :describe(name) => name.text() + description
   }
+}
+
+// Whether the editor has to say that the line is a heading.
+pub fn Line.is_flagged(self) -> Bool {
+  self is :clause(_, :flagged(_)) | :annex(_, Title { caption: :flagged, .. })
 }
 
 // An item, and the line at which its list started again, if it did.

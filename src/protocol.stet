@@ -6,8 +6,9 @@ import ./targets { Kind, Note }
 pub type Request = paragraph(Draft) | close
 pub Request is Json { tag = :member("type") }
 
-// A paragraph as the editor sends it. A listing is a line in a table of contents or the like.
-pub data Draft { text: Text, listing: Bool = false }
+// A paragraph as the editor sends it. A listing is a line in a table of contents or the like. A
+// heading starts the annex or the clause that it opens with, unless it's also a listing.
+pub data Draft { text: Text, listing: Bool = false, heading: Bool = false }
 
 pub type Event =
   | paragraph(Paragraph)

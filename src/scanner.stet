@@ -48,10 +48,15 @@ pub type Scanner {
 pub fn Scanner.new() -> Scanner { Scanner {} }
 
 // A listing, such as a line in a table of contents, starts no clause or annex.
-pub fn Scanner.scan(edit self, text: Str, is_listing: Bool) -> List<Piece<Found>> {
+pub fn Scanner.scan(
+  edit self,
+  text: Str,
+  is_listing: Bool,
+  is_heading: Bool = false,
+) -> List<Piece<Found>> {
   claim joined(result) == text.bytes
 
-  pieces.cut(text, @find_spans(text, is_listing))
+  pieces.cut(text, @find_spans(text, is_listing, is_heading))
 }
 
 // Returns the annex whose heading a scanned paragraph is.
@@ -63,10 +68,15 @@ pub fn annex_started_by(scanned: [Piece<Found>]) -> Text? {
   none
 }
 
-fn Scanner.find_spans(edit self, text: Str, is_listing: Bool) -> List<Span<Found>> {
+fn Scanner.find_spans(
+  edit self,
+  text: Str,
+  is_listing: Bool,
+  is_heading: Bool,
+) -> List<Span<Found>> {
   tokens = headings.without_number_signs(tokenize(text))
   last = tokens.last() else return []
-  heading = if is_listing { Heading {} } else { headings.read(tokens, @position) }
+  heading = if is_listing { Heading {} } else { headings.read(tokens, @position, is_heading) }
   var reading = Reading { text, tokens, explained: capitals.explained(tokens, heading) }
   if @follow(heading) is some(started) { reading.add(0, heading.size, :declaration(started)) }
   @follows_colon = last.text == ":"

@@ -1,14 +1,18 @@
 // Finds the quoted names that a paragraph defines, as in `"Fee" means …` and
 // `Kask OÜ (the "Supplier")`.
+import ./numbering { Numbering }
 import ./phrases
-import ./references { has_citation }
+import ./references { Reference, has_citation }
 import ./tokens { Token, is_one_of }
 
 // The name is the tokens from `start` up to `end`, without its quotation marks.
-pub data Definition { start: Int, end: Int, form: Form }
+pub data Definition { start: Int, end: Int, form: Form, source: Source = :own }
 
 // A `supporting` definition points to another or adds to it, so the two aren't repeats.
 pub type Form = full | supporting
+
+// Where a definition's meaning comes from. One that "includes" something is an `addition`.
+pub type Source = own | addition | pointer(Reference)
 
 // What may come just before a name that's defined in brackets.
 const naming_words: [Str] = [
@@ -27,8 +31,13 @@ const other_verbs: [Str] = ["are", "can", "include", "is", "may", "must", "shall
 // One of these may stand between "hereinafter" and its name.
 const naming_marks: [Str] = [",", ":", "-", "–", "—"]
 
-// `tokens` are the paragraph's, after its number.
-pub fn find(tokens: [Token]) -> List<Definition> {
+// After "has the meaning", one of these starts another thought, so a later "in" isn't a pointer's.
+const turning_words: [Str] = [
+  ";", "and", "but", "except", "meaning", "meanings", "save", "than", "unless", "used",
+]
+
+// `tokens` are the paragraph's, after its number, which is `position`.
+pub fn find(tokens: [Token], position: Numbering) -> List<Definition> {
   var found = List<Definition>(), at = 0, open_brackets = 0
   var unquoted_start: Int? = none  // after the latest "hereinafter" in these brackets
   var joint_name_end: Int? = none  // of the latest name that was given "jointly" or "separately"
@@ -66,7 +75,10 @@ pub fn find(tokens: [Token]) -> List<Definition> {
     }
 
     if (read_verb(tokens, end) else naming) is some(form) {
-      for (from, to) in names { found.push(Definition { start: from, end: to, form }) }
+      source = read_source(tokens, end, position)
+      for (from, to) in names {
+        found.push(Definition { start: from, end: to, form, source })
+      }
     }
 
     at = end
@@ -200,6 +212,42 @@ fn read_verb(tokens: [Token], start: Int) -> Form? {
   } else {
     none
   }
+}
+
+// `start` is where the names end. A list of definitions may have a colon or a dash there.
+fn read_source(tokens: [Token], start: Int, position: Numbering) -> Source {
+  at = skip_auxiliary(
+    tokens,
+    if is_one_of(tokens, start, naming_marks) { start + 1 } else { start },
+  )
+  if is_one_of(tokens, at, ["includes", "include"]) { return :addition }
+  end = pointing_words_end(tokens, at) else return :own
+  :pointer(references.read_single(tokens, end, position) else return :own)
+}
+
+// Reads "is defined in", or "has the meaning" and on to its "in", past asides such as ", if any,".
+fn pointing_words_end(tokens: [Token], start: Int) -> Int? {
+  if has_any_at(tokens, start, ["is defined in"]) { return start + 3 }
+  wording = try has_meaning.first_where(each => has_any_at(tokens, start, [each]))
+  var is_in_commas = false, open_brackets = 0, quotation_end = 0
+  for at in start + wording.words().count()..tokens.size {
+    if at <= quotation_end { continue }
+    quotation_end = closing_quote(tokens, at) else quotation_end
+    if tokens[at].text == "(" { open_brackets += 1 }
+    if tokens[at].text == ")" { open_brackets -= 1 }
+    if open_brackets < 0 or tokens[at].ends_sentence() or is_one_of(tokens, at, turning_words) {
+      return none
+    }
+
+    if open_brackets > 0 { continue }
+    if tokens[at].text == "," { is_in_commas = not is_in_commas }
+
+    // This isn't the first "in" of "the same meaning in this Annex as in clause 2".
+    is_compared = has_any_at(tokens, at - 2, ["same meaning"]) and is_one_of(tokens, at + 3, ["as"])
+    if is_one_of(tokens, at, ["in"]) and not is_in_commas and not is_compared { return at + 1 }
+  }
+
+  none
 }
 
 fn has_any_at(tokens: [Token], start: Int, wordings: [Str]) -> Bool {

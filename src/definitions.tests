@@ -2,7 +2,9 @@ import ./tokens { spell, tokenize }
 
 fn defined_in(text: Str) -> Text {
   found = tokenize(text)
-  find(found).map(definition => spell(found[definition.start..definition.end])).join("|")
+  find(found, Numbering())
+    .map(definition => spell(found[definition.start..definition.end]))
+    .join("|")
 }
 
 expect defined_in(
@@ -22,7 +24,7 @@ expect defined_in(`"Affiliate", in relation to a Party, means its owner`) == "Af
 expect defined_in("Net Charges means the price") == "Net Charges"
 expect defined_in(each("This means war", "By means of it", "Electronic means may be used")) == ""
 expect defined_in(`a 5" disk (the "Disk")`) == "Disk"
-expect find(tokenize(`"Fee" has the meaning given below`))[0].form == :supporting
+expect find(tokenize(`"Fee" has the meaning given below`), Numbering())[0].form == :supporting
 
 test "any wording defines just its name, in any quotation marks" {
   name = each("Fee", "Services", "Buyer’s Site", "Sellers’ Agents", "Sellers' Agents' Net Fee")
@@ -118,3 +120,89 @@ test "nothing else after 'hereinafter' is defined without quotation marks" {
 }
 
 expect defined_in(each("(as hereinafter agreed with the Bank)", "(AS HEREINAFTER DEFINED)")) == ""
+
+fn source_in(text: Str) -> Source { find(tokenize(text), Numbering())[0].source }
+
+expect source_in("“Fee”" + each(" includes", " shall include", ": includes") + " tax") == :addition
+
+fn each_pointing() -> Str {
+  each(
+    "“Fee” is defined in",
+    "“Fee” has the meaning in",
+    "“Fee” has the meaning given in",
+    "“Fee” shall have the meaning ascribed to such term in",
+    "“Fee in Kind” has the meaning given to the term “Fee in Kind” in",
+    "“Fee” has the meaning, if any, set forth in",
+    "“Fee” has the meaning (in each case) set out in",
+    "“Fee” has the same meaning as in",
+    "“Fee” has the same meaning in Annex C as in",
+    "“Fee” and “Rate” have the meanings given to them in",
+    "“Fee”: has the meaning given in",
+    "“FEE” HAS THE MEANING GIVEN IN",
+  )
+}
+
+test "any pointing words before a single clause or annex are a pointer" {
+  pointing = each_pointing()
+  places: List<(Str, Reference)> = [
+    ("clause 2", :clause("2", :nearest)),
+    ("this Section 2.1(a)", :clause("2.1(a)", :nearest)),
+    ("clause 2 (Prices) above", :clause("2", :nearest)),
+    ("paragraph (b) of clause 2", :clause("2(b)", :nearest)),
+    ("clause 2 of this Agreement", :clause("2", :body)),
+    ("clause 2 of this Annex", :clause("2", :this_part)),
+    ("clause 2 of Annex A", :clause("2", :annex("Annex A"))),
+    ("Annex A clause 2", :clause("2", :annex("Annex A"))),
+    ("Annex A, paragraph 2", :clause("2", :annex("Annex A"))),
+    ("Annex A", :annex("Annex A")),
+    ("Annex A – Prices", :annex("Annex A")),
+    ("the Annex A to this Agreement", :annex("Annex A")),
+  ]
+  for (place, reference) in places {
+    for ending in ["", ".", "; and", " and is net.", ", and clause 3 applies.", ". Clause 3 too."] {
+      expect source_in("{pointing} {place}{ending}") == :pointer(reference)
+    }
+  }
+}
+
+test "they aren't before several, or before anything but this contract's" {
+  pointing = each_pointing()
+  for place in [
+    "",
+    "this Annex",
+    "the Agreement",
+    "the order described in clause 2",
+    "clauses 2 and 3",
+    "clause 2 or 3 as needed",
+    "clause 2-4",
+    "clause 2 et seq",
+    "clause 2 or in clause 3",
+    "clause 2, clause 3, and clause 4",
+    "clause 2 of this Annex and Annex A",
+    "Annexes A and B",
+    "Annex A or B",
+    "Annex A (Prices) and/or Annex B",
+    "Annex A, paragraphs 2 and 3",
+    "paragraph 2 of clause 5",
+    "section 2 of the Companies Act",
+    "Article 4, point 7 GDPR",
+    "Annex I to Regulation 5",
+  ] {
+    expect source_in("{pointing} {place}.") == :own
+  }
+}
+
+test "a reference further on in a definition makes no pointer" {
+  words = each(
+    "means the sum in",
+    "has the meaning given by",
+    "has the meaning given below. It is in",
+    "has the meaning given below; it is in",
+    "has the meaning given below, as stated in",
+    "has the meaning given below (as stated in",
+    "has the meaning given below except in",
+    "has the meaning given below when used in",
+    "has the meaning given by law and is due as in",
+  )
+  expect source_in("“Fee” {words} clause 2") == :own
+}

@@ -228,7 +228,7 @@ fn Document.declare(edit self, declaration: Declaration, edit ready: List<Int>) 
       @findings.add_unusable(name, @resolver.glossary.annex, @paragraphs)
       none
     }
-    :definition(name, stems, form) => :defines(@define_term(name, stems, form, edit ready))
+    :definition(name, stems, form, _) => :defines(@define_term(name, stems, form, edit ready))
     :clauses(clauses) => :defines(@start_clauses(clauses, edit ready))
     :annex(name) => :defines(@add_annex(name, edit ready))
   }

@@ -97,7 +97,7 @@ pub fn annex_name(kind: AnnexKind, tokens: [Token], at: Int) -> (Text, Int)? {
   ("{kind.singular} {id.text}", at + 1)
 }
 
-fn is_annex_id(id: Token) -> Bool {
+pub fn is_annex_id(id: Token) -> Bool {
   is_lettered =
     id.text[0] is 'A'..='Z' and (id.text.size == 1 or numbering.is_decimal(id.text[1..]))
   id.gap is not :line_break and (is_lettered or is_clause_number(id))

@@ -125,7 +125,8 @@ spec fn is_target_of(declaration: Declaration, target: Target, resolver: Resolve
     :clauses(clauses) => target.kind is :clause
       and clauses.last() is some(clause)
       and resolver.outline.find_certain(:clause(clause.number, :this_part)) == target
-    :definition(_, stems, _) => target.kind is :term and resolver.glossary.own.get(stems) == target
+    :definition(_, stems, _, _) =>
+      target.kind is :term and resolver.glossary.own.get(stems) == target
     :unusable(_) => false
   }
 }

@@ -23,6 +23,12 @@ const plural_clause_words: [Str] = ["clauses", "sections", "articles", "paragrap
 const paragraph_words: [Str] = ["paragraph", "paragraphs"]
 const point_words: [Str] = ["point", "points"]
 const closing_marks: [Str] = [")", "]", "\"", "”", "“", "'", "’", "»"]
+
+const place_words: [Str] = [
+  ",", "above", "agreement", "below", "body", "contract", "hereof", "hereto", "in", "main", "of",
+  "the", "this",
+]
+
 const conjunctions: [Str] = ["and", "or"]
 const range_words: [Str] = ["to", "through", "-", "–"]
 const law_words: [Str] = ["Act", "Convention", "Directive", "Regulation", "Regulations"]
@@ -49,6 +55,57 @@ pub fn read(tokens: [Token], at: Size, position: Numbering) -> Citation? {
 
   // There's no Schedule 10 in "the Delivery Schedule 10 days before".
   if may_end_term(tokens, at) and is_period(tokens, at + 1) { none } else { citation }
+}
+
+// Returns the clause or the annex of this contract that's cited at `start`, unless it's one of
+// several.
+pub fn read_single(tokens: [Token], start: Int, position: Numbering) -> Reference? {
+  at = if is_one_of(tokens, start, ["the", "this"]) { start + 1 } else { start }
+  var citation = try read(tokens, at, position)
+
+  // "Schedule 1, paragraph 3" is just that paragraph.
+  inner_at = citation.end + if is_one_of(tokens, citation.end, [","]) { 1 } else { 0 }
+  if citation.cited.first()?.reference is some(:annex(name))
+      and read_clauses(tokens, inner_at, position) is some(inner)
+      and inner.cited.all(cited => cited.reference is :clause(_, :annex(other)) and other == name) {
+    citation = inner
+  }
+
+  [only] = citation.cited else return none
+  if is_joined_to_another(tokens, citation.end) { none } else { only.reference }
+}
+
+// Looks past words such as "of Annex A (Prices)" for "or clause 3", "and B" or "et seq.".
+fn is_joined_to_another(tokens: [Token], citation_end: Int) -> Bool {
+  var at = citation_end, has_list_comma = false
+  loop {
+    if read(tokens, at, Numbering()) is some(citation) {
+      if tokens[at - 1].text == "," { has_list_comma = true }
+      at = citation.end
+    } else if read_caption(tokens, at) is some(caption) {
+      at = caption.end + 1
+    } else if is_one_of(tokens, at, place_words) or headings.annex_kind_at(tokens, at) is not none {
+      at += 1
+    } else {
+      break
+    }
+  }
+
+  if et_seq_end(tokens, at) is not none { return true }
+
+  // A list of two has no comma, so "clause 2, and clause 3 applies" isn't one.
+  if tokens[at - 1].text == "," and is_one_of(tokens, at, ["and"]) and not has_list_comma {
+    return false
+  }
+
+  var separators = Separators {}
+  var next = separators.skip(tokens, at) else return false
+  if tokens.get(next) is some(id) and headings.is_annex_id(id) {
+    return not is_period(tokens, next)
+  }
+
+  if is_one_of(tokens, next, ["in"]) { next += 1 }
+  read(tokens, next, Numbering()) is not none
 }
 
 pub fn has_citation(tokens: [Token]) -> Bool {

@@ -1,7 +1,7 @@
 // Cuts each paragraph into numbers, definitions, mentions and plain text. It doesn't know what's
 // defined, so what it finds doesn't depend on where the definitions are.
 import ./capitals
-import ./definitions { Form }
+import ./definitions { Definition, Form, Source }
 import ./headings { Heading }
 import ./lists { Lists, Series, main_series }
 import ./numbering { Numbering }
@@ -18,7 +18,7 @@ pub type Found = declaration(Declaration) | mention(Mention)
 pub type Declaration =
   | annex(name: Text)
   | clauses(List<Clause>)  // "4.2 (a)" starts both 4.2 and 4.2(a)
-  | definition(name: Text, stems: List<Text>, form: Form)
+  | definition(name: Text, stems: List<Text>, form: Form, source: Source)
   | unusable(name: Text)  // a definition whose uses couldn't be recognized
 
 pub data Clause { number: Text, series: Series }
@@ -81,10 +81,10 @@ fn Scanner.find_spans(
   if @follow(heading) is some(started) { reading.add(0, heading.size, :declaration(started)) }
   @follows_colon = last.text == ":"
 
-  for definition in definitions.find(tokens[heading.size..]) {
+  for definition in definitions.find(tokens[heading.size..], @position) {
     (start, end) = (heading.size + definition.start, heading.size + definition.end)
     reading.add_mentions_before(start, @position)
-    reading.add(start, end, :declaration(defined(text, tokens[start..end], definition.form)))
+    reading.add(start, end, :declaration(defined(text, tokens[start..end], definition)))
   }
 
   reading.add_mentions_before(tokens.size, @position)
@@ -139,11 +139,11 @@ fn Scanner.start_clauses(edit self, heading: Heading) -> List<Clause> {
 
 fn is_within(inner: Str, outer: Str) -> Bool { inner == outer or inner.starts_with("{outer}(") }
 
-fn defined(text: Str, name: [Token], form: Form) -> Declaration {
+fn defined(text: Str, name: [Token], definition: Definition) -> Declaration {
   if phrases.stems_of_term(name) is some(stems)
       and stems.size <= max_term_words
       and not has_citation(name) {
-    return :definition(spell(name), stems, form)
+    return :definition(spell(name), stems, definition.form, definition.source)
   }
 
   // The name is reported as it's written, with any "No." that its tokens leave out.

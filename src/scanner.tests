@@ -9,7 +9,7 @@ fn show(piece: Piece<Found>) -> Text {
   match piece.note else return piece.text {
     :declaration(:annex(name)) => "[start {name}]"
     :declaration(:clauses(clauses)) => "[start {clauses.map(show_clause).join(" ")}]"
-    :declaration(:definition(name, _, _)) => "[define {name}]"
+    :declaration(:definition(name, _, _, _)) => "[define {name}]"
     :declaration(:unusable(name)) => "[unusable {name}]"
     :mention(:phrase(_)) => "[{piece.text}]"
     :mention(:reference(reference)) => "[see {reference.name()}]"

@@ -48,7 +48,7 @@ A connection carries one document, and each message is one line of JSON. The edi
 
 A piece may have a `note`, which is a `link` to a target, a `pending` mark's number, a `fault`, or the target that it `defines`. A target has a `kind` (`term`, `clause` or `annex`), a `name`, a `paragraph` and, if it's inside one, an `annex`.
 
-A request may have 256 KiB, and a document's requests 4 MiB in all. A document is also full once it holds 250,000 targets, unusable definitions and words that had to wait. It's closed after a minute of silence. An editor that leaves the server unable to write for a minute is disconnected with no report, which can happen if it sends over 8 MiB before it reads.
+A request may have 256 KiB, and a document's requests 4 MiB in all. A document is also full once it holds 250,000 targets, pointers, unusable definitions and words that had to wait. It's closed after a minute of silence. An editor that leaves the server unable to write for a minute is disconnected with no report, which can happen if it sends over 8 MiB before it reads.
 
 ## What it recognizes
 
@@ -105,6 +105,14 @@ Without the flag, these rules decide.
 
 - It still needs them outside brackets, before anything else in them, and after any other wording. So `(hereinafter the Agent, code 1)` and `(hereinafter jointly the Parties)` define nothing, and nor does a name in lower case or one that cites a clause or an annex.
 - Any capitalized words there are taken for one term, even `(hereinafter Buyer and Seller)`.
+
+## Pointers
+
+A pointer is any wording of "has the meaning … in" or "is defined in" with a single clause or annex of this contract straight after it, as in `"Fee" has the meaning given in clause 2`. The report lists the term as `unusable`, with the pointer's paragraph, unless the clause or annex that it links to holds a definition of that term that isn't itself a pointer. A clause holds its own paragraph, its sub-clauses and items, and the unnumbered paragraphs that follow any of them. Uses link to their part's first definition, even if that's a pointer.
+
+- Other wordings aren't checked, such as `given by clause 2`, `given in clauses 2 and 3`, `given in this Annex` and `given below, except in Annex A`.
+- A pointer is listed if its clause defines the term in words that aren't recognized, or under another name, as with `"Fee" has the same meaning as "Price" in clause 2`.
+- Numbers say what a sub-clause is, so `Article II` holds `Section 2.1`, but not a clause `3.` that stands under it.
 
 ## Repeated items
 

@@ -1,5 +1,5 @@
 // One contract, as far as it has arrived. This decides when each mention is settled.
-import ./definitions { Form }
+import ./definitions { Form, Source }
 import ./findings { Findings, is_report_of, recorded }
 import ./lists { Series, main_series }
 import ./outline
@@ -13,6 +13,7 @@ import ./protocol {
 }
 import ./resolver { Resolver, only_links_to }
 import ./scanner { Clause, Declaration, Found, Mention, Scanner }
+import ./sources { Sources }
 import ./targets { Note, Part, Target, body, is_in_scope }
 import ./waitlist { Entry, Waitlist }
 
@@ -26,6 +27,7 @@ pub unique type Document {
   resolver: Resolver = Resolver {},
   waitlist: Waitlist = Waitlist(),
   findings: Findings = Findings(),
+  sources: Sources = Sources(),
 
   // The part that each paragraph is in. Paragraphs count from 1, so the first item is a filler.
   parts: ProofOnly<List<Part>> = proof_only([body]),
@@ -54,7 +56,9 @@ pub fn Document.new() -> Document {
   Document {}
 }
 
-pub fn Document.is_full(self) -> Bool { @items + @findings.item_count() >= max_items }
+pub fn Document.is_full(self) -> Bool {
+  @items + @findings.item_count() + @sources.pointer_count() >= max_items
+}
 
 // Returns the annotated paragraph, and whatever it settles.
 pub fn Document.add(edit self, draft: Draft) -> (Paragraph, List<Event>) {
@@ -142,7 +146,8 @@ pub fn Document.close(take self) -> List<Event> {
     and is_report_of(report, old @findings.notes + notes_in_events(result))
 
   var events = @settle_each(List.filled_by(@waitlist.entries.size, mark => Int(mark)))
-  events.push(:report(@findings.report(@paragraphs)))
+  broken = @sources.broken_pointers(@resolver.outline)
+  events.push(:report(@findings.report(@paragraphs, broken)))
   events
 }
 
@@ -158,6 +163,7 @@ fn Document.start_paragraph(edit self, annex: Text?) {
   )
   name = annex else return
   @waitlist.start_part()
+  @sources.end_part(@resolver.outline)
   @resolver.glossary.start_annex(name)
   @resolver.outline.start_annex(name)
 }
@@ -228,7 +234,8 @@ fn Document.declare(edit self, declaration: Declaration, edit ready: List<Int>) 
       @findings.add_unusable(name, @resolver.glossary.annex, @paragraphs)
       none
     }
-    :definition(name, stems, form, _) => :defines(@define_term(name, stems, form, edit ready))
+    :definition(name, stems, form, source) =>
+      :defines(@define_term(name, stems, form, source, edit ready))
     :clauses(clauses) => :defines(@start_clauses(clauses, edit ready))
     :annex(name) => :defines(@add_annex(name, edit ready))
   }
@@ -256,10 +263,16 @@ fn Document.define_term(
   name: Str,
   stems: [Text],
   form: Form,
+  source: Source,
   edit ready: List<Int>,
 ) -> Target {
   target = @resolver.glossary.define(stems, name, @paragraphs)
   @findings.add_declaration(target, name, form, @paragraphs)
+  @sources.add(target, stems, source, @paragraphs, () => {
+    // References lead to the first clause or annex of a name, which doesn't hold a second's text.
+    @resolver.outline.around(@scanner.position).filter(place => not @findings.is_given_again(place))
+  })
+
   ready.append(@waitlist.take_awaiting(:term(stems)))
   target
 }

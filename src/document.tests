@@ -1,6 +1,6 @@
 import random
 import ./editor { stream, stream_drafts }
-import ./model { Line }
+import ./model { Definition, Destination, Line, Name, Number, Title, Verb }
 
 // Returns one paragraph as the editor has it just before the document closes, and then after.
 fn before_and_after(texts: [Str], paragraph: Int) -> (Text, Text) {
@@ -137,6 +137,35 @@ test "so does a contract that uses the same lines again and again" (
   var rng = random.new(seed), lines = List<Line>()
   for _ in 0..30 { lines.push(rng.choice(pool) else break) }
   expect_what_the_model_gives(lines)
+}
+
+// With one term and few places, a pointer often leads to a definition, or just misses one.
+fn lines_about_one_term() -> List<Line> {
+  var lines: List<Line> = [:use([:fee], none, false), :item(:a), :item(:i)]
+  var destinations: List<Destination> = [:clause(:one, [:a], :unsaid), :clause(:one, [], :body)]
+  for verb in Verb.all {
+    lines.push(:define([:fee], [Definition { verb, is_plural: true }], none))
+  }
+
+  for number in [Number.one, :one_one, :two] {
+    lines.push(:clause(number, :bare))
+    destinations.push(:clause(number, [], :unsaid))
+  }
+
+  for name in [Name { annex: :lettered }, Name { annex: :numbered }] {
+    lines.push(:annex(name, Title { caption: :nothing, parent: none, has_second_line: false }))
+    destinations.extend([:annex(name), :clause(:one, [], :annex(name))])
+  }
+
+  lines + destinations.map(destination => Line.point([:fee], destination))
+}
+
+test "so does a contract that's full of pointers" (seed: u64) {
+  pool = lines_about_one_term()
+  var rng = random.new(seed)
+  for size in [10, 20, 30] {
+    expect_what_the_model_gives(List.filled_by(size, _ => pool[rng.below(pool.size)]))
+  }
 }
 
 test "an annex's heading may say what it's an annex to" {

@@ -83,6 +83,11 @@ fn Declarations.ends_with(self, paragraph: Int, times: Int) -> Bool {
   @places.get(@places.size - times)?.paragraph == paragraph
 }
 
+// Whether a number has been given a second time so far, even in a list that starts again.
+pub fn Findings.is_given_again(self, first: Target) -> Bool {
+  @declared.get(first) is some(known) and known.places.size > 1
+}
+
 pub fn Findings.add_unusable(edit self, name: Str, annex: Text?, paragraph: Int) {
   @unusable.push(Finding { kind: :term, name, annex, paragraphs: [paragraph] })
 }
@@ -106,7 +111,7 @@ pub fn Findings.add_note(edit self, note: Note, annex: Text?, paragraph: Int) {
   }
 }
 
-pub fn Findings.report(self, paragraphs: Int) -> Report {
+pub fn Findings.report(self, paragraphs: Int, take broken_pointers: List<Finding>) -> Report {
   claim is_report_of(result, @notes)
 
   var repeated = List<Finding>(), unused = List<Finding>()
@@ -128,7 +133,10 @@ pub fn Findings.report(self, paragraphs: Int) -> Report {
   }
 
   missing = @missing.values().sorted_by(finding => finding.paragraphs[0])
-  Report { paragraphs, missing, repeated, unused, unusable: @unusable }
+  var unusable = broken_pointers
+  unusable.extend(@unusable)
+  unusable.sort_by(finding => finding.paragraphs[0])
+  Report { paragraphs, missing, repeated, unused, unusable }
 }
 
 // Returns the paragraphs of each series that has more than one declaration.

@@ -104,9 +104,13 @@ pub table Verb | text: Str                     | is_full: Bool {
   points       | "has the meaning given below" | false
 }
 
+// What follows "has the meaning given in".
+pub type Destination = clause(Number, Labels, Place) | annex(Name)
+
 // One paragraph.
 pub type Line =
   | define(Nouns, Definitions, after: Nouns?)  // a paragraph may use terms before it defines one
+  | point(Nouns, Destination)
   | use(Nouns, Nouns?, is_plural: Bool)
   | open_with(Nouns)  // a sentence whose first word would have a capital anyway
   | clause(Number, Wording)
@@ -156,6 +160,17 @@ fn define(nouns: Nouns, definitions: Definitions) -> Text {
   definitions.map(each => "“{spell(nouns, each.is_plural)}” {each.verb.text}").join("; ")
 }
 
+fn point(nouns: Nouns) -> Text { "“{spell(nouns)}” has the meaning given in" }
+
+fn Place.text(self) -> Text {
+  match self {
+    :unsaid => ""
+    :body => " of the main body"
+    :this_part => " of this Annex"
+    :annex(name) => " of {name.text()}"
+  }
+}
+
 const description = " to this Contract No. 15 sets it out"
 
 pub fn Line.text(self) -> Text {
@@ -170,10 +185,10 @@ pub fn Line.text(self) -> Text {
     :clause(number, :flagged(keyword)) => "{keyword.before(number)} Buyer shall pay."
     :apply(number, keyword) => "{keyword.before(number)} applies."
     :item(label) => "{label.text} pay;"
-    :see(number, labels, :unsaid) => "see clause {number.under(labels)}"
-    :see(number, labels, :body) => "see clause {number.under(labels)} of the main body"
-    :see(number, labels, :this_part) => "see clause {number.under(labels)} of this Annex"
-    :see(number, labels, :annex(name)) => "see clause {number.under(labels)} of {name.text()}"
+    :see(number, labels, place) => "see clause {number.under(labels)}{place.text()}"
+    :point(nouns, :clause(number, labels, place)) =>
+      "{point(nouns)} clause {number.under(labels)}{place.text()}"
+    :point(nouns, :annex(name)) => "{point(nouns)} {name.text()}"
     :see_item(label) => "see paragraph {label.text}"
     :annex(name, title) => name.text() + title.text()
     :describe(name) => name.text() + description
@@ -240,6 +255,9 @@ fn declarations(lines: [Line], at: Int) -> List<Declared> {
       name: spell(nouns, each.is_plural),
       is_full: each.verb.is_full,
     })
+    :point(nouns, _) => [
+      Declared { at, kind: "term", key: spell(nouns), name: spell(nouns), is_full: false },
+    ]
     :clause(number, _) => {
       // Clause 1 exists once 1.1 does.
       implied = Number.all.filter(outer => number.text.starts_with("{outer.text}."))
@@ -302,6 +320,36 @@ fn Contract.find(self, at: Int, wanted: Wanted, place: Place) -> Int? {
   }
 }
 
+// Whether line `at` is in a clause or an annex, and not in a second one of its name.
+fn Contract.holds(self, holder: Declared, at: Int) -> Bool {
+  if @part(at) != @part(holder.at) { return false }
+  if holder.kind == "annex" { return true }
+
+  number = position(@lines, at).number()
+  times_given = @all_of("clause", holder.key)
+    .map(id => @declared[id])
+    .count(other => other.is_full and other.at <= at and @part(other.at) == @part(at))
+  times_given <= 1
+    and (number == holder.key or [".", "("].any(mark => number.starts_with(holder.key + mark)))
+}
+
+// Returns the term whose definition the pointer in line `at` leads to.
+fn Contract.follow(self, at: Int) -> Int? {
+  :point(nouns, destination) = @lines[at] else return none
+  link = try match destination {
+    :clause(number, labels, place) => @find(at, clause_at(number.under(labels), place), place)
+    :annex(name) => @find(at, annex_named(name), :body)
+  }
+
+  for other, line in @lines {
+    if line is :define(defined, _, _) and defined == nouns and @holds(@declared[link], other) {
+      return @find(other, term_of(nouns, false), :this_part)
+    }
+  }
+
+  none
+}
+
 // Whether more paragraphs could still change what a mention in line `at` links to.
 fn Contract.could_change(self, at: Int, wanted: Wanted, place: Place) -> Bool {
   if @is_closed { return false }
@@ -332,6 +380,13 @@ pub fn expected(lines: [Line], is_closed: Bool) -> Expected {
 
   for _, (start, paragraphs) in result.missing {
     result.findings.push("missing {start} {paragraphs}")
+  }
+
+  for at, line in lines {
+    if line is :point(nouns, _) and contract.follow(at) is none {
+      term = contract.find(at, term_of(nouns, false), :this_part) else panic("the line defines it")
+      result.findings.push("unusable {contract.describe(contract.declared[term])} [{at + 1}]")
+    }
   }
 
   for id, first in contract.declared {
@@ -374,16 +429,11 @@ fn Expected.annotate(edit self, contract: Contract, at: Int) -> Text {
     :use(first, second, is_plural) =>
       "pay " + @annotate_phrase(contract, at, joined(first, second), is_plural)
     :open_with(nouns) => @annotate_phrase(contract, at, nouns, opens_sentence: true) + " is due"
-    :see(number, labels, place) => {
-      wanted = clause_at(number.under(labels), place)
-      clause = @note(contract, at, "clause {wanted.key}", wanted, place)
-      match place {
-        :unsaid => "see {clause}"
-        :body => "see {clause} of the main body"
-        :this_part => "see {clause} of this Annex"
-        :annex(name) => "see {clause} of {@annotate_annex(contract, at, name)}"
-      }
-    }
+    :see(number, labels, place) =>
+      "see {@annotate_clause(contract, at, number.under(labels), place)}"
+    :point(nouns, :clause(number, labels, place)) =>
+      "{point(nouns)} {@annotate_clause(contract, at, number.under(labels), place)}"
+    :point(nouns, :annex(name)) => "{point(nouns)} {@annotate_annex(contract, at, name)}"
     :see_item(label) => {
       wanted = clause_at(position(contract.lines, at).moved_to(label).number(), :this_part)
       "see " + @note(contract, at, "paragraph {label.text}", wanted, :this_part)
@@ -400,9 +450,27 @@ fn clause_at(number: Str, place: Place) -> Wanted {
   Wanted { kind: "clause", key: number, name }
 }
 
+fn Expected.annotate_clause(
+  edit self,
+  contract: Contract,
+  at: Int,
+  number: Str,
+  place: Place,
+) -> Text {
+  clause = @note(contract, at, "clause {number}", clause_at(number, place), place)
+  if place is :annex(name) {
+    "{clause} of {@annotate_annex(contract, at, name)}"
+  } else {
+    clause + place.text()
+  }
+}
+
 fn Expected.annotate_annex(edit self, contract: Contract, at: Int, name: Name) -> Text {
-  wanted = Wanted { kind: "annex", key: name.plain(), name: name.plain() }
-  @note(contract, at, name.text(), wanted, :body)
+  @note(contract, at, name.text(), annex_named(name), :body)
+}
+
+fn annex_named(name: Name) -> Wanted {
+  Wanted { kind: "annex", key: name.plain(), name: name.plain() }
 }
 
 fn term_of(nouns: [Noun], is_plural: Bool) -> Wanted {

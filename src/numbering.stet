@@ -19,6 +19,13 @@ pub fn Numbering.new() -> Numbering { Numbering {} }
 // The full number of the current clause.
 pub fn Numbering.number(self) -> Text { @decimal + @items.map(item => "({item.label})").join("") }
 
+// Returns "II" anywhere in Section 2.1.
+pub fn Numbering.article(self) -> Text? {
+  (main, some(_)) = @decimal.cut('.') else return none
+  value = try main.to_int()
+  if 1 <= value <= roman_values.size { roman_values.key_at(value - 1).upper_ascii() } else { none }
+}
+
 // How many lists are open, which is 2 at 4.2(a)(ii).
 pub fn Numbering.depth(self) -> Size { @items.size }
 

@@ -1,4 +1,5 @@
 // The clauses and annexes that have arrived so far.
+import ./numbering { Numbering }
 import ./references { Reference, Within }
 import ./targets { Target }
 
@@ -73,6 +74,20 @@ pub fn Outline.add_clause(edit self, number: Str, paragraph: Int) -> Target {
 // Returns every way to refer to a clause of the current part.
 pub fn Outline.references_to(self, number: Str) -> List<Reference> {
   [:clause(number, :nearest), :clause(number, :this_part), :clause(number, @part())]
+}
+
+// Returns the clause at a position in the current part, and the clauses and the annex that it's in.
+pub fn Outline.around(self, position: Numbering) -> List<Target> {
+  number = position.number()
+  var numbers: List<Text> = [number]
+  for at, byte in number.bytes {
+    if byte is '.' | '(' { numbers.push(number[..at]) }
+  }
+
+  if position.article() is some(article) { numbers.push(article) }
+  var places: List<Target> = numbers.filter_map(each => @own.get(each))
+  if @annex is some(name) and @named.get(:annex(name)) is some(annex) { places.push(annex) }
+  places
 }
 
 fn Outline.part(self) -> Within {

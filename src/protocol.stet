@@ -45,7 +45,7 @@ pub data Report {
   missing: List<Finding>,
   repeated: List<Finding>,
   unused: List<Finding>,
-  unusable: List<Finding>,  // definitions whose uses couldn't be recognized
+  unusable: List<Finding>,  // definitions whose uses couldn't be recognized, and broken pointers
 }
 
 // `annex` is the part that the paragraphs are in, or none for the body.

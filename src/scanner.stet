@@ -40,7 +40,7 @@ pub spec fn Mention.names_annex(self) -> Bool {
 }
 
 pub type Scanner {
-  position: Numbering = Numbering(),
+  pub readonly position: Numbering = Numbering(),
   follows_colon: Bool = false,
   lists: Lists = Lists(),
 }

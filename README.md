@@ -114,6 +114,8 @@ A pointer is any wording of "has the meaning … in" or "is defined in" with a s
 - A pointer is listed if its clause defines the term in words that aren't recognized, or under another name, as with `"Fee" has the same meaning as "Price" in clause 2`.
 - Numbers say what a sub-clause is, so `Article II` holds `Section 2.1`, but not a clause `3.` that stands under it.
 
+A definition that a used term relies on isn't `unused`. A term relies on the definition that its pointer leads to, and an annex's term that has only "includes" relies on the body's term of that name. Neither changes a link.
+
 ## Repeated items
 
 A label that's given twice in one list is `repeated`. Each list gets its own finding, with just the paragraphs that clash. A list goes on across an unnumbered paragraph, unless the next item starts again from a first label: `(a)`, `(i)`, `(A)`, `(I)` or `(1)`. References always link to the first item of that number.

@@ -147,7 +147,8 @@ pub fn Document.close(take self) -> List<Event> {
 
   var events = @settle_each(List.filled_by(@waitlist.entries.size, mark => Int(mark)))
   broken = @sources.broken_pointers(@resolver.outline)
-  events.push(:report(@findings.report(@paragraphs, broken)))
+  relies_on = @sources.reliance(@resolver.outline)
+  events.push(:report(@findings.report(@paragraphs, broken, relies_on)))
   events
 }
 
@@ -268,7 +269,7 @@ fn Document.define_term(
 ) -> Target {
   target = @resolver.glossary.define(stems, name, @paragraphs)
   @findings.add_declaration(target, name, form, @paragraphs)
-  @sources.add(target, stems, source, @paragraphs, () => {
+  @sources.add(target, stems, source, @resolver.glossary.inherited.get(stems), @paragraphs, () => {
     // References lead to the first clause or annex of a name, which doesn't hold a second's text.
     @resolver.outline.around(@scanner.position).filter(place => not @findings.is_given_again(place))
   })

@@ -3,6 +3,7 @@ import ./definitions { Form }
 import ./lists { Series, main_series }
 import ./phrases
 import ./protocol { Finding, Report }
+import ./reliance { Reliance }
 import ./targets { Fault, Kind, Note, Target }
 import ./tokens { tokenize }
 
@@ -111,9 +112,15 @@ pub fn Findings.add_note(edit self, note: Note, annex: Text?, paragraph: Int) {
   }
 }
 
-pub fn Findings.report(self, paragraphs: Int, take broken_pointers: List<Finding>) -> Report {
+pub fn Findings.report(
+  self,
+  paragraphs: Int,
+  take broken_pointers: List<Finding>,
+  relies_on: Reliance,
+) -> Report {
   claim is_report_of(result, @notes)
 
+  needed = reliance.needed(@used, relies_on)
   var repeated = List<Finding>(), unused = List<Finding>()
   for target, known in @declared {
     invariant every finding in unused {
@@ -127,7 +134,7 @@ pub fn Findings.report(self, paragraphs: Int, take broken_pointers: List<Finding
     }
 
     for clash in known.clashes() { repeated.push(finding_about(target, clash)) }
-    if target.kind is :term and not @used.has(target) {
+    if target.kind is :term and not needed.has(target) {
       unused.push(finding_about(target, [target.paragraph]))
     }
   }

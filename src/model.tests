@@ -350,6 +350,22 @@ fn Contract.follow(self, at: Int) -> Int? {
   none
 }
 
+// Returns the terms that a term relies on.
+fn Contract.relied_on_by(self, id: Int) -> List<Int> {
+  term = @declared[id]
+  all = @all_of("term", term.key)
+  lines = all.map(other => @declared[other].at).filter(at => @part(at) == @part(term.at))
+  only_includes = lines.all(at => {
+    @lines[at] is :define(_, definitions, _) and definitions.all(each => each.verb is :includes)
+  })
+
+  if only_includes {
+    return all.filter(other => @home(@declared[other]) is none).first_items(1)
+  }
+
+  lines.filter_map(at => @follow(at))
+}
+
 // Whether more paragraphs could still change what a mention in line `at` links to.
 fn Contract.could_change(self, at: Int, wanted: Wanted, place: Place) -> Bool {
   if @is_closed { return false }
@@ -530,7 +546,7 @@ fn Expected.note(
   if wanted.kind != "term" and contract.could_change(at, wanted, place) { return "[{text}?]" }
   if contract.find(at, wanted, place) is some(id) {
     target = contract.declared[id]
-    @used.add(id)
+    @use(contract, id)
     @links.push("{at + 1} to {contract.describe(target)}")
     return "[{text}>{target.at + 1}]"
   }
@@ -540,4 +556,9 @@ fn Expected.note(
   edit finding = @missing.get_or_insert(key, ("{wanted.kind} {wanted.name} in {part}", []))
   finding.1.push_unique(at + 1)
   "[{text}!]"
+}
+
+fn Expected.use(edit self, contract: Contract, id: Int) {
+  if not @used.add(id) { return }
+  for other in contract.relied_on_by(id) { @use(contract, other) }
 }

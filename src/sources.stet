@@ -4,12 +4,16 @@ import ./definitions { Source }
 import ./outline { Outline }
 import ./protocol { Finding }
 import ./references { Reference }
+import ./reliance { Reliance }
 import ./targets { Target }
 
 pub type Sources {
   terms: Map<Target, Term> = Map(),
   pointers: Set<Pointer> = Set(),
   links: List<Target?> = [],  // what each pointer linked to when its part ended
+
+  // For an annex's term that the body has too, the body's, so long as the annex only adds to it.
+  bases: Map<Target, Target?> = Map(),
 
   // The clauses and annexes that hold each paragraph with a definition. There can be dozens for
   // one paragraph, so they're kept as positions in `places`.
@@ -29,15 +33,22 @@ pub fn Sources.new() -> Sources { Sources {} }
 
 pub fn Sources.pointer_count(self) -> Int { @pointers.size }
 
-// `find_holders` returns the clauses and the annex that hold the paragraph.
+// In an annex, `inherited` is the body's term of the same name. `find_holders` returns the clauses
+// and the annex that hold the paragraph.
 pub fn Sources.add(
   edit self,
   term: Target,
   stems: [Text],
   source: Source,
+  inherited: Target?,
   paragraph: Int,
   find_holders: fn() -> List<Target>,
 ) {
+  if inherited is not none {
+    edit base = @bases.get_or_insert(term, inherited)
+    if source is not :addition { base = none }
+  }
+
   if source is :pointer(reference) {
     @pointers.put(Pointer { term, stems, paragraph, reference })
     return
@@ -68,6 +79,21 @@ pub fn Sources.broken_pointers(self, outline: Outline) -> List<Finding> {
   }
 
   broken
+}
+
+pub fn Sources.reliance(self, outline: Outline) -> Reliance {
+  var relies_on: Reliance = Map()
+  for term, base in @bases {
+    if base is some(other) { relies_on[term] = [other] }
+  }
+
+  for at, destination in @destinations(outline) {
+    if destination is some(other) {
+      relies_on.get_or_insert(@pointers.key_at(at).term, []).push(other)
+    }
+  }
+
+  relies_on
 }
 
 fn Pointer.finding(self) -> Finding {

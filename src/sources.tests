@@ -108,3 +108,62 @@ test "each broken pointer is listed once, in order among the other unusable defi
       "unusable term Fee in the body [3]",
     ]
 }
+
+test "only the pointer that leads nowhere is reported, and no link changes" {
+  (_, closed) = stream([
+    "1. “Fee” has the meaning given in clause 2. “Rate” has the meaning set out in clause 3. "
+      + "“Credit” is defined in Annex A. "
+      + "“Consumer” has the meaning given in section 1 of the Law of Obligations Act.",
+    "2. The Consumer pays the Fee at the Rate, less the Credit.",
+    "3. Prices",
+    "3.1 In this clause:",
+    "“Rate” means 5 euros. “Fee” means 100 euros.",
+    "Annex A",
+    "“Credit” means 1 euro.",
+  ])
+  expect closed.shown()[1]
+    == "2. The [Consumer>1] pays the [Fee>1] at the [Rate>1], less the [Credit>1]."
+  expect closed.findings() == ["unusable term Fee in the body [1]"]
+}
+
+test "the body's term isn't unused if an annex's used term adds to it or points to it" {
+  (_, closed) = stream([
+    "1. “Fee” means 100 euros. “Rate” means 5 euros. “Tax” means 1 euro.",
+    "Annex A",
+    "1. “Fee” includes postage. “Rate” has the meaning given in clause 1 of this Agreement. "
+      + "“Tax” means 2 euros.",
+    "2. The buyer pays the Fee, the Rate and the Tax.",
+  ])
+  expect closed.shown()[3] == "2. The buyer pays the [Fee>3], the [Rate>3] and the [Tax>3]."
+  expect closed.findings() == ["unused term Tax in the body [1]"]
+}
+
+test "an annex's term that has more than 'includes' doesn't rely on the body's" {
+  both = each("“Fee” includes tax / “Fee” means 6", "“Fee” means 6 / “Fee” includes tax")
+  expect findings_of("“Fee” means 5 / Annex A / {both} / the Fee")
+    == ["unused term Fee in the body [1]"]
+}
+
+test "a chain of terms is needed just if its start is used" {
+  chain = "“Fee” means 5 / Annex A / “Fee” includes tax / Annex B / “Fee” is defined in Annex A"
+  expect findings_of("{chain} / the Fee") == []
+  expect findings_of(chain) == [
+    "unused term Fee in the body [1]",
+    "unused term Fee in Annex A [3]",
+    "unused term Fee in Annex B [5]",
+  ]
+}
+
+test "terms that only rely on each other are unused" {
+  annex = "Annex 1 / “Fee” means 5. “Fee” is defined in Annex 2"
+  other = "Annex 2 / “Fee” means 6. “Fee” is defined in Annex 1"
+  expect findings_of("{annex} / {other} / the Fee") == []
+  expect findings_of("{annex} / {other}")
+    == ["unused term Fee in Annex 1 [2]", "unused term Fee in Annex 2 [4]"]
+}
+
+test "a broken pointer relies on nothing" {
+  expect findings_of(
+    "“Fee” is defined in clause 1 of Annex A / the Fee / Annex A / 1. / 2. “Fee” means 5"
+  ) == ["unused term Fee in Annex A [5]", "unusable term Fee in the body [1]"]
+}

@@ -141,9 +141,14 @@ pub fn Document.close(take self) -> List<Event> {
   claim every event in result[..result.size - 1] { (old self).is_due(event, :end_of_document) }
   claim (old self).leaves_no_term_unlinked(result, :end_of_document)
 
-  // What's missing and unused agrees with all the notes that the editor has been sent.
+  // What's missing and unused agrees with all the notes that the editor has been sent, and with
+  // what each term relies on.
   claim result.last() is some(:report(report))
-    and is_report_of(report, old @findings.notes + notes_in_events(result))
+    and is_report_of(
+      report,
+      old @findings.notes + notes_in_events(result),
+      (old @sources).reliance(old @resolver.outline),
+    )
 
   var events = @settle_each(List.filled_by(@waitlist.entries.size, mark => Int(mark)))
   broken = @sources.broken_pointers(@resolver.outline)

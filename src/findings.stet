@@ -3,7 +3,7 @@ import ./definitions { Form }
 import ./lists { Series, main_series }
 import ./phrases
 import ./protocol { Finding, Report }
-import ./reliance { Reliance }
+import ./reliance { Reliance, reaches }
 import ./targets { Fault, Kind, Note, Target }
 import ./tokens { tokenize }
 
@@ -118,17 +118,19 @@ pub fn Findings.report(
   take broken_pointers: List<Finding>,
   relies_on: Reliance,
 ) -> Report {
-  claim is_report_of(result, @notes)
+  claim is_report_of(result, @notes, relies_on)
 
   needed = reliance.needed(@used, relies_on)
   var repeated = List<Finding>(), unused = List<Finding>()
   for target, known in @declared {
     invariant every finding in unused {
-      any done: Target { is_unused(done, @notes) and is_about(finding, done) }
+      any done: Target {
+        is_unused(done, @notes, relies_on) and is_about(finding, done)
+      }
     }
 
     invariant every done: Target {
-      if is_unused(done, @notes) and not _rest.has(done) {
+      if is_unused(done, @notes, relies_on) and not _rest.has(done) {
         any finding in unused { is_about(finding, done) }
       }
     }
@@ -169,8 +171,9 @@ pub spec fn recorded(paragraph: Int, note: Note?) -> [Sent] {
   }
 }
 
-// The report lists as missing just what has a fault, and as unused just the terms with no link.
-pub spec fn is_report_of(report: Report, notes: [Sent]) -> Bool {
+// The report lists as missing just what has a fault, and as unused just the terms that have no link
+// and that no term with one relies on, directly or through others.
+pub spec fn is_report_of(report: Report, notes: [Sent], relies_on: Reliance) -> Bool {
   (every finding in report.missing { has_only_faults(finding, notes) })
     and (every sent in notes {
       if sent.note is :fault(fault) {
@@ -178,10 +181,12 @@ pub spec fn is_report_of(report: Report, notes: [Sent]) -> Bool {
       }
     })
     and (every finding in report.unused {
-      any target: Target { is_unused(target, notes) and is_about(finding, target) }
+      any target: Target {
+        is_unused(target, notes, relies_on) and is_about(finding, target)
+      }
     })
     and every target: Target {
-      if is_unused(target, notes) {
+      if is_unused(target, notes, relies_on) {
         any finding in report.unused { is_about(finding, target) }
       }
     }
@@ -211,8 +216,9 @@ spec fn is_about(finding: Finding, target: Target) -> Bool {
     and finding.paragraphs == [target.paragraph]
 }
 
-spec fn is_unused(target: Target, notes: [Sent]) -> Bool {
-  is_defined(target, notes) and not is_linked(target, notes)
+spec fn is_unused(target: Target, notes: [Sent], relies_on: Reliance) -> Bool {
+  is_defined(target, notes)
+    and not any used: Target { is_linked(used, notes) and reaches(used, target, relies_on) }
 }
 
 spec fn is_defined(target: Target, notes: [Sent]) -> Bool {

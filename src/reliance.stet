@@ -6,11 +6,103 @@ pub type Reliance = Map<Target, List<Target>>
 
 // Returns what's linked, what that relies on, and so on.
 pub fn needed(linked: Set<Target>, relies_on: Reliance) -> Set<Target> {
-  var found = copy linked, done = 0
-  while done < found.size {
-    if relies_on.get(found.key_at(done)) is some(others) { found.extend(others) }
-    done += 1
+  claim every target: Target { result.has(target) == is_needed(target, linked, relies_on) }
+
+  var found = copy linked, waiting = linked.keys()
+  while waiting.pop() is some(term) {
+    invariant every target in linked { found.has(target) }
+    invariant every target in found { is_needed(target, linked, relies_on) }
+    invariant every target in waiting { found.has(target) }
+    invariant every target in found { waiting.has(target) or is_followed(target, found, relies_on) }
+
+    others = relies_on.get(term) else continue
+    for at, other in others {
+      invariant found.has(term) and every target in linked { found.has(target) }
+      invariant every target in found { is_needed(target, linked, relies_on) }
+      invariant every target in waiting { found.has(target) }
+      invariant every done in others[..at] { found.has(done) }
+      invariant every target in found {
+        target == term or waiting.has(target) or is_followed(target, found, relies_on)
+      }
+
+      proof need_passes_on(term, other, linked, relies_on)
+      if found.add(other) { waiting.push(other) }
+    }
   }
 
+  proof nothing_else_is_needed(found, linked, relies_on)
   found
+}
+
+pub spec fn relies(term: Target, other: Target, relies_on: Reliance) -> Bool {
+  relies_on.get(term) is some(others) and others.has(other)
+}
+
+spec data Steps { count: Int }
+
+// `last` is `first`, or a term that it relies on, or one that that relies on, and so on.
+pub spec fn reaches(first: Target, last: Target, relies_on: Reliance) -> Bool {
+  first == last or any steps: Steps { reaches_in(first, last, relies_on, steps.count) }
+}
+
+spec fn reaches_in(first: Target, last: Target, relies_on: Reliance, steps: Int) -> Bool {
+  if steps <= 0 { return first == last }
+  any term: Target {
+    relies(term, last, relies_on) and reaches_in(first, term, relies_on, steps - 1)
+  }
+}
+
+pub spec fn is_needed(target: Target, linked: Set<Target>, relies_on: Reliance) -> Bool {
+  any first: Target { linked.has(first) and reaches(first, target, relies_on) }
+}
+
+spec fn is_followed(term: Target, found: Set<Target>, relies_on: Reliance) -> Bool {
+  every other: Target {
+    if relies(term, other, relies_on) { found.has(other) }
+  }
+}
+
+proof fn need_passes_on(term: Target, other: Target, linked: Set<Target>, relies_on: Reliance) {
+  require is_needed(term, linked, relies_on), relies(term, other, relies_on)
+  claim is_needed(other, linked, relies_on)
+
+  reaches_by(term, other, relies_on, Steps { count: 1 })
+  prove every first: Target {
+    every steps: Steps {
+      if reaches_in(first, term, relies_on, steps.count) { reaches(first, other, relies_on) }
+    }
+  } by {
+    reaches_by(first, other, relies_on, Steps { count: max(steps.count, 0) + 1 })
+  }
+}
+
+proof fn reaches_by(first: Target, last: Target, relies_on: Reliance, steps: Steps) {
+  claim if reaches_in(first, last, relies_on, steps.count) { reaches(first, last, relies_on) }
+}
+
+proof fn nothing_else_is_needed(found: Set<Target>, linked: Set<Target>, relies_on: Reliance) {
+  require every target in linked { found.has(target) }
+  require every target in found { is_followed(target, found, relies_on) }
+  claim every target: Target {
+    if is_needed(target, linked, relies_on) { found.has(target) }
+  }
+
+  prove every steps: Steps { stays_in(found, relies_on, steps.count) } by {
+    never_leaves(found, relies_on, steps.count)
+  }
+}
+
+spec fn stays_in(found: Set<Target>, relies_on: Reliance, steps: Int) -> Bool {
+  every first: Target {
+    every last: Target {
+      if found.has(first) and reaches_in(first, last, relies_on, steps) { found.has(last) }
+    }
+  }
+}
+
+proof fn never_leaves(found: Set<Target>, relies_on: Reliance, steps: Int) {
+  require every target in found { is_followed(target, found, relies_on) }
+  claim stays_in(found, relies_on, steps)
+
+  if steps > 0 { never_leaves(found, relies_on, steps - 1) }
 }

@@ -147,13 +147,18 @@ pub fn Document.close(take self) -> List<Event> {
     and is_report_of(
       report,
       old @findings.notes + notes_in_events(result),
-      (old @sources).reliance(old @resolver.outline),
+      (old @sources).follow(old @resolver.outline).relies_on,
+    )
+
+  // Besides the names that can't be terms, what's unusable is just the broken pointers.
+  claim result.last() is some(:report(report))
+    and is_permutation(
+      report.unusable,
+      (old @sources).follow(old @resolver.outline).broken + old @findings.unusable,
     )
 
   var events = @settle_each(List.filled_by(@waitlist.entries.size, mark => Int(mark)))
-  broken = @sources.broken_pointers(@resolver.outline)
-  relies_on = @sources.reliance(@resolver.outline)
-  events.push(:report(@findings.report(@paragraphs, broken, relies_on)))
+  events.push(:report(@findings.report(@paragraphs, @sources.follow(@resolver.outline))))
   events
 }
 

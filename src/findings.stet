@@ -4,6 +4,7 @@ import ./lists { Series, main_series }
 import ./phrases
 import ./protocol { Finding, Report }
 import ./reliance { Reliance, reaches }
+import ./sources { Followed }
 import ./targets { Fault, Kind, Note, Target }
 import ./tokens { tokenize }
 
@@ -11,7 +12,7 @@ pub type Findings {
   declared: Map<Target, Declarations> = Map(),
   used: Set<Target> = Set(),
   missing: Map<MissingKey, Finding> = Map(),
-  unusable: List<Finding> = [],
+  pub readonly unusable: List<Finding> = [],
   spellings: Spellings = Spellings {},
   pub readonly notes: ProofOnly<List<Sent>> = proof_only([]),  // all that have been recorded
 }
@@ -112,14 +113,11 @@ pub fn Findings.add_note(edit self, note: Note, annex: Text?, paragraph: Int) {
   }
 }
 
-pub fn Findings.report(
-  self,
-  paragraphs: Int,
-  take broken_pointers: List<Finding>,
-  relies_on: Reliance,
-) -> Report {
-  claim is_report_of(result, @notes, relies_on)
+pub fn Findings.report(self, paragraphs: Int, take followed: Followed) -> Report {
+  claim is_report_of(result, @notes, old followed.relies_on)
+  claim is_permutation(result.unusable, old followed.broken + @unusable)
 
+  Followed { broken, relies_on } = take followed
   needed = reliance.needed(@used, relies_on)
   var repeated = List<Finding>(), unused = List<Finding>()
   for target, known in @declared {
@@ -142,7 +140,7 @@ pub fn Findings.report(
   }
 
   missing = @missing.values().sorted_by(finding => finding.paragraphs[0])
-  var unusable = broken_pointers
+  var unusable = broken
   unusable.extend(@unusable)
   unusable.sort_by(finding => finding.paragraphs[0])
   Report { paragraphs, missing, repeated, unused, unusable }

@@ -213,8 +213,12 @@ fn Document.annotate(
     invariant pieces.size == at
       and every done, piece in pieces { is_note_for(scanned[done].note, piece.note, @resolver) }
     invariant are_unlinked_mentions(@waitlist.entries, old @waitlist.entries.size, scanned, pieces)
-    invariant if (old self).are_certain(old ready) { @are_certain(ready) }
     invariant @findings.notes == old @findings.notes + notes_in(@paragraphs, pieces)
+
+    // A mark is only ready once its link is certain.
+    invariant if (old self).are_certain(old ready) { @are_certain(ready) }
+
+    // No link so far leads into another annex.
     invariant are_in_scope(pieces, @paragraphs, @parts)
 
     invariant every mark: Int {

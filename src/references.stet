@@ -155,6 +155,7 @@ fn read_annexes(tokens: [Token], start: Size) -> Citation? {
 }
 
 fn read_clauses(tokens: [Token], start: Size, position: Numbering) -> Citation? {
+  if read_keyword(tokens, start) is none { return none }  // A "point" can't start a citation.
   first = try read_law_list(tokens, start)
   if read_law(tokens, first.end, first.captions) is some(law) { return law }
 
@@ -301,7 +302,7 @@ fn read_keyword(tokens: [Token], start: Int) -> (Int, Bool)? {
 
 // The same for the "point" of "Article 6, point (b)".
 fn read_point_keyword(tokens: [Token], at: Int) -> (Int, Bool)? {
-  if not is_one_of(tokens, at - 1, [","]) or not is_one_of(tokens, at, point_words) { return none }
+  if not is_one_of(tokens, at, point_words) { return none }
   (at + 1, is_one_of(tokens, at, ["points"]))
 }
 

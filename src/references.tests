@@ -239,3 +239,5 @@ test "a clause before a law's own citation is still the contract's" {
   expect names_in("clause 9{rest}") == "9"
   expect names_in("clause 9 of Annex A Code of Conduct") == "9 of Annex A"
 }
+
+expect cited_in("the gate, * of the Regulation Zone", "Point 1") is none

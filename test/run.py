@@ -119,6 +119,26 @@ def check_draft_of_unusable_definitions():
     assert annotate(as_many_as_fit(paragraphs))[1] == ["the document is too large"]
 
 
+def check_draft_of_broken_pointers():
+    names = "".join(f"'T{n}'" for n in range(1000))
+    pointers = itertools.repeat(f"{names} is defined in clause 1 of {LONGEST_ANNEX_NAME}")
+    texts, errors, report = annotate(as_many_as_fit(itertools.chain([LONGEST_ANNEX_NAME], pointers)))
+    assert errors == ["the document is too large"]
+    assert len(report["unusable"]) == 1000 * (len(texts) - 1)
+
+
+def check_longest_chains_of_pointers():
+    """Each clause or annex defines the term and points to the next, so only the last is broken."""
+    for keyword in ["Clause", "Annex"]:
+        places = (f"{keyword} {n // 1000}.{n % 1000}" for n in itertools.count())
+        chain = (f"{place}: 'Fee' means 5. 'Fee' is defined in {after}"
+                 for place, after in itertools.pairwise(places))
+        draft = as_many_as_fit(itertools.chain([next(chain), "the Fee"], chain))
+        _, errors, report = annotate(draft)
+        assert (errors, report["unused"]) == ([], [])
+        assert [finding["paragraphs"] for finding in report["unusable"]] == [[len(draft)]]
+
+
 def check_many_editors():
     editors = [start_draft([f"the Fee{n}"]) for n in range(100)]
     for n, (editor, events) in enumerate(editors):
@@ -149,6 +169,8 @@ def main():
         check_drafts_that_would_fill_memory()
         check_densest_drafts()
         check_draft_of_unusable_definitions()
+        check_draft_of_broken_pointers()
+        check_longest_chains_of_pointers()
         check_many_editors()
         check_input_that_ends_early()
         check_shutdown(server)

@@ -138,14 +138,16 @@ Proved, for any document:
 - **References.** One is linked if its target has been found, and is otherwise a fault. The target has the number or the name that's cited.
 - **Annexes.** A link to a term leads to the body or to the very annex that it's in, and never to another of the same name. That holds at once, in a settlement and in a late link. An annex's own definition comes before the body's.
 - **Final links.** A mention is only linked before its part ends if no later definition could change the link. Otherwise it's settled by all that its part has defined, or, if it names an annex, by the whole contract. So nothing is a fault while its target could still come.
-- **Missing and unused.** The report lists a paragraph as missing a term, a clause or an annex just if such a fault was sent for it, and a clause or an annex has its fault's name. It lists a term as unused just if it was defined and no link to it was sent.
+- **Missing and unused.** The report lists a paragraph as missing a term, a clause or an annex just if such a fault was sent for it, and a clause or an annex has its fault's name. It lists a term as unused just if it was defined, no link to it was sent, and no linked term relies on it, directly or through others.
+- **Pointers.** Of the pointers that were recorded, the report lists just those whose clause or annex holds no recorded definition of their term. The term of each of the others relies on that definition, a term that was recorded as only adding to the body's relies on that, and no term relies on anything else. Keeping those records is only tested.
 - **Sending.** Unless the connection fails, each paragraph's messages are handed on to be sent, and last the remaining settlements and the report.
 
 Only tested:
 
-- Reading English: numbering, headings and so where each annex starts, definitions, phrases, plurals and references, and that no text makes this crash. These follow drafting conventions, so unusual wording can be misread.
+- Reading English: numbering, headings (flagged or not) and so where each annex starts, definitions, pointers, phrases, plurals and references, and that no text makes this crash. These follow drafting conventions, so unusual wording can be misread.
 - That a mark is settled as soon as its link is certain, that no piece gets a second late link, what a fault is named, that clause 4 exists once 4.1 does, and that a link to a clause has the right paragraph and, between annexes of one name, the right one.
-- The rest of the report: what's `repeated` and `unusable`, a missing term's name, the annex that something is missing in, and how paragraphs are grouped into findings.
+- That every pointer and definition is recorded, which clauses and annex hold a paragraph, that a pointer is followed to where its reference links, and which terms have only "includes".
+- The rest of the report: what's `repeated`, which names are `unusable` as terms, how a broken pointer is named, a missing term's name, the annex that something is missing in, and how paragraphs are grouped into findings.
 - The JSON, reading and writing the connection, early closes, the largest documents, and that simultaneous editors don't affect each other.
 
-Generated contracts are compared with a plain model that reads the whole contract at once (src/model.tests), both directly and through the server. They have nested numbers, items and references to them, supporting and plural definitions, and annexes of one name. The test compares the marks that are pending, every link's target, and every finding's name, annex and paragraphs.
+Generated contracts are compared with a plain model that reads the whole contract at once (src/model.tests), both directly and through the server. They have nested numbers, items and references to them, supporting and plural definitions, pointers, flagged headings, and annexes of one name. The test compares the marks that are pending, every link's target, and every finding's name, annex and paragraphs.

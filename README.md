@@ -64,7 +64,7 @@ Capitals prove nothing at the start of a sentence, in a title or in a passage in
 
 ## Headings and sentences
 
-Wording can't always tell a heading from a sentence that starts with a reference, so the editor may flag one. With `"heading":true`, a paragraph that opens with an annex's name or a clause's number starts that annex or clause, whatever follows, and the rest is read as after any heading. The flag changes nothing if it's false, if the paragraph opens any other way, or if it's also a `listing`.
+Wording can't always tell a heading from a sentence that starts with a reference, so the editor may flag one. With `"heading":true`, a paragraph that opens with an annex's name or a clause's number starts that annex or clause, whatever follows, and the rest is read as after any heading. The flag changes nothing if it's false, if the paragraph opens any other way, or if it's also a `listing`. A numeral still needs its keyword, so `IV. Payment` starts nothing.
 
 Without the flag, these rules decide.
 
@@ -112,6 +112,7 @@ A pointer is any wording of "has the meaning … in" or "is defined in" with a s
 
 - Other wordings aren't checked, such as `given by clause 2`, `given in clauses 2 and 3`, `given in this Annex` and `given below, except in Annex A`.
 - A pointer is listed if its clause defines the term in words that aren't recognized, or under another name, as with `"Fee" has the same meaning as "Price" in clause 2`.
+- A pointer that opens a paragraph with a colon or a dash, as in `"Fee": has the meaning given in clause 2`, is checked too, but the definition in clause 2 is reported as repeating it.
 - Numbers say what a sub-clause is, so `Article II` holds `Section 2.1`, but not a clause `3.` that stands under it.
 
 A definition that a used term relies on isn't `unused`. A term relies on the definition that its pointer leads to, and an annex's term that has only "includes" relies on the body's term of that name. Neither changes a link.

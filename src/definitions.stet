@@ -33,7 +33,7 @@ const naming_marks: [Str] = [",", ":", "-", "–", "—"]
 
 // After "has the meaning", one of these starts another thought, so a later "in" isn't a pointer's.
 const turning_words: [Str] = [
-  ";", "and", "but", "except", "meaning", "meanings", "save", "than", "unless", "used",
+  ";", "and", "but", "except", "meaning", "meanings", "save", "than", "unless",
 ]
 
 // `tokens` are the paragraph's, after its number, which is `position`.
@@ -235,10 +235,7 @@ fn pointing_words_end(tokens: [Token], start: Int) -> Int? {
     quotation_end = closing_quote(tokens, at) else quotation_end
     if tokens[at].text == "(" { open_brackets += 1 }
     if tokens[at].text == ")" { open_brackets -= 1 }
-    if open_brackets < 0 or tokens[at].ends_sentence() or is_one_of(tokens, at, turning_words) {
-      return none
-    }
-
+    if open_brackets < 0 or starts_another_thought(tokens, at) { return none }
     if open_brackets > 0 { continue }
     if tokens[at].text == "," { is_in_commas = not is_in_commas }
 
@@ -248,6 +245,15 @@ fn pointing_words_end(tokens: [Token], start: Int) -> Int? {
   }
 
   none
+}
+
+// "When used in Annex A" says where a meaning applies, while "as used in Annex A" points there.
+fn starts_another_thought(tokens: [Token], at: Int) -> Bool {
+  if is_one_of(tokens, at, ["used"]) {
+    return not is_one_of(tokens, at - 1, ["as"]) and not is_one_of(tokens, at - 2, ["as"])
+  }
+
+  tokens[at].ends_sentence() or is_one_of(tokens, at, turning_words)
 }
 
 fn has_any_at(tokens: [Token], start: Int, wordings: [Str]) -> Bool {

@@ -135,6 +135,7 @@ fn each_pointing() -> Str {
     "“Fee” has the meaning, if any, set forth in",
     "“Fee” has the meaning (in each case) set out in",
     "“Fee” has the same meaning as in",
+    "“Fee” has the same meaning as when used in",
     "“Fee” has the same meaning in Annex C as in",
     "“Fee” and “Rate” have the meanings given to them in",
     "“Fee”: has the meaning given in",
@@ -181,6 +182,7 @@ test "they aren't before several, or before anything but this contract's" {
     "clause 2 of this Annex and Annex A",
     "Annexes A and B",
     "Annex A or B",
+    "Annex A to this Agreement or in the Annex B",
     "Annex A (Prices) and/or Annex B",
     "Annex A, paragraphs 2 and 3",
     "paragraph 2 of clause 5",

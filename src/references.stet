@@ -84,6 +84,8 @@ fn is_joined_to_another(tokens: [Token], citation_end: Int) -> Bool {
       at = citation.end
     } else if read_caption(tokens, at) is some(caption) {
       at = caption.end + 1
+    } else if is_one_of(tokens, at, ["to"]) and is_one_of(tokens, at + 1, ["the", "this"]) {
+      at += 2
     } else if is_one_of(tokens, at, place_words) or headings.annex_kind_at(tokens, at) is not none {
       at += 1
     } else {
@@ -104,7 +106,7 @@ fn is_joined_to_another(tokens: [Token], citation_end: Int) -> Bool {
     return not is_period(tokens, next)
   }
 
-  if is_one_of(tokens, next, ["in"]) { next += 1 }
+  while is_one_of(tokens, next, ["in", "the", "this"]) { next += 1 }
   read(tokens, next, Numbering()) is not none
 }
 

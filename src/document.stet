@@ -126,6 +126,16 @@ pub fn Document.add(edit self, draft: Draft) -> (Paragraph, List<Event>) {
   @start_paragraph(annex)
   var ready = List<Int>()
   pieces = @annotate(scanned, edit ready)
+
+  // The pieces that define an annex are just those that were scanned as its heading.
+  prove every at, piece in pieces {
+    if scanned[at].note is some(:declaration(:annex(name))) {
+      piece.note is some(:defines(target)) and target.kind is :annex and target.name == name
+    } else {
+      piece.note is not some(:defines(Target { kind: :annex, .. }))
+    }
+  }
+
   settled.append(@settle_each(ready))
   (Paragraph { paragraph: @paragraphs, pieces }, settled)
 }
@@ -212,8 +222,10 @@ fn Document.annotate(
 
     invariant pieces.size == at
       and every done, piece in pieces { is_note_for(scanned[done].note, piece.note, @resolver) }
-    invariant are_unlinked_mentions(@waitlist.entries, old @waitlist.entries.size, scanned, pieces)
     invariant @findings.notes == old @findings.notes + notes_in(@paragraphs, pieces)
+
+    // Just the mentions that weren't linked are waiting.
+    invariant are_unlinked_mentions(@waitlist.entries, old @waitlist.entries.size, scanned, pieces)
 
     // A mark is only ready once its link is certain.
     invariant if (old self).are_certain(old ready) { @are_certain(ready) }

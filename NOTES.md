@@ -2,14 +2,14 @@
 
 ## Open questions
 
-- **Should `clause 2 et seq. of Annex A` and `clause 2, paragraph 1 of Annex A` cite the annex's clause 2?** Those words are only passed over before a law's name, so today they cite the nearest clause 2, without warning.
-- **Does an annex's `"Fee" has the meaning given in the Agreement` rely on the body's "Fee"?** It names no clause or annex, so today it isn't a pointer, and the body's "Fee" can be reported as unused.
+- **Should "et seq." be passed over before other places too,** as in `clause 2 et seq. in Annex A` and an annex's `clause 2 et seq. of this Agreement`? Only "of" and an annex's name was settled, so these cite the nearest clause 2, without warning.
+- **Should an annex's `"Fee" is defined in the Agreement` rely on the body's "Fee"?** Only "has the meaning … in" was settled, so it doesn't, and the body's "Fee" can be reported as unused.
 
 ## Rules that must always hold
 
 1. Every pending mark is settled exactly once, as a link or a fault, before my document closes.
 2. Removing the annotations gives back my exact contract.
-3. The longest matching term wins.
+3. The longest match wins, whether it's known or defined.
 4. An annex's own definition applies only inside that annex, whether its heading was flagged or has any of the forms in README.md.
 5. A link is never taken back: a use gets the same link whether its target comes before or after it.
 6. The final list names every missing, repeated and unused definition, and no others.
@@ -17,6 +17,8 @@
 8. The final list names every number that's given twice in one list, and no list that merely starts again.
 9. The final list names every pointer that leads to no definition, and no other, whether its target comes before or after it.
 10. The final list never calls a definition unused while a used term relies on it.
+11. Wherever my contract's own definition applies, nothing known of the same words takes a use from it, whether it comes before or after that use.
+12. The final list names every term of a source that the body defines again, and gives a source for no other.
 
 ## Other rules
 
@@ -44,10 +46,14 @@
 - A pointer links to the first clause, item or annex of its number, which doesn't hold what's under a second. A clause holds its sub-clauses even out of order, and Article II holds Section 2.1.
 - A pointer is listed under its term's name, and once for a singular and its plural that share it. If the term isn't used, it's listed as unused too.
 - A term that's relied on counts as used, so what it relies on isn't unused either. A pointer that leads only to another pointer relies on nothing.
+- An annex's `"Fee" has the meaning given in the Agreement` relies on the body's "Fee", unless the annex also gives it a meaning of its own. It isn't a pointer, so it isn't listed if the body has no "Fee".
+- `clause 2 et seq. of Annex A` cites the annex's clause 2, and nothing after it.
 - In an annex, "clause 2" is the annex's own if it has one, and otherwise the body's. "Of this Annex" and "of this Agreement" choose one or the other.
 - "Paragraph (i)" is the item that its own list, or one around it, has already reached, unless it says "below". Otherwise it's the letter from item (h), and a sub-item from any other.
 - After a singular keyword, a second number is only cited if it can't be a quantity, as in "clause 4.1 or 4.2" and "clause 4 or 5 below". "Annex 1 and 2" and "Annex 1-3" only cite Annex 1.
 - Clause 4 exists once 4.1 does. Only the two ends of a range of clauses are checked.
 - A paragraph that starts with a number such as "1.5" starts that clause. A number with no dot does so only if it's the next main clause.
 - A mark is settled at the latest when the body or its annex ends. One that names an annex waits until the document closes.
-- Months, weekdays, a few everyday names, and names with a word such as OÜ, Ltd, Act or Court need no definition (src/vocabulary.stet). Other proper names are reported as missing terms.
+- Months, weekdays, a few everyday names, and names with a word such as OÜ, Ltd, Act or Court need no definition (src/vocabulary.stet). Other proper names are reported as missing terms, unless they're known.
+- A source's term that the body defines again is listed as the source spells it, and under the first source that has it.
+- What's known counts toward the limit on items each time that it's sent. A null `source` is no source, and one of only spaces isn't empty.

@@ -97,7 +97,7 @@ Without the flag, these rules decide.
 - Before any other name, the first number is taken for the contract's clause, as in `§ 823 et seq. of the BGB` and `clause 9, paragraph 1 of the Lease`. So it is with other words in between, as in `Article 6 paragraph 1 of the GDPR` and `Article 6, first sentence, of the GDPR`.
 - `Despite clause 9, paragraph 1 of the Code of Conduct applies` is taken for one citation of a law, so clause 9 isn't checked.
 - In `GDPR Article 6, paragraph 1`, where the name comes first, the paragraph is taken for the contract's.
-- `clause 2 et seq. of Annex A` and `clause 2, paragraph 1 of Annex A` cite the nearest clause 2, which may not be the annex's.
+- `clause 2 et seq. of Annex A` cites the annex's clause 2. But `clause 2, paragraph 1 of Annex A`, `clause 2 et seq. in Annex A` and `clause 2 et seq. of this Agreement` cite the nearest clause 2, which may be another.
 
 **"Shall be defined as", "hereinafter jointly" and "hereinafter separately"** define a name in quotation marks. One "hereinafter" may serve two, as in `hereinafter jointly the "Sellers" or separately a "Vendor"`.
 
@@ -116,6 +116,8 @@ A pointer is any wording of "has the meaning … in" or "is defined in" with a s
 - Numbers say what a sub-clause is, so `Article II` holds `Section 2.1`, but not a clause `3.` that stands under it.
 
 A definition that a used term relies on isn't `unused`. A term relies on the definition that its pointer leads to, and an annex's term that has only "includes" relies on the body's term of that name. Neither changes a link.
+
+Any wording of "has the meaning … in" counts as "includes" does, if "the" or "this" and just "Agreement" or "Contract" follow. A longer name is taken for another document's, as in `the Contract Law Act`, `the Contract No. 15` and `the Agreement on Trade`, and even in `the Agreement for the Term`. `"Fee" is defined in the Agreement` relies on nothing.
 
 ## Repeated items
 

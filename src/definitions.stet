@@ -3,7 +3,7 @@
 import ./numbering { Numbering }
 import ./phrases
 import ./references { Reference, has_citation }
-import ./tokens { Token, is_one_of }
+import ./tokens { Token, compound_end, is_capitalized, is_one_of }
 
 // The name is the tokens from `start` up to `end`, without its quotation marks.
 pub data Definition { start: Int, end: Int, form: Form, source: Source = :own }
@@ -11,8 +11,9 @@ pub data Definition { start: Int, end: Int, form: Form, source: Source = :own }
 // A `supporting` definition points to another or adds to it, so the two aren't repeats.
 pub type Form = full | supporting
 
-// Where a definition's meaning comes from. One that "includes" something is an `addition`.
-pub type Source = own | addition | pointer(Reference)
+// Where a definition's meaning comes from. One that "includes" something is an `addition`, and
+// `agreement` is for one that "has the meaning given in this Agreement".
+pub type Source = own | addition | agreement | pointer(Reference)
 
 // What may come just before a name that's defined in brackets.
 const naming_words: [Str] = [
@@ -222,7 +223,25 @@ fn read_source(tokens: [Token], start: Int, position: Numbering) -> Source {
   )
   if is_one_of(tokens, at, ["includes", "include"]) { return :addition }
   end = pointing_words_end(tokens, at) else return :own
+  if names_this_agreement(tokens, end) and has_any_at(tokens, at, has_meaning) { return :agreement }
   :pointer(references.read_single(tokens, end, position) else return :own)
+}
+
+fn names_this_agreement(tokens: [Token], at: Int) -> Bool {
+  is_one_of(tokens, at, ["the", "this"])
+    and is_one_of(tokens, at + 1, ["agreement", "contract"])
+    and not starts_longer_name(tokens, at + 1)
+}
+
+// Recognizes the first word of "Contract Law Act", "Contract 15" or "Agreement on the EEA".
+fn starts_longer_name(tokens: [Token], at: Int) -> Bool {
+  next = tokens.get(at + 1) else return false
+  if next.gap is :line_break { return false }
+  if is_one_of(tokens, at + 1, ["for", "of", "on", "to"]) {
+    return is_capitalized(tokens, at + if is_one_of(tokens, at + 2, ["the"]) { 3 } else { 2 })
+  }
+
+  next.has_capital() or next.kind is :number | :possessive or compound_end(tokens, at) > at + 1
 }
 
 // Reads "is defined in", or "has the meaning" and on to its "in", past asides such as ", if any,".

@@ -171,7 +171,7 @@ test "they aren't before several, or before anything but this contract's" {
   for place in [
     "",
     "this Annex",
-    "the Agreement",
+    "the Master Agreement",
     "the order described in clause 2",
     "clauses 2 and 3",
     "clause 2 or 3 as needed",
@@ -207,4 +207,35 @@ test "a reference further on in a definition makes no pointer" {
     "has the meaning given by law and is due as in",
   )
   expect source_in("“Fee” {words} clause 2") == :own
+}
+
+test "any wording of 'has the meaning' may take it from the Agreement or the Contract" {
+  pointing = each_pointing()
+  expected: Source = if pointing.contains("is defined in") { :own } else { :agreement }
+  for place in [
+    "the Agreement", "this Agreement", "the Contract", "this contract", "THE CONTRACT",
+  ] {
+    for ending in [
+      "", ".", "; and", ", as amended", " and is net", " for each day", "\nIt is net",
+    ] {
+      expect source_in("{pointing} {place}{ending}") == expected
+    }
+  }
+}
+
+test "a longer name is another document's" {
+  pointing = each_pointing()
+  for place in [
+    "that Agreement",
+    "the Agreements",
+    "the Contract Law Act",
+    "the Contract No. 15",
+    "the Contract 15",
+    "the Contract for Works",
+    "the Agreement on the European Economic Area",
+    "the Agreement’s annexes",
+    "the Contract-specific Terms",
+  ] {
+    expect source_in("{pointing} {place}.") == :own
+  }
 }

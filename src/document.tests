@@ -402,3 +402,20 @@ test "a sentence after a flagged heading is still checked" {
   (_, closed) = stream_drafts([Draft { text: "Annex A sets out the Fee.", heading: true }])
   expect closed.findings() == ["missing term Fee in Annex A [1]"]
 }
+
+test "'et seq.' leads on to an annex, and an annex may take a meaning from this Agreement" {
+  (_, closed) = stream([
+    "1. “Fee” means 100 euros. “Rate” means 5 euros. "
+      + "See clause 2 et seq. of Annex A, and clause 3 et seq. of Annex A.",
+    "2. Payment",
+    "3. Notices",
+    "Annex A",
+    "1. “Fee” has the meaning given in this Agreement. "
+      + "“Rate” has the meaning given in the Income Tax Act.",
+    "2. The buyer pays the Fee at the Rate.",
+  ])
+  expect closed.shown()[0]
+    .ends_with("[clause 2>6] et seq. of [Annex A>4], and [clause 3!] et seq. of [Annex A>4].")
+  expect closed.findings()
+    == ["missing clause 3 of Annex A in the body [1]", "unused term Rate in the body [1]"]
+}

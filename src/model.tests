@@ -97,11 +97,12 @@ pub table Opening | text: Str {
 pub data Definition { verb: Verb, is_plural: Bool }
 pub type Definitions = List<Definition> where 1 <= it.size <= 4
 
-pub table Verb | text: Str                     | is_full: Bool {
-  means        | "means it"                    | true
-  refers       | "refers to it"                | true
-  includes     | "includes it"                 | false
-  points       | "has the meaning given below" | false
+pub table Verb | text: Str                          | is_full: Bool {
+  means        | "means it"                         | true
+  refers       | "refers to it"                     | true
+  includes     | "includes it"                      | false
+  points       | "has the meaning given below"      | false
+  inherits     | "has the meaning in this Contract" | false
 }
 
 // What follows "has the meaning given in".
@@ -117,7 +118,8 @@ pub type Line =
   | item(Label)
   | apply(Number, Keyword)  // a sentence that starts as a clause's heading does
   | see(Number, Labels, Place)
-  | see_item(Label)  // "paragraph (b)", which is in the clause that the line is in
+  | see_onward(Number, Name)  // "clause 1 et seq. of Annex A"
+  | see_item(Label)           // "paragraph (b)", which is in the clause that the line is in
   | annex(Name, Title)
   | describe(Name)  // a sentence that starts as an annex's heading does
 
@@ -189,6 +191,7 @@ pub fn Line.text(self) -> Text {
     :point(nouns, :clause(number, labels, place)) =>
       "{point(nouns)} clause {number.under(labels)}{place.text()}"
     :point(nouns, :annex(name)) => "{point(nouns)} {name.text()}"
+    :see_onward(number, name) => "see clause {number.text} et seq. of {name.text()}"
     :see_item(label) => "see paragraph {label.text}"
     :annex(name, title) => name.text() + title.text()
     :describe(name) => name.text() + description
@@ -355,11 +358,12 @@ fn Contract.relied_on_by(self, id: Int) -> List<Int> {
   term = @declared[id]
   all = @all_of("term", term.key)
   lines = all.map(other => @declared[other].at).filter(at => @part(at) == @part(term.at))
-  only_includes = lines.all(at => {
-    @lines[at] is :define(_, definitions, _) and definitions.all(each => each.verb is :includes)
+  only_builds_on_body = lines.all(at => {
+    @lines[at] is :define(_, definitions, _)
+      and definitions.all(each => each.verb is :includes | :inherits)
   })
 
-  if only_includes {
+  if only_builds_on_body {
     return all.filter(other => @home(@declared[other]) is none).first_items(1)
   }
 
@@ -450,6 +454,8 @@ fn Expected.annotate(edit self, contract: Contract, at: Int) -> Text {
     :point(nouns, :clause(number, labels, place)) =>
       "{point(nouns)} {@annotate_clause(contract, at, number.under(labels), place)}"
     :point(nouns, :annex(name)) => "{point(nouns)} {@annotate_annex(contract, at, name)}"
+    :see_onward(number, name) => "see "
+      + @annotate_clause(contract, at, number.text, :annex(name)).replace(" of ", " et seq. of ")
     :see_item(label) => {
       wanted = clause_at(position(contract.lines, at).moved_to(label).number(), :this_part)
       "see " + @note(contract, at, "paragraph {label.text}", wanted, :this_part)

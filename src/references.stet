@@ -405,9 +405,20 @@ fn read_within(tokens: [Token], at: Int) -> Within? {
   if is_one_of(tokens, at, ["of", "in"])
       and headings.annex_at(tokens, at + 1) is some((name, end)) {
     if is_other_documents_annex(tokens, end) { none } else { :annex(name) }
+  } else if annex_after_et_seq(tokens, at) is some(name) {
+    :annex(name)
   } else {
     read_document(tokens, at)
   }
+}
+
+// Reads "et seq. of Annex B" or ", et seq., of Annex B", unless that's another document's annex.
+fn annex_after_et_seq(tokens: [Token], start: Int) -> Text? {
+  var at = try et_seq_end(tokens, start)
+  if is_one_of(tokens, at, [","]) { at += 1 }
+  if not is_one_of(tokens, at, ["of"]) { return none }
+  (name, end) = try headings.annex_at(tokens, at + 1)
+  if is_other_documents_annex(tokens, end) { none } else { name }
 }
 
 // `end` is where an annex's name ends.

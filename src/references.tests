@@ -127,6 +127,31 @@ test "every citation is in the annex that it names" {
     == numbers.words().map(number => Reference.clause(number, :annex(annex)))
 }
 
+test "'et seq.' keeps no citation from the annex that it's of" {
+  (citation, numbers) = each_citation()
+  annex = each("Annex B", "Exhibit A-1")
+  for words in [" et seq.", " et seq", " et seqq.", ", et seq.,", " ET SEQ."] {
+    expect cited_in("*{words} of {annex}", citation)
+      == numbers.words().map(number => Reference.clause(number, :annex(annex)))
+  }
+}
+
+test "nor does it after a caption" {
+  (citation, _) = each_citation()
+  expect cited_in("* (Prices) et seq. of Annex B", citation)
+    == cited_in("* (Prices) of Annex B", citation)
+}
+
+test "an annex that's named further on takes no citation" {
+  rest = each(
+    " et seq. In Annex A, it's due",
+    " et seq. and Annex A",
+    " et seq. of Annex A of the Lease",
+    ", paragraph 1 of Annex A",
+  )
+  expect references_in("clause 2{rest}") == [:clause("2", :nearest)]
+}
+
 test "a comma after an annex changes nothing if the citation ends its sentence" {
   (citation, numbers) = each_citation()
   annex = each("Annex B", "Exhibit A-1")

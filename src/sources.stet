@@ -12,7 +12,8 @@ pub type Sources {
   pointers: Set<Pointer> = Set(),
   links: List<Target?> = [],  // what each pointer linked to when its part ended
 
-  // For an annex's term that the body has too, the body's, so long as the annex only adds to it.
+  // For an annex's term that the body has too, the body's, so long as the annex only adds to it or
+  // takes its meaning from the Agreement.
   bases: Map<Target, Target?> = Map(),
 
   // The clauses and annexes that hold each paragraph with a definition. There can be dozens for
@@ -49,7 +50,7 @@ pub fn Sources.add(
 ) {
   if inherited is not none {
     edit base = @bases.get_or_insert(term, inherited)
-    if source is not :addition { base = none }
+    if source is not :addition | :agreement { base = none }
   }
 
   if source is :pointer(reference) {

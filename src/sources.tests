@@ -144,6 +144,17 @@ test "an annex's term that has more than 'includes' doesn't rely on the body's" 
     == ["unused term Fee in the body [1]"]
 }
 
+test "an annex's term that has the Agreement's meaning relies on the body's, as 'includes' does" {
+  taken = "Annex A / “Fee” has the meaning given in the Contract"
+  body = "“Contract” means this. “Fee” means 5"
+  expect findings_of("{body} / {taken}{each("", " / “Fee” includes tax")} / the Fee") == []
+  expect findings_of("{body} / {taken} / “Fee” means 6 / the Fee")
+    == ["unused term Fee in the body [1]"]
+  expect findings_of("{body} / {taken}")
+    == ["unused term Fee in the body [1]", "unused term Fee in Annex A [3]"]
+  expect findings_of("“Contract” means this / {taken} / the Fee") == []
+}
+
 test "a chain of terms is needed just if its start is used" {
   chain = "“Fee” means 5 / Annex A / “Fee” includes tax / Annex B / “Fee” is defined in Annex A"
   expect findings_of("{chain} / the Fee") == []

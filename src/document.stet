@@ -9,7 +9,8 @@ import ./promises {
   is_part_of, keep_to_scope, notes_in, notes_in_events, replacement,
 }
 import ./protocol {
-  Draft, Event, LateLink, Outcome, Paragraph, Settlement, times_marked, times_settled,
+  Draft, Event, Known, KnownReply, LateLink, Outcome, Paragraph, Settlement, times_marked,
+  times_settled,
 }
 import ./resolver { Resolver, only_links_to }
 import ./scanner { Clause, Declaration, Found, Mention, Scanner }
@@ -22,7 +23,7 @@ const max_items = 250_000
 
 pub unique type Document {
   paragraphs: Int = 0,
-  items: Int = 0,  // the references and the words of phrases that have had to wait
+  items: Int = 0,  // what's known, and the references and the words that have had to wait
   scanner: Scanner = Scanner(),
   resolver: Resolver = Resolver {},
   waitlist: Waitlist = Waitlist(),
@@ -58,6 +59,25 @@ pub fn Document.new() -> Document {
 
 pub fn Document.is_full(self) -> Bool {
   @items + @findings.item_count() + @sources.pointer_count() >= max_items
+}
+
+pub fn Document.has_paragraphs(self) -> Bool { @paragraphs > 0 }
+
+pub fn Document.add_known(edit self, known: Known) -> KnownReply {
+  // Any later, and a mention might have been settled without it.
+  proved require not @has_paragraphs()
+
+  var ignored = List<Text>()
+  for name in known.names {
+    if scanner.stems_of_name(name) is some(stems) {
+      @resolver.glossary.add_known(stems, name, known.source)
+      @items += 1
+    } else {
+      ignored.push(name)
+    }
+  }
+
+  KnownReply { ignored }
 }
 
 // Returns the annotated paragraph, and whatever it settles.

@@ -2,8 +2,8 @@
 // protocol's promises as it does.
 import ./document { Document }
 import ./pieces { Piece }
-import ./protocol { Draft, Event, Finding, Report }
-import ./targets { Note }
+import ./protocol { Draft, Event, Finding, Known, Report }
+import ./targets { Note, Target }
 
 pub data Editor {
   // For each paragraph and each piece that it came with, what now stands there.
@@ -17,6 +17,7 @@ pub fn Editor.apply(edit self, events: [Event]) {
   for event in events {
     expect @report is none
     match event {
+      :known(_) => expect @paragraphs.is_empty()
       :paragraph(reply) => {
         @paragraphs.push(reply.pieces.map(piece => List.filled(1, piece)))
         expect reply.paragraph == @paragraphs.size
@@ -60,18 +61,22 @@ pub fn Editor.pieces(self, at: Int) -> List<Piece<Note>> {
 }
 
 // The paragraphs, with each link as `[text>paragraph]`, each pending mark as `[text?]`, and each
-// fault as `[text!]`.
+// fault as `[text!]`. A link to what's known has its source, or "name", for a paragraph.
 pub fn Editor.shown(self) -> List<Text> {
   List.filled_by(@paragraphs.size, at => @pieces(at).map(show).join(""))
 }
 
 fn show(piece: Piece<Note>) -> Text {
   match piece.note {
-    some(:link(target)) => "[{piece.text}>{target.paragraph}]"
+    some(:link(target)) => "[{piece.text}>{destination(target)}]"
     some(:pending(_)) => "[{piece.text}?]"
     some(:fault(_)) => "[{piece.text}!]"
     some(:defines(_)) | none => piece.text
   }
+}
+
+fn destination(target: Target) -> Text {
+  if target.paragraph is some(paragraph) { "{paragraph}" } else { target.source else "name" }
 }
 
 // Each link's paragraph and target, in order, such as "3 to term Fee in Annex A".
@@ -80,11 +85,21 @@ pub fn Editor.links(self) -> List<Text> {
   for at in 0..@paragraphs.size {
     for piece in @pieces(at) {
       some(:link(target)) = piece.note else continue
-      links.push("{at + 1} to {target.kind.name} {target.name} in {target.annex else "the body"}")
+      links.push("{at + 1} to {target.kind.name} {target.name}{home(target)}")
     }
   }
 
   links
+}
+
+fn home(target: Target) -> Text {
+  part = if target.paragraph is none and target.annex is none {
+    ""
+  } else {
+    " in {target.annex else "the body"}"
+  }
+
+  if target.source is some(source) { "{part} from {source}" } else { part }
 }
 
 // The report, with a line for each finding, such as "missing term Fee in Annex A [2, 3]".
@@ -106,10 +121,13 @@ fn lines(list: Str, findings: [Finding]) -> List<Text> {
 fn text_of(pieces: [Piece<Note>]) -> Text { pieces.map(piece => piece.text).join("") }
 
 // Returns the editor while the document is still open, and after it has closed.
-pub fn stream(texts: [Str]) -> (Editor, Editor) { stream_drafts(texts.map(text => Draft { text })) }
+pub fn stream(texts: [Str], known: [Known] = []) -> (Editor, Editor) {
+  stream_drafts(texts.map(text => Draft { text }), known)
+}
 
-pub fn stream_drafts(drafts: [Draft]) -> (Editor, Editor) {
+pub fn stream_drafts(drafts: [Draft], known: [Known] = []) -> (Editor, Editor) {
   var contract = Document(), open = Editor {}
+  for message in known { open.apply([:known(contract.add_known(message))]) }
   for draft in drafts {
     (paragraph, settled) = contract.add(draft)
     open.apply([:paragraph(paragraph)] + settled)

@@ -135,7 +135,8 @@ pub fn Findings.report(self, paragraphs: Int, take followed: Followed) -> Report
 
     for clash in known.clashes() { repeated.push(finding_about(target, clash)) }
     if target.kind is :term and not needed.has(target) {
-      unused.push(finding_about(target, [target.paragraph]))
+      paragraph = target.paragraph else panic("what's known is never declared")
+      unused.push(finding_about(target, [paragraph]))
     }
   }
 
@@ -211,7 +212,8 @@ spec fn is_about(finding: Finding, target: Target) -> Bool {
   finding.kind == target.kind
     and finding.name == target.name
     and finding.annex == target.annex
-    and finding.paragraphs == [target.paragraph]
+    and target.paragraph is some(paragraph)
+    and finding.paragraphs == [paragraph]
 }
 
 spec fn is_unused(target: Target, notes: [Sent], relies_on: Reliance) -> Bool {

@@ -1,12 +1,13 @@
 // The terms that apply in the current part of a contract, which is the body or one annex.
 import ./phrases { Run }
-import ./targets { Note, Target }
+import ./targets { Kind, Note, Target }
 
 // A term's key is the stems of its words.
 pub type Glossary {
   pub readonly annex: Text? = none,  // the current part, or none in the body
   pub readonly own: Map<List<Text>, Target> = Map(),
   pub readonly inherited: Map<List<Text>, Target> = Map(),  // the body's, once an annex has begun
+  pub readonly known: Map<List<Text>, Target> = Map(),  // from outside the contract, in every part
   longest: Size = 0,
 }
   claim every stems, target in @own {
@@ -15,6 +16,9 @@ pub type Glossary {
   claim every stems, target in @inherited {
     target.kind is :term and target.annex is none and stems.size <= @longest
   }
+  claim every stems, target in @known {
+    target.is_known() and target.annex is none and stems.size <= @longest
+  }
 
 pub fn Glossary.new() -> Glossary { Glossary {} }
 
@@ -22,10 +26,26 @@ pub fn Glossary.find(self, stems: [Text]) -> read Target? {
   // No other annex's definition is ever used.
   claim if result is some(target) { target.annex is none or target.annex == @annex }
 
-  // The part's own definition comes before the body's.
-  claim result == if @own.has(stems) { @own.get(stems) } else { @inherited.get(stems) }
+  // The part's own definition comes before the body's, and either comes before what's known.
+  claim result
+    == if @own.has(stems) {
+      @own.get(stems)
+    } else if @inherited.has(stems) {
+      @inherited.get(stems)
+    } else {
+      @known.get(stems)
+    }
 
-  @own.get(stems) else @inherited.get(stems)
+  @own.get(stems) else @inherited.get(stems) else @known.get(stems)
+}
+
+// Adds a name, or a term of `source`. A term comes before a name, and otherwise the first wins.
+pub fn Glossary.add_known(edit self, stems: [Text], name: Str, source: Text?) {
+  if @known.get(stems) is some(first) and (first.source is not none or source is none) { return }
+
+  @longest = max(@longest, stems.size)
+  kind: Kind = if source is none { :name } else { :term }
+  @known[stems] = Target { kind, name, annex: none, source, paragraph: none }
 }
 
 // Returns the definition that uses will link to, which is the part's first for these stems.
@@ -115,13 +135,13 @@ pub spec fn Glossary.has_tried(self, stems: [Text], cover: [Run?], size: Int, li
 
 // If this links to a term, it's one that applies here.
 pub spec fn Glossary.allows(self, note: Note?) -> Bool {
-  if note is some(:link(target)) and target.kind is :term {
+  if note is some(:link(target)) and target.kind is :term and not target.is_known() {
     (any _, own in @own { own == target }) or any _, inherited in @inherited { inherited == target }
   }
 }
 
 pub spec fn Glossary.is_term(self, stems: [Text]) -> Bool {
-  @own.has(stems) or @inherited.has(stems)
+  @own.has(stems) or @inherited.has(stems) or @known.has(stems)
 }
 
 spec fn has_only_winners(cover: [Run?], size: Int, start: Int) -> Bool {

@@ -114,6 +114,54 @@ test "a bad request settles the marks and closes the document" with scenarios {
   })
 }
 
+fn known(members: Str) -> Text { `{"type":"known",` + members + "}\n" }
+
+test "what's known has its documented reply and links" with scenarios {
+  with_server(() => {
+    expect send("a", known(`"names":["force majeure","Node.js","","Annex A","Smart-ID"]`))
+      == [`{"type":"known","ignored":["force majeure","Node.js","","Annex A"]}`]
+    for members in [`"names":[]`, `"names":["Fee"],"source":"Lease"`] {
+      expect send("a", known(members)) == [`{"type":"known","ignored":[]}`]
+    }
+
+    _ = send("a", paragraph("Fees go by Smart ID"))
+    expect send("a", close_request)[..2] == [
+      `{"type":"late_link","paragraph":1,"piece":0,"pieces":[{"text":"Fees",`
+        + `"note":{"link":{"kind":"term","name":"Fee","source":"Lease"}}}]}`,
+      `{"type":"settled","mark":1,"outcome":"link","paragraph":1,"piece":2,`
+        + `"pieces":[{"text":"Smart ID","note":{"link":{"kind":"name","name":"Smart-ID"}}}]}`,
+    ]
+  })
+}
+
+test "what's known is refused after a paragraph, and is no other document's" with scenarios {
+  finland = known(`"names":["Finland"]`)
+  with_server(() => {
+    _ = send("other", finland)
+    replies = send("a", paragraph("1. The buyer is in Finland.") + finland)
+    expect replies[1..].map(type_of) == early_close
+    expect editor_after(replies).shown() == ["1. The buyer is in [Finland!]."]
+    expect editor_after(replies).findings() == ["missing term Finland in the body [1]"]
+    expect editor_after(send("other", paragraph("in Finland") + close_request)).findings() == []
+  })
+}
+
+test "what's known needs a list of texts, and a source that isn't empty" with scenarios {
+  request = each(
+    `{"type":"known"}` + "\n",
+    known(`"names":null`),
+    known(`"names":"Fee"`),
+    known(`"names":["Fee",1]`),
+    known(`"names":["Fee"],"source":""`),
+  )
+  with_server(() => {
+    replies = send("a", request)
+    expect replies.map(type_of) == ["error", "report"]
+    expect replies[0].contains("bad request")
+    expect editor_after(replies).findings() == []
+  })
+}
+
 test "a silent editor's marks are settled" with scenarios {
   with_server(() => {
     leave_a_mark("a")

@@ -3,14 +3,20 @@ import json { Json }
 import ./pieces { Piece }
 import ./targets { Kind, Note }
 
-pub type Request = paragraph(Draft) | close
+pub type Request = known(Known) | paragraph(Draft) | close
 pub Request is Json { tag = :member("type") }
+
+// Names that need no definition, or the terms that another document, the `source`, defines.
+pub data Known { names: List<Text>, source: SourceName? = none }
+
+pub type SourceName = Text where not it.is_empty(), "can't be empty"
 
 // A paragraph as the editor sends it. A listing is a line in a table of contents or the like. A
 // heading starts the annex or the clause that it opens with, unless it's also a listing.
 pub data Draft { text: Text, listing: Bool = false, heading: Bool = false }
 
 pub type Event =
+  | known(KnownReply)
   | paragraph(Paragraph)
   | settled(Settlement)
   | late_link(LateLink)
@@ -18,6 +24,9 @@ pub type Event =
   | report(Report)
 
 pub Event is Json { tag = :member("type") }
+
+// `ignored` are the names that would be unusable as terms.
+pub data KnownReply { ignored: List<Text> }
 
 // A paragraph as it's returned. The first one's `paragraph` is 1.
 pub data Paragraph { paragraph: Int, pieces: List<Piece<Note>> }

@@ -25,7 +25,7 @@ fn resolved(text: Str) -> Text {
   inside_annex()
     .resolve(text, mention_of(text))
     .map(piece => match piece.note {
-      some(:link(target)) => "{target.paragraph}"
+      some(:link(Target { paragraph: some(paragraph), .. })) => "{paragraph}"
       some(:fault(fault)) => "[no {fault.name}]"
       else => piece.text
     })

@@ -140,14 +140,22 @@ fn Scanner.start_clauses(edit self, heading: Heading) -> List<Clause> {
 fn is_within(inner: Str, outer: Str) -> Bool { inner == outer or inner.starts_with("{outer}(") }
 
 fn defined(text: Str, name: [Token], definition: Definition) -> Declaration {
-  if phrases.stems_of_term(name) is some(stems)
-      and stems.size <= max_term_words
-      and not has_citation(name) {
+  if usable_stems(name) is some(stems) {
     return :definition(spell(name), stems, definition.form, definition.source)
   }
 
   // The name is reported as it's written, with any "No." that its tokens leave out.
   :unusable(spell(tokenize(text[name[0].start..name[name.size - 1].end()])))
+}
+
+// Returns the stems of a name that stands alone, or none if it would be unusable as a term.
+pub fn stems_of_name(name: Str) -> List<Text>? {
+  usable_stems(headings.without_number_signs(tokenize(name)))
+}
+
+fn usable_stems(name: [Token]) -> List<Text>? {
+  stems = try phrases.stems_of_term(name)
+  if stems.size <= max_term_words and not has_citation(name) { stems } else { none }
 }
 
 // A paragraph whose first `done` tokens have been read.

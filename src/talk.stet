@@ -44,10 +44,17 @@ pub fn handle_connection(edit connection: Connection) {
 }
 
 fn annotate_until_close(edit connection: Connection, edit contract: Document) {
-  // Each paragraph is sent back, followed by all that it settled.
-  claim if succeeds or fails Problem(_) { send.calls.size == Document.add.calls.size }
+  // Each paragraph is sent back, followed by all that it settled. What's known gets its reply.
+  claim if succeeds or fails Problem(_) {
+    send.calls.size == Document.add.calls.size + Document.add_known.calls.size
+  }
+
   claim before send(_, events) {
-    last Document.add(_, _) returned added and events == [:paragraph(added.0)] + added.1
+    if Document.add called {
+      last Document.add(_, _) returned added and events == [:paragraph(added.0)] + added.1
+    } else {
+      last Document.add_known(_, _) returned reply and events == [:known(reply)]
+    }
   }
 
   var size = 0
@@ -59,9 +66,13 @@ fn annotate_until_close(edit connection: Connection, edit contract: Document) {
     }
 
     match request {
-      :paragraph(_) if size > max_document_size or contract.is_full() => fail Problem {
+      :known(_) if contract.has_paragraphs() => fail Problem {
+        message: "bad request: what's known has to come before the first paragraph",
+      }
+      :known(_) | :paragraph(_) if size > max_document_size or contract.is_full() => fail Problem {
         message: "the document is too large",
       }
+      :known(known) => send(edit connection, [:known(contract.add_known(known))])
       :paragraph(draft) => {
         (paragraph, settled) = contract.add(draft)
         send(edit connection, [:paragraph(paragraph)] + settled)

@@ -1,9 +1,13 @@
 // What a link can point to, and the notes that say so.
 
-pub type Kind = term | clause | annex
+// A `name` is one that the editor says needs no definition.
+pub type Kind = term | clause | annex | name
 
 // A definition, a clause or an annex, and the paragraph that it's in. `annex` is none in the body.
-pub data Target { kind: Kind, name: Text, annex: Text?, paragraph: Int }
+// What's known from outside the contract has no paragraph. It's a name, or a term of a `source`.
+pub data Target { kind: Kind, name: Text, annex: Text?, source: Text? = none, paragraph: Int? }
+
+pub fn Target.is_known(self) -> Bool { @paragraph is none }
 
 // A term, a clause or an annex that's mentioned, but isn't there.
 pub data Fault { kind: Kind, name: Text }
@@ -20,14 +24,15 @@ pub data Part { annex: Text?, heading: Int }
 
 // `parts` has the part that each paragraph is in.
 pub spec fn Target.is_in(self, part: Part, parts: [Part]) -> Bool {
-  parts.get(@paragraph) == part and @annex == part.annex
+  @paragraph is some(paragraph) and parts.get(paragraph) == part and @annex == part.annex
 }
 
 pub const body = Part { annex: none, heading: 0 }
 
-// A note in this paragraph only links to a term that's defined in the body, or in the same part.
+// A note in this paragraph only links to a term that's known, or defined in the body or in the same
+// part.
 pub spec fn is_in_scope(note: Note?, paragraph: Int, parts: [Part]) -> Bool {
-  if note is some(:link(target)) and target.kind is :term {
+  if note is some(:link(target)) and target.kind is :term and not target.is_known() {
     parts.get(paragraph) is some(part) and (target.is_in(body, parts) or target.is_in(part, parts))
   }
 }

@@ -8,8 +8,10 @@ import ./tokens { Token, compound_end, is_capitalized, is_one_of }
 // The name is the tokens from `start` up to `end`, without its quotation marks.
 pub data Definition { start: Int, end: Int, form: Form, source: Source = :own }
 
-// A `supporting` definition points to another or adds to it, so the two aren't repeats.
-pub type Form = full | supporting
+// A `supporting` definition points to another or adds to it, so the two aren't repeats. After a
+// list's colon or dash, as in `"Fee": includes …`, it's `listed`. That counts as a full one within
+// the contract, but doesn't repeat another document's term.
+pub type Form = full | supporting | listed
 
 // Where a definition's meaning comes from. One that "includes" something is an `addition`, and
 // `agreement` is for one that "has the meaning given in this Agreement".
@@ -69,7 +71,9 @@ pub fn find(tokens: [Token], position: Numbering) -> List<Definition> {
     is_list_entry = at == 0 and continues_list_entry(tokens[end..])
     is_joint = is_named_jointly(tokens, at, joint_name_end)
     if is_joint { joint_name_end = end }
-    naming: Form? = if is_being_named(tokens, at, open_brackets > 0) or is_list_entry or is_joint {
+    naming: Form? = if is_list_entry and read_verb(tokens, skip_mark(tokens, end)) == :supporting {
+      :listed
+    } else if is_being_named(tokens, at, open_brackets > 0) or is_list_entry or is_joint {
       :full
     } else {
       none
@@ -215,12 +219,14 @@ fn read_verb(tokens: [Token], start: Int) -> Form? {
   }
 }
 
-// `start` is where the names end. A list of definitions may have a colon or a dash there.
+// A list of definitions may have a colon or a dash where its names end.
+fn skip_mark(tokens: [Token], at: Int) -> Int {
+  if is_one_of(tokens, at, naming_marks) { at + 1 } else { at }
+}
+
+// `start` is where the names end.
 fn read_source(tokens: [Token], start: Int, position: Numbering) -> Source {
-  at = skip_auxiliary(
-    tokens,
-    if is_one_of(tokens, start, naming_marks) { start + 1 } else { start },
-  )
+  at = skip_auxiliary(tokens, skip_mark(tokens, start))
   if is_one_of(tokens, at, ["includes", "include"]) { return :addition }
   end = pointing_words_end(tokens, at) else return :own
   if names_this_agreement(tokens, end) and has_any_at(tokens, at, has_meaning) { return :agreement }

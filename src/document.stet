@@ -315,6 +315,10 @@ fn Document.define_term(
 ) -> Target {
   target = @resolver.glossary.define(stems, name, @paragraphs)
   @findings.add_declaration(target, name, form, @paragraphs)
+  if form is :full and @resolver.glossary.find_original(stems) is some(original) {
+    @findings.add_original(target, original)
+  }
+
   @sources.add(target, stems, source, @resolver.glossary.inherited.get(stems), @paragraphs, () => {
     // References lead to the first clause or annex of a name, which doesn't hold a second's text.
     @resolver.outline.around(@scanner.position).filter(place => not @findings.is_given_again(place))

@@ -114,7 +114,8 @@ pub fn Editor.findings(self) -> List<Text> {
 fn lines(list: Str, findings: [Finding]) -> List<Text> {
   findings.map(finding => {
     part = finding.annex else "the body"
-    "{list} {finding.kind.name} {finding.name} in {part} {finding.paragraphs}"
+    from = if finding.source is some(source) { " from {source}" } else { "" }
+    "{list} {finding.kind.name} {finding.name} in {part}{from} {finding.paragraphs}"
   })
 }
 

@@ -10,6 +10,7 @@ import ./tokens { tokenize }
 
 pub type Findings {
   declared: Map<Target, Declarations> = Map(),
+  pub readonly originals: Map<Target, Target> = Map(),  // the source's term that a term repeats
   used: Set<Target> = Set(),
   missing: Map<MissingKey, Finding> = Map(),
   pub readonly unusable: List<Finding> = [],
@@ -73,6 +74,11 @@ pub fn Findings.add_declaration(
   known.places.push(Place { paragraph, series })
 }
 
+// Records that `term`, which has been declared, defines a source's term again.
+pub fn Findings.add_original(edit self, term: Target, original: Target) {
+  @originals[term] = original
+}
+
 // Returns how often the paragraph has given this spelling so far.
 fn Spellings.add(edit self, name: Str, paragraph: Int) -> Int {
   if @paragraph != paragraph { self = Spellings { paragraph } }
@@ -119,8 +125,8 @@ pub fn Findings.report(self, paragraphs: Int, take followed: Followed) -> Report
 
   Followed { broken, relies_on } = take followed
   needed = reliance.needed(@used, relies_on)
-  var repeated = List<Finding>(), unused = List<Finding>()
-  for target, known in @declared {
+  var unused = List<Finding>()
+  for target, _ in @declared {
     invariant every finding in unused {
       any done: Target {
         is_unused(done, @notes, relies_on) and is_about(finding, done)
@@ -133,7 +139,6 @@ pub fn Findings.report(self, paragraphs: Int, take followed: Followed) -> Report
       }
     }
 
-    for clash in known.clashes() { repeated.push(finding_about(target, clash)) }
     if target.kind is :term and not needed.has(target) {
       paragraph = target.paragraph else panic("what's known is never declared")
       unused.push(finding_about(target, [paragraph]))
@@ -144,7 +149,21 @@ pub fn Findings.report(self, paragraphs: Int, take followed: Followed) -> Report
   var unusable = broken
   unusable.extend(@unusable)
   unusable.sort_by(finding => finding.paragraphs[0])
-  Report { paragraphs, missing, repeated, unused, unusable }
+  Report { paragraphs, missing, repeated: @repeated(), unused, unusable }
+}
+
+fn Findings.repeated(self) -> List<Finding> {
+  var repeated = List<Finding>()
+  for target, declarations in @declared {
+    if @originals.get(target) is some(original) {
+      finding = finding_about(original, declarations.places.map(place => place.paragraph))
+      repeated.push(Finding { ..finding, source: original.source })
+    } else {
+      for clash in declarations.clashes() { repeated.push(finding_about(target, clash)) }
+    }
+  }
+
+  repeated
 }
 
 // Returns the paragraphs of each series that has more than one declaration.

@@ -82,6 +82,59 @@ test "nothing known satisfies a pointer or a reference" {
     == ["missing annex Annex A in the body [2]", "unusable term Fee in the body [1]"]
 }
 
+test "a source's term gives way to the contract's own, and is repeated if the body defines it" {
+  closed = closed_with(
+    [terms("Master Agreement", "Supplier, Customer, Customer Data, Business Day, Fee, Term")],
+    "1. The Supplier sends the Customer the Customer Data within five Business Days, for the Fee."
+      + " / 2. “Business Day” means a weekday. “Fee” includes postage."
+      + " / Annex A / 1. “Supplier” means the carrier. The Supplier serves the Customer."
+      + " / Annex B / 1. The buyer pays the Supplier.",
+  )
+  shown = closed.shown().map(text => text.replace("Master Agreement", "source"))
+  expect shown[0]
+    == "1. The [Supplier>source] sends the [Customer>source] the [Customer Data>source] "
+      + "within five [Business Days>2], for the [Fee>2]."
+  expect shown[3].ends_with("The [Supplier>4] serves the [Customer>source].")
+  expect shown[5] == "1. The buyer pays the [Supplier>source]."
+  expect closed.findings() == ["repeated term Business Day in the body from Master Agreement [2]"]
+}
+
+test "a source's term that the body defines twice gets one finding" {
+  closed = closed_with(
+    [names("Fee, API, APIs"), terms("Lease", "Fees"), terms("Order", "Fee, Rate")],
+    "1. The buyer pays the Fee at the Rate for the APIs."
+      + " / 2. “Rate” means 5 euros. / 3. “Rate” means 6 euros.",
+  )
+  expect closed.shown()[0]
+    == "1. The buyer pays the [Fee>Lease] at the [Rate>2] for the [APIs>name]."
+  expect closed.links()
+    == ["1 to term Fees from Lease", "1 to term Rate in the body", "1 to name API"]
+  expect closed.findings() == ["repeated term Rate in the body from Order [2, 3]"]
+}
+
+test "the finding has the first source's spelling, and just the full definitions" {
+  closed = closed_with(
+    [names("Fee"), terms("Lease", "Fees"), terms("Order", "Fee")],
+    "“Fee” includes tax / {each("“Fee” means 5", "“Fee”: 5 euros", "5 euros (the “Fee”)")}",
+  )
+  expect closed.findings()
+    == ["repeated term Fees in the body from Lease [2]", "unused term Fee in the body [1]"]
+}
+
+test "'includes' and 'has the meaning' repeat no source's term, even after a colon or a dash" {
+  verb =
+    each("includes tax", "shall have the meaning given in the lease", "is defined in the lease")
+  closed = closed_with([terms("Lease", "Fee")], "“Fee”{each("", ":", " –")} {verb} / the Fee")
+  expect closed.shown()[1] == "the [Fee>1]"
+  expect closed.findings() == []
+}
+
+test "a name is no repeat, and gives none a source" {
+  expect closed_with([names("Fee")], "“Fee” means 5 / the Fee").findings() == []
+  expect closed_with([names("Fee")], "“Fee” means 5 / “Fee” means the Fee").findings()
+    == ["repeated term Fee in the body [1, 2]"]
+}
+
 fn ignored_of(known: Known) -> List<Text> {
   var contract = Document()
   contract.add_known(known).ignored

@@ -134,6 +134,15 @@ test "what's known has its documented reply and links" with scenarios {
   })
 }
 
+test "a source's repeated term has its documented form" with scenarios {
+  with_server(() => {
+    requests = known(`"names":["Fee"],"source":"Lease"`) + paragraph("“Fee” means the Fee")
+    expect send("a", requests + close_request).last()
+      == `{"type":"report","paragraphs":1,"missing":[],"repeated":[{"kind":"term","name":"Fee",`
+        + `"source":"Lease","paragraphs":[1]}],"unused":[],"unusable":[]}`
+  })
+}
+
 test "what's known is refused after a paragraph, and is no other document's" with scenarios {
   finland = known(`"names":["Finland"]`)
   with_server(() => {

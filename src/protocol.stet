@@ -57,8 +57,15 @@ pub data Report {
   unusable: List<Finding>,  // definitions whose uses couldn't be recognized, and broken pointers
 }
 
-// `annex` is the part that the paragraphs are in, or none for the body.
-pub data Finding { kind: Kind, name: Text, annex: Text?, paragraphs: List<Int> }
+// `annex` is the part that the paragraphs are in, or none for the body. `source` is the other
+// document whose term they define again.
+pub data Finding {
+  kind: Kind,
+  name: Text,
+  annex: Text?,
+  source: Text? = none,
+  paragraphs: List<Int>,
+}
 
 pub fn encode(events: [Event]) -> Text {
   var lines = ""

@@ -1,6 +1,6 @@
 import random
-import ./editor { stream, stream_drafts }
-import ./model { Definition, Destination, Line, Name, Number, Title, Verb }
+import ./editor { message_for, stream, stream_drafts }
+import ./model { Definition, Destination, Given, Line, Name, Nouns, Number, Title, Verb }
 
 // Returns one paragraph as the editor has it just before the document closes, and then after.
 fn before_and_after(texts: [Str], paragraph: Int) -> (Text, Text) {
@@ -109,14 +109,14 @@ test "'No.' in an annex's name ends no title or definition, and makes no caption
   expect_same_reading_with_number_sign("see clause 2 (", ")")
 }
 
-fn expect_what_the_model_gives(lines: [Line]) {
+fn expect_what_the_model_gives(lines: [Line], known: [Given] = []) {
   drafts = lines.map(line => Draft { text: line.text(), heading: line.is_flagged() })
-  (open, closed) = stream_drafts(drafts)
+  (open, closed) = stream_drafts(drafts, known.map(message_for))
 
   // A mark is pending for just as long as its link could change.
-  expect open.shown() == model.expected(lines, is_closed: false).shown
+  expect open.shown() == model.expected(lines, known, is_closed: false).shown
 
-  expected = model.expected(lines, is_closed: true)
+  expected = model.expected(lines, known, is_closed: true)
   expect closed.shown() == expected.shown
   expect closed.links() == expected.links
   expect closed.findings().sorted() == expected.findings.sorted()
@@ -165,6 +165,30 @@ test "so does a contract that's full of pointers" (seed: u64) {
   var rng = random.new(seed)
   for size in [10, 20, 30] {
     expect_what_the_model_gives(List.filled_by(size, _ => pool[rng.below(pool.size)]))
+  }
+}
+
+test "so does any contract, whatever is known" (lines: List<Line>, known: List<Given>) {
+  expect_what_the_model_gives(lines, known)
+}
+
+test "so does one whose few terms overlap, and are often known as well" (seed: u64) {
+  terms: List<Nouns> = [[:fee], [:tax], [:fee, :tax], [:tax, :fee], [:fee, :tax, :fee]]
+  sources: List<model.Source?> = [none, :lease, :order]
+  var pool = lines_about_one_term(), rng = random.new(seed)
+  for nouns in terms {
+    pool.extend([:use(nouns, none, true), :use(nouns, [:tax, :fee], false), :open_with(nouns)])
+    pool.push(:define(nouns, [Definition { verb: :means, is_plural: false }], none))
+  }
+
+  for size in [10, 20, 30] {
+    known = List.filled_by(size / 4, _ => Given {
+      nouns: terms[rng.below(terms.size)],
+      is_plural: rng.below(2) == 0,
+      source: sources[rng.below(sources.size)],
+    })
+
+    expect_what_the_model_gives(List.filled_by(size, _ => pool[rng.below(pool.size)]), known)
   }
 }
 

@@ -1,6 +1,7 @@
 // Plays the editor: it applies the server's events to its copy of the contract, and checks the
 // protocol's promises as it does.
 import ./document { Document }
+import ./model { Given }
 import ./pieces { Piece }
 import ./protocol { Draft, Event, Finding, Known, Report }
 import ./targets { Note, Target }
@@ -120,6 +121,11 @@ fn lines(list: Str, findings: [Finding]) -> List<Text> {
 }
 
 fn text_of(pieces: [Piece<Note>]) -> Text { pieces.map(piece => piece.text).join("") }
+
+pub fn message_for(given: Given) -> Known {
+  source = given.source else return Known { names: [given.name()] }
+  Known { names: [given.name()], source: source.name }
+}
 
 // Returns the editor while the document is still open, and after it has closed.
 pub fn stream(texts: [Str], known: [Known] = []) -> (Editor, Editor) {

@@ -2,8 +2,8 @@
 import json
 import tasks
 import server/scenarios { checkpoint, close, send_sigterm, wait, write_bytes }
-import ./editor { Editor }
-import ./model { Line }
+import ./editor { Editor, message_for }
+import ./model { Given, Line }
 import ./protocol { Draft, Event, Request }
 
 fn with_server(scenario: fn()) {
@@ -224,18 +224,24 @@ test "editors that work at once don't see each other's terms" with scenarios {
 }
 
 type ShortContract = List<Line> where it.size <= 12
+type FewGivens = List<Given> where it.size <= 3
 
 test "editors that work at once each get what the model gives for their own contract" (
   contracts: [ShortContract; 3],
+  givens: [FewGivens; 3],
 ) with scenarios {
   with_server(() => {
     editors = tasks.map_index(3, i => {
+      for given in givens[i] {
+        _ = send("editor-{i}", json.encode(Request.known(message_for(given))) + "\n")
+      }
+
       replies = contracts[i].flat_map(line => send("editor-{i}", request_for(line)))
       editor_after(replies + send("editor-{i}", close_request))
     })
 
     for i, closed in editors {
-      expected = model.expected(contracts[i], is_closed: true)
+      expected = model.expected(contracts[i], givens[i], is_closed: true)
       expect closed.shown() == expected.shown
       expect closed.links() == expected.links
       expect closed.findings().sorted() == expected.findings.sorted()

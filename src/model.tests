@@ -123,6 +123,13 @@ pub type Line =
   | annex(Name, Title)
   | describe(Name)  // a sentence that starts as an annex's heading does
 
+// What the editor says is known, before the first line: a name, or a term of another document.
+pub data Given { nouns: Nouns, is_plural: Bool, source: Source? }
+
+pub type Source = lease | order
+
+pub fn Given.name(self) -> Text { spell(@nouns, @is_plural) }
+
 table spelling(noun: Noun, is_plural: Bool) -> Str {
   :fee   | false => "Fee"
   :fee   | true  => "Fees"
@@ -247,7 +254,7 @@ type Declared {
 type Wanted { kind: Str, key: Text, name: Text }
 
 // Lines count from 0 here, and paragraphs from 1.
-type Contract { lines: [Line], declared: List<Declared>, is_closed: Bool }
+type Contract { known: [Given], lines: [Line], declared: List<Declared>, is_closed: Bool }
 
 fn declarations(lines: [Line], at: Int) -> List<Declared> {
   match lines[at] {
@@ -323,6 +330,12 @@ fn Contract.find(self, at: Int, wanted: Wanted, place: Place) -> Int? {
   }
 }
 
+// The first source's term of these words, or else the first name.
+fn Contract.find_known(self, key: Str) -> Given? {
+  all = @known.filter(given => spell(given.nouns) == key)
+  all.first_where(given => given.source is not none) else all.first()
+}
+
 // Whether line `at` is in a clause or an annex, and not in a second one of its name.
 fn Contract.holds(self, holder: Declared, at: Int) -> Bool {
   if @part(at) != @part(holder.at) { return false }
@@ -389,9 +402,9 @@ pub data Expected {
 }
 
 // The links and the findings are only complete if the document is closed.
-pub fn expected(lines: [Line], is_closed: Bool) -> Expected {
+pub fn expected(lines: [Line], known: [Given], is_closed: Bool) -> Expected {
   declared = List.filled_by(lines.size, at => declarations(lines, at)).flat_map(all => all)
-  contract = Contract { lines, declared, is_closed }
+  contract = Contract { known, lines, declared, is_closed }
   var result = Expected {}
   for at in 0..lines.size {
     shown = result.annotate(contract, at)
@@ -416,7 +429,12 @@ pub fn expected(lines: [Line], is_closed: Bool) -> Expected {
 
     for _, list in same.map(other => contract.declared[other]).group_by(other => other.list) {
       paragraphs = times_given(list)
-      if paragraphs.size > 1 {
+      if contract.home(first) is none
+          and not paragraphs.is_empty()
+          and contract.find_known(first.key) is some(given)
+          and given.source is some(source) {
+        result.findings.push("repeated term {given.name()} in the body from {source} {paragraphs}")
+      } else if paragraphs.size > 1 {
         result.findings.push("repeated {contract.describe(first)} {paragraphs}")
       }
     }
@@ -528,7 +546,10 @@ fn Expected.annotate_terms(
   for size in reverse 1..min(nouns.size, 3) + 1 {
     for start in 0..=nouns.size - size {
       term = term_of(nouns[start..start + size], is_plural)
-      if contract.find(at, term, :unsaid) is none { continue }
+      if contract.find(at, term, :unsaid) is none and contract.find_known(term.key) is none {
+        continue
+      }
+
       before = @annotate_terms(contract, at, nouns[..start], is_plural, opens_sentence)
       link = @note(contract, at, term.name, term)
       after = @annotate_terms(contract, at, nouns[start + size..], is_plural, opens_sentence: false)
@@ -555,6 +576,16 @@ fn Expected.note(
     @use(contract, id)
     @links.push("{at + 1} to {contract.describe(target)}")
     return "[{text}>{target.at + 1}]"
+  }
+
+  if contract.find_known(wanted.key) is some(given) {
+    source = given.source else {
+      @links.push("{at + 1} to name {given.name()}")
+      return "[{text}>name]"
+    }
+
+    @links.push("{at + 1} to term {given.name()} from {source}")
+    return "[{text}>{source}]"
   }
 
   part = contract.part_name(at)

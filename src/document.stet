@@ -67,10 +67,11 @@ pub fn Document.add_known(edit self, known: Known) -> KnownReply {
   // Any later, and a mention might have been settled without it.
   proved require not @has_paragraphs()
 
+  source = known.source.map(name => Frozen.of<Text>(name))
   var ignored = List<Text>()
   for name in known.names {
     if scanner.stems_of_name(name) is some(stems) {
-      @resolver.glossary.add_known(stems, name, known.source)
+      @resolver.glossary.add_known(stems, name, source)
       @items += 1
     } else {
       ignored.push(name)
@@ -150,7 +151,7 @@ pub fn Document.add(edit self, draft: Draft) -> (Paragraph, List<Event>) {
   // The pieces that define an annex are just those that were scanned as its heading.
   prove every at, piece in pieces {
     if scanned[at].note is some(:declaration(:annex(name))) {
-      piece.note is some(:defines(target)) and target.kind is :annex and target.name == name
+      piece.note is some(:defines(target)) and target.kind is :annex and target.name.value == name
     } else {
       piece.note is not some(:defines(Target { kind: :annex, .. }))
     }

@@ -211,7 +211,8 @@ test "Annex No. 2 is Annex 2" {
   ])
   expect closed.shown()[3] == "2. The [Fee>3] is due under [clause 1>3] of [Annex No. 2>2]."
   expect closed.shown()[0] == "1. “Fee” means 5 euros, except in [Annex No. 2>2]."
-  expect closed.pieces(0).any(piece => piece.note is some(:link(annex)) and annex.name == "Annex 2")
+  expect closed.pieces(0)
+    .any(piece => piece.note is some(:link(annex)) and annex.name.value == "Annex 2")
   expect closed.findings() == ["unused term Fee in the body [1]"]
 }
 
@@ -244,7 +245,7 @@ test "a sentence may come straight after 'Section' and its number" {
     "(a) in euros.",
   ])
   for at, number in ["1.1", "1.2", "1.2(a)"] {
-    expect closed.pieces(at)[0].note is some(:defines(clause)) and clause.name == number
+    expect closed.pieces(at)[0].note is some(:defines(clause)) and clause.name.value == number
   }
 
   expect closed.shown()[0] == "Section 1.1 The price is due under [Section 1.2(a)>3]."

@@ -77,7 +77,7 @@ fn show(piece: Piece<Note>) -> Text {
 }
 
 fn destination(target: Target) -> Text {
-  if target.paragraph is some(paragraph) { "{paragraph}" } else { target.source else "name" }
+  if target.paragraph is some(paragraph) { "{paragraph}" } else { target.source?.value else "name" }
 }
 
 // Each link's paragraph and target, in order, such as "3 to term Fee in Annex A".
@@ -86,7 +86,7 @@ pub fn Editor.links(self) -> List<Text> {
   for at in 0..@paragraphs.size {
     for piece in @pieces(at) {
       some(:link(target)) = piece.note else continue
-      links.push("{at + 1} to {target.kind.name} {target.name}{home(target)}")
+      links.push("{at + 1} to {target.kind.name} {target.name.value}{home(target)}")
     }
   }
 
@@ -100,7 +100,7 @@ fn home(target: Target) -> Text {
     " in {target.annex else "the body"}"
   }
 
-  if target.source is some(source) { "{part} from {source}" } else { part }
+  if target.source is some(source) { "{part} from {source.value}" } else { part }
 }
 
 // The report, with a line for each finding, such as "missing term Fee in Annex A [2, 3]".
@@ -115,7 +115,7 @@ pub fn Editor.findings(self) -> List<Text> {
 fn lines(list: Str, findings: [Finding]) -> List<Text> {
   findings.map(finding => {
     part = finding.annex else "the body"
-    from = if finding.source is some(source) { " from {source}" } else { "" }
+    from = if finding.source is some(source) { " from {source.value}" } else { "" }
     "{list} {finding.kind.name} {finding.name} in {part}{from} {finding.paragraphs}"
   })
 }

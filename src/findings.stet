@@ -32,7 +32,7 @@ pub type Findings {
     }
   }
 
-// A link, a fault or a term's definition, and the paragraph that has it.
+// A link within the contract, a fault or a term's definition, and the paragraph that has it.
 pub data Sent { paragraph: Int, note: Note }
 
 // Where a term is defined in full, or a number is given to a clause or an annex.
@@ -107,7 +107,7 @@ pub fn Findings.add_note(edit self, note: Note, annex: Text?, paragraph: Int) {
 
   @notes = proof_only(@notes + recorded(paragraph, note))
   match note {
-    :link(target) => @used.add(target)
+    :link(target) => if not target.is_known() { @used.add(target) }
     :fault(fault) => {
       (kind, name) = (fault.kind, fault.name)
       stems: List<Text> = if kind is :term { phrases.stems_of(tokenize(name)) } else { [name] }
@@ -178,12 +178,13 @@ fn Declarations.clashes(self) -> List<List<Int>> {
 }
 
 fn finding_about(target: Target, paragraphs: [Int]) -> Finding {
-  Finding { kind: target.kind, name: target.name, annex: target.annex, paragraphs }
+  Finding { kind: target.kind, name: target.name.value, annex: target.annex, paragraphs }
 }
 
 pub spec fn recorded(paragraph: Int, note: Note?) -> [Sent] {
   match note {
     some(:defines(target)) if target.kind is not :term => []
+    some(:link(target)) if target.is_known() => []
     none | some(:pending(_)) => []
     some(other) => [Sent { paragraph, note: other }]
   }
@@ -229,7 +230,7 @@ spec fn has_only_faults(finding: Finding, notes: [Sent]) -> Bool {
 
 spec fn is_about(finding: Finding, target: Target) -> Bool {
   finding.kind == target.kind
-    and finding.name == target.name
+    and finding.name == target.name.value
     and finding.annex == target.annex
     and target.paragraph is some(paragraph)
     and finding.paragraphs == [paragraph]

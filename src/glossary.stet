@@ -40,12 +40,12 @@ pub fn Glossary.find(self, stems: [Text]) -> read Target? {
 }
 
 // Adds a name, or a term of `source`. A term comes before a name, and otherwise the first wins.
-pub fn Glossary.add_known(edit self, stems: [Text], name: Str, source: Text?) {
+pub fn Glossary.add_known(edit self, stems: [Text], name: Str, source: Frozen<Text>?) {
   if @known.get(stems) is some(first) and (first.source is not none or source is none) { return }
 
   @longest = max(@longest, stems.size)
   kind: Kind = if source is none { :name } else { :term }
-  @known[stems] = Target { kind, name, annex: none, source, paragraph: none }
+  @known[stems] = Target { kind, name: Frozen.of(name), annex: none, source, paragraph: none }
 }
 
 // Returns the definition that uses will link to, which is the part's first for these stems.
@@ -54,7 +54,7 @@ pub fn Glossary.define(edit self, stems: [Text], name: Str, paragraph: Int) -> T
   claim every key, target in old @own { @own.get(key) == target }
 
   @longest = max(@longest, stems.size)
-  @own.get_or_insert(stems, Target { kind: :term, name, annex: @annex, paragraph })
+  @own.get_or_insert(stems, Target { kind: :term, name: Frozen.of(name), annex: @annex, paragraph })
 }
 
 // Returns the source's term that a full definition of these stems would repeat here.

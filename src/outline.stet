@@ -53,7 +53,12 @@ pub fn Outline.start_annex(edit self, name: Str) {
 pub fn Outline.add_annex(edit self, name: Str, paragraph: Int) -> Target {
   claim @keeps_links_of(old self)
 
-  @named.get_or_insert(:annex(name), Target { kind: :annex, name, annex: none, paragraph })
+  @named.get_or_insert(:annex(name), Target {
+    kind: :annex,
+    name: Frozen.of(name),
+    annex: none,
+    paragraph,
+  })
 }
 
 // Returns what references will link to, which is the part's first clause of this number.
@@ -65,8 +70,13 @@ pub fn Outline.add_clause(edit self, number: Str, paragraph: Int) -> Target {
   claim @find_certain(:clause(number, if @annex is some(name) { :annex(name) } else { :body }))
     is not none
 
-  first =
-    @own.get_or_insert(number, Target { kind: :clause, name: number, annex: @annex, paragraph })
+  first = @own.get_or_insert(number, Target {
+    kind: :clause,
+    name: Frozen.of(number),
+    annex: @annex,
+    paragraph,
+  })
+
   _ = @named.get_or_insert(:clause(number, @part()), first)
   first
 }
@@ -113,12 +123,12 @@ pub spec fn Outline.keeps_links_of(self, earlier: Outline) -> Bool {
 }
 
 spec fn is_clause(target: Target, number: Str) -> Bool {
-  target.kind is :clause and target.name == number
+  target.kind is :clause and target.name.value == number
 }
 
 spec fn is_named_by(target: Target, reference: Reference) -> Bool {
   match reference {
-    :annex(name) => target.kind is :annex and target.name == name
+    :annex(name) => target.kind is :annex and target.name.value == name
     :clause(number, :body) => is_clause(target, number) and target.annex is none
     :clause(number, :annex(name)) => is_clause(target, number) and target.annex == name
     :clause(_, :nearest | :this_part) => false

@@ -1,8 +1,11 @@
 // Annotations sit beside the text and never in it, so nothing needs escaping, and the pieces of a
 // text always add up to it.
+import json { Json }
 
 // A stretch of text, which is plain if it has no note.
 pub data Piece<T> { text: Text, note: T? }
+
+pub Piece<T: Json> is Json
 
 // `start` and `end` are byte offsets.
 pub data Span<T> { start: Int, end: Int, note: T }

@@ -97,7 +97,9 @@ pub spec fn is_part_of(reply: Paragraph, part: Part, before: Part) -> Bool {
     piece.note is some(:defines(target)) and target.kind is :annex
   } {
     part.heading == reply.paragraph and any piece in reply.pieces {
-      piece.note is some(:defines(target)) and target.kind is :annex and part.annex == target.name
+      piece.note is some(:defines(target))
+        and target.kind is :annex
+        and part.annex == target.name.value
     }
   } else {
     part == before
@@ -120,7 +122,7 @@ pub spec fn is_note_for(found: Found?, note: Note?, resolver: Resolver) -> Bool 
 spec fn is_target_of(declaration: Declaration, target: Target, resolver: Resolver) -> Bool {
   match declaration {
     :annex(name) => target.kind is :annex
-      and target.name == name
+      and target.name.value == name
       and resolver.outline.find_certain(:annex(name)) == target
     :clauses(clauses) => target.kind is :clause
       and clauses.last() is some(clause)

@@ -59,18 +59,48 @@ pub data Report {
 
 // `annex` is the part that the paragraphs are in, or none for the body. `source` is the other
 // document whose term they define again.
-pub data Finding {
+pub data Finding is Json {
   kind: Kind,
   name: Text,
   annex: Text?,
-  source: Text? = none,
+  source: Frozen<Text>? = none,
   paragraphs: List<Int>,
 }
 
-pub fn encode(events: [Event]) -> Text {
-  var lines = ""
-  for event in events { lines.add("{json.encode(event)}\n") }
-  lines
+pub fn encode(event: Event) -> Text { "{json.encode(event)}\n" }
+
+// Passes on the same line in fragments. Each of its links and findings may repeat a long source, so
+// the whole needn't fit in memory.
+pub fn encode_in_fragments<E>(event: Event, write: fn(Str) fails E) fails E {
+  match event {
+    :settled(reply) =>
+      fill_lists(:settled(Settlement { ..reply, pieces: [] }), [reply.pieces[..]], write)
+    :late_link(reply) =>
+      fill_lists(:late_link(LateLink { ..reply, pieces: [] }), [reply.pieces[..]], write)
+    :report(Report { paragraphs, missing, repeated, unused, unusable }) => fill_lists(
+      :report(Report { paragraphs, missing: [], repeated: [], unused: [], unusable: [] }),
+      [missing[..], repeated[..], unused[..], unusable[..]],
+      write,
+    )
+    :known(_) | :paragraph(_) | :error(_) => write(encode(event))
+  }
+}
+
+// Writes `frame`, which holds no text, with `lists` in the place of its empty ones.
+fn fill_lists<T: Json, E>(frame: Event, lists: [[T]], write: fn(Str) fails E) fails E {
+  line = encode(frame)
+  var rest = line[..]
+  for items in lists {
+    opening = rest.find('[') else panic("the frame has each list")
+    write(rest[..opening + 1])
+    rest = rest[opening + 1..]
+    for at, item in items {
+      if at > 0 { write(",") }
+      write(json.encode(item))
+    }
+  }
+
+  write(rest)
 }
 
 // How many of these pieces have this pending mark.

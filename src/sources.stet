@@ -106,7 +106,7 @@ pub fn Sources.follow(self, outline: Outline) -> Followed {
 }
 
 fn Pointer.finding(self) -> Finding {
-  Finding { kind: :term, name: @term.name, annex: @term.annex, paragraphs: [@paragraph] }
+  Finding { kind: :term, name: @term.name.value, annex: @term.annex, paragraphs: [@paragraph] }
 }
 
 // Returns, for each pointer, the term whose definition it leads to. One pass over the definitions

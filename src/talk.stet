@@ -8,7 +8,7 @@ import ./protocol { Event, Problem, Request }
 
 const max_line_size = 256 << 10
 const max_document_size = 4 << 20  // all of its requests together, which is over a thousand pages
-const events_per_write = 256
+const bytes_per_write = 64 << 10
 
 pub const options: listener.Options = listener.Options {
   shutdown_timeout: 4s,
@@ -89,11 +89,21 @@ fn read_line(edit connection: Connection) -> List<u8> {
   }
 }
 
-// This keeps reading, since an editor may send its whole draft before it reads any reply.
 fn send(edit connection: Connection, events: [Event]) {
-  for batch in events.chunks(events_per_write) {
-    connection.send_while_reading(protocol.encode(batch), 2 * max_document_size)
+  var unsent = ""
+  for event in events {
+    protocol.encode_in_fragments(event, fragment => {
+      if unsent.size >= bytes_per_write { write(edit connection, replace(edit unsent, "")) }
+      unsent.add(fragment)
+    })
   }
+
+  write(edit connection, unsent)
+}
+
+// This keeps reading, since an editor may send its whole draft before it reads any reply.
+fn write(edit connection: Connection, text: Str) {
+  connection.send_while_reading(text, 2 * max_document_size)
 }
 
 // Returns none if nothing more can be sent.
@@ -109,5 +119,5 @@ table explain(reason: EndReason) -> Str? {
 // The listener calls this whenever a connection ends, unless handle_connection returned normally.
 pub fn send_goodbye(socket: net.Conn, reason: EndReason) {
   message = explain(reason) else return
-  _ = Net.write(socket, protocol.encode([:error(Problem { message })]))
+  _ = Net.write(socket, protocol.encode(:error(Problem { message })))
 }

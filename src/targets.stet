@@ -5,7 +5,14 @@ pub type Kind = term | clause | annex | name
 
 // A definition, a clause or an annex, and the paragraph that it's in. `annex` is none in the body.
 // What's known from outside the contract has no paragraph. It's a name, or a term of a `source`.
-pub data Target { kind: Kind, name: Text, annex: Text?, source: Text? = none, paragraph: Int? }
+// Its name and its source may be far longer than a use of it, so all its links share them.
+pub data Target {
+  kind: Kind,
+  name: Frozen<Text>,
+  annex: Text?,
+  source: Frozen<Text>? = none,
+  paragraph: Int?,
+}
 
 pub fn Target.is_known(self) -> Bool { @paragraph is none }
 

@@ -14,6 +14,9 @@ CLOSE = b'{"type":"close"}\n'
 
 
 def request(text):
+    """Takes a paragraph's text, or the members of a `known` message."""
+    if isinstance(text, dict):
+        return json.dumps({"type": "known", **text})
     return json.dumps({"type": "paragraph", "text": text})
 
 
@@ -139,6 +142,32 @@ def check_longest_chains_of_pointers():
         assert [finding["paragraphs"] for finding in report["unusable"]] == [[len(draft)]]
 
 
+def check_most_that_can_be_known():
+    """Usable names count as items, even if they're sent again. All count as bytes."""
+    terms = [{"names": [f"T{m}x{n}" for n in range(10_000)], "source": "S" * 20_000}
+             for m in range(24)]
+    assert annotate(terms + [{"names": ["A"] * 9_999 + ["a"]}, "the T23x9999"])[:2] == (
+        ["the T23x9999"], [])
+    assert annotate(terms + [{"names": ["A"] * 10_000}, {"names": []}])[1] == [
+        "the document is too large"]
+    assert annotate([{"names": ["a" * 250_000]}] * 17)[1] == ["the document is too large"]
+
+
+def check_replies_larger_than_memory():
+    """One settlement, or the report, repeats a long name or source until it's over 512 MiB."""
+    names = [f"T{n}" for n in range(3000)]
+    for known, text in [
+        ({"names": ["Bb" + " " * 200_000]}, "the" + " Bb" * 3000),
+        ({"names": names, "source": "S" * 200_000}, "".join(f"'{n}'" for n in names) + " means"),
+    ]:
+        editor, _ = start_draft([known, text])
+        editor.sendall(CLOSE)
+        size, ending = 0, b""
+        while chunk := editor.recv(1 << 20):
+            size, ending = size + len(chunk), ending[-20:] + chunk[-20:]
+        assert size > 3000 * 200_000 and ending.endswith(b'"unusable":[]}\n')
+
+
 def check_many_editors():
     editors = [start_draft([f"the Fee{n}"]) for n in range(100)]
     for n, (editor, events) in enumerate(editors):
@@ -171,6 +200,8 @@ def main():
         check_draft_of_unusable_definitions()
         check_draft_of_broken_pointers()
         check_longest_chains_of_pointers()
+        check_most_that_can_be_known()
+        check_replies_larger_than_memory()
         check_many_editors()
         check_input_that_ends_early()
         check_shutdown(server)

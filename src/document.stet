@@ -1,12 +1,12 @@
 // One contract, as far as it has arrived. This decides when each mention is settled.
 import ./definitions { Form, Source }
-import ./findings { Findings, is_report_of, recorded }
+import ./findings { Findings, is_report_of, names_just, recorded }
 import ./lists { Series, main_series }
 import ./outline
 import ./pieces { Piece, joined }
 import ./promises {
   are_in_scope, are_pieces_of, are_unlinked_mentions, fit_their_entries, fits, is_note_for,
-  is_part_of, keep_to_scope, notes_in, notes_in_events, replacement,
+  is_part_of, keep_to_scope, notes_in, notes_in_events, records_repeats, replacement,
 }
 import ./protocol {
   Draft, Event, Known, KnownReply, LateLink, Outcome, Paragraph, Settlement, times_marked,
@@ -53,6 +53,7 @@ pub unique type Document {
 pub fn Document.new() -> Document {
   claim every mark: Int { result.waitlist.owed(mark) == 0 }
   claim result.findings.notes.is_empty() and result.paragraphs == 0 and result.parts == [body]
+  claim result.findings.originals.is_empty() and result.resolver.glossary.known.is_empty()
 
   Document {}
 }
@@ -115,6 +116,18 @@ pub fn Document.add(edit self, draft: Draft) -> (Paragraph, List<Event>) {
         old @resolver.glossary.inherited
       }
   }
+
+  // What's known applies in every part.
+  claim identical(@resolver.glossary.known, old @resolver.glossary.known)
+
+  // Just the body's full definitions of a source's terms are recorded as repeating them.
+  claim last Scanner.scan(_, _, _, _) returned found
+    and records_repeats(
+      old @findings.originals,
+      @findings.originals,
+      found.map(piece => piece.note),
+      @resolver.glossary,
+    )
 
   // A link that's certain is never taken back.
   claim @resolver.keeps_named_links_of(old @resolver)
@@ -181,6 +194,10 @@ pub fn Document.close(take self) -> List<Event> {
       (old @sources).follow(old @resolver.outline).relies_on,
     )
 
+  // It names each source's term that was defined again, and gives a source for no other.
+  claim result.last() is some(:report(report))
+    and names_just(report.repeated, old @findings.originals)
+
   // Besides the names that can't be terms, what's unusable is just the broken pointers.
   claim result.last() is some(:report(report))
     and is_permutation(
@@ -223,6 +240,12 @@ fn Document.annotate(
   claim @resolver.keeps_links_of(old @resolver)
   claim if (old self).are_certain(old ready) { @are_certain(ready) }
   claim @findings.notes == old @findings.notes + notes_in(@paragraphs, result)
+  claim records_repeats(
+    old @findings.originals,
+    @findings.originals,
+    scanned.map(piece => piece.note),
+    @resolver.glossary,
+  )
   claim are_in_scope(result, @paragraphs, @parts)
   claim are_pieces_of(@waitlist.entries, old @waitlist.entries.size, @paragraphs, result)
   claim (old @waitlist.entries).is_prefix_of(@waitlist.entries)
@@ -251,6 +274,13 @@ fn Document.annotate(
     // A mark is only ready once its link is certain.
     invariant if (old self).are_certain(old ready) { @are_certain(ready) }
 
+    invariant records_repeats(
+      old @findings.originals,
+      @findings.originals,
+      scanned[..at].map(piece => piece.note),
+      @resolver.glossary,
+    )
+
     // No link so far leads into another annex.
     invariant are_in_scope(pieces, @paragraphs, @parts)
 
@@ -273,6 +303,12 @@ fn Document.annotate(
 fn Document.declare(edit self, declaration: Declaration, edit ready: List<Int>) -> Note? {
   claim @waitlist.entries == old @waitlist.entries and @waitlist.is_open == old @waitlist.is_open
   claim is_note_for(:declaration(declaration), result, @resolver)
+  claim records_repeats(
+    old @findings.originals,
+    @findings.originals,
+    [:declaration(declaration)],
+    @resolver.glossary,
+  )
   claim @findings.notes == old @findings.notes + recorded(@paragraphs, result)
   claim @resolver.keeps_links_of(old @resolver)
   claim if (old self).are_certain(old ready) { @are_certain(ready) }

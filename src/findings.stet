@@ -21,6 +21,7 @@ pub type Findings {
   claim every target: Target {
     (target.kind is :term and @declared.has(target)) == is_defined(target, @notes)
   }
+  claim every term, _ in @originals { @declared.has(term) }
   claim every key, finding in @missing {
     key.kind == finding.kind
       and (key.kind is :term or key.stems.size == 1 and key.stems[0] == finding.name)
@@ -76,6 +77,8 @@ pub fn Findings.add_declaration(
 
 // Records that `term`, which has been declared, defines a source's term again.
 pub fn Findings.add_original(edit self, term: Target, original: Target) {
+  proved require is_defined(term, @notes)
+
   @originals[term] = original
 }
 
@@ -121,6 +124,7 @@ pub fn Findings.add_note(edit self, note: Note, annex: Text?, paragraph: Int) {
 
 pub fn Findings.report(self, paragraphs: Int, take followed: Followed) -> Report {
   claim is_report_of(result, @notes, old followed.relies_on)
+  claim names_just(result.repeated, @originals)
   claim is_permutation(result.unusable, old followed.broken + @unusable)
 
   Followed { broken, relies_on } = take followed
@@ -153,13 +157,19 @@ pub fn Findings.report(self, paragraphs: Int, take followed: Followed) -> Report
 }
 
 fn Findings.repeated(self) -> List<Finding> {
+  claim names_just(result, @originals)
+
   var repeated = List<Finding>()
   for target, declarations in @declared {
+    invariant every term, original in @originals {
+      _rest.has(term) or any finding in repeated { names(finding, original) }
+    }
+
     if @originals.get(target) is some(original) {
       finding = finding_about(original, declarations.places.map(place => place.paragraph))
       repeated.push(Finding { ..finding, source: original.source })
     } else {
-      for clash in declarations.clashes() { repeated.push(finding_about(target, clash)) }
+      repeated.append(declarations.clashes().map(clash => finding_about(target, clash)))
     }
   }
 
@@ -209,6 +219,20 @@ pub spec fn is_report_of(report: Report, notes: [Sent], relies_on: Reliance) -> 
         any finding in report.unused { is_about(finding, target) }
       }
     }
+}
+
+// Each of these terms of sources has a finding, and no other finding has a source.
+pub spec fn names_just(repeated: [Finding], originals: Map<Target, Target>) -> Bool {
+  (every _, original in originals {
+    any finding in repeated { names(finding, original) }
+  })
+    and every finding in repeated {
+      finding.source is none or any _, original in originals { names(finding, original) }
+    }
+}
+
+spec fn names(finding: Finding, original: Target) -> Bool {
+  finding.name == original.name.value and finding.source == original.source
 }
 
 // A term's name is left out, since a finding also stands for its other spellings.

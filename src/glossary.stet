@@ -11,13 +11,22 @@ pub type Glossary {
   longest: Size = 0,
 }
   claim every stems, target in @own {
-    target.kind is :term and target.annex == @annex and stems.size <= @longest
+    target.kind is :term
+      and not target.is_known()
+      and target.annex == @annex
+      and stems.size <= @longest
   }
   claim every stems, target in @inherited {
-    target.kind is :term and target.annex is none and stems.size <= @longest
+    target.kind is :term
+      and not target.is_known()
+      and target.annex is none
+      and stems.size <= @longest
   }
   claim every stems, target in @known {
-    target.is_known() and target.annex is none and stems.size <= @longest
+    target.is_known()
+      and target.annex is none
+      and stems.size <= @longest
+      and if target.source is none { target.kind is :name } else { target.kind is :term }
   }
 
 pub fn Glossary.new() -> Glossary { Glossary {} }
@@ -36,11 +45,28 @@ pub fn Glossary.find(self, stems: [Text]) -> read Target? {
       @known.get(stems)
     }
 
+  // Nothing known takes a use from the contract's own definition.
+  claim if @own.has(stems) or @inherited.has(stems) {
+    result is some(target) and not target.is_known()
+  }
+
   @own.get(stems) else @inherited.get(stems) else @known.get(stems)
 }
 
 // Adds a name, or a term of `source`. A term comes before a name, and otherwise the first wins.
 pub fn Glossary.add_known(edit self, stems: [Text], name: Str, source: Frozen<Text>?) {
+  spec first = (old @known).get(stems)
+  claim @known.get(stems) is some(target)
+    and if first is some(kept) and not (kept.kind is :name and source is not none) {
+      target == kept
+    } else {
+      target.name.value == name and target.source == source
+    }
+
+  claim every other: List<Text> {
+    if other != stems { @known.get(other) == (old @known).get(other) }
+  }
+
   if @known.get(stems) is some(first) and (first.source is not none or source is none) { return }
 
   @longest = max(@longest, stems.size)

@@ -1,5 +1,6 @@
 // The terms in which Document's claims say what its messages promise the editor.
 import ./findings { Sent, recorded }
+import ./glossary { Glossary }
 import ./pieces { Piece, joined }
 import ./protocol { Event, Outcome, Paragraph }
 import ./resolver { Resolver }
@@ -130,6 +131,44 @@ spec fn is_target_of(declaration: Declaration, target: Target, resolver: Resolve
     :definition(_, stems, _, _) =>
       target.kind is :term and resolver.glossary.own.get(stems) == target
     :unusable(_) => false
+  }
+}
+
+// This is a full definition of `term`, in the body, and a source has a term of the same words.
+pub spec fn defines_again(
+  found: Found?,
+  term: Target,
+  original: Target,
+  glossary: Glossary,
+) -> Bool {
+  found is some(:declaration(:definition(_, stems, :full, _)))
+    and glossary.annex is none
+    and glossary.own.get(stems) == term
+    and glossary.known.get(stems) == original
+    and original.source is not none
+}
+
+// `after` has the terms of `before` and all that are defined again here, and nothing else.
+pub spec fn records_repeats(
+  before: Map<Target, Target>,
+  after: Map<Target, Target>,
+  scanned: [Found?],
+  glossary: Glossary,
+) -> Bool {
+  (every term, _ in before { after.has(term) })
+    and (every found in scanned { is_recorded(found, after, glossary) })
+    and every term, original in after {
+      before.get(term) == original
+        or any found in scanned { defines_again(found, term, original, glossary) }
+    }
+}
+
+spec fn is_recorded(found: Found?, originals: Map<Target, Target>, glossary: Glossary) -> Bool {
+  if found is some(:declaration(:definition(_, stems, :full, _)))
+      and glossary.annex is none
+      and glossary.known.get(stems) is some(original)
+      and original.source is not none {
+    glossary.own.get(stems) is some(term) and originals.has(term)
   }
 }
 

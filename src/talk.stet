@@ -59,6 +59,8 @@ fn annotate_until_close(edit connection: Connection, edit contract: Document) {
 
   var size = 0
   loop {
+    invariant if Document.add called { contract.has_paragraphs() }
+
     line = read_line(edit connection)
     size += line.size
     request = json.decode_strict<Request>(line) catch e {

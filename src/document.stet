@@ -170,6 +170,16 @@ pub fn Document.add(edit self, draft: Draft) -> (Paragraph, List<Event>) {
     }
   }
 
+  prove if annex is some(name) {
+    any piece in pieces {
+      piece.note is some(:defines(target)) and target.kind is :annex and target.name.value == name
+    }
+  } else {
+    every piece in pieces {
+      piece.note is not some(:defines(Target { kind: :annex, .. }))
+    }
+  }
+
   settled.append(@settle_each(ready))
   (Paragraph { paragraph: @paragraphs, pieces }, settled)
 }

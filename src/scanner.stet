@@ -61,6 +61,14 @@ pub fn Scanner.scan(
 
 // Returns the annex whose heading a scanned paragraph is.
 pub fn annex_started_by(scanned: [Piece<Found>]) -> Text? {
+  claim if result is some(name) {
+    any piece in scanned {
+      piece.note is some(:declaration(:annex(found))) and found == name
+    }
+  } else {
+    every piece in scanned { piece.note is not some(:declaration(:annex(_))) }
+  }
+
   for piece in scanned {
     if piece.note is some(:declaration(:annex(name))) { return name }
   }

@@ -35,20 +35,51 @@ A connection carries one document, and each message is one line of JSON. The edi
 
 | The editor sends | |
 |-|-|
+| `{"type":"known","names":["…"]}` | Names that need no definition. With `"source":"…"`, they're terms which that other document defines. Send any number of these before the first paragraph. |
 | `{"type":"paragraph","text":"…"}` | The next paragraph. Add `"listing":true` to a line of a table of contents or a list of annexes, so that it doesn't start a clause or an annex. Add `"heading":true` to a heading, so that it does. |
 | `{"type":"close"}` | The end of the document. |
 
 | The server sends | |
 |-|-|
+| `known` | The names that were `ignored`, as sent and in order, because they'd be unusable as terms. |
 | `paragraph` | The paragraph's number, from 1, and its `pieces`, whose texts add up to it exactly. |
 | `settled` | A `mark` and its `outcome`, which is `link` or `fault`. Its `pieces` take the place of the marked one, which is at `paragraph` and `piece`, counting from 0 in the paragraph as it was first returned. A mark such as "Supplier and Customer" may hold several terms, and is a fault if any is missing. |
 | `late_link` | The same without a mark, for a plain piece that turned out to use a term. |
 | `error` | A `message` that says why the document is closing early: a bad request, a limit, the end of the input or a shutdown. The remaining settlements and the report still follow, though a shutdown only waits 4 seconds for the editor to read them. |
-| `report` | The last message. It lists the terms, clauses and annexes that are `missing` or `repeated`, and the terms that are `unused` or `unusable`. Each has a `kind`, a `name`, its `paragraphs` and, outside the body, the `annex` that they're in. |
+| `report` | The last message. It lists the terms, clauses and annexes that are `missing` or `repeated`, and the terms that are `unused` or `unusable`. Each has a `kind`, a `name`, its `paragraphs` and, outside the body, the `annex` that they're in. A source's term that's repeated also has its `source`. |
 
-A piece may have a `note`, which is a `link` to a target, a `pending` mark's number, a `fault`, or the target that it `defines`. A target has a `kind` (`term`, `clause` or `annex`), a `name`, a `paragraph` and, if it's inside one, an `annex`.
+A piece may have a `note`, which is a `link` to a target, a `pending` mark's number, a `fault`, or the target that it `defines`. A target has a `kind` (`term`, `clause` or `annex`), a `name`, a `paragraph` and, if it's inside one, an `annex`. A known target has no `paragraph`, and is either of the kind `name`, or a `term` with a `source`.
 
-A request may have 256 KiB, and a document's requests 4 MiB in all. A document is also full once it holds 250,000 targets, pointers, unusable definitions and words that had to wait. It's closed after a minute of silence. An editor that leaves the server unable to write for a minute is disconnected with no report, which can happen if it sends over 8 MiB before it reads.
+A request may have 256 KiB, and a document's requests 4 MiB in all. A document is also full once it holds 250,000 known names and terms, targets, pointers, unusable definitions and words that had to wait. It's closed after a minute of silence. An editor that leaves the server unable to write for a minute is disconnected with no report, which can happen if it sends over 8 MiB before it reads.
+
+## What's already known
+
+```json
+{"type":"known","names":["Finland","Node.js"]}
+{"type":"known","names":["Supplier","Business Day"],"source":"Master Agreement"}
+{"type":"paragraph","text":"“Business Day” means a weekday. The Supplier works in Finland each Business Day."}
+{"type":"close"}
+```
+
+```json
+{"type":"known","ignored":["Node.js"]}
+{"type":"known","ignored":[]}
+{"type":"paragraph","paragraph":1,"pieces":[{"text":"“"},{"text":"Business Day","note":{"defines":{"kind":"term","name":"Business Day","paragraph":1}}},{"text":"” means a weekday. The "},{"text":"Supplier","note":{"pending":0}},{"text":" works in "},{"text":"Finland","note":{"pending":1}},{"text":" each "},{"text":"Business Day","note":{"link":{"kind":"term","name":"Business Day","paragraph":1}}},{"text":"."}]}
+{"type":"settled","mark":0,"outcome":"link","paragraph":1,"piece":3,"pieces":[{"text":"Supplier","note":{"link":{"kind":"term","name":"Supplier","source":"Master Agreement"}}}]}
+{"type":"settled","mark":1,"outcome":"link","paragraph":1,"piece":5,"pieces":[{"text":"Finland","note":{"link":{"kind":"name","name":"Finland"}}}]}
+{"type":"report","paragraphs":1,"missing":[],"repeated":[{"kind":"term","name":"Business Day","source":"Master Agreement","paragraphs":[1]}],"unused":[],"unusable":[]}
+```
+
+What's known applies in the body and every annex of this document alone. It's matched as a defined term is, and the longest match wins. For the same words, an annex's own definition comes first, then the body's, then a source's term, and last a name. Between two sources, or two spellings, the first sent wins. The contract may yet define the same words, so a use is only linked to what's known when its part ends, by a settlement or a late link.
+
+What's known is never unused, and satisfies no pointer. A source's term is `repeated` if the body defines it, other than by "includes", "has the meaning" or "is defined in".
+
+- The message is a bad request if it follows a paragraph, has no list of texts, or has an empty source. It counts toward the sizes above, and each name that isn't ignored counts toward the 250,000.
+- A name has to have a term's form, so `force majeure`, `Node.js`, `Kask Inc.`, `McDonald's`, `Annex A` and one of over 16 words are ignored. Send `Node`, `Kask Inc` and `McDonald`.
+- Case matters, and a name only covers its own words. With `Mari Tamm` and `Helsinki` known, `Tamm` and `HELSINKI` are missing, and so is the `Office` of `Helsinki Office`.
+- Other wordings that only refer to the source, such as `"Fee": as defined in the Master Agreement`, are reported as repeats.
+- A source's own name isn't known unless it's sent as a name too.
+- Every link repeats its name and its source as they were sent, so long ones make long replies.
 
 ## What it recognizes
 
@@ -137,20 +168,23 @@ Proved, for any document:
 
 - **Marks.** No mark is given out twice, each has had exactly one settlement by the time of the report, and nothing else is settled. A settlement holds no further marks. Its `outcome` is `fault` if one of its pieces is, and otherwise it has a link.
 - **The exact text.** A paragraph's pieces add up to its text. A settlement has the place and the text of its mark. A late link has those of a plain piece, and has a link and no fault.
-- **The longest term.** Each link in a phrase is on the words of a term, and leads to its definition. Wherever the words spell a term, it's linked, or it overlaps a link that's longer, or as long and earlier. A word that needs a term gets a link or a fault, and every fault has such a word.
+- **The longest match.** Each link in a phrase is on the words of something that's defined or known, and leads to it. Wherever the words spell either, it's linked, or it overlaps a link that's longer, or as long and earlier. A word that needs a term gets a link or a fault, and every fault has such a word.
 - **References.** One is linked if its target has been found, and is otherwise a fault. The target has the number or the name that's cited.
-- **Annexes.** A link to a term leads to the body or to the very annex that it's in, and never to another of the same name. That holds at once, in a settlement and in a late link. An annex's own definition comes before the body's.
+- **Annexes.** A link to one of the contract's terms leads to the body or to the very annex that it's in, and never to another of the same name. That holds at once, in a settlement and in a late link. An annex's own definition comes before the body's.
+- **What's known.** It's the same in every part, and never takes a use from the contract's own definition of the same words, whether that comes before or after the use. As each name is added, a source's term takes the place of a mere name, and otherwise the first stays.
+- **A source's repeats.** Each term that the body defines in full, and that's known from a source, has a finding in `repeated` with that source and its name for the term. No other finding there has a source.
 - **Final links.** A mention is only linked before its part ends if no later definition could change the link. Otherwise it's settled by all that its part has defined, or, if it names an annex, by the whole contract. So nothing is a fault while its target could still come.
 - **Missing and unused.** The report lists a paragraph as missing a term, a clause or an annex just if such a fault was sent for it, and a clause or an annex has its fault's name. It lists a term as unused just if it was defined, no link to it was sent, and no linked term relies on it, directly or through others.
 - **Pointers.** Of the pointers that were recorded, the report lists just those whose clause or annex holds no recorded definition of their term. The term of each of the others relies on that definition, a term that was recorded as only adding to the body's relies on that, and no term relies on anything else. Keeping those records is only tested.
-- **Sending.** Unless the connection fails, each paragraph's messages are handed on to be sent, and last the remaining settlements and the report.
+- **Sending.** Unless the connection fails, each reply to what's known and each paragraph's messages are handed on to be sent, and last the remaining settlements and the report.
 
 Only tested:
 
 - Reading English: numbering, headings (flagged or not) and so where each annex starts, definitions, pointers, phrases, plurals and references, and that no text makes this crash. These follow drafting conventions, so unusual wording can be misread.
 - That a mark is settled as soon as its link is certain, that no piece gets a second late link, what a fault is named, that clause 4 exists once 4.1 does, and that a link to a clause has the right paragraph and, between annexes of one name, the right one.
-- That every pointer and definition is recorded, which clauses and annex hold a paragraph, that a pointer is followed to where its reference links, and which terms have only "includes".
-- The rest of the report: what's `repeated`, which names are `unusable` as terms, how a broken pointer is named, a missing term's name, the annex that something is missing in, and how paragraphs are grouped into findings.
+- That every pointer and definition is recorded, which clauses and annex hold a paragraph, that a pointer is followed to where its reference links, and which terms have only "includes" or the Agreement's meaning.
+- Which known names are ignored, and that the rest are added, in order, and counted.
+- The rest of the report: what else is `repeated`, the paragraphs that repeat a source's term and that it has just one finding, which names are `unusable` as terms, how a broken pointer is named, a missing term's name, the annex that something is missing in, and how paragraphs are grouped into findings.
 - The JSON, reading and writing the connection, early closes, the largest documents, and that simultaneous editors don't affect each other.
 
-Generated contracts are compared with a plain model that reads the whole contract at once (src/model.tests), both directly and through the server. They have nested numbers, items and references to them, supporting and plural definitions, pointers, flagged headings, and annexes of one name. The test compares the marks that are pending, every link's target, and every finding's name, annex and paragraphs.
+Generated contracts are compared with a plain model that reads the whole contract at once (src/model.tests), both directly and through the server. They have nested numbers, items and references to them, supporting and plural definitions, pointers, flagged headings, annexes of one name, and known names and terms. The test compares the marks that are pending, every link's target, and every finding's name, annex, source and paragraphs.

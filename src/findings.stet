@@ -110,6 +110,7 @@ pub fn Findings.add_note(edit self, note: Note, annex: Text?, paragraph: Int) {
 
   @notes = proof_only(@notes + recorded(paragraph, note))
   match note {
+    // What's known is never unused, and its source may be too long to hash for every link.
     :link(target) => if not target.is_known() { @used.add(target) }
     :fault(fault) => {
       (kind, name) = (fault.kind, fault.name)

@@ -128,7 +128,12 @@ Without the flag, these rules decide.
 - Before any other name, the first number is taken for the contract's clause, as in `§ 823 et seq. of the BGB` and `clause 9, paragraph 1 of the Lease`. So it is with other words in between, as in `Article 6 paragraph 1 of the GDPR` and `Article 6, first sentence, of the GDPR`.
 - `Despite clause 9, paragraph 1 of the Code of Conduct applies` is taken for one citation of a law, so clause 9 isn't checked.
 - In `GDPR Article 6, paragraph 1`, where the name comes first, the paragraph is taken for the contract's.
-- `clause 2 et seq. of Annex A` cites the annex's clause 2. But `clause 2, paragraph 1 of Annex A`, `clause 2 et seq. in Annex A` and `clause 2 et seq. of this Agreement` cite the nearest clause 2, which may be another.
+- `clause 2, paragraph 1 of Annex A` cites the nearest clause 2, which may be another.
+
+**"Et seq."** is passed over before any wording that names the body or an annex, as in `clause 2 et seq. in Annex A` and `clause 2, et seq., of this Agreement`.
+
+- `clause 2 et seq. In Annex A` is taken for two sentences, and `clause 2 et seq., in Annex A` is read as `clause 2, in Annex A`. Both cite the nearest clause 2.
+- It isn't passed over before a caption, another number or a clause, so `paragraph (b) et seq. of clause 4` cites the (b) of the clause that it stands in.
 
 **"Shall be defined as", "hereinafter jointly" and "hereinafter separately"** define a name in quotation marks. One "hereinafter" may serve two, as in `hereinafter jointly the "Sellers" or separately a "Vendor"`.
 

@@ -118,8 +118,8 @@ pub type Line =
   | item(Label)
   | apply(Number, Keyword)  // a sentence that starts as a clause's heading does
   | see(Number, Labels, Place)
-  | see_onward(Number, Name)  // "clause 1 et seq. of Annex A"
-  | see_item(Label)           // "paragraph (b)", which is in the clause that the line is in
+  | see_onward(Number, Place)  // "clause 1 et seq. of Annex A"
+  | see_item(Label)            // "paragraph (b)", which is in the clause that the line is in
   | annex(Name, Title)
   | describe(Name)  // a sentence that starts as an annex's heading does
 
@@ -198,7 +198,7 @@ pub fn Line.text(self) -> Text {
     :point(nouns, :clause(number, labels, place)) =>
       "{point(nouns)} clause {number.under(labels)}{place.text()}"
     :point(nouns, :annex(name)) => "{point(nouns)} {name.text()}"
-    :see_onward(number, name) => "see clause {number.text} et seq. of {name.text()}"
+    :see_onward(number, place) => "see clause {number.text} et seq.{place.text()}"
     :see_item(label) => "see paragraph {label.text}"
     :annex(name, title) => name.text() + title.text()
     :describe(name) => name.text() + description
@@ -472,8 +472,8 @@ fn Expected.annotate(edit self, contract: Contract, at: Int) -> Text {
     :point(nouns, :clause(number, labels, place)) =>
       "{point(nouns)} {@annotate_clause(contract, at, number.under(labels), place)}"
     :point(nouns, :annex(name)) => "{point(nouns)} {@annotate_annex(contract, at, name)}"
-    :see_onward(number, name) => "see "
-      + @annotate_clause(contract, at, number.text, :annex(name)).replace(" of ", " et seq. of ")
+    :see_onward(number, place) =>
+      "see {@annotate_clause(contract, at, number.text, place, then: " et seq.")}"
     :see_item(label) => {
       wanted = clause_at(position(contract.lines, at).moved_to(label).number(), :this_part)
       "see " + @note(contract, at, "paragraph {label.text}", wanted, :this_part)
@@ -496,8 +496,9 @@ fn Expected.annotate_clause(
   at: Int,
   number: Str,
   place: Place,
+  then: Str = "",
 ) -> Text {
-  clause = @note(contract, at, "clause {number}", clause_at(number, place), place)
+  clause = @note(contract, at, "clause {number}", clause_at(number, place), place) + then
   if place is :annex(name) {
     "{clause} of {@annotate_annex(contract, at, name)}"
   } else {

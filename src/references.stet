@@ -402,23 +402,40 @@ fn read_caption(tokens: [Token], at: Int) -> Caption? {
 // Reads what follows a list, such as "of Annex B". Returns none if that names another document, as
 // in "Article 28 GDPR" or "section 5 of the Companies Act".
 fn read_within(tokens: [Token], at: Int) -> Within? {
+  if skip_et_seq(tokens, at) is some(after)
+      and read_place(tokens, after) is some(part)
+      and part is not :nearest {
+    return part
+  }
+
+  read_place(tokens, at)
+}
+
+fn read_place(tokens: [Token], at: Int) -> Within? {
   if is_one_of(tokens, at, ["of", "in"])
       and headings.annex_at(tokens, at + 1) is some((name, end)) {
     if is_other_documents_annex(tokens, end) { none } else { :annex(name) }
-  } else if annex_after_et_seq(tokens, at) is some(name) {
-    :annex(name)
   } else {
     read_document(tokens, at)
   }
 }
 
-// Reads "et seq. of Annex B" or ", et seq., of Annex B", unless that's another document's annex.
-fn annex_after_et_seq(tokens: [Token], start: Int) -> Text? {
-  var at = try et_seq_end(tokens, start)
-  if is_one_of(tokens, at, [","]) { at += 1 }
-  if not is_one_of(tokens, at, ["of"]) { return none }
-  (name, end) = try headings.annex_at(tokens, at + 1)
-  if is_other_documents_annex(tokens, end) { none } else { name }
+// Returns where a citation goes on after "et seq." or ", et seq.,".
+fn skip_et_seq(tokens: [Token], start: Int) -> Int? {
+  end = try et_seq_end(tokens, start)
+
+  // A lone comma is the sentence's in "Subject to clause 2 et seq., in Annex A it's due".
+  if is_one_of(tokens, end, [","])
+      and (is_one_of(tokens, start, [","]) or is_one_of(tokens, end + 1, ["of"])) {
+    return end + 1
+  }
+
+  // So is the dot in "See clause 2 et seq. In Annex A, it's due".
+  starts_sentence = tokens[end - 1].text == "."
+    and is_one_of(tokens, end, ["in"])
+    and is_capitalized(tokens, end)
+    and not is_capitalized(tokens, end - 2)
+  if starts_sentence { none } else { end }
 }
 
 // `end` is where an annex's name ends.

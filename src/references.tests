@@ -136,6 +136,23 @@ test "'et seq.' keeps no citation from the annex that it's of" {
   }
 }
 
+test "nor from any other wording that names a part" {
+  (citation, _) = each_citation()
+  for place in [
+    "in Annex B", "of this Agreement", "in the Contract", "of the main body", "in this Schedule",
+  ] {
+    without = cited_in("* {place}", citation)
+    expect without != cited_in("*", citation)
+    for words in [" et seq.", " et seq", " et seqq.", ", et seq.", ", et seq.,"] {
+      expect cited_in("*{words} {place}", citation) == without
+    }
+
+    expect cited_in("* ET SEQ. {place.upper_ascii()}", citation) == without
+  }
+}
+
+expect references_in("clause 2 et seq., of this Agreement") == [:clause("2", :body)]
+
 test "nor does it after a caption" {
   (citation, _) = each_citation()
   expect cited_in("* (Prices) et seq. of Annex B", citation)
@@ -145,6 +162,10 @@ test "nor does it after a caption" {
 test "an annex that's named further on takes no citation" {
   rest = each(
     " et seq. In Annex A, it's due",
+    " et seq. In this Agreement, it's due",
+    " et seq., in Annex A it's due",
+    " et seq. in Annex A of the Lease",
+    " et seq. of the Lease",
     " et seq. and Annex A",
     " et seq. of Annex A of the Lease",
     ", paragraph 1 of Annex A",

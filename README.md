@@ -153,7 +153,7 @@ A pointer is any wording of "has the meaning … in" or "is defined in" with a s
 
 A definition that a used term relies on isn't `unused`. A term relies on the definition that its pointer leads to, and an annex's term that has only "includes" relies on the body's term of that name. Neither changes a link.
 
-Any wording of "has the meaning … in" counts as "includes" does, if "the" or "this" and just "Agreement" or "Contract" follow. A longer name is taken for another document's, as in `the Contract Law Act`, `the Contract No. 15` and `the Agreement on Trade`, and even in `the Agreement for the Term`. `"Fee" is defined in the Agreement` relies on nothing.
+Any wording of "has the meaning … in" or "is defined in" counts as "includes" does, if "the" or "this" and just "Agreement" or "Contract" follow. A longer name is taken for another document's, as in `the Contract Law Act`, `the Contract No. 15` and `the Agreement on Trade`, and even in `the Agreement for the Term`.
 
 ## Repeated items
 

@@ -14,7 +14,7 @@ pub data Definition { start: Int, end: Int, form: Form, source: Source = :own }
 pub type Form = full | supporting | listed
 
 // Where a definition's meaning comes from. One that "includes" something is an `addition`, and
-// `agreement` is for one that "has the meaning given in this Agreement".
+// `agreement` is for one that "has the meaning given in this Agreement", or "is defined in" it.
 pub type Source = own | addition | agreement | pointer(Reference)
 
 // What may come just before a name that's defined in brackets.
@@ -229,7 +229,7 @@ fn read_source(tokens: [Token], start: Int, position: Numbering) -> Source {
   at = skip_auxiliary(tokens, skip_mark(tokens, start))
   if is_one_of(tokens, at, ["includes", "include"]) { return :addition }
   end = pointing_words_end(tokens, at) else return :own
-  if names_this_agreement(tokens, end) and has_any_at(tokens, at, has_meaning) { return :agreement }
+  if names_this_agreement(tokens, end) { return :agreement }
   :pointer(references.read_single(tokens, end, position) else return :own)
 }
 

@@ -209,16 +209,15 @@ test "a reference further on in a definition makes no pointer" {
   expect source_in("“Fee” {words} clause 2") == :own
 }
 
-test "any wording of 'has the meaning' may take it from the Agreement or the Contract" {
+test "any pointing words may take a meaning from the Agreement or the Contract" {
   pointing = each_pointing()
-  expected: Source = if pointing.contains("is defined in") { :own } else { :agreement }
   for place in [
     "the Agreement", "this Agreement", "the Contract", "this contract", "THE CONTRACT",
   ] {
     for ending in [
       "", ".", "; and", ", as amended", " and is net", " for each day", "\nIt is net",
     ] {
-      expect source_in("{pointing} {place}{ending}") == expected
+      expect source_in("{pointing} {place}{ending}") == :agreement
     }
   }
 }

@@ -428,6 +428,19 @@ test "a sentence after a flagged heading is still checked" {
   expect closed.findings() == ["missing term Fee in Annex A [1]"]
 }
 
+test "'et seq.' leads on to either part, and an annex's term may be defined in this Agreement" {
+  (_, closed) = stream([
+    "1. “Fee” means 100 euros. See clause 2 et seq. in Annex A.",
+    "2. Payment",
+    "Annex A",
+    "1. “Fee” is defined in this Agreement. See clause 2 et seq. of this Agreement.",
+    "2. The buyer pays the Fee.",
+  ])
+  expect closed.shown()[0].ends_with("See [clause 2>5] et seq. in [Annex A>3].")
+  expect closed.shown()[3].ends_with("See [clause 2>2] et seq. of this Agreement.")
+  expect closed.findings() == []
+}
+
 test "'et seq.' leads on to an annex, and an annex may take a meaning from this Agreement" {
   (_, closed) = stream([
     "1. “Fee” means 100 euros. “Rate” means 5 euros. "

@@ -103,6 +103,7 @@ pub table Verb | text: Str                          | is_full: Bool {
   includes     | "includes it"                      | false
   points       | "has the meaning given below"      | false
   inherits     | "has the meaning in this Contract" | false
+  is_defined   | "is defined in this Contract"      | false
 }
 
 // What follows "has the meaning given in".
@@ -373,7 +374,7 @@ fn Contract.relied_on_by(self, id: Int) -> List<Int> {
   lines = all.map(other => @declared[other].at).filter(at => @part(at) == @part(term.at))
   only_builds_on_body = lines.all(at => {
     @lines[at] is :define(_, definitions, _)
-      and definitions.all(each => each.verb is :includes | :inherits)
+      and definitions.all(each => each.verb is :includes | :inherits | :is_defined)
   })
 
   if only_builds_on_body {

@@ -145,7 +145,7 @@ test "an annex's term that has more than 'includes' doesn't rely on the body's" 
 }
 
 test "an annex's term that has the Agreement's meaning relies on the body's, as 'includes' does" {
-  taken = "Annex A / “Fee” has the meaning given in the Contract"
+  taken = "Annex A / “Fee” {each("has the meaning given", "is defined")} in the Contract"
   body = "“Contract” means this. “Fee” means 5"
   expect findings_of("{body} / {taken}{each("", " / “Fee” includes tax")} / the Fee") == []
   expect findings_of("{body} / {taken} / “Fee” means 6 / the Fee")

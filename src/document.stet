@@ -6,7 +6,7 @@ import ./outline
 import ./pieces { Piece, joined }
 import ./promises {
   are_in_scope, are_pieces_of, are_unlinked_mentions, fit_their_entries, fits, is_note_for,
-  is_part_of, keep_to_scope, notes_in, notes_in_events, records_repeats, replacement,
+  is_part_of, keep_to_scope, notes_in, notes_in_events, records_full_definitions, replacement,
 }
 import ./protocol {
   Draft, Event, Known, KnownReply, LateLink, Outcome, Paragraph, Settlement, times_marked,
@@ -53,7 +53,7 @@ pub unique type Document {
 pub fn Document.new() -> Document {
   claim every mark: Int { result.waitlist.owed(mark) == 0 }
   claim result.findings.notes.is_empty() and result.paragraphs == 0 and result.parts == [body]
-  claim result.findings.originals.is_empty() and result.resolver.glossary.known.is_empty()
+  claim result.findings.in_full.is_empty() and result.resolver.glossary.known.is_empty()
 
   Document {}
 }
@@ -120,11 +120,11 @@ pub fn Document.add(edit self, draft: Draft) -> (Paragraph, List<Event>) {
   // What's known applies in every part.
   claim identical(@resolver.glossary.known, old @resolver.glossary.known)
 
-  // Just the body's full definitions of a source's terms are recorded as repeating them.
+  // Just the body's full definitions are recorded as ones that would repeat a source's term.
   claim last Scanner.scan(_, _, _, _) returned found
-    and records_repeats(
-      old @findings.originals,
-      @findings.originals,
+    and records_full_definitions(
+      old @findings.in_full,
+      @findings.in_full,
       found.map(piece => piece.note),
       @resolver.glossary,
     )
@@ -204,9 +204,10 @@ pub fn Document.close(take self) -> List<Event> {
       (old @sources).follow(old @resolver.outline).relies_on,
     )
 
-  // It names each source's term that was defined again, and gives a source for no other.
+  // It names each source's term that the body defines in full, whichever came first, and gives a
+  // source for no other.
   claim result.last() is some(:report(report))
-    and names_just(report.repeated, old @findings.originals)
+    and names_just(report.repeated, old @findings.in_full, old @resolver.glossary.known)
 
   // Besides the names that can't be terms, what's unusable is just the broken pointers.
   claim result.last() is some(:report(report))
@@ -216,7 +217,8 @@ pub fn Document.close(take self) -> List<Event> {
     )
 
   var events = @settle_each(List.filled_by(@waitlist.entries.size, mark => Int(mark)))
-  events.push(:report(@findings.report(@paragraphs, @sources.follow(@resolver.outline))))
+  followed = @sources.follow(@resolver.outline)
+  events.push(:report(@findings.report(@paragraphs, followed, @resolver.glossary.known)))
   events
 }
 
@@ -250,9 +252,9 @@ fn Document.annotate(
   claim @resolver.keeps_links_of(old @resolver)
   claim if (old self).are_certain(old ready) { @are_certain(ready) }
   claim @findings.notes == old @findings.notes + notes_in(@paragraphs, result)
-  claim records_repeats(
-    old @findings.originals,
-    @findings.originals,
+  claim records_full_definitions(
+    old @findings.in_full,
+    @findings.in_full,
     scanned.map(piece => piece.note),
     @resolver.glossary,
   )
@@ -284,9 +286,9 @@ fn Document.annotate(
     // A mark is only ready once its link is certain.
     invariant if (old self).are_certain(old ready) { @are_certain(ready) }
 
-    invariant records_repeats(
-      old @findings.originals,
-      @findings.originals,
+    invariant records_full_definitions(
+      old @findings.in_full,
+      @findings.in_full,
       scanned[..at].map(piece => piece.note),
       @resolver.glossary,
     )
@@ -313,9 +315,9 @@ fn Document.annotate(
 fn Document.declare(edit self, declaration: Declaration, edit ready: List<Int>) -> Note? {
   claim @waitlist.entries == old @waitlist.entries and @waitlist.is_open == old @waitlist.is_open
   claim is_note_for(:declaration(declaration), result, @resolver)
-  claim records_repeats(
-    old @findings.originals,
-    @findings.originals,
+  claim records_full_definitions(
+    old @findings.in_full,
+    @findings.in_full,
     [:declaration(declaration)],
     @resolver.glossary,
   )
@@ -362,9 +364,7 @@ fn Document.define_term(
 ) -> Target {
   target = @resolver.glossary.define(stems, name, @paragraphs)
   @findings.add_declaration(target, name, form, @paragraphs)
-  if form is :full and @resolver.glossary.find_original(stems) is some(original) {
-    @findings.add_original(target, original)
-  }
+  if form is :full and @resolver.glossary.annex is none { @findings.add_in_full(target, stems) }
 
   @sources.add(target, stems, source, @resolver.glossary.inherited.get(stems), @paragraphs, () => {
     // References lead to the first clause or annex of a name, which doesn't hold a second's text.

@@ -10,7 +10,7 @@ import ./tokens { tokenize }
 
 pub type Findings {
   declared: Map<Target, Declarations> = Map(),
-  pub readonly originals: Map<Target, Target> = Map(),  // the source's term that a term repeats
+  pub readonly in_full: Map<Target, List<Text>> = Map(),  // the body's full definitions' stems
   used: Set<Target> = Set(),
   missing: Map<MissingKey, Finding> = Map(),
   pub readonly unusable: List<Finding> = [],
@@ -21,7 +21,7 @@ pub type Findings {
   claim every target: Target {
     (target.kind is :term and @declared.has(target)) == is_defined(target, @notes)
   }
-  claim every term, _ in @originals { @declared.has(term) }
+  claim every term, _ in @in_full { @declared.has(term) }
   claim every key, finding in @missing {
     key.kind == finding.kind
       and (key.kind is :term or key.stems.size == 1 and key.stems[0] == finding.name)
@@ -75,11 +75,12 @@ pub fn Findings.add_declaration(
   known.places.push(Place { paragraph, series })
 }
 
-// Records that `term`, which has been declared, defines a source's term again.
-pub fn Findings.add_original(edit self, term: Target, original: Target) {
+// Records that the body defines `term` in full, so that it repeats any source's term of these
+// stems.
+pub fn Findings.add_in_full(edit self, term: Target, stems: [Text]) {
   proved require is_defined(term, @notes)
 
-  @originals[term] = original
+  _ = @in_full.get_or_insert(term, stems)
 }
 
 // Returns how often the paragraph has given this spelling so far.
@@ -123,9 +124,14 @@ pub fn Findings.add_note(edit self, note: Note, annex: Text?, paragraph: Int) {
   }
 }
 
-pub fn Findings.report(self, paragraphs: Int, take followed: Followed) -> Report {
+pub fn Findings.report(
+  self,
+  paragraphs: Int,
+  take followed: Followed,
+  known: Map<List<Text>, Target>,
+) -> Report {
   claim is_report_of(result, @notes, old followed.relies_on)
-  claim names_just(result.repeated, @originals)
+  claim names_just(result.repeated, @in_full, known)
   claim is_permutation(result.unusable, old followed.broken + @unusable)
 
   Followed { broken, relies_on } = take followed
@@ -154,19 +160,21 @@ pub fn Findings.report(self, paragraphs: Int, take followed: Followed) -> Report
   var unusable = broken
   unusable.extend(@unusable)
   unusable.sort_by(finding => finding.paragraphs[0])
-  Report { paragraphs, missing, repeated: @repeated(), unused, unusable }
+  Report { paragraphs, missing, repeated: @repeated(known), unused, unusable }
 }
 
-fn Findings.repeated(self) -> List<Finding> {
-  claim names_just(result, @originals)
+fn Findings.repeated(self, known: Map<List<Text>, Target>) -> List<Finding> {
+  claim names_just(result, @in_full, known)
 
   var repeated = List<Finding>()
   for target, declarations in @declared {
-    invariant every term, original in @originals {
-      _rest.has(term) or any finding in repeated { names(finding, original) }
+    invariant every term, stems in @in_full {
+      _rest.has(term) or names_any_original(repeated, known.get(stems))
     }
 
-    if @originals.get(target) is some(original) {
+    if @in_full.get(target) is some(stems)
+        and known.get(stems) is some(original)
+        and original.source is not none {
       finding = finding_about(original, declarations.places.map(place => place.paragraph))
       repeated.push(Finding { ..finding, source: original.source })
     } else {
@@ -222,14 +230,24 @@ pub spec fn is_report_of(report: Report, notes: [Sent], relies_on: Reliance) -> 
     }
 }
 
-// Each of these terms of sources has a finding, and no other finding has a source.
-pub spec fn names_just(repeated: [Finding], originals: Map<Target, Target>) -> Bool {
-  (every _, original in originals {
-    any finding in repeated { names(finding, original) }
-  })
+// Each source's term that's defined in full has a finding, and no other finding has a source.
+pub spec fn names_just(
+  repeated: [Finding],
+  in_full: Map<Target, List<Text>>,
+  known: Map<List<Text>, Target>,
+) -> Bool {
+  (every _, stems in in_full { names_any_original(repeated, known.get(stems)) })
     and every finding in repeated {
-      finding.source is none or any _, original in originals { names(finding, original) }
+      finding.source is none or any _, stems in in_full {
+        known.get(stems) is some(original) and names(finding, original)
+      }
     }
+}
+
+spec fn names_any_original(repeated: [Finding], known: Target?) -> Bool {
+  if known is some(original) and original.source is not none {
+    any finding in repeated { names(finding, original) }
+  }
 }
 
 spec fn names(finding: Finding, original: Target) -> Bool {

@@ -83,12 +83,6 @@ pub fn Glossary.define(edit self, stems: [Text], name: Str, paragraph: Int) -> T
   @own.get_or_insert(stems, Target { kind: :term, name: Frozen.of(name), annex: @annex, paragraph })
 }
 
-// Returns the source's term that a full definition of these stems would repeat here.
-pub fn Glossary.find_original(self, stems: [Text]) -> read Target? {
-  target = try @known.get(stems)
-  if @annex is none and target.source is not none { target } else { none }
-}
-
 pub fn Glossary.start_annex(edit self, name: Str) {
   // Only the body's terms carry over, even from an annex of the same name.
   claim @annex == name and @own.is_empty()

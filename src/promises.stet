@@ -134,41 +134,32 @@ spec fn is_target_of(declaration: Declaration, target: Target, resolver: Resolve
   }
 }
 
-// This is a full definition of `term`, in the body, and a source has a term of the same words.
-pub spec fn defines_again(
-  found: Found?,
-  term: Target,
-  original: Target,
-  glossary: Glossary,
-) -> Bool {
-  found is some(:declaration(:definition(_, stems, :full, _)))
+// This is a full definition of `term`, in the body, and has these stems.
+spec fn defines_in_full(found: Found?, term: Target, stems: [Text], glossary: Glossary) -> Bool {
+  found is some(:declaration(:definition(_, defined, :full, _)))
+    and defined == stems
     and glossary.annex is none
     and glossary.own.get(stems) == term
-    and glossary.known.get(stems) == original
-    and original.source is not none
 }
 
-// `after` has the terms of `before` and all that are defined again here, and nothing else.
-pub spec fn records_repeats(
-  before: Map<Target, Target>,
-  after: Map<Target, Target>,
+// `after` has the terms of `before` and all that the body defines in full here, and nothing else.
+pub spec fn records_full_definitions(
+  before: Map<Target, List<Text>>,
+  after: Map<Target, List<Text>>,
   scanned: [Found?],
   glossary: Glossary,
 ) -> Bool {
   (every term, _ in before { after.has(term) })
     and (every found in scanned { is_recorded(found, after, glossary) })
-    and every term, original in after {
-      before.get(term) == original
-        or any found in scanned { defines_again(found, term, original, glossary) }
+    and every term, stems in after {
+      before.get(term) == stems
+        or any found in scanned { defines_in_full(found, term, stems, glossary) }
     }
 }
 
-spec fn is_recorded(found: Found?, originals: Map<Target, Target>, glossary: Glossary) -> Bool {
-  if found is some(:declaration(:definition(_, stems, :full, _)))
-      and glossary.annex is none
-      and glossary.known.get(stems) is some(original)
-      and original.source is not none {
-    glossary.own.get(stems) is some(term) and originals.has(term)
+spec fn is_recorded(found: Found?, in_full: Map<Target, List<Text>>, glossary: Glossary) -> Bool {
+  if found is some(:declaration(:definition(_, stems, :full, _))) and glossary.annex is none {
+    glossary.own.get(stems) is some(term) and in_full.has(term)
   }
 }
 

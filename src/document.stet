@@ -9,7 +9,7 @@ import ./promises {
   is_part_of, keep_to_scope, notes_in, notes_in_events, records_full_definitions, replacement,
 }
 import ./protocol {
-  Draft, Event, Known, KnownReply, LateLink, Outcome, Paragraph, Settlement, times_marked,
+  Draft, Event, Known, KnownReply, LateLink, Outcome, Paragraph, Problem, Settlement, times_marked,
   times_settled,
 }
 import ./resolver { Resolver, only_links_to }
@@ -62,11 +62,11 @@ pub fn Document.is_full(self) -> Bool {
   @items + @findings.item_count() + @sources.pointer_count() >= max_items
 }
 
-pub fn Document.has_paragraphs(self) -> Bool { @paragraphs > 0 }
-
+// The mentions that are still waiting will be settled with these names too.
 pub fn Document.add_known(edit self, known: Known) -> KnownReply {
-  // Any later, and a mention might have been settled without it.
-  proved require not @has_paragraphs()
+  if @resolver.glossary.annex is not none {
+    fail Problem { message: "bad request: what's known has to come before the first annex" }
+  }
 
   source = known.source.map(name => Frozen.of<Text>(name))
   var ignored = List<Text>()

@@ -3,7 +3,7 @@
 import ./document { Document }
 import ./model { Given }
 import ./pieces { Piece }
-import ./protocol { Draft, Event, Finding, Known, Report }
+import ./protocol { Draft, Event, Finding, Known, Report, Request }
 import ./targets { Note, Target }
 
 pub data Editor {
@@ -18,7 +18,7 @@ pub fn Editor.apply(edit self, events: [Event]) {
   for event in events {
     expect @report is none
     match event {
-      :known(_) => expect @paragraphs.is_empty()
+      :known(_) => {}
       :paragraph(reply) => {
         @paragraphs.push(reply.pieces.map(piece => List.filled(1, piece)))
         expect reply.paragraph == @paragraphs.size
@@ -133,16 +133,29 @@ pub fn stream(texts: [Str], known: [Known] = []) -> (Editor, Editor) {
 }
 
 pub fn stream_drafts(drafts: [Draft], known: [Known] = []) -> (Editor, Editor) {
-  var contract = Document(), open = Editor {}
-  for message in known { open.apply([:known(contract.add_known(message))]) }
-  for draft in drafts {
-    (paragraph, settled) = contract.add(draft)
-    open.apply([:paragraph(paragraph)] + settled)
+  stream_requests(
+    known.map(each => Request.known(each)) + drafts.map(each => Request.paragraph(each))
+  )
+}
+
+// Fails if what's known is refused.
+pub fn stream_requests(requests: [Request]) -> (Editor, Editor) {
+  var contract = Document(), open = Editor {}, texts = List<Text>()
+  for request in requests {
+    match request {
+      :known(known) => open.apply([:known(contract.add_known(known))])
+      :paragraph(draft) => {
+        (paragraph, settled) = contract.add(draft)
+        open.apply([:paragraph(paragraph)] + settled)
+        texts.push(draft.text)
+      }
+      :close => break
+    }
   }
 
   var closed = copy open
   closed.apply(contract.close())
-  expect closed.report?.paragraphs == drafts.size
-  for at, draft in drafts { expect text_of(closed.pieces(at)) == draft.text }
+  expect closed.report?.paragraphs == texts.size
+  for at, text in texts { expect text_of(closed.pieces(at)) == text }
   (open, closed)
 }

@@ -1,7 +1,7 @@
 // What the editor says is already known: names, and the terms of other documents.
 import ./document { Document }
-import ./editor { Editor, stream }
-import ./protocol { Known }
+import ./editor { Editor, stream, stream_requests }
+import ./protocol { Draft, Known, Request }
 
 fn names(list: Str) -> Known { Known { names: list.split_text(", ").map(name => "{name}") } }
 
@@ -147,4 +147,48 @@ test "what would be unusable as a term is ignored, and listed as it was sent" {
 
 test "any text can be sent as a name, and then used" (texts: List<Text>) {
   _ = stream(texts.map(text => text[..]), [Known { names: texts }])
+}
+
+// The messages have " / " between them, and what's known is "Names: A, B" or "Source Lease: A, B".
+fn stream_messages(messages: Str) -> (Editor, Editor) {
+  stream_requests(messages.split_text(" / ").map(request_for))
+}
+
+fn request_for(message: Str) -> Request {
+  if message.strip_prefix("Names: ") is some(list) { return :known(names(list)) }
+  if message.strip_prefix("Source ") is some(rest) and rest.cut_text(": ") is (source, some(list)) {
+    return :known(terms(source, list))
+  }
+
+  :paragraph(Draft { text: message })
+}
+
+test "a name that's sent later still beats a shorter term" {
+  (_, closed) = stream_messages(
+    "1. “Customer” means the buyer. / 2. The Customer uses the Customer Portal."
+      + " / Names: Customer Portal, Node.js"
+  )
+  expect closed.shown()[1] == "2. The [Customer>1] uses the [Customer Portal>name]."
+  expect closed.findings() == []
+}
+
+test "a source that's sent later is repeated by the body's definition, and takes no use from it" {
+  (_, closed) = stream_messages(
+    "1. “Business Day” means a weekday. “Fee” includes postage."
+      + " / 2. The Supplier sends the Fee each Business Day."
+      + " / Source Master Agreement: Supplier, Business Day, Fee"
+  )
+  expect closed.shown()[1]
+    == "2. The [Supplier>Master Agreement] sends the [Fee>1] each [Business Day>1]."
+  expect closed.findings() == ["repeated term Business Day in the body from Master Agreement [1]"]
+}
+
+test "a use waits for what's sent after it, which has the usual order of precedence" {
+  (open, closed) = stream_messages(
+    "Names: Fee / 1. The buyer pays the Fee at the Rate."
+      + " / Source Lease: Fees, Rate / Source Order: Fee / 2. “Rate” means 5 euros."
+  )
+  expect open.shown()[0] == "1. The buyer pays the [Fee?] at the [Rate>2]."
+  expect closed.links() == ["1 to term Fees from Lease", "1 to term Rate in the body"]
+  expect closed.findings() == ["repeated term Rate in the body from Lease [2]"]
 }

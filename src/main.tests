@@ -143,11 +143,30 @@ test "a source's repeated term has its documented form" with scenarios {
   })
 }
 
-test "what's known is refused after a paragraph, and is no other document's" with scenarios {
-  finland = known(`"names":["Finland"]`)
+test "what's known gets its reply between paragraphs, and serves both" with scenarios {
+  requests = paragraph("1. The buyer is in Finland.")
+    + known(`"names":["Finland"]`)
+    + paragraph("2. Finland is the place of work, and notices go to Helsinki.")
   with_server(() => {
-    _ = send("other", finland)
-    replies = send("a", paragraph("1. The buyer is in Finland.") + finland)
+    replies = send("a", requests + close_request)
+    expect replies.map(type_of)
+      == ["paragraph", "known", "paragraph", "settled", "late_link", "settled", "report"]
+    expect replies[1] == `{"type":"known","ignored":[]}`
+    for reply in replies[3..5] {
+      expect reply.contains(`{"link":{"kind":"name","name":"Finland"}}`)
+    }
+
+    expect replies[6]
+      == `{"type":"report","paragraphs":2,"missing":[{"kind":"term","name":"Helsinki",`
+        + `"paragraphs":[2]}],"repeated":[],"unused":[],"unusable":[]}`
+  })
+}
+
+test "a bad request after a paragraph makes nothing known, and nor does another's" with scenarios {
+  with_server(() => {
+    _ = send("other", known(`"names":["Finland"]`))
+    bad = known(`"names":["Finland"],"source":""`)
+    replies = send("a", paragraph("1. The buyer is in Finland.") + bad)
     expect replies[1..].map(type_of) == early_close
     expect editor_after(replies).shown() == ["1. The buyer is in [Finland!]."]
     expect editor_after(replies).findings() == ["missing term Finland in the body [1]"]

@@ -44,23 +44,23 @@ pub fn handle_connection(edit connection: Connection) {
 }
 
 fn annotate_until_close(edit connection: Connection, edit contract: Document) {
-  // Each paragraph is sent back, followed by all that it settled. What's known gets its reply.
+  // Each paragraph is sent back, followed by all that it settled. What's known gets its reply,
+  // unless it's refused.
   claim if succeeds or fails Problem(_) {
-    send.calls.size == Document.add.calls.size + Document.add_known.calls.size
+    send.calls.size + (if Document.add_known failed { 1 } else { 0 })
+      == Document.add.calls.size + Document.add_known.calls.size
   }
 
   claim before send(_, events) {
-    if Document.add called {
-      last Document.add(_, _) returned added and events == [:paragraph(added.0)] + added.1
-    } else {
+    if last json.decode_strict<Request>(_) returned :known(_) {
       last Document.add_known(_, _) returned reply and events == [:known(reply)]
+    } else {
+      last Document.add(_, _) returned added and events == [:paragraph(added.0)] + added.1
     }
   }
 
   var size = 0
   loop {
-    invariant if Document.add called { contract.has_paragraphs() }
-
     line = read_line(edit connection)
     size += line.size
     request = json.decode_strict<Request>(line) catch e {
@@ -68,9 +68,6 @@ fn annotate_until_close(edit connection: Connection, edit contract: Document) {
     }
 
     match request {
-      :known(_) if contract.has_paragraphs() => fail Problem {
-        message: "bad request: what's known has to come before the first paragraph",
-      }
       :known(_) | :paragraph(_) if size > max_document_size or contract.is_full() => fail Problem {
         message: "the document is too large",
       }

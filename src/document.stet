@@ -1,5 +1,6 @@
 // One contract, as far as it has arrived. This decides when each mention is settled.
 import ./definitions { Form, Source }
+import ./ended { Ended }
 import ./findings { Findings, is_report_of, names_just, recorded }
 import ./lists { Series, main_series }
 import ./outline
@@ -27,6 +28,7 @@ pub unique type Document {
   scanner: Scanner = Scanner(),
   resolver: Resolver = Resolver {},
   waitlist: Waitlist = Waitlist(),
+  ended: Ended = Ended(),
   findings: Findings = Findings(),
   sources: Sources = Sources(),
 
@@ -62,23 +64,28 @@ pub fn Document.is_full(self) -> Bool {
   @items + @findings.item_count() + @sources.pointer_count() >= max_items
 }
 
-// The mentions that are still waiting will be settled with these names too.
+// The mentions that are still waiting will be settled with these names too. It fails, and adds none
+// of them, if one would change how a part that has ended was settled.
 pub fn Document.add_known(edit self, known: Known) -> KnownReply {
-  if @resolver.glossary.annex is not none {
-    fail Problem { message: "bad request: what's known has to come before the first annex" }
+  var usable = List<(Str, List<Text>)>(), ignored = List<Text>()
+  for name in known.names {
+    stems = scanner.stems_of_name(name) else {
+      ignored.push(name)
+      continue
+    }
+
+    if @ended.is_too_late_for(stems, known.source is not none) {
+      fail Problem {
+        message: "bad request: \"{name}\" had to be known before a part that uses it ended",
+      }
+    }
+
+    usable.push((name, stems))
   }
 
   source = known.source.map(name => Frozen.of<Text>(name))
-  var ignored = List<Text>()
-  for name in known.names {
-    if scanner.stems_of_name(name) is some(stems) {
-      @resolver.glossary.add_known(stems, name, source)
-      @items += 1
-    } else {
-      ignored.push(name)
-    }
-  }
-
+  for (name, stems) in usable { @resolver.glossary.add_known(stems, name, source) }
+  @items += usable.size
   KnownReply { ignored }
 }
 
@@ -155,7 +162,9 @@ pub fn Document.add(edit self, draft: Draft) -> (Paragraph, List<Event>) {
   annex = scanner.annex_started_by(scanned)
 
   // This has to come first, while the ending part's definitions still apply.
-  var settled = @settle_each(if annex is none { [] } else { @waitlist.due_at_end_of_part() })
+  due: List<Int> = if annex is none { [] } else { @waitlist.due_at_end_of_part() }
+  @record_phrases(due)
+  var settled = @settle_each(due)
 
   @start_paragraph(annex)
   var ready = List<Int>()
@@ -220,6 +229,15 @@ pub fn Document.close(take self) -> List<Event> {
   followed = @sources.follow(@resolver.outline)
   events.push(:report(@findings.report(@paragraphs, followed, @resolver.glossary.known)))
   events
+}
+
+// `marks` are about to be settled because their part is ending.
+fn Document.record_phrases(edit self, marks: [Int]) {
+  for mark in marks {
+    if @waitlist.is_open[mark] and @waitlist.entries[mark].mention is :phrase(phrase) {
+      @ended.add(phrase.stems, @resolver.glossary)
+    }
+  }
 }
 
 // `annex` is the one that the paragraph starts, if it does.

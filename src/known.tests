@@ -1,7 +1,7 @@
 // What the editor says is already known: names, and the terms of other documents.
 import ./document { Document }
 import ./editor { Editor, stream, stream_requests }
-import ./protocol { Draft, Known, Request }
+import ./protocol { Draft, Known, Problem, Request }
 
 fn names(list: Str) -> Known { Known { names: list.split_text(", ").map(name => "{name}") } }
 
@@ -191,4 +191,50 @@ test "a use waits for what's sent after it, which has the usual order of precede
   expect open.shown()[0] == "1. The buyer pays the [Fee?] at the [Rate>2]."
   expect closed.links() == ["1 to term Fees from Lease", "1 to term Rate in the body"]
   expect closed.findings() == ["repeated term Rate in the body from Lease [2]"]
+}
+
+test "what's known may be sent in an annex, and still be repeated by the body" {
+  (open, closed) = stream_messages(
+    "1. “Rate” means 5 euros. The buyer pays the Rate. / Annex A / 1. The buyer uses Jira."
+      + " / Names: Jira / Source Lease: Rate / Annex B / 1. The buyer uses Jira at the Rate."
+  )
+  expect open.shown()[2] == "1. The buyer uses [Jira>name]."
+  expect open.shown()[4] == "1. The buyer uses [Jira?] at the [Rate?]."
+  expect closed.shown()[0].ends_with("pays the [Rate>1].")
+  expect closed.shown()[4] == "1. The buyer uses [Jira>name] at the [Rate>1]."
+  expect closed.findings() == ["repeated term Rate in the body from Lease [1]"]
+}
+
+test "it's refused if it would change how a part that has ended was settled" {
+  (part, late) = each(
+    ("in Finland", "Names: Finland"),
+    ("the Main Data Rooms", "Names: Data Room"),
+    ("“Customer” means us / the Customer Portal", "Names: Customer Portal"),
+    ("“Bank” and “Fee” mean it / the Bank Fee", "Names: Bank Fee"),
+    ("“Room Fee” means 5 / the Data Room Fee", "Names: Data Room"),
+    ("“Customer” means us / 2. Customer Portal", "Names: Portal"),
+    ("Names: Fee / the Fee", "Source Lease: Fee"),
+    ("the Data Fee / Annex Y / Names: Data Room / the Data Room Fee", "Names: Data Room Fee"),
+    ("“Fee” means 5 / the Fee / Annex Y / the Fee / Annex Z / the Fee Rate", "Names: Rate"),
+  )
+  draft = "{each("", "Annex A / ")}{part}"
+  _ = stream_messages("{draft} / {late} / Annex B")
+  expect stream_messages("{draft} / Annex B / {late}") fails Problem { .. }
+}
+
+test "it's accepted if that part would have been the same with it" {
+  (part, late) = each(
+    ("in Finland", "Names: Helsinki, Finland Office, Finland."),
+    ("the Data, Room", "Names: Data Room"),
+    ("“Data Room” means it / the Data Room Fee", "Names: Data, Room, Room Fee, Data Room"),
+    ("the Fee Rate / “Fee” means 5", "Source Lease: Fee"),
+    ("Names: Fee / the Fee", "Names: Fees"),
+    ("Source Lease: Fee / the Fee", "Source Order: Fee"),
+    ("Names: Fee, Fee Rate / the Fee Rate", "Source Lease: Fee"),
+    ("Names: Fee / “Fee” means 5 / the Fee Rate", "Source Lease: Fee"),
+  )
+  draft = "{each("", "Annex A / ")}{part}"
+  ending = "the Helsinki Data Room Fee"
+  early = stream_messages("{draft} / {late} / Annex B / {ending}")
+  expect stream_messages("{draft} / Annex B / {late} / {ending}") == early
 }

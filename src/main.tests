@@ -174,6 +174,20 @@ test "a bad request after a paragraph makes nothing known, and nor does another'
   })
 }
 
+test "a name that comes too late closes the document, and its message adds nothing" with scenarios {
+  requests = paragraph("in Finland") + paragraph("Annex A") + paragraph("with Jira")
+  with_server(() => {
+    before = send("a", requests)
+    after = send("a", known(`"names":["Jira","Finland"]`))
+    expect after.map(type_of) == early_close
+    expect json.parse(after[0]).at("message").text()
+      == `bad request: "Finland" had to be known before a part that uses it ended`
+    expect editor_after(before + after).shown() == ["in [Finland!]", "Annex A", "with [Jira!]"]
+    expect editor_after(before + after).findings()
+      == ["missing term Finland in the body [1]", "missing term Jira in Annex A [3]"]
+  })
+}
+
 test "what's known needs a list of texts, and a source that isn't empty" with scenarios {
   request = each(
     `{"type":"known"}` + "\n",

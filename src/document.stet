@@ -226,8 +226,25 @@ pub fn Document.close(take self) -> List<Event> {
     )
 
   var events = @settle_each(List.filled_by(@waitlist.entries.size, mark => Int(mark)))
+  events.append(@link_plain_words())
   followed = @sources.follow(@resolver.outline)
   events.push(:report(@findings.report(@paragraphs, followed, @resolver.glossary.known)))
+  events
+}
+
+// Links the words that their part left plain to what's become known since. No definition of the
+// contract's matched them then, and a later annex's doesn't apply to them.
+fn Document.link_plain_words(edit self) -> List<Event> {
+  @resolver.glossary.forget_definitions()
+  var events = List<Event>()
+  for mark in @ended.plain {
+    Entry { paragraph, piece, text, mention, .. } = @waitlist.entries[mark]
+    pieces = @resolver.resolve(text, mention)
+    if pieces.any(each => each.note is not none) {
+      events.push(:late_link(LateLink { paragraph, piece, pieces }))
+    }
+  }
+
   events
 }
 
@@ -235,7 +252,7 @@ pub fn Document.close(take self) -> List<Event> {
 fn Document.record_phrases(edit self, marks: [Int]) {
   for mark in marks {
     if @waitlist.is_open[mark] and @waitlist.entries[mark].mention is :phrase(phrase) {
-      @ended.add(phrase.stems, @resolver.glossary)
+      @ended.add(mark, phrase, @resolver.glossary)
     }
   }
 }

@@ -1,9 +1,10 @@
 // How the phrases of the parts that have ended were settled. That can't be taken back, so this says
 // which names it's too late to know.
 import ./glossary { Glossary }
-import ./phrases { Run }
+import ./phrases { Phrase, Run }
 
 pub type Ended {
+  pub readonly plain: List<Int> = [],  // the entries that got no message, and can still be linked
   uses: Set<Use> = Set(),
   linked_names: Set<List<Text>> = Set(),  // the mere names that have a link
 
@@ -23,8 +24,14 @@ type Start { use: Int, word: Int }
 pub fn Ended.new() -> Ended { Ended {} }
 
 // Records a phrase that's being settled by `glossary`.
-pub fn Ended.add(edit self, stems: [Text], glossary: Glossary) {
+pub fn Ended.add(edit self, mark: Int, phrase: Phrase, glossary: Glossary) {
+  stems = phrase.stems
   cover = glossary.cover(stems)
+  if not phrase.needs_term() and cover.all(chosen => chosen is none) {
+    @plain.push(mark)
+    return
+  }
+
   for word, chosen in cover {
     if chosen is some(run) and run.start == word {
       term = stems[run.start..run.end]

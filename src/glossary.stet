@@ -83,6 +83,12 @@ pub fn Glossary.define(edit self, stems: [Text], name: Str, paragraph: Int) -> T
   @own.get_or_insert(stems, Target { kind: :term, name: Frozen.of(name), annex: @annex, paragraph })
 }
 
+// Leaves just what's known.
+pub fn Glossary.forget_definitions(edit self) {
+  @own.clear()
+  @inherited.clear()
+}
+
 pub fn Glossary.start_annex(edit self, name: Str) {
   // Only the body's terms carry over, even from an annex of the same name.
   claim @annex == name and @own.is_empty()

@@ -238,3 +238,25 @@ test "it's accepted if that part would have been the same with it" {
   early = stream_messages("{draft} / {late} / Annex B / {ending}")
   expect stream_messages("{draft} / Annex B / {late} / {ending}") == early
 }
+
+test "words that an ended part left plain are linked at the close, by all that's known then" {
+  (open, closed) = stream_messages(
+    "Finland is near. / 2. Data Room Access / Annex A / Jira is slow. / Annex B"
+      + " / Names: Finland, Jira, Data / Source Lease: Finland, Data Room"
+  )
+  expect open.links() == []
+  expect closed.shown()[..4] == [
+    "[Finland>Lease] is near.",
+    "2. [Data Room>Lease] Access",
+    "Annex A",
+    "[Jira>name] is slow.",
+  ]
+  expect closed.findings() == []
+}
+
+test "a later annex's definition neither links those words nor hides a name from them" {
+  (_, closed) = stream_messages(
+    "1. Data Room / Jira is slow. / Annex A / “Data Room”, “Room” and “Jira” mean it / Names: Data, Jira"
+  )
+  expect closed.shown()[..2] == ["1. [Data>name] Room", "[Jira>name] is slow."]
+}

@@ -1,6 +1,6 @@
 import random
-import ./editor { message_for, stream, stream_drafts }
-import ./model { Definition, Destination, Given, Line, Name, Nouns, Number, Title, Verb }
+import ./editor { as_request, message_for, stream, stream_drafts, stream_requests }
+import ./model { Definition, Destination, Given, Line, Message, Name, Nouns, Number, Title, Verb }
 
 // Returns one paragraph as the editor has it just before the document closes, and then after.
 fn before_and_after(texts: [Str], paragraph: Int) -> (Text, Text) {
@@ -189,6 +189,55 @@ test "so does one whose few terms overlap, and are often known as well" (seed: u
     })
 
     expect_what_the_model_gives(List.filled_by(size, _ => pool[rng.below(pool.size)]), known)
+  }
+}
+
+// Checks each refusal, and that the other messages end as they would with what's known sent first.
+fn expect_the_same_whenever_known(messages: [Message]) {
+  var accepted = List<Message>()
+  for message in messages {
+    if message is :known(given) and model.is_refused(given, after: accepted) {
+      expect stream_requests((accepted + [message]).map(as_request)) fails Problem { .. }
+    } else {
+      accepted.push(message)
+    }
+  }
+
+  (open, closed) = stream_requests(accepted.map(as_request))
+  expect open.shown() == model.shown_while_open(accepted)
+
+  expected = model.expected(model.lines_of(accepted), model.known_of(accepted), is_closed: true)
+  expect closed.shown() == expected.shown
+  expect closed.links() == expected.links
+  expect closed.findings().sorted() == expected.findings.sorted()
+}
+
+type FewMessages = List<Message> where it.size <= 20
+
+test "what's known may come at any point, unless it would change what's settled" (
+  messages: FewMessages,
+) {
+  expect_the_same_whenever_known(messages)
+}
+
+test "so it may where a few terms overlap, and parts often end" (seed: u64) {
+  terms: List<Nouns> = [[:fee], [:tax], [:fee, :tax], [:tax, :fee], [:fee, :tax, :fee]]
+  sources: List<model.Source?> = [none, :lease, :order]
+  title = Title { caption: :nothing, parent: none, has_second_line: false }
+  var rng = random.new(seed)
+  for size in [6, 10, 16] {
+    expect_the_same_whenever_known(List.filled_by(size, _ => {
+      (nouns, is_plural) = (terms[rng.below(terms.size)], rng.below(2) == 0)
+      verb: Verb = if rng.below(3) == 0 { :includes } else { :means }
+      match rng.below(9) {
+        0 | 1 => Message.line(:annex(Name { annex: :lettered }, title))
+        2 => Message.line(:define(nouns, [Definition { verb, is_plural }], none))
+        3 => Message.line(:use(nouns, none, is_plural))
+        4 => Message.line(:use(nouns, terms[rng.below(terms.size)], is_plural))
+        5 => Message.line(:open_with(nouns))
+        else => Message.known(Given { nouns, is_plural, source: sources[rng.below(sources.size)] })
+      }
+    }))
   }
 }
 

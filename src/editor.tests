@@ -1,7 +1,7 @@
 // Plays the editor: it applies the server's events to its copy of the contract, and checks the
 // protocol's promises as it does.
 import ./document { Document }
-import ./model { Given }
+import ./model { Given, Message }
 import ./pieces { Piece }
 import ./protocol { Draft, Event, Finding, Known, Report, Request }
 import ./targets { Note, Target }
@@ -125,6 +125,13 @@ fn text_of(pieces: [Piece<Note>]) -> Text { pieces.map(piece => piece.text).join
 pub fn message_for(given: Given) -> Known {
   source = given.source else return Known { names: [given.name()] }
   Known { names: [given.name()], source: source.name }
+}
+
+pub fn as_request(message: Message) -> Request {
+  match message {
+    :known(given) => :known(message_for(given))
+    :line(line) => :paragraph(Draft { text: line.text(), heading: line.is_flagged() })
+  }
 }
 
 // Returns the editor while the document is still open, and after it has closed.

@@ -2,8 +2,8 @@
 import json
 import tasks
 import server/scenarios { checkpoint, close, send_sigterm, wait, write_bytes }
-import ./editor { Editor, message_for }
-import ./model { Given, Line }
+import ./editor { Editor, as_request, message_for }
+import ./model { Given, Line, Message }
 import ./protocol { Draft, Event, Request }
 
 fn with_server(scenario: fn()) {
@@ -279,5 +279,30 @@ test "editors that work at once each get what the model gives for their own cont
       expect closed.links() == expected.links
       expect closed.findings().sorted() == expected.findings.sorted()
     }
+  })
+}
+
+type FewMessages = List<Message> where it.size <= 10
+
+test "so they do if what's known comes between paragraphs" (drafts: [FewMessages; 3])
+    with scenarios {
+  with_server(() => {
+    _ = tasks.map_index(3, i => {
+      var replies = List<Text>(), accepted = List<Message>()
+      for message in drafts[i] {
+        replies.append(send("editor-{i}", json.encode(as_request(message)) + "\n"))
+        if message is :known(given) and model.is_refused(given, after: accepted) { break }
+        accepted.push(message)
+      }
+
+      is_refused = accepted.size < drafts[i].size
+      expect replies.map(type_of).has("error") == is_refused
+      if not is_refused { replies.append(send("editor-{i}", close_request)) }
+
+      closed = editor_after(replies)
+      expected = model.expected(model.lines_of(accepted), model.known_of(accepted), is_closed: true)
+      expect closed.links() == expected.links
+      expect closed.findings().sorted() == expected.findings.sorted()
+    })
   })
 }

@@ -124,10 +124,12 @@ pub type Line =
   | annex(Name, Title)
   | describe(Name)  // a sentence that starts as an annex's heading does
 
-// What the editor says is known, before the first line: a name, or a term of another document.
+// What the editor says is known: a name, or a term of another document.
 pub data Given { nouns: Nouns, is_plural: Bool, source: Source? }
 
 pub type Source = lease | order
+
+pub type Message = line(Line) | known(Given)
 
 pub fn Given.name(self) -> Text { spell(@nouns, @is_plural) }
 
@@ -446,6 +448,38 @@ pub fn expected(lines: [Line], known: [Given], is_closed: Bool) -> Expected {
   }
 
   result
+}
+
+pub fn lines_of(messages: [Message]) -> List<Line> {
+  messages.filter_map(message => if message is :line(line) { line } else { none })
+}
+
+pub fn known_of(messages: [Message]) -> List<Given> {
+  messages.filter_map(message => if message is :known(given) { given } else { none })
+}
+
+// Until the close, a part that has ended stays as it was settled, by what was known then.
+pub fn shown_while_open(messages: [Message]) -> List<Text> {
+  lines = lines_of(messages)
+  var shown = List<Text>()
+  for end in 0..=messages.size {
+    if messages.get(end) is none | some(:line(:annex(_, _))) {
+      then = expected(lines, known_of(messages[..end]), is_closed: false).shown
+      shown.extend(then[shown.size..lines_of(messages[..end]).size])
+    }
+  }
+
+  shown
+}
+
+// What's known is refused if a line that has a link or a fault would have had others with it.
+pub fn is_refused(given: Given, after: [Message]) -> Bool {
+  with_it = expected(lines_of(after), known_of(after) + [given], is_closed: false).shown
+  for at, line in shown_while_open(after) {
+    if line.has('[') and line != with_it[at] { return true }
+  }
+
+  false
 }
 
 // Returns a paragraph for each time that something is declared in full. A singular and its plural

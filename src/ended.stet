@@ -8,9 +8,9 @@ pub type Ended {
   uses: Set<Use> = Set(),
   linked_names: Set<List<Text>> = Set(),  // the mere names that have a link
 
-  // The words that would have been linked, had they been known. A phrase has too many runs of words
-  // to list, so each of its words is filed under the stems that it's known to start, and only moves
-  // on a word when a name starts that way too. Those that it passes go in `unbeaten`.
+  // A phrase has too many runs of words to list. So each of its words is filed under the first few
+  // stems from there on, and at first under none. When a name meets a crowd of words, they move on
+  // by a stem, and `unbeaten` gets the stems that they leave if those would have been linked.
   starts: Map<List<Text>, List<Start>> = Map(),
   unbeaten: Set<List<Text>> = Set(),
 }
@@ -40,34 +40,42 @@ pub fn Ended.add(edit self, mark: Int, phrase: Phrase, glossary: Glossary) {
   }
 
   if not @uses.add(Use { stems, cover }) { return }
-  for word in 0..stems.size {
-    @starts.get_or_insert(stems[word..word + 1], []).push(Start { use: @uses.size - 1, word })
-  }
+  edit starts = @starts.get_or_insert([], [])
+  for word in 0..stems.size { starts.push(Start { use: @uses.size - 1, word }) }
 }
 
 // Whether any phrase would have been settled differently, had this name or source's term been
-// known.
-pub fn Ended.is_too_late_for(edit self, stems: [Text], has_source: Bool) -> Bool {
-  for size in 1..=stems.size { @move_on(stems[..size]) }
+// known. Searching a `crowd` again and again would take quadratic time, and moving fewer too much
+// memory.
+pub fn Ended.is_too_late_for(edit self, stems: [Text], has_source: Bool, crowd: Int = 32) -> Bool {
+  for size in 0..=stems.size {
+    starts = @starts.get(stems[..size]) else continue
+    if starts.size >= crowd {
+      @move_on(stems[..size])
+    } else if starts.any(start => @uses.key_at(start.use).would_link(stems, start.word)) {
+      return true
+    }
+  }
+
   @unbeaten.has(stems) or has_source and @linked_names.has(stems)
 }
 
 fn Ended.move_on(edit self, stems: [Text]) {
-  starts = @starts.swap_remove(stems) else return
-  for start in starts {
+  for start in @starts.swap_remove(stems) else [] {
     use = @uses.key_at(start.use)
-    run = Run { start: start.word, end: start.word + stems.size }
-    if not use.beats(run) { @unbeaten.put(stems) }
-    if run.end < use.stems.size {
-      @starts.get_or_insert(use.stems[run.start..run.end + 1], []).push(start)
+    if use.would_link(stems, start.word) { @unbeaten.put(stems) }
+    end = start.word + stems.size + 1
+    if end <= use.stems.size {
+      @starts.get_or_insert(use.stems[start.word..end], []).push(start)
     }
   }
 }
 
-// Whether a term covers just these words, or overlaps them and is longer, or as long and earlier.
-fn Use.beats(self, run: Run) -> Bool {
-  @cover[run.start..run.end].any(chosen => {
-    chosen is some(other)
-      and (other.end - other.start, run.start) >= (run.end - run.start, other.start)
+// Whether the words from `start` on spell `stems`, and overlap no term that would have won.
+fn Use.would_link(self, stems: [Text], start: Int) -> Bool {
+  end = start + stems.size
+  end <= @stems.size and @stems[start..end] == stems and @cover[start..end].all(chosen => {
+    term = chosen else return true
+    term.end - term.start < stems.size or term.end - term.start == stems.size and start < term.start
   })
 }

@@ -4,6 +4,7 @@ import collections
 import itertools
 import json
 import os
+import random
 import socket
 import subprocess
 
@@ -150,7 +151,26 @@ def check_most_that_can_be_known():
         ["the T23x9999"], [])
     assert annotate(terms + [{"names": ["A"] * 10_000}, {"names": []}])[1] == [
         "the document is too large"]
-    assert annotate([{"names": ["a" * 250_000]}] * 17)[1] == ["the document is too large"]
+    for opening in [[], ["the Fee"]]:
+        draft = opening + [{"names": ["a" * 250_000]}] * 17
+        assert annotate(draft)[1] == ["the document is too large"]
+
+
+def check_most_that_can_be_known_in_an_annex():
+    """Each name starts as some of the body's words do, but none of them would change it."""
+    letters = random.Random(1).choices("BCDEFGHJK", k=150_000)
+    varied = ["the Bb " + " ".join(letters[at:at + 50_000]) for at in range(0, 150_000, 50_000)]
+    long_names = [{"names": [" ".join(letters[at:at + 15]) + " Z" for at in range(m, m + 7000)]}
+                  for m in range(0, 98_000, 7000)]
+    many_messages = [{"names": [f"Bb Bb T{n}"]} for n in range(60_000)]
+    distinct = ["the " + ",".join(f"Longname{m}x{n}" for n in range(5000)) for m in range(49)]
+    for body, known, late in [
+        (varied, long_names, " ".join(letters[:16])),
+        (["the " + "Bb " * n for n in range(60_000, 60_003)], many_messages, "Bb Bb"),
+        ([LONGEST_ANNEX_NAME] + distinct, [{"names": ["Jira"]}], "Longname48x4999"),
+    ]:
+        _, errors, _ = annotate(body + ["Annex A"] + known + [{"names": [late]}])
+        assert errors == [f'bad request: "{late}" had to be known before a part that uses it ended']
 
 
 def check_replies_larger_than_memory():
@@ -201,6 +221,7 @@ def main():
         check_draft_of_broken_pointers()
         check_longest_chains_of_pointers()
         check_most_that_can_be_known()
+        check_most_that_can_be_known_in_an_annex()
         check_replies_larger_than_memory()
         check_many_editors()
         check_input_that_ends_early()

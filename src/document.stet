@@ -6,8 +6,9 @@ import ./lists { Series, main_series }
 import ./outline
 import ./pieces { Piece, joined }
 import ./promises {
-  are_in_scope, are_pieces_of, are_unlinked_mentions, fit_their_entries, fits, is_note_for,
-  is_part_of, keep_to_scope, notes_in, notes_in_events, records_full_definitions, replacement,
+  are_in_scope, are_pieces_of, are_unlinked_mentions, fit_their_entries, fits, has_no_notes,
+  is_note_for, is_part_of, keep_to_scope, notes_in, notes_in_events, records_full_definitions,
+  replacement,
 }
 import ./protocol {
   Draft, Event, Known, KnownReply, LateLink, Outcome, Paragraph, Problem, Settlement, times_marked,
@@ -52,6 +53,11 @@ pub unique type Document {
     }
   }
 
+  // Only words that had no mark are left plain.
+  claim every mark in @ended.plain {
+    @waitlist.entries.get(mark) is some(entry) and not entry.is_marked
+  }
+
 pub fn Document.new() -> Document {
   claim every mark: Int { result.waitlist.owed(mark) == 0 }
   claim result.findings.notes.is_empty() and result.paragraphs == 0 and result.parts == [body]
@@ -67,6 +73,18 @@ pub fn Document.is_full(self) -> Bool {
 // The mentions that are still waiting will be settled with these names too. It fails, and adds none
 // of them, if one would change how a part that has ended was settled.
 pub fn Document.add_known(edit self, known: Known) -> KnownReply {
+  claim fails == any name in known.names {
+    scanner.stems_of_name(name) is some(stems)
+      and (old @ended).would_change(stems, known.source is not none)
+  }
+
+  claim if fails { identical(@resolver, old @resolver) }
+
+  // Nothing known replaces a definition, or changes which of them would repeat a source's term.
+  claim identical(@resolver.glossary.own, old @resolver.glossary.own)
+    and identical(@resolver.glossary.inherited, old @resolver.glossary.inherited)
+    and identical(@findings, old @findings)
+
   var usable = List<(Str, List<Text>)>(), ignored = List<Text>()
   for name in known.names {
     stems = scanner.stems_of_name(name) else {
@@ -201,7 +219,11 @@ pub fn Document.close(take self) -> List<Event> {
   claim result.size > 0 and fit_their_entries(old @waitlist.entries, result[..result.size - 1])
 
   // Each mention gets the links and faults that it should, by all that has been defined.
-  claim every event in result[..result.size - 1] { (old self).is_due(event, :end_of_document) }
+  claim every event in result[..result.size - 1] {
+    (old self).is_due(event, :end_of_document) or (old self).links_plain_words(event)
+  }
+
+  claim (old self).leaves_no_plain_name(result)
   claim (old self).leaves_no_term_unlinked(result, :end_of_document)
 
   // What's missing and unused agrees with all the notes that the editor has been sent, and with
@@ -235,11 +257,22 @@ pub fn Document.close(take self) -> List<Event> {
 // Links the words that their part left plain to what's become known since. No definition of the
 // contract's matched them then, and a later annex's doesn't apply to them.
 fn Document.link_plain_words(edit self) -> List<Event> {
+  claim every event in result { (old self).links_plain_words(event) }
+  claim (old self).leaves_no_plain_name(result)
+  claim notes_in_events(result).is_empty() and keep_to_scope(result, @parts)
+  claim every mark: Int { times_settled(result, mark) == 0 }
+  claim identical(@resolver.glossary.known, old @resolver.glossary.known)
+
   @resolver.glossary.forget_definitions()
   var events = List<Event>()
-  for mark in @ended.plain {
+  for at, mark in @ended.plain {
+    invariant notes_in_events(events).is_empty()
+    invariant every done in @ended.plain[..at] { (old self).is_linked_if_known(done, events) }
+
     Entry { paragraph, piece, text, mention, .. } = @waitlist.entries[mark]
     pieces = @resolver.resolve(text, mention)
+    prove every each in pieces { recorded(paragraph, each.note).is_empty() }
+    proof has_no_notes(paragraph, pieces)
     if pieces.any(each => each.note is not none) {
       events.push(:late_link(LateLink { paragraph, piece, pieces }))
     }
@@ -568,6 +601,29 @@ spec fn Document.leaves_no_term_unlinked(self, events: [Event], occasion: Occasi
   every mark in 0..@waitlist.entries.size {
     if occasion is :end_of_document or @waitlist.waits_in_part(mark) { @is_answered(mark, events) }
   }
+}
+
+// The event gives words that an ended part left plain their links to what's known.
+spec fn Document.links_plain_words(self, event: Event) -> Bool {
+  any mark in @ended.plain {
+    @waitlist.entries.get(mark) is some(entry)
+      and fits(event, mark, entry)
+      and @by_what_is_known().is_right(entry.mention, replacement(event).1)
+  }
+}
+
+spec fn Document.leaves_no_plain_name(self, events: [Event]) -> Bool {
+  every mark in @ended.plain { @is_linked_if_known(mark, events) }
+}
+
+spec fn Document.is_linked_if_known(self, mark: Int, events: [Event]) -> Bool {
+  @waitlist.entries.get(mark) is some(entry)
+    and (@by_what_is_known().is_right(entry.mention, [])
+      or any event in events { fits(event, mark, entry) })
+}
+
+spec fn Document.by_what_is_known(self) -> Resolver {
+  Resolver { ..@resolver, glossary: @resolver.glossary.without_definitions() }
 }
 
 spec fn Document.is_answer(self, event: Event, mark: Int) -> Bool {

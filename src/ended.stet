@@ -14,9 +14,18 @@ pub type Ended {
   starts: Map<List<Text>, List<Start>> = Map(),
   unbeaten: Set<List<Text>> = Set(),
 }
+  claim every stems in @unbeaten { would_any_win(@uses, stems) }
+  claim every stems, starts in @starts {
+    every start in starts { spells(@uses, start, stems) }
+  }
+  claim every start: Start, stems: List<Text> {
+    if would_win(@uses, start, stems) {
+      @unbeaten.has(stems) or any size in 0..=stems.size { is_filed(@starts, start, stems[..size]) }
+    }
+  }
 
 // A phrase, and for each of its words, the term that covers it.
-type Use { stems: List<Text>, cover: List<Run?> }
+type Use { stems: List<Text>, cover: List<Run?> } where stems.size == cover.size
 
 // A position in `uses`, and one of that phrase's words.
 type Start { use: Int, word: Int }
@@ -25,9 +34,28 @@ pub fn Ended.new() -> Ended { Ended {} }
 
 // Records a phrase that's being settled by `glossary`.
 pub fn Ended.add(edit self, mark: Int, phrase: Phrase, glossary: Glossary) {
+  // It's only left to what's known if it needs no term, and none of its words spell one.
+  claim @plain == old @plain
+    or @plain == old @plain + [mark] and not phrase.needs_term() and every run: Run {
+      if phrase.has(run) { not glossary.is_term(phrase.stems[run.start..run.end]) }
+    }
+
   stems = phrase.stems
   cover = glossary.cover(stems)
   if not phrase.needs_term() and cover.all(chosen => chosen is none) {
+    prove every run: Run {
+      if phrase.has(run) { not glossary.is_term(stems[run.start..run.end]) }
+    } by {
+      prove if phrase.has(run) {
+        glossary.has_tried(
+          stems,
+          cover,
+          run.end - run.start,
+          stems.size - (run.end - run.start) + 1,
+        )
+      }
+    }
+
     @plain.push(mark)
     return
   }
@@ -40,15 +68,39 @@ pub fn Ended.add(edit self, mark: Int, phrase: Phrase, glossary: Glossary) {
   }
 
   if not @uses.add(Use { stems, cover }) { return }
-  edit starts = @starts.get_or_insert([], [])
-  for word in 0..stems.size { starts.push(Start { use: @uses.size - 1, word }) }
+  added = List.filled_by(stems.size, word => Start { use: @uses.size - 1, word })
+  @starts.get_or_insert([], []).extend(added)
+
+  prove every start: Start, name: List<Text> {
+    if would_win(@uses, start, name) {
+      if start.use == @uses.size - 1 {
+        added[start.word] == start and is_filed(@starts, start, name[..0])
+      } else {
+        would_win(old @uses, start, name)
+      }
+    }
+  }
+
+  prove every start: Start, key: List<Text> {
+    if is_filed(old @starts, start, key) { is_filed(@starts, start, key) }
+  }
 }
 
 // Whether any phrase would have been settled differently, had this name or source's term been
 // known. Searching a `crowd` again and again would take quadratic time, and moving fewer too much
 // memory.
 pub fn Ended.is_too_late_for(edit self, stems: [Text], has_source: Bool, crowd: Int = 32) -> Bool {
-  for size in 0..=stems.size {
+  claim result == (old self).would_change(stems, has_source)
+  claim identical(@uses, old @uses) and identical(@linked_names, old @linked_names)
+
+  for size in 0..stems.size + 1 {
+    invariant identical(@uses, old @uses)
+    invariant every start: Start {
+      if would_win(@uses, start, stems) {
+        every done in 0..size { not is_filed(@starts, start, stems[..done]) }
+      }
+    }
+
     starts = @starts.get(stems[..size]) else continue
     if starts.size >= crowd {
       @move_on(stems[..size])
@@ -61,13 +113,55 @@ pub fn Ended.is_too_late_for(edit self, stems: [Text], has_source: Bool, crowd: 
 }
 
 fn Ended.move_on(edit self, stems: [Text]) {
-  for start in @starts.swap_remove(stems) else [] {
+  claim every start: Start, key: List<Text> {
+    if key.size <= stems.size and is_filed(@starts, start, key) {
+      key != stems and is_filed(old @starts, start, key)
+    }
+  }
+
+  crowd = @starts.swap_remove(stems) else []
+  for at, start in crowd {
+    invariant every key in @unbeaten { would_any_win(@uses, key) }
+    invariant every key, starts in @starts {
+      every other in starts { spells(@uses, other, key) }
+    }
+
+    invariant every other: Start, key: List<Text> {
+      if key.size <= stems.size and is_filed(@starts, other, key) {
+        key != stems and is_filed(old @starts, other, key)
+      }
+    }
+
+    // No word is lost on the way.
+    invariant every other: Start, key: List<Text> {
+      if key != stems and is_filed(old @starts, other, key) { is_filed(@starts, other, key) }
+    }
+
+    invariant every key in old @unbeaten { @unbeaten.has(key) }
+    invariant every done in crowd[..at] {
+      (not would_win(@uses, done, stems) or @unbeaten.has(stems)) and every key: List<Text> {
+        if key.size == stems.size + 1 and spells(@uses, done, key) { is_filed(@starts, done, key) }
+      }
+    }
+
     use = @uses.key_at(start.use)
     if use.would_link(stems, start.word) { @unbeaten.put(stems) }
     end = start.word + stems.size + 1
     if end <= use.stems.size {
       @starts.get_or_insert(use.stems[start.word..end], []).push(start)
     }
+  }
+
+  // A word that was in the crowd is now a stem further on its way.
+  prove every start: Start, name: List<Text> {
+    if would_win(@uses, start, name)
+        and name.size > stems.size
+        and name[..stems.size] == stems
+        and crowd.has(start) {
+      is_filed(@starts, start, name[..stems.size + 1])
+    }
+  } by {
+    prove spells(@uses, start, name[..stems.size + 1])
   }
 }
 
@@ -78,4 +172,34 @@ fn Use.would_link(self, stems: [Text], start: Int) -> Bool {
     term = chosen else return true
     term.end - term.start < stems.size or term.end - term.start == stems.size and start < term.start
   })
+}
+
+// The stems would have won some words, or a source would have taken a name's link.
+pub spec fn Ended.would_change(self, stems: [Text], has_source: Bool) -> Bool {
+  would_any_win(@uses, stems) or has_source and @linked_names.has(stems)
+}
+
+spec fn would_any_win(uses: Set<Use>, stems: [Text]) -> Bool {
+  any start: Start { would_win(uses, start, stems) }
+}
+
+// The words from `start` on spell `stems`, and overlap no link that's longer, or as long and no
+// later.
+spec fn would_win(uses: Set<Use>, start: Start, stems: [Text]) -> Bool {
+  spells(uses, start, stems) and every at in start.word..start.word + stems.size {
+    if uses.key_at(start.use).cover[at] is some(run) {
+      not run.is_no_worse_than(stems.size, start.word)
+    }
+  }
+}
+
+spec fn spells(uses: Set<Use>, start: Start, stems: [Text]) -> Bool {
+  0 <= start.use < uses.size
+    and 0 <= start.word < uses.key_at(start.use).stems.size
+    and start.word + stems.size <= uses.key_at(start.use).stems.size
+    and uses.key_at(start.use).stems[start.word..start.word + stems.size] == stems
+}
+
+spec fn is_filed(starts: Map<List<Text>, List<Start>>, start: Start, stems: [Text]) -> Bool {
+  starts.get(stems) is some(filed) and filed.has(start)
 }

@@ -85,8 +85,8 @@ pub fn Glossary.define(edit self, stems: [Text], name: Str, paragraph: Int) -> T
 
 // Leaves just what's known.
 pub fn Glossary.forget_definitions(edit self) {
-  @own.clear()
-  @inherited.clear()
+  @own = Map()
+  @inherited = Map()
 }
 
 pub fn Glossary.start_annex(edit self, name: Str) {
@@ -170,6 +170,10 @@ pub spec fn Glossary.allows(self, note: Note?) -> Bool {
   if note is some(:link(target)) and target.kind is :term and not target.is_known() {
     (any _, own in @own { own == target }) or any _, inherited in @inherited { inherited == target }
   }
+}
+
+pub spec fn Glossary.without_definitions(self) -> Glossary {
+  Glossary { ..self, own: Map(), inherited: Map() }
 }
 
 pub spec fn Glossary.is_term(self, stems: [Text]) -> Bool {

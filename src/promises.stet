@@ -194,3 +194,10 @@ pub spec fn notes_in(paragraph: Int, pieces: [Piece<Note>]) -> [Sent] {
 pub spec fn notes_in_events(events: [Event]) -> [Sent] {
   events.flat_map(event => notes_in(replacement(event).0, replacement(event).1))
 }
+
+pub proof fn has_no_notes(paragraph: Int, pieces: [Piece<Note>]) {
+  require every piece in pieces { recorded(paragraph, piece.note).is_empty() }
+  claim notes_in(paragraph, pieces).is_empty()
+
+  if not pieces.is_empty() { has_no_notes(paragraph, pieces[..pieces.size - 1]) }
+}

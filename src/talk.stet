@@ -61,6 +61,8 @@ fn annotate_until_close(edit connection: Connection, edit contract: Document) {
 
   var size = 0
   loop {
+    invariant not Document.add_known failed
+
     line = read_line(edit connection)
     size += line.size
     request = json.decode_strict<Request>(line) catch e {

@@ -79,6 +79,7 @@ pub fn Document.add_known(edit self, known: Known) -> KnownReply {
   }
 
   claim if fails { identical(@resolver, old @resolver) }
+  claim @ended.keeps_records_of(old @ended)
 
   // Nothing known replaces a definition, or changes which of them would repeat a source's term.
   claim identical(@resolver.glossary.own, old @resolver.glossary.own)
@@ -131,6 +132,12 @@ pub fn Document.add(edit self, draft: Draft) -> (Paragraph, List<Event>) {
   }
 
   claim if @has_just_started_part() { (old self).leaves_no_term_unlinked(result.1, :end_of_part) }
+
+  // Each phrase that's settled because its part ends is recorded, for good.
+  claim @ended.keeps_records_of(old @ended)
+  claim if @has_just_started_part() {
+    every mark in 0..old @waitlist.entries.size { (old self).is_recorded_in(@ended, mark) }
+  }
 
   // The body's terms apply in every annex.
   claim if @has_just_started_part() {
@@ -283,7 +290,13 @@ fn Document.link_plain_words(edit self) -> List<Event> {
 
 // `marks` are about to be settled because their part is ending.
 fn Document.record_phrases(edit self, marks: [Int]) {
-  for mark in marks {
+  claim @ended.keeps_records_of(old @ended)
+  claim every mark in marks { (old self).is_recorded_in(@ended, mark) }
+
+  for at, mark in marks {
+    invariant @ended.keeps_records_of(old @ended)
+    invariant every done in marks[..at] { (old self).is_recorded_in(@ended, done) }
+
     if @waitlist.is_open[mark] and @waitlist.entries[mark].mention is :phrase(phrase) {
       @ended.add(mark, phrase, @resolver.glossary)
     }
@@ -624,6 +637,14 @@ spec fn Document.is_linked_if_known(self, mark: Int, events: [Event]) -> Bool {
 
 spec fn Document.by_what_is_known(self) -> Resolver {
   Resolver { ..@resolver, glossary: @resolver.glossary.without_definitions() }
+}
+
+spec fn Document.is_recorded_in(self, ended: Ended, mark: Int) -> Bool {
+  if @waitlist.is_open.get(mark) == true
+      and @waitlist.entries.get(mark) is some(entry)
+      and entry.mention is :phrase(phrase) {
+    ended.has_recorded(mark, phrase, @resolver.glossary)
+  }
 }
 
 spec fn Document.is_answer(self, event: Event, mark: Int) -> Bool {

@@ -34,6 +34,8 @@ pub fn Ended.new() -> Ended { Ended {} }
 
 // Records a phrase that's being settled by `glossary`.
 pub fn Ended.add(edit self, mark: Int, phrase: Phrase, glossary: Glossary) {
+  claim @has_recorded(mark, phrase, glossary) and @keeps_records_of(old self)
+
   // It's only left to what's known if it needs no term, and none of its words spell one.
   claim @plain == old @plain
     or @plain == old @plain + [mark] and not phrase.needs_term() and every run: Run {
@@ -61,6 +63,13 @@ pub fn Ended.add(edit self, mark: Int, phrase: Phrase, glossary: Glossary) {
   }
 
   for word, chosen in cover {
+    invariant every name in old @linked_names { @linked_names.has(name) }
+    invariant every at in 0..word {
+      if cover[at] is some(run) and run.start == at {
+        has_any_name(@linked_names, stems[run.start..run.end], glossary)
+      }
+    }
+
     if chosen is some(run) and run.start == word {
       term = stems[run.start..run.end]
       if glossary.find(term)?.kind is some(:name) { @linked_names.put(term) }
@@ -172,6 +181,32 @@ fn Use.would_link(self, stems: [Text], start: Int) -> Bool {
     term = chosen else return true
     term.end - term.start < stems.size or term.end - term.start == stems.size and start < term.start
   })
+}
+
+// Unless it was left plain, the phrase is kept with the terms that win in it, and its linked names.
+pub spec fn Ended.has_recorded(self, mark: Int, phrase: Phrase, glossary: Glossary) -> Bool {
+  @plain.has(mark) or any use in @uses {
+    use.stems == phrase.stems
+      and glossary.is_cover(use.stems, use.cover)
+      and (every size in 1..=use.stems.size {
+        glossary.has_tried(use.stems, use.cover, size, use.stems.size - size + 1)
+      })
+      and every chosen in use.cover {
+        if chosen is some(run) {
+          has_any_name(@linked_names, use.stems[run.start..run.end], glossary)
+        }
+      }
+  }
+}
+
+spec fn has_any_name(names: Set<List<Text>>, stems: [Text], glossary: Glossary) -> Bool {
+  if glossary.find(stems) is some(target) and target.kind is :name { names.has(stems) }
+}
+
+pub spec fn Ended.keeps_records_of(self, earlier: Ended) -> Bool {
+  (every mark in earlier.plain { @plain.has(mark) })
+    and (every use in earlier.uses { @uses.has(use) })
+    and every name in earlier.linked_names { @linked_names.has(name) }
 }
 
 // The stems would have won some words, or a source would have taken a name's link.

@@ -103,7 +103,6 @@ pub fn Ended.is_too_late_for(edit self, stems: [Text], has_source: Bool, crowd: 
   claim identical(@uses, old @uses) and identical(@linked_names, old @linked_names)
 
   for size in 0..stems.size + 1 {
-    invariant identical(@uses, old @uses)
     invariant every start: Start {
       if would_win(@uses, start, stems) {
         every done in 0..size { not is_filed(@starts, start, stems[..done]) }
@@ -130,17 +129,6 @@ fn Ended.move_on(edit self, stems: [Text]) {
 
   crowd = @starts.swap_remove(stems) else []
   for at, start in crowd {
-    invariant every key in @unbeaten { would_any_win(@uses, key) }
-    invariant every key, starts in @starts {
-      every other in starts { spells(@uses, other, key) }
-    }
-
-    invariant every other: Start, key: List<Text> {
-      if key.size <= stems.size and is_filed(@starts, other, key) {
-        key != stems and is_filed(old @starts, other, key)
-      }
-    }
-
     // No word is lost on the way.
     invariant every other: Start, key: List<Text> {
       if key != stems and is_filed(old @starts, other, key) { is_filed(@starts, other, key) }
@@ -169,8 +157,6 @@ fn Ended.move_on(edit self, stems: [Text]) {
         and crowd.has(start) {
       is_filed(@starts, start, name[..stems.size + 1])
     }
-  } by {
-    prove spells(@uses, start, name[..stems.size + 1])
   }
 }
 

@@ -35,13 +35,13 @@ A connection carries one document, and each message is one line of JSON. The edi
 
 | The editor sends | |
 |-|-|
-| `{"type":"known","names":["…"]}` | Names that need no definition. With `"source":"…"`, they're terms which that other document defines. Send any number of these before the first paragraph. |
+| `{"type":"known","names":["…"]}` | Names that need no definition. With `"source":"…"`, they're terms which that other document defines. Send any number of these, before or between paragraphs or after the last, but see [When to send it](#when-to-send-it). |
 | `{"type":"paragraph","text":"…"}` | The next paragraph. Add `"listing":true` to a line of a table of contents or a list of annexes, so that it doesn't start a clause or an annex. Add `"heading":true` to a heading, so that it does. |
 | `{"type":"close"}` | The end of the document. |
 
 | The server sends | |
 |-|-|
-| `known` | The names that were `ignored`, as sent and in order, because they'd be unusable as terms. |
+| `known` | The names that were `ignored`, as sent and in order, because they'd be unusable as terms. It comes in its turn, and has no paragraph number. |
 | `paragraph` | The paragraph's number, from 1, and its `pieces`, whose texts add up to it exactly. |
 | `settled` | A `mark` and its `outcome`, which is `link` or `fault`. Its `pieces` take the place of the marked one, which is at `paragraph` and `piece`, counting from 0 in the paragraph as it was first returned. A mark such as "Supplier and Customer" may hold several terms, and is a fault if any is missing. |
 | `late_link` | The same without a mark, for a plain piece that turned out to use a term. |
@@ -72,14 +72,26 @@ A request may have 256 KiB, and a document's requests 4 MiB in all. A document i
 
 What's known applies in the body and every annex of this document alone. It's matched as a defined term is, and the longest match wins. For the same words, an annex's own definition comes first, then the body's, then a source's term, and last a name. Between two sources, or two spellings, the first sent wins. The contract may yet define the same words, so a use is only linked to what's known when its part ends, by a settlement or a late link.
 
-What's known is never unused, and satisfies no pointer. A source's term is `repeated` if the body defines it, other than by "includes", "has the meaning" or "is defined in".
+What's known is never unused, and satisfies no pointer. A source's term is `repeated` if the body defines it, before or after it's sent, other than by "includes", "has the meaning" or "is defined in".
 
-- The message is a bad request if it follows a paragraph, has no list of texts, or has an empty source. It counts toward the sizes above, and each name that isn't ignored counts toward the 250,000.
+- The message is a bad request if it has no list of texts, has an empty source, or comes too late, as below. It counts toward the sizes above, and each name that isn't ignored counts toward the 250,000. Names and sources have no other limit on their length.
 - A name has to have a term's form, so `force majeure`, `Node.js`, `Kask Inc.`, `McDonald's`, `Annex A` and one of over 16 words are ignored. Send `Node`, `Kask Inc` and `McDonald`.
 - Case matters, and a name only covers its own words. With `Mari Tamm` and `Helsinki` known, `Tamm` and `HELSINKI` are missing, and so is the `Office` of `Helsinki Office`.
 - Other wordings that only refer to the source, such as `"Fee": as defined in the Master Agreement`, are reported as repeats.
 - A source's own name isn't known unless it's sent as a name too.
 - Every link repeats its name and its source as they were sent, so long ones make long replies.
+
+### When to send it
+
+`known` may be sent at any point before the close. It serves for the paragraphs already sent as well as for later ones, and the document ends with the same links and report as if it had come first.
+
+There's one exception. An annex's heading ends the part before it and settles its uses, which is never taken back. So a message that would change a piece that an ended part already had a settlement or a late link for is a bad request. The `error` has the name, nothing in that message becomes known, and the draft has to be sent again with that name earlier. A name is too late if, in such a piece, it would:
+
+- cover words that were left without a link, as `Finland` does after a fault on it,
+- beat a term that was linked, as `Customer Portal` does `Customer`, or
+- be a source's term, where the same words were linked to a mere name.
+
+It's always safe to send a clause's names before the next annex's heading, unless an earlier part used them too. Words that an ended part left plain, as at the start of a sentence, make nothing too late, and get their late link at the close.
 
 ## What it recognizes
 
@@ -177,8 +189,9 @@ Proved, for any document:
 - **References.** One is linked if its target has been found, and is otherwise a fault. The target has the number or the name that's cited.
 - **Annexes.** A link to one of the contract's terms leads to the body or to the very annex that it's in, and never to another of the same name. That holds at once, in a settlement and in a late link. An annex's own definition comes before the body's.
 - **What's known.** It's the same in every part, and never takes a use from the contract's own definition of the same words, whether that comes before or after the use. As each name is added, a source's term takes the place of a mere name, and otherwise the first stays.
-- **A source's repeats.** Each term that the body defines in full, and that's known from a source, has a finding in `repeated` with that source and its name for the term. No other finding there has a source.
-- **Final links.** A mention is only linked before its part ends if no later definition could change the link. Otherwise it's settled by all that its part has defined, or, if it names an annex, by the whole contract. So nothing is a fault while its target could still come.
+- **What's known later.** Each phrase that's settled when its part ends is recorded with the terms that won in it, or else as plain, if it needs no term and spells none. A message is refused as too late just if one of its names would win words in a recorded phrase, or it has a source for a name that's recorded as linked. A refused one makes nothing known. At the close, the plain phrases get their links by all that's known, and by nothing else.
+- **A source's repeats.** Each term that the body defines in full, and that's known from a source by the close, whichever came first, has a finding in `repeated` with that source and its name for the term. No other finding there has a source.
+- **Final links.** A mention is only linked before its part ends if no later definition could change the link. Otherwise it's settled by all that its part has defined, or, if it names an annex, by the whole contract. So nothing is a fault while the contract could still bring its target.
 - **Missing and unused.** The report lists a paragraph as missing a term, a clause or an annex just if such a fault was sent for it, and a clause or an annex has its fault's name. It lists a term as unused just if it was defined, no link to it was sent, and no linked term relies on it, directly or through others.
 - **Pointers.** Of the pointers that were recorded, the report lists just those whose clause or annex holds no recorded definition of their term. The term of each of the others relies on that definition, a term that was recorded as only adding to the body's relies on that, and no term relies on anything else. Keeping those records is only tested.
 - **Sending.** Unless the connection fails, each reply to what's known and each paragraph's messages are handed on to be sent, and last the remaining settlements and the report.
@@ -189,7 +202,8 @@ Only tested:
 - That a mark is settled as soon as its link is certain, that no piece gets a second late link, what a fault is named, that clause 4 exists once 4.1 does, and that a link to a clause has the right paragraph and, between annexes of one name, the right one.
 - That every pointer and definition is recorded, which clauses and annex hold a paragraph, that a pointer is followed to where its reference links, and which terms have only "includes" or the Agreement's meaning.
 - Which known names are ignored, and that the rest are added, in order, and counted.
+- That a document ends as it would have with what's known sent first, and that no message is refused without need, since the proofs don't rule out needless records.
 - The rest of the report: what else is `repeated`, the paragraphs that repeat a source's term and that it has just one finding, which names are `unusable` as terms, how a broken pointer is named, a missing term's name, the annex that something is missing in, and how paragraphs are grouped into findings.
 - The JSON, reading and writing the connection, early closes, the largest documents, and that simultaneous editors don't affect each other.
 
-Generated contracts are compared with a plain model that reads the whole contract at once (src/model.tests), both directly and through the server. They have nested numbers, items and references to them, supporting and plural definitions, pointers, flagged headings, annexes of one name, and known names and terms. The test compares the marks that are pending, every link's target, and every finding's name, annex, source and paragraphs.
+Generated contracts are compared with a plain model that reads the whole contract at once (src/model.tests), both directly and through the server. They have nested numbers, items and references to them, supporting and plural definitions, pointers, flagged headings, annexes of one name, and known names and terms, sent at any point. The test compares the messages that are refused, the marks that are pending, every link's target, and every finding's name, annex, source and paragraphs.

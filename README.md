@@ -91,7 +91,7 @@ There's one exception. An annex's heading ends the part before it and settles it
 - beat a term that was linked, as `Customer Portal` does `Customer`, or
 - be a source's term, where the same words were linked to a mere name.
 
-It's always safe to send a clause's names before the next annex's heading, unless an earlier part used them too. Words that an ended part left plain, as at the start of a sentence, make nothing too late, and get their late link at the close.
+So send a name before the end of the first part that uses it. Words that an ended part left plain, as at the start of a sentence, make nothing too late, and get their late link at the close.
 
 ## What it recognizes
 

@@ -179,21 +179,21 @@ A label that's given twice in one list is `repeated`. Each list gets its own fin
 
 ## What's proved, and what's tested
 
-The proofs start from what the reader found in each paragraph: its heading, its definitions, and its mentions with their words. They end at the messages, before those are written as JSON. So a misread paragraph can still get a wrong link, or none. They don't rule out a crash, running out of memory, or refusing a request that should be accepted.
+The proofs start after a paragraph's English has been read, and end before the messages are written as JSON. They take on trust which words are a heading, a definition, a reference or a phrase (a run of capitalized words that may hold terms), and which part a reference cites. So a misread paragraph can still get a wrong link, or none, and a missing term or clause can go unreported. They don't rule out a crash, running out of memory, or refusing a request that should be accepted.
 
-Proved, for any document:
+The rules below are proved for each paragraph and for the close. That a `known` message in between leaves the waiting marks, the clauses and the pointers as they were is only tested.
 
 - **Marks.** No mark is given out twice, each has had exactly one settlement by the time of the report, and nothing else is settled. A settlement holds no further marks. Its `outcome` is `fault` if one of its pieces is, and otherwise it has a link.
 - **The exact text.** A paragraph's pieces add up to its text. A settlement has the place and the text of its mark. A late link has those of a plain piece, and has a link and no fault.
 - **The longest match.** Each link in a phrase is on the words of something that's defined or known, and leads to it. Wherever the words spell either, it's linked, or it overlaps a link that's longer, or as long and earlier. A word that needs a term gets a link or a fault, and every fault has such a word.
 - **References.** One is linked if its target has been found, and is otherwise a fault. The target has the number or the name that's cited.
 - **Annexes.** A link to one of the contract's terms leads to the body or to the very annex that it's in, and never to another of the same name. That holds at once, in a settlement and in a late link. An annex's own definition comes before the body's.
-- **What's known.** It's the same in every part, and never takes a use from the contract's own definition of the same words, whether that comes before or after the use. As each name is added, a source's term takes the place of a mere name, and otherwise the first stays.
-- **What's known later.** Each phrase that's settled when its part ends is recorded with the terms that won in it, or else as plain, if it needs no term and spells none. A message is refused as too late just if one of its names would win words in a recorded phrase, or it has a source for a name that's recorded as linked. A refused one makes nothing known. At the close, the plain phrases get their links by all that's known, and by nothing else.
-- **A source's repeats.** Each term that the body defines in full, and that's known from a source by the close, whichever came first, has a finding in `repeated` with that source and its name for the term. No other finding there has a source.
-- **Final links.** A mention is only linked before its part ends if no later definition could change the link. Otherwise it's settled by all that its part has defined, or, if it names an annex, by the whole contract. So nothing is a fault while the contract could still bring its target.
+- **What's known.** It carries over from each part to the next. Where the contract's own definition applies, nothing known of the same words takes a use from it, whether the definition comes before or after the use. As each name is added, a source's term takes the place of a mere name, and otherwise the first stays.
+- **What's known later.** When a part ends, the server records how its waiting phrases were matched. A `known` message is refused as too late just if, by that record, it would change a match, and then none of it becomes known. A phrase that had no mark and no link on any of its words is linked at the close, by all that's known and by nothing else.
+- **A source's repeats.** If the body defines a source's term again, whichever came first, `repeated` has a finding with that source and its name for the term. No other finding there has a source. "Includes", "has the meaning" and "is defined in" don't count as defining it again.
+- **Final links.** A mention is only linked before its part ends if no later definition could change the link. Otherwise it's settled by all that applies when its part ends, or, if it names an annex, by the whole contract. So nothing is a fault while a later paragraph could still bring its target. A name can still be [sent too late](#when-to-send-it).
 - **Missing and unused.** The report lists a paragraph as missing a term, a clause or an annex just if such a fault was sent for it, and a clause or an annex has its fault's name. It lists a term as unused just if it was defined, no link to it was sent, and no linked term relies on it, directly or through others.
-- **Pointers.** Of the pointers that were recorded, the report lists just those whose clause or annex holds no recorded definition of their term. The term of each of the others relies on that definition, a term that was recorded as only adding to the body's relies on that, and no term relies on anything else. Keeping those records is only tested.
+- **Pointers.** The report lists just the pointers whose clause or annex holds no definition of their term. A term relies on the definition that its pointer leads to, or on the body's term that it only adds to or takes its meaning from, and on nothing else. This is proved from the server's records of pointers and definitions. Keeping those records is only tested.
 - **Sending.** Unless the connection fails, each reply to what's known and each paragraph's messages are handed on to be sent, and last the remaining settlements and the report.
 
 Only tested:
@@ -204,6 +204,6 @@ Only tested:
 - Which known names are ignored, and that the rest are added, in order, and counted.
 - That a document ends as it would have with what's known sent first, and that no message is refused without need, since the proofs don't rule out needless records.
 - The rest of the report: what else is `repeated`, the paragraphs that repeat a source's term and that it has just one finding, which names are `unusable` as terms, how a broken pointer is named, a missing term's name, the annex that something is missing in, and how paragraphs are grouped into findings.
-- The JSON, reading and writing the connection, early closes, the largest documents, and that simultaneous editors don't affect each other.
+- The JSON, reading and writing the connection, that each paragraph is annotated just as it was sent, early closes, the largest documents, and that simultaneous editors don't affect each other.
 
 Generated contracts are compared with a plain model that reads the whole contract at once (src/model.tests), both directly and through the server. They have nested numbers, items and references to them, supporting and plural definitions, pointers, flagged headings, annexes of one name, and known names and terms, sent at any point. The test compares the messages that are refused, the marks that are pending, every link's target, and every finding's name, annex, source and paragraphs.

@@ -22,7 +22,7 @@ Everything here was seen on the built server. " / " separates a document's messa
 2. **A reference to a missing item passes if there's a space before its label.**
    - Input: `1. The buyer pays.` / `2. Clause 1 (b) does not apply.`
    - Right: 1(b) is missing in [2], as it is with `Clause 1 (b) applies.` and `Clause 1(b) does not apply.`
-   - Seen: "Clause 1" links to paragraph 1, "(b)" is plain, and the report is empty. So it is before "is", "sets out", "if" and "the". An item that does exist loses its link to the clause.
+   - Seen: "Clause 1" links to paragraph 1, "(b)" is plain, and the report is empty. So it is before "is", "sets out", "if" and "the". Where the item does exist, the link leads to its clause instead.
 3. **An annex's caption sends its paragraph to the body.**
    - Input: `1. The buyer pays.` / `2. The rates in Annex A (Prices), paragraph 1 apply.` / `Annex A` / `1. Rates`
    - Right: "paragraph 1" links to paragraph 4, as it does without "(Prices)".

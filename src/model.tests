@@ -47,6 +47,17 @@ pub table NumberSign | text: Str {
 
 pub type Place = unsaid | body | this_part | annex(Name)
 
+// One number in a list of references, such as "1.1.(a) (Late Payment)".
+pub data Cited { number: Number, has_dot: Bool, labels: Labels, has_caption: Bool }
+
+pub table Separator | text: Str {
+  comma             | ", "
+  conjunction       | " and "
+  range             | " to "
+  hyphen            | "-"
+  dash              | " – "
+}
+
 // What follows an annex's name in its heading.
 pub data Title { caption: Caption, parent: List<TitleWords>?, has_second_line: Bool }
 
@@ -119,6 +130,8 @@ pub type Line =
   | item(Label)
   | apply(Number, Keyword)  // a sentence that starts as a clause's heading does
   | see(Number, Labels, Place)
+  | see_both(Cited, Separator, Cited, Place)
+  | see_then(Number, Name)     // "clause 1. In Annex A it differs", which is two sentences
   | see_onward(Number, Place)  // "clause 1 et seq. of Annex A"
   | see_item(Label)            // "paragraph (b)", which is in the clause that the line is in
   | annex(Name, Title)
@@ -158,6 +171,16 @@ fn Name.plain(self) -> Text { "{@annex.kind} {@annex.id}" }
 fn Keyword.before(self, number: Number) -> Text { "{@text} {number.text}" }
 
 fn Number.under(self, labels: [Label]) -> Text { @text + labels.map(label => label.text).join("") }
+
+// The text that gets the link, and what stands after it.
+fn Cited.text(self) -> (Text, Text) {
+  dot = if @has_dot { "." } else { "" }
+  caption = if @has_caption { " (Late Payment)" } else { "" }
+  if @labels.is_empty() { return ("{@number.text}", dot + caption) }
+  (@number.text + dot + @labels.map(label => label.text).join(""), "{caption}")
+}
+
+fn Cited.whole_text(self) -> Text { @text().0 + @text().1 }
 
 fn Title.text(self) -> Text {
   var text = "{@caption.text}"
@@ -201,6 +224,9 @@ pub fn Line.text(self) -> Text {
     :point(nouns, :clause(number, labels, place)) =>
       "{point(nouns)} clause {number.under(labels)}{place.text()}"
     :point(nouns, :annex(name)) => "{point(nouns)} {name.text()}"
+    :see_both(first, separator, second, place) =>
+      "see clauses {first.whole_text()}{separator.text}{second.whole_text()}{place.text()} too"
+    :see_then(number, name) => "see clause {number.text}. In {name.text()} it differs"
     :see_onward(number, place) => "see clause {number.text} et seq.{place.text()}"
     :see_item(label) => "see paragraph {label.text}"
     :annex(name, title) => name.text() + title.text()
@@ -507,6 +533,13 @@ fn Expected.annotate(edit self, contract: Contract, at: Int) -> Text {
     :point(nouns, :clause(number, labels, place)) =>
       "{point(nouns)} {@annotate_clause(contract, at, number.under(labels), place)}"
     :point(nouns, :annex(name)) => "{point(nouns)} {@annotate_annex(contract, at, name)}"
+    :see_both(first, separator, second, place) => "see "
+      + @annotate_cited(contract, at, "clauses ", first, place)
+      + separator.text
+      + @annotate_cited(contract, at, "", second, place)
+      + "{@annotate_place(contract, at, place)} too"
+    :see_then(number, name) => "see {@annotate_clause(contract, at, number.text, :unsaid)}."
+      + " In {@annotate_annex(contract, at, name)} it differs"
     :see_onward(number, place) =>
       "see {@annotate_clause(contract, at, number.text, place, then: " et seq.")}"
     :see_item(label) => {
@@ -534,11 +567,24 @@ fn Expected.annotate_clause(
   then: Str = "",
 ) -> Text {
   clause = @note(contract, at, "clause {number}", clause_at(number, place), place) + then
-  if place is :annex(name) {
-    "{clause} of {@annotate_annex(contract, at, name)}"
-  } else {
-    clause + place.text()
-  }
+  clause + @annotate_place(contract, at, place)
+}
+
+fn Expected.annotate_cited(
+  edit self,
+  contract: Contract,
+  at: Int,
+  keyword: Str,
+  cited: Cited,
+  place: Place,
+) -> Text {
+  (text, after) = cited.text()
+  wanted = clause_at(cited.number.under(cited.labels), place)
+  @note(contract, at, keyword + text, wanted, place) + after
+}
+
+fn Expected.annotate_place(edit self, contract: Contract, at: Int, place: Place) -> Text {
+  if place is :annex(name) { " of {@annotate_annex(contract, at, name)}" } else { place.text() }
 }
 
 fn Expected.annotate_annex(edit self, contract: Contract, at: Int, name: Name) -> Text {

@@ -28,3 +28,80 @@ test "a number's own dot hides nothing of its reference" {
     "missing clause 1.8 in the body [4]",
   ]
 }
+
+// The links, what's defined and the report, when `text` is clause 3 of a draft with some targets.
+fn reading_of(text: Str) -> List<Text> {
+  editor = closed(
+    "1. pay / (a) now / (b) later / 1.1 wait / 2. sign / (b) twice / 3. so: {text}"
+      + " / Annex A / 1. pay / (b) later / 2. sign / Schedule 1 / 2. sign / Exhibit B-1"
+  )
+  editor.links() + editor.findings()
+}
+
+// Each ^ is where a number may have its dot, and each @ is where an annex may have its caption.
+fn each_reference() -> Str {
+  each(
+    "clause 1^ of Annex A^@",
+    "clause 1^(b)^ in Annex A^@",
+    "clause 1^ (Rates) of Schedule No. 1^@",
+    "clause 1^ (Rates that we agreed) of Schedule 1^@",
+    "clause 1.1^ or 1.9^ of this Agreement",
+    "clause 1^ or 9^",
+    "clause 2^ or 9^ of Schedule 1^@",
+    "clauses 1^, 1.1^ (Rates), 2^(b), and 9^",
+    "clauses 1^-9^ and/or 2^ – 8^",
+    "clause 1^—as amended—and Articles II^ through IV^",
+    "sub-paragraph (b) of clause 1^ of Annex A^@",
+    "paragraph 2^ of clause 1^",
+    "clause 2^ et seq. of Schedule 1^@",
+    "Schedule 1^@ clause 2^",
+    "Schedule 1^@, paragraphs 2^ and 9^",
+    "Schedule 1^@, clause 2^",
+    "Schedule 1^@, clause 2^-3^",
+    "Exhibit B-1^@, paragraph 2^",
+    "Schedules 1^@, 2^@ and No. 3^@",
+    "Exhibits B-1^@ to B-3^@",
+    "Schedule 1^@ of the Lease",
+    "Schedules 1^@ and 2^@ to the Companies Act",
+    "clause 2^ of Schedule 1^@ of the Lease",
+    "§ 1^ of the Companies Act",
+    "§§ 1^ et seq. and 1043^ of the Civil Code",
+    "Article 1^, paragraph 2^, point 7^, of the GDPR",
+    "Schedule 1^@, paragraph 2^ of the Companies Act",
+    "section 2^ et seq. of Schedule 1^@ to the Companies Act",
+  )
+}
+
+fn written(reference: Str, dot: Str = "", caption: Str = "") -> Text {
+  reference.replace("^", dot).replace("@", caption)
+}
+
+test "any reference reads the same with its numbers' own dots" {
+  text = each("see *, Fees aside.", "“Fee” is defined in * only. Pay the Fee.")
+    .replace("*", each_reference())
+  expect reading_of(written(text, dot: ".")) == reading_of(written(text))
+}
+
+test "any other dot ends the sentence, as an exclamation mark does" {
+  reference = each("clause 1", "clauses 1 and 2", "Schedule 1", "Schedule 1, clause 2")
+  next = each(
+    " In Annex A it differs.",
+    " (c) The seller agrees.",
+    " (B) In Annex A it differs.",
+    " (Buyers must pay late.) In Annex A it differs.",
+    " (See below.) In Annex A it differs.",
+    " (as amended) of Annex A",
+    " “Fee” means 5.",
+    " Paragraph 2 applies.",
+    "\nof Annex A",
+    "\n– Payment is due.",
+    "\n(Rates) of Annex A",
+    "; and 9 more",
+  )
+  expect reading_of("see {reference}.{next}") == reading_of("see {reference}!{next}")
+}
+
+test "a dot after a number that isn't cited ends the sentence too" {
+  text = each("pay 5", "see clause 1 and pay 5", "see clause 1. 5", "at point 5")
+  expect reading_of("{text}. – Payment is due.") == reading_of("{text}! – Payment is due.")
+}

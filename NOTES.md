@@ -19,6 +19,7 @@
 10. The final list never calls a definition unused while a used term relies on it.
 11. Wherever my contract's own definition applies, nothing known of the same words takes a use from it, whether it comes before or after that use, and whenever what's known is sent.
 12. The final list names every term of a source that the body defines again, whichever of the two arrives first, and gives a source for no other.
+13. A reference cites the same clauses and annexes with or without its numbers' own dots.
 
 ## Other rules
 

@@ -130,7 +130,14 @@ Without the flag, these rules decide.
 
 ## References and definitions that wording can't settle
 
-**An annex's name, a comma and a reference** are read as if the comma weren't there when the keyword is "paragraph" or "paragraphs", or when the reference ends its sentence. So `Schedule 1, paragraph 3 gives the rates` and `See Schedule 1, Section 3.` cite the schedule, while `Subject to Schedule 1, clause 3 applies` cites the nearest clause 3. A sentence ends at `.`, `!`, `?`, `:` or the end of its paragraph.
+**A dot straight after a cited number** is the number's own if what follows on its line is a word in lower case, a comma, a dash, a caption, or a label with no space before it. The reference and its sentence are then read as if it weren't there, as in `clause 1.1. of Annex A`, `Clauses 1.1., 1.2. and 1.9. survive` and `Clause 1.1.(b)`. So it is after a label, or an annex's number or letter. Any other dot ends the sentence.
+
+- `clause 1.1. In Annex A`, `CLAUSE 1.1. OF ANNEX A` and `clause 1.1. (b)` all cite the nearest clause 1.1, without warning. So does `clause 1.1.` with a line break after it.
+- A new sentence or item that starts in lower case or with a dash is read as part of the reference's sentence.
+- Brackets that hold a remark, or end with a dot, only count as a caption here if a word in lower case, a comma or a dash follows them.
+- This doesn't make a heading, so `Section 1.1. (Rates)` and `Annex 1. – Prices` need the flag.
+
+**An annex's name, a comma and a reference** are read as if the comma weren't there when the keyword is "paragraph" or "paragraphs", or when the reference ends its sentence. So `Schedule 1, paragraph 3 gives the rates` and `See Schedule 1, Section 3.` cite the schedule, while `Subject to Schedule 1, clause 3 applies` cites the nearest clause 3. A sentence ends at `!`, `?`, `:`, a dot that isn't a number's own, or the end of its paragraph.
 
 - `Despite Schedule 1, paragraph 2 applies` is taken for the schedule's paragraph. Add `of this Agreement`.
 - `Schedule 1, clause 3 gives the rates` and `as in Schedule 1, clause 3;` cite the nearest clause 3, without warning. Leave out the comma.

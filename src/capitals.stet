@@ -18,14 +18,19 @@ pub fn explained(tokens: [Token], heading: Heading) -> List<Bool> {
   flags
 }
 
-// The same for the words in brackets after a reference. They're the clause's title, unless several
-// are in lower case, which makes them a remark.
+// The same for the words in brackets after a reference.
 pub fn explained_in_caption(tokens: [Token]) -> List<Bool> {
-  lower_case_words = tokens.count(token => {
+  is_all_explained = is_title(tokens)
+  List.filled_by(tokens.size, at => at == 0 or is_all_explained)
+}
+
+// Such words are a title, unless several are in lower case, which makes them a remark.
+pub fn is_title(caption: [Token]) -> Bool {
+  lower_case_words = caption.count(token => {
     token.kind is :word and not token.has_capital() and not vocabulary.small_words.has(token.text)
   })
 
-  List.filled_by(tokens.size, at => at == 0 or lower_case_words < 2)
+  lower_case_words < 2
 }
 
 // An abbreviation stands alone, while a word in such a passage has another beside it, perhaps

@@ -1,4 +1,5 @@
 // Reads references to clauses and annexes, such as "clauses 4.2(a) and 5 of Annex B".
+import ./capitals
 import ./headings { AnnexKind }
 import ./numbering { Numbering }
 import ./tokens { Token, is_capitalized, is_one_of }
@@ -30,6 +31,7 @@ const place_words: [Str] = [
 ]
 
 const conjunctions: [Str] = ["and", "or"]
+const dashes: [Str] = ["-", "–", "—", "\u{2010}", "\u{2011}"]
 const range_words: [Str] = ["to", "through", "-", "–"]
 const law_words: [Str] = ["Act", "Convention", "Directive", "Regulation", "Regulations"]
 const law_abbreviations: [Str] = ["GDPR", "TFEU", "CISG", "VÕS"]
@@ -55,6 +57,69 @@ pub fn read(tokens: [Token], at: Size, position: Numbering) -> Citation? {
 
   // There's no Schedule 10 in "the Delivery Schedule 10 days before".
   if may_end_term(tokens, at) and is_period(tokens, at + 1) { none } else { citation }
+}
+
+// Turns "clauses 1.1. and 1.9. apply" into "clauses 1.1 and 1.9 apply", so that no later step takes
+// a cited number's own dot for the end of a sentence.
+pub fn without_own_dots(tokens: [Token]) -> List<Token> {
+  var kept = List<Token>(), dots = Set<Int>()
+  for at, token in tokens {
+    if first_number_at(tokens, at) is some(start) { dots.extend(own_dots_in_list(tokens, start)) }
+    if not dots.has(at) { kept.push(token) }
+  }
+
+  kept
+}
+
+// Returns where the numbers would start, if there's a keyword or a word such as "Annex" at `at`.
+fn first_number_at(tokens: [Token], at: Int) -> Int? {
+  is_point = is_one_of(tokens, at - 1, [","]) and is_one_of(tokens, at, point_words)
+  if is_point or headings.annex_kind_at(tokens, at) is not none { return at + 1 }
+  read_keyword(tokens, at)?.0
+}
+
+fn own_dots_in_list(tokens: [Token], first: Int) -> List<Int> {
+  var dots = List<Int>(), at = first, separators = Separators {}
+  loop {
+    start = at
+    while number_or_label_end(tokens, at) is some(end) {
+      at = end
+      if is_own_dot(tokens, at) {
+        dots.push(at)
+        at += 1
+      }
+    }
+
+    if at == start { return dots }
+    end = skip_caption(tokens, et_seq_end(tokens, at) else at)
+    at = headings.skip_number_sign(tokens, separators.skip(tokens, end) else return dots)
+  }
+}
+
+fn number_or_label_end(tokens: [Token], at: Int) -> Int? {
+  if headings.bracketed_label_at(tokens, at) is not none { return at + 3 }
+  token = try tokens.get(at)
+  if token.kind is :number or headings.is_annex_id(token) { at + 1 } else { none }
+}
+
+// `at` is where a cited number ends.
+fn is_own_dot(tokens: [Token], at: Int) -> Bool {
+  if not is_one_of(tokens, at, ["."]) or tokens[at].gap is not :nothing { return false }
+  next = tokens.get(at + 1) else return false
+  if next.gap is :line_break { return false }
+  if headings.bracketed_label_at(tokens, at + 1) is not none { return next.gap is :nothing }
+  caption = read_caption(tokens, at + 1) else return sentence_goes_on(tokens, at + 1)
+
+  // A remark in brackets may be a sentence of its own.
+  words = tokens[caption.start..caption.end]
+  capitals.is_title(words) and not tokens[caption.end - 1].ends_sentence()
+    or sentence_goes_on(tokens, caption.end + 1)
+}
+
+fn sentence_goes_on(tokens: [Token], at: Int) -> Bool {
+  next = tokens.get(at) else return false
+  next.gap is not :line_break
+    and (next.kind is :word and not next.has_capital() or next.text == "," or dashes.has(next.text))
 }
 
 // Returns the clause or the annex of this contract that's cited at `start`, unless it's one of
@@ -399,6 +464,10 @@ fn read_caption(tokens: [Token], at: Int) -> Caption? {
   if is_caption { Caption { start: at + 1, end: closing } } else { none }
 }
 
+fn skip_caption(tokens: [Token], at: Int) -> Int {
+  if read_caption(tokens, at) is some(caption) { caption.end + 1 } else { at }
+}
+
 // Reads what follows a list, such as "of Annex B". Returns none if that names another document, as
 // in "Article 28 GDPR" or "section 5 of the Companies Act".
 fn read_within(tokens: [Token], at: Int) -> Within? {
@@ -484,15 +553,12 @@ fn uncited_number_end(tokens: [Token], start: Int) -> Int? {
   if headings.is_clause_number(try tokens.get(at)) { at + 1 } else { none }
 }
 
-// Closing brackets and quotation marks may come first. The dot in "clause 2.1. applies" is the
-// number's.
+// Closing brackets and quotation marks may come first.
 fn is_sentence_end(tokens: [Token], citation_end: Int) -> Bool {
-  var at = uncited_number_end(tokens, citation_end) else citation_end
-  if read_caption(tokens, at) is some(caption) { at = caption.end + 1 }
+  var at = skip_caption(tokens, uncited_number_end(tokens, citation_end) else citation_end)
   while is_one_of(tokens, at, closing_marks) and tokens[at].gap is :nothing { at += 1 }
   mark = tokens.get(at) else return true
-  goes_on = tokens.get(at + 1) is some(next) and next.kind is :word and not next.has_capital()
-  mark.ends_sentence() and not (mark.text == "." and goes_on)
+  mark.ends_sentence()
 }
 
 fn names_other_document(tokens: [Token], at: Int) -> Bool {

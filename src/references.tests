@@ -116,7 +116,8 @@ fn each_citation() -> (Str, Str) {
 fn cited_in(place: Str, citation: Str) -> List<Reference>? {
   start = tokenize(place.cut('*').0).size
   text = place.replace("*", citation)
-  (try read(tokenize(text), start, Numbering())).cited.map(cited => cited.reference)
+  tokens = without_own_dots(tokenize(text))
+  (try read(tokens, start, Numbering())).cited.map(cited => cited.reference)
 }
 
 test "every citation is in the annex that it names" {

@@ -82,9 +82,10 @@ fn Scanner.find_spans(
   is_listing: Bool,
   is_heading: Bool,
 ) -> List<Span<Found>> {
-  tokens = headings.without_number_signs(tokenize(text))
-  last = tokens.last() else return []
-  heading = if is_listing { Heading {} } else { headings.read(tokens, @position, is_heading) }
+  written = headings.without_number_signs(tokenize(text))
+  last = written.last() else return []
+  heading = if is_listing { Heading {} } else { headings.read(written, @position, is_heading) }
+  tokens = written[..heading.size] + references.without_own_dots(written[heading.size..])
   var reading = Reading { text, tokens, explained: capitals.explained(tokens, heading) }
   if @follow(heading) is some(started) { reading.add(0, heading.size, :declaration(started)) }
   @follows_colon = last.text == ":"

@@ -105,3 +105,22 @@ test "a dot after a number that isn't cited ends the sentence too" {
   text = each("pay 5", "see clause 1 and pay 5", "see clause 1. 5", "at point 5")
   expect reading_of("{text}. – Payment is due.") == reading_of("{text}! – Payment is due.")
 }
+
+test "an annex's definition with a qualifier takes that annex's uses" {
+  editor = closed(
+    "1. “Fee” means 5 euros. The buyer pays the Fee."
+      + " / Annex A / 1. “Fee”, in relation to support, shall mean 7 euros. The buyer pays the Fee."
+      + " / Annex B / 1. The “Fee” for this Annex means 8 euros. The buyer pays the Fee."
+      + " / Annex C / 1. In this Annex, “Fee”, in relation to hosting, means 9 euros."
+      + " The buyer pays the Fee."
+      + " / Annex D / 1. The “Fee” for support is paid by electronic means only."
+  )
+  expect editor.shown().filter(text => text.has('[')) == [
+    "1. “Fee” means 5 euros. The buyer pays the [Fee>1].",
+    "1. “Fee”, in relation to support, shall mean 7 euros. The buyer pays the [Fee>3].",
+    "1. The “Fee” for this Annex means 8 euros. The buyer pays the [Fee>5].",
+    "1. In this Annex, “Fee”, in relation to hosting, means 9 euros. The buyer pays the [Fee>7].",
+    "1. The “[Fee>1]” for support is paid by electronic means only.",
+  ]
+  expect editor.findings() == []
+}

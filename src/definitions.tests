@@ -80,6 +80,49 @@ test "'means' defines its subject as a verb, and nothing as a noun" {
   expect defined_in("“Fee” {each("is", "shall be", "may be")} paid by any means in 5 days.") == ""
 }
 
+test "'shall mean' defines a quoted name just where 'means' does" {
+  before = each("", "The ", "It is due. ", "sums (marked ")
+  between = each("", " of a buyer", ", if due,", ", if due, or late,", " is due, which", ". That")
+  text = "{before}“Fee”{between} * 5 euros"
+  expect defined_in(text.replace("*", "shall mean")) == defined_in(text.replace("*", "means"))
+}
+
+test "a qualifier keeps no name from being defined, wherever it stands" {
+  before = each("", "The ", "In this Annex, ", "It is due. ", "pay (where ", "5; and the ")
+  verb = each("means", "shall mean", "SHALL MEAN")
+  for (names, defined) in [("“Fee”", "Fee"), ("“Fee” or “Net Fee”", "Fee|Net Fee")] {
+    for qualifier in [
+      ", in relation to support,",
+      ", if it is paid by any means of payment,",
+      ", for the “Site” (if any),",
+      " for this Annex",
+      " in this sub-clause",
+    ] {
+      expect defined_in("{before}{names}{qualifier} {verb} 5 euros.") == defined
+    }
+  }
+
+  expect defined_in("{before}“Fee,” in relation to support, {verb} 5 euros.") == "Fee"
+}
+
+test "further on in a paragraph, no other words may stand before 'means'" {
+  rest = each(
+    " for support means 5",
+    " for this new Annex means 5",
+    " under this Annex means 5",
+    " in this means 5",
+    ", for support means 5",
+    " for support, means 5",
+    ", if due, or late, means 5",
+    ", if due. If late, means 5",
+    ", if due) or the rent, means 5",
+    ", by any means, is due",
+    ", by cheque or other, means of payment",
+    " in this electronic means is due",
+  )
+  expect defined_in("pay (the rent or “Fee”{rest}") == ""
+}
+
 test "each manner of naming after 'hereinafter' defines a quoted name" {
   manner = each("jointly", "separately", "collectively", "individually", "together")
   naming = each("hereinafter *", "Hereinafter *")

@@ -105,16 +105,25 @@ pub table Opening | text: Str {
 }
 
 // One way to define a term. A paragraph may define it several times.
-pub data Definition { verb: Verb, is_plural: Bool }
+pub data Definition { verb: Verb, is_plural: Bool, qualifier: Qualifier = :nothing }
 pub type Definitions = List<Definition> where 1 <= it.size <= 4
 
 pub table Verb | text: Str                          | is_full: Bool {
   means        | "means it"                         | true
+  shall_mean   | "shall mean it"                    | true
   refers       | "refers to it"                     | true
   includes     | "includes it"                      | false
   points       | "has the meaning given below"      | false
   inherits     | "has the meaning in this Contract" | false
   is_defined   | "is defined in this Contract"      | false
+}
+
+// What may stand before "means" or "shall mean".
+pub table Qualifier | text: Str {
+  nothing           | ""
+  aside             | ", in relation to support,"
+  for_this          | " for this purpose"
+  in_this           | " in this Annex"
 }
 
 // What follows "has the meaning given in".
@@ -191,8 +200,13 @@ fn Title.text(self) -> Text {
   if @has_second_line { text + "\nIt applies from today." } else { text }
 }
 
+fn Definition.text(self, nouns: Nouns) -> Text {
+  qualifier = if @verb is :means | :shall_mean { @qualifier.text } else { "" }
+  "“{spell(nouns, @is_plural)}”{qualifier} {@verb.text}"
+}
+
 fn define(nouns: Nouns, definitions: Definitions) -> Text {
-  definitions.map(each => "“{spell(nouns, each.is_plural)}” {each.verb.text}").join("; ")
+  definitions.map(each => each.text(nouns)).join("; ")
 }
 
 fn point(nouns: Nouns) -> Text { "“{spell(nouns)}” has the meaning given in" }

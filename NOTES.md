@@ -10,7 +10,7 @@
 1. Every pending mark is settled exactly once, as a link or a fault, before my document closes.
 2. Removing the annotations gives back my exact contract.
 3. The longest match wins, whether it's known or defined.
-4. An annex's own definition applies only inside that annex, whether its heading was flagged or has any of the forms in README.md.
+4. An annex's own definition applies only inside that annex, whether its heading was flagged or has any of the forms in README.md, and with or without a qualifier.
 5. A link is never taken back: a use gets the same link whether its target comes before or after it.
 6. The final list names every missing, repeated and unused definition, and no others.
 7. Nobody else's draft affects mine.

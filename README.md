@@ -154,6 +154,12 @@ Without the flag, these rules decide.
 - `clause 2 et seq. In Annex A` is taken for two sentences, and `clause 2 et seq., in Annex A` is read as `clause 2, in Annex A`. Both cite the nearest clause 2.
 - It isn't passed over before a caption, another number or a clause, so `paragraph (b) et seq. of clause 4` cites the (b) of the clause that it stands in.
 
+**A quoted name, a qualifier and "means" or "shall mean"** are a definition anywhere in a paragraph, and a second one in a part is a repeat. A qualifier is the words between two commas in one sentence, as in `"Fee", in relation to support, shall mean …`, or "for" or "in" with "this" and one more word, as in `The "Fee" for this Annex means …`. If the name opens its paragraph, any words of its first sentence may stand before the verb, unless they start with another, such as "is" or "shall".
+
+- Further on, other qualifiers are missed, so in an annex the uses get the body's meaning, without warning. So it is with `The "Fee" for support means`, with `The "Fee" in this Annex A means`, and with a third comma, a colon or the dot of an abbreviation in the qualifier.
+- No qualifier may stand before another verb, such as "includes" or "has the meaning".
+- `Missing the "Deadline", even once, means a penalty` is taken for a definition. "Means" is only taken for a noun before "of", a dot, or a verb such as "is".
+
 **"Shall be defined as", "hereinafter jointly" and "hereinafter separately"** define a name in quotation marks. One "hereinafter" may serve two, as in `hereinafter jointly the "Sellers" or separately a "Vendor"`.
 
 **After "hereinafter" or "hereinafter referred to as",** a term that runs to the closing bracket needs no quotation marks, as in `(hereinafter the Agent)`.

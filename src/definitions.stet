@@ -71,9 +71,13 @@ pub fn find(tokens: [Token], position: Numbering) -> List<Definition> {
     is_list_entry = at == 0 and continues_list_entry(tokens[end..])
     is_joint = is_named_jointly(tokens, at, joint_name_end)
     if is_joint { joint_name_end = end }
+    is_qualified = qualifier_end(tokens, end) is some(verb) and is_meaning_verb(tokens, verb)
     naming: Form? = if is_list_entry and read_verb(tokens, skip_mark(tokens, end)) == :supporting {
       :listed
-    } else if is_being_named(tokens, at, open_brackets > 0) or is_list_entry or is_joint {
+    } else if is_being_named(tokens, at, open_brackets > 0)
+        or is_list_entry
+        or is_joint
+        or is_qualified {
       :full
     } else {
       none
@@ -94,8 +98,12 @@ pub fn find(tokens: [Token], position: Numbering) -> List<Definition> {
 
 // Some contracts put a term in bold and not in quotation marks, which leaves `Charges means …`.
 fn unquoted_name_end(tokens: [Token]) -> Int? {
-  end = try find_verb_means(tokens)
-  if phrases.stems_of_term(tokens[..end]) is not none { end } else { none }
+  end = try find_meaning_verb(tokens)
+  if tokens[end].text == "means" and phrases.stems_of_term(tokens[..end]) is not none {
+    end
+  } else {
+    none
+  }
 }
 
 // Reads "hereinafter the" or "hereinafter referred to as the", and returns where a name would
@@ -115,19 +123,49 @@ fn is_term(tokens: [Token]) -> Bool {
   phrases.stems_of_term(tokens) is not none and not has_citation(tokens)
 }
 
-// Finds a "means" in the first sentence, unless it's a noun, as in "by electronic means".
-fn find_verb_means(tokens: [Token]) -> Int? {
-  at = try tokens.find_where(token => token.ends_sentence() or token.text == "means")
+// Finds the first sentence's first "means" or "shall mean", unless that's a noun.
+fn find_meaning_verb(tokens: [Token]) -> Int? {
+  for at, token in tokens {
+    if token.ends_sentence() { break }
+    if token.text == "means" or token.text == "shall" and is_one_of(tokens, at + 1, ["mean"]) {
+      return if is_meaning_verb(tokens, at) { at } else { none }
+    }
+  }
+
+  none
+}
+
+// Recognizes "shall mean", and any "means" that isn't a noun, as in "by electronic means".
+fn is_meaning_verb(tokens: [Token], at: Int) -> Bool {
   is_noun =
     tokens.get(at + 1) is some(next) and (next.text is "of" | "." or other_verbs.has(next.text))
-  if tokens[at].ends_sentence() or is_noun { none } else { at }
+  is_one_of(tokens, at, ["means"]) and not is_noun or has_any_at(tokens, at, ["shall mean"])
+}
+
+// Reads ", in relation to support," or "for this Annex". `start` is where the names end.
+fn qualifier_end(tokens: [Token], start: Int) -> Int? {
+  if has_any_at(tokens, start, ["for this", "in this"]) and start + 2 < tokens.size {
+    return compound_end(tokens, start + 2)
+  }
+
+  // The first comma may be inside the quotation marks.
+  if not is_one_of(tokens, start, [","]) and tokens[start - 2].text != "," { return none }
+  var open_brackets = 0
+  for at in start..tokens.size {
+    if tokens[at].text == "(" { open_brackets += 1 }
+    if tokens[at].text == ")" { open_brackets -= 1 }
+    if open_brackets < 0 or tokens[at].ends_sentence() { break }
+    if tokens[at].text == "," and at > start { return at + 1 }
+  }
+
+  none
 }
 
 // Whether this can follow the name in a list of definitions, as in `"Fee": …` and
 // `"Affiliate", in relation to a Party, means …`.
 fn continues_list_entry(rest: [Token]) -> Bool {
   is_one_of(rest, 0, [":", "-", "–", "—"])
-    or not is_one_of(rest, 0, other_verbs) and find_verb_means(rest) is not none
+    or not is_one_of(rest, 0, other_verbs) and find_meaning_verb(rest) is not none
 }
 
 // Reads a list such as `"Fee", "Charge" or "Price"`. Returns where each name is, and where the list

@@ -94,7 +94,7 @@ test "a qualifier keeps no name from being defined, wherever it stands" {
     for qualifier in [
       ", in relation to support,",
       ", if it is paid by any means of payment,",
-      ", for the “Site” (if any),",
+      ", for use with the “Site” (if any),",
       " for this Annex",
       " in this sub-clause",
     ] {

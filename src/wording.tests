@@ -124,3 +124,23 @@ test "an annex's definition with a qualifier takes that annex's uses" {
   ]
   expect editor.findings() == []
 }
+
+test "a term that's only mentioned in brackets isn't defined there" {
+  editor = closed(
+    "1. The buyer pays all sums (including, without limitation, the “Fee”) and costs"
+      + " (such as the “Tax” or the “Toll”) to Kask OÜ (including its successors, the “Supplier”)."
+      + " / 2. “Rate” means 5 euros. The Supplier keeps the Fee. / Annex A"
+      + " / 1. The buyer pays all sums (other than the “Rate”) and costs"
+      + " (including but not limited to the “Rate”)."
+  )
+  expect editor.links() == [
+    "2 to term Supplier in the body",
+    "4 to term Rate in the body",
+    "4 to term Rate in the body",
+  ]
+  expect editor.findings() == [
+    "missing term Fee in the body [1, 2]",
+    "missing term Tax in the body [1]",
+    "missing term Toll in the body [1]",
+  ]
+}

@@ -69,6 +69,59 @@ test "a quotation in brackets is only defined by words that give it as a name" {
   expect defined_in("sums ({citing}{article}“Fee”) are due") == ""
 }
 
+fn each_citing() -> Str {
+  each(
+    "including",
+    "see",
+    "such as",
+    "other than",
+    "including but not limited to",
+    "including, without limitation",
+    "SUCH AS",
+  )
+}
+
+test "no name in a list of mentions is defined" {
+  citing = each_citing() + each(" ", ", ")
+  article = each("", "the ", "a ")
+  for names in [
+    "*“Tax”",
+    "*“Tax” and *“Toll”",
+    "*“Tax”, or *“Toll”",
+    "*“Tax” and/or *“Toll”",
+    "*“Tax” or *“Toll” or *“Fee”",
+    "*“Tax”, *“Toll” and *“Fee”",
+    "*“Tax,” *“Toll,” or *“Fee”",
+    "*“Tax”, “Toll” or “Rent”, and *“Fee”",
+  ] {
+    expect defined_in("sums ({citing}{names.replace("*", article)}) are due") == ""
+  }
+}
+
+test "a mention keeps no other name from being defined" {
+  mention = each_citing() + each(" rent", " the “Tax”", " the “Tax” or the “Toll”")
+  for rest in [
+    ", the “Fee”)",
+    " and together the “Fee”)",
+    ", hereinafter the “Fee”)",
+    ") and (the “Fee”)",
+    "), and “Fee” means 5",
+    "), and the “Fee” in this Annex means 5",
+  ] {
+    expect defined_in("sums ({mention}{rest}") == "Fee"
+  }
+
+  expect defined_in("sums (the “Fee” or the “Price”, {mention})") == "Fee|Price"
+}
+
+test "a mention doesn't take the verb of the definition that it's in" {
+  names = each("the “Tax”", "the “Tax” or the “Toll”")
+  citing = each("including", "such as", "other than")
+  expect defined_in("“Fee”, {citing} {names}, for support, means 5") == "Fee"
+}
+
+expect defined_in("Without limitation, “Fee”{each("", ", for support,")} means 5") == "Fee"
+
 test "'means' defines its subject as a verb, and nothing as a noun" {
   subject = each("Fee", "“Fee”", "“Fee”, for a day that is late,", "“Fee” of a buyer")
   expect defined_in("{subject} means{each(" the price.", " May 1", ":", ", for now, 5", "")}")

@@ -126,6 +126,17 @@ pub table Qualifier | text: Str {
   in_this           | " in this Annex"
 }
 
+// What may stand before a quoted term that's only mentioned in brackets.
+pub table Aside | text: Str {
+  including     | "including"
+  such_as       | "such as"
+  other_than    | "other than"
+  not_limited   | "including but not limited to"
+  unlimited     | "including, without limitation,"
+}
+
+pub type Mentioned = List<Nouns> where 1 <= it.size <= 3
+
 // What follows "has the meaning given in".
 pub type Destination = clause(Number, Labels, Place) | annex(Name)
 
@@ -134,6 +145,7 @@ pub type Line =
   | define(Nouns, Definitions, after: Nouns?)  // a paragraph may use terms before it defines one
   | point(Nouns, Destination)
   | use(Nouns, Nouns?, is_plural: Bool)
+  | mention(Aside, Mentioned)
   | open_with(Nouns)  // a sentence whose first word would have a capital anyway
   | clause(Number, Wording)
   | item(Label)
@@ -209,6 +221,17 @@ fn define(nouns: Nouns, definitions: Definitions) -> Text {
   definitions.map(each => each.text(nouns)).join("; ")
 }
 
+// Writes `pay all (such as the “Fee”, the “Tax” or the “Party”)`.
+fn mention(aside: Aside, names: [Text]) -> Text {
+  var text = "pay all ({aside.text}"
+  for at, name in names {
+    text += if at == 0 { "" } else if at < names.size - 1 { "," } else { " or" }
+    text += " the “{name}”"
+  }
+
+  text + ")"
+}
+
 fn point(nouns: Nouns) -> Text { "“{spell(nouns)}” has the meaning given in" }
 
 fn Place.text(self) -> Text {
@@ -227,6 +250,7 @@ pub fn Line.text(self) -> Text {
     :define(nouns, definitions, none) => define(nouns, definitions)
     :define(nouns, definitions, some(used)) => "pay {spell(used)}; {define(nouns, definitions)}"
     :use(first, second, is_plural) => "pay {spell(joined(first, second), is_plural)}"
+    :mention(aside, terms) => mention(aside, terms.map(nouns => spell(nouns)))
     :open_with(nouns) => "{spell(nouns)} is due"
     :clause(number, :bare) => "{number.text}. pay"
     :clause(number, :titled(keyword)) => "{keyword.before(number)} Late Payment"
@@ -541,6 +565,8 @@ fn Expected.annotate(edit self, contract: Contract, at: Int) -> Text {
       "pay {@annotate_phrase(contract, at, used)}; {define(nouns, definitions)}"
     :use(first, second, is_plural) =>
       "pay " + @annotate_phrase(contract, at, joined(first, second), is_plural)
+    :mention(aside, terms) =>
+      mention(aside, terms.map(nouns => @annotate_phrase(contract, at, nouns)))
     :open_with(nouns) => @annotate_phrase(contract, at, nouns, opens_sentence: true) + " is due"
     :see(number, labels, place) =>
       "see {@annotate_clause(contract, at, number.under(labels), place)}"

@@ -160,6 +160,12 @@ Without the flag, these rules decide.
 - No qualifier may stand before another verb, such as "includes" or "has the meaning".
 - `Missing the "Deadline", even once, means a penalty` is taken for a definition. "Means" is only taken for a noun before "of", a dot, or a verb such as "is".
 
+**A quoted name in brackets** is only a use after "including", "such as", "other than", "not limited to", "without limitation", or a word such as "see", "of" or "except" (src/definitions.stet). A comma and an article may stand between. So is a name that's joined to such a mention by "and" or "or", and each name of a list that ends so, as in `(such as the "Tax", the "Toll" or the "Fee")`. `(including its successors, the "Supplier")` is a definition.
+
+- After only a comma, or after words with no quotation marks, a name is still defined, as Toll is in `(such as the "Tax", the "Toll")` and `(such as rent or the "Toll")`. So it is after other wordings, as in `(unlike the "Toll")`.
+- `(all costs without limitation, the "Costs")` defines nothing. Add "hereinafter".
+- A mention is still defined if a verb such as "means" comes straight after it, but not if a qualifier stands between. Outside brackets, that goes for the five wordings above when no comma follows them.
+
 **"Shall be defined as", "hereinafter jointly" and "hereinafter separately"** define a name in quotation marks. One "hereinafter" may serve two, as in `hereinafter jointly the "Sellers" or separately a "Vendor"`.
 
 **After "hereinafter" or "hereinafter referred to as",** a term that runs to the closing bracket needs no quotation marks, as in `(hereinafter the Agent)`.

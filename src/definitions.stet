@@ -22,11 +22,16 @@ const naming_words: [Str] = [
   "(", ",", "a", "an", "collectively", "each", "individually", "jointly", "the", "this", "together",
 ]
 
-// After one of these, a name in brackets is only cited, as in `(including the "Fee")`.
+// After one of these, a name is only mentioned, as in `(including the "Fee")`.
+const asides: [Str] = ["including", "such as", "other than", "not limited to", "without limitation"]
+
+// So it is after these, but only in brackets.
 const citing_words: [Str] = [
-  "by", "click", "example", "except", "excluding", "from", "in", "including", "of", "see",
-  "through", "under", "using", "via", "with", "within",
+  "by", "click", "e . g .", "example", "except", "excluding", "from", "in", "of", "see", "through",
+  "under", "using", "via", "with", "within",
 ]
+
+const articles: [Str] = ["a", "an", "the"]
 
 // One of these is its sentence's verb, so a "means" near it is a noun.
 const other_verbs: [Str] = ["are", "can", "include", "is", "may", "must", "shall", "should", "will"]
@@ -44,6 +49,7 @@ pub fn find(tokens: [Token], position: Numbering) -> List<Definition> {
   var found = List<Definition>(), at = 0, open_brackets = 0
   var unquoted_start: Int? = none  // after the latest "hereinafter" in these brackets
   var joint_name_end: Int? = none  // of the latest name that was given "jointly" or "separately"
+  var mentions_end = 0             // of the latest list of names that are only mentioned
   if unquoted_name_end(tokens) is some(end) {
     found.push(Definition { start: 0, end, form: :full })
     at = end
@@ -68,11 +74,17 @@ pub fn find(tokens: [Token], position: Numbering) -> List<Definition> {
       continue
     }
 
+    if is_mentioned(tokens, at, open_brackets > 0) {
+      mentions_end = max(end, joined_names_end(tokens, at, open_brackets > 0))
+    }
+
     is_list_entry = at == 0 and continues_list_entry(tokens[end..])
     is_joint = is_named_jointly(tokens, at, joint_name_end)
     if is_joint { joint_name_end = end }
     is_qualified = qualifier_end(tokens, end) is some(verb) and is_meaning_verb(tokens, verb)
-    naming: Form? = if is_list_entry and read_verb(tokens, skip_mark(tokens, end)) == :supporting {
+    naming: Form? = if at < mentions_end {
+      none
+    } else if is_list_entry and read_verb(tokens, skip_mark(tokens, end)) == :supporting {
       :listed
     } else if is_being_named(tokens, at, open_brackets > 0)
         or is_list_entry
@@ -115,7 +127,7 @@ fn skip_hereinafter(tokens: [Token], start: Int) -> Int? {
   var at = start + 1
   if has_any_at(tokens, at, ["referred to as"]) { at += 3 }
   if is_one_of(tokens, at, naming_marks) { at += 1 }
-  has_article = is_one_of(tokens, at, ["a", "an", "the"]) and tokens[at].text != "A"  // "A Shares"
+  has_article = is_one_of(tokens, at, articles) and tokens[at].text != "A"  // "A Shares"
   if has_article { at + 1 } else { at }
 }
 
@@ -329,9 +341,42 @@ fn has_any_at(tokens: [Token], start: Int, wordings: [Str]) -> Bool {
   })
 }
 
+fn has_any_before(tokens: [Token], end: Int, wordings: [Str]) -> Bool {
+  wordings.any(wording => has_any_at(tokens, end - wording.words().count(), [wording]))
+}
+
+// Outside brackets a comma may lead into a definition, as in `Without limitation, "Fee" …`.
+fn is_mentioned(tokens: [Token], at: Int, is_in_brackets: Bool) -> Bool {
+  var end = if is_one_of(tokens, at - 1, articles) { at - 1 } else { at }
+  if is_in_brackets and is_one_of(tokens, end - 1, naming_marks) { end -= 1 }
+  has_any_before(tokens, end, asides)
+    or is_in_brackets and has_any_before(tokens, end, citing_words)
+}
+
+// Reads `"Tax", the "Toll" or the "Fee"`. A name that has only a comma isn't joined, so
+// `(such as the "Tax", the "Fee")` still defines its last.
+fn joined_names_end(tokens: [Token], start: Int, is_in_brackets: Bool) -> Int {
+  var end = start, at = start, has_had_conjunction = false
+  while closing_quote(tokens, at) is some(closing) {
+    at = closing + 1
+    if has_had_conjunction { end = at }
+    if is_in_brackets and is_one_of(tokens, at, [","]) { at += 1 }
+    if is_one_of(tokens, at, ["and", "or"]) {
+      has_had_conjunction = true
+      at += if has_any_at(tokens, at, ["and / or"]) { 3 } else { 1 }
+    } else if has_had_conjunction {
+      break
+    }
+
+    if is_one_of(tokens, at, articles) { at += 1 }
+  }
+
+  end
+}
+
 // Looks at the words before a quotation, which tell `(the "Goods")` from `(marked "Fragile")`.
 fn is_being_named(tokens: [Token], at: Int, is_in_brackets: Bool) -> Bool {
-  has_article = is_one_of(tokens, at - 1, ["a", "an", "the"])
+  has_article = is_one_of(tokens, at - 1, articles)
   var end = if has_article { at - 1 } else { at }
   if is_one_of(tokens, end - 1, naming_marks)
       and (is_in_brackets or is_one_of(tokens, end - 2, ["hereinafter", "as"])) {
@@ -347,16 +392,13 @@ fn is_being_named(tokens: [Token], at: Int, is_in_brackets: Bool) -> Bool {
       "hereinafter called", "herein as", "collectively as", "individually as", "jointly as",
       "together as",
     ])
-    or is_in_brackets
-      and is_one_of(tokens, at - 1, naming_words)
-      and not is_one_of(tokens, end - 1, citing_words)
-      and not has_any_at(tokens, end - 4, ["e . g ."])
+    or is_in_brackets and is_one_of(tokens, at - 1, naming_words)
 }
 
 // Recognizes either name in `hereinafter jointly the "Parties" or separately a "Party"`. For the
 // second, `previous_end` is where the first ends.
 fn is_named_jointly(tokens: [Token], at: Int, previous_end: Int?) -> Bool {
-  var end = if is_one_of(tokens, at - 1, ["a", "an", "the"]) { at - 1 } else { at }
+  var end = if is_one_of(tokens, at - 1, articles) { at - 1 } else { at }
   if is_one_of(tokens, end - 1, naming_marks) { end -= 1 }
   if not is_one_of(tokens, end - 1, ["jointly", "separately"]) { return false }
   if is_one_of(tokens, end - 2, ["hereinafter"]) { return true }

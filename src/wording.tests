@@ -144,3 +144,33 @@ test "a term that's only mentioned in brackets isn't defined there" {
     "missing term Toll in the body [1]",
   ]
 }
+
+test "an annex's caption doesn't send its paragraph to the body" {
+  editor = closed(
+    "1. The buyer pays."
+      + " / 2. The rates in Annex A (Prices), paragraph 1 apply,"
+      + " and so does Annex A (Prices) clause 2."
+      + " / 3. Subject to Annex A (Prices), clause 1 applies. / Annex A / 1. Rates"
+  )
+  expect editor.shown()[1..3] == [
+    "2. The rates in [Annex A>4] (Prices), [paragraph 1>5] apply,"
+      + " and so does [Annex A>4] (Prices) [clause 2!].",
+    "3. Subject to [Annex A>4] (Prices), [clause 1>1] applies.",
+  ]
+  expect editor.findings() == ["missing clause 2 of Annex A in the body [2]"]
+}
+
+test "an annex's caption is no missing term, and hides nothing of its list" {
+  editor = closed(
+    "1. The buyer pays."
+      + " / 2. Schedules 1 (Prices) and 2 (Scope) apply, as does Schedule 1 (“Price List”)."
+      + " / 3. The buyer reads the Price List and Schedule 1 (Payment is made by the Bank)."
+      + " / Schedule 1 (Prices)"
+  )
+  expect editor.shown()[1..3] == [
+    "2. [Schedules 1>4] (Prices) and [2!] (Scope) apply, as does [Schedule 1>4] (“Price List”).",
+    "3. The buyer reads the [Price List>2] and [Schedule 1>4] (Payment is made by the [Bank!]).",
+  ]
+  expect editor.findings()
+    == ["missing annex Schedule 2 in the body [2]", "missing term Bank in the body [3]"]
+}

@@ -233,6 +233,7 @@ fn each_pointing() -> Str {
     "“Fee” has the same meaning as in",
     "“Fee” has the same meaning as when used in",
     "“Fee” has the same meaning in Annex C as in",
+    "“Fee” has the same meaning in Annex C (Prices) as in",
     "“Fee” and “Rate” have the meanings given to them in",
     "“Fee”: has the meaning given in",
     "“FEE” HAS THE MEANING GIVEN IN",

@@ -1,11 +1,11 @@
 // A plain model of the spec, which sees the whole contract at once and calls none of the server's
 // code. It works on a contract's structure, while the server gets only the text.
 
-pub table Annex | kind: Str  | id: Str {
-  lettered      | "Annex"    | "A"
-  numbered      | "Schedule" | "2"
-  under_letter  | "Annex"    | "A-1"
-  under_number  | "Schedule" | "2-B"
+pub table Annex | kind: Str  | plural: Str | id: Str {
+  lettered      | "Annex"    | "Annexes"   | "A"
+  numbered      | "Schedule" | "Schedules" | "2"
+  under_letter  | "Annex"    | "Annexes"   | "A-1"
+  under_number  | "Schedule" | "Schedules" | "2-B"
 }
 
 pub table Number | text: Str {
@@ -57,6 +57,9 @@ pub table Separator | text: Str {
   hyphen            | "-"
   dash              | " – "
 }
+
+// An annex's name in a reference, such as "Annex No. A. (Price List)".
+pub data CitedAnnex { name: Name, has_dot: Bool, has_caption: Bool }
 
 // What follows an annex's name in its heading.
 pub data Title { caption: Caption, parent: List<TitleWords>?, has_second_line: Bool }
@@ -152,6 +155,8 @@ pub type Line =
   | apply(Number, Keyword)  // a sentence that starts as a clause's heading does
   | see(Number, Labels, Place)
   | see_both(Cited, Separator, Cited, Place)
+  | see_under(CitedAnnex, Number)  // "Annex A (Price List), paragraph 1"
+  | see_annexes(CitedAnnex, CitedAnnex)
   | see_then(Number, Name)     // "clause 1. In Annex A it differs", which is two sentences
   | see_onward(Number, Place)  // "clause 1 et seq. of Annex A"
   | see_item(Label)            // "paragraph (b)", which is in the clause that the line is in
@@ -202,6 +207,18 @@ fn Cited.text(self) -> (Text, Text) {
 }
 
 fn Cited.whole_text(self) -> Text { @text().0 + @text().1 }
+
+// What stands after the name.
+fn CitedAnnex.after(self) -> Text {
+  dot = if @has_dot { "." } else { "" }
+  if @has_caption { "{dot} (Price List)" } else { "{dot}" }
+}
+
+// The texts that get the links. Only annexes of one kind can share a plural.
+fn listed(first: Name, second: Name) -> (Text, Text) {
+  if first.annex.kind != second.annex.kind { return (first.text(), second.text()) }
+  ("{first.annex.plural} {first.sign.text}{first.annex.id}", "{second.sign.text}{second.annex.id}")
+}
 
 fn Title.text(self) -> Text {
   var text = "{@caption.text}"
@@ -264,6 +281,12 @@ pub fn Line.text(self) -> Text {
     :point(nouns, :annex(name)) => "{point(nouns)} {name.text()}"
     :see_both(first, separator, second, place) =>
       "see clauses {first.whole_text()}{separator.text}{second.whole_text()}{place.text()} too"
+    :see_under(annex, number) =>
+      "see {annex.name.text()}{annex.after()}, paragraph {number.text} too"
+    :see_annexes(first, second) => {
+      (one, other) = listed(first.name, second.name)
+      "see {one}{first.after()} and {other}{second.after()} too"
+    }
     :see_then(number, name) => "see clause {number.text}. In {name.text()} it differs"
     :see_onward(number, place) => "see clause {number.text} et seq.{place.text()}"
     :see_item(label) => "see paragraph {label.text}"
@@ -578,6 +601,17 @@ fn Expected.annotate(edit self, contract: Contract, at: Int) -> Text {
       + separator.text
       + @annotate_cited(contract, at, "", second, place)
       + "{@annotate_place(contract, at, place)} too"
+    :see_under(annex, number) => {
+      place = Place.annex(annex.name)
+      "see {@annotate_annex(contract, at, annex.name)}{annex.after()}, "
+        + @note(contract, at, "paragraph {number.text}", clause_at(number.text, place), place)
+        + " too"
+    }
+    :see_annexes(first, second) => {
+      (one, other) = listed(first.name, second.name)
+      "see {@note(contract, at, one, annex_named(first.name), :body)}{first.after()} and "
+        + "{@note(contract, at, other, annex_named(second.name), :body)}{second.after()} too"
+    }
     :see_then(number, name) => "see {@annotate_clause(contract, at, number.text, :unsaid)}."
       + " In {@annotate_annex(contract, at, name)} it differs"
     :see_onward(number, place) =>

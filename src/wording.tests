@@ -82,6 +82,42 @@ test "any reference reads the same with its numbers' own dots" {
   expect reading_of(written(text, dot: ".")) == reading_of(written(text))
 }
 
+test "any reference reads the same with its annexes' captions" {
+  text = each("see *, Fees aside.", "see *.", "“Fee” is defined in * only. Pay the Fee.")
+    .replace("*", each_reference())
+  for caption in [" (Prices)", " (Fees, Costs and other Sums)", " (Prices that we agreed)"] {
+    expect reading_of(written(text, caption: caption)) == reading_of(written(text))
+  }
+}
+
+test "and with both" {
+  text = "see {each_reference()} too"
+  expect reading_of(written(text, dot: ".", caption: " (Prices)")) == reading_of(written(text))
+}
+
+test "brackets are read alike after an annex's name and a clause's number" {
+  words = each(
+    "Late payment",
+    "Buyers must pay the Fee",
+    "as to the Fee",
+    "“Fee”",
+    "Annex C",
+    "Annex C Prices",
+    "Annexes A and C",
+    "See clause 9",
+    "Article IV",
+  )
+  expect closed("1. see Annex A ({words}) / Annex A").findings()
+    == closed("1. see clause 1 ({words}) / Annex A").findings()
+}
+
+test "a reference in such brackets is checked" {
+  for (words, missing) in [("Annex C Prices", "annex Annex C"), ("Article IV", "clause IV")] {
+    expect closed("1. see {each("Annex A", "clause 1")} ({words}) / Annex A").findings()
+      == ["missing {missing} in the body [1]"]
+  }
+}
+
 test "any other dot ends the sentence, as an exclamation mark does" {
   reference = each("clause 1", "clauses 1 and 2", "Schedule 1", "Schedule 1, clause 2")
   next = each(

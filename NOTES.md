@@ -19,7 +19,7 @@
 10. The final list never calls a definition unused while a used term relies on it.
 11. Wherever my contract's own definition applies, nothing known of the same words takes a use from it, whether it comes before or after that use, and whenever what's known is sent.
 12. The final list names every term of a source that the body defines again, whichever of the two arrives first, and gives a source for no other.
-13. A reference cites the same clauses and annexes with or without its numbers' own dots.
+13. A reference cites the same clauses and annexes with or without its numbers' own dots, and with or without its annexes' captions.
 
 ## Other rules
 
@@ -42,7 +42,6 @@
 - "Exhibit A-1" is an annex of its own, and not a part of Exhibit A.
 - In lower case, "schedule" and "exhibit" are verbs and not references, even before "no. 4".
 - "Delivery Schedule 2" cites Schedule 2, unless a unit of time follows, as in "the Delivery Schedule 2 days before".
-- Brackets that follow a clause's number and open with a capital hold its title, unless they have two words in lower case besides small ones such as "of" and "the".
 - Any linked mention counts as a use, even in a title or in the term's own definition.
 - A pointer links to the first clause, item or annex of its number, which doesn't hold what's under a second. A clause holds its sub-clauses even out of order, and Article II holds Section 2.1.
 - A pointer is listed under its term's name, and once for a singular and its plural that share it. If the term isn't used, it's listed as unused too.

@@ -315,7 +315,8 @@ fn pointing_words_end(tokens: [Token], start: Int) -> Int? {
     if tokens[at].text == "," { is_in_commas = not is_in_commas }
 
     // This isn't the first "in" of "the same meaning in this Annex as in clause 2".
-    is_compared = has_any_at(tokens, at - 2, ["same meaning"]) and is_one_of(tokens, at + 3, ["as"])
+    is_compared = has_any_at(tokens, at - 2, ["same meaning"])
+      and is_one_of(tokens, references.skip_caption(tokens, at + 3), ["as"])
     if is_one_of(tokens, at, ["in"]) and not is_in_commas and not is_compared { return at + 1 }
   }
 

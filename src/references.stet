@@ -17,7 +17,7 @@ pub data Cited { start: Int, end: Int, reference: Reference }
 // A keyword and the list after it. `cited` is empty if they point into some other document.
 pub data Citation { cited: List<Cited>, end: Int, captions: List<Caption> = [] }
 
-// The tokens between the brackets of "clause 9 (Limitation of Liability)".
+// The tokens between the brackets of "clause 9 (Limitation of Liability)" or "Annex A (Prices)".
 pub data Caption { start: Int, end: Int }
 
 const plural_clause_words: [Str] = ["clauses", "sections", "articles", "paragraphs"]
@@ -208,8 +208,14 @@ fn read_annexes(tokens: [Token], start: Size) -> Citation? {
   (first, first_end) = try headings.annex_name(kind, tokens, start + 1)
   var end = first_end
   var cited: List<Cited> = [Cited { start, end, reference: :annex(first) }]
-  var separators = Separators {}
-  while is_one_of(tokens, start, [kind.plural]) {
+  var separators = Separators {}, captions = List<Caption>()
+  loop {
+    if read_caption(tokens, end) is some(caption) {
+      captions.push(caption)
+      end = caption.end + 1
+    }
+
+    if not is_one_of(tokens, start, [kind.plural]) { break }
     at = separators.skip(tokens, end) else break
     id_at = headings.skip_number_sign(tokens, at)  // as in "Annexes No. 1 and No. 2"
     (name, name_end) = headings.annex_name(kind, tokens, id_at) else break
@@ -217,8 +223,14 @@ fn read_annexes(tokens: [Token], start: Size) -> Citation? {
     cited.push(Cited { start: at, end, reference: :annex(name) })
   }
 
-  if read_law(tokens, end, []) is some(law) { return law }
-  Citation { cited: if is_other_documents_annex(tokens, end) { [] } else { cited }, end }
+  if read_law(tokens, end, captions) is some(law) { return law }
+  Citation { cited: if is_other_documents_annex(tokens, end) { [] } else { cited }, end, captions }
+}
+
+// Reads "Annex A" or "Annex A (Prices)". Returns the annex's name, and where all of that ends.
+fn cited_annex_at(tokens: [Token], at: Int) -> (Text, Int)? {
+  (name, end) = try headings.annex_at(tokens, at)
+  (name, skip_caption(tokens, end))
 }
 
 fn read_clauses(tokens: [Token], start: Size, position: Numbering) -> Citation? {
@@ -262,7 +274,7 @@ fn read_law(tokens: [Token], list_end: Int, take captions: List<Caption>) -> Cit
   is_aside = is_subdivided or is_one_of(tokens, end - 2, ["seq", "seqq"])
   if is_aside and is_one_of(tokens, end, [","]) and is_one_of(tokens, end + 1, ["of"]) { end += 1 }
 
-  annex_end = headings.annex_at(tokens, end + 1)?.1
+  annex_end = cited_annex_at(tokens, end + 1)?.1
   if is_subdivided and annex_end is not none or read_within(tokens, end) is not none { return none }
   is_law = is_one_of(tokens, end, law_abbreviations)
     or names_law(tokens, (annex_end else end) + 1, other_words: loose_law_words)
@@ -464,8 +476,15 @@ fn read_caption(tokens: [Token], at: Int) -> Caption? {
   if is_caption { Caption { start: at + 1, end: closing } } else { none }
 }
 
-fn skip_caption(tokens: [Token], at: Int) -> Int {
+pub fn skip_caption(tokens: [Token], at: Int) -> Int {
   if read_caption(tokens, at) is some(caption) { caption.end + 1 } else { at }
+}
+
+// Returns the opening bracket of a caption that comes just before `end`.
+fn caption_before(tokens: [Token], end: Int) -> Int? {
+  if not is_one_of(tokens, end - 1, [")"]) { return none }
+  opening = try tokens[..end - 1].find_last_where(token => token.text is "(" | ")")
+  if skip_caption(tokens, opening) == end { opening } else { none }
 }
 
 // Reads what follows a list, such as "of Annex B". Returns none if that names another document, as
@@ -481,8 +500,7 @@ fn read_within(tokens: [Token], at: Int) -> Within? {
 }
 
 fn read_place(tokens: [Token], at: Int) -> Within? {
-  if is_one_of(tokens, at, ["of", "in"])
-      and headings.annex_at(tokens, at + 1) is some((name, end)) {
+  if is_one_of(tokens, at, ["of", "in"]) and cited_annex_at(tokens, at + 1) is some((name, end)) {
     if is_other_documents_annex(tokens, end) { none } else { :annex(name) }
   } else {
     read_document(tokens, at)
@@ -507,7 +525,7 @@ fn skip_et_seq(tokens: [Token], start: Int) -> Int? {
   if starts_sentence { none } else { end }
 }
 
-// `end` is where an annex's name ends.
+// `end` is where an annex's name and any caption end.
 fn is_other_documents_annex(tokens: [Token], end: Int) -> Bool {
   if is_one_of(tokens, end, ["to"]) { return names_law(tokens, end + 1) }
   headings.annex_at(tokens, end + 1) is none and read_document(tokens, end) is none
@@ -534,7 +552,8 @@ fn read_within_before(tokens: [Token], keyword: Int, citation_end: Int) -> Withi
   // Any other comma belongs to the sentence, as in "Subject to Schedule 1, clause 3 applies".
   has_inner_comma = is_one_of(tokens, keyword - 1, [","])
     and (is_one_of(tokens, keyword, paragraph_words) or is_sentence_end(tokens, citation_end))
-  name_end = if has_inner_comma { keyword - 1 } else { keyword }
+  place_end = if has_inner_comma { keyword - 1 } else { keyword }
+  name_end = caption_before(tokens, place_end) else place_end
   for size in [2, 4] {
     if headings.annex_at(tokens, name_end - size) is some((name, end)) and end == name_end {
       return :annex(name)

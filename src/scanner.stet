@@ -192,7 +192,14 @@ fn Reading.add_mentions_before(edit self, end: Int, position: Numbering) {
 
     for caption in citation.captions {
       words = @tokens[caption.start..caption.end]
-      @spans.append(phrase_spans(@text, words, capitals.explained_in_caption(words)))
+      var inner = Reading {
+        text: @text,
+        tokens: words,
+        explained: capitals.explained_in_caption(words),
+      }
+
+      inner.add_mentions_before(words.size, position)
+      @spans.append(take inner.spans)
     }
 
     @done = citation.end
@@ -202,15 +209,9 @@ fn Reading.add_mentions_before(edit self, end: Int, position: Numbering) {
 }
 
 fn Reading.add_phrases_before(edit self, end: Int) {
-  @spans.append(phrase_spans(@text, @tokens[@done..end], @explained[@done..end]))
-  @done = end
-}
-
-fn phrase_spans(text: Str, tokens: [Token], explained: [Bool]) -> List<Span<Found>> {
-  var spans = List<Span<Found>>()
-  for phrase in take phrases.find(text, tokens, explained) {
-    spans.push(Span { start: phrase.start, end: phrase.end, note: :mention(:phrase(phrase)) })
+  for phrase in take phrases.find(@text, @tokens[@done..end], @explained[@done..end]) {
+    @spans.push(Span { start: phrase.start, end: phrase.end, note: :mention(:phrase(phrase)) })
   }
 
-  spans
+  @done = end
 }

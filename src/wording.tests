@@ -210,3 +210,13 @@ test "an annex's caption is no missing term, and hides nothing of its list" {
   expect editor.findings()
     == ["missing annex Schedule 2 in the body [2]", "missing term Bank in the body [3]"]
 }
+
+test "nor does a caption with a number in it" {
+  editor = closed(
+    "1. See Annex A (Prices 2027), paragraph 1, and Annexes A (Tier 1 Support) and B."
+      + " / 2. Clauses 1 (Tier 1 Support) and 9 survive. / Annex A / 1. Rates"
+  )
+  expect editor.shown()[0].contains("[paragraph 1>4]")
+  expect editor.findings()
+    == ["missing annex Annex B in the body [1]", "missing clause 9 in the body [2]"]
+}

@@ -47,8 +47,8 @@ pub table NumberSign | text: Str {
 
 pub type Place = unsaid | body | this_part | annex(Name)
 
-// One number in a list of references, such as "1.1.(a) (Late Payment)".
-pub data Cited { number: Number, has_dot: Bool, labels: Labels, has_caption: Bool }
+// One number in a list of references, such as "1.1.(a) (Price List)".
+pub data Cited { number: Number, has_dot: Bool, labels: Labels, caption: CitedCaption }
 
 pub table Separator | text: Str {
   comma             | ", "
@@ -59,7 +59,14 @@ pub table Separator | text: Str {
 }
 
 // An annex's name in a reference, such as "Annex No. A. (Price List)".
-pub data CitedAnnex { name: Name, has_dot: Bool, has_caption: Bool }
+pub data CitedAnnex { name: Name, has_dot: Bool, caption: CitedCaption }
+
+pub table CitedCaption | text: Str {
+  nothing              | ""
+  plain                | " (Price List)"
+  numbered             | " (Tier 1 Support)"
+  dated                | " (Prices for 2027)"
+}
 
 // What follows an annex's name in its heading.
 pub data Title { caption: Caption, parent: List<TitleWords>?, has_second_line: Bool }
@@ -201,18 +208,14 @@ fn Number.under(self, labels: [Label]) -> Text { @text + labels.map(label => lab
 // The text that gets the link, and what stands after it.
 fn Cited.text(self) -> (Text, Text) {
   dot = if @has_dot { "." } else { "" }
-  caption = if @has_caption { " (Late Payment)" } else { "" }
-  if @labels.is_empty() { return ("{@number.text}", dot + caption) }
-  (@number.text + dot + @labels.map(label => label.text).join(""), "{caption}")
+  if @labels.is_empty() { return ("{@number.text}", dot + @caption.text) }
+  (@number.text + dot + @labels.map(label => label.text).join(""), "{@caption.text}")
 }
 
 fn Cited.whole_text(self) -> Text { @text().0 + @text().1 }
 
 // What stands after the name.
-fn CitedAnnex.after(self) -> Text {
-  dot = if @has_dot { "." } else { "" }
-  if @has_caption { "{dot} (Price List)" } else { "{dot}" }
-}
+fn CitedAnnex.after(self) -> Text { "{if @has_dot { "." } else { "" }}{@caption.text}" }
 
 // The texts that get the links. Only annexes of one kind can share a plural.
 fn listed(first: Name, second: Name) -> (Text, Text) {

@@ -85,7 +85,12 @@ test "any reference reads the same with its numbers' own dots" {
 test "any reference reads the same with its annexes' captions" {
   text = each("see *, Fees aside.", "see *.", "“Fee” is defined in * only. Pay the Fee.")
     .replace("*", each_reference())
-  for caption in [" (Prices)", " (Rents, Costs and other Sums)", " (Prices that we agreed)"] {
+  for caption in [
+    " (Prices)",
+    " (Rents, Costs and other Sums)",
+    " (Prices that we agreed)",
+    " (Part 2)",
+  ] {
     expect reading_of(written(text, caption: caption)) == reading_of(written(text))
   }
 }

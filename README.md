@@ -139,7 +139,7 @@ Without the flag, these rules decide.
 
 **A caption** is in brackets after a clause's number or an annex's name, and opens with a capital. A reference cites just what it would without it, and a list goes on past it, as in `Annex A (Prices), paragraph 1` and `Schedules 1 (Prices) and 2 (Scope)`. Its words are a title, and never faults, unless two are in lower case besides small ones such as "of" and "the". Then it's a remark, so Bank needs a definition in `Schedule 1 (Payment is made by the Bank)`. Terms and references in either are linked.
 
-- Brackets aren't a caption if they open in lower case or with a quotation mark, hold a number or more brackets, or end with an annex's name. They end the reference, so `Annex A (as amended), paragraph 1` cites the nearest clause 1, and `Schedules 1 (“Price List”) and 2` doesn't check Schedule 2, both without warning.
+- Brackets aren't a caption if they open in lower case or with a quotation mark, hold more brackets or a reference with a number, or end with an annex's name. They end the reference, so `Annex A (as amended), paragraph 1` cites the nearest clause 1, and `Schedules 1 (“Price List”) and 2` doesn't check Schedule 2, both without warning.
 - So it is with a title that has no brackets, as in `Annex A – Prices, paragraph 1`.
 
 **An annex's name, a comma and a reference** are read as if the comma weren't there when the keyword is "paragraph" or "paragraphs", or when the reference ends its sentence. So `Schedule 1, paragraph 3 gives the rates` and `See Schedule 1, Section 3.` cite the schedule, while `Subject to Schedule 1, clause 3 applies` cites the nearest clause 3. A sentence ends at `!`, `?`, `:`, a dot that isn't a number's own, or the end of its paragraph.

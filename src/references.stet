@@ -468,10 +468,15 @@ fn Separators.skip(edit self, tokens: [Token], at: Int) -> Int? {
   if has_comma { next } else { none }
 }
 
+// "(Tier 1 Support)" is a caption, while "(Annex A)" and "(See clause 2)" are references.
 fn read_caption(tokens: [Token], at: Int) -> Caption? {
   if not is_one_of(tokens, at, ["("]) or not is_capitalized(tokens, at + 1) { return none }
-  size = try tokens[at + 1..].find_where(token => token.text is "(" | ")" or token.kind is :number)
+  size = try tokens[at + 1..].find_where(token => token.text is "(" | ")")
   closing = at + 1 + size
+  for inner in at + 2..closing {
+    if tokens[inner].kind is :number and first_number_at(tokens, inner - 1) == inner { return none }
+  }
+
   is_caption = tokens[closing].text == ")" and headings.annex_at(tokens, closing - 2) is none
   if is_caption { Caption { start: at + 1, end: closing } } else { none }
 }

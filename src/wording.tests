@@ -225,3 +225,12 @@ test "nor does a caption with a number in it" {
   expect editor.findings()
     == ["missing annex Annex B in the body [1]", "missing clause 9 in the body [2]"]
 }
+
+test "a pointer after a colon or a dash makes no repeat" {
+  editor = closed(
+    "1. Terms / “Fee”: has the meaning given in clause 2. / “Rate” – is defined in clause 2."
+      + " / 2. The buyer pays 100 euros (the “Fee”). The Fee is due at the Rate."
+  )
+  expect editor.shown()[3].ends_with("The [Fee>2] is due at the [Rate>3].")
+  expect editor.findings() == ["unusable term Rate in the body [3]"]
+}

@@ -115,7 +115,13 @@ pub table Opening | text: Str {
 }
 
 // One way to define a term. A paragraph may define it several times.
-pub data Definition { verb: Verb, is_plural: Bool, qualifier: Qualifier = :nothing }
+pub data Definition {
+  verb: Verb,
+  is_plural: Bool,
+  qualifier: Qualifier = :nothing,
+  mark: Mark = :nothing,
+}
+
 pub type Definitions = List<Definition> where 1 <= it.size <= 4
 
 pub table Verb | text: Str                          | is_full: Bool {
@@ -126,6 +132,15 @@ pub table Verb | text: Str                          | is_full: Bool {
   points       | "has the meaning given below"      | false
   inherits     | "has the meaning in this Contract" | false
   is_defined   | "is defined in this Contract"      | false
+}
+
+// What may follow a name that opens its paragraph.
+pub table Mark | text: Str {
+  nothing      | ""
+  colon        | ":"
+  hyphen       | " -"
+  dash         | " –"
+  long_dash    | "—"
 }
 
 // What may stand before "means" or "shall mean".
@@ -232,13 +247,16 @@ fn Title.text(self) -> Text {
   if @has_second_line { text + "\nIt applies from today." } else { text }
 }
 
-fn Definition.text(self, nouns: Nouns) -> Text {
+fn Definition.text(self, nouns: Nouns, opens_paragraph: Bool) -> Text {
+  mark = if opens_paragraph { @mark.text } else { "" }
   qualifier = if @verb is :means | :shall_mean { @qualifier.text } else { "" }
-  "“{spell(nouns, @is_plural)}”{qualifier} {@verb.text}"
+  "“{spell(nouns, @is_plural)}”{mark}{qualifier} {@verb.text}"
 }
 
-fn define(nouns: Nouns, definitions: Definitions) -> Text {
-  definitions.map(each => each.text(nouns)).join("; ")
+fn define(nouns: Nouns, definitions: Definitions, opens_paragraph: Bool = false) -> Text {
+  List
+    .filled_by(definitions.size, at => definitions[at].text(nouns, opens_paragraph and at == 0))
+    .join("; ")
 }
 
 // Writes `pay all (such as the “Fee”, the “Tax” or the “Party”)`.
@@ -267,7 +285,7 @@ const description = " to this Contract No. 15 sets it out"
 
 pub fn Line.text(self) -> Text {
   match self {
-    :define(nouns, definitions, none) => define(nouns, definitions)
+    :define(nouns, definitions, none) => define(nouns, definitions, opens_paragraph: true)
     :define(nouns, definitions, some(used)) => "pay {spell(used)}; {define(nouns, definitions)}"
     :use(first, second, is_plural) => "pay {spell(joined(first, second), is_plural)}"
     :mention(aside, terms) => mention(aside, terms.map(nouns => spell(nouns)))

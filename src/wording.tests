@@ -234,3 +234,20 @@ test "a pointer after a colon or a dash makes no repeat" {
   expect editor.shown()[3].ends_with("The [Fee>2] is due at the [Rate>3].")
   expect editor.findings() == ["unusable term Rate in the body [3]"]
 }
+
+test "a colon or a dash before a supporting verb changes no link and no finding" {
+  verb = each("has the meaning given in clause 2", "is defined in clause 9", "shall include tax")
+  entry = each("“Fee”* {verb}", "(a) “Fee” or “Fees”* {verb}", "terms (the “Fee”* {verb})")
+  draft = each("1. / {entry} / 2. “Fee” means 5 / the Fee", "2. “Fee” means 5 / {entry} / {entry}")
+  without = closed(draft.replace("*", ""))
+  for mark in [":", " -", " –", "—"] {
+    marked = closed(draft.replace("*", mark))
+    expect (marked.links(), marked.findings()) == (without.links(), without.findings())
+  }
+}
+
+test "before any other words, it still makes a full definition" {
+  expect closed("“Fee”{each(":", " –")} {each("", "means ")}5 euros / “Fee” means the Fee")
+      .findings()
+    == ["repeated term Fee in the body [1, 2]"]
+}

@@ -35,7 +35,7 @@
 - A term in capitals has its plural in capitals too, as in "PARTIES", or with a small "s", as in "SLAs". A word of three letters or with no vowel, such as "POS" or "HTTPS", isn't a plural. Irregular plurals come from a list (src/plurals.stet), and "Bases" belongs to "Base" and not to "Basis".
 - A term's length is its number of words. Of two overlapping terms of one length, the earlier wins. A longer term from the body beats an annex's shorter one.
 - Uses of a repeated term, clause or annex link to the first. Two annexes with the same name keep separate definitions, though what's missing from both is one finding.
-- These aren't repeats: an annex's definition of a term from the body, `"Fee" has the meaning given in …`, `"Fee" includes …`, and a singular and its plural in one paragraph, unless either is given twice there.
+- These aren't repeats: an annex's definition of a term from the body, `"Fee" has the meaning given in …`, `"Fee" includes …` (with or without a colon or a dash), and a singular and its plural in one paragraph, unless either is given twice there.
 - The items under a repeated clause or item are repeats too, unless an unnumbered paragraph leads into their list.
 - An item is in the same list whether it's written "(b)" or "4.2 (b)".
 - After an unnumbered paragraph, "(i)" starts a list, unless it follows (h) and the paragraph doesn't end with a colon.

@@ -184,7 +184,7 @@ A pointer is any wording of "has the meaning … in" or "is defined in" with a s
 
 - Other wordings aren't checked, such as `given by clause 2`, `given in clauses 2 and 3`, `given in this Annex` and `given below, except in Annex A`.
 - A pointer is listed if its clause defines the term in words that aren't recognized, or under another name, as with `"Fee" has the same meaning as "Price" in clause 2`.
-- A pointer that opens a paragraph with a colon or a dash, as in `"Fee": has the meaning given in clause 2`, is checked too, but the definition in clause 2 is reported as repeating it.
+- A pointer that opens a paragraph with a colon or a dash, as in `"Fee": has the meaning given in clause 2`, is checked too. Such a mark before "has the meaning", "is defined in" or "includes" makes no difference to what's repeated. Further on in a paragraph, `"Fee": has the meaning …` isn't a pointer or a definition.
 - Numbers say what a sub-clause is, so `Article II` holds `Section 2.1`, but not a clause `3.` that stands under it.
 
 A definition that a used term relies on isn't `unused`. A term relies on the definition that its pointer leads to, and an annex's term that has only "includes" relies on the body's term of that name. Neither changes a link.

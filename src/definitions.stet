@@ -8,10 +8,8 @@ import ./tokens { Token, compound_end, is_capitalized, is_one_of }
 // The name is the tokens from `start` up to `end`, without its quotation marks.
 pub data Definition { start: Int, end: Int, form: Form, source: Source = :own }
 
-// A `supporting` definition points to another or adds to it, so the two aren't repeats. After a
-// list's colon or dash, as in `"Fee": includes …`, it's `listed`. That counts as a full one within
-// the contract, but doesn't repeat another document's term.
-pub type Form = full | supporting | listed
+// A `supporting` definition points to another or adds to it, so the two aren't repeats.
+pub type Form = full | supporting
 
 // Where a definition's meaning comes from. One that "includes" something is an `addition`, and
 // `agreement` is for one that "has the meaning given in this Agreement", or "is defined in" it.
@@ -38,6 +36,9 @@ const other_verbs: [Str] = ["are", "can", "include", "is", "may", "must", "shall
 
 // One of these may stand between "hereinafter" and its name.
 const naming_marks: [Str] = [",", ":", "-", "–", "—"]
+
+// One of these may follow the name in a list of definitions.
+const entry_marks: [Str] = [":", "-", "–", "—"]
 
 // After "has the meaning", one of these starts another thought, so a later "in" isn't a pointer's.
 const turning_words: [Str] = [
@@ -82,20 +83,14 @@ pub fn find(tokens: [Token], position: Numbering) -> List<Definition> {
     is_joint = is_named_jointly(tokens, at, joint_name_end)
     if is_joint { joint_name_end = end }
     is_qualified = qualifier_end(tokens, end) is some(verb) and is_meaning_verb(tokens, verb)
-    naming: Form? = if at < mentions_end {
-      none
-    } else if is_list_entry and read_verb(tokens, skip_mark(tokens, end)) == :supporting {
-      :listed
-    } else if is_being_named(tokens, at, open_brackets > 0)
+    is_named = at >= mentions_end
+      and (is_being_named(tokens, at, open_brackets > 0)
         or is_list_entry
         or is_joint
-        or is_qualified {
-      :full
-    } else {
-      none
-    }
-
-    if (read_verb(tokens, end) else naming) is some(form) {
+        or is_qualified)
+    if is_named or read_verb(tokens, end) is not none {
+      verb_at = if is_one_of(tokens, end, entry_marks) { end + 1 } else { end }
+      form = read_verb(tokens, verb_at) else :full
       source = read_source(tokens, end, position)
       for (from, to) in names {
         found.push(Definition { start: from, end: to, form, source })
@@ -176,7 +171,7 @@ fn qualifier_end(tokens: [Token], start: Int) -> Int? {
 // Whether this can follow the name in a list of definitions, as in `"Fee": …` and
 // `"Affiliate", in relation to a Party, means …`.
 fn continues_list_entry(rest: [Token]) -> Bool {
-  is_one_of(rest, 0, [":", "-", "–", "—"])
+  is_one_of(rest, 0, entry_marks)
     or not is_one_of(rest, 0, other_verbs) and find_meaning_verb(rest) is not none
 }
 

@@ -251,3 +251,15 @@ test "before any other words, it still makes a full definition" {
       .findings()
     == ["repeated term Fee in the body [1, 2]"]
 }
+
+test "'Art.' and 'Sec.' are keywords, and not missing terms" {
+  editor = closed(
+    "1. The buyer pays under Art. 2 and Sec. 9,"
+      + " and keeps to Art. 28 of the General Data Protection Regulation. / Art. 2 Payment"
+  )
+  expect editor.shown()[0]
+    == "1. The buyer pays under [Art. 2>2] and [Sec. 9!],"
+      + " and keeps to Art. 28 of the General Data Protection Regulation."
+  expect editor.pieces(1)[0].note is some(:defines(clause)) and clause.name.value == "2"
+  expect editor.findings() == ["missing clause 9 in the body [1]"]
+}

@@ -103,6 +103,8 @@ pub table Keyword | text: Str {
   section         | "Section"
   article         | "ARTICLE"
   sign            | "§"
+  short_article   | "Art."
+  short_section   | "SEC."
 }
 
 pub table Opening | text: Str {

@@ -263,3 +263,38 @@ test "'Art.' and 'Sec.' are keywords, and not missing terms" {
   expect editor.pieces(1)[0].note is some(:defines(clause)) and clause.name.value == "2"
   expect editor.findings() == ["missing clause 9 in the body [1]"]
 }
+
+test "before a number, they're read as the whole words are" {
+  (short, whole) =
+    each(("Art.", "Article"), ("Sec.", "Section"), ("ART.", "ARTICLE"), ("art.", "article"))
+  for text in [
+    "see * 2, * IV and * 1(b) of Annex A",
+    "see * 1.1. or 1.9. too",
+    "see paragraph (b) of * 2, and Schedule 1, * 2.",
+    "see GDPR * 28, * 6(1) GDPR and * 1043 of the Civil Code",
+    "see * 1043 and the Fee",
+    "“Fee” is defined in * 2. Pay the Fee.",
+    "the “Fee”, under * 2, means 5. Pay the Fee.",
+    "see clause 4 / * 4 Late Payment",
+    "see clause IV / * IV. The buyer pays the Fee.",
+    "see clause 4 / * 4 applies.",
+  ] {
+    expect reading_of(text.replace("*", short)) == reading_of(text.replace("*", whole))
+  }
+}
+
+expect closed("1. see Art.1").shown() == ["1. see [Art.1>1]"]
+
+test "anywhere else, they're words that end a sentence" {
+  text = each(
+    "see the Art* It applies.",
+    "see the Art* A buyer pays.",
+    "see the Art*\n9 copies",
+    "see the Sec* (b) pay",
+    "wait 30 sec* 9 tries are free.",
+    "use the state of the art* 9 copies are due.",
+    "be state-of-the-art* 9 copies are due.",
+    "sell works of art* I agree.",
+  )
+  expect reading_of(text.replace("*", ".")) == reading_of(text.replace("*", "!"))
+}

@@ -147,6 +147,12 @@ Without the flag, these rules decide.
 - `Despite Schedule 1, paragraph 2 applies` is taken for the schedule's paragraph. Add `of this Agreement`.
 - `Schedule 1, clause 3 gives the rates` and `as in Schedule 1, clause 3;` cite the nearest clause 3, without warning. Leave out the comma.
 
+**"Art." and "Sec." before a number** on their line are read as "Article" and "Section", in references and headings alike, as in `Art. 2 Payment` and `Sec. IV`.
+
+- They may be in any case. In lower case they're ordinary words after a number, a hyphen, "a", "the", "prior" or "work(s) of", as in `30 sec.` and `the state of the art.`
+- Otherwise a sentence that ends with such a word runs on into a number, so `… the Prior Art. 2 copies are due` cites clause 2.
+- `Arts.`, `Secs.`, `Cl.`, `Para.` and `Art` with no dot aren't recognized.
+
 **A citation of a law** is left alone even if a number has four digits, or if "et seq.", ", paragraph 1" or ", point (b)" stands before the law's name, as in `§§ 115 and 1043 of the Law of Obligations Act` and `Article 6(1), point (b), of the GDPR`. Here a law's name is GDPR, TFEU, CISG or VÕS, or has the word Act, Code, Convention, Decree, Directive, Law, Ordinance, Regulation(s), Statute or Treaty.
 
 - Before any other name, the first number is taken for the contract's clause, as in `§ 823 et seq. of the BGB` and `clause 9, paragraph 1 of the Lease`. So it is with other words in between, as in `Article 6 paragraph 1 of the GDPR` and `Article 6, first sentence, of the GDPR`.

@@ -82,7 +82,7 @@ fn Scanner.find_spans(
   is_listing: Bool,
   is_heading: Bool,
 ) -> List<Span<Found>> {
-  written = headings.without_number_signs(tokenize(text))
+  written = tokens_of(text)
   last = written.last() else return []
   heading = if is_listing { Heading {} } else { headings.read(written, @position, is_heading) }
   tokens = written[..heading.size] + references.without_own_dots(written[heading.size..])
@@ -99,6 +99,10 @@ fn Scanner.find_spans(
   reading.add_mentions_before(tokens.size, @position)
   reading.spans.sort_by(span => span.start)  // Captions were added after their list's numbers.
   reading.spans
+}
+
+fn tokens_of(text: Str) -> List<Token> {
+  headings.without_number_signs(headings.with_short_keywords(text, tokenize(text)))
 }
 
 // Moves to the annex or the clause that a heading starts.
@@ -158,9 +162,7 @@ fn defined(text: Str, name: [Token], definition: Definition) -> Declaration {
 }
 
 // Returns the stems of a name that stands alone, or none if it would be unusable as a term.
-pub fn stems_of_name(name: Str) -> List<Text>? {
-  usable_stems(headings.without_number_signs(tokenize(name)))
-}
+pub fn stems_of_name(name: Str) -> List<Text>? { usable_stems(tokens_of(name)) }
 
 fn usable_stems(name: [Token]) -> List<Text>? {
   stems = try phrases.stems_of_term(name)

@@ -31,8 +31,8 @@ pub const everyday_words: Set<Text> = word_set("""
 
 // These need no definition by themselves, as in "this Annex", though "Payment Schedule" does.
 pub const document_words: Set<Text> = word_set("""
-  annex annexes appendices appendix article articles clause clauses exhibit exhibits paragraph
-  paragraphs schedule schedules section sections
+  annex annexes appendices appendix art. article articles clause clauses exhibit exhibits paragraph
+  paragraphs schedule schedules sec. section sections
   """)
 
 // One of these makes the words around it the name of a company, a person, a place or a law.

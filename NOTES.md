@@ -2,8 +2,7 @@
 
 ## Open questions
 
-- **Is it right to refuse a `known` message that would change what an ended part was already sent,** as in `The buyer is in Finland.` / `Annex A` / Names: Finland? The ticket accepts `known` at any point, but this mark was settled as a fault when the body ended. Linking it would settle it twice (rule 1), or in other cases take a link back (rule 5), and leaving it would break rules 3, 5 and 6. So just such a message still closes the document with an error. To accept it, either those rules need an exception, or marks have to wait for the close.
-- **Should "et seq." be passed over before a clause too,** as in `paragraph (b) et seq. of clause 4`? A "part" was taken to be the body or an annex, so this cites the (b) of the clause that it stands in, without warning.
+None.
 
 ## Rules that must always hold
 
@@ -47,7 +46,7 @@
 - A pointer is listed under its term's name, and once for a singular and its plural that share it. If the term isn't used, it's listed as unused too.
 - A term that's relied on counts as used, so what it relies on isn't unused either. A pointer that leads only to another pointer relies on nothing.
 - An annex's `"Fee" has the meaning given in the Agreement` or `"Fee" is defined in the Agreement` relies on the body's "Fee", unless the annex also gives it a meaning of its own. It isn't a pointer, so it isn't listed if the body has no "Fee".
-- `clause 2 et seq.` cites clause 2, and nothing after it. Before any wording that names the body or an annex, it cites what it would without "et seq.".
+- `clause 2 et seq.` cites clause 2, and nothing after it. Before any wording that names a clause, the body or an annex, it cites what it would without "et seq.".
 - In an annex, "clause 2" is the annex's own if it has one, and otherwise the body's. "Of this Annex" and "of this Agreement" choose one or the other.
 - "Paragraph (i)" is the item that its own list, or one around it, has already reached, unless it says "below". Otherwise it's the letter from item (h), and a sub-item from any other.
 - After a singular keyword, a second number is only cited if it can't be a quantity, as in "clause 4.1 or 4.2" and "clause 4 or 5 below". "Annex 1 and 2" and "Annex 1-3" only cite Annex 1.
@@ -55,6 +54,6 @@
 - A paragraph that starts with a number such as "1.5" starts that clause. A number with no dot does so only if it's the next main clause.
 - A mark is settled at the latest when the body or its annex ends. One that names an annex waits until the document closes.
 - Months, weekdays, a few everyday names, and names with a word such as OÜ, Ltd, Act or Court need no definition (src/vocabulary.stet). Other proper names are reported as missing terms, unless they're known.
-- What's known serves for the paragraphs already sent, as if it had come first. Words that were left plain when their part ended get their late link at the close.
+- What's known serves for the paragraphs already sent, as if it had come first, but a message that would change what an ended part was sent is refused. Words that were left plain when their part ended get their late link at the close.
 - A source's term that the body defines again is listed as the source spells it, and under the first source that has it.
 - What's known counts toward the limit on items each time that it's sent. A null `source` is no source, and one of only spaces isn't empty.

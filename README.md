@@ -160,10 +160,10 @@ Without the flag, these rules decide.
 - In `GDPR Article 6, paragraph 1`, where the name comes first, the paragraph is taken for the contract's.
 - `clause 2, paragraph 1 of Annex A` cites the nearest clause 2, which may be another.
 
-**"Et seq."** is passed over before any wording that names the body or an annex, as in `clause 2 et seq. in Annex A` and `clause 2, et seq., of this Agreement`.
+**"Et seq."** is passed over before any wording that names a clause, the body or an annex, as in `paragraph (b) et seq. of clause 4`, `clause 2 et seq. in Annex A` and `clause 2, et seq., of this Agreement`.
 
 - `clause 2 et seq. In Annex A` is taken for two sentences, and `clause 2 et seq., in Annex A` is read as `clause 2, in Annex A`. Both cite the nearest clause 2.
-- It isn't passed over before a caption, another number or a clause, so `paragraph (b) et seq. of clause 4` cites the (b) of the clause that it stands in.
+- It isn't passed over before a caption or another number, so `clauses 2 et seq. and 9` doesn't check clause 9.
 
 **A quoted name, a qualifier and "means" or "shall mean"** are a definition anywhere in a paragraph, and a second one in a part is a repeat. A qualifier is the words between two commas in one sentence, as in `"Fee", in relation to support, shall mean …`, or "for" or "in" with "this" and one more word, as in `The "Fee" for this Annex means …`. If the name opens its paragraph, any words of its first sentence may stand before the verb, unless they start with another, such as "is" or "shall".
 

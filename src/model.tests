@@ -181,9 +181,10 @@ pub type Line =
   | see_both(Cited, Separator, Cited, Place)
   | see_under(CitedAnnex, Number)  // "Annex A (Price List), paragraph 1"
   | see_annexes(CitedAnnex, CitedAnnex)
-  | see_then(Number, Name)     // "clause 1. In Annex A it differs", which is two sentences
+  | see_then(Number, Name)  // "clause 1. In Annex A it differs", which is two sentences
   | see_onward(Number, Place)  // "clause 1 et seq. of Annex A"
-  | see_item(Label)            // "paragraph (b)", which is in the clause that the line is in
+  | see_items_onward(Label, Number, Place)  // "paragraph (b) et seq. of clause 1 of Annex A"
+  | see_item(Label)  // "paragraph (b)", which is in the clause that the line is in
   | annex(Name, Title)
   | describe(Name)  // a sentence that starts as an annex's heading does
 
@@ -312,6 +313,8 @@ pub fn Line.text(self) -> Text {
     }
     :see_then(number, name) => "see clause {number.text}. In {name.text()} it differs"
     :see_onward(number, place) => "see clause {number.text} et seq.{place.text()}"
+    :see_items_onward(label, number, place) =>
+      "see paragraph {label.text} et seq. of clause {number.text}{place.text()}"
     :see_item(label) => "see paragraph {label.text}"
     :annex(name, title) => name.text() + title.text()
     :describe(name) => name.text() + description
@@ -639,6 +642,11 @@ fn Expected.annotate(edit self, contract: Contract, at: Int) -> Text {
       + " In {@annotate_annex(contract, at, name)} it differs"
     :see_onward(number, place) =>
       "see {@annotate_clause(contract, at, number.text, place, then: " et seq.")}"
+    :see_items_onward(label, number, place) => {
+      wanted = clause_at(number.under([label]), place)
+      "see {@note(contract, at, "paragraph {label.text}", wanted, place)} et seq. of "
+        + @annotate_clause(contract, at, number.text, place)
+    }
     :see_item(label) => {
       wanted = clause_at(position(contract.lines, at).moved_to(label).number(), :this_part)
       "see " + @note(contract, at, "paragraph {label.text}", wanted, :this_part)

@@ -256,7 +256,7 @@ fn read_clauses(tokens: [Token], start: Size, position: Numbering) -> Citation? 
 // Reads on from a citation's first list, through "of section 1159" or ", paragraph 1, point (b)".
 // Returns the whole citation if that leads to a law's name.
 fn read_law(tokens: [Token], list_end: Int, take captions: List<Caption>) -> Citation? {
-  var end = list_end, is_subdivided = false
+  var end = aside_end(tokens, list_end, is_subdivided: false), is_subdivided = false
   for _ in 0..max_parents {
     is_subdivision = is_one_of(tokens, end, [","])
       and (is_one_of(tokens, end + 1, paragraph_words) or is_one_of(tokens, end + 1, point_words))
@@ -266,19 +266,22 @@ fn read_law(tokens: [Token], list_end: Int, take captions: List<Caption>) -> Cit
     if not is_subdivision and not is_parent { break }
     list = read_law_list(tokens, end + 1) else break
     captions.extend(list.captions)
-    end = list.end
     is_subdivided = is_subdivision
+    end = aside_end(tokens, list.end, is_subdivided)
   }
-
-  // An aside may close with a comma too, as in "Article 6(1), point (b), of the GDPR".
-  is_aside = is_subdivided or is_one_of(tokens, end - 2, ["seq", "seqq"])
-  if is_aside and is_one_of(tokens, end, [","]) and is_one_of(tokens, end + 1, ["of"]) { end += 1 }
 
   annex_end = cited_annex_at(tokens, end + 1)?.1
   if is_subdivided and annex_end is not none or read_within(tokens, end) is not none { return none }
   is_law = is_one_of(tokens, end, law_abbreviations)
     or names_law(tokens, (annex_end else end) + 1, other_words: loose_law_words)
   if is_law { Citation { cited: [], end, captions } } else { none }
+}
+
+// An aside may close with a comma too, as in "Article 6(1), point (b), of the GDPR".
+fn aside_end(tokens: [Token], end: Int, is_subdivided: Bool) -> Int {
+  is_aside = is_subdivided or is_one_of(tokens, end - 2, ["seq", "seqq"])
+  has_comma = is_aside and is_one_of(tokens, end, [","]) and is_one_of(tokens, end + 1, ["of"])
+  if has_comma { end + 1 } else { end }
 }
 
 fn read_law_list(tokens: [Token], start: Int) -> NumberList? {
@@ -295,12 +298,13 @@ fn read_with_parents(
   decreases parents_left
 
   list = try read_list(tokens, start, position, :own_number)
-  if is_counted_in_parent(tokens, list) { return (list, none) }
+  of_at = skip_et_seq(tokens, list.end) else list.end
+  if is_counted_in_parent(tokens, list, of_at) { return (list, none) }
 
   // allow(deep-input): it goes no deeper than max_parents
   if parents_left > 0
-      and is_one_of(tokens, list.end, ["of"])
-      and read_with_parents(tokens, list.end + 1, position, parents_left - 1)
+      and is_one_of(tokens, of_at, ["of"])
+      and read_with_parents(tokens, of_at + 1, position, parents_left - 1)
         is some((parent, within)) {
     items = try read_list(tokens, start, parent.last, :parent)
     NumberList { is_relative, parents_end, .. } = parent
@@ -311,11 +315,11 @@ fn read_with_parents(
 }
 
 // "Paragraph 2 of clause 5" may be 5.2, 5(2) or a paragraph with no number, but isn't clause 2.
-fn is_counted_in_parent(tokens: [Token], list: NumberList) -> Bool {
-  keyword = list.end + if is_one_of(tokens, list.end + 1, ["this"]) { 2 } else { 1 }
+fn is_counted_in_parent(tokens: [Token], list: NumberList, of_at: Int) -> Bool {
+  keyword = of_at + if is_one_of(tokens, of_at + 1, ["this"]) { 2 } else { 1 }
   not list.is_relative
     and not list.last.number().has('.')
-    and is_one_of(tokens, list.end, ["of"])
+    and is_one_of(tokens, of_at, ["of"])
     and read_keyword(tokens, keyword) is not none
 }
 
@@ -432,10 +436,11 @@ fn read_number(
 
 // Tells the label in "under clause 5 (a) pay, and (b) deliver" from that in "clause 5 (a) above".
 fn starts_list_in_sentence(tokens: [Token], at: Int) -> Bool {
+  after = skip_et_seq(tokens, at + 3) else (at + 3)
   tokens[at].gap is not :nothing
     and tokens.get(at + 3) is some(next)
     and next.is_word_or_number()
-    and not is_one_of(tokens, at + 3, ["above", "below", "of", "and", "or", "applies", "shall"])
+    and not is_one_of(tokens, after, ["above", "below", "of", "and", "or", "applies", "shall"])
 }
 
 // After a singular keyword, a list only goes on with a number in the same form as the last, as in

@@ -298,3 +298,29 @@ test "anywhere else, they're words that end a sentence" {
   )
   expect reading_of(text.replace("*", ".")) == reading_of(text.replace("*", "!"))
 }
+
+test "'et seq.' leads on to a clause" {
+  editor = closed(
+    "1. See paragraph (b) et seq. of clause 2. / (a) one / (b) two / 2. Payment / (a) one / (b) two"
+  )
+  expect editor.shown()[0] == "1. See [paragraph (b)>6] et seq. of [clause 2>4]."
+  expect editor.findings() == []
+}
+
+test "a reference reads the same with it before any clause" {
+  text = each(
+    "see paragraph (b)* of clause 2 too",
+    "see paragraphs (a) and (c)* of clause 1 of Annex A",
+    "see Annex A, paragraph (b)* of clause 1",
+    "see sub-paragraph (i)* of paragraph (b)* of clause 1",
+    "see paragraph (b) (i)* of clause 1",
+    "see paragraph 1.1* of Article 1 of Annex A",
+    "see paragraph 2* of clause 1",
+    "see paragraph 2* of this clause",
+    "see paragraph (b)* of clause 2 of the Lease",
+    "see paragraph (b)* of section 1159 of the Companies Act",
+  )
+  for words in [" et seq.", " et seq", " et seqq.", ", et seq.", ", et seq.,", " et seq.,"] {
+    expect reading_of(text.replace("*", words)) == reading_of(text.replace("*", ""))
+  }
+}

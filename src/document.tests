@@ -75,7 +75,7 @@ test "any text comes back exactly" (texts: List<Text>) { _ = stream(texts.map(te
 // Random text seldom has these, and they're what the scanner looks for.
 const fragment_list = """
   Fee|Fees|The|of|and| | |\n|"|“|”|'|’s|(|)|(a)|(i)|-|.|,|:|1|1.2|§|clause |clauses |Annex |A|
-  | means |No|nr | to |Ü|\u{308}|\u{ad}
+  | means |No|nr | to |Art|such as | or |Ü|\u{308}|\u{ad}
   """
 
 fn jumble(choices: [u8]) -> Text {

@@ -117,6 +117,21 @@ def check_densest_drafts():
         assert last_line.startswith(b'{"type":"report"') and last_line.endswith(b"}\n")
 
 
+def check_longest_runs_of_wording():
+    """Dots, captions, qualifiers and mentions are read ahead or back, but not in quadratic time."""
+    for opening, words in [
+        ("clauses ", "1., "),
+        ("Annexes ", "A. (B 1), "),
+        ("Annex A (B ", "Annex A "),
+        ("", "Annex A (B) Art. 1) Art. 1 "),
+        ("", "'a,' b ("),
+        ("(such as ", "the 'a', "),
+        ("", "paragraph (a) et seq. of "),
+    ]:
+        text = opening + words * (250_000 // len(words)) + ")"
+        assert annotate([text])[:2] == ([text], [])
+
+
 def check_draft_of_unusable_definitions():
     opening = ["see Annex B", LONGEST_ANNEX_NAME]
     paragraphs = itertools.chain(opening, itertools.repeat("'a'" * 85_000 + " means"))
@@ -217,6 +232,7 @@ def main():
         check_largest_contract()
         check_drafts_that_would_fill_memory()
         check_densest_drafts()
+        check_longest_runs_of_wording()
         check_draft_of_unusable_definitions()
         check_draft_of_broken_pointers()
         check_longest_chains_of_pointers()

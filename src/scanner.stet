@@ -200,6 +200,7 @@ fn Reading.add_mentions_before(edit self, end: Int, position: Numbering) {
         explained: capitals.explained_in_caption(words),
       }
 
+      // allow(may-not-terminate): a caption holds no brackets, and so no caption of its own
       inner.add_mentions_before(words.size, position)
       @spans.append(take inner.spans)
     }

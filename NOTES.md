@@ -2,7 +2,8 @@
 
 ## Open questions
 
-None.
+- **Should a heading be read without its number's own dot too,** as in `Annex 1. – Prices` and `Section 1.1. (Rates)`? Only references were asked for, so these still start nothing unless they're flagged.
+- **May a qualifier have commas of its own,** as in `In this Annex, "Fee", for support, hosting or training, means …`? "Between two commas" was taken to end at the next one, since going on would let an unrelated "means" define the name. So unless the name opens its paragraph, this defines nothing.
 
 ## Rules that must always hold
 

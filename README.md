@@ -139,7 +139,7 @@ Without the flag, these rules decide.
 
 **A caption** is in brackets after a clause's number or an annex's name, and opens with a capital. A reference cites just what it would without it, and a list goes on past it, as in `Annex A (Prices), paragraph 1` and `Schedules 1 (Prices) and 2 (Scope)`. Its words are a title, and never faults, unless two are in lower case besides small ones such as "of" and "the". Then it's a remark, so Bank needs a definition in `Schedule 1 (Payment is made by the Bank)`. Terms and references in either are linked.
 
-- Brackets aren't a caption if they open in lower case or with a quotation mark, hold more brackets or a reference with a number, or end with an annex's name. They end the reference, so `Annex A (as amended), paragraph 1` cites the nearest clause 1, and `Schedules 1 (“Price List”) and 2` doesn't check Schedule 2, both without warning.
+- Brackets aren't a caption if they open in lower case or with a quotation mark, hold more brackets, a definition or a reference with a number, or end with an annex's name. They end the reference, so `Annex A (as amended), paragraph 1` cites the nearest clause 1, and `Schedules 1 (“Price List”) and 2` doesn't check Schedule 2, both without warning.
 - So it is with a title that has no brackets, as in `Annex A – Prices, paragraph 1`.
 
 **An annex's name, a comma and a reference** are read as if the comma weren't there when the keyword is "paragraph" or "paragraphs", or when the reference ends its sentence. So `Schedule 1, paragraph 3 gives the rates` and `See Schedule 1, Section 3.` cite the schedule, while `Subject to Schedule 1, clause 3 applies` cites the nearest clause 3. A sentence ends at `!`, `?`, `:`, a dot that isn't a number's own, or the end of its paragraph.
@@ -229,6 +229,7 @@ The rules below are proved for each paragraph and for the close. That a `known` 
 Only tested:
 
 - Reading English: numbering, headings (flagged or not) and so where each annex starts, definitions, pointers, phrases, plurals and references, and that no text makes this crash. These follow drafting conventions, so unusual wording can be misread.
+- That a reference cites the same with or without its numbers' own dots and its annexes' captions, and that a qualifier doesn't hide a definition.
 - That a mark is settled as soon as its link is certain, that no piece gets a second late link, what a fault is named, that clause 4 exists once 4.1 does, and that a link to a clause has the right paragraph and, between annexes of one name, the right one.
 - That every pointer and definition is recorded, which clauses and annex hold a paragraph, that a pointer is followed to where its reference links, and which terms have only "includes" or the Agreement's meaning.
 - Which known names are ignored, and that the rest are added, in order, and counted.
@@ -236,4 +237,4 @@ Only tested:
 - The rest of the report: what else is `repeated`, the paragraphs that repeat a source's term and that it has just one finding, which names are `unusable` as terms, how a broken pointer is named, a missing term's name, the annex that something is missing in, and how paragraphs are grouped into findings.
 - The JSON, reading and writing the connection, that each paragraph is annotated just as it was sent, early closes, the largest documents, and that simultaneous editors don't affect each other.
 
-Generated contracts are compared with a plain model that reads the whole contract at once (src/model.tests), both directly and through the server. They have nested numbers, items and references to them, supporting and plural definitions, pointers, flagged headings, annexes of one name, and known names and terms, sent at any point. The test compares the messages that are refused, the marks that are pending, every link's target, and every finding's name, annex, source and paragraphs.
+Generated contracts are compared with a plain model that reads the whole contract at once (src/model.tests), both directly and through the server. They have nested numbers, items and references to them with dots and captions, supporting, qualified and plural definitions, mentions in brackets, pointers, flagged headings, annexes of one name, and known names and terms, sent at any point. The test compares the messages that are refused, the marks that are pending, every link's target, and every finding's name, annex, source and paragraphs.

@@ -72,7 +72,7 @@ A request may have 256 KiB, and a document's requests 4 MiB in all. A document i
 
 What's known applies in the body and every annex of this document alone. It's matched as a defined term is, and the longest match wins. For the same words, an annex's own definition comes first, then the body's, then a source's term, and last a name. Between two sources, or two spellings, the first sent wins. The contract may yet define the same words, so a use is only linked to what's known when its part ends, by a settlement or a late link.
 
-What's known is never unused, and satisfies no pointer. A source's term is `repeated` if the body defines it, before or after it's sent, other than by "includes", "has the meaning" or "is defined in".
+What's known is never unused, and satisfies no pointer. A source's term is `repeated` if the body defines it, before or after it's sent, other than by "includes", "has the meaning" or "is defined in". It's listed under the first source that has it, as that source spells it.
 
 - The message is a bad request if it has no list of texts, has an empty source, or comes too late, as below. It counts toward the sizes above, and each name that isn't ignored counts toward the 250,000. Names and sources have no other limit on their length.
 - A name has to have a term's form, so `force majeure`, `Node.js`, `Kask Inc.`, `McDonald's`, `Annex A` and one of over 16 words are ignored. Send `Node`, `Kask Inc` and `McDonald`.
@@ -95,15 +95,15 @@ So send a name before the end of the first part that uses it. Words that an ende
 
 ## What it recognizes
 
-- **Numbering:** `4.`, `4.2.1` and `Article IV`, with lists nested under them: `(a)`, `(i)`, `(A)`, `(1)`.
+- **Numbering:** `4.`, `4.2.1` and `Article IV`, with lists nested under them: `(a)`, `(i)`, `(A)`, `(1)`. Any number such as `1.5` that starts a paragraph starts that clause.
 - **Annexes:** a heading such as `Annex A – Prices`, `Schedule 2`, `Appendix IV` or `Exhibit B-1`. Each runs until the next, and has its own numbering. In headings and references alike, `No` or `Nr` may stand before the number or letter on the same line, in any case and with or without a dot. `Annex No. 2` is named `Annex 2` in targets and the report. `Nos.` and `№` aren't recognized.
 - **Definitions:** `"Fee" means …`, `Kask OÜ (the „Supplier“)`, `hereinafter the "Customer"` and the like.
 - **Terms:** up to 16 capitalized words, which may be joined as in `Statement of Work`, `Sub-processor` or `Tier 1 Support`. Their plurals and possessives are uses too. Any other definition, such as one in lower case, is reported as `unusable`.
 - **References:** `clause 4.2(a)`, `Sections 1 to 3`, `paragraph (b)`, `paragraph (b) of clause 4`, `clause 2 of Annex A`, `Annex A clause 2`, `Annexes A and B`. Those into other documents, such as `section 5 of the Companies Act`, `GDPR Article 28` and `Annex I to Regulation 5`, are left alone. So is the `paragraph 2` in `paragraph 2 of clause 5`.
 
-A mention is linked at once if nothing that comes later could change the link. So inside an annex, a term from the body stays pending until the annex ends, since the annex might yet define it again.
+A mention is linked at once if nothing that comes later could change the link. So inside an annex, a term from the body stays pending until the annex ends, since the annex might yet define it again. A mark is settled at the latest when the body or its annex ends, but one that names an annex may wait until the close. A plain `clause 2` cites the nearest clause 2, which is the annex's own if it has one, and otherwise the body's.
 
-Capitals prove nothing at the start of a sentence, in a title or in a passage in capitals. Words there get no mark and are never faults by themselves, but they're linked if they are terms.
+Capitals prove nothing at the start of a sentence, in a title or in a passage in capitals. Words there get no mark and are never faults by themselves, but they're linked if they are terms. Nor is a name with a word such as OÜ, Ltd, Act or Court ever a fault (src/vocabulary.stet).
 
 ## Headings and sentences
 

@@ -166,3 +166,24 @@ pub fn stream_requests(requests: [Request]) -> (Editor, Editor) {
   for at, text in texts { expect text_of(closed.pieces(at)) == text }
   (open, closed)
 }
+
+// The messages have " / " between them. Each is a paragraph, or what's known, which is written
+// "Names: A, B" or "Source Lease: A, B".
+pub fn stream_messages(messages: Str) -> (Editor, Editor) {
+  stream_requests(messages.split_text(" / ").map(request_for))
+}
+
+pub fn after_close(messages: Str) -> Editor { stream_messages(messages).1 }
+
+pub fn findings_of(messages: Str) -> List<Text> { after_close(messages).findings() }
+
+fn request_for(message: Str) -> Request {
+  if message.strip_prefix("Names: ") is some(list) { return :known(names(list)) }
+  if message.strip_prefix("Source ") is some(rest) and rest.cut_text(": ") is (source, some(list)) {
+    return :known(Known { ..names(list), source })
+  }
+
+  :paragraph(Draft { text: message })
+}
+
+pub fn names(list: Str) -> Known { Known { names: list.split_text(", ").map(name => "{name}") } }

@@ -1,78 +1,69 @@
-import ./editor { stream }
+import ./editor { after_close, findings_of, stream }
 
-fn findings_of(texts: [Str]) -> List<Text> { stream(texts).1.findings() }
-
-expect findings_of([]) == []
+expect stream([]).1.findings() == []
 
 test "a missing term is listed with its plural, once for each part" {
-  expect findings_of(["the Fee, the Fees, Annex B", "the Fees, clause 2", "Annex A", "the Fee"])
-    == [
-      "missing term Fee in the body [1, 2]",
-      "missing annex Annex B in the body [1]",
-      "missing clause 2 in the body [2]",
-      "missing term Fee in Annex A [4]",
-    ]
+  expect findings_of("the Fee, the Fees, Annex B / the Fees, clause 2 / Annex A / the Fee") == [
+    "missing term Fee in the body [1, 2]",
+    "missing annex Annex B in the body [1]",
+    "missing clause 2 in the body [2]",
+    "missing term Fee in Annex A [4]",
+  ]
 }
 
 test "a second definition in one part is a repeat" {
-  expect findings_of([`"Fee" means 1`, `"Fees" means 2`, "the Fee"])
+  expect findings_of(`"Fee" means 1 / "Fees" means 2 / the Fee`)
     == ["repeated term Fee in the body [1, 2]"]
-  expect findings_of([`"Fee" means 1, "Fee" means 2`, "the Fee"])
+  expect findings_of(`"Fee" means 1, "Fee" means 2 / the Fee`)
     == ["repeated term Fee in the body [1, 1]"]
 }
 
 test "a plural beside its singular, or a pointer to a definition, isn't a repeat" {
-  expect findings_of([`(each a "Party" and together the "Parties")`, "the Parties"]) == []
-  expect findings_of([`"Fee" has the meaning below`, `5 euros (the "Fee")`, "the Fee"]) == []
+  expect findings_of(`(each a "Party" and together the "Parties") / the Parties`) == []
+  expect findings_of(`"Fee" has the meaning below / 5 euros (the "Fee") / the Fee`) == []
 }
 
 test "a spelling that's given twice in a paragraph is a repeat, whatever comes before it" {
-  expect findings_of([`"Fees" means 1, "Fee" means 2, "Fee" means 3`, "the Fee"])
+  expect findings_of(`"Fees" means 1, "Fee" means 2, "Fee" means 3 / the Fee`)
     == ["repeated term Fees in the body [1, 1]"]
 }
 
 test "a use of an annex's own term doesn't use the body's" {
-  expect findings_of([`"Fee" means 1`, "Annex A", "the Fee", `"Fee" means 2`])
+  expect findings_of(`"Fee" means 1 / Annex A / the Fee / "Fee" means 2`)
     == ["unused term Fee in the body [1]"]
 }
 
 test "a number that's given twice in one part is a repeat" {
-  texts = ["1.", "1.1 (a)", "1.1 (b)", "1.2 (a)", "1.2", "Annex A", "1.", "Annex A", "1."]
-  expect findings_of(texts)
+  expect findings_of("1. / 1.1 (a) / 1.1 (b) / 1.2 (a) / 1.2 / Annex A / 1. / Annex A / 1.")
     == ["repeated clause 1.2 in the body [4, 5]", "repeated annex Annex A in the body [6, 8]"]
 }
 
-expect findings_of([`"work day" means 1`]) == ["unusable term work day in the body [1]"]
+expect findings_of(`"work day" means 1`) == ["unusable term work day in the body [1]"]
 
 test "a label that's given twice is a repeat, though an unnumbered line leads into its list" {
-  expect findings_of([
-    "1. Payment", "The buyer shall:", "(a) pay on time;", "(b) pay in euros;", "(b) give notice.",
-  ]) == ["repeated clause 1(b) in the body [4, 5]"]
+  expect findings_of(
+    "1. Payment / The buyer shall: / (a) pay on time; / (b) pay in euros; / (b) give notice."
+  ) == ["repeated clause 1(b) in the body [4, 5]"]
 }
 
 test "a list that starts again only clashes with itself" {
-  texts = [
-    "1. Payment", "The buyer shall:", "(a) pay on time;", "(b) pay in euros.",
-    "The seller shall:", "(a) deliver;", "(b) insure.", "(b) pack.", "see clause 1(b)",
-  ]
-  expect findings_of(texts[..7]) == []
-  expect findings_of(texts[..8]) == ["repeated clause 1(b) in the body [7, 8]"]
-  expect stream(texts).1.shown()[8] == "see [clause 1(b)>4]"
+  lists = "1. Payment / The buyer shall: / (a) pay on time; / (b) pay in euros."
+    + " / The seller shall: / (a) deliver; / (b) insure."
+  expect findings_of(lists) == []
+  expect findings_of("{lists} / (b) pack.") == ["repeated clause 1(b) in the body [7, 8]"]
+  expect after_close("{lists} / (b) pack. / see clause 1(b)").shown()[8] == "see [clause 1(b)>4]"
 }
 
 test "a list goes on after an unnumbered line" {
-  expect findings_of([
-    "1. Payment",
-    "(a) pay on time;",
-    "(b) pay in euros,",
-    "unless agreed otherwise;",
-    "(b) give notice.",
-  ]) == ["repeated clause 1(b) in the body [3, 5]"]
+  expect findings_of(
+    "1. Payment / (a) pay on time; / (b) pay in euros,"
+      + " / unless agreed otherwise; / (b) give notice."
+  ) == ["repeated clause 1(b) in the body [3, 5]"]
 }
 
 // Each word is a paragraph of clause 1.
 fn repeats_in(words: Str) -> Text {
-  findings_of("1. {words}".words().list())
+  findings_of("1. {words}".replace(" ", " / "))
     .join(", ")
     .replace("repeated clause ", "")
     .replace(" in the body", "")
@@ -181,16 +172,15 @@ test "the report has each number that's given twice in one list, and no others" 
     }
   }
 
-  expect findings_of(drafter.texts.map(text => text[..])).sorted() == expected.sorted()
+  expect findings_of(drafter.texts.join(" / ")).sorted() == expected.sorted()
 }
 
 test "'Use' and 'Us' are two terms" {
-  expect findings_of([`"Us" means the seller`, `"Use" means running it`, "tell Us of any Use"])
-    == []
+  expect findings_of(`"Us" means the seller / "Use" means running it / tell Us of any Use`) == []
 }
 
 test "a term's plural is a use, in capitals or irregular" {
-  expect findings_of([`"PARTY" and "Diagnosis" mean this`, "the PARTIES keep the Diagnoses"]) == []
+  expect findings_of(`"PARTY" and "Diagnosis" mean this / the PARTIES keep the Diagnoses`) == []
 }
 
 test "punctuation doesn't hide a definition" {
@@ -199,13 +189,13 @@ test "punctuation doesn't hide a definition" {
     ("Kask OÜ, hereinafter the “Supplier.”", "the Supplier"),
     ("‘Shareholders’ Agreement’ means this", "the Shareholders’ Agreement"),
   )
-  expect findings_of([definition, use]) == []
+  expect findings_of("{definition} / {use}") == []
 }
 
 test "a term that's only quoted is still missing" {
-  expect findings_of([`all sums (including the "Fee") are due`, "the Fee"])
+  expect findings_of(`all sums (including the "Fee") are due / the Fee`)
     == ["missing term Fee in the body [1, 2]"]
-  expect findings_of([`"Fee" shall be paid by electronic means.`, "the Fee"])
+  expect findings_of(`"Fee" shall be paid by electronic means. / the Fee`)
     == ["missing term Fee in the body [2]"]
 }
 
@@ -214,5 +204,5 @@ test "a term beside a number is still a use" {
     "send the Delivery Schedule 10 days before",
     "send all papers in clause 1 (Delivery Schedule excepted)",
   )
-  expect findings_of(["1. “Delivery Schedule” means the plan.", use]) == []
+  expect findings_of("1. “Delivery Schedule” means the plan. / {use}") == []
 }

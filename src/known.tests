@@ -1,22 +1,13 @@
 // What the editor says is already known: names, and the terms of other documents.
 import ./document { Document }
-import ./editor { Editor, stream, stream_requests }
-import ./protocol { Draft, Known, Problem, Request }
-
-fn names(list: Str) -> Known { Known { names: list.split_text(", ").map(name => "{name}") } }
-
-fn terms(source: Str, list: Str) -> Known { Known { ..names(list), source } }
-
-// The paragraphs have " / " between them.
-fn closed_with(known: [Known], draft: Str) -> Editor {
-  stream(draft.split_text(" / ").list(), known).1
-}
+import ./editor { after_close, findings_of, names, stream, stream_messages }
+import ./protocol { Known, Problem }
 
 test "a name needs no definition, though a word beside it does" {
-  closed = closed_with(
-    [names("Finland, Amazon Web Services, PDF, Mari Tamm, Helsinki")],
-    "1. “Services” means hosting. / 2. The Services run on Amazon Web Services in Finland, "
-      + "with the PDFs sent to Mari Tamm’s Helsinki Office. / 3. Finland is the place of work.",
+  closed = after_close(
+    "Names: Finland, Amazon Web Services, PDF, Mari Tamm, Helsinki"
+      + " / 1. “Services” means hosting. / 2. The Services run on Amazon Web Services in Finland, "
+      + "with the PDFs sent to Mari Tamm’s Helsinki Office. / 3. Finland is the place of work."
   )
   expect closed.shown()[1..] == [
     "2. The [Services>1] run on [Amazon Web Services>name] in [Finland>name], "
@@ -27,11 +18,12 @@ test "a name needs no definition, though a word beside it does" {
 }
 
 test "the longest match wins, whether it's known or defined" {
-  closed = closed_with(
-    [names("Customer Portal, Bank, Data Room")],
-    "1. “Customer” means the buyer. “Bank Account” means its account. “Room Fee” means 5 euros."
+  closed = after_close(
+    "Names: Customer Portal, Bank, Data Room"
+      + " / 1. “Customer” means the buyer. “Bank Account” means its account."
+      + " “Room Fee” means 5 euros."
       + " / 2. The Customer pays the Data Room Fee from the Bank Account, "
-      + "through the Customer Portal.",
+      + "through the Customer Portal."
   )
   expect closed.shown()[1]
     == "2. The [Customer>1] pays the [Data Room>name] [Fee!] from the [Bank Account>1], "
@@ -60,21 +52,21 @@ test "a use of what's known waits until it's defined, or its part ends" {
 
 test "a source's term comes before a name, and otherwise the first that was sent wins" {
   (known, link) = each(
-    ([names("Fees"), names("Fee")], "name Fees"),
-    ([names("Fee"), terms("Lease", "Fees, Fee")], "term Fees from Lease"),
-    ([terms("Lease", "The  Fee"), names("Fee")], "term The  Fee from Lease"),
-    ([terms("Lease", "Fee"), terms("Order", "Fee")], "term Fee from Lease"),
+    ("Names: Fees / Names: Fee", "name Fees"),
+    ("Names: Fee / Source Lease: Fees, Fee", "term Fees from Lease"),
+    ("Source Lease: The  Fee / Names: Fee", "term The  Fee from Lease"),
+    ("Source Lease: Fee / Source Order: Fee", "term Fee from Lease"),
   )
-  closed = closed_with(known, "the Fee / Annex A / the Fee")
+  closed = after_close("{known} / the Fee / Annex A / the Fee")
   expect closed.links() == ["1 to {link}", "3 to {link}"]
   expect closed.findings() == []
 }
 
 test "nothing known satisfies a pointer or a reference" {
-  closed = closed_with(
-    [names("force majeure, Node.js, , Annex A, Smart-ID"), terms("Lease", "Fee")],
-    "1. “Fee” has the meaning given in clause 2."
-      + " / 2. The buyer pays the Fee by Smart ID, under Annex A.",
+  closed = after_close(
+    "Names: force majeure, Node.js, , Annex A, Smart-ID / Source Lease: Fee"
+      + " / 1. “Fee” has the meaning given in clause 2."
+      + " / 2. The buyer pays the Fee by Smart ID, under Annex A."
   )
   expect closed.shown()[1] == "2. The buyer pays the [Fee>1] by [Smart ID>name], under [Annex A!]."
   expect closed.links().last() == "2 to name Smart-ID"
@@ -83,12 +75,13 @@ test "nothing known satisfies a pointer or a reference" {
 }
 
 test "a source's term gives way to the contract's own, and is repeated if the body defines it" {
-  closed = closed_with(
-    [terms("Master Agreement", "Supplier, Customer, Customer Data, Business Day, Fee, Term")],
-    "1. The Supplier sends the Customer the Customer Data within five Business Days, for the Fee."
+  closed = after_close(
+    "Source Master Agreement: Supplier, Customer, Customer Data, Business Day, Fee, Term"
+      + " / 1. The Supplier sends the Customer the Customer Data within five Business Days,"
+      + " for the Fee."
       + " / 2. “Business Day” means a weekday. “Fee” includes postage."
       + " / Annex A / 1. “Supplier” means the carrier. The Supplier serves the Customer."
-      + " / Annex B / 1. The buyer pays the Supplier.",
+      + " / Annex B / 1. The buyer pays the Supplier."
   )
   shown = closed.shown().map(text => text.replace("Master Agreement", "source"))
   expect shown[0]
@@ -100,10 +93,10 @@ test "a source's term gives way to the contract's own, and is repeated if the bo
 }
 
 test "a source's term that the body defines twice gets one finding" {
-  closed = closed_with(
-    [names("Fee, API, APIs"), terms("Lease", "Fees"), terms("Order", "Fee, Rate")],
-    "1. The buyer pays the Fee at the Rate for the APIs."
-      + " / 2. “Rate” means 5 euros. / 3. “Rate” means 6 euros.",
+  closed = after_close(
+    "Names: Fee, API, APIs / Source Lease: Fees / Source Order: Fee, Rate"
+      + " / 1. The buyer pays the Fee at the Rate for the APIs."
+      + " / 2. “Rate” means 5 euros. / 3. “Rate” means 6 euros."
   )
   expect closed.shown()[0]
     == "1. The buyer pays the [Fee>Lease] at the [Rate>2] for the [APIs>name]."
@@ -113,9 +106,9 @@ test "a source's term that the body defines twice gets one finding" {
 }
 
 test "the finding has the first source's spelling, and just the full definitions" {
-  closed = closed_with(
-    [names("Fee"), terms("Lease", "Fees"), terms("Order", "Fee")],
-    "“Fee” includes tax / {each("“Fee” means 5", "“Fee”: 5 euros", "5 euros (the “Fee”)")}",
+  closed = after_close(
+    "Names: Fee / Source Lease: Fees / Source Order: Fee"
+      + " / “Fee” includes tax / {each("“Fee” means 5", "“Fee”: 5 euros", "5 euros (the “Fee”)")}"
   )
   expect closed.findings()
     == ["repeated term Fees in the body from Lease [2]", "unused term Fee in the body [1]"]
@@ -124,14 +117,14 @@ test "the finding has the first source's spelling, and just the full definitions
 test "'includes' and 'has the meaning' repeat no source's term, even after a colon or a dash" {
   verb =
     each("includes tax", "shall have the meaning given in the lease", "is defined in the lease")
-  closed = closed_with([terms("Lease", "Fee")], "“Fee”{each("", ":", " –")} {verb} / the Fee")
+  closed = after_close("Source Lease: Fee / “Fee”{each("", ":", " –")} {verb} / the Fee")
   expect closed.shown()[1] == "the [Fee>1]"
   expect closed.findings() == []
 }
 
 test "a name is no repeat, and gives none a source" {
-  expect closed_with([names("Fee")], "“Fee” means 5 / the Fee").findings() == []
-  expect closed_with([names("Fee")], "“Fee” means 5 / “Fee” means the Fee").findings()
+  expect findings_of("Names: Fee / “Fee” means 5 / the Fee") == []
+  expect findings_of("Names: Fee / “Fee” means 5 / “Fee” means the Fee")
     == ["repeated term Fee in the body [1, 2]"]
 }
 
@@ -147,20 +140,6 @@ test "what would be unusable as a term is ignored, and listed as it was sent" {
 
 test "any text can be sent as a name, and then used" (texts: List<Text>) {
   _ = stream(texts.map(text => text[..]), [Known { names: texts }])
-}
-
-// The messages have " / " between them, and what's known is "Names: A, B" or "Source Lease: A, B".
-fn stream_messages(messages: Str) -> (Editor, Editor) {
-  stream_requests(messages.split_text(" / ").map(request_for))
-}
-
-fn request_for(message: Str) -> Request {
-  if message.strip_prefix("Names: ") is some(list) { return :known(names(list)) }
-  if message.strip_prefix("Source ") is some(rest) and rest.cut_text(": ") is (source, some(list)) {
-    return :known(terms(source, list))
-  }
-
-  :paragraph(Draft { text: message })
 }
 
 test "a name that's sent later still beats a shorter term" {

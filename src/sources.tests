@@ -1,7 +1,4 @@
-import ./editor { stream }
-
-// The paragraphs have " / " between them.
-fn findings_of(draft: Str) -> List<Text> { stream(draft.split_text(" / ").list()).1.findings() }
+import ./editor { findings_of, stream }
 
 test "a pointer to its own clause, or to a missing one, is unusable" {
   expect findings_of(

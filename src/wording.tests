@@ -1,11 +1,8 @@
 // Whole drafts whose wording is easy to misread.
-import ./editor { Editor, stream }
-
-// The paragraphs have " / " between them.
-fn closed(draft: Str) -> Editor { stream(draft.split_text(" / ").list()).1 }
+import ./editor { after_close, findings_of }
 
 test "a number's own dot hides nothing of its reference" {
-  editor = closed(
+  closed = after_close(
     "1.1. The buyer pays: / (a) rent."
       + " / 1.2. The rates in clause 1.1. of Annex A apply. Clauses 1.1., 1.2. and 1.9. survive."
       + " Clause 1.1.(b) applies."
@@ -14,7 +11,7 @@ test "a number's own dot hides nothing of its reference" {
       + " / 1.4. See clause 1.1. (c) The seller agrees. See clause 1.1. In Annex A it differs."
       + " / Annex A / 1.1. Rates"
   )
-  expect editor.shown()[2..5] == [
+  expect closed.shown()[2..5] == [
     "1.2. The rates in [clause 1.1>7]. of [Annex A>6] apply."
       + " [Clauses 1.1>1]., [1.2>3]. and [1.9!]. survive. [Clause 1.1.(b)!] applies.",
     "1.3. See [clause 1.1>7]. (Rates) of [Annex A>6]. [Clauses 1.2>3].-[1.8!]. survive."
@@ -22,7 +19,7 @@ test "a number's own dot hides nothing of its reference" {
     "1.4. See [clause 1.1>1]. (c) The seller agrees."
       + " See [clause 1.1>1]. In [Annex A>6] it differs.",
   ]
-  expect editor.findings() == [
+  expect closed.findings() == [
     "missing clause 1.9 in the body [3]",
     "missing clause 1.1(b) in the body [3]",
     "missing clause 1.8 in the body [4]",
@@ -31,11 +28,11 @@ test "a number's own dot hides nothing of its reference" {
 
 // The links, what's defined and the report, when `text` is clause 3 of a draft with some targets.
 fn reading_of(text: Str) -> List<Text> {
-  editor = closed(
+  closed = after_close(
     "1. pay / (a) now / (b) later / 1.1 wait / 2. sign / (b) twice / 3. so: {text}"
       + " / Annex A / 1. pay / (b) later / 2. sign / Schedule 1 / 2. sign / Exhibit B-1"
   )
-  editor.links() + editor.findings()
+  closed.links() + closed.findings()
 }
 
 // Each ^ is where a number may have its dot, and each @ is where an annex may have its caption.
@@ -112,13 +109,13 @@ test "brackets are read alike after an annex's name and a clause's number" {
     "See clause 9",
     "Article IV",
   )
-  expect closed("1. see Annex A ({words}) / Annex A").findings()
-    == closed("1. see clause 1 ({words}) / Annex A").findings()
+  expect findings_of("1. see Annex A ({words}) / Annex A")
+    == findings_of("1. see clause 1 ({words}) / Annex A")
 }
 
 test "a reference in such brackets is checked" {
   for (words, missing) in [("Annex C Prices", "annex Annex C"), ("Article IV", "clause IV")] {
-    expect closed("1. see {each("Annex A", "clause 1")} ({words}) / Annex A").findings()
+    expect findings_of("1. see {each("Annex A", "clause 1")} ({words}) / Annex A")
       == ["missing {missing} in the body [1]"]
   }
 }
@@ -148,7 +145,7 @@ test "a dot after a number that isn't cited ends the sentence too" {
 }
 
 test "an annex's definition with a qualifier takes that annex's uses" {
-  editor = closed(
+  closed = after_close(
     "1. “Fee” means 5 euros. The buyer pays the Fee."
       + " / Annex A / 1. “Fee”, in relation to support, shall mean 7 euros. The buyer pays the Fee."
       + " / Annex B / 1. The “Fee” for this Annex means 8 euros. The buyer pays the Fee."
@@ -156,30 +153,30 @@ test "an annex's definition with a qualifier takes that annex's uses" {
       + " The buyer pays the Fee."
       + " / Annex D / 1. The “Fee” for support is paid by electronic means only."
   )
-  expect editor.shown().filter(text => text.has('[')) == [
+  expect closed.shown().filter(text => text.has('[')) == [
     "1. “Fee” means 5 euros. The buyer pays the [Fee>1].",
     "1. “Fee”, in relation to support, shall mean 7 euros. The buyer pays the [Fee>3].",
     "1. The “Fee” for this Annex means 8 euros. The buyer pays the [Fee>5].",
     "1. In this Annex, “Fee”, in relation to hosting, means 9 euros. The buyer pays the [Fee>7].",
     "1. The “[Fee>1]” for support is paid by electronic means only.",
   ]
-  expect editor.findings() == []
+  expect closed.findings() == []
 }
 
 test "a term that's only mentioned in brackets isn't defined there" {
-  editor = closed(
+  closed = after_close(
     "1. The buyer pays all sums (including, without limitation, the “Fee”) and costs"
       + " (such as the “Tax” or the “Toll”) to Kask OÜ (including its successors, the “Supplier”)."
       + " / 2. “Rate” means 5 euros. The Supplier keeps the Fee. / Annex A"
       + " / 1. The buyer pays all sums (other than the “Rate”) and costs"
       + " (including but not limited to the “Rate”)."
   )
-  expect editor.links() == [
+  expect closed.links() == [
     "2 to term Supplier in the body",
     "4 to term Rate in the body",
     "4 to term Rate in the body",
   ]
-  expect editor.findings() == [
+  expect closed.findings() == [
     "missing term Fee in the body [1, 2]",
     "missing term Tax in the body [1]",
     "missing term Toll in the body [1]",
@@ -187,81 +184,80 @@ test "a term that's only mentioned in brackets isn't defined there" {
 }
 
 test "an annex's caption doesn't send its paragraph to the body" {
-  editor = closed(
+  closed = after_close(
     "1. The buyer pays."
       + " / 2. The rates in Annex A (Prices), paragraph 1 apply,"
       + " and so does Annex A (Prices) clause 2."
       + " / 3. Subject to Annex A (Prices), clause 1 applies. / Annex A / 1. Rates"
   )
-  expect editor.shown()[1..3] == [
+  expect closed.shown()[1..3] == [
     "2. The rates in [Annex A>4] (Prices), [paragraph 1>5] apply,"
       + " and so does [Annex A>4] (Prices) [clause 2!].",
     "3. Subject to [Annex A>4] (Prices), [clause 1>1] applies.",
   ]
-  expect editor.findings() == ["missing clause 2 of Annex A in the body [2]"]
+  expect closed.findings() == ["missing clause 2 of Annex A in the body [2]"]
 }
 
 test "an annex's caption is no missing term, and hides nothing of its list" {
-  editor = closed(
+  closed = after_close(
     "1. The buyer pays."
       + " / 2. Schedules 1 (Prices) and 2 (Scope) apply, as does Schedule 1 (“Price List”)."
       + " / 3. The buyer reads the Price List and Schedule 1 (Payment is made by the Bank)."
       + " / Schedule 1 (Prices)"
   )
-  expect editor.shown()[1..3] == [
+  expect closed.shown()[1..3] == [
     "2. [Schedules 1>4] (Prices) and [2!] (Scope) apply, as does [Schedule 1>4] (“Price List”).",
     "3. The buyer reads the [Price List>2] and [Schedule 1>4] (Payment is made by the [Bank!]).",
   ]
-  expect editor.findings()
+  expect closed.findings()
     == ["missing annex Schedule 2 in the body [2]", "missing term Bank in the body [3]"]
 }
 
 test "nor does a caption with a number in it" {
-  editor = closed(
+  closed = after_close(
     "1. See Annex A (Prices 2027), paragraph 1, and Annexes A (Tier 1 Support) and B."
       + " / 2. Clauses 1 (Tier 1 Support) and 9 survive. / Annex A / 1. Rates"
   )
-  expect editor.shown()[0].contains("[paragraph 1>4]")
-  expect editor.findings()
+  expect closed.shown()[0].contains("[paragraph 1>4]")
+  expect closed.findings()
     == ["missing annex Annex B in the body [1]", "missing clause 9 in the body [2]"]
 }
 
 test "a pointer after a colon or a dash makes no repeat" {
-  editor = closed(
+  closed = after_close(
     "1. Terms / “Fee”: has the meaning given in clause 2. / “Rate” – is defined in clause 2."
       + " / 2. The buyer pays 100 euros (the “Fee”). The Fee is due at the Rate."
   )
-  expect editor.shown()[3].ends_with("The [Fee>2] is due at the [Rate>3].")
-  expect editor.findings() == ["unusable term Rate in the body [3]"]
+  expect closed.shown()[3].ends_with("The [Fee>2] is due at the [Rate>3].")
+  expect closed.findings() == ["unusable term Rate in the body [3]"]
 }
 
 test "a colon or a dash before a supporting verb changes no link and no finding" {
   verb = each("has the meaning given in clause 2", "is defined in clause 9", "shall include tax")
   entry = each("“Fee”* {verb}", "(a) “Fee” or “Fees”* {verb}", "terms (the “Fee”* {verb})")
   draft = each("1. / {entry} / 2. “Fee” means 5 / the Fee", "2. “Fee” means 5 / {entry} / {entry}")
-  without = closed(draft.replace("*", ""))
+  without = after_close(draft.replace("*", ""))
   for mark in [":", " -", " –", "—"] {
-    marked = closed(draft.replace("*", mark))
+    marked = after_close(draft.replace("*", mark))
     expect (marked.links(), marked.findings()) == (without.links(), without.findings())
   }
 }
 
 test "before any other words, it still makes a full definition" {
-  expect closed("“Fee”{each(":", " –")} {each("", "means ")}5 euros / “Fee” means the Fee")
-      .findings()
+  expect findings_of("“Fee”{each(":", " –")} {each("", "means ")}5 euros / “Fee” means the Fee")
     == ["repeated term Fee in the body [1, 2]"]
 }
 
 test "'Art.' and 'Sec.' are keywords, and not missing terms" {
-  editor = closed(
+  closed = after_close(
     "1. The buyer pays under Art. 2 and Sec. 9,"
       + " and keeps to Art. 28 of the General Data Protection Regulation. / Art. 2 Payment"
   )
-  expect editor.shown()[0]
+  expect closed.shown()[0]
     == "1. The buyer pays under [Art. 2>2] and [Sec. 9!],"
       + " and keeps to Art. 28 of the General Data Protection Regulation."
-  expect editor.pieces(1)[0].note is some(:defines(clause)) and clause.name.value == "2"
-  expect editor.findings() == ["missing clause 9 in the body [1]"]
+  expect closed.pieces(1)[0].note is some(:defines(clause)) and clause.name.value == "2"
+  expect closed.findings() == ["missing clause 9 in the body [1]"]
 }
 
 test "before a number, they're read as the whole words are" {
@@ -283,7 +279,7 @@ test "before a number, they're read as the whole words are" {
   }
 }
 
-expect closed("1. see Art.1").shown() == ["1. see [Art.1>1]"]
+expect after_close("1. see Art.1").shown() == ["1. see [Art.1>1]"]
 
 test "anywhere else, they're words that end a sentence" {
   text = each(
@@ -300,11 +296,11 @@ test "anywhere else, they're words that end a sentence" {
 }
 
 test "'et seq.' leads on to a clause" {
-  editor = closed(
+  closed = after_close(
     "1. See paragraph (b) et seq. of clause 2. / (a) one / (b) two / 2. Payment / (a) one / (b) two"
   )
-  expect editor.shown()[0] == "1. See [paragraph (b)>6] et seq. of [clause 2>4]."
-  expect editor.findings() == []
+  expect closed.shown()[0] == "1. See [paragraph (b)>6] et seq. of [clause 2>4]."
+  expect closed.findings() == []
 }
 
 test "a reference reads the same with it before any clause" {

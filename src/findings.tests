@@ -38,6 +38,17 @@ test "a number that's given twice in one part is a repeat" {
     == ["repeated clause 1.2 in the body [4, 5]", "repeated annex Annex A in the body [6, 8]"]
 }
 
+test "a number that starts again under an article is a repeat, and a term in capitals is another" {
+  closed = after_close(
+    "Article I / 1. “Supplier” means the seller. / Article II"
+      + " / 1. The Supplier delivers under clause 1, and the buyer pays the SUPPLIER."
+  )
+  expect closed.shown()[3]
+    == "1. The [Supplier>2] delivers under [clause 1>2], and the buyer pays the [SUPPLIER!]."
+  expect closed.findings()
+    == ["missing term SUPPLIER in the body [4]", "repeated clause 1 in the body [2, 4]"]
+}
+
 expect findings_of(`"work day" means 1`) == ["unusable term work day in the body [1]"]
 
 test "a label that's given twice is a repeat, though an unnumbered line leads into its list" {

@@ -1,3 +1,5 @@
+import ./editor { stream_drafts }
+import ./protocol { Draft }
 import ./tokens { tokenize }
 
 // Reads a paragraph that follows clause 4.1.
@@ -117,4 +119,14 @@ test "a flag changes nothing in a paragraph that opens any other way" {
     "(b) pay",
   )
   expect heading_of(text, is_flagged: true) == heading_of(text)
+}
+
+test "a listing's 'Art.' and number cite a clause, and start none" {
+  (_, closed) = stream_drafts([
+    Draft { text: "Art. 1 Payment", listing: true },
+    Draft { text: "Art. 2 Notices", listing: true },
+    Draft { text: "Art. 1 Payment" },
+  ])
+  expect closed.shown()[0] == "[Art. 1>3] Payment"
+  expect closed.findings() == ["missing clause 2 in the body [2]"]
 }

@@ -151,6 +151,17 @@ test "a name that's sent later still beats a shorter term" {
   expect closed.findings() == []
 }
 
+test "a caption's plain words get one late link, to both a term and a name" {
+  body = "1. The buyer pays as Schedule 1 (Fees for Jira) says. / 2. “Fee” means 5 euros."
+    + " / Names: Jira"
+  (before, _) = stream_messages(body)
+  expect before.pieces(0).any(piece => piece.text == "Fees for Jira" and piece.note is none)
+
+  (after, closed) = stream_messages("{body} / Schedule 1")
+  expect after.shown()[0] == "1. The buyer pays as [Schedule 1>3] ([Fees>2] for [Jira>name]) says."
+  expect closed.findings() == []
+}
+
 test "a source that's sent later is repeated by the body's definition, and takes no use from it" {
   (_, closed) = stream_messages(
     "1. “Business Day” means a weekday. “Fee” includes postage."

@@ -204,6 +204,18 @@ test "what's known needs a list of texts, and a source that isn't empty" with sc
   })
 }
 
+test "a null source is no source, and one of only a space isn't empty" with scenarios {
+  requests = known(`"names":["Fee"],"source":null`)
+    + known(`"names":["Rate"],"source":" "`)
+    + paragraph("1. The buyer pays the Fee at the Rate.")
+  with_server(() => {
+    replies = send("a", requests + close_request)
+    expect replies[..2].all(reply => reply == `{"type":"known","ignored":[]}`)
+    expect editor_after(replies).links() == ["1 to name Fee", "1 to term Rate from  "]
+    expect editor_after(replies).findings() == []
+  })
+}
+
 test "a silent editor's marks are settled" with scenarios {
   with_server(() => {
     leave_a_mark("a")
@@ -231,6 +243,18 @@ test "a request can be split anywhere" with scenarios {
   with_server(() => {
     expect write_bytes("a", request.bytes[..at], 1s).bytes().is_empty()
     expect write_bytes("a", request.bytes[at..], 1s).bytes().contains(`"name":"Töö"`)
+  })
+}
+
+test "a line may end with CR LF, and nothing after the close is read" with scenarios {
+  requests = paragraph("The buyer pays the Fee.") + close_request + paragraph("“Fee” means 5")
+  with_server(() => {
+    replies = send("a", requests.replace("\n", "\r\n"))
+    expect replies.map(type_of) == ["paragraph", "settled", "report"]
+    closed = editor_after(replies)
+    expect closed.shown() == ["The buyer pays the [Fee!]."]
+    expect closed.report?.paragraphs == 1
+    expect closed.findings() == ["missing term Fee in the body [1]"]
   })
 }
 

@@ -1,4 +1,4 @@
-import ./editor { findings_of, stream }
+import ./editor { after_close, findings_of, stream }
 
 test "a pointer to its own clause, or to a missing one, is unusable" {
   expect findings_of(
@@ -121,6 +121,18 @@ test "only the pointer that leads nowhere is reported, and no link changes" {
   expect closed.shown()[1]
     == "2. The [Consumer>1] pays the [Fee>1] at the [Rate>1], less the [Credit>1]."
   expect closed.findings() == ["unusable term Fee in the body [1]"]
+}
+
+test "a pointer leads past an annex's caption to its paragraph, and to a qualified definition" {
+  closed = after_close(
+    "1. Terms / “Fee”: has the meaning given in Annex A (Prices), paragraph 2."
+      + " / “Rate” is defined in Annex A (Prices), paragraph 1."
+      + " / 2. The buyer pays the Fee at the Rate. / Annex A / 1. Scope"
+      + " / 2. In this Annex, “Fee”, for support, means 5 euros. “Rate” means 1 euro."
+  )
+  expect closed.shown()[3] == "2. The buyer pays the [Fee>2] at the [Rate>3]."
+  expect closed.findings()
+    == ["unused term Rate in Annex A [7]", "unusable term Rate in the body [3]"]
 }
 
 test "the body's term isn't unused if an annex's used term adds to it or points to it" {

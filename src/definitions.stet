@@ -1,5 +1,6 @@
 // Finds the quoted names that a paragraph defines, as in `"Fee" means …` and
 // `Kask OÜ (the "Supplier")`.
+import ./captions
 import ./numbering { Numbering }
 import ./phrases
 import ./references { Reference, has_citation }
@@ -311,7 +312,7 @@ fn pointing_words_end(tokens: [Token], start: Int) -> Int? {
 
     // This isn't the first "in" of "the same meaning in this Annex as in clause 2".
     is_compared = has_any_at(tokens, at - 2, ["same meaning"])
-      and is_one_of(tokens, references.skip_caption(tokens, at + 3), ["as"])
+      and is_one_of(tokens, captions.skip(tokens, at + 3), ["as"])
     if is_one_of(tokens, at, ["in"]) and not is_in_commas and not is_compared { return at + 1 }
   }
 

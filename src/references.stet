@@ -1,5 +1,7 @@
 // Reads references to clauses and annexes, such as "clauses 4.2(a) and 5 of Annex B".
 import ./capitals
+import ./captions { Caption }
+import ./et_seq
 import ./headings { AnnexKind }
 import ./numbering { Numbering }
 import ./tokens { Token, is_capitalized, is_one_of }
@@ -16,9 +18,6 @@ pub data Cited { start: Int, end: Int, reference: Reference }
 
 // A keyword and the list after it. `cited` is empty if they point into some other document.
 pub data Citation { cited: List<Cited>, end: Int, captions: List<Caption> = [] }
-
-// The tokens between the brackets of "clause 9 (Limitation of Liability)" or "Annex A (Prices)".
-pub data Caption { start: Int, end: Int }
 
 const plural_clause_words: [Str] = ["clauses", "sections", "articles", "paragraphs"]
 const paragraph_words: [Str] = ["paragraph", "paragraphs"]
@@ -72,7 +71,7 @@ pub fn without_own_dots(tokens: [Token]) -> List<Token> {
 }
 
 // Returns where the numbers would start, if there's a keyword or a word such as "Annex" at `at`.
-fn first_number_at(tokens: [Token], at: Int) -> Int? {
+pub fn first_number_at(tokens: [Token], at: Int) -> Int? {
   is_point = is_one_of(tokens, at - 1, [","]) and is_one_of(tokens, at, point_words)
   if is_point or headings.annex_kind_at(tokens, at) is not none { return at + 1 }
   read_keyword(tokens, at)?.0
@@ -91,7 +90,7 @@ fn own_dots_in_list(tokens: [Token], first: Int) -> List<Int> {
     }
 
     if at == start { return dots }
-    end = skip_caption(tokens, et_seq_end(tokens, at) else at)
+    end = captions.skip(tokens, et_seq.skip(tokens, at))
     at = headings.skip_number_sign(tokens, separators.skip(tokens, end) else return dots)
   }
 }
@@ -108,7 +107,7 @@ fn is_own_dot(tokens: [Token], at: Int) -> Bool {
   next = tokens.get(at + 1) else return false
   if next.gap is :line_break { return false }
   if headings.bracketed_label_at(tokens, at + 1) is not none { return next.gap is :nothing }
-  caption = read_caption(tokens, at + 1) else return sentence_goes_on(tokens, at + 1)
+  caption = captions.read(tokens, at + 1) else return sentence_goes_on(tokens, at + 1)
 
   // A remark in brackets may be a sentence of its own.
   words = tokens[caption.start..caption.end]
@@ -147,7 +146,7 @@ fn is_joined_to_another(tokens: [Token], citation_end: Int) -> Bool {
     if read(tokens, at, Numbering()) is some(citation) {
       if tokens[at - 1].text == "," { has_list_comma = true }
       at = citation.end
-    } else if read_caption(tokens, at) is some(caption) {
+    } else if captions.read(tokens, at) is some(caption) {
       at = caption.end + 1
     } else if is_one_of(tokens, at, ["to"]) and is_one_of(tokens, at + 1, ["the", "this"]) {
       at += 2
@@ -158,7 +157,7 @@ fn is_joined_to_another(tokens: [Token], citation_end: Int) -> Bool {
     }
   }
 
-  if et_seq_end(tokens, at) is not none { return true }
+  if et_seq.read(tokens, at) is not none { return true }
 
   // A list of two has no comma, so "clause 2, and clause 3 applies" isn't one.
   if tokens[at - 1].text == "," and is_one_of(tokens, at, ["and"]) and not has_list_comma {
@@ -208,10 +207,10 @@ fn read_annexes(tokens: [Token], start: Size) -> Citation? {
   (first, first_end) = try headings.annex_name(kind, tokens, start + 1)
   var end = first_end
   var cited: List<Cited> = [Cited { start, end, reference: :annex(first) }]
-  var separators = Separators {}, captions = List<Caption>()
+  var separators = Separators {}, titles = List<Caption>()
   loop {
-    if read_caption(tokens, end) is some(caption) {
-      captions.push(caption)
+    if captions.read(tokens, end) is some(caption) {
+      titles.push(caption)
       end = caption.end + 1
     }
 
@@ -223,14 +222,18 @@ fn read_annexes(tokens: [Token], start: Size) -> Citation? {
     cited.push(Cited { start: at, end, reference: :annex(name) })
   }
 
-  if read_law(tokens, end, captions) is some(law) { return law }
-  Citation { cited: if is_other_documents_annex(tokens, end) { [] } else { cited }, end, captions }
+  if read_law(tokens, end, titles) is some(law) { return law }
+  Citation {
+    cited: if is_other_documents_annex(tokens, end) { [] } else { cited },
+    end,
+    captions: titles,
+  }
 }
 
 // Reads "Annex A" or "Annex A (Prices)". Returns the annex's name, and where all of that ends.
 fn cited_annex_at(tokens: [Token], at: Int) -> (Text, Int)? {
   (name, end) = try headings.annex_at(tokens, at)
-  (name, skip_caption(tokens, end))
+  (name, captions.skip(tokens, end))
 }
 
 fn read_clauses(tokens: [Token], start: Size, position: Numbering) -> Citation? {
@@ -255,7 +258,7 @@ fn read_clauses(tokens: [Token], start: Size, position: Numbering) -> Citation? 
 
 // Reads on from a citation's first list, through "of section 1159" or ", paragraph 1, point (b)".
 // Returns the whole citation if that leads to a law's name.
-fn read_law(tokens: [Token], list_end: Int, take captions: List<Caption>) -> Citation? {
+fn read_law(tokens: [Token], list_end: Int, take titles: List<Caption>) -> Citation? {
   var end = aside_end(tokens, list_end, is_subdivided: false), is_subdivided = false
   for _ in 0..max_parents {
     is_subdivision = is_one_of(tokens, end, [","])
@@ -265,7 +268,7 @@ fn read_law(tokens: [Token], list_end: Int, take captions: List<Caption>) -> Cit
     is_parent = is_one_of(tokens, end, ["of"]) and not is_subdivided
     if not is_subdivision and not is_parent { break }
     list = read_law_list(tokens, end + 1) else break
-    captions.extend(list.captions)
+    titles.extend(list.captions)
     is_subdivided = is_subdivision
     end = aside_end(tokens, list.end, is_subdivided)
   }
@@ -274,12 +277,12 @@ fn read_law(tokens: [Token], list_end: Int, take captions: List<Caption>) -> Cit
   if is_subdivided and annex_end is not none or read_within(tokens, end) is not none { return none }
   is_law = is_one_of(tokens, end, law_abbreviations)
     or names_law(tokens, (annex_end else end) + 1, other_words: loose_law_words)
-  if is_law { Citation { cited: [], end, captions } } else { none }
+  if is_law { Citation { cited: [], end, captions: titles } } else { none }
 }
 
 // An aside may close with a comma too, as in "Article 6(1), point (b), of the GDPR".
 fn aside_end(tokens: [Token], end: Int, is_subdivided: Bool) -> Int {
-  is_aside = is_subdivided or is_one_of(tokens, end - 2, ["seq", "seqq"])
+  is_aside = is_subdivided or is_one_of(tokens, end - 2, et_seq.last_words)
   has_comma = is_aside and is_one_of(tokens, end, [","]) and is_one_of(tokens, end + 1, ["of"])
   if has_comma { end + 1 } else { end }
 }
@@ -298,7 +301,7 @@ fn read_with_parents(
   decreases parents_left
 
   list = try read_list(tokens, start, position, :own_number)
-  of_at = skip_et_seq(tokens, list.end) else list.end
+  of_at = et_seq.resume_after(tokens, list.end) else list.end
   if is_counted_in_parent(tokens, list, of_at) { return (list, none) }
 
   // allow(deep-input): it goes no deeper than max_parents
@@ -349,23 +352,23 @@ fn read_list(
   var last = copy position
   var end = try read_number(tokens, first_at, edit last, origin, is_of_law)
   var numbers: List<(Int, Int, Text)> = [(start, end, last.number())]
-  var separators = Separators {}, captions = List<Caption>()
+  var separators = Separators {}, titles = List<Caption>()
   loop {
-    if is_of_law { end = et_seq_end(tokens, end) else end }
-    if read_caption(tokens, end) is some(caption) {
-      captions.push(caption)
+    if is_of_law { end = et_seq.skip(tokens, end) }
+    if captions.read(tokens, end) is some(caption) {
+      titles.push(caption)
       end = caption.end + 1
     }
 
     at = separators.skip(tokens, end) else break
-    has_et_seq = is_of_law and et_seq_end(tokens, at + 1) is not none
+    has_et_seq = is_of_law and et_seq.read(tokens, at + 1) is not none
     if not is_plural and not has_et_seq and not is_alike(tokens, at, last.number()) { break }
     end = read_number(tokens, at, edit last, :previous, is_of_law) else break
     numbers.push((at, end, last.number()))
   }
 
   is_relative = tokens[first_at].text == "("
-  NumberList { numbers, captions, last, is_relative, end, parents_end: end }
+  NumberList { numbers, captions: titles, last, is_relative, end, parents_end: end }
 }
 
 // Reads "clause", "Sub-clauses", "§§" or the like. Returns where it ends, and whether it's plural.
@@ -387,15 +390,6 @@ fn read_keyword(tokens: [Token], start: Int) -> (Int, Bool)? {
 fn read_point_keyword(tokens: [Token], at: Int) -> (Int, Bool)? {
   if not is_one_of(tokens, at, point_words) { return none }
   (at + 1, is_one_of(tokens, at, ["points"]))
-}
-
-fn et_seq_end(tokens: [Token], start: Int) -> Int? {
-  at = if is_one_of(tokens, start, [","]) { start + 1 } else { start }
-  if not is_one_of(tokens, at, ["et"]) or not is_one_of(tokens, at + 1, ["seq", "seqq"]) {
-    return none
-  }
-
-  if is_one_of(tokens, at + 2, ["."]) { at + 3 } else { at + 2 }
 }
 
 fn starts_with_four_digits(token: Token) -> Bool {
@@ -436,7 +430,7 @@ fn read_number(
 
 // Tells the label in "under clause 5 (a) pay, and (b) deliver" from that in "clause 5 (a) above".
 fn starts_list_in_sentence(tokens: [Token], at: Int) -> Bool {
-  after = skip_et_seq(tokens, at + 3) else (at + 3)
+  after = et_seq.resume_after(tokens, at + 3) else (at + 3)
   tokens[at].gap is not :nothing
     and tokens.get(at + 3) is some(next)
     and next.is_word_or_number()
@@ -473,34 +467,10 @@ fn Separators.skip(edit self, tokens: [Token], at: Int) -> Int? {
   if has_comma { next } else { none }
 }
 
-// "(Tier 1 Support)" is a caption, while "(Annex A)" and "(See clause 2)" are references.
-fn read_caption(tokens: [Token], at: Int) -> Caption? {
-  if not is_one_of(tokens, at, ["("]) or not is_capitalized(tokens, at + 1) { return none }
-  size = try tokens[at + 1..].find_where(token => token.text is "(" | ")")
-  closing = at + 1 + size
-  for inner in at + 2..closing {
-    if tokens[inner].kind is :number and first_number_at(tokens, inner - 1) == inner { return none }
-  }
-
-  is_caption = tokens[closing].text == ")" and headings.annex_at(tokens, closing - 2) is none
-  if is_caption { Caption { start: at + 1, end: closing } } else { none }
-}
-
-pub fn skip_caption(tokens: [Token], at: Int) -> Int {
-  if read_caption(tokens, at) is some(caption) { caption.end + 1 } else { at }
-}
-
-// Returns the opening bracket of a caption that comes just before `end`.
-fn caption_before(tokens: [Token], end: Int) -> Int? {
-  if not is_one_of(tokens, end - 1, [")"]) { return none }
-  opening = try tokens[..end - 1].find_last_where(token => token.text is "(" | ")")
-  if skip_caption(tokens, opening) == end { opening } else { none }
-}
-
 // Reads what follows a list, such as "of Annex B". Returns none if that names another document, as
 // in "Article 28 GDPR" or "section 5 of the Companies Act".
 fn read_within(tokens: [Token], at: Int) -> Within? {
-  if skip_et_seq(tokens, at) is some(after)
+  if et_seq.resume_after(tokens, at) is some(after)
       and read_place(tokens, after) is some(part)
       and part is not :nearest {
     return part
@@ -515,24 +485,6 @@ fn read_place(tokens: [Token], at: Int) -> Within? {
   } else {
     read_document(tokens, at)
   }
-}
-
-// Returns where a citation goes on after "et seq." or ", et seq.,".
-fn skip_et_seq(tokens: [Token], start: Int) -> Int? {
-  end = try et_seq_end(tokens, start)
-
-  // A lone comma is the sentence's in "Subject to clause 2 et seq., in Annex A it's due".
-  if is_one_of(tokens, end, [","])
-      and (is_one_of(tokens, start, [","]) or is_one_of(tokens, end + 1, ["of"])) {
-    return end + 1
-  }
-
-  // So is the dot in "See clause 2 et seq. In Annex A, it's due".
-  starts_sentence = tokens[end - 1].text == "."
-    and is_one_of(tokens, end, ["in"])
-    and is_capitalized(tokens, end)
-    and not is_capitalized(tokens, end - 2)
-  if starts_sentence { none } else { end }
 }
 
 // `end` is where an annex's name and any caption end.
@@ -563,7 +515,7 @@ fn read_within_before(tokens: [Token], keyword: Int, citation_end: Int) -> Withi
   has_inner_comma = is_one_of(tokens, keyword - 1, [","])
     and (is_one_of(tokens, keyword, paragraph_words) or is_sentence_end(tokens, citation_end))
   place_end = if has_inner_comma { keyword - 1 } else { keyword }
-  name_end = caption_before(tokens, place_end) else place_end
+  name_end = captions.opening_before(tokens, place_end) else place_end
   for size in [2, 4] {
     if headings.annex_at(tokens, name_end - size) is some((name, end)) and end == name_end {
       return :annex(name)
@@ -584,7 +536,7 @@ fn uncited_number_end(tokens: [Token], start: Int) -> Int? {
 
 // Closing brackets and quotation marks may come first.
 fn is_sentence_end(tokens: [Token], citation_end: Int) -> Bool {
-  var at = skip_caption(tokens, uncited_number_end(tokens, citation_end) else citation_end)
+  var at = captions.skip(tokens, uncited_number_end(tokens, citation_end) else citation_end)
   while is_one_of(tokens, at, closing_marks) and tokens[at].gap is :nothing { at += 1 }
   mark = tokens.get(at) else return true
   mark.ends_sentence()

@@ -108,6 +108,16 @@ pub fn annex_at(tokens: [Token], at: Int) -> (Text, Int)? {
   annex_name(kind, tokens, at + 1)
 }
 
+// Returns the annex whose name ends just at `end`.
+pub fn annex_before(tokens: [Token], end: Int) -> Text? {
+  // "Annex A" has two tokens, and "Exhibit A-1" has four.
+  for size in [2, 4] {
+    if annex_at(tokens, end - size) is some((name, name_end)) and name_end == end { return name }
+  }
+
+  none
+}
+
 // Reads "A", "2" or "A-2". Returns the annex's whole name, and where it ends.
 pub fn annex_name(kind: AnnexKind, tokens: [Token], at: Int) -> (Text, Int)? {
   id = try tokens.get(at)

@@ -2,8 +2,9 @@
 import ./capitals
 import ./captions { Caption }
 import ./et_seq
-import ./headings { AnnexKind }
+import ./headings
 import ./numbering { Numbering }
+import ./places { Place }
 import ./tokens { Token, is_capitalized, is_one_of }
 import ./vocabulary
 
@@ -20,9 +21,8 @@ pub data Cited { start: Int, end: Int, reference: Reference }
 pub data Citation { cited: List<Cited>, end: Int, captions: List<Caption> = [] }
 
 const plural_clause_words: [Str] = ["clauses", "sections", "articles", "paragraphs"]
-const paragraph_words: [Str] = ["paragraph", "paragraphs"]
+pub const paragraph_words: [Str] = ["paragraph", "paragraphs"]
 const point_words: [Str] = ["point", "points"]
-const closing_marks: [Str] = [")", "]", "\"", "”", "“", "'", "’", "»"]
 
 const place_words: [Str] = [
   ",", "above", "agreement", "below", "body", "contract", "hereof", "hereto", "in", "main", "of",
@@ -33,7 +33,7 @@ const conjunctions: [Str] = ["and", "or"]
 const dashes: [Str] = ["-", "–", "—", "\u{2010}", "\u{2011}"]
 const range_words: [Str] = ["to", "through", "-", "–"]
 const law_words: [Str] = ["Act", "Convention", "Directive", "Regulation", "Regulations"]
-const law_abbreviations: [Str] = ["GDPR", "TFEU", "CISG", "VÕS"]
+pub const law_abbreviations: [Str] = ["GDPR", "TFEU", "CISG", "VÕS"]
 
 // These name laws too, but not after "to", as in "Annex 1 to the Source Code Agreement".
 const loose_law_words: [Str] = ["Code", "Decree", "Law", "Ordinance", "Statute", "Treaty"]
@@ -224,16 +224,10 @@ fn read_annexes(tokens: [Token], start: Size) -> Citation? {
 
   if read_law(tokens, end, titles) is some(law) { return law }
   Citation {
-    cited: if is_other_documents_annex(tokens, end) { [] } else { cited },
+    cited: if places.is_other_documents_annex(tokens, end) { [] } else { cited },
     end,
     captions: titles,
   }
-}
-
-// Reads "Annex A" or "Annex A (Prices)". Returns the annex's name, and where all of that ends.
-fn cited_annex_at(tokens: [Token], at: Int) -> (Text, Int)? {
-  (name, end) = try headings.annex_at(tokens, at)
-  (name, captions.skip(tokens, end))
 }
 
 fn read_clauses(tokens: [Token], start: Size, position: Numbering) -> Citation? {
@@ -242,11 +236,12 @@ fn read_clauses(tokens: [Token], start: Size, position: Numbering) -> Citation? 
   if read_law(tokens, first.end, first.captions) is some(law) { return law }
 
   (list, named_after) = try read_with_parents(tokens, start, position, max_parents)
-  var within = named_after
-  if within == :nearest { within = read_within_before(tokens, start, list.parents_end) }
-  if list.is_relative and within == :nearest { within = :this_part }
+  part: Within = match named_after else places.before_keyword(tokens, start, list.parents_end) {
+    some(:another_document) => return Citation { cited: [], end: list.end, captions: list.captions }
+    some(:this_contract(named)) => named
+    none => if list.is_relative { :this_part } else { :nearest }
+  }
 
-  part = within else return Citation { cited: [], end: list.end, captions: list.captions }
   cited = list.numbers.map(((from, to, number)) => Cited {
     start: from,
     end: to,
@@ -273,8 +268,9 @@ fn read_law(tokens: [Token], list_end: Int, take titles: List<Caption>) -> Citat
     end = aside_end(tokens, list.end, is_subdivided)
   }
 
-  annex_end = cited_annex_at(tokens, end + 1)?.1
-  if is_subdivided and annex_end is not none or read_within(tokens, end) is not none { return none }
+  annex_end = places.cited_annex_at(tokens, end + 1)?.1
+  if is_subdivided and annex_end is not none { return none }
+  if places.after_list(tokens, end) != :another_document { return none }
   is_law = is_one_of(tokens, end, law_abbreviations)
     or names_law(tokens, (annex_end else end) + 1, other_words: loose_law_words)
   if is_law { Citation { cited: [], end, captions: titles } } else { none }
@@ -297,24 +293,24 @@ fn read_with_parents(
   start: Int,
   position: Numbering,
   parents_left: Int,
-) -> (NumberList, Within?)? {
+) -> (NumberList, Place?)? {
   decreases parents_left
 
   list = try read_list(tokens, start, position, :own_number)
   of_at = et_seq.resume_after(tokens, list.end) else list.end
-  if is_counted_in_parent(tokens, list, of_at) { return (list, none) }
+  if is_counted_in_parent(tokens, list, of_at) { return (list, :another_document) }
 
   // allow(deep-input): it goes no deeper than max_parents
   if parents_left > 0
       and is_one_of(tokens, of_at, ["of"])
       and read_with_parents(tokens, of_at + 1, position, parents_left - 1)
-        is some((parent, within)) {
+        is some((parent, place)) {
     items = try read_list(tokens, start, parent.last, :parent)
     NumberList { is_relative, parents_end, .. } = parent
-    return (NumberList { ..items, is_relative, parents_end }, within)
+    return (NumberList { ..items, is_relative, parents_end }, place)
   }
 
-  (list, read_within(tokens, list.end))
+  (list, places.after_list(tokens, list.end))
 }
 
 // "Paragraph 2 of clause 5" may be 5.2, 5(2) or a paragraph with no number, but isn't clause 2.
@@ -444,16 +440,16 @@ fn is_alike(tokens: [Token], at: Int, last: Str) -> Bool {
   if next.text == "(" { return last.ends_with(")") }
   if next.text.has('.') and last.has('.') { return true }
   ends_citation = is_one_of(tokens, at + 1, ["above", "below", ".", ",", ";"])
-    or read_within(tokens, at + 1) != :nearest
+    or places.after_list(tokens, at + 1) is not none
   next.kind is :number and is_one_of(tokens, at - 1, conjunctions) and ends_citation
 }
 
 // Reads what's between the items of one list.
-type Separators { has_had_conjunction: Bool = false }
+pub data Separators { has_had_conjunction: Bool = false }
 
 // Returns where the next item would start. A comma after the "and" belongs to the sentence, as in
 // "under clauses 4 and 5, 30 days are allowed".
-fn Separators.skip(edit self, tokens: [Token], at: Int) -> Int? {
+pub fn Separators.skip(edit self, tokens: [Token], at: Int) -> Int? {
   if is_one_of(tokens, at, range_words) { return at + 1 }
 
   has_comma = is_one_of(tokens, at, [","]) and not @has_had_conjunction
@@ -467,92 +463,8 @@ fn Separators.skip(edit self, tokens: [Token], at: Int) -> Int? {
   if has_comma { next } else { none }
 }
 
-// Reads what follows a list, such as "of Annex B". Returns none if that names another document, as
-// in "Article 28 GDPR" or "section 5 of the Companies Act".
-fn read_within(tokens: [Token], at: Int) -> Within? {
-  if et_seq.resume_after(tokens, at) is some(after)
-      and read_place(tokens, after) is some(part)
-      and part is not :nearest {
-    return part
-  }
-
-  read_place(tokens, at)
-}
-
-fn read_place(tokens: [Token], at: Int) -> Within? {
-  if is_one_of(tokens, at, ["of", "in"]) and cited_annex_at(tokens, at + 1) is some((name, end)) {
-    if is_other_documents_annex(tokens, end) { none } else { :annex(name) }
-  } else {
-    read_document(tokens, at)
-  }
-}
-
-// `end` is where an annex's name and any caption end.
-fn is_other_documents_annex(tokens: [Token], end: Int) -> Bool {
-  if is_one_of(tokens, end, ["to"]) { return names_law(tokens, end + 1) }
-  headings.annex_at(tokens, end + 1) is none and read_document(tokens, end) is none
-}
-
-// Reads "of this Agreement" or the like. Returns none if it names another document.
-fn read_document(tokens: [Token], at: Int) -> Within? {
-  if is_one_of(tokens, at, ["of"]) and names_law(tokens, at + 1) { return none }
-  if is_one_of(tokens, at, ["of", "in"]) and is_one_of(tokens, at + 1, ["this", "these", "the"]) {
-    if is_one_of(tokens, at + 2, ["agreement", "contract", "main", "body"]) { return :body }
-    if AnnexKind.all.any(kind => is_one_of(tokens, at + 2, [kind.singular]))
-        and is_one_of(tokens, at + 1, ["this"]) {
-      return :this_part
-    }
-  }
-
-  if names_other_document(tokens, at) { none } else { :nearest }
-}
-
-// Reads a place just before a keyword, as in "Schedule 1 paragraph 2" and "GDPR Article 28".
-fn read_within_before(tokens: [Token], keyword: Int, citation_end: Int) -> Within? {
-  if tokens[keyword].gap is :line_break { return :nearest }
-
-  // Any other comma belongs to the sentence, as in "Subject to Schedule 1, clause 3 applies".
-  has_inner_comma = is_one_of(tokens, keyword - 1, [","])
-    and (is_one_of(tokens, keyword, paragraph_words) or is_sentence_end(tokens, citation_end))
-  place_end = if has_inner_comma { keyword - 1 } else { keyword }
-  name_end = captions.opening_before(tokens, place_end) else place_end
-  for size in [2, 4] {
-    if headings.annex_at(tokens, name_end - size) is some((name, end)) and end == name_end {
-      return :annex(name)
-    }
-  }
-
-  is_of_law = is_one_of(tokens, keyword - 1, law_abbreviations)
-    and not is_one_of(tokens, keyword, ["clause", "clauses"])
-  if is_of_law { none } else { :nearest }
-}
-
-// Reads a number that a singular keyword leaves out of its list, like the "-3" of "clause 2-3".
-fn uncited_number_end(tokens: [Token], start: Int) -> Int? {
-  var separators = Separators {}
-  at = try separators.skip(tokens, start)
-  if headings.is_clause_number(try tokens.get(at)) { at + 1 } else { none }
-}
-
-// Closing brackets and quotation marks may come first.
-fn is_sentence_end(tokens: [Token], citation_end: Int) -> Bool {
-  var at = captions.skip(tokens, uncited_number_end(tokens, citation_end) else citation_end)
-  while is_one_of(tokens, at, closing_marks) and tokens[at].gap is :nothing { at += 1 }
-  mark = tokens.get(at) else return true
-  mark.ends_sentence()
-}
-
-fn names_other_document(tokens: [Token], at: Int) -> Bool {
-  if is_one_of(tokens, at, ["of"]) {
-    name_at = if is_one_of(tokens, at + 1, ["the"]) { at + 2 } else { at + 1 }
-    return is_capitalized(tokens, name_at) and not is_one_of(tokens, name_at, ["this", "these"])
-  }
-
-  is_one_of(tokens, at, law_abbreviations)
-}
-
 // Looks for a name such as "the 1980 Vienna Convention" or "the Law of Obligations Act".
-fn names_law(tokens: [Token], start: Int, other_words: [Str] = []) -> Bool {
+pub fn names_law(tokens: [Token], start: Int, other_words: [Str] = []) -> Bool {
   first = if is_one_of(tokens, start, ["the"]) { start + 1 } else { start }
   for token in tokens[first..].first_items(max_law_words) {
     if law_words.has(token.text) or law_abbreviations.has(token.text) { return true }

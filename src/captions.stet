@@ -1,6 +1,6 @@
 // Reads the caption that may follow a cited number or name, as in "clause 9 (Liability)".
+import ./cited_lists
 import ./headings
-import ./references
 import ./tokens { Token, is_capitalized, is_one_of }
 
 // The tokens between the brackets.
@@ -12,7 +12,7 @@ pub fn read(tokens: [Token], at: Int) -> Caption? {
   size = try tokens[at + 1..].find_where(token => token.text is "(" | ")")
   closing = at + 1 + size
   for inner in at + 2..closing {
-    if tokens[inner].kind is :number and references.first_number_at(tokens, inner - 1) == inner {
+    if tokens[inner].kind is :number and cited_lists.first_number_at(tokens, inner - 1) == inner {
       return none
     }
   }

@@ -1,8 +1,10 @@
 // Reads the words around a citation that say where its clauses are, such as "of Annex B".
 import ./captions
+import ./cited_lists { Separators, paragraph_words }
 import ./et_seq
 import ./headings { AnnexKind }
-import ./references { Separators, Within, law_abbreviations, names_law, paragraph_words }
+import ./laws { names_law }
+import ./references { Within }
 import ./tokens { Token, is_capitalized, is_one_of }
 
 // A function that returns a `Place?` gives none if the words name no place.
@@ -32,7 +34,7 @@ pub fn before_keyword(tokens: [Token], keyword: Int, citation_end: Int) -> Place
   name_end = captions.opening_before(tokens, place_end) else place_end
   if headings.annex_before(tokens, name_end) is some(name) { return :this_contract(:annex(name)) }
 
-  follows_law = is_one_of(tokens, keyword - 1, law_abbreviations)
+  follows_law = is_one_of(tokens, keyword - 1, laws.abbreviations)
     and not is_one_of(tokens, keyword, ["clause", "clauses"])
   if follows_law { :another_document } else { none }
 }
@@ -84,7 +86,7 @@ fn names_other_document(tokens: [Token], at: Int) -> Bool {
     return is_capitalized(tokens, name_at) and not is_one_of(tokens, name_at, ["this", "these"])
   }
 
-  is_one_of(tokens, at, law_abbreviations)
+  is_one_of(tokens, at, laws.abbreviations)
 }
 
 // Closing brackets and quotation marks may come first.

@@ -288,3 +288,13 @@ test "a clause before a law's own citation is still the contract's" {
 }
 
 expect cited_in("the gate, * of the Regulation Zone", "Point 1") is none
+
+test "a comma before a law's 'of' closes 'et seq.' only with its dot, or in a caption" {
+  for aside in [" et seq.", " et seqq.", " (Fees et seq)"] {
+    expect names_in("section 2{aside}, of the Companies Act") == ""
+  }
+
+  for other in ["", " et seq", " (Fees)", " et seq. (Fees)"] {
+    expect names_in("section 2{other}, of the Companies Act") == "2"
+  }
+}

@@ -1,10 +1,11 @@
 // Finds the quoted names that a paragraph defines, as in `"Fee" means …` and
 // `Kask OÜ (the "Supplier")`.
-import ./captions
 import ./numbering { Numbering }
 import ./phrases
+import ./pointers
+import ./quotations { closing_quote, name_end }
 import ./references { Reference, has_citation }
-import ./tokens { Token, compound_end, is_capitalized, is_one_of }
+import ./tokens { Token, compound_end, has_any_at, has_any_before, is_one_of }
 
 // The name is the tokens from `start` up to `end`, without its quotation marks.
 pub data Definition { start: Int, end: Int, form: Form, source: Source = :own }
@@ -40,11 +41,6 @@ const naming_marks: [Str] = [",", ":", "-", "–", "—"]
 
 // One of these may follow the name in a list of definitions.
 const entry_marks: [Str] = [":", "-", "–", "—"]
-
-// After "has the meaning", one of these starts another thought, so a later "in" isn't a pointer's.
-const turning_words: [Str] = [
-  ";", "and", "but", "except", "meaning", "meanings", "save", "than", "unless",
-]
 
 // `tokens` are the paragraph's, after its number, which is `position`.
 pub fn find(tokens: [Token], position: Numbering) -> List<Definition> {
@@ -191,47 +187,6 @@ fn read_names(tokens: [Token], start: Int) -> (List<(Int, Int)>, Int) {
   (names, end)
 }
 
-// Estonian opens with „ and closes with “, which is what English opens with.
-table closers_of(opener: Str) -> Str? {
-  "\"" or "“" or "„" => "\"”“"
-  "'" or "‘"         => "'’"
-  "«"                => "»"
-  else               => none
-}
-
-// If a quotation opens at `start`, returns the token that closes it.
-pub fn closing_quote(tokens: [Token], start: Int) -> Int? {
-  opener = try tokens.get(start)
-  closers = try closers_of(opener.text)
-  first = try tokens.get(start + 1)
-  is_inches = opener.gap is :nothing and start > 0 and tokens[start - 1].is_word_or_number()
-  if is_inches or not first.is_word_or_number() { return none }
-
-  var closing = try next_closer(tokens, start + 1, opener.text, closers)
-
-  // An apostrophe doesn't close ‘Shareholders’ Agreement’.
-  while tokens[closing].kind is :possessive
-      and next_closer(tokens, closing + 1, opener.text, closers) is some(next)
-      and tokens[next].gap is :nothing
-      and phrases.stems_of_term(tokens[closing + 1..name_end(tokens, next)]) is not none {
-    closing = next
-  }
-
-  closing
-}
-
-// Stopping at the next opener keeps a paragraph of unclosed ones from taking quadratic time.
-fn next_closer(tokens: [Token], from: Int, opener: Str, closers: Str) -> Int? {
-  size =
-    try tokens[from..].find_where(token => closers.contains(token.text) or token.text == opener)
-  if closers.contains(tokens[from + size].text) { from + size } else { none }
-}
-
-// American drafts put a sentence's comma or dot inside the quotation marks.
-fn name_end(tokens: [Token], closing: Int) -> Int {
-  if tokens[closing - 1].text is "," | "." { closing - 1 } else { closing }
-}
-
 // Tells `"Fee" means …` from a clause's caption and its verb, as in `"Payment" includes …`.
 pub fn starts_with_meaning(tokens: [Token]) -> Bool {
   (names, end) = read_names(tokens, 0)
@@ -275,71 +230,13 @@ fn read_source(tokens: [Token], start: Int, position: Numbering) -> Source {
   at = skip_auxiliary(tokens, skip_mark(tokens, start))
   if is_one_of(tokens, at, ["includes", "include"]) { return :addition }
   end = pointing_words_end(tokens, at) else return :own
-  if names_this_agreement(tokens, end) { return :agreement }
-  :pointer(references.read_single(tokens, end, position) else return :own)
+  pointers.read_destination(tokens, end, position) else :own
 }
 
-fn names_this_agreement(tokens: [Token], at: Int) -> Bool {
-  is_one_of(tokens, at, ["the", "this"])
-    and is_one_of(tokens, at + 1, ["agreement", "contract"])
-    and not starts_longer_name(tokens, at + 1)
-}
-
-// Recognizes the first word of "Contract Law Act", "Contract 15" or "Agreement on the EEA".
-fn starts_longer_name(tokens: [Token], at: Int) -> Bool {
-  next = tokens.get(at + 1) else return false
-  if next.gap is :line_break { return false }
-  if is_one_of(tokens, at + 1, ["for", "of", "on", "to"]) {
-    return is_capitalized(tokens, at + if is_one_of(tokens, at + 2, ["the"]) { 3 } else { 2 })
-  }
-
-  next.has_capital() or next.kind is :number | :possessive or compound_end(tokens, at) > at + 1
-}
-
-// Reads "is defined in", or "has the meaning" and on to its "in", past asides such as ", if any,".
 fn pointing_words_end(tokens: [Token], start: Int) -> Int? {
   if has_any_at(tokens, start, ["is defined in"]) { return start + 3 }
   wording = try has_meaning.first_where(each => has_any_at(tokens, start, [each]))
-  var is_in_commas = false, open_brackets = 0, quotation_end = 0
-  for at in start + wording.words().count()..tokens.size {
-    if at <= quotation_end { continue }
-    quotation_end = closing_quote(tokens, at) else quotation_end
-    if tokens[at].text == "(" { open_brackets += 1 }
-    if tokens[at].text == ")" { open_brackets -= 1 }
-    if open_brackets < 0 or starts_another_thought(tokens, at) { return none }
-    if open_brackets > 0 { continue }
-    if tokens[at].text == "," { is_in_commas = not is_in_commas }
-
-    // This isn't the first "in" of "the same meaning in this Annex as in clause 2".
-    is_compared = has_any_at(tokens, at - 2, ["same meaning"])
-      and is_one_of(tokens, captions.skip(tokens, at + 3), ["as"])
-    if is_one_of(tokens, at, ["in"]) and not is_in_commas and not is_compared { return at + 1 }
-  }
-
-  none
-}
-
-// "When used in Annex A" says where a meaning applies, while "as used in Annex A" points there.
-fn starts_another_thought(tokens: [Token], at: Int) -> Bool {
-  if is_one_of(tokens, at, ["used"]) {
-    return not is_one_of(tokens, at - 1, ["as"]) and not is_one_of(tokens, at - 2, ["as"])
-  }
-
-  tokens[at].ends_sentence() or is_one_of(tokens, at, turning_words)
-}
-
-fn has_any_at(tokens: [Token], start: Int, wordings: [Str]) -> Bool {
-  wordings.any(wording => {
-    for offset, word in wording.words().list() {
-      if not is_one_of(tokens, start + offset, [word]) { return false }
-    }
-
-    true
-  })
-}
-
-fn has_any_before(tokens: [Token], end: Int, wordings: [Str]) -> Bool {
-  wordings.any(wording => has_any_at(tokens, end - wording.words().count(), [wording]))
+  pointers.pointing_words_end(tokens, start + wording.words().count())
 }
 
 // Outside brackets a comma may lead into a definition, as in `Without limitation, "Fee" …`.

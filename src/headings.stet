@@ -1,6 +1,7 @@
 // Reads the start of a paragraph, which may begin an annex, a clause or an item.
-import ./definitions { closing_quote, starts_with_meaning }
+import ./definitions { starts_with_meaning }
 import ./numbering { Numbering }
+import ./quotations { closing_quote }
 import ./tokens { Token, compound_end, is_capitalized, is_one_of }
 import ./vocabulary
 

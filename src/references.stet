@@ -1,7 +1,7 @@
 // Reads references to clauses and annexes, such as "clauses 4.2(a) and 5 of Annex B".
 import ./capitals
 import ./captions { Caption }
-import ./cited_lists { ClauseList, Separators }
+import ./cited_lists { ClauseList }
 import ./et_seq
 import ./headings
 import ./laws
@@ -21,11 +21,6 @@ pub data Cited { start: Int, end: Int, reference: Reference }
 
 // A keyword and the list after it. `cited` is empty if they point into some other document.
 pub data Citation { cited: List<Cited>, end: Int, captions: List<Caption> = [] }
-
-const place_words: [Str] = [
-  ",", "above", "agreement", "below", "body", "contract", "hereof", "hereto", "in", "main", "of",
-  "the", "this",
-]
 
 const dashes: [Str] = ["-", "–", "—", "\u{2010}", "\u{2011}"]
 
@@ -115,59 +110,6 @@ fn sentence_goes_on(tokens: [Token], at: Int) -> Bool {
     and (next.kind is :word and not next.has_capital() or next.text == "," or dashes.has(next.text))
 }
 
-// Returns the clause or the annex of this contract that's cited at `start`, unless it's one of
-// several.
-pub fn read_single(tokens: [Token], start: Int, position: Numbering) -> Reference? {
-  at = if is_one_of(tokens, start, ["the", "this"]) { start + 1 } else { start }
-  var citation = try read(tokens, at, position)
-
-  // "Schedule 1, paragraph 3" is just that paragraph.
-  inner_at = citation.end + if is_one_of(tokens, citation.end, [","]) { 1 } else { 0 }
-  if citation.cited.first()?.reference is some(:annex(name))
-      and read_clauses(tokens, inner_at, position) is some(inner)
-      and inner.cited.all(cited => cited.reference is :clause(_, :annex(other)) and other == name) {
-    citation = inner
-  }
-
-  [only] = citation.cited else return none
-  if is_joined_to_another(tokens, citation.end) { none } else { only.reference }
-}
-
-// Looks past words such as "of Annex A (Prices)" for "or clause 3", "and B" or "et seq.".
-fn is_joined_to_another(tokens: [Token], citation_end: Int) -> Bool {
-  var at = citation_end, has_list_comma = false
-  loop {
-    if read(tokens, at, Numbering()) is some(citation) {
-      if tokens[at - 1].text == "," { has_list_comma = true }
-      at = citation.end
-    } else if captions.read(tokens, at) is some(caption) {
-      at = caption.end + 1
-    } else if is_one_of(tokens, at, ["to"]) and is_one_of(tokens, at + 1, ["the", "this"]) {
-      at += 2
-    } else if is_one_of(tokens, at, place_words) or headings.annex_kind_at(tokens, at) is not none {
-      at += 1
-    } else {
-      break
-    }
-  }
-
-  if et_seq.read(tokens, at) is not none { return true }
-
-  // A list of two has no comma, so "clause 2, and clause 3 applies" isn't one.
-  if tokens[at - 1].text == "," and is_one_of(tokens, at, ["and"]) and not has_list_comma {
-    return false
-  }
-
-  var separators = Separators {}
-  var next = separators.skip(tokens, at) else return false
-  if tokens.get(next) is some(id) and headings.is_annex_id(id) {
-    return not is_period(tokens, next)
-  }
-
-  while is_one_of(tokens, next, ["in", "the", "this"]) { next += 1 }
-  read(tokens, next, Numbering()) is not none
-}
-
 pub fn has_citation(tokens: [Token]) -> Bool {
   for at in 0..tokens.size {
     if read(tokens, at, Numbering()) is not none { return true }
@@ -186,7 +128,7 @@ fn may_end_term(tokens: [Token], at: Int) -> Bool {
 }
 
 // Looks for "10 days", "10 (ten) Business Days" or the like.
-fn is_period(tokens: [Token], start: Int) -> Bool {
+pub fn is_period(tokens: [Token], start: Int) -> Bool {
   var at = start + 1
   if is_one_of(tokens, at, ["("]) and is_one_of(tokens, at + 2, [")"]) { at += 3 }
   if is_one_of(tokens, at, ["business", "calendar", "working"]) { at += 1 }
@@ -213,7 +155,7 @@ fn read_annexes(tokens: [Token], start: Size) -> Citation? {
   Citation { cited, end: list.end, captions: list.captions }
 }
 
-fn read_clauses(tokens: [Token], start: Size, position: Numbering) -> Citation? {
+pub fn read_clauses(tokens: [Token], start: Size, position: Numbering) -> Citation? {
   // A "point" can't start a citation, even a law's.
   if cited_lists.read_keyword(tokens, start) is none { return none }
   if laws.read_clauses(tokens, start) is some(law) { return law }

@@ -31,6 +31,21 @@ pub fn is_one_of(tokens: [Token], at: Int, choices: [Str]) -> Bool {
   tokens.get(at) is some(token) and choices.any(choice => token.text.equals_no_case_ascii(choice))
 }
 
+// The same for wordings of several tokens, which have a space between them.
+pub fn has_any_at(tokens: [Token], start: Int, wordings: [Str]) -> Bool {
+  wordings.any(wording => {
+    for offset, word in wording.words().list() {
+      if not is_one_of(tokens, start + offset, [word]) { return false }
+    }
+
+    true
+  })
+}
+
+pub fn has_any_before(tokens: [Token], end: Int, wordings: [Str]) -> Bool {
+  wordings.any(wording => has_any_at(tokens, end - wording.words().count(), [wording]))
+}
+
 pub fn is_capitalized(tokens: [Token], at: Int) -> Bool {
   tokens.get(at) is some(token) and token.has_capital()
 }

@@ -1,9 +1,9 @@
 import ./numbering { Numbering }
-import ./tokens { tokenize }
+import ./rewrites { Rewritten }
 
 fn unexplained(text: Str) -> Text {
-  found = tokenize(text)
-  flags = explained(found, headings.read(found, Numbering()))
+  Rewritten { heading, tokens: found } = rewrites.paragraph(text, Numbering())
+  flags = explained(found, heading)
   var words = List<Str>()
   for at, token in found {
     if token.has_capital() and not flags[at] { words.push(token.text) }

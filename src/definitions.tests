@@ -1,7 +1,8 @@
-import ./tokens { spell, tokenize }
+import ./reading { tokens_of }
+import ./tokens { spell }
 
 fn defined_in(text: Str) -> Text {
-  found = tokenize(text)
+  found = tokens_of(text)
   find(found, Numbering())
     .map(definition => spell(found[definition.start..definition.end]))
     .join("|")
@@ -24,7 +25,7 @@ expect defined_in(`"Affiliate", in relation to a Party, means its owner`) == "Af
 expect defined_in("Net Charges means the price") == "Net Charges"
 expect defined_in(each("This means war", "By means of it", "Electronic means may be used")) == ""
 expect defined_in(`a 5" disk (the "Disk")`) == "Disk"
-expect find(tokenize(`"Fee" has the meaning given below`), Numbering())[0].form == :supporting
+expect find(tokens_of(`"Fee" has the meaning given below`), Numbering())[0].form == :supporting
 
 test "any wording defines just its name, in any quotation marks" {
   name = each("Fee", "Services", "Buyer’s Site", "Sellers’ Agents", "Sellers' Agents' Net Fee")
@@ -217,7 +218,7 @@ test "nothing else after 'hereinafter' is defined without quotation marks" {
 
 expect defined_in(each("(as hereinafter agreed with the Bank)", "(AS HEREINAFTER DEFINED)")) == ""
 
-fn source_in(text: Str) -> Source { find(tokenize(text), Numbering())[0].source }
+fn source_in(text: Str) -> Source { find(tokens_of(text), Numbering())[0].source }
 
 expect source_in("“Fee”" + each(" includes", " shall include", ": includes") + " tax") == :addition
 

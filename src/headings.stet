@@ -24,6 +24,7 @@ pub const clause_words: [Str] = ["clause", "section", "sec.", "article", "art.",
 const title_separators: [Str] = ["-", "–", "—", ":"]
 
 // `is_flagged` says that the editor calls the paragraph a heading, so its wording needn't show it.
+// `tokens` still have their numbers' own dots (see rewrites.stet).
 pub fn read(tokens: [Token], position: Numbering, is_flagged: Bool = false) -> Heading {
   if annex_at(tokens, 0) is some((annex, size))
       and (is_flagged
@@ -52,48 +53,6 @@ pub fn Heading.title_end(self, tokens: [Token]) -> Int {
 // Reads a word such as "Annex" or "Schedules".
 pub fn annex_kind_at(tokens: [Token], at: Int) -> AnnexKind? {
   AnnexKind.all.first_where(kind => is_one_of(tokens, at, [kind.singular, kind.plural]))
-}
-
-// Makes one token of the "Art." of "Art. 2", so that it's a keyword and its dot ends no sentence.
-// `tokens` are `text`'s.
-pub fn with_short_keywords(text: Str, tokens: [Token]) -> List<Token> {
-  var joined = List<Token>(), at = 0
-  while at < tokens.size {
-    last = if is_short_keyword(tokens, at) { at + 1 } else { at }
-    joined.push(Token { ..tokens[at], text: text[tokens[at].start..tokens[last].end()] })
-    at = last + 1
-  }
-
-  joined
-}
-
-fn is_short_keyword(tokens: [Token], at: Int) -> Bool {
-  if not is_one_of(tokens, at, ["art", "sec"]) { return false }
-  [_, dot, number, ..] = tokens[at..] else return false
-
-  // "30 sec." and "the state of the art." end their sentences.
-  may_be_word = tokens.get(at - 1)?.kind == :number
-    or is_one_of(tokens, at - 1, ["-", "a", "prior", "the"])
-    or is_one_of(tokens, at - 2, ["work", "works"]) and is_one_of(tokens, at - 1, ["of"])
-  dot.text == "."
-    and dot.gap is :nothing
-    and number.gap is not :line_break
-    and (number.kind is :number or is_clause_number(number))
-    and (is_capitalized(tokens, at) or not may_be_word)
-}
-
-// Turns "Annex No. 2" into "Annex 2", so that every later step reads the two alike, and none takes
-// the dot for the end of a sentence.
-pub fn without_number_signs(tokens: [Token]) -> List<Token> {
-  var kept = List<Token>(), at = 0
-  while at < tokens.size {
-    end = skip_number_sign(tokens, at)
-    next = if end > at and annex_kind_at(tokens, at - 1) is not none { end } else { at }
-    kept.push(tokens[next])
-    at = next + 1
-  }
-
-  kept
 }
 
 // Skips a "No." or "Nr" that stands before what could be an annex's number or letter.

@@ -1,12 +1,12 @@
 import ./editor { stream_drafts }
 import ./protocol { Draft }
-import ./tokens { tokenize }
+import ./rewrites
 
 // Reads a paragraph that follows clause 4.1.
 fn heading_of(text: Str, is_flagged: Bool = false) -> Heading {
   var position = Numbering()
   position.start_clause("4.1")
-  read(tokenize(text), position, is_flagged)
+  rewrites.paragraph(text, position, is_flagged: is_flagged).heading
 }
 
 expect heading_of(each("Annex A", "ANNEX A – PRICES", "Annex A Prices", "Annex A (Prices)")).annex

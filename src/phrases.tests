@@ -1,8 +1,9 @@
-import ./tokens { tokenize }
+import ./reading { tokens_of }
+import ./rewrites
 
 // Only the first word's capital is explained.
 fn phrases_in(text: Str) -> List<Phrase> {
-  found = tokenize(text)
+  found = tokens_of(text)
   find(text, found, List.filled_by(found.size, at => at == 0))
 }
 
@@ -22,7 +23,7 @@ fn missing_in(text: Str) -> Text {
     .join("|")
 }
 
-fn term(name: Str) -> List<Text>? { stems_of_term(tokenize(name)) }
+fn term(name: Str) -> List<Text>? { stems_of_term(rewrites.name(name)) }
 
 expect texts_in("The Supplier and the Customer, or Each Party") == "Supplier|Customer|Party"
 

@@ -1,5 +1,4 @@
 // Reads references to clauses and annexes, such as "clauses 4.2(a) and 5 of Annex B".
-import ./capitals
 import ./captions { Caption }
 import ./cited_lists { ClauseList }
 import ./et_seq
@@ -22,8 +21,6 @@ pub data Cited { start: Int, end: Int, reference: Reference }
 // A keyword and the list after it. `cited` is empty if they point into some other document.
 pub data Citation { cited: List<Cited>, end: Int, captions: List<Caption> = [] }
 
-const dashes: [Str] = ["-", "–", "—", "\u{2010}", "\u{2011}"]
-
 // This keeps a long paragraph from taking quadratic time.
 pub const max_parents = 6  // one more than there are styles of label
 
@@ -41,73 +38,6 @@ pub fn read(tokens: [Token], at: Size, position: Numbering) -> Citation? {
 
   // There's no Schedule 10 in "the Delivery Schedule 10 days before".
   if may_end_term(tokens, at) and is_period(tokens, at + 1) { none } else { citation }
-}
-
-// Turns "clauses 1.1. and 1.9. apply" into "clauses 1.1 and 1.9 apply", so that no later step takes
-// a cited number's own dot for the end of a sentence.
-pub fn without_own_dots(tokens: [Token]) -> List<Token> {
-  var kept = List<Token>(), dots = Set<Int>()
-  for at, token in tokens {
-    if cited_lists.first_number_at(tokens, at) is some(start) {
-      dots.extend(own_dots_in_list(tokens, start))
-    }
-
-    if not dots.has(at) { kept.push(token) }
-  }
-
-  kept
-}
-
-// A dot can hide what comes after it, so this takes more for a list than the readers do: any run
-// of numbers, letters and labels is an item, whatever the keyword.
-fn own_dots_in_list(tokens: [Token], first: Int) -> List<Int> {
-  var dots = List<Int>()
-  first_end = dotted_item_end(tokens, first, edit dots) else return []
-  _ = cited_lists.walk(tokens, first_end, at => {
-    dotted_item_end(tokens, headings.skip_number_sign(tokens, at), edit dots)
-  })
-
-  dots
-}
-
-// Reads an item such as "1.1.(b) et seq.", and adds its own dots to `dots`.
-fn dotted_item_end(tokens: [Token], start: Int, edit dots: List<Int>) -> Int? {
-  var at = start
-  while number_or_label_end(tokens, at) is some(end) {
-    at = end
-    if is_own_dot(tokens, at) {
-      dots.push(at)
-      at += 1
-    }
-  }
-
-  if at > start { et_seq.skip(tokens, at) } else { none }
-}
-
-fn number_or_label_end(tokens: [Token], at: Int) -> Int? {
-  if headings.bracketed_label_at(tokens, at) is not none { return at + 3 }
-  token = try tokens.get(at)
-  if token.kind is :number or headings.is_annex_id(token) { at + 1 } else { none }
-}
-
-// `at` is where a cited number ends.
-fn is_own_dot(tokens: [Token], at: Int) -> Bool {
-  if not is_one_of(tokens, at, ["."]) or tokens[at].gap is not :nothing { return false }
-  next = tokens.get(at + 1) else return false
-  if next.gap is :line_break { return false }
-  if headings.bracketed_label_at(tokens, at + 1) is not none { return next.gap is :nothing }
-  caption = captions.read(tokens, at + 1) else return sentence_goes_on(tokens, at + 1)
-
-  // A remark in brackets may be a sentence of its own.
-  words = tokens[caption.start..caption.end]
-  capitals.is_title(words) and not tokens[caption.end - 1].ends_sentence()
-    or sentence_goes_on(tokens, caption.end + 1)
-}
-
-fn sentence_goes_on(tokens: [Token], at: Int) -> Bool {
-  next = tokens.get(at) else return false
-  next.gap is not :line_break
-    and (next.kind is :word and not next.has_capital() or next.text == "," or dashes.has(next.text))
 }
 
 pub fn has_citation(tokens: [Token]) -> Bool {

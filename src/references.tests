@@ -1,12 +1,12 @@
 import ./editor { stream }
-import ./tokens { tokenize }
+import ./reading { tokens_of }
 
 // Reads the start of a text that is in clause 7.1(a).
 fn references_in(text: Str) -> List<Reference>? {
   var position = Numbering()
   position.start_clause("7.1")
   position.start_item("a", is_introduced: true)
-  (try read(tokenize(text), 0, position)).cited.map(cited => cited.reference)
+  (try read(tokens_of(text), 0, position)).cited.map(cited => cited.reference)
 }
 
 fn names_in(text: Str) -> Text? {
@@ -95,7 +95,7 @@ test "a bare label finds any item that its list has reached" {
 }
 
 fn number_cited(text: Str, position: Numbering) -> Text? {
-  (try read(tokenize(text), 0, position)).cited[0].reference.name()
+  (try read(tokens_of(text), 0, position)).cited[0].reference.name()
 }
 
 // A way to cite some clauses, and their numbers.
@@ -114,9 +114,9 @@ fn each_citation() -> (Str, Str) {
 
 // Reads the citation that takes the place of the * in `place`.
 fn cited_in(place: Str, citation: Str) -> List<Reference>? {
-  start = tokenize(place.cut('*').0).size
+  start = tokens_of(place.cut('*').0).size
   text = place.replace("*", citation)
-  tokens = without_own_dots(tokenize(text))
+  tokens = tokens_of(text)
   (try read(tokens, start, Numbering())).cited.map(cited => cited.reference)
 }
 

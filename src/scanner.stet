@@ -8,6 +8,7 @@ import ./numbering { Numbering }
 import ./phrases { Phrase }
 import ./pieces { Piece, Span, joined }
 import ./references { Reference, has_citation }
+import ./rewrites { Rewritten }
 import ./tokens { Token, spell, tokenize }
 
 // Matching a phrase takes time in proportion to the square of this.
@@ -82,10 +83,8 @@ fn Scanner.find_spans(
   is_listing: Bool,
   is_heading: Bool,
 ) -> List<Span<Found>> {
-  written = tokens_of(text)
-  last = written.last() else return []
-  heading = if is_listing { Heading {} } else { headings.read(written, @position, is_heading) }
-  tokens = written[..heading.size] + references.without_own_dots(written[heading.size..])
+  Rewritten { heading, tokens } = rewrites.paragraph(text, @position, is_listing, is_heading)
+  last = tokens.last() else return []
   var reading = Reading { text, tokens, explained: capitals.explained(tokens, heading) }
   if @follow(heading) is some(started) { reading.add(0, heading.size, :declaration(started)) }
   @follows_colon = last.text == ":"
@@ -99,10 +98,6 @@ fn Scanner.find_spans(
   reading.add_mentions_before(tokens.size, @position)
   reading.spans.sort_by(span => span.start)  // Captions were added after their list's numbers.
   reading.spans
-}
-
-fn tokens_of(text: Str) -> List<Token> {
-  headings.without_number_signs(headings.with_short_keywords(text, tokenize(text)))
 }
 
 // Moves to the annex or the clause that a heading starts.
@@ -162,7 +157,7 @@ fn defined(text: Str, name: [Token], definition: Definition) -> Declaration {
 }
 
 // Returns the stems of a name that stands alone, or none if it would be unusable as a term.
-pub fn stems_of_name(name: Str) -> List<Text>? { usable_stems(tokens_of(name)) }
+pub fn stems_of_name(name: Str) -> List<Text>? { usable_stems(rewrites.name(name)) }
 
 fn usable_stems(name: [Token]) -> List<Text>? {
   stems = try phrases.stems_of_term(name)

@@ -1,5 +1,6 @@
 // Reads a keyword and the list of numbers after it, as in "clauses 1 (Fees), 2.1(a) and 3".
 import ./captions { Caption }
+import ./dashes
 import ./et_seq
 import ./headings
 import ./numbering { Numbering }
@@ -25,7 +26,7 @@ pub const paragraph_words: [Str] = ["paragraph", "paragraphs"]
 pub const point_words: [Str] = ["point", "points"]
 const plural_clause_words: [Str] = ["clauses", "sections", "articles", "paragraphs"]
 const conjunctions: [Str] = ["and", "or"]
-const range_words: [Str] = ["to", "through", "-", "–"]
+const range_words: [Str] = ["to", "through"]
 
 // Goes on from a list's first item, past each caption and separator. Lists differ only in their
 // items, so `read_item` reads the one at a position and returns its end, or none to end the list.
@@ -50,7 +51,7 @@ pub data Separators { has_had_conjunction: Bool = false }
 // Returns where the next item would start. A comma after the "and" belongs to the sentence, as in
 // "under clauses 4 and 5, 30 days are allowed".
 pub fn Separators.skip(edit self, tokens: [Token], at: Int) -> Int? {
-  if is_one_of(tokens, at, range_words) { return at + 1 }
+  if is_one_of(tokens, at, range_words) or is_one_of(tokens, at, dashes.of_range) { return at + 1 }
 
   has_comma = is_one_of(tokens, at, [","]) and not @has_had_conjunction
   next = if has_comma { at + 1 } else { at }

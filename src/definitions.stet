@@ -1,5 +1,6 @@
 // Finds the quoted names that a paragraph defines, as in `"Fee" means …` and
 // `Kask OÜ (the "Supplier")`.
+import ./dashes
 import ./numbering { Numbering }
 import ./phrases
 import ./pointers
@@ -36,11 +37,9 @@ const articles: [Str] = ["a", "an", "the"]
 // One of these is its sentence's verb, so a "means" near it is a noun.
 const other_verbs: [Str] = ["are", "can", "include", "is", "may", "must", "shall", "should", "will"]
 
-// One of these may stand between "hereinafter" and its name.
-const naming_marks: [Str] = [",", ":", "-", "–", "—"]
-
-// One of these may follow the name in a list of definitions.
-const entry_marks: [Str] = [":", "-", "–", "—"]
+// One of these may stand on either side of a name: after the words that lead into it, as in
+// `hereinafter: "Fee"` and `(including, "Fee")`, or before its verb, as in `"Fee": includes`.
+const marks: List<Str> = dashes.or_colon + [","]
 
 // `tokens` are the paragraph's, after its number, which is `position`.
 pub fn find(tokens: [Token], position: Numbering) -> List<Definition> {
@@ -86,7 +85,7 @@ pub fn find(tokens: [Token], position: Numbering) -> List<Definition> {
         or is_joint
         or is_qualified)
     if is_named or read_verb(tokens, end) is not none {
-      verb_at = if is_one_of(tokens, end, entry_marks) { end + 1 } else { end }
+      verb_at = if is_one_of(tokens, end, dashes.or_colon) { end + 1 } else { end }
       form = read_verb(tokens, verb_at) else :full
       source = read_source(tokens, end, position)
       for (from, to) in names {
@@ -118,7 +117,7 @@ fn skip_hereinafter(tokens: [Token], start: Int) -> Int? {
 
   var at = start + 1
   if has_any_at(tokens, at, ["referred to as"]) { at += 3 }
-  if is_one_of(tokens, at, naming_marks) { at += 1 }
+  if is_one_of(tokens, at, marks) { at += 1 }
   has_article = is_one_of(tokens, at, articles) and tokens[at].text != "A"  // "A Shares"
   if has_article { at + 1 } else { at }
 }
@@ -168,7 +167,7 @@ fn qualifier_end(tokens: [Token], start: Int) -> Int? {
 // Whether this can follow the name in a list of definitions, as in `"Fee": …` and
 // `"Affiliate", in relation to a Party, means …`.
 fn continues_list_entry(rest: [Token]) -> Bool {
-  is_one_of(rest, 0, entry_marks)
+  is_one_of(rest, 0, dashes.or_colon)
     or not is_one_of(rest, 0, other_verbs) and find_meaning_verb(rest) is not none
 }
 
@@ -222,7 +221,7 @@ fn read_verb(tokens: [Token], start: Int) -> Form? {
 
 // A list of definitions may have a colon or a dash where its names end.
 fn skip_mark(tokens: [Token], at: Int) -> Int {
-  if is_one_of(tokens, at, naming_marks) { at + 1 } else { at }
+  if is_one_of(tokens, at, marks) { at + 1 } else { at }
 }
 
 // `start` is where the names end.
@@ -242,7 +241,7 @@ fn pointing_words_end(tokens: [Token], start: Int) -> Int? {
 // Outside brackets a comma may lead into a definition, as in `Without limitation, "Fee" …`.
 fn is_mentioned(tokens: [Token], at: Int, is_in_brackets: Bool) -> Bool {
   var end = if is_one_of(tokens, at - 1, articles) { at - 1 } else { at }
-  if is_in_brackets and is_one_of(tokens, end - 1, naming_marks) { end -= 1 }
+  if is_in_brackets and is_one_of(tokens, end - 1, marks) { end -= 1 }
   has_any_before(tokens, end, asides)
     or is_in_brackets and has_any_before(tokens, end, citing_words)
 }
@@ -272,7 +271,7 @@ fn joined_names_end(tokens: [Token], start: Int, is_in_brackets: Bool) -> Int {
 fn is_being_named(tokens: [Token], at: Int, is_in_brackets: Bool) -> Bool {
   has_article = is_one_of(tokens, at - 1, articles)
   var end = if has_article { at - 1 } else { at }
-  if is_one_of(tokens, end - 1, naming_marks)
+  if is_one_of(tokens, end - 1, marks)
       and (is_in_brackets or is_one_of(tokens, end - 2, ["hereinafter", "as"])) {
     end -= 1
   }
@@ -293,7 +292,7 @@ fn is_being_named(tokens: [Token], at: Int, is_in_brackets: Bool) -> Bool {
 // second, `previous_end` is where the first ends.
 fn is_named_jointly(tokens: [Token], at: Int, previous_end: Int?) -> Bool {
   var end = if is_one_of(tokens, at - 1, articles) { at - 1 } else { at }
-  if is_one_of(tokens, end - 1, naming_marks) { end -= 1 }
+  if is_one_of(tokens, end - 1, marks) { end -= 1 }
   if not is_one_of(tokens, end - 1, ["jointly", "separately"]) { return false }
   if is_one_of(tokens, end - 2, ["hereinafter"]) { return true }
   is_one_of(tokens, end - 2, ["and", "or"])

@@ -1,4 +1,5 @@
 // Reads the start of a paragraph, which may begin an annex, a clause or an item.
+import ./dashes
 import ./definitions { starts_with_meaning }
 import ./numbering { Numbering }
 import ./quotations { closing_quote }
@@ -20,8 +21,6 @@ pub table AnnexKind | singular: Str | plural: Str {
 }
 
 pub const clause_words: [Str] = ["clause", "section", "sec.", "article", "art.", "paragraph", "§"]
-
-const title_separators: [Str] = ["-", "–", "—", ":"]
 
 // `is_flagged` says that the editor calls the paragraph a heading, so its wording needn't show it.
 // `tokens` still have their numbers' own dots (see rewrites.stet).
@@ -166,7 +165,7 @@ fn opens_sentence(tokens: [Token]) -> Bool {
 fn is_title_at(tokens: [Token], start: Int) -> Bool {
   at = skip_range(tokens, start)
   next = tokens.get(at) else return true
-  if next.gap is :line_break or is_one_of(tokens, at, title_separators) { return true }
+  if next.gap is :line_break or is_one_of(tokens, at, dashes.or_colon) { return true }
   if caption_end(tokens, at) is some(end) {
     return end == tokens.size or tokens[end].gap is :line_break
   }
@@ -184,7 +183,7 @@ fn is_title_at(tokens: [Token], start: Int) -> Bool {
 
 // Skips the "-7" of "Clause 5-7", whose dash doesn't lead into a title.
 fn skip_range(tokens: [Token], at: Int) -> Int {
-  is_range = is_one_of(tokens, at, ["-", "–"])
+  is_range = is_one_of(tokens, at, dashes.of_range)
     and tokens[at].gap is :nothing
     and tokens.get(at + 1) is some(id)
     and id.gap is :nothing

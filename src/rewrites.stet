@@ -10,6 +10,7 @@
 import ./capitals
 import ./captions
 import ./cited_lists
+import ./dashes
 import ./et_seq
 import ./headings { Heading }
 import ./numbering { Numbering }
@@ -17,8 +18,6 @@ import ./tokens { Token, is_capitalized, is_one_of, tokenize }
 
 // The first `heading.size` tokens are the heading's.
 pub data Rewritten { heading: Heading, tokens: List<Token> }
-
-const dashes: [Str] = ["-", "–", "—", "\u{2010}", "\u{2011}"]
 
 // `position` is the number of the paragraph before. A listing has no heading, even if it's flagged.
 pub fn paragraph(
@@ -145,5 +144,7 @@ fn is_own_dot(tokens: [Token], at: Int) -> Bool {
 fn sentence_goes_on(tokens: [Token], at: Int) -> Bool {
   next = tokens.get(at) else return false
   next.gap is not :line_break
-    and (next.kind is :word and not next.has_capital() or next.text == "," or dashes.has(next.text))
+    and (next.kind is :word and not next.has_capital()
+      or next.text == ","
+      or dashes.or_hyphens.has(next.text))
 }

@@ -37,10 +37,6 @@ const articles: [Str] = ["a", "an", "the"]
 // One of these is its sentence's verb, so a "means" near it is a noun.
 const other_verbs: [Str] = ["are", "can", "include", "is", "may", "must", "shall", "should", "will"]
 
-// One of these may stand on either side of a name: after the words that lead into it, as in
-// `hereinafter: "Fee"` and `(including, "Fee")`, or before its verb, as in `"Fee": includes`.
-const marks: List<Str> = dashes.or_colon + [","]
-
 // `tokens` are the paragraph's, after its number, which is `position`.
 pub fn find(tokens: [Token], position: Numbering) -> List<Definition> {
   var found = List<Definition>(), at = 0, open_brackets = 0
@@ -84,10 +80,7 @@ pub fn find(tokens: [Token], position: Numbering) -> List<Definition> {
         or is_list_entry
         or is_joint
         or is_qualified)
-    if is_named or read_verb(tokens, end) is not none {
-      verb_at = if is_one_of(tokens, end, dashes.or_colon) { end + 1 } else { end }
-      form = read_verb(tokens, verb_at) else :full
-      source = read_source(tokens, end, position)
+    if read_predicate(tokens, end, is_named, position) is some((form, source)) {
       for (from, to) in names {
         found.push(Definition { start: from, end: to, form, source })
       }
@@ -117,7 +110,7 @@ fn skip_hereinafter(tokens: [Token], start: Int) -> Int? {
 
   var at = start + 1
   if has_any_at(tokens, at, ["referred to as"]) { at += 3 }
-  if is_one_of(tokens, at, marks) { at += 1 }
+  if is_one_of(tokens, at, dashes.or_colon_or_comma) { at += 1 }
   has_article = is_one_of(tokens, at, articles) and tokens[at].text != "A"  // "A Shares"
   if has_article { at + 1 } else { at }
 }
@@ -189,12 +182,19 @@ fn read_names(tokens: [Token], start: Int) -> (List<(Int, Int)>, Int) {
 // Tells `"Fee" means …` from a clause's caption and its verb, as in `"Payment" includes …`.
 pub fn starts_with_meaning(tokens: [Token]) -> Bool {
   (names, end) = read_names(tokens, 0)
-  at = skip_auxiliary(tokens, end)
-  not names.is_empty()
-    and (is_one_of(tokens, at, ["means", "mean"]) or has_any_at(tokens, at, has_meaning))
+  not names.is_empty() and read_verb(tokens, end) is some((:means | :has_meaning, _))
 }
 
-const has_meaning: [Str] = [
+table Verb      | form: Form  | wordings: [Str] {
+  means         | :full       | ["means", "mean"]
+  refers_to     | :full       | ["refers to", "refer to"]
+  is_defined_as | :full       | ["is defined as", "be defined as"]
+  has_meaning   | :supporting | meaning_wordings
+  is_defined_in | :supporting | ["is defined in"]
+  includes      | :supporting | ["includes", "include"]
+}
+
+const meaning_wordings: [Str] = [
   "has the meaning",
   "have the meaning",
   "have the meanings",
@@ -202,46 +202,51 @@ const has_meaning: [Str] = [
   "have the same meaning",
 ]
 
-fn skip_auxiliary(tokens: [Token], at: Int) -> Int {
-  if is_one_of(tokens, at, ["shall", "will", "each"]) { at + 1 } else { at }
-}
-
-fn read_verb(tokens: [Token], start: Int) -> Form? {
-  at = skip_auxiliary(tokens, start)
-  if has_any_at(tokens, at, ["means", "mean", "refers to", "refer to"])
-      or has_any_at(tokens, at, ["is defined as", "be defined as"]) {
-    :full
-  } else if has_any_at(tokens, at, has_meaning)
-      or has_any_at(tokens, at, ["is defined in", "includes", "include"]) {
-    :supporting
-  } else {
-    none
+// Returns the verb at `start`, and where it ends.
+fn read_verb(tokens: [Token], start: Int) -> (Verb, Int)? {
+  at = if is_one_of(tokens, start, ["shall", "will", "each"]) { start + 1 } else { start }
+  for verb in Verb.all {
+    for wording in verb.wordings {
+      if has_any_at(tokens, at, [wording]) { return (verb, at + wording.words().count()) }
+    }
   }
+
+  none
 }
 
-// A list of definitions may have a colon or a dash where its names end.
-fn skip_mark(tokens: [Token], at: Int) -> Int {
-  if is_one_of(tokens, at, marks) { at + 1 } else { at }
+// Reads what follows a list of names, and returns none if they aren't defined. Only a verb that
+// comes straight after them defines them by itself. After a mark, they have to be `is_named`.
+fn read_predicate(
+  tokens: [Token],
+  names_end: Int,
+  is_named: Bool,
+  position: Numbering,
+) -> (Form, Source)? {
+  has_mark = is_one_of(tokens, names_end, dashes.or_colon_or_comma)
+  if has_mark and not is_named { return none }
+  (verb, end) = read_verb(tokens, if has_mark { names_end + 1 } else { names_end }) else {
+    return if is_named { (:full, :own) } else { none }
+  }
+
+  // After a comma the verb still says where the meaning is, but a second definition is a repeat.
+  form: Form = if is_one_of(tokens, names_end, [","]) { :full } else { verb.form }
+  (form, source_after(tokens, verb, end, position) else :own)
 }
 
-// `start` is where the names end.
-fn read_source(tokens: [Token], start: Int, position: Numbering) -> Source {
-  at = skip_auxiliary(tokens, skip_mark(tokens, start))
-  if is_one_of(tokens, at, ["includes", "include"]) { return :addition }
-  end = pointing_words_end(tokens, at) else return :own
-  pointers.read_destination(tokens, end, position) else :own
-}
-
-fn pointing_words_end(tokens: [Token], start: Int) -> Int? {
-  if has_any_at(tokens, start, ["is defined in"]) { return start + 3 }
-  wording = try has_meaning.first_where(each => has_any_at(tokens, start, [each]))
-  pointers.pointing_words_end(tokens, start + wording.words().count())
+fn source_after(tokens: [Token], verb: Verb, verb_end: Int, position: Numbering) -> Source? {
+  match verb {
+    :means | :refers_to | :is_defined_as => none
+    :includes => :addition
+    :is_defined_in => pointers.read_destination(tokens, verb_end, position)
+    :has_meaning =>
+      pointers.read_destination(tokens, try pointers.pointing_words_end(tokens, verb_end), position)
+  }
 }
 
 // Outside brackets a comma may lead into a definition, as in `Without limitation, "Fee" …`.
 fn is_mentioned(tokens: [Token], at: Int, is_in_brackets: Bool) -> Bool {
   var end = if is_one_of(tokens, at - 1, articles) { at - 1 } else { at }
-  if is_in_brackets and is_one_of(tokens, end - 1, marks) { end -= 1 }
+  if is_in_brackets and is_one_of(tokens, end - 1, dashes.or_colon_or_comma) { end -= 1 }
   has_any_before(tokens, end, asides)
     or is_in_brackets and has_any_before(tokens, end, citing_words)
 }
@@ -271,7 +276,7 @@ fn joined_names_end(tokens: [Token], start: Int, is_in_brackets: Bool) -> Int {
 fn is_being_named(tokens: [Token], at: Int, is_in_brackets: Bool) -> Bool {
   has_article = is_one_of(tokens, at - 1, articles)
   var end = if has_article { at - 1 } else { at }
-  if is_one_of(tokens, end - 1, marks)
+  if is_one_of(tokens, end - 1, dashes.or_colon_or_comma)
       and (is_in_brackets or is_one_of(tokens, end - 2, ["hereinafter", "as"])) {
     end -= 1
   }
@@ -292,7 +297,7 @@ fn is_being_named(tokens: [Token], at: Int, is_in_brackets: Bool) -> Bool {
 // second, `previous_end` is where the first ends.
 fn is_named_jointly(tokens: [Token], at: Int, previous_end: Int?) -> Bool {
   var end = if is_one_of(tokens, at - 1, articles) { at - 1 } else { at }
-  if is_one_of(tokens, end - 1, marks) { end -= 1 }
+  if is_one_of(tokens, end - 1, dashes.or_colon_or_comma) { end -= 1 }
   if not is_one_of(tokens, end - 1, ["jointly", "separately"]) { return false }
   if is_one_of(tokens, end - 2, ["hereinafter"]) { return true }
   is_one_of(tokens, end - 2, ["and", "or"])

@@ -222,6 +222,13 @@ fn source_in(text: Str) -> Source { find(tokens_of(text), Numbering())[0].source
 
 expect source_in("“Fee”" + each(" includes", " shall include", ": includes") + " tax") == :addition
 
+test "a comma before a supporting verb keeps where the meaning is, but makes a full definition" {
+  for (mark, form) in [("", Form.supporting), (":", :supporting), (",", :full)] {
+    definition = find(tokens_of("(the “Fee”{mark} includes tax)"), Numbering())[0]
+    expect (definition.form, definition.source) == (form, :addition)
+  }
+}
+
 fn each_pointing() -> Str {
   each(
     "“Fee” is defined in",

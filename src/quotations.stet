@@ -1,6 +1,62 @@
-// Reads what's in quotation marks.
+// Reads what's in quotation marks, and lists of it such as `"Fee", "Charge" or the "Price"`.
+import ./dashes
 import ./phrases
-import ./tokens { Token }
+import ./tokens { Token, has_any_at, is_one_of }
+import ./vocabulary { articles }
+
+// One name of a list, whose quotation marks are at `opening` and `closing`. Names of one `group`
+// are tied closely, and so share their verb and the words that lead into them.
+pub data Quoted { opening: Int, closing: Int, joiner: Joiner, group: Int }
+
+// What stands between a name and the one before it.
+pub data Joiner { has_comma: Bool = false, has_conjunction: Bool = false, tie: Tie = :close }
+
+pub type Tie =
+  | close  // at most a comma and "and" or "or"
+  | loose  // with an article or "and/or"
+  | joint  // with "or separately" or "and jointly"
+
+pub const joint_words: [Str] = ["jointly", "separately"]
+
+pub fn Quoted.end(self) -> Int { @closing + 1 }
+
+// Returns an empty list unless a quotation opens at `start`.
+pub fn read_list(tokens: [Token], start: Int) -> List<Quoted> {
+  var names = List<Quoted>(), opening = start, joiner = Joiner {}, group = 0
+  while closing_quote(tokens, opening) is some(closing) {
+    if joiner.tie is not :close { group += 1 }
+    names.push(Quoted { opening, closing, joiner, group })
+    (joiner, opening) = read_joiner(tokens, closing + 1)
+  }
+
+  names
+}
+
+// Also returns where the next name would open.
+fn read_joiner(tokens: [Token], start: Int) -> (Joiner, Int) {
+  has_comma = is_one_of(tokens, start, [","])
+  var at = if has_comma { start + 1 } else { start }
+  var tie = Tie.close
+  has_conjunction = is_one_of(tokens, at, ["and", "or"])
+  if has_conjunction {
+    if is_one_of(tokens, at + 1, joint_words) {
+      tie = :joint
+      at += if is_one_of(tokens, at + 2, dashes.or_colon_or_comma) { 3 } else { 2 }
+    } else if has_any_at(tokens, at, ["and / or"]) {
+      tie = :loose
+      at += 3
+    } else {
+      at += 1
+    }
+  }
+
+  if is_one_of(tokens, at, articles) {
+    if tie is :close { tie = :loose }
+    at += 1
+  }
+
+  (Joiner { has_comma, has_conjunction, tie }, at)
+}
 
 // Estonian opens with „ and closes with “, which is what English opens with.
 table closers_of(opener: Str) -> Str? {

@@ -9,6 +9,8 @@ pub const outside_terms: Set<Text> = word_set("""
 // "All Risks Insurance" and "No Fault Termination" can be terms.
 pub const determiners: Set<Text> = outside_terms.union(word_set("all no"))
 
+pub const articles: [Str] = ["a", "an", "the"]
+
 // After "Section 5", one of these opens a sentence, as a determiner does.
 pub const opening_words: Set<Text> = word_set("""
   A After As At Before By During Except For From In It None Nothing Notwithstanding On Once Only

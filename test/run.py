@@ -126,6 +126,8 @@ def check_longest_runs_of_wording():
         ("", "Annex A (B) Art. 1) Art. 1 "),
         ("", "'a,' b ("),
         ("(such as ", "the 'a', "),
+        ("(", "hereinafter the A "),
+        ("hereinafter jointly ", "'a' or separately "),
         ("", "paragraph (a) et seq. of "),
     ]:
         text = opening + words * (250_000 // len(words)) + ")"

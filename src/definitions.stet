@@ -10,14 +10,14 @@ import ./references { Reference, has_citation }
 import ./tokens { Token, compound_end, has_any_at, is_one_of }
 
 // The name is the tokens from `start` up to `end`, without its quotation marks.
-pub data Definition { start: Int, end: Int, form: Form, source: Source = :own }
+pub data Definition { start: Int, end: Int, form: Form, meaning: Meaning = :own }
 
 // A `supporting` definition points to another or adds to it, so the two aren't repeats.
 pub type Form = full | supporting
 
 // Where a definition's meaning comes from. One that "includes" something is an `addition`, and
 // `agreement` is for one that "has the meaning given in this Agreement", or "is defined in" it.
-pub type Source = own | addition | agreement | pointer(Reference)
+pub type Meaning = own | addition | agreement | pointer(Reference)
 
 // One of these is its sentence's verb, so a "means" near it is a noun.
 const other_verbs: [Str] = ["are", "can", "include", "is", "may", "must", "shall", "should", "will"]
@@ -69,13 +69,13 @@ fn defined_in_list(
         or group[0].opening == 0 and continues_list_entry(tokens[end..])
         or is_qualified(tokens, end))
     at += group.size
-    (form, source) = read_predicate(tokens, end, is_named, position) else continue
+    (form, meaning) = read_predicate(tokens, end, is_named, position) else continue
     for name in group {
       found.push(Definition {
         start: name.opening + 1,
         end: name_end(tokens, name.closing),
         form,
-        source,
+        meaning,
       })
     }
   }
@@ -196,7 +196,7 @@ fn read_predicate(
   names_end: Int,
   is_named: Bool,
   position: Numbering,
-) -> (Form, Source)? {
+) -> (Form, Meaning)? {
   has_mark = is_one_of(tokens, names_end, dashes.or_colon_or_comma)
   if has_mark and not is_named { return none }
   (verb, end) = read_verb(tokens, if has_mark { names_end + 1 } else { names_end }) else {
@@ -205,10 +205,10 @@ fn read_predicate(
 
   // After a comma the verb still says where the meaning is, but a second definition is a repeat.
   form: Form = if is_one_of(tokens, names_end, [","]) { :full } else { verb.form }
-  (form, source_after(tokens, verb, end, position) else :own)
+  (form, meaning_after(tokens, verb, end, position) else :own)
 }
 
-fn source_after(tokens: [Token], verb: Verb, verb_end: Int, position: Numbering) -> Source? {
+fn meaning_after(tokens: [Token], verb: Verb, verb_end: Int, position: Numbering) -> Meaning? {
   match verb {
     :means | :refers_to | :is_defined_as => none
     :includes => :addition

@@ -218,14 +218,14 @@ test "nothing else after 'hereinafter' is defined without quotation marks" {
 
 expect defined_in(each("(as hereinafter agreed with the Bank)", "(AS HEREINAFTER DEFINED)")) == ""
 
-fn source_in(text: Str) -> Source { find(tokens_of(text), Numbering())[0].source }
+fn meaning_in(text: Str) -> Meaning { find(tokens_of(text), Numbering())[0].meaning }
 
-expect source_in("“Fee”" + each(" includes", " shall include", ": includes") + " tax") == :addition
+expect meaning_in("“Fee”" + each(" includes", " shall include", ": includes") + " tax") == :addition
 
 test "a comma before a supporting verb keeps where the meaning is, but makes a full definition" {
   for (mark, form) in [("", Form.supporting), (":", :supporting), (",", :full)] {
     definition = find(tokens_of("(the “Fee”{mark} includes tax)"), Numbering())[0]
-    expect (definition.form, definition.source) == (form, :addition)
+    expect (definition.form, definition.meaning) == (form, :addition)
   }
 }
 
@@ -266,7 +266,7 @@ test "any pointing words before a single clause or annex are a pointer" {
   ]
   for (place, reference) in places {
     for ending in ["", ".", "; and", " and is net.", ", and clause 3 applies.", ". Clause 3 too."] {
-      expect source_in("{pointing} {place}{ending}") == :pointer(reference)
+      expect meaning_in("{pointing} {place}{ending}") == :pointer(reference)
     }
   }
 }
@@ -295,7 +295,7 @@ test "they aren't before several, or before anything but this contract's" {
     "Article 4, point 7 GDPR",
     "Annex I to Regulation 5",
   ] {
-    expect source_in("{pointing} {place}.") == :own
+    expect meaning_in("{pointing} {place}.") == :own
   }
 }
 
@@ -311,7 +311,7 @@ test "a reference further on in a definition makes no pointer" {
     "has the meaning given below when used in",
     "has the meaning given by law and is due as in",
   )
-  expect source_in("“Fee” {words} clause 2") == :own
+  expect meaning_in("“Fee” {words} clause 2") == :own
 }
 
 test "any pointing words may take a meaning from the Agreement or the Contract" {
@@ -322,7 +322,7 @@ test "any pointing words may take a meaning from the Agreement or the Contract" 
     for ending in [
       "", ".", "; and", ", as amended", " and is net", " for each day", "\nIt is net",
     ] {
-      expect source_in("{pointing} {place}{ending}") == :agreement
+      expect meaning_in("{pointing} {place}{ending}") == :agreement
     }
   }
 }
@@ -340,6 +340,6 @@ test "a longer name is another document's" {
     "the Agreement’s annexes",
     "the Contract-specific Terms",
   ] {
-    expect source_in("{pointing} {place}.") == :own
+    expect meaning_in("{pointing} {place}.") == :own
   }
 }

@@ -1,8 +1,9 @@
 // One contract, as far as it has arrived. This decides when each mention is settled.
-import ./definitions { Form, Source }
+import ./definitions { Form, Meaning }
 import ./ended { Ended }
 import ./findings { Findings, is_report_of, names_just, recorded }
 import ./lists { Series, main_series }
+import ./meanings { Meanings }
 import ./outline
 import ./pieces { Piece, joined }
 import ./promises {
@@ -16,7 +17,6 @@ import ./protocol {
 }
 import ./resolver { Resolver, only_links_to }
 import ./scanner { Clause, Declaration, Found, Mention, Scanner }
-import ./sources { Sources }
 import ./targets { Note, Part, Target, body, is_in_scope }
 import ./waitlist { Entry, Waitlist }
 
@@ -31,7 +31,7 @@ pub unique type Document {
   waitlist: Waitlist = Waitlist(),
   ended: Ended = Ended(),
   findings: Findings = Findings(),
-  sources: Sources = Sources(),
+  meanings: Meanings = Meanings(),
 
   // The part that each paragraph is in. Paragraphs count from 1, so the first item is a filler.
   parts: ProofOnly<List<Part>> = proof_only([body]),
@@ -67,7 +67,7 @@ pub fn Document.new() -> Document {
 }
 
 pub fn Document.is_full(self) -> Bool {
-  @items + @findings.item_count() + @sources.pointer_count() >= max_items
+  @items + @findings.item_count() + @meanings.pointer_count() >= max_items
 }
 
 // The mentions that are still waiting will be settled with these names too. It fails, and adds none
@@ -239,7 +239,7 @@ pub fn Document.close(take self) -> List<Event> {
     and is_report_of(
       report,
       old @findings.notes + notes_in_events(result),
-      (old @sources).follow(old @resolver.outline).relies_on,
+      (old @meanings).follow(old @resolver.outline).relies_on,
     )
 
   // It names each source's term that the body defines in full, whichever came first, and gives a
@@ -251,12 +251,12 @@ pub fn Document.close(take self) -> List<Event> {
   claim result.last() is some(:report(report))
     and is_permutation(
       report.unusable,
-      (old @sources).follow(old @resolver.outline).broken + old @findings.unusable,
+      (old @meanings).follow(old @resolver.outline).broken + old @findings.unusable,
     )
 
   var events = @settle_each(List.filled_by(@waitlist.entries.size, mark => Int(mark)))
   events.append(@link_plain_words())
-  followed = @sources.follow(@resolver.outline)
+  followed = @meanings.follow(@resolver.outline)
   events.push(:report(@findings.report(@paragraphs, followed, @resolver.glossary.known)))
   events
 }
@@ -315,7 +315,7 @@ fn Document.start_paragraph(edit self, annex: Text?) {
   )
   name = annex else return
   @waitlist.start_part()
-  @sources.end_part(@resolver.outline)
+  @meanings.end_part(@resolver.outline)
   @resolver.glossary.start_annex(name)
   @resolver.outline.start_annex(name)
 }
@@ -411,8 +411,8 @@ fn Document.declare(edit self, declaration: Declaration, edit ready: List<Int>) 
       @findings.add_unusable(name, @resolver.glossary.annex, @paragraphs)
       none
     }
-    :definition(name, stems, form, source) =>
-      :defines(@define_term(name, stems, form, source, edit ready))
+    :definition(name, stems, form, meaning) =>
+      :defines(@define_term(name, stems, form, meaning, edit ready))
     :clauses(clauses) => :defines(@start_clauses(clauses, edit ready))
     :annex(name) => :defines(@add_annex(name, edit ready))
   }
@@ -440,17 +440,25 @@ fn Document.define_term(
   name: Str,
   stems: [Text],
   form: Form,
-  source: Source,
+  meaning: Meaning,
   edit ready: List<Int>,
 ) -> Target {
   target = @resolver.glossary.define(stems, name, @paragraphs)
-  @findings.add_declaration(target, name, form, @paragraphs)
+  @findings.add_declaration(target, name, can_repeat: form is :full, paragraph: @paragraphs)
   if form is :full and @resolver.glossary.annex is none { @findings.add_in_full(target, stems) }
 
-  @sources.add(target, stems, source, @resolver.glossary.inherited.get(stems), @paragraphs, () => {
-    // References lead to the first clause or annex of a name, which doesn't hold a second's text.
-    @resolver.outline.around(@scanner.position).filter(place => not @findings.is_given_again(place))
-  })
+  @meanings.add(
+    target,
+    stems,
+    meaning,
+    @resolver.glossary.inherited.get(stems),
+    @paragraphs,
+    () => {
+      // References lead to the first clause or annex of a name, which doesn't hold a second's text.
+      @resolver.outline.around(@scanner.position)
+        .filter(place => not @findings.is_given_again(place))
+    },
+  )
 
   ready.append(@waitlist.take_awaiting(:term(stems)))
   target
@@ -458,17 +466,18 @@ fn Document.define_term(
 
 fn Document.add_annex(edit self, name: Str, edit ready: List<Int>) -> Target {
   target = @resolver.outline.add_annex(name, @paragraphs)
-  @findings.add_declaration(target, name, :full, @paragraphs)
+  @findings.add_declaration(target, name, can_repeat: true, paragraph: @paragraphs)
   ready.append(@waitlist.take_awaiting(:place(:annex(name))))
   target
 }
 
+// Clause 4 is implied by 4.1, and may still get a paragraph of its own.
 fn Document.start_clause(
   edit self,
   number: Str,
-  form: Form,
   series: Series,
   edit ready: List<Int>,
+  is_implied: Bool = false,
 ) -> Target {
   claim @resolver.keeps_links_of(old @resolver)
   claim if (old self).are_certain(old ready) { @are_certain(ready) }
@@ -477,7 +486,13 @@ fn Document.start_clause(
   claim @findings.notes == old @findings.notes
 
   target = @resolver.outline.add_clause(number, @paragraphs)
-  @findings.add_declaration(target, number, form, @paragraphs, series)
+  @findings.add_declaration(
+    target,
+    number,
+    can_repeat: not is_implied,
+    paragraph: @paragraphs,
+    series: series,
+  )
   for reference in @resolver.outline.references_to(number) {
     ready.append(@waitlist.take_awaiting(:place(reference)))
   }
@@ -495,15 +510,13 @@ fn Document.start_clauses(edit self, clauses: [Clause], edit ready: List<Int>) -
   claim @findings.notes == old @findings.notes
 
   for number in outline.enclosing_clauses(clauses[0].number) {
-    _ = @start_clause(number, :supporting, main_series, edit ready)
+    _ = @start_clause(number, main_series, edit ready, is_implied: true)
   }
 
   last = clauses.size - 1
-  for clause in clauses[..last] {
-    _ = @start_clause(clause.number, :full, clause.series, edit ready)
-  }
+  for clause in clauses[..last] { _ = @start_clause(clause.number, clause.series, edit ready) }
 
-  @start_clause(clauses[last].number, :full, clauses[last].series, edit ready)
+  @start_clause(clauses[last].number, clauses[last].series, edit ready)
 }
 
 fn Document.settle_each(edit self, marks: [Int]) -> List<Event> {

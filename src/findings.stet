@@ -1,10 +1,9 @@
 // Collects the final list of what's missing, repeated and unused.
-import ./definitions { Form }
 import ./lists { Series, main_series }
+import ./meanings { Followed }
 import ./phrases
 import ./protocol { Finding, Report }
 import ./reliance { Reliance, reaches }
-import ./sources { Followed }
 import ./targets { Fault, Kind, Note, Target }
 import ./tokens { tokenize }
 
@@ -37,12 +36,12 @@ pub type Findings {
 pub data Sent { paragraph: Int, note: Note }
 
 // Where a term is defined in full, or a number is given to a clause or an annex.
-type Declarations { places: List<Place> = [] }
+type Declarations { occurrences: List<Occurrence> = [] }
 
 // How often one paragraph has defined each spelling of a term in full.
 type Spellings { paragraph: Int = 0, counts: Map<Text, Int> = Map() }
 
-type Place { paragraph: Int, series: Series }
+type Occurrence { paragraph: Int, series: Series }
 
 // A missing term is listed once for each part, together with its plural.
 type MissingKey { kind: Kind, stems: List<Text>, annex: Text? }
@@ -51,28 +50,30 @@ pub fn Findings.new() -> Findings { Findings {} }
 
 pub fn Findings.item_count(self) -> Int { @declared.size + @unusable.size }
 
-// `first` is what uses link to, and `name` is how it's spelled this time.
+// `first` is what uses link to, and `name` is how it's spelled this time. A supporting definition
+// can't repeat anything, and nor can a clause that's only implied.
 pub fn Findings.add_declaration(
   edit self,
   first: Target,
   name: Str,
-  form: Form,
+  can_repeat: Bool,
   paragraph: Int,
   series: Series = main_series,
 ) {
   claim @notes == old @notes + recorded(paragraph, :defines(first))
 
   @notes = proof_only(@notes + recorded(paragraph, :defines(first)))
-  edit known = @declared.get_or_insert(first, Declarations {})
-  if form is :supporting { return }
+  edit declarations = @declared.get_or_insert(first, Declarations {})
+  if not can_repeat { return }
 
   // `(each a "Party" and together the "Parties")` is one definition, so a paragraph counts as often
   // as it gives any one spelling.
-  if first.kind is :term and known.ends_with(paragraph, times: @spellings.add(name, paragraph)) {
+  if first.kind is :term
+      and declarations.ends_with(paragraph, times: @spellings.add(name, paragraph)) {
     return
   }
 
-  known.places.push(Place { paragraph, series })
+  declarations.occurrences.push(Occurrence { paragraph, series })
 }
 
 // Records that the body defines `term` in full, so that it repeats any source's term of these
@@ -92,12 +93,12 @@ fn Spellings.add(edit self, name: Str, paragraph: Int) -> Int {
 }
 
 fn Declarations.ends_with(self, paragraph: Int, times: Int) -> Bool {
-  @places.get(@places.size - times)?.paragraph == paragraph
+  @occurrences.get(@occurrences.size - times)?.paragraph == paragraph
 }
 
 // Whether a number has been given a second time so far, even in a list that starts again.
 pub fn Findings.is_given_again(self, first: Target) -> Bool {
-  @declared.get(first) is some(known) and known.places.size > 1
+  @declared.get(first) is some(declarations) and declarations.occurrences.size > 1
 }
 
 pub fn Findings.add_unusable(edit self, name: Str, annex: Text?, paragraph: Int) {
@@ -175,7 +176,7 @@ fn Findings.repeated(self, known: Map<List<Text>, Target>) -> List<Finding> {
     if @in_full.get(target) is some(stems)
         and known.get(stems) is some(original)
         and original.source is not none {
-      finding = finding_about(original, declarations.places.map(place => place.paragraph))
+      finding = finding_about(original, declarations.occurrences.map(each => each.paragraph))
       repeated.push(Finding { ..finding, source: original.source })
     } else {
       repeated.append(declarations.clashes().map(clash => finding_about(target, clash)))
@@ -188,9 +189,9 @@ fn Findings.repeated(self, known: Map<List<Text>, Target>) -> List<Finding> {
 // Returns the paragraphs of each series that has more than one declaration.
 fn Declarations.clashes(self) -> List<List<Int>> {
   var clashes = List<List<Int>>()
-  sorted = @places.sorted_by(place => place.series)
-  for places in sorted.chunks_by(place => place.series) {
-    if places.size > 1 { clashes.push(places.map(place => place.paragraph)) }
+  sorted = @occurrences.sorted_by(each => each.series)
+  for occurrences in sorted.chunks_by(each => each.series) {
+    if occurrences.size > 1 { clashes.push(occurrences.map(each => each.paragraph)) }
   }
 
   clashes

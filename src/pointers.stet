@@ -1,7 +1,7 @@
 // Reads where a definition says that its meaning is, as in `"Fee" is defined in clause 2`.
 import ./captions
 import ./cited_lists { Separators }
-import ./definitions { Source }
+import ./definitions { Meaning }
 import ./et_seq
 import ./headings
 import ./numbering { Numbering }
@@ -50,7 +50,7 @@ fn starts_another_thought(tokens: [Token], at: Int) -> Bool {
 }
 
 // Reads what follows the "in", if that's the Agreement or one of its clauses or annexes.
-pub fn read_destination(tokens: [Token], at: Int, position: Numbering) -> Source? {
+pub fn read_destination(tokens: [Token], at: Int, position: Numbering) -> Meaning? {
   if names_this_agreement(tokens, at) { return :agreement }
   :pointer(try read_single(tokens, at, position))
 }

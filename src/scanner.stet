@@ -1,7 +1,7 @@
 // Cuts each paragraph into numbers, definitions, mentions and plain text. It doesn't know what's
 // defined, so what it finds doesn't depend on where the definitions are.
 import ./capitals
-import ./definitions { Definition, Form, Source }
+import ./definitions { Definition, Form, Meaning }
 import ./headings { Heading }
 import ./lists { Lists, Series, main_series }
 import ./numbering { Numbering }
@@ -19,7 +19,7 @@ pub type Found = declaration(Declaration) | mention(Mention)
 pub type Declaration =
   | annex(name: Text)
   | clauses(List<Clause>)  // "4.2 (a)" starts both 4.2 and 4.2(a)
-  | definition(name: Text, stems: List<Text>, form: Form, source: Source)
+  | definition(name: Text, stems: List<Text>, form: Form, meaning: Meaning)
   | unusable(name: Text)  // a definition whose uses couldn't be recognized
 
 pub data Clause { number: Text, series: Series }
@@ -149,7 +149,7 @@ fn is_within(inner: Str, outer: Str) -> Bool { inner == outer or inner.starts_wi
 
 fn defined(text: Str, name: [Token], definition: Definition) -> Declaration {
   if usable_stems(name) is some(stems) {
-    return :definition(spell(name), stems, definition.form, definition.source)
+    return :definition(spell(name), stems, definition.form, definition.meaning)
   }
 
   // The name is reported as it's written, with any "No." that its tokens leave out.

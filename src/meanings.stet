@@ -1,13 +1,13 @@
 // Where terms get their meanings. This follows each pointer, such as `"Fee" has the meaning given
 // in clause 2`, to the definition that the clause holds.
-import ./definitions { Source }
+import ./definitions { Meaning }
 import ./outline { Outline }
 import ./protocol { Finding }
 import ./references { Reference }
 import ./reliance { Reliance, relies }
 import ./targets { Target }
 
-pub type Sources {
+pub type Meanings {
   terms: Map<Target, Term> = Map(),
   pointers: Set<Pointer> = Set(),
   links: List<Target?> = [],  // what each pointer linked to when its part ended
@@ -33,33 +33,33 @@ type Sought { stems: [Text], place: Int }
 // `broken` has a finding for each pointer that leads to no definition.
 pub data Followed { broken: List<Finding> = [], relies_on: Reliance = Map() }
 
-pub fn Sources.new() -> Sources { Sources {} }
+pub fn Meanings.new() -> Meanings { Meanings {} }
 
-pub fn Sources.pointer_count(self) -> Int { @pointers.size }
+pub fn Meanings.pointer_count(self) -> Int { @pointers.size }
 
 // In an annex, `inherited` is the body's term of the same name. `find_holders` returns the clauses
 // and the annex that hold the paragraph.
-pub fn Sources.add(
+pub fn Meanings.add(
   edit self,
   term: Target,
   stems: [Text],
-  source: Source,
+  meaning: Meaning,
   inherited: Target?,
   paragraph: Int,
   find_holders: fn() -> List<Target>,
 ) {
   if inherited is not none {
     edit base = @bases.get_or_insert(term, inherited)
-    if source is not :addition | :agreement { base = none }
+    if meaning is not :addition | :agreement { base = none }
   }
 
-  if source is :pointer(reference) {
+  if meaning is :pointer(reference) {
     @pointers.put(Pointer { term, stems, paragraph, reference })
     return
   }
 
-  edit known = @terms.get_or_insert(term, Term { stems })
-  if known.paragraphs.last() != paragraph { known.paragraphs.push(paragraph) }
+  edit record = @terms.get_or_insert(term, Term { stems })
+  if record.paragraphs.last() != paragraph { record.paragraphs.push(paragraph) }
   if @holders.has(paragraph) { return }
 
   holders = find_holders()
@@ -68,14 +68,14 @@ pub fn Sources.add(
 }
 
 // Call this while `outline` is still in the part that's ending.
-pub fn Sources.end_part(edit self, outline: Outline) {
+pub fn Meanings.end_part(edit self, outline: Outline) {
   for at in @links.size..@pointers.size {
     @links.push(outline.find(@pointers.key_at(at).reference))
   }
 }
 
 // Follows every pointer. `outline` is the whole contract's.
-pub fn Sources.follow(self, outline: Outline) -> Followed {
+pub fn Meanings.follow(self, outline: Outline) -> Followed {
   // Every pointer that leads to no definition is listed, and each of the others relies on its own.
   claim @has_followed(@pointers.size, outline, result)
   claim @lists_only_broken(outline, result.broken)
@@ -111,7 +111,7 @@ fn Pointer.finding(self) -> Finding {
 
 // Returns, for each pointer, the term whose definition it leads to. One pass over the definitions
 // serves them all, since a search for each would take quadratic time.
-fn Sources.destinations(self, outline: Outline) -> List<Target?> {
+fn Meanings.destinations(self, outline: Outline) -> List<Target?> {
   claim result.size == @pointers.size
   claim every at, destination in result {
     if destination is some(term) { @leads_to(at, outline, term) } else { @is_broken(at, outline) }
@@ -122,7 +122,7 @@ fn Sources.destinations(self, outline: Outline) -> List<Target?> {
   sought.map(each => found.get(try each))
 }
 
-fn Sources.find(self, wanted: Set<Sought?>) -> Map<Sought, Target> {
+fn Meanings.find(self, wanted: Set<Sought?>) -> Map<Sought, Target> {
   claim every sought, target in result { @defines(target, sought) }
   claim every target, _ in @terms { @is_found(target, wanted, result) }
 
@@ -153,12 +153,12 @@ fn Sources.find(self, wanted: Set<Sought?>) -> Map<Sought, Target> {
 }
 
 // Returns none if the pointer has no link, or links to a place that holds no definitions.
-fn Sources.sought_by(self, at: Int, outline: Outline) -> Sought? {
+fn Meanings.sought_by(self, at: Int, outline: Outline) -> Sought? {
   Sought { stems: @pointers.key_at(at).stems, place: try @places.position(try @link(at, outline)) }
 }
 
 // As with its mark, only a reference that names an annex can find its target after its part ends.
-fn Sources.link(self, at: Int, outline: Outline) -> Target? {
+fn Meanings.link(self, at: Int, outline: Outline) -> Target? {
   reference = @pointers.key_at(at).reference
   is_open = at >= @links.size or reference is :annex(_) | :clause(_, :annex(_))
   if is_open { outline.find(reference) } else { @links[at] }
@@ -166,11 +166,11 @@ fn Sources.link(self, at: Int, outline: Outline) -> Target? {
 
 // The pointer links to a clause or an annex that holds a definition of `target`, which has the
 // pointer's stems and isn't itself a pointer.
-spec fn Sources.leads_to(self, at: Int, outline: Outline, target: Target) -> Bool {
+spec fn Meanings.leads_to(self, at: Int, outline: Outline, target: Target) -> Bool {
   0 <= at < @pointers.size and @sought_by(at, outline) is some(sought) and @defines(target, sought)
 }
 
-spec fn Sources.defines(self, target: Target, sought: Sought) -> Bool {
+spec fn Meanings.defines(self, target: Target, sought: Sought) -> Bool {
   @terms.get(target) is some(term)
     and term.stems == sought.stems
     and any paragraph in term.paragraphs {
@@ -178,11 +178,11 @@ spec fn Sources.defines(self, target: Target, sought: Sought) -> Bool {
     }
 }
 
-spec fn Sources.is_broken(self, at: Int, outline: Outline) -> Bool {
+spec fn Meanings.is_broken(self, at: Int, outline: Outline) -> Bool {
   not any target: Target { @leads_to(at, outline, target) }
 }
 
-spec fn Sources.has_followed(self, count: Int, outline: Outline, followed: Followed) -> Bool {
+spec fn Meanings.has_followed(self, count: Int, outline: Outline, followed: Followed) -> Bool {
   every at in 0..min(count, @pointers.size) {
     if @is_broken(at, outline) {
       followed.broken.has(@pointers.key_at(at).finding())
@@ -195,7 +195,7 @@ spec fn Sources.has_followed(self, count: Int, outline: Outline, followed: Follo
   }
 }
 
-spec fn Sources.lists_only_broken(self, outline: Outline, findings: [Finding]) -> Bool {
+spec fn Meanings.lists_only_broken(self, outline: Outline, findings: [Finding]) -> Bool {
   every finding in findings {
     any at in 0..@pointers.size {
       @is_broken(at, outline) and finding == @pointers.key_at(at).finding()
@@ -203,13 +203,13 @@ spec fn Sources.lists_only_broken(self, outline: Outline, findings: [Finding]) -
   }
 }
 
-spec fn Sources.relies_on_bases(self, relies_on: Reliance) -> Bool {
+spec fn Meanings.relies_on_bases(self, relies_on: Reliance) -> Bool {
   every term, base in @bases {
     if base is some(other) { relies(term, other, relies_on) }
   }
 }
 
-spec fn Sources.relies_on_no_more(self, outline: Outline, relies_on: Reliance) -> Bool {
+spec fn Meanings.relies_on_no_more(self, outline: Outline, relies_on: Reliance) -> Bool {
   every term, others in relies_on {
     every other in others {
       @bases.get(term) is some(base) and base == other or any at in 0..@pointers.size {
@@ -219,7 +219,7 @@ spec fn Sources.relies_on_no_more(self, outline: Outline, relies_on: Reliance) -
   }
 }
 
-spec fn Sources.is_found(
+spec fn Meanings.is_found(
   self,
   target: Target,
   wanted: Set<Sought?>,

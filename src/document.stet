@@ -1,16 +1,15 @@
 // One contract, as far as it has arrived. This decides when each mention is settled.
+// promises.stet has the words that its claims use, and proofs/document.stet has its lemmas.
+part promises, proofs/document
+
 import ./definitions { Form, Meaning }
 import ./ended { Ended }
-import ./findings { Findings, is_report_of, names_just, recorded }
+import ./findings { Findings, Sent, is_report_of, names_just, recorded }
+import ./glossary { Glossary }
 import ./lists { Series, main_series }
 import ./meanings { Meanings }
 import ./outline
 import ./pieces { Piece, joined }
-import ./promises {
-  are_in_scope, are_pieces_of, are_unlinked_mentions, fit_their_entries, fits, has_no_notes,
-  is_note_for, is_part_of, keep_to_scope, notes_in, notes_in_events, records_full_definitions,
-  replacement,
-}
 import ./protocol {
   Draft, Event, Known, KnownReply, LateLink, Outcome, Paragraph, Problem, Settlement, times_marked,
   times_settled,
@@ -593,92 +592,3 @@ fn Document.settle(edit self, mark: Int) -> Event? {
 fn outcome_of(pieces: [Piece<Note>]) -> Outcome {
   if pieces.any(piece => piece.note is some(:fault(_))) { :fault } else { :link }
 }
-
-// Between the two states, the marks that stopped being owed are just those that got a settlement.
-spec fn only_settles(before: Waitlist, after: Waitlist, sent: [Event]) -> Bool {
-  after.entries == before.entries and fit_their_entries(after.entries, sent) and every mark: Int {
-    after.owed(mark) + times_settled(sent, mark) == before.owed(mark)
-  }
-}
-
-// What has come, that lets an entry be settled.
-type Occasion = target | end_of_part | end_of_document
-
-spec fn Document.is_due(self, event: Event, occasion: Occasion) -> Bool {
-  any mark, entry in @waitlist.entries {
-    @is_right(event, mark, entry) and match occasion {
-      :target => @resolver.find_certain(entry.mention) is some(target)
-        and only_links_to(replacement(event).1, target)
-      :end_of_part => not entry.mention.names_annex()
-      :end_of_document => true
-    }
-  }
-}
-
-// The event gives an entry the links and faults that it should have, by its own part's definitions.
-spec fn Document.is_right(self, event: Event, mark: Int, entry: Entry) -> Bool {
-  fits(event, mark, entry)
-    and (entry.mention.names_annex() or @parts.get(entry.paragraph) == @parts[@paragraphs])
-    and @resolver.is_right(entry.mention, replacement(event).1)
-}
-
-// Each entry that's due gets an event, unless it's rightly left plain.
-spec fn Document.leaves_no_term_unlinked(self, events: [Event], occasion: Occasion) -> Bool {
-  every mark in 0..@waitlist.entries.size {
-    if occasion is :end_of_document or @waitlist.waits_in_part(mark) { @is_answered(mark, events) }
-  }
-}
-
-// The event gives words that an ended part left plain their links to what's known.
-spec fn Document.links_plain_words(self, event: Event) -> Bool {
-  any mark in @ended.plain {
-    @waitlist.entries.get(mark) is some(entry)
-      and fits(event, mark, entry)
-      and @by_what_is_known().is_right(entry.mention, replacement(event).1)
-  }
-}
-
-spec fn Document.leaves_no_plain_name(self, events: [Event]) -> Bool {
-  every mark in @ended.plain { @is_linked_if_known(mark, events) }
-}
-
-spec fn Document.is_linked_if_known(self, mark: Int, events: [Event]) -> Bool {
-  @waitlist.entries.get(mark) is some(entry)
-    and (@by_what_is_known().is_right(entry.mention, [])
-      or any event in events { fits(event, mark, entry) })
-}
-
-spec fn Document.by_what_is_known(self) -> Resolver {
-  Resolver { ..@resolver, glossary: @resolver.glossary.without_definitions() }
-}
-
-spec fn Document.is_recorded_in(self, ended: Ended, mark: Int) -> Bool {
-  if @waitlist.is_open.get(mark) == true
-      and @waitlist.entries.get(mark) is some(entry)
-      and entry.mention is :phrase(phrase) {
-    ended.has_recorded(mark, phrase, @resolver.glossary)
-  }
-}
-
-spec fn Document.is_answer(self, event: Event, mark: Int) -> Bool {
-  @waitlist.is_open.get(mark) == true
-    and @waitlist.entries.get(mark) is some(entry)
-    and @is_right(event, mark, entry)
-    and if @resolver.find_certain(entry.mention) is some(target) {
-      only_links_to(replacement(event).1, target)
-    }
-}
-
-spec fn Document.is_answered(self, mark: Int, events: [Event]) -> Bool {
-  if @waitlist.is_open.get(mark) == true and @waitlist.entries.get(mark) is some(entry) {
-    @resolver.is_right(entry.mention, []) or any event in events { fits(event, mark, entry) }
-  }
-}
-
-spec fn Document.are_certain(self, marks: [Int]) -> Bool {
-  every mark in marks {
-    @waitlist.entries.get(mark) is some(entry) and @resolver.find_certain(entry.mention) is not none
-  }
-}
-
-spec fn Document.has_just_started_part(self) -> Bool { @parts[@paragraphs].heading == @paragraphs }

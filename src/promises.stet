@@ -1,20 +1,98 @@
-// The terms in which Document's claims say what its messages promise the editor.
-import ./findings { Sent, recorded }
-import ./glossary { Glossary }
-import ./pieces { Piece, joined }
-import ./protocol { Event, Outcome, Paragraph }
-import ./resolver { Resolver }
-import ./scanner { Declaration, Found }
-import ./targets { Note, Part, Target, is_in_scope }
-import ./waitlist { Entry }
+// Every spec function that's written for Document's claims, and no code. Those about another type
+// stay with that type.
+part of document
+
+// Between the two states, the marks that stopped being owed are just those that got a settlement.
+spec fn only_settles(before: Waitlist, after: Waitlist, sent: [Event]) -> Bool {
+  after.entries == before.entries and fit_their_entries(after.entries, sent) and every mark: Int {
+    after.owed(mark) + times_settled(sent, mark) == before.owed(mark)
+  }
+}
+
+// What has come, that lets an entry be settled.
+type Occasion = target | end_of_part | end_of_document
+
+spec fn Document.is_due(self, event: Event, occasion: Occasion) -> Bool {
+  any mark, entry in @waitlist.entries {
+    @is_right(event, mark, entry) and match occasion {
+      :target => @resolver.find_certain(entry.mention) is some(target)
+        and only_links_to(replacement(event).1, target)
+      :end_of_part => not entry.mention.names_annex()
+      :end_of_document => true
+    }
+  }
+}
+
+// The event gives an entry the links and faults that it should have, by its own part's definitions.
+spec fn Document.is_right(self, event: Event, mark: Int, entry: Entry) -> Bool {
+  fits(event, mark, entry)
+    and (entry.mention.names_annex() or @parts.get(entry.paragraph) == @parts[@paragraphs])
+    and @resolver.is_right(entry.mention, replacement(event).1)
+}
+
+// Each entry that's due gets an event, unless it's rightly left plain.
+spec fn Document.leaves_no_term_unlinked(self, events: [Event], occasion: Occasion) -> Bool {
+  every mark in 0..@waitlist.entries.size {
+    if occasion is :end_of_document or @waitlist.waits_in_part(mark) { @is_answered(mark, events) }
+  }
+}
+
+// The event gives words that an ended part left plain their links to what's known.
+spec fn Document.links_plain_words(self, event: Event) -> Bool {
+  any mark in @ended.plain {
+    @waitlist.entries.get(mark) is some(entry)
+      and fits(event, mark, entry)
+      and @by_what_is_known().is_right(entry.mention, replacement(event).1)
+  }
+}
+
+spec fn Document.leaves_no_plain_name(self, events: [Event]) -> Bool {
+  every mark in @ended.plain { @is_linked_if_known(mark, events) }
+}
+
+spec fn Document.is_linked_if_known(self, mark: Int, events: [Event]) -> Bool {
+  @waitlist.entries.get(mark) is some(entry)
+    and (@by_what_is_known().is_right(entry.mention, [])
+      or any event in events { fits(event, mark, entry) })
+}
+
+spec fn Document.by_what_is_known(self) -> Resolver {
+  Resolver { ..@resolver, glossary: @resolver.glossary.without_definitions() }
+}
+
+spec fn Document.is_recorded_in(self, ended: Ended, mark: Int) -> Bool {
+  if @waitlist.is_open.get(mark) == true
+      and @waitlist.entries.get(mark) is some(entry)
+      and entry.mention is :phrase(phrase) {
+    ended.has_recorded(mark, phrase, @resolver.glossary)
+  }
+}
+
+spec fn Document.is_answer(self, event: Event, mark: Int) -> Bool {
+  @waitlist.is_open.get(mark) == true
+    and @waitlist.entries.get(mark) is some(entry)
+    and @is_right(event, mark, entry)
+    and if @resolver.find_certain(entry.mention) is some(target) {
+      only_links_to(replacement(event).1, target)
+    }
+}
+
+spec fn Document.is_answered(self, mark: Int, events: [Event]) -> Bool {
+  if @waitlist.is_open.get(mark) == true and @waitlist.entries.get(mark) is some(entry) {
+    @resolver.is_right(entry.mention, []) or any event in events { fits(event, mark, entry) }
+  }
+}
+
+spec fn Document.are_certain(self, marks: [Int]) -> Bool {
+  every mark in marks {
+    @waitlist.entries.get(mark) is some(entry) and @resolver.find_certain(entry.mention) is not none
+  }
+}
+
+spec fn Document.has_just_started_part(self) -> Bool { @parts[@paragraphs].heading == @paragraphs }
 
 // The entries from `first` on are pieces of this paragraph, and each of its marks is one of them.
-pub spec fn are_pieces_of(
-  entries: [Entry],
-  first: Int,
-  paragraph: Int,
-  pieces: [Piece<Note>],
-) -> Bool {
+spec fn are_pieces_of(entries: [Entry], first: Int, paragraph: Int, pieces: [Piece<Note>]) -> Bool {
   (every mark, entry in entries {
     if mark >= first {
       entry.paragraph == paragraph
@@ -38,13 +116,13 @@ spec fn stands_for(piece: Piece<Note>, mark: Int, entry: Entry) -> Bool {
 }
 
 // Each event is the settlement or the late link of one of the entries.
-pub spec fn fit_their_entries(entries: [Entry], events: [Event]) -> Bool {
+spec fn fit_their_entries(entries: [Entry], events: [Event]) -> Bool {
   every event in events {
     any mark, entry in entries { fits(event, mark, entry) }
   }
 }
 
-pub spec fn fits(event: Event, mark: Int, entry: Entry) -> Bool {
+spec fn fits(event: Event, mark: Int, entry: Entry) -> Bool {
   match event {
     :settled(reply) => entry.is_marked
       and reply.mark == mark
@@ -74,7 +152,7 @@ spec fn has_outcome(pieces: [Piece<Note>], outcome: Outcome) -> Bool {
 }
 
 // The paragraph and the pieces of a settlement or a late link.
-pub spec fn replacement(event: Event) -> (Int, [Piece<Note>]) {
+spec fn replacement(event: Event) -> (Int, [Piece<Note>]) {
   match event {
     :settled(reply) => (reply.paragraph, reply.pieces[..])
     :late_link(reply) => (reply.paragraph, reply.pieces[..])
@@ -82,18 +160,18 @@ pub spec fn replacement(event: Event) -> (Int, [Piece<Note>]) {
   }
 }
 
-pub spec fn are_in_scope(pieces: [Piece<Note>], paragraph: Int, parts: [Part]) -> Bool {
+spec fn are_in_scope(pieces: [Piece<Note>], paragraph: Int, parts: [Part]) -> Bool {
   every piece in pieces { is_in_scope(piece.note, paragraph, parts) }
 }
 
-pub spec fn keep_to_scope(events: [Event], parts: [Part]) -> Bool {
+spec fn keep_to_scope(events: [Event], parts: [Part]) -> Bool {
   every event in events {
     are_in_scope(replacement(event).1, replacement(event).0, parts)
   }
 }
 
 // A paragraph starts a new part if it defines an annex, and is otherwise in the one before's.
-pub spec fn is_part_of(reply: Paragraph, part: Part, before: Part) -> Bool {
+spec fn is_part_of(reply: Paragraph, part: Part, before: Part) -> Bool {
   if any piece in reply.pieces {
     piece.note is some(:defines(target)) and target.kind is :annex
   } {
@@ -108,7 +186,7 @@ pub spec fn is_part_of(reply: Paragraph, part: Part, before: Part) -> Bool {
 }
 
 // What's declared can be found from now on, and a mention is only linked at once if that's certain.
-pub spec fn is_note_for(found: Found?, note: Note?, resolver: Resolver) -> Bool {
+spec fn is_note_for(found: Found?, note: Note?, resolver: Resolver) -> Bool {
   match found {
     none | some(:declaration(:unusable(_))) => note is none
     some(:declaration(declaration)) =>
@@ -143,7 +221,7 @@ spec fn defines_in_full(found: Found?, term: Target, stems: [Text], glossary: Gl
 }
 
 // `after` has the terms of `before` and all that the body defines in full here, and nothing else.
-pub spec fn records_full_definitions(
+spec fn records_full_definitions(
   before: Map<Target, List<Text>>,
   after: Map<Target, List<Text>>,
   scanned: [Found?],
@@ -164,7 +242,7 @@ spec fn is_recorded(found: Found?, in_full: Map<Target, List<Text>>, glossary: G
 }
 
 // The entries from `first` on are just the mentions that weren't linked at once.
-pub spec fn are_unlinked_mentions(
+spec fn are_unlinked_mentions(
   entries: [Entry],
   first: Int,
   scanned: [Piece<Found>],
@@ -187,17 +265,10 @@ pub spec fn are_unlinked_mentions(
 }
 
 // The links, faults and definitions of terms among a paragraph's pieces.
-pub spec fn notes_in(paragraph: Int, pieces: [Piece<Note>]) -> [Sent] {
+spec fn notes_in(paragraph: Int, pieces: [Piece<Note>]) -> [Sent] {
   pieces.flat_map(piece => recorded(paragraph, piece.note))
 }
 
-pub spec fn notes_in_events(events: [Event]) -> [Sent] {
+spec fn notes_in_events(events: [Event]) -> [Sent] {
   events.flat_map(event => notes_in(replacement(event).0, replacement(event).1))
-}
-
-pub proof fn has_no_notes(paragraph: Int, pieces: [Piece<Note>]) {
-  require every piece in pieces { recorded(paragraph, piece.note).is_empty() }
-  claim notes_in(paragraph, pieces).is_empty()
-
-  if not pieces.is_empty() { has_no_notes(paragraph, pieces[..pieces.size - 1]) }
 }

@@ -113,74 +113,16 @@ pub fn Document.add(edit self, draft: Draft) -> (Paragraph, List<Event>) {
   claim joined(result.0.pieces) == draft.text.bytes
   claim result.0.paragraph == @paragraphs == old @paragraphs + 1
 
-  // The waitlist has each waiting piece's place and text for good, and whatever replaces a piece
-  // has that place and text.
-  claim are_pieces_of(@waitlist.entries, old @waitlist.entries.size, @paragraphs, result.0.pieces)
-  claim (old @waitlist.entries).is_prefix_of(@waitlist.entries)
-  claim fit_their_entries(@waitlist.entries, result.1)
-
-  // An annex's term is only linked from that very annex, whether at once or later.
-  claim (old @parts).is_prefix_of(@parts)
-  claim is_part_of(result.0, @parts[@paragraphs], before: old @parts[@paragraphs])
-  claim are_in_scope(result.0.pieces, @paragraphs, @parts) and keep_to_scope(result.1, @parts)
-
-  // A mention is settled once its link is certain, or else by all that its part has defined when
-  // the next one starts. So nothing is a fault while its target could still come.
-  claim every event in result.1 {
-    @is_due(event, :target) or @has_just_started_part() and (old self).is_due(event, :end_of_part)
-  }
-
-  claim if @has_just_started_part() { (old self).leaves_no_term_unlinked(result.1, :end_of_part) }
-
-  // Each phrase that's settled because its part ends is recorded, for good.
-  claim @ended.keeps_records_of(old @ended)
-  claim if @has_just_started_part() {
-    every mark in 0..old @waitlist.entries.size { (old self).is_recorded_in(@ended, mark) }
-  }
-
-  // The body's terms apply in every annex.
-  claim if @has_just_started_part() {
-    @resolver.glossary.inherited
-      == if old @resolver.glossary.annex is none {
-        old @resolver.glossary.own
-      } else {
-        old @resolver.glossary.inherited
-      }
-  }
-
-  // What's known applies in every part.
-  claim identical(@resolver.glossary.known, old @resolver.glossary.known)
-
-  // Just the body's full definitions are recorded as ones that would repeat a source's term.
+  claim @keeps_pieces_in_place(old self, result.0, result.1)
+  claim @keeps_terms_to_their_parts(old self, result.0, result.1)
+  claim @settles_just_what_is_due(old self, result.1)
+  claim @records_ended_phrases(old self)
+  claim @carries_terms_over(old self)
+  claim @takes_no_link_back(old self)
+  claim @records_sent_notes(old self, result.0, result.1)
+  claim @settles_each_mark_once(old self, result.0, result.1)
   claim last Scanner.scan(_, _, _, _) returned found
-    and records_full_definitions(
-      old @findings.in_full,
-      @findings.in_full,
-      found.map(piece => piece.note),
-      @resolver.glossary,
-    )
-
-  // A link that's certain is never taken back.
-  claim @resolver.keeps_named_links_of(old @resolver)
-  claim if not @has_just_started_part() { @resolver.keeps_links_of(old @resolver) }
-
-  // The report will be made from just the notes that the editor has been sent.
-  claim is_permutation(
-    @findings.notes,
-    old @findings.notes + notes_in(@paragraphs, result.0.pieces) + notes_in_events(result.1),
-  )
-
-  // No mark is given out twice.
-  claim every mark: Int {
-    times_marked(result.0.pieces, mark)
-      <= if old @waitlist.entries.size <= mark < @waitlist.entries.size { 1 } else { 0 }
-  }
-
-  // A mark is owed a settlement from when it's given out until it gets one, and gets no other.
-  claim every mark: Int {
-    @waitlist.owed(mark) + times_settled(result.1, mark)
-      == (old @waitlist).owed(mark) + times_marked(result.0.pieces, mark)
-  }
+    and @records_repeats_of_sources(old self, found)
 
   scanned = @scanner.scan(draft.text, draft.listing, draft.heading)
   annex = scanner.annex_started_by(scanned)
@@ -193,26 +135,7 @@ pub fn Document.add(edit self, draft: Draft) -> (Paragraph, List<Event>) {
   @start_paragraph(annex)
   var ready = List<Int>()
   pieces = @annotate(scanned, edit ready)
-
-  // The pieces that define an annex are just those that were scanned as its heading.
-  prove every at, piece in pieces {
-    if scanned[at].note is some(:declaration(:annex(name))) {
-      piece.note is some(:defines(target)) and target.kind is :annex and target.name.value == name
-    } else {
-      piece.note is not some(:defines(Target { kind: :annex, .. }))
-    }
-  }
-
-  prove if annex is some(name) {
-    any piece in pieces {
-      piece.note is some(:defines(target)) and target.kind is :annex and target.name.value == name
-    }
-  } else {
-    every piece in pieces {
-      piece.note is not some(:defines(Target { kind: :annex, .. }))
-    }
-  }
-
+  proof only_its_heading_defines_an_annex(scanned, pieces, annex, @resolver)
   settled.append(@settle_each(ready))
   (Paragraph { paragraph: @paragraphs, pieces }, settled)
 }

@@ -2,6 +2,114 @@
 // stay with that type.
 part of document
 
+// First come the promises of Document.add. In each, `before` is the document without the paragraph,
+// `reply` is the paragraph as it's returned, and `settled` is what follows that.
+
+// The waitlist has each waiting piece's place and text for good, and whatever replaces a piece has
+// that place and text.
+spec fn Document.keeps_pieces_in_place(
+  self,
+  before: Document,
+  reply: Paragraph,
+  settled: [Event],
+) -> Bool {
+  are_pieces_of(@waitlist.entries, before.waitlist.entries.size, @paragraphs, reply.pieces)
+    and before.waitlist.entries.is_prefix_of(@waitlist.entries)
+    and fit_their_entries(@waitlist.entries, settled)
+}
+
+// An annex's term is only linked from that very annex, whether at once or later.
+spec fn Document.keeps_terms_to_their_parts(
+  self,
+  before: Document,
+  reply: Paragraph,
+  settled: [Event],
+) -> Bool {
+  before.parts.is_prefix_of(@parts)
+    and is_part_of(reply, @parts[@paragraphs], before: before.parts[before.paragraphs])
+    and are_in_scope(reply.pieces, @paragraphs, @parts)
+    and keep_to_scope(settled, @parts)
+}
+
+// A mention is settled once its link is certain, or else by all that its part has defined when the
+// next one starts. So nothing is a fault while its target could still come.
+spec fn Document.settles_just_what_is_due(self, before: Document, settled: [Event]) -> Bool {
+  (every event in settled {
+    @is_due(event, :target) or @has_just_started_part() and before.is_due(event, :end_of_part)
+  }) and if @has_just_started_part() { before.leaves_no_term_unlinked(settled, :end_of_part) }
+}
+
+// Each phrase that's settled because its part ends is recorded, for good.
+spec fn Document.records_ended_phrases(self, before: Document) -> Bool {
+  @ended.keeps_records_of(before.ended)
+    and if @has_just_started_part() {
+      every mark in 0..before.waitlist.entries.size { before.is_recorded_in(@ended, mark) }
+    }
+}
+
+// What's known applies in every part, and the body's terms apply in every annex.
+spec fn Document.carries_terms_over(self, before: Document) -> Bool {
+  earlier = before.resolver.glossary
+  identical(@resolver.glossary.known, earlier.known)
+    and if @has_just_started_part() {
+      @resolver.glossary.inherited
+        == if earlier.annex is none { earlier.own } else { earlier.inherited }
+    }
+}
+
+// A link that's certain is never taken back.
+spec fn Document.takes_no_link_back(self, before: Document) -> Bool {
+  @resolver.keeps_named_links_of(before.resolver)
+    and if not @has_just_started_part() { @resolver.keeps_links_of(before.resolver) }
+}
+
+// The report will be made from just the notes that the editor has been sent.
+spec fn Document.records_sent_notes(
+  self,
+  before: Document,
+  reply: Paragraph,
+  settled: [Event],
+) -> Bool {
+  is_permutation(
+    @findings.notes,
+    before.findings.notes + notes_in(@paragraphs, reply.pieces) + notes_in_events(settled),
+  )
+}
+
+// No mark is given out twice. One is owed a settlement from when it's given out until it gets one,
+// and gets no other.
+spec fn Document.settles_each_mark_once(
+  self,
+  before: Document,
+  reply: Paragraph,
+  settled: [Event],
+) -> Bool {
+  (every mark: Int {
+    times_marked(reply.pieces, mark)
+      <= if before.waitlist.entries.size <= mark < @waitlist.entries.size { 1 } else { 0 }
+  })
+    and every mark: Int {
+      @waitlist.owed(mark) + times_settled(settled, mark)
+        == before.waitlist.owed(mark) + times_marked(reply.pieces, mark)
+    }
+}
+
+// Just the body's full definitions are recorded as ones that would repeat a source's term.
+spec fn Document.records_repeats_of_sources(
+  self,
+  before: Document,
+  scanned: [Piece<Found>],
+) -> Bool {
+  records_full_definitions(
+    before.findings.in_full,
+    @findings.in_full,
+    scanned.map(piece => piece.note),
+    @resolver.glossary,
+  )
+}
+
+// The rest are the words that those promises and Document's other claims are made of.
+
 // Between the two states, the marks that stopped being owed are just those that got a settlement.
 spec fn only_settles(before: Waitlist, after: Waitlist, sent: [Event]) -> Bool {
   after.entries == before.entries and fit_their_entries(after.entries, sent) and every mark: Int {

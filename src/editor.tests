@@ -1,7 +1,7 @@
 // Plays the editor: it applies the server's events to its copy of the contract, and checks the
 // protocol's promises as it does.
 import ./document { Document }
-import ./model { Given, Message }
+import ./model { Given, Line, Message }
 import ./pieces { Piece }
 import ./protocol { Draft, Event, Finding, Known, Report, Request }
 import ./targets { Note, Target }
@@ -121,6 +121,14 @@ fn lines(list: Str, findings: [Finding]) -> List<Text> {
 }
 
 fn text_of(pieces: [Piece<Note>]) -> Text { pieces.map(piece => piece.text).join("") }
+
+// Compares a closed document with what the model gives for its lines and all that was known.
+pub fn Editor.expect_as_modeled(self, lines: [Line], known: [Given]) {
+  expected = model.expected(lines, known, is_closed: true)
+  expect @shown() == expected.shown
+  expect @links() == expected.links
+  expect @findings().sorted() == expected.findings.sorted()
+}
 
 pub fn message_for(given: Given) -> Known {
   source = given.source else return Known { names: [given.name()] }

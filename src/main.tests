@@ -297,19 +297,15 @@ test "editors that work at once each get what the model gives for their own cont
       editor_after(replies + send("editor-{i}", close_request))
     })
 
-    for i, closed in editors {
-      expected = model.expected(contracts[i], givens[i], is_closed: true)
-      expect closed.shown() == expected.shown
-      expect closed.links() == expected.links
-      expect closed.findings().sorted() == expected.findings.sorted()
-    }
+    for i, closed in editors { closed.expect_as_modeled(contracts[i], givens[i]) }
   })
 }
 
 type FewMessages = List<Message> where it.size <= 10
 
-test "so they do if what's known comes between paragraphs" (drafts: [FewMessages; 3])
-    with scenarios {
+test "editors that work at once get what the model gives if what's known comes between paragraphs" (
+  drafts: [FewMessages; 3],
+) with scenarios {
   with_server(() => {
     _ = tasks.map_index(3, i => {
       var replies = List<Text>(), accepted = List<Message>()
@@ -323,10 +319,7 @@ test "so they do if what's known comes between paragraphs" (drafts: [FewMessages
       expect replies.map(type_of).has("error") == is_refused
       if not is_refused { replies.append(send("editor-{i}", close_request)) }
 
-      closed = editor_after(replies)
-      expected = model.expected(model.lines_of(accepted), model.known_of(accepted), is_closed: true)
-      expect closed.links() == expected.links
-      expect closed.findings().sorted() == expected.findings.sorted()
+      editor_after(replies).expect_as_modeled(model.lines_of(accepted), model.known_of(accepted))
     })
   })
 }

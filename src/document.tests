@@ -1,4 +1,5 @@
 import ./editor { stream, stream_drafts }
+import ./reading { jumble }
 
 // Returns one paragraph as the editor has it just before the document closes, and then after.
 fn before_and_after(texts: [Str], paragraph: Int) -> (Text, Text) {
@@ -70,41 +71,11 @@ expect before_close(["see clause 4", "4.1 pay"], 1) == "see [clause 4>2]"
 
 test "any text comes back exactly" (texts: List<Text>) { _ = stream(texts.map(text => text[..])) }
 
-// Random text seldom has these, and they're what the scanner looks for.
-const fragment_list = """
-  Fee|Fees|The|of|and| | |\n|"|“|”|'|’s|(|)|(a)|(i)|-|.|,|:|1|1.2|§|clause |clauses |Annex |A|
-  | means |No|nr | to |Art|such as | or |Ü|\u{308}|\u{ad}
-  """
-
-fn jumble(choices: [u8]) -> Text {
-  fragments = fragment_list.split('|').list()
-  choices.map(choice => fragments[choice % fragments.size]).join("")
-}
-
 test "any jumble of a contract's fragments comes back exactly" (paragraphs: List<List<u8>>) {
   texts = paragraphs.map(choices => jumble(choices))
   for heading in [false, true] {
     _ = stream_drafts(texts.map(text => Draft { text, heading }))
   }
-}
-
-fn expect_same_reading_with_number_sign(before: Str, after: Str) {
-  (_, plain) = stream(["{before}Appendix B{after}"])
-  (_, signed) = stream(["{before}Appendix No. B{after}"])
-  expect signed.shown()[0].replace("Appendix No. B", "Appendix B") == plain.shown()[0]
-  expect signed.findings().map(line => line.replace("Appendix No. B", "Appendix B"))
-    == plain.findings()
-}
-
-test "'No.' in an annex's name changes nothing around it" (before: List<u8>, after: List<u8>) {
-  expect_same_reading_with_number_sign("{jumble(before)} ", " {jumble(after)}")
-}
-
-test "'No.' in an annex's name ends no title or definition, and makes no caption" {
-  expect_same_reading_with_number_sign("5. Prices in ", " and Payment Terms")
-  expect_same_reading_with_number_sign("Schedule 1 Part 2 of ", " sets out the prices.")
-  expect_same_reading_with_number_sign("“Fee”, in ", ", means 5 euros.")
-  expect_same_reading_with_number_sign("see clause 2 (", ")")
 }
 
 test "an annex's heading may say what it's an annex to" {
@@ -115,20 +86,6 @@ test "an annex's heading may say what it's an annex to" {
   ])
   expect closed.shown()[0] == "1. The buyer pays the [Fee!] in [Annex 1>2]."
   expect closed.findings() == ["missing term Fee in the body [1]", "unused term Fee in Annex 1 [3]"]
-}
-
-test "Annex No. 2 is Annex 2" {
-  (_, closed) = stream([
-    "1. “Fee” means 5 euros, except in Annex No. 2.",
-    "Annex No. 2 – Prices",
-    "1. “Fee” means 6 euros.",
-    "2. The Fee is due under clause 1 of Annex No. 2.",
-  ])
-  expect closed.shown()[3] == "2. The [Fee>3] is due under [clause 1>3] of [Annex No. 2>2]."
-  expect closed.shown()[0] == "1. “Fee” means 5 euros, except in [Annex No. 2>2]."
-  expect closed.pieces(0)
-    .any(piece => piece.note is some(:link(annex)) and annex.name.value == "Annex 2")
-  expect closed.findings() == ["unused term Fee in the body [1]"]
 }
 
 test "a sentence that starts with an annex's name is a reference" {

@@ -1,17 +1,5 @@
 import ./editor { stream }
-import ./reading { tokens_of }
-
-// Reads the start of a text that is in clause 7.1(a).
-fn references_in(text: Str) -> List<Reference>? {
-  var position = Numbering()
-  position.start_clause("7.1")
-  position.start_item("a", is_introduced: true)
-  (try read(tokens_of(text), 0, position)).cited.map(cited => cited.reference)
-}
-
-fn names_in(text: Str) -> Text? {
-  (try references_in(text)).map(reference => reference.name()).join(", ")
-}
+import ./reading { cited_in, each_citation, names_in, references_in, tokens_of }
 
 expect names_in(each("clause 4.2", "Section 4.2.", "Sub-clause 4.2", "subsection 4.2", "§4.2"))
   == "4.2"
@@ -96,28 +84,6 @@ test "a bare label finds any item that its list has reached" {
 
 fn number_cited(text: Str, position: Numbering) -> Text? {
   (try read(tokens_of(text), 0, position)).cited[0].reference.name()
-}
-
-// A way to cite some clauses, and their numbers.
-fn each_citation() -> (Str, Str) {
-  each(
-    ("section 2", "2"),
-    ("section 2 or 3", "2 3"),
-    ("sections 2 and/or 3", "2 3"),
-    ("section 2.1 and/or 2.2", "2.1 2.2"),
-    ("paragraph 2.1 of Article 2", "2.1"),
-    ("paragraphs (a) and (b) of section 2", "2(a) 2(b)"),
-    ("sub-paragraph (i) of paragraph (b) of section 2", "2(b)(i)"),
-    ("Sub-paragraph (i) of Paragraph (b) of Section 2", "2(b)(i)"),
-  )
-}
-
-// Reads the citation that takes the place of the * in `place`.
-fn cited_in(place: Str, citation: Str) -> List<Reference>? {
-  start = tokens_of(place.cut('*').0).size
-  text = place.replace("*", citation)
-  tokens = tokens_of(text)
-  (try read(tokens, start, Numbering())).cited.map(cited => cited.reference)
 }
 
 test "every citation is in the annex that it names" {

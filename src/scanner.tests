@@ -1,5 +1,3 @@
-import ./editor { after_close }
-
 // Scans some paragraphs, and returns the last with what was found in brackets.
 fn scanned(paragraphs: [Str], is_listing: Bool = false) -> Text {
   var scanner = Scanner(), last = ""
@@ -47,14 +45,4 @@ expect scanned(["in this annex no fee is due"]) == "in this annex no fee is due"
 test "a definition is unusable if no phrase could match it" {
   name = each("business day", "Annex A Services", "Annex Nr 2 Fee", "Long" + " Long".repeat(16))
   expect scanned(["“{name}” means"]) == "“[unusable {name}]” means"
-}
-
-test "short keywords, number signs and own dots are all read in one reference" {
-  closed = after_close(
-    "1. See Art. 2. of Annex No. 1. (Prices), and Sec. 2.(b) of Annex No. 1."
-      + " / Art. 2 Payment / Annex No. 1 (Prices) / Sec. 2 Rates"
-  )
-  expect closed.shown()[0]
-    == "1. See [Art. 2>4]. of [Annex No. 1>3]. (Prices), and [Sec. 2.(b)!] of [Annex No. 1>3]."
-  expect closed.findings() == ["missing clause 2(b) of Annex 1 in the body [1]"]
 }

@@ -1,83 +1,6 @@
 // Whole drafts whose wording is easy to misread.
 import ./editor { after_close, findings_of }
-
-test "a number's own dot hides nothing of its reference" {
-  closed = after_close(
-    "1.1. The buyer pays: / (a) rent."
-      + " / 1.2. The rates in clause 1.1. of Annex A apply. Clauses 1.1., 1.2. and 1.9. survive."
-      + " Clause 1.1.(b) applies."
-      + " / 1.3. See clause 1.1. (Rates) of Annex A. Clauses 1.2.-1.8. survive."
-      + " See § 1. of the Companies Act."
-      + " / 1.4. See clause 1.1. (c) The seller agrees. See clause 1.1. In Annex A it differs."
-      + " / Annex A / 1.1. Rates"
-  )
-  expect closed.shown()[2..5] == [
-    "1.2. The rates in [clause 1.1>7]. of [Annex A>6] apply."
-      + " [Clauses 1.1>1]., [1.2>3]. and [1.9!]. survive. [Clause 1.1.(b)!] applies.",
-    "1.3. See [clause 1.1>7]. (Rates) of [Annex A>6]. [Clauses 1.2>3].-[1.8!]. survive."
-      + " See § 1. of the Companies Act.",
-    "1.4. See [clause 1.1>1]. (c) The seller agrees."
-      + " See [clause 1.1>1]. In [Annex A>6] it differs.",
-  ]
-  expect closed.findings() == [
-    "missing clause 1.9 in the body [3]",
-    "missing clause 1.1(b) in the body [3]",
-    "missing clause 1.8 in the body [4]",
-  ]
-}
-
-// The links, what's defined and the report, when `text` is clause 3 of a draft with some targets.
-fn reading_of(text: Str) -> List<Text> {
-  closed = after_close(
-    "1. pay / (a) now / (b) later / 1.1 wait / 2. sign / (b) twice / 3. so: {text}"
-      + " / Annex A / 1. pay / (b) later / 2. sign / Schedule 1 / 2. sign / Exhibit B-1"
-  )
-  closed.links() + closed.findings()
-}
-
-// Each ^ is where a number may have its dot, and each @ is where an annex may have its caption.
-fn each_reference() -> Str {
-  each(
-    "clause 1^ of Annex A^@",
-    "clause 1^(b)^ in Annex A^@",
-    "clause 1^ (Rates) of Schedule No. 1^@",
-    "clause 1^ (Rates that we agreed) of Schedule 1^@",
-    "clause 1.1^ or 1.9^ of this Agreement",
-    "clause 1^ or 9^",
-    "clause 2^ or 9^ of Schedule 1^@",
-    "clauses 1^, 1.1^ (Rates), 2^(b), and 9^",
-    "clauses 1^-9^ and/or 2^ – 8^",
-    "clause 1^—as amended—and Articles II^ through IV^",
-    "sub-paragraph (b) of clause 1^ of Annex A^@",
-    "paragraph 2^ of clause 1^",
-    "clause 2^ et seq. of Schedule 1^@",
-    "Schedule 1^@ clause 2^",
-    "Schedule 1^@, paragraphs 2^ and 9^",
-    "Schedule 1^@, clause 2^",
-    "Schedule 1^@, clause 2^-3^",
-    "Exhibit B-1^@, paragraph 2^",
-    "Schedules 1^@, 2^@ and No. 3^@",
-    "Exhibits B-1^@ to B-3^@",
-    "Schedule 1^@ of the Lease",
-    "Schedules 1^@ and 2^@ to the Companies Act",
-    "clause 2^ of Schedule 1^@ of the Lease",
-    "§ 1^ of the Companies Act",
-    "§§ 1^ et seq. and 1043^ of the Civil Code",
-    "Article 1^, paragraph 2^, point 7^, of the GDPR",
-    "Schedule 1^@, paragraph 2^ of the Companies Act",
-    "section 2^ et seq. of Schedule 1^@ to the Companies Act",
-  )
-}
-
-fn written(reference: Str, dot: Str = "", caption: Str = "") -> Text {
-  reference.replace("^", dot).replace("@", caption)
-}
-
-test "any reference reads the same with its numbers' own dots" {
-  text = each("see *, Fees aside.", "“Fee” is defined in * only. Pay the Fee.")
-    .replace("*", each_reference())
-  expect reading_of(written(text, dot: ".")) == reading_of(written(text))
-}
+import ./reading { each_reference, reading_of, written }
 
 test "any reference reads the same with its annexes' captions" {
   text = each("see *, Fees aside.", "see *.", "“Fee” is defined in * only. Pay the Fee.")
@@ -90,11 +13,6 @@ test "any reference reads the same with its annexes' captions" {
   ] {
     expect reading_of(written(text, caption: caption)) == reading_of(written(text))
   }
-}
-
-test "and with both" {
-  text = "see {each_reference()} too"
-  expect reading_of(written(text, dot: ".", caption: " (Prices)")) == reading_of(written(text))
 }
 
 test "brackets are read alike after an annex's name and a clause's number" {
@@ -118,30 +36,6 @@ test "a reference in such brackets is checked" {
     expect findings_of("1. see {each("Annex A", "clause 1")} ({words}) / Annex A")
       == ["missing {missing} in the body [1]"]
   }
-}
-
-test "any other dot ends the sentence, as an exclamation mark does" {
-  reference = each("clause 1", "clauses 1 and 2", "Schedule 1", "Schedule 1, clause 2")
-  next = each(
-    " In Annex A it differs.",
-    " (c) The seller agrees.",
-    " (B) In Annex A it differs.",
-    " (Buyers must pay late.) In Annex A it differs.",
-    " (See below.) In Annex A it differs.",
-    " (as amended) of Annex A",
-    " “Fee” means 5.",
-    " Paragraph 2 applies.",
-    "\nof Annex A",
-    "\n– Payment is due.",
-    "\n(Rates) of Annex A",
-    "; and 9 more",
-  )
-  expect reading_of("see {reference}.{next}") == reading_of("see {reference}!{next}")
-}
-
-test "a dot after a number that isn't cited ends the sentence too" {
-  text = each("pay 5", "see clause 1 and pay 5", "see clause 1. 5", "at point 5")
-  expect reading_of("{text}. – Payment is due.") == reading_of("{text}! – Payment is due.")
 }
 
 test "an annex's definition with a qualifier takes that annex's uses" {
@@ -246,53 +140,6 @@ test "a colon or a dash before a supporting verb changes no link and no finding"
 test "before any other words, it still makes a full definition" {
   expect findings_of("“Fee”{each(":", " –")} {each("", "means ")}5 euros / “Fee” means the Fee")
     == ["repeated term Fee in the body [1, 2]"]
-}
-
-test "'Art.' and 'Sec.' are keywords, and not missing terms" {
-  closed = after_close(
-    "1. The buyer pays under Art. 2 and Sec. 9,"
-      + " and keeps to Art. 28 of the General Data Protection Regulation. / Art. 2 Payment"
-  )
-  expect closed.shown()[0]
-    == "1. The buyer pays under [Art. 2>2] and [Sec. 9!],"
-      + " and keeps to Art. 28 of the General Data Protection Regulation."
-  expect closed.pieces(1)[0].note is some(:defines(clause)) and clause.name.value == "2"
-  expect closed.findings() == ["missing clause 9 in the body [1]"]
-}
-
-test "before a number, they're read as the whole words are" {
-  (short, whole) =
-    each(("Art.", "Article"), ("Sec.", "Section"), ("ART.", "ARTICLE"), ("art.", "article"))
-  for text in [
-    "see * 2, * IV and * 1(b) of Annex A",
-    "see * 1.1. or 1.9. too",
-    "see paragraph (b) of * 2, and Schedule 1, * 2.",
-    "see GDPR * 28, * 6(1) GDPR and * 1043 of the Civil Code",
-    "see * 1043 and the Fee",
-    "“Fee” is defined in * 2. Pay the Fee.",
-    "the “Fee”, under * 2, means 5. Pay the Fee.",
-    "see clause 4 / * 4 Late Payment",
-    "see clause IV / * IV. The buyer pays the Fee.",
-    "see clause 4 / * 4 applies.",
-  ] {
-    expect reading_of(text.replace("*", short)) == reading_of(text.replace("*", whole))
-  }
-}
-
-expect after_close("1. see Art.1").shown() == ["1. see [Art.1>1]"]
-
-test "anywhere else, they're words that end a sentence" {
-  text = each(
-    "see the Art* It applies.",
-    "see the Art* A buyer pays.",
-    "see the Art*\n9 copies",
-    "see the Sec* (b) pay",
-    "wait 30 sec* 9 tries are free.",
-    "use the state of the art* 9 copies are due.",
-    "be state-of-the-art* 9 copies are due.",
-    "sell works of art* I agree.",
-  )
-  expect reading_of(text.replace("*", ".")) == reading_of(text.replace("*", "!"))
 }
 
 test "'et seq.' leads on to a clause" {

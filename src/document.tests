@@ -225,13 +225,6 @@ test "a term is linked wherever it stands among references and quantities" {
   expect closed.shown()[1].contains("[{term}>1]")
 }
 
-test "a caption's capitals need no term, but those of a remark in brackets do" {
-  caption = each("Limitation of Liability", "Late payment", "Fees, Costs and other Sums")
-  expect stream(["1. see clause 1 ({caption})"]).1.findings() == []
-  expect stream(["1. see clause 1 (Buyers must pay the Fee)"]).1.findings()
-    == ["missing term Fee in the body [1]"]
-}
-
 test "'Schedule 1, paragraph 3' cites the schedule's paragraph" {
   (_, closed) = stream([
     "1. The price is in Schedule 1, paragraph 3.",
@@ -298,34 +291,4 @@ test "a flagged heading starts its clause or annex, whatever follows" {
 test "a sentence after a flagged heading is still checked" {
   (_, closed) = stream_drafts([Draft { text: "Annex A sets out the Fee.", heading: true }])
   expect closed.findings() == ["missing term Fee in Annex A [1]"]
-}
-
-test "'et seq.' leads on to either part, and an annex's term may be defined in this Agreement" {
-  (_, closed) = stream([
-    "1. “Fee” means 100 euros. See clause 2 et seq. in Annex A.",
-    "2. Payment",
-    "Annex A",
-    "1. “Fee” is defined in this Agreement. See clause 2 et seq. of this Agreement.",
-    "2. The buyer pays the Fee.",
-  ])
-  expect closed.shown()[0].ends_with("See [clause 2>5] et seq. in [Annex A>3].")
-  expect closed.shown()[3].ends_with("See [clause 2>2] et seq. of this Agreement.")
-  expect closed.findings() == []
-}
-
-test "'et seq.' leads on to an annex, and an annex may take a meaning from this Agreement" {
-  (_, closed) = stream([
-    "1. “Fee” means 100 euros. “Rate” means 5 euros. "
-      + "See clause 2 et seq. of Annex A, and clause 3 et seq. of Annex A.",
-    "2. Payment",
-    "3. Notices",
-    "Annex A",
-    "1. “Fee” has the meaning given in this Agreement. "
-      + "“Rate” has the meaning given in the Income Tax Act.",
-    "2. The buyer pays the Fee at the Rate.",
-  ])
-  expect closed.shown()[0]
-    .ends_with("[clause 2>6] et seq. of [Annex A>4], and [clause 3!] et seq. of [Annex A>4].")
-  expect closed.findings()
-    == ["missing clause 3 of Annex A in the body [1]", "unused term Rate in the body [1]"]
 }

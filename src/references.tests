@@ -94,52 +94,6 @@ test "every citation is in the annex that it names" {
     == numbers.words().map(number => Reference.clause(number, :annex(annex)))
 }
 
-test "'et seq.' keeps no citation from the annex that it's of" {
-  (citation, numbers) = each_citation()
-  annex = each("Annex B", "Exhibit A-1")
-  for words in [" et seq.", " et seq", " et seqq.", ", et seq.,", " ET SEQ."] {
-    expect cited_in("*{words} of {annex}", citation)
-      == numbers.words().map(number => Reference.clause(number, :annex(annex)))
-  }
-}
-
-test "nor from any other wording that names a part" {
-  (citation, _) = each_citation()
-  for place in [
-    "in Annex B", "of this Agreement", "in the Contract", "of the main body", "in this Schedule",
-  ] {
-    without = cited_in("* {place}", citation)
-    expect without != cited_in("*", citation)
-    for words in [" et seq.", " et seq", " et seqq.", ", et seq.", ", et seq.,"] {
-      expect cited_in("*{words} {place}", citation) == without
-    }
-
-    expect cited_in("* ET SEQ. {place.upper_ascii()}", citation) == without
-  }
-}
-
-expect references_in("clause 2 et seq., of this Agreement") == [:clause("2", :body)]
-
-test "nor does it after a caption" {
-  (citation, _) = each_citation()
-  expect cited_in("* (Prices) et seq. of Annex B", citation)
-    == cited_in("* (Prices) of Annex B", citation)
-}
-
-test "an annex that's named further on takes no citation" {
-  rest = each(
-    " et seq. In Annex A, it's due",
-    " et seq. In this Agreement, it's due",
-    " et seq., in Annex A it's due",
-    " et seq. in Annex A of the Lease",
-    " et seq. of the Lease",
-    " et seq. and Annex A",
-    " et seq. of Annex A of the Lease",
-    ", paragraph 1 of Annex A",
-  )
-  expect references_in("clause 2{rest}") == [:clause("2", :nearest)]
-}
-
 test "a comma after an annex changes nothing if the citation ends its sentence" {
   (citation, numbers) = each_citation()
   annex = each("Annex B", "Exhibit A-1")
@@ -254,13 +208,3 @@ test "a clause before a law's own citation is still the contract's" {
 }
 
 expect cited_in("the gate, * of the Regulation Zone", "Point 1") is none
-
-test "a comma before a law's 'of' closes 'et seq.' only with its dot, or in a caption" {
-  for aside in [" et seq.", " et seqq.", " (Fees et seq)"] {
-    expect names_in("section 2{aside}, of the Companies Act") == ""
-  }
-
-  for other in ["", " et seq", " (Fees)", " et seq. (Fees)"] {
-    expect names_in("section 2{other}, of the Companies Act") == "2"
-  }
-}

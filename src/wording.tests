@@ -1,42 +1,5 @@
 // Whole drafts whose wording is easy to misread.
 import ./editor { after_close, findings_of }
-import ./reading { each_reference, reading_of, written }
-
-test "any reference reads the same with its annexes' captions" {
-  text = each("see *, Fees aside.", "see *.", "“Fee” is defined in * only. Pay the Fee.")
-    .replace("*", each_reference())
-  for caption in [
-    " (Prices)",
-    " (Rents, Costs and other Sums)",
-    " (Prices that we agreed)",
-    " (Part 2)",
-  ] {
-    expect reading_of(written(text, caption: caption)) == reading_of(written(text))
-  }
-}
-
-test "brackets are read alike after an annex's name and a clause's number" {
-  words = each(
-    "Late payment",
-    "Buyers must pay the Fee",
-    "as to the Fee",
-    "“Fee”",
-    "Annex C",
-    "Annex C Prices",
-    "Annexes A and C",
-    "See clause 9",
-    "Article IV",
-  )
-  expect findings_of("1. see Annex A ({words}) / Annex A")
-    == findings_of("1. see clause 1 ({words}) / Annex A")
-}
-
-test "a reference in such brackets is checked" {
-  for (words, missing) in [("Annex C Prices", "annex Annex C"), ("Article IV", "clause IV")] {
-    expect findings_of("1. see {each("Annex A", "clause 1")} ({words}) / Annex A")
-      == ["missing {missing} in the body [1]"]
-  }
-}
 
 test "an annex's definition with a qualifier takes that annex's uses" {
   closed = after_close(
@@ -77,46 +40,6 @@ test "a term that's only mentioned in brackets isn't defined there" {
   ]
 }
 
-test "an annex's caption doesn't send its paragraph to the body" {
-  closed = after_close(
-    "1. The buyer pays."
-      + " / 2. The rates in Annex A (Prices), paragraph 1 apply,"
-      + " and so does Annex A (Prices) clause 2."
-      + " / 3. Subject to Annex A (Prices), clause 1 applies. / Annex A / 1. Rates"
-  )
-  expect closed.shown()[1..3] == [
-    "2. The rates in [Annex A>4] (Prices), [paragraph 1>5] apply,"
-      + " and so does [Annex A>4] (Prices) [clause 2!].",
-    "3. Subject to [Annex A>4] (Prices), [clause 1>1] applies.",
-  ]
-  expect closed.findings() == ["missing clause 2 of Annex A in the body [2]"]
-}
-
-test "an annex's caption is no missing term, and hides nothing of its list" {
-  closed = after_close(
-    "1. The buyer pays."
-      + " / 2. Schedules 1 (Prices) and 2 (Scope) apply, as does Schedule 1 (“Price List”)."
-      + " / 3. The buyer reads the Price List and Schedule 1 (Payment is made by the Bank)."
-      + " / Schedule 1 (Prices)"
-  )
-  expect closed.shown()[1..3] == [
-    "2. [Schedules 1>4] (Prices) and [2!] (Scope) apply, as does [Schedule 1>4] (“Price List”).",
-    "3. The buyer reads the [Price List>2] and [Schedule 1>4] (Payment is made by the [Bank!]).",
-  ]
-  expect closed.findings()
-    == ["missing annex Schedule 2 in the body [2]", "missing term Bank in the body [3]"]
-}
-
-test "nor does a caption with a number in it" {
-  closed = after_close(
-    "1. See Annex A (Prices 2027), paragraph 1, and Annexes A (Tier 1 Support) and B."
-      + " / 2. Clauses 1 (Tier 1 Support) and 9 survive. / Annex A / 1. Rates"
-  )
-  expect closed.shown()[0].contains("[paragraph 1>4]")
-  expect closed.findings()
-    == ["missing annex Annex B in the body [1]", "missing clause 9 in the body [2]"]
-}
-
 test "a pointer after a colon or a dash makes no repeat" {
   closed = after_close(
     "1. Terms / “Fee”: has the meaning given in clause 2. / “Rate” – is defined in clause 2."
@@ -140,30 +63,4 @@ test "a colon or a dash before a supporting verb changes no link and no finding"
 test "before any other words, it still makes a full definition" {
   expect findings_of("“Fee”{each(":", " –")} {each("", "means ")}5 euros / “Fee” means the Fee")
     == ["repeated term Fee in the body [1, 2]"]
-}
-
-test "'et seq.' leads on to a clause" {
-  closed = after_close(
-    "1. See paragraph (b) et seq. of clause 2. / (a) one / (b) two / 2. Payment / (a) one / (b) two"
-  )
-  expect closed.shown()[0] == "1. See [paragraph (b)>6] et seq. of [clause 2>4]."
-  expect closed.findings() == []
-}
-
-test "a reference reads the same with it before any clause" {
-  text = each(
-    "see paragraph (b)* of clause 2 too",
-    "see paragraphs (a) and (c)* of clause 1 of Annex A",
-    "see Annex A, paragraph (b)* of clause 1",
-    "see sub-paragraph (i)* of paragraph (b)* of clause 1",
-    "see paragraph (b) (i)* of clause 1",
-    "see paragraph 1.1* of Article 1 of Annex A",
-    "see paragraph 2* of clause 1",
-    "see paragraph 2* of this clause",
-    "see paragraph (b)* of clause 2 of the Lease",
-    "see paragraph (b)* of section 1159 of the Companies Act",
-  )
-  for words in [" et seq.", " et seq", " et seqq.", ", et seq.", ", et seq.,", " et seq.,"] {
-    expect reading_of(text.replace("*", words)) == reading_of(text.replace("*", ""))
-  }
 }

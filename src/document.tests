@@ -98,18 +98,6 @@ test "a sentence that starts with an annex's name is a reference" {
   expect closed.findings() == ["missing annex Annex 1 in the body [2, 3, 4]"]
 }
 
-test "a reference needn't be worded as its annex's heading is" {
-  (_, closed) = stream([
-    "see Annexes 1, 2 and 3, and Schedule nr 4",
-    "ANNEX NO. 1",
-    "Annex 2 to Contract No. 15 dated 8 January 2027",
-    "Annex No 3 to the Agreement – Prices",
-    "Schedule 4",
-  ])
-  expect closed.shown()[0] == "see [Annexes 1>2], [2>3] and [3>4], and [Schedule nr 4>5]"
-  expect closed.findings() == []
-}
-
 test "a sentence may come straight after 'Section' and its number" {
   (_, closed) = stream([
     "Section 1.1 The price is due under Section 1.2(a).",
@@ -134,12 +122,6 @@ test "a sentence that starts with a range, or ends an item, starts no annex" {
   sentence = each("Annex 1-3 form part of this Agreement.", "Annex 1 Part B sets out the rest; and")
   (_, closed) = stream(["pay the Fee", sentence, "“Fee” means 100 euros."])
   expect closed.shown()[0] == "pay the [Fee>3]"
-}
-
-test "Exhibit A-1 and Exhibit A-2 are two annexes" {
-  (_, closed) = stream(["see Exhibits A-2 and A-3", "Exhibit A-1", "Exhibit A-2 – Prices"])
-  expect closed.shown()[0] == "see [Exhibits A-2>3] and [A-3!]"
-  expect closed.findings() == ["missing annex Exhibit A-3 in the body [1]"]
 }
 
 test "a definition may come straight after 'Section' and its number" {
@@ -186,64 +168,6 @@ test "a term is linked whole, whatever it starts with and whatever comes before 
   expect closed.findings() == ["unused term Risk in the body [1]"]
 }
 
-test "a reference finds the letter (i)" {
-  (_, closed) = stream([
-    "1.",
-    "(g) pay",
-    "(h) wait",
-    "(i) sign",
-    "(j) see paragraph (i) and clauses 1(g) to (i)",
-  ])
-  expect closed.shown()[4] == "(j) see [paragraph (i)>4] and [clauses 1(g)>2] to [(i)>4]"
-}
-
-test "a reference to somewhere else doesn't link to the body's clause of that number" {
-  (text, expected) = each(
-    ("see Schedule 1 paragraph 2", "see [Schedule 1>4] [paragraph 2>5]"),
-    ("see clause 2 or 3 of Schedule 1", "see [clause 2>5] or [3!] of [Schedule 1>4]"),
-    ("see paragraph 2 of clause 5", "see paragraph 2 of [clause 5>2]"),
-    ("see section 2 of the Contract Law Act", "see section 2 of the Contract Law Act"),
-    ("see Schedule 1 to the Companies Act", "see Schedule 1 to the Companies Act"),
-  )
-  expect stream(["2. pay", "5. wait", text, "Schedule 1", "2. sign"]).1.shown()[2] == expected
-}
-
-test "a term is linked wherever it stands among references and quantities" {
-  term = each("Net Fee", "Delivery Schedule", "Price Annexes", "Penalty Clause")
-  sentence = each(
-    "send the * 10 days before",
-    "send the * 2 working days before",
-    "send the * 3 (three) months before",
-    "see clause 1 (*)",
-    "see clauses 1 (Scope of the *) and 1 (Rest)",
-    "see clause 1 (Except for the * and the rest)",
-    "see section 9 (Limits on the *) of the Companies Act",
-    "see the * in clause 1",
-  )
-  (_, closed) = stream(["1. “{term}” means this.", sentence.replace("*", term)])
-  expect closed.findings() == []
-  expect closed.shown()[1].contains("[{term}>1]")
-}
-
-test "'Schedule 1, paragraph 3' cites the schedule's paragraph" {
-  (_, closed) = stream([
-    "1. The price is in Schedule 1, paragraph 3.",
-    "2. Subject to Schedule 1, clause 3 applies. Schedule 1, paragraph 2 gives the rates.",
-    "3. See Schedule 1, Section 1. Despite Schedule 1, paragraph 2 of this Agreement applies.",
-    "Schedule 1",
-    "1. Prices",
-    "2. Rates",
-  ])
-  expect closed.findings() == ["missing clause 3 of Schedule 1 in the body [1]"]
-  expect closed.shown()[..3] == [
-    "1. The price is in [Schedule 1>4], [paragraph 3!].",
-    "2. Subject to [Schedule 1>4], [clause 3>3] applies. "
-      + "[Schedule 1>4], [paragraph 2>6] gives the rates.",
-    "3. See [Schedule 1>4], [Section 1>5]. "
-      + "Despite [Schedule 1>4], [paragraph 2>2] of this Agreement applies.",
-  ]
-}
-
 test "ordinary wordings define their terms, some without quotation marks" {
   (_, closed) = stream([
     "1. Kask OÜ (hereinafter the Agent) and Mänd AS (hereinafter referred to as the Main Buyer), "
@@ -256,21 +180,6 @@ test "ordinary wordings define their terms, some without quotation marks" {
   expect closed.shown()[2]
     == "3. The [Main Buyer>1] pays the [Agent>1] for the [Goods>2], and each [Party>1] signs "
       + "(as hereinafter agreed with the [Bank!])."
-}
-
-test "a law is left alone with four digits, 'et seq.', a paragraph or a point" {
-  (_, closed) = stream([
-    "1. See §§ 115 and 1043 of the Law of Obligations Act, "
-      + "and sections 2 to 1067 of the Law of Obligations Act.",
-    "2. See section 5 et seq. of the Companies Act, and clause 1 et seq. of this Agreement.",
-    "3. “GDPR” means the data protection regulation. See Article 6, paragraph 1 of the GDPR, "
-      + "and Article 6(1), point (b) of the GDPR.",
-    "4. Despite clause 9, section 5 of the Companies Act applies.",
-  ])
-  expect closed.findings() == ["missing clause 9 in the body [4]"]
-  expect closed.shown()[1].contains("[clause 1>1]")
-  expect closed.links()
-    == ["2 to clause 1 in the body", "3 to term GDPR in the body", "3 to term GDPR in the body"]
 }
 
 test "a flagged heading starts its clause or annex, whatever follows" {

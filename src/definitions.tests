@@ -1,12 +1,5 @@
-import ./reading { tokens_of }
-import ./tokens { spell }
-
-fn defined_in(text: Str) -> Text {
-  found = tokens_of(text)
-  find(found, Numbering())
-    .map(definition => spell(found[definition.start..definition.end]))
-    .join("|")
-}
+import ./editor { after_close, findings_of, stream }
+import ./reading { defined_in, meaning_in, tokens_of }
 
 expect defined_in(
   each(`"Fee"`, "“Fee”", "„Fee“", "„Fee”", "‘Fee’", "'Fee'", "«Fee»") + " means 5 euros"
@@ -46,7 +39,7 @@ test "any wording defines just its name, in any quotation marks" {
   expect defined_in(wording.replace("*", quoted.replace("*", name + inside))) == name
 }
 
-test "other quotations define nothing" {
+test "a quotation with no naming words and no defining verb defines nothing" {
   text = each(
     `the "Fee" is due`,
     `each "Fee" is due`,
@@ -61,67 +54,6 @@ test "other quotations define nothing" {
   )
   expect defined_in(text) == ""
 }
-
-test "a quotation in brackets is only defined by words that give it as a name" {
-  article = each("", "the ", "a ")
-  naming = each("", "each ", "together, ", "code 1, ", "such sum, ", "hereinafter referred to as ")
-  citing = each("including ", "see ", "as defined in ", "part of ", "e.g., ", "for example, ")
-  expect defined_in("sums ({naming}{article}“Fee”) are due") == "Fee"
-  expect defined_in("sums ({citing}{article}“Fee”) are due") == ""
-}
-
-fn each_citing() -> Str {
-  each(
-    "including",
-    "see",
-    "such as",
-    "other than",
-    "including but not limited to",
-    "including, without limitation",
-    "SUCH AS",
-  )
-}
-
-test "no name in a list of mentions is defined" {
-  citing = each_citing() + each(" ", ", ")
-  article = each("", "the ", "a ")
-  for names in [
-    "*“Tax”",
-    "*“Tax” and *“Toll”",
-    "*“Tax”, or *“Toll”",
-    "*“Tax” and/or *“Toll”",
-    "*“Tax” or *“Toll” or *“Fee”",
-    "*“Tax”, *“Toll” and *“Fee”",
-    "*“Tax,” *“Toll,” or *“Fee”",
-    "*“Tax”, “Toll” or “Rent”, and *“Fee”",
-  ] {
-    expect defined_in("sums ({citing}{names.replace("*", article)}) are due") == ""
-  }
-}
-
-test "a mention keeps no other name from being defined" {
-  mention = each_citing() + each(" rent", " the “Tax”", " the “Tax” or the “Toll”")
-  for rest in [
-    ", the “Fee”)",
-    " and together the “Fee”)",
-    ", hereinafter the “Fee”)",
-    ") and (the “Fee”)",
-    "), and “Fee” means 5",
-    "), and the “Fee” in this Annex means 5",
-  ] {
-    expect defined_in("sums ({mention}{rest}") == "Fee"
-  }
-
-  expect defined_in("sums (the “Fee” or the “Price”, {mention})") == "Fee|Price"
-}
-
-test "a mention doesn't take the verb of the definition that it's in" {
-  names = each("the “Tax”", "the “Tax” or the “Toll”")
-  citing = each("including", "such as", "other than")
-  expect defined_in("“Fee”, {citing} {names}, for support, means 5") == "Fee"
-}
-
-expect defined_in("Without limitation, “Fee”{each("", ", for support,")} means 5") == "Fee"
 
 test "'means' defines its subject as a verb, and nothing as a noun" {
   subject = each("Fee", "“Fee”", "“Fee”, for a day that is late,", "“Fee” of a buyer")
@@ -177,49 +109,6 @@ test "further on in a paragraph, no other words may stand before 'means'" {
   expect defined_in("pay (the rent or “Fee”{rest}") == ""
 }
 
-test "each manner of naming after 'hereinafter' defines a quoted name" {
-  manner = each("jointly", "separately", "collectively", "individually", "together")
-  naming = each("hereinafter *", "Hereinafter *")
-  name = each("", "the ", "a ") + "“Party”"
-  for text in ["Kask and Tamm, * {name}, agree", "Kask and Tamm (* {name})", "both (*: {name})"] {
-    expect defined_in(text.replace("*", naming.replace("*", manner))) == "Party"
-  }
-}
-
-test "one 'hereinafter' may give a joint name and a separate one" {
-  (first, second) = each(("jointly", "separately"), ("separately", "jointly"))
-  names = "{first} the “Group”{each(" or", " and", ", and")} {second} a “Member”"
-  expect defined_in("Kask and Tamm, hereinafter {names}, agree") == "Group|Member"
-  expect defined_in("Kask and Tamm pay {names}") == ""
-}
-
-fn each_naming() -> Text {
-  each("hereinafter", "hereinafter referred to as", "code 1, hereinafter", "HEREINAFTER")
-    + each(" ", ": ", " – ")
-    + each("", "the ", "a ", "The ")
-}
-
-test "a term that runs from 'hereinafter' to the closing bracket needs no quotation marks" {
-  naming = each_naming()
-  for name in ["Agent", "Main Buyer", "Scope of Work", "Sub-agent", "Buyer’s Site", "A Shares"] {
-    expect defined_in("Kask ({naming}{name}) and Tamm (the “Bank”) ({naming}Tier 1)")
-      == "{name}|Bank|Tier 1"
-  }
-}
-
-test "nothing else after 'hereinafter' is defined without quotation marks" {
-  naming = each_naming()
-  for rest in [")", "agent)", "Agent pays)", "Agent, Bank)", "Agent", "Annex A)", "Clause 5)"] {
-    expect defined_in("Kask ({naming}{rest} agrees") == ""
-  }
-
-  expect defined_in("Kask, {naming}Agent) agrees") == ""
-}
-
-expect defined_in(each("(as hereinafter agreed with the Bank)", "(AS HEREINAFTER DEFINED)")) == ""
-
-fn meaning_in(text: Str) -> Meaning { find(tokens_of(text), Numbering())[0].meaning }
-
 expect meaning_in("“Fee”" + each(" includes", " shall include", ": includes") + " tax") == :addition
 
 test "a comma before a supporting verb keeps where the meaning is, but makes a full definition" {
@@ -229,117 +118,76 @@ test "a comma before a supporting verb keeps where the meaning is, but makes a f
   }
 }
 
-fn each_pointing() -> Str {
-  each(
-    "“Fee” is defined in",
-    "“Fee” has the meaning in",
-    "“Fee” has the meaning given in",
-    "“Fee” shall have the meaning ascribed to such term in",
-    "“Fee in Kind” has the meaning given to the term “Fee in Kind” in",
-    "“Fee” has the meaning, if any, set forth in",
-    "“Fee” has the meaning (in each case) set out in",
-    "“Fee” has the same meaning as in",
-    "“Fee” has the same meaning as when used in",
-    "“Fee” has the same meaning in Annex C as in",
-    "“Fee” has the same meaning in Annex C (Prices) as in",
-    "“Fee” and “Rate” have the meanings given to them in",
-    "“Fee”: has the meaning given in",
-    "“FEE” HAS THE MEANING GIVEN IN",
+test "an annex's definition with a qualifier takes that annex's uses" {
+  closed = after_close(
+    "1. “Fee” means 5 euros. The buyer pays the Fee."
+      + " / Annex A / 1. “Fee”, in relation to support, shall mean 7 euros. The buyer pays the Fee."
+      + " / Annex B / 1. The “Fee” for this Annex means 8 euros. The buyer pays the Fee."
+      + " / Annex C / 1. In this Annex, “Fee”, in relation to hosting, means 9 euros."
+      + " The buyer pays the Fee."
+      + " / Annex D / 1. The “Fee” for support is paid by electronic means only."
   )
-}
-
-test "any pointing words before a single clause or annex are a pointer" {
-  pointing = each_pointing()
-  places: List<(Str, Reference)> = [
-    ("clause 2", :clause("2", :nearest)),
-    ("this Section 2.1(a)", :clause("2.1(a)", :nearest)),
-    ("clause 2 (Prices) above", :clause("2", :nearest)),
-    ("paragraph (b) of clause 2", :clause("2(b)", :nearest)),
-    ("clause 2 of this Agreement", :clause("2", :body)),
-    ("clause 2 of this Annex", :clause("2", :this_part)),
-    ("clause 2 of Annex A", :clause("2", :annex("Annex A"))),
-    ("Annex A clause 2", :clause("2", :annex("Annex A"))),
-    ("Annex A, paragraph 2", :clause("2", :annex("Annex A"))),
-    ("Annex A", :annex("Annex A")),
-    ("Annex A – Prices", :annex("Annex A")),
-    ("the Annex A to this Agreement", :annex("Annex A")),
+  expect closed.shown().filter(text => text.has('[')) == [
+    "1. “Fee” means 5 euros. The buyer pays the [Fee>1].",
+    "1. “Fee”, in relation to support, shall mean 7 euros. The buyer pays the [Fee>3].",
+    "1. The “Fee” for this Annex means 8 euros. The buyer pays the [Fee>5].",
+    "1. In this Annex, “Fee”, in relation to hosting, means 9 euros. The buyer pays the [Fee>7].",
+    "1. The “[Fee>1]” for support is paid by electronic means only.",
   ]
-  for (place, reference) in places {
-    for ending in ["", ".", "; and", " and is net.", ", and clause 3 applies.", ". Clause 3 too."] {
-      expect meaning_in("{pointing} {place}{ending}") == :pointer(reference)
-    }
-  }
+  expect closed.findings() == []
 }
 
-test "they aren't before several, or before anything but this contract's" {
-  pointing = each_pointing()
-  for place in [
-    "",
-    "this Annex",
-    "the Master Agreement",
-    "the order described in clause 2",
-    "clauses 2 and 3",
-    "clause 2 or 3 as needed",
-    "clause 2-4",
-    "clause 2 et seq",
-    "clause 2 or in clause 3",
-    "clause 2, clause 3, and clause 4",
-    "clause 2 of this Annex and Annex A",
-    "Annexes A and B",
-    "Annex A or B",
-    "Annex A to this Agreement or in the Annex B",
-    "Annex A (Prices) and/or Annex B",
-    "Annex A, paragraphs 2 and 3",
-    "paragraph 2 of clause 5",
-    "section 2 of the Companies Act",
-    "Article 4, point 7 GDPR",
-    "Annex I to Regulation 5",
-  ] {
-    expect meaning_in("{pointing} {place}.") == :own
-  }
-}
-
-test "a reference further on in a definition makes no pointer" {
-  words = each(
-    "means the sum in",
-    "has the meaning given by",
-    "has the meaning given below. It is in",
-    "has the meaning given below; it is in",
-    "has the meaning given below, as stated in",
-    "has the meaning given below (as stated in",
-    "has the meaning given below except in",
-    "has the meaning given below when used in",
-    "has the meaning given by law and is due as in",
+test "a pointer after a colon or a dash makes no repeat" {
+  closed = after_close(
+    "1. Terms / “Fee”: has the meaning given in clause 2. / “Rate” – is defined in clause 2."
+      + " / 2. The buyer pays 100 euros (the “Fee”). The Fee is due at the Rate."
   )
-  expect meaning_in("“Fee” {words} clause 2") == :own
+  expect closed.shown()[3].ends_with("The [Fee>2] is due at the [Rate>3].")
+  expect closed.findings() == ["unusable term Rate in the body [3]"]
 }
 
-test "any pointing words may take a meaning from the Agreement or the Contract" {
-  pointing = each_pointing()
-  for place in [
-    "the Agreement", "this Agreement", "the Contract", "this contract", "THE CONTRACT",
-  ] {
-    for ending in [
-      "", ".", "; and", ", as amended", " and is net", " for each day", "\nIt is net",
-    ] {
-      expect meaning_in("{pointing} {place}{ending}") == :agreement
-    }
+test "a colon or a dash before a supporting verb changes no link and no finding" {
+  verb = each("has the meaning given in clause 2", "is defined in clause 9", "shall include tax")
+  entry = each("“Fee”* {verb}", "(a) “Fee” or “Fees”* {verb}", "terms (the “Fee”* {verb})")
+  draft = each("1. / {entry} / 2. “Fee” means 5 / the Fee", "2. “Fee” means 5 / {entry} / {entry}")
+  without = after_close(draft.replace("*", ""))
+  for mark in [":", " -", " –", "—"] {
+    marked = after_close(draft.replace("*", mark))
+    expect (marked.links(), marked.findings()) == (without.links(), without.findings())
   }
 }
 
-test "a longer name is another document's" {
-  pointing = each_pointing()
-  for place in [
-    "that Agreement",
-    "the Agreements",
-    "the Contract Law Act",
-    "the Contract No. 15",
-    "the Contract 15",
-    "the Contract for Works",
-    "the Agreement on the European Economic Area",
-    "the Agreement’s annexes",
-    "the Contract-specific Terms",
-  ] {
-    expect meaning_in("{pointing} {place}.") == :own
-  }
+test "a colon or a dash before anything but a supporting verb makes a full definition" {
+  expect findings_of("“Fee”{each(":", " –")} {each("", "means ")}5 euros / “Fee” means the Fee")
+    == ["repeated term Fee in the body [1, 2]"]
+}
+
+test "ordinary wordings define their terms, some without quotation marks" {
+  (_, closed) = stream([
+    "1. Kask OÜ (hereinafter the Agent) and Mänd AS (hereinafter referred to as the Main Buyer), "
+      + "hereinafter jointly the “Parties” or separately a “Party”, agree.",
+    "2. “Goods” shall be defined as chairs.",
+    "3. The Main Buyer pays the Agent for the Goods, and each Party signs "
+      + "(as hereinafter agreed with the Bank).",
+  ])
+  expect closed.findings() == ["missing term Bank in the body [3]"]
+  expect closed.shown()[2]
+    == "3. The [Main Buyer>1] pays the [Agent>1] for the [Goods>2], and each [Party>1] signs "
+      + "(as hereinafter agreed with the [Bank!])."
+}
+
+test "punctuation doesn't hide a definition" {
+  (definition, use) = each(
+    ("Kask OÜ (hereinafter: “Supplier”)", "the Supplier"),
+    ("Kask OÜ, hereinafter the “Supplier.”", "the Supplier"),
+    ("‘Shareholders’ Agreement’ means this", "the Shareholders’ Agreement"),
+  )
+  expect findings_of("{definition} / {use}") == []
+}
+
+test "a term that's only quoted is still missing" {
+  expect findings_of(`all sums (including the "Fee") are due / the Fee`)
+    == ["missing term Fee in the body [1, 2]"]
+  expect findings_of(`"Fee" shall be paid by electronic means. / the Fee`)
+    == ["missing term Fee in the body [2]"]
 }

@@ -168,20 +168,6 @@ test "a term is linked whole, whatever it starts with and whatever comes before 
   expect closed.findings() == ["unused term Risk in the body [1]"]
 }
 
-test "ordinary wordings define their terms, some without quotation marks" {
-  (_, closed) = stream([
-    "1. Kask OÜ (hereinafter the Agent) and Mänd AS (hereinafter referred to as the Main Buyer), "
-      + "hereinafter jointly the “Parties” or separately a “Party”, agree.",
-    "2. “Goods” shall be defined as chairs.",
-    "3. The Main Buyer pays the Agent for the Goods, and each Party signs "
-      + "(as hereinafter agreed with the Bank).",
-  ])
-  expect closed.findings() == ["missing term Bank in the body [3]"]
-  expect closed.shown()[2]
-    == "3. The [Main Buyer>1] pays the [Agent>1] for the [Goods>2], and each [Party>1] signs "
-      + "(as hereinafter agreed with the [Bank!])."
-}
-
 test "a flagged heading starts its clause or annex, whatever follows" {
   (_, closed) = stream_drafts([
     Draft { text: "Section 1.1 The buyer pays the Fee under Section 1.2 and Annexes 1 and 2." },

@@ -194,22 +194,6 @@ test "a term's plural is a use, in capitals or irregular" {
   expect findings_of(`"PARTY" and "Diagnosis" mean this / the PARTIES keep the Diagnoses`) == []
 }
 
-test "punctuation doesn't hide a definition" {
-  (definition, use) = each(
-    ("Kask OÜ (hereinafter: “Supplier”)", "the Supplier"),
-    ("Kask OÜ, hereinafter the “Supplier.”", "the Supplier"),
-    ("‘Shareholders’ Agreement’ means this", "the Shareholders’ Agreement"),
-  )
-  expect findings_of("{definition} / {use}") == []
-}
-
-test "a term that's only quoted is still missing" {
-  expect findings_of(`all sums (including the "Fee") are due / the Fee`)
-    == ["missing term Fee in the body [1, 2]"]
-  expect findings_of(`"Fee" shall be paid by electronic means. / the Fee`)
-    == ["missing term Fee in the body [2]"]
-}
-
 test "a term beside a number is still a use" {
   use = each(
     "send the Delivery Schedule 10 days before",

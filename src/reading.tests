@@ -1,9 +1,10 @@
 // Helpers for the tests of how English is read.
+import ./definitions { Meaning }
 import ./editor { after_close }
 import ./numbering { Numbering }
 import ./references { Reference }
 import ./rewrites
-import ./tokens { Token }
+import ./tokens { Token, spell }
 
 // The tokens that the server's readers get for text that has no heading.
 pub fn tokens_of(text: Str) -> List<Token> {
@@ -100,4 +101,15 @@ const fragment_list = """
 pub fn jumble(choices: [u8]) -> Text {
   fragments = fragment_list.split('|').list()
   choices.map(choice => fragments[choice % fragments.size]).join("")
+}
+
+pub fn defined_in(text: Str) -> Text {
+  found = tokens_of(text)
+  definitions.find(found, Numbering())
+    .map(definition => spell(found[definition.start..definition.end]))
+    .join("|")
+}
+
+pub fn meaning_in(text: Str) -> Meaning {
+  definitions.find(tokens_of(text), Numbering())[0].meaning
 }

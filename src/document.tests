@@ -77,113 +77,3 @@ test "any jumble of a contract's fragments comes back exactly" (paragraphs: List
     _ = stream_drafts(texts.map(text => Draft { text, heading }))
   }
 }
-
-test "an annex's heading may say what it's an annex to" {
-  (_, closed) = stream([
-    "1. The buyer pays the Fee in Annex 1.",
-    "Annex 1 to the Services Agreement",
-    "1. “Fee” means 100 euros.",
-  ])
-  expect closed.shown()[0] == "1. The buyer pays the [Fee!] in [Annex 1>2]."
-  expect closed.findings() == ["missing term Fee in the body [1]", "unused term Fee in Annex 1 [3]"]
-}
-
-test "a sentence that starts with an annex's name is a reference" {
-  (_, closed) = stream([
-    "1. “Fee” means 5 euros.",
-    "Annex 1 to this Agreement sets out the Fee.",
-    "Annex No. 1 applies.",
-    "Annex 1 to this Contract No. 15 sets out the Fee.",
-  ])
-  expect closed.findings() == ["missing annex Annex 1 in the body [2, 3, 4]"]
-}
-
-test "a sentence may come straight after 'Section' and its number" {
-  (_, closed) = stream([
-    "Section 1.1 The price is due under Section 1.2(a).",
-    "Section 1.2 The buyer shall pay:",
-    "(a) in euros.",
-  ])
-  for at, number in ["1.1", "1.2", "1.2(a)"] {
-    expect closed.pieces(at)[0].note is some(:defines(clause)) and clause.name.value == number
-  }
-
-  expect closed.shown()[0] == "Section 1.1 The price is due under [Section 1.2(a)>3]."
-  expect closed.findings() == []
-}
-
-test "an annex's title may be in quotation marks or brackets" {
-  heading = each("Annex 1 „Price List“", "Annex 1 (Prices) to the Services Agreement")
-  (_, closed) = stream(["pay the Fee in Annex 1", heading, "“Fee” means 100 euros."])
-  expect closed.findings() == ["missing term Fee in the body [1]", "unused term Fee in Annex 1 [3]"]
-}
-
-test "a sentence that starts with a range, or ends an item, starts no annex" {
-  sentence = each("Annex 1-3 form part of this Agreement.", "Annex 1 Part B sets out the rest; and")
-  (_, closed) = stream(["pay the Fee", sentence, "“Fee” means 100 euros."])
-  expect closed.shown()[0] == "pay the [Fee>3]"
-}
-
-test "a definition may come straight after 'Section' and its number" {
-  number = each("1.2", "1.2.")
-  (_, closed) = stream(["Section {number} “Fee” means 5 euros.", "pay the Fee in Section 1.2"])
-  expect closed.findings() == []
-}
-
-test "'No Fault Termination' is a longer term than 'Fault Termination'" {
-  (_, closed) = stream([
-    "“Fault Termination” means one for breach.",
-    "“No Fault Termination” means any other.",
-    "on a No Fault Termination or a Fault Termination",
-  ])
-  expect closed.shown()[2] == "on a [No Fault Termination>2] or a [Fault Termination>1]"
-  expect closed.findings() == []
-}
-
-test "a number and a hyphen don't cut a term in two" {
-  (_, closed) = stream(["“30-Day Notice” means a letter.", "A 30-Day Notice is due."])
-  expect closed.findings() == []
-}
-
-table Modifier | text: Str {
-  adjective    | "Initial"
-  negation     | "No"
-  quantifier   | "All"
-  compound     | "Non-stop"
-  period       | "12-Month"
-  numbered     | "Tier 1"
-  possessive   | "Buyer’s"
-  joined       | "Change of"
-}
-
-type Modifiers = List<Modifier> where 1 <= it.size <= 4
-
-test "a term is linked whole, whatever it starts with and whatever comes before it" (
-  modifiers: Modifiers,
-) {
-  term = modifiers.map(modifier => modifier.text).join(" ") + " Risk"
-  before = each("", "a ", "A ", "The ", "No ", "For All ", "on 5 ")
-  (_, closed) = stream(["“Risk” means this", "“{term}” means that", "{before}{term} ends"])
-  expect closed.shown()[2] == "{before}[{term}>2] ends"
-  expect closed.findings() == ["unused term Risk in the body [1]"]
-}
-
-test "a flagged heading starts its clause or annex, whatever follows" {
-  (_, closed) = stream_drafts([
-    Draft { text: "Section 1.1 The buyer pays the Fee under Section 1.2 and Annexes 1 and 2." },
-    Draft { text: "Section 1.2 Buyer shall pay.", heading: true },
-    Draft { text: "Annex 1 to the services agreement", heading: true },
-    Draft { text: "1. “Fee” means 100 euros." },
-    Draft { text: "Annex 2. 2027 Prices", heading: true },
-    Draft { text: "Other terms", heading: true },
-  ])
-  expect closed.shown()[0]
-    == "Section 1.1 The buyer pays the [Fee!] under [Section 1.2>2] and [Annexes 1>3] and [2>5]."
-  expect closed.pieces(5).all(piece => piece.note is none)
-  expect closed.findings() == ["missing term Fee in the body [1]", "unused term Fee in Annex 1 [4]"]
-}
-
-test "a sentence after a flagged heading is still checked" {
-  (_, closed) = stream_drafts([Draft { text: "Annex A sets out the Fee.", heading: true }])
-  expect closed.findings() == ["missing term Fee in Annex A [1]"]
-}

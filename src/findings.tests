@@ -185,19 +185,3 @@ test "the report has each number that's given twice in one list, and no others" 
 
   expect findings_of(drafter.texts.join(" / ")).sorted() == expected.sorted()
 }
-
-test "'Use' and 'Us' are two terms" {
-  expect findings_of(`"Us" means the seller / "Use" means running it / tell Us of any Use`) == []
-}
-
-test "a term's plural is a use, in capitals or irregular" {
-  expect findings_of(`"PARTY" and "Diagnosis" mean this / the PARTIES keep the Diagnoses`) == []
-}
-
-test "a term beside a number is still a use" {
-  use = each(
-    "send the Delivery Schedule 10 days before",
-    "send all papers in clause 1 (Delivery Schedule excepted)",
-  )
-  expect findings_of("1. “Delivery Schedule” means the plan. / {use}") == []
-}

@@ -1,4 +1,4 @@
-import ./editor { stream_drafts }
+import ./editor { stream, stream_drafts }
 import ./protocol { Draft }
 import ./rewrites
 
@@ -107,7 +107,7 @@ test "a flag makes a heading of any paragraph that opens with a name or a number
 
 expect heading_of("Section 1.3 (a) The buyer pays.", is_flagged: true).labels == ["a"]
 
-test "a flag changes nothing in a paragraph that opens any other way" {
+test "a flag changes nothing in a paragraph that opens with no name or number" {
   text = each(
     "",
     "Other terms",
@@ -129,4 +129,76 @@ test "a listing's 'Art.' and number cite a clause, and start none" {
   ])
   expect closed.shown()[0] == "[Art. 1>3] Payment"
   expect closed.findings() == ["missing clause 2 in the body [2]"]
+}
+
+test "an annex's heading may say what it's an annex to" {
+  (_, closed) = stream([
+    "1. The buyer pays the Fee in Annex 1.",
+    "Annex 1 to the Services Agreement",
+    "1. “Fee” means 100 euros.",
+  ])
+  expect closed.shown()[0] == "1. The buyer pays the [Fee!] in [Annex 1>2]."
+  expect closed.findings() == ["missing term Fee in the body [1]", "unused term Fee in Annex 1 [3]"]
+}
+
+test "a sentence that starts with an annex's name is a reference" {
+  (_, closed) = stream([
+    "1. “Fee” means 5 euros.",
+    "Annex 1 to this Agreement sets out the Fee.",
+    "Annex No. 1 applies.",
+    "Annex 1 to this Contract No. 15 sets out the Fee.",
+  ])
+  expect closed.findings() == ["missing annex Annex 1 in the body [2, 3, 4]"]
+}
+
+test "a sentence may come straight after 'Section' and its number" {
+  (_, closed) = stream([
+    "Section 1.1 The price is due under Section 1.2(a).",
+    "Section 1.2 The buyer shall pay:",
+    "(a) in euros.",
+  ])
+  for at, number in ["1.1", "1.2", "1.2(a)"] {
+    expect closed.pieces(at)[0].note is some(:defines(clause)) and clause.name.value == number
+  }
+
+  expect closed.shown()[0] == "Section 1.1 The price is due under [Section 1.2(a)>3]."
+  expect closed.findings() == []
+}
+
+test "an annex's title may be in quotation marks or brackets" {
+  heading = each("Annex 1 „Price List“", "Annex 1 (Prices) to the Services Agreement")
+  (_, closed) = stream(["pay the Fee in Annex 1", heading, "“Fee” means 100 euros."])
+  expect closed.findings() == ["missing term Fee in the body [1]", "unused term Fee in Annex 1 [3]"]
+}
+
+test "a sentence that starts with a range, or ends an item, starts no annex" {
+  sentence = each("Annex 1-3 form part of this Agreement.", "Annex 1 Part B sets out the rest; and")
+  (_, closed) = stream(["pay the Fee", sentence, "“Fee” means 100 euros."])
+  expect closed.shown()[0] == "pay the [Fee>3]"
+}
+
+test "a definition may come straight after 'Section' and its number" {
+  number = each("1.2", "1.2.")
+  (_, closed) = stream(["Section {number} “Fee” means 5 euros.", "pay the Fee in Section 1.2"])
+  expect closed.findings() == []
+}
+
+test "a flagged heading starts its clause or annex, whatever follows" {
+  (_, closed) = stream_drafts([
+    Draft { text: "Section 1.1 The buyer pays the Fee under Section 1.2 and Annexes 1 and 2." },
+    Draft { text: "Section 1.2 Buyer shall pay.", heading: true },
+    Draft { text: "Annex 1 to the services agreement", heading: true },
+    Draft { text: "1. “Fee” means 100 euros." },
+    Draft { text: "Annex 2. 2027 Prices", heading: true },
+    Draft { text: "Other terms", heading: true },
+  ])
+  expect closed.shown()[0]
+    == "Section 1.1 The buyer pays the [Fee!] under [Section 1.2>2] and [Annexes 1>3] and [2>5]."
+  expect closed.pieces(5).all(piece => piece.note is none)
+  expect closed.findings() == ["missing term Fee in the body [1]", "unused term Fee in Annex 1 [4]"]
+}
+
+test "a sentence after a flagged heading is still checked" {
+  (_, closed) = stream_drafts([Draft { text: "Annex A sets out the Fee.", heading: true }])
+  expect closed.findings() == ["missing term Fee in Annex A [1]"]
 }

@@ -105,7 +105,7 @@ test "a source's term that the body defines twice gets one finding" {
   expect closed.findings() == ["repeated term Rate in the body from Order [2, 3]"]
 }
 
-test "the finding has the first source's spelling, and just the full definitions" {
+test "a source's repeat has the first source's spelling, and just the full definitions" {
   closed = after_close(
     "Names: Fee / Source Lease: Fees / Source Order: Fee"
       + " / “Fee” includes tax / {each("“Fee” means 5", "“Fee”: 5 euros", "5 euros (the “Fee”)")}"
@@ -195,7 +195,7 @@ test "what's known may be sent in an annex, and still be repeated by the body" {
   expect closed.findings() == ["repeated term Rate in the body from Lease [1]"]
 }
 
-test "it's refused if it would change how a part that has ended was settled" {
+test "what's known is refused if it would change how a part that has ended was settled" {
   (part, late) = each(
     ("in Finland", "Names: Finland"),
     ("the Main Data Rooms", "Names: Data Room"),
@@ -212,7 +212,7 @@ test "it's refused if it would change how a part that has ended was settled" {
   expect stream_messages("{draft} / Annex B / {late}") fails Problem { .. }
 }
 
-test "it's accepted if that part would have been the same with it" {
+test "what's known is accepted if each ended part would have been the same with it" {
   (part, late) = each(
     ("in Finland", "Names: Helsinki, Finland Office, Finland."),
     ("the Data, Room", "Names: Data Room"),
@@ -244,7 +244,7 @@ test "words that an ended part left plain are linked at the close, by all that's
   expect closed.findings() == []
 }
 
-test "a later annex's definition neither links those words nor hides a name from them" {
+test "a later annex's definition neither links an ended part's plain words nor hides a name from them" {
   (_, closed) = stream_messages(
     "1. Data Room / Jira is slow. / Annex A / “Data Room”, “Room” and “Jira” mean it / Names: Data, Jira"
   )

@@ -42,7 +42,7 @@ test "a clause holds its paragraph, its sub-clauses and items, and the text afte
   expect holds("Article II", "Article II / Section 2.1 / (a) *")
 }
 
-test "a clause holds nothing else" {
+test "a clause holds no text before it, in another clause or in another part" {
   expect not holds(
     "clause 2",
     each(

@@ -1,3 +1,4 @@
+import ./editor { findings_of, stream }
 import ./reading { tokens_of }
 import ./rewrites
 
@@ -47,3 +48,49 @@ expect term("Statements of Work") == term("The Statement of Work")
 expect term("Third-Party Licences") == term("Third Party Licence")
 expect term("Shareholders' Agreement") == term("Shareholder’s Agreement")
 expect term(each("", "The", "business day", "Fees, Costs", "Change of")) is none
+
+test "'No Fault Termination' is a longer term than 'Fault Termination'" {
+  (_, closed) = stream([
+    "“Fault Termination” means one for breach.",
+    "“No Fault Termination” means any other.",
+    "on a No Fault Termination or a Fault Termination",
+  ])
+  expect closed.shown()[2] == "on a [No Fault Termination>2] or a [Fault Termination>1]"
+  expect closed.findings() == []
+}
+
+test "a number and a hyphen don't cut a term in two" {
+  (_, closed) = stream(["“30-Day Notice” means a letter.", "A 30-Day Notice is due."])
+  expect closed.findings() == []
+}
+
+table Modifier | text: Str {
+  adjective    | "Initial"
+  negation     | "No"
+  quantifier   | "All"
+  compound     | "Non-stop"
+  period       | "12-Month"
+  numbered     | "Tier 1"
+  possessive   | "Buyer’s"
+  joined       | "Change of"
+}
+
+type Modifiers = List<Modifier> where 1 <= it.size <= 4
+
+test "a term is linked whole, whatever it starts with and whatever comes before it" (
+  modifiers: Modifiers,
+) {
+  term = modifiers.map(modifier => modifier.text).join(" ") + " Risk"
+  before = each("", "a ", "A ", "The ", "No ", "For All ", "on 5 ")
+  (_, closed) = stream(["“Risk” means this", "“{term}” means that", "{before}{term} ends"])
+  expect closed.shown()[2] == "{before}[{term}>2] ends"
+  expect closed.findings() == ["unused term Risk in the body [1]"]
+}
+
+test "a term beside a number is still a use" {
+  use = each(
+    "send the Delivery Schedule 10 days before",
+    "send all papers in clause 1 (Delivery Schedule excepted)",
+  )
+  expect findings_of("1. “Delivery Schedule” means the plan. / {use}") == []
+}

@@ -1,3 +1,5 @@
+import ./editor { findings_of }
+
 // Each entry has the forms of one word.
 const entries = """
   Fee/Fees Party/Parties Day/Days Cookie/Cookies Process/Processes Loss/Losses Bonus/Bonuses
@@ -34,3 +36,11 @@ test "so do words in capitals" { expect_one_stem_each(unicode.upper(entries)) }
 
 expect stem("To\u{308}o\u{308}") == stem("Töö")
 expect stem("Sup\u{ad}pliers") == stem("Supplier")
+
+test "'Use' and 'Us' are two terms" {
+  expect findings_of(`"Us" means the seller / "Use" means running it / tell Us of any Use`) == []
+}
+
+test "a term's plural is a use, in capitals or irregular" {
+  expect findings_of(`"PARTY" and "Diagnosis" mean this / the PARTIES keep the Diagnoses`) == []
+}

@@ -30,7 +30,7 @@ const range_words: [Str] = ["to", "through"]
 
 // Goes on from a list's first item, past each caption and separator. Lists differ only in their
 // items, so `read_item` reads the one at a position and returns its end, or none to end the list.
-pub fn walk(tokens: [Token], first_end: Int, read_item: fn(Int) -> Int?) -> Walked {
+pub inline fn walk(tokens: [Token], first_end: Int, read_item: fn(Int) -> Int?) -> Walked {
   var found = List<Caption>(), end = first_end, separators = Separators {}
   loop {
     if captions.read(tokens, end) is some(caption) {

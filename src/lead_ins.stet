@@ -84,7 +84,7 @@ pub fn is_being_named(tokens: [Token], name: Quoted, is_in_brackets: Bool) -> Bo
 
 // Reads "hereinafter the" or "hereinafter referred to as the", and returns where a name would
 // start.
-pub fn skip_hereinafter(tokens: [Token], start: Int) -> Int? {
+pub inline fn skip_hereinafter(tokens: [Token], start: Int) -> Int? {
   if not is_one_of(tokens, start, ["hereinafter"]) { return none }
   if is_one_of(tokens, start - 1, ["as"]) { return none }  // "(AS HEREINAFTER DEFINED)"
 

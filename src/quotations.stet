@@ -21,7 +21,7 @@ pub const joint_words: [Str] = ["jointly", "separately"]
 pub fn Quoted.end(self) -> Int { @closing + 1 }
 
 // Returns an empty list unless a quotation opens at `start`.
-pub fn read_list(tokens: [Token], start: Int) -> List<Quoted> {
+pub inline fn read_list(tokens: [Token], start: Int) -> List<Quoted> {
   var names = List<Quoted>(), opening = start, joiner = Joiner {}, group = 0
   while closing_quote(tokens, opening) is some(closing) {
     if joiner.tie is not :close { group += 1 }

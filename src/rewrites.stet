@@ -42,6 +42,7 @@ pub fn name(text: Str) -> List<Token> {
 // `tokens` are `text`'s.
 fn with_short_keywords(text: Str, tokens: [Token]) -> List<Token> {
   var joined = List<Token>(), at = 0
+  joined.reserve(tokens.size)
   while at < tokens.size {
     last = if is_short_keyword(tokens, at) { at + 1 } else { at }
     joined.push(Token { ..tokens[at], text: text[tokens[at].start..tokens[last].end()] })
@@ -70,6 +71,7 @@ fn is_short_keyword(tokens: [Token], at: Int) -> Bool {
 // the dot for the end of a sentence.
 fn without_number_signs(tokens: [Token]) -> List<Token> {
   var kept = List<Token>(), at = 0
+  kept.reserve(tokens.size)
   while at < tokens.size {
     end = headings.skip_number_sign(tokens, at)
     next = if end > at and headings.annex_kind_at(tokens, at - 1) is not none { end } else { at }
@@ -84,6 +86,7 @@ fn without_number_signs(tokens: [Token]) -> List<Token> {
 // a cited number's own dot for the end of a sentence.
 fn without_own_dots(tokens: [Token]) -> List<Token> {
   var kept = List<Token>(), dots = Set<Int>()
+  kept.reserve(tokens.size)
   for at, token in tokens {
     if cited_lists.first_number_at(tokens, at) is some(start) {
       dots.extend(own_dots_in_list(tokens, start))

@@ -34,8 +34,10 @@ pub fn is_one_of(tokens: [Token], at: Int, choices: [Str]) -> Bool {
 // The same for wordings of several tokens, which have a space between them.
 pub fn has_any_at(tokens: [Token], start: Int, wordings: [Str]) -> Bool {
   wordings.any(wording => {
-    for offset, word in wording.words().list() {
-      if not is_one_of(tokens, start + offset, [word]) { return false }
+    var at = start
+    for word in wording.words() {
+      if not is_one_of(tokens, at, [word]) { return false }
+      at += 1
     }
 
     true

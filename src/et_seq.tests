@@ -34,7 +34,7 @@ test "'et seq.' after a caption keeps no citation from its annex" {
     == cited_in("* (Prices) of Annex B", citation)
 }
 
-test "an annex that's named further on takes no citation" {
+test "a place that's named further on, past 'et seq.' or a paragraph, takes no citation" {
   rest = each(
     " et seq. In Annex A, it's due",
     " et seq. In this Agreement, it's due",

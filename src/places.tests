@@ -34,7 +34,7 @@ test "a comma after an annex changes nothing if the citation ends its sentence" 
     == numbers.words().map(number => Reference.clause(number, :annex(annex)))
 }
 
-test "where the sentence goes on, only a paragraph is in the annex before its comma" {
+test "after an annex and a comma, only a paragraph is in that annex if the sentence goes on" {
   annex = each("Annex B", "Exhibit A-1")
   rest = each(
     " applies.",

@@ -32,7 +32,9 @@ test "two words share a stem just if they're forms of one noun" {
   expect_one_stem_each("{entries} {entries_as_written}")
 }
 
-test "so do words in capitals" { expect_one_stem_each(unicode.upper(entries)) }
+test "two words in capitals share a stem just if they're forms of one noun" {
+  expect_one_stem_each(unicode.upper(entries))
+}
 
 expect stem("To\u{308}o\u{308}") == stem("Töö")
 expect stem("Sup\u{ad}pliers") == stem("Supplier")

@@ -1,15 +1,17 @@
 # Contract Terms Kept Straight
 
-A TCP server that annotates a contract's defined terms and clause references as an editor streams it in. Each paragraph returns at once, with links and pending marks. The marks are settled as their targets arrive, and a final report lists what's missing, repeated and unused.
+A contract that's assembled from reusable clauses can use a term that nothing defines, or cite a clause that isn't there. This TCP server finds those slips while an editor streams it the draft, a paragraph at a time.
+
+Each paragraph returns at once, with its terms and references linked to their targets. Where a target could still arrive, the mention gets a pending *mark*, which a later message *settles* as a link or a *fault*. A final report lists what's missing, repeated and unused.
+
+## Checking a contract
+
+Build the server and start it. It saves nothing, and has no sign-in or TLS, so keep it on a private network.
 
     stet build
     tmp/main --listen 127.0.0.1:9000
 
-It saves nothing, and has no sign-in or TLS, so keep it on a private network.
-
-## An example
-
-In bash, with the server running:
+Then send it a draft of two paragraphs, from bash in another terminal:
 
 ```bash
 exec 3<>/dev/tcp/127.0.0.1/9000
@@ -21,6 +23,8 @@ END
 cat <&3
 ```
 
+The server links "Fees" once its definition arrives, and reports that there is no clause 9:
+
 ```json
 {"type":"paragraph","paragraph":1,"pieces":[{"text":"The "},{"text":"Fees","note":{"pending":0}},{"text":" are due under "},{"text":"clause 9","note":{"pending":1}},{"text":"."}]}
 {"type":"paragraph","paragraph":2,"pieces":[{"text":"“"},{"text":"Fee","note":{"defines":{"kind":"term","name":"Fee","paragraph":2}}},{"text":"” means 100 euros."}]}
@@ -28,6 +32,36 @@ cat <&3
 {"type":"settled","mark":1,"outcome":"fault","paragraph":1,"piece":3,"pieces":[{"text":"clause 9","note":{"fault":{"kind":"clause","name":"9"}}}]}
 {"type":"report","paragraphs":2,"missing":[{"kind":"clause","name":"9","paragraphs":[1]}],"repeated":[],"unused":[],"unusable":[]}
 ```
+
+## What's proved, and what's only tested
+
+The server first reads a paragraph's English, to find its headings, definitions, references and runs of capitalized words, and which part (the body or one annex) each reference cites. **That reading is only tested.** A misread paragraph can get a wrong link or none, so [an empty report can mislead](#when-an-empty-report-can-mislead).
+
+What the server does with its reading is proved, for each paragraph and for the close:
+
+- **Every mark is settled exactly once** before the report, and nothing else is settled. A settlement holds no further marks. It's a fault if any of its words is, and otherwise it has a link.
+- **Removing the annotations gives back the exact text.** Whatever replaces a piece of a paragraph later has that piece's place and text. If the piece had no mark, it gains only links.
+- **The longest term wins,** and of two that are as long, the earlier. Each link is on the words of its term, and each word that needs a term gets a link or a fault. Every term's fault has such a word.
+- **A reference is linked if its target has been found,** and is otherwise a fault. The target has the number or the name that's cited.
+- **An annex's own definition applies only inside that very annex,** where it comes before the body's.
+- **A link is final.** A mention is only linked before its part ends if no later definition could change that, and nothing is a fault while a later paragraph could still bring its target.
+- **The report agrees with what was sent.** It lists a paragraph as missing something just if such a fault was sent for it, and names a clause or an annex as its fault did. It lists a defined term as unused just if nothing linked to it, and no linked term relies on it, directly or through others.
+- **A broken pointer is reported.** A [pointer](#pointers), such as `"Fee" has the meaning given in clause 2`, is listed just if its clause or annex holds no definition of the term. A term relies only on what its pointer leads to, or on the body's term that it only adds to or takes its meaning from. Both are proved from the server's records of pointers and definitions, and keeping those records is only tested.
+- **What the editor says is [already known](#whats-already-known) never takes a use from the contract's own definition** of the same words. It carries over from part to part. As each name is added, another document's term takes the place of a mere name, and otherwise the first stays.
+- **Another document's term is reported if the body defines it again in full,** whichever came first. The finding has that document and its name for the term, and no other repeat has a document.
+- **A known name is refused as too late just if it would change a match** that the server recorded when a part ended, and then nothing in its message becomes known. Capitalized words that were left with no mark and no link among them are linked at the close, by all that's known and by nothing else.
+- **Every reply is handed on to be sent,** unless the connection fails, and the remaining settlements and the report come last.
+
+The proofs don't rule out a crash, running out of memory, or refusing a request that should be accepted. These things are only tested:
+
+- Headings, numbers, definitions, pointers, plurals and references are read as this page says, and no text makes that crash. A reference cites the same with or without its numbers' own dots and its annexes' captions, and a qualifier doesn't hide a definition.
+- A mark is settled as soon as its link is certain, and no piece gets a second late link. Clause 4 exists once 4.1 does, and a link to a clause has the right paragraph, even between annexes of one name.
+- Every pointer and definition is recorded, with the clauses and the annex that hold it and where its meaning comes from. A pointer is followed to where its reference links.
+- The right known names are ignored, and the rest are added in order and counted. Their message leaves the waiting marks, the clauses and the pointers as they were. None is refused without need, and a document ends as it would have with them sent first.
+- The rest of the report is right. That covers the other repeats, the names that can't be terms, how faults, missing terms and broken pointers are named, the annex that something is missing in, and how paragraphs are grouped into findings.
+- The JSON and the connection are read and written correctly, and each paragraph is annotated just as it was sent. Early closes and the largest documents end with a report, and simultaneous editors don't affect each other.
+
+The tests also compare generated contracts with a plain model that reads the whole contract at once (src/model.tests), both directly and through the server. They compare which messages are refused, which marks are pending, every link's target and every finding.
 
 ## The protocol
 
@@ -91,7 +125,7 @@ There's one exception. An annex's heading ends the part before it and settles it
 - beat a term that was linked, as `Customer Portal` does `Customer`, or
 - be a source's term, where the same words were linked to a mere name.
 
-So send a name before the end of the first part that uses it. Words that an ended part left plain, as at the start of a sentence, make nothing too late, and get their late link at the close.
+So send a name before the end of the first part that uses it. A piece that an ended part left with no mark and no link at all, as in `Finland is near`, makes nothing too late, and gets its late link at the close. But a plain word can be too late if it shares its piece with a link or a fault, as `Finland` does in `Finland and Customer agree`.
 
 ## What it recognizes
 
@@ -206,35 +240,3 @@ A label that's given twice in one list is `repeated`. Each list gets its own fin
 - A list nested in another of the same style is read as part of it, so their labels can be reported as repeats.
 - A later list in another style is numbered under the earlier one, as in `1(ii)(a)`. If it has a sublist in the earlier style, only a colon before that sublist keeps its labels from being reported.
 - `(i)` is read as a letter or a numeral by what comes before it. Straight after the letter `(i)`, a second one opens a sublist and isn't reported.
-
-## What's proved, and what's tested
-
-The proofs start after a paragraph's English has been read, and end before the messages are written as JSON. They take on trust which words are a heading, a definition, a reference or a phrase (a run of capitalized words that may hold terms), and which part a reference cites. So a misread paragraph can still get a wrong link, or none, and a missing term or clause can go unreported. They don't rule out a crash, running out of memory, or refusing a request that should be accepted.
-
-The rules below are proved for each paragraph and for the close. That a `known` message in between leaves the waiting marks, the clauses and the pointers as they were is only tested.
-
-- **Marks.** No mark is given out twice, each has had exactly one settlement by the time of the report, and nothing else is settled. A settlement holds no further marks. Its `outcome` is `fault` if one of its pieces is, and otherwise it has a link.
-- **The exact text.** A paragraph's pieces add up to its text. A settlement has the place and the text of its mark. A late link has those of a plain piece, and has a link and no fault.
-- **The longest match.** Each link in a phrase is on the words of something that's defined or known, and leads to it. Wherever the words spell either, it's linked, or it overlaps a link that's longer, or as long and earlier. A word that needs a term gets a link or a fault, and every fault has such a word.
-- **References.** One is linked if its target has been found, and is otherwise a fault. The target has the number or the name that's cited.
-- **Annexes.** A link to one of the contract's terms leads to the body or to the very annex that it's in, and never to another of the same name. That holds at once, in a settlement and in a late link. An annex's own definition comes before the body's.
-- **What's known.** It carries over from each part to the next. Where the contract's own definition applies, nothing known of the same words takes a use from it, whether the definition comes before or after the use. As each name is added, a source's term takes the place of a mere name, and otherwise the first stays.
-- **What's known later.** When a part ends, the server records how its waiting phrases were matched. A `known` message is refused as too late just if, by that record, it would change a match, and then none of it becomes known. A phrase that had no mark and no link on any of its words is linked at the close, by all that's known and by nothing else.
-- **A source's repeats.** If the body defines a source's term again, whichever came first, `repeated` has a finding with that source and its name for the term. No other finding there has a source. "Includes", "has the meaning" and "is defined in" don't count as defining it again.
-- **Final links.** A mention is only linked before its part ends if no later definition could change the link. Otherwise it's settled by all that applies when its part ends, or, if it names an annex, by the whole contract. So nothing is a fault while a later paragraph could still bring its target. A name can still be [sent too late](#when-to-send-it).
-- **Missing and unused.** The report lists a paragraph as missing a term, a clause or an annex just if such a fault was sent for it, and a clause or an annex has its fault's name. It lists a term as unused just if it was defined, no link to it was sent, and no linked term relies on it, directly or through others.
-- **Pointers.** The report lists just the pointers whose clause or annex holds no definition of their term. A term relies on the definition that its pointer leads to, or on the body's term that it only adds to or takes its meaning from, and on nothing else. This is proved from the server's records of pointers and definitions. Keeping those records is only tested.
-- **Sending.** Unless the connection fails, each reply to what's known and each paragraph's messages are handed on to be sent, and last the remaining settlements and the report.
-
-Only tested:
-
-- Reading English: numbering, headings (flagged or not) and so where each annex starts, definitions, pointers, phrases, plurals and references, and that no text makes this crash. These follow drafting conventions, so unusual wording can be misread.
-- That a reference cites the same with or without its numbers' own dots and its annexes' captions, and that a qualifier doesn't hide a definition.
-- That a mark is settled as soon as its link is certain, that no piece gets a second late link, what a fault is named, that clause 4 exists once 4.1 does, and that a link to a clause has the right paragraph and, between annexes of one name, the right one.
-- That every pointer and definition is recorded, which clauses and annex hold a paragraph, that a pointer is followed to where its reference links, and which terms have only "includes" or the Agreement's meaning.
-- Which known names are ignored, and that the rest are added, in order, and counted.
-- That a document ends as it would have with what's known sent first, and that no message is refused without need, since the proofs don't rule out needless records.
-- The rest of the report: what else is `repeated`, the paragraphs that repeat a source's term and that it has just one finding, which names are `unusable` as terms, how a broken pointer is named, a missing term's name, the annex that something is missing in, and how paragraphs are grouped into findings.
-- The JSON, reading and writing the connection, that each paragraph is annotated just as it was sent, early closes, the largest documents, and that simultaneous editors don't affect each other.
-
-Generated contracts are compared with a plain model that reads the whole contract at once (src/model.tests), both directly and through the server. They have nested numbers, items and references to them with dots and captions, supporting, qualified and plural definitions, mentions in brackets, pointers, flagged headings, annexes of one name, and known names and terms, sent at any point. The test compares the messages that are refused, the marks that are pending, every link's target, and every finding's name, annex, source and paragraphs.

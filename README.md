@@ -63,6 +63,37 @@ The proofs don't rule out a crash, running out of memory, or refusing a request 
 
 The tests also compare generated contracts with a plain model that reads the whole contract at once (src/model.tests), both directly and through the server. They compare which messages are refused, which marks are pending, every link's target and every finding.
 
+## When an empty report can mislead
+
+These are known limits. The rules of wording further down give others beside each rule.
+
+**A missing term goes unreported** if it:
+
+- starts a sentence, as in `Supplier shall deliver.`, or stands beside another abbreviation, as in `the SLA, KPI and the rest`,
+- passes for part of a name, as in `the Shares of Kask OÜ` and `the Court Fees`, or
+- is taken as defined by the noun "means", as in `"Confidential" documents go by secure means only` and `Payment means accepted are cards`.
+
+**A missing clause, item or annex goes unreported** in:
+
+- a label after a space and before most words, as in `Clause 1 (b) does not apply`, which links to clause 1,
+- the later numbers of `clause 1(a) or 1(e)`, `clause 1, 8 or 9` and `Clauses 1 & 9`, and all of `Clauses 1,2 and 9`,
+- `clause 9 of the Annex A`, and anything "of" a capitalized name, as in `clause 9 of the General Terms` and `Annex B of the Products`,
+- numbers with a letter first, as in `Clause A.9`, and
+- `clause 2.5`, if an amount such as `2.5 times the rent` starts a paragraph.
+
+**A link leads to the wrong place** in these cases:
+
+- Another document's clause is taken for this contract's in `clause 1 of the Main Lease`, `clause 1 of the Contract No. 15`, `Article 53 of the Agreement on Trade`, `Law of Obligations Act § 1`, and the 13 of `Article 13 or Article 14 of the GDPR`.
+- An annex's clause is taken for the nearest one in `Annex A (clause 1)`, `paragraph 1 (Annex A)`, `clause 1, Annex A` and `Annex A, Part 1, paragraph 2`. So is the one further from the annex's name in `Annex A, paragraph 1 and paragraph 2` and `clause 1 and clause 2 of Annex A`.
+- In Annex B, `clause 1 of this Annex A` links to Annex B's clause.
+- After a missed heading, such as `Annex A.1 – Rates`, the annex before it goes on, and so do its terms.
+
+**A finding can also be false:**
+
+- `section(s)` cites an item (s), and `Clause(s) 1 and 9` checks neither number.
+- A sublist under (h) needs a colon before it, or its (i) is read as the letter.
+- `the Payment Schedule 50% is due` cites Schedule 50, and doesn't use the term.
+
 ## The protocol
 
 A connection carries one document, and each message is one line of JSON. The editor may send ahead without waiting for replies.
@@ -84,7 +115,7 @@ A connection carries one document, and each message is one line of JSON. The edi
 
 A piece may have a `note`, which is a `link` to a target, a `pending` mark's number, a `fault`, or the target that it `defines`. A target has a `kind` (`term`, `clause` or `annex`), a `name`, a `paragraph` and, if it's inside one, an `annex`. A known target has no `paragraph`, and is either of the kind `name`, or a `term` with a `source`.
 
-A request may have 256 KiB, and a document's requests 4 MiB in all. A document is also full once it holds 250,000 known names and terms, targets, pointers, unusable definitions and words that had to wait. It's closed after a minute of silence. An editor that leaves the server unable to write for a minute is disconnected with no report, which can happen if it sends over 8 MiB before it reads.
+A request may have 256 KiB, and a document's requests 4 MiB in all. A document is also full once it holds 250,000 known names and terms, targets, pointers, unusable definitions and words that had to wait. It's closed after a minute of silence. An editor that leaves the server unable to write for a minute is disconnected with no report, which can happen if it sends over 8 MiB before it reads. One that keeps sending after an `error`, and doesn't read, can lose its report too.
 
 ## What's already known
 

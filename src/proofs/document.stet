@@ -33,12 +33,4 @@ proof fn only_its_heading_defines_an_annex(
       piece.note is not some(:defines(Target { kind: :annex, .. }))
     }
   }
-
-  prove every at, piece in pieces {
-    if scanned[at].note is some(:declaration(:annex(name))) {
-      piece.note is some(:defines(target)) and target.kind is :annex and target.name.value == name
-    } else {
-      piece.note is not some(:defines(Target { kind: :annex, .. }))
-    }
-  }
 }
